@@ -1,0 +1,92 @@
+// Follows a delay back through the connections that it broke, to the leg where it began.
+import ./charter { Charter, Liability }
+import ./journey { Leg, booked_layover, time_to_change }
+
+// Why a leg was missed.
+pub type Miss =
+  | knock_on          // The leg before came in too late, and the charter protects the connection.
+  | separate_booking  // There was too little time, and nothing protects the connection.
+  | sold_too_tight    // The leg before was on time, and the one booking still left too little time.
+  | no_show           // There was time enough.
+  | unexplained       // It isn't known when the leg before came in.
+
+pub fn time_needed(onward: Leg) -> Int {
+  if onward.link == :together { charter.change_together } else { charter.change_separately }
+}
+
+pub fn is_protected(inbound: Leg, onward: Leg, terms: Charter) -> Bool {
+  onward.link == :together
+    or (terms.has_guarantee and booked_layover(inbound, onward) >= charter.guaranteed_layover)
+}
+
+// Returns none unless the leg was missed.
+pub fn miss(legs: [Leg], index: Size, terms: Charter) -> Miss? {
+  require index < legs.size
+
+  onward = legs[index]
+  if onward.fate != :missed { return none }
+  if index == 0 { return :no_show }
+
+  inbound = legs[index - 1]
+  time_left = time_to_change(inbound, onward) else return :unexplained
+  if time_left >= time_needed(onward) { return :no_show }
+  if not is_protected(inbound, onward, terms) { return :separate_booking }
+  if time_left < booked_layover(inbound, onward) { :knock_on } else { :sold_too_tight }
+}
+
+// What the charter asks before one leg's delay may be blamed for the next one's. It's worked out
+// from the times alone, so that it shares no slip with `miss`.
+pub spec fn passes_on(inbound: Leg, onward: Leg, terms: Charter) -> Bool {
+  arrived = inbound.arrived else return false
+  is_late = arrived.instant() > inbound.due_in.instant()
+  left = onward.due_out.instant() - arrived.instant()
+  booked = onward.due_out.instant() - inbound.due_in.instant()
+  is_covered = if onward.link == :together {
+    left < 45
+  } else {
+    terms.has_guarantee and booked >= 180 and left < 90
+  }
+
+  onward.fate == :missed and is_late and is_covered
+}
+
+// The position of the leg whose own trouble led to this leg's.
+pub fn origin(legs: [Leg], index: Size, terms: Charter) -> Size {
+  require index < legs.size
+  claim result <= index
+  claim every step in result..index { passes_on(legs[step], legs[step + 1], terms) }
+  claim result == 0 or not passes_on(legs[result - 1], legs[result], terms)
+
+  if miss(legs, index, terms) == :knock_on { origin(legs, index - 1, terms) } else { index }
+}
+
+// What a leg's own carrier bears for the trouble that began on that leg.
+pub fn liability(legs: [Leg], index: Size, terms: Charter) -> Liability {
+  require index < legs.size
+
+  leg = legs[index]
+  match leg.fate {
+    :unanswered | :on_time => :nothing
+    :delayed | :canceled => leg.reason.liability
+    :bumped => :full
+    :missed => if miss(legs, index, terms) == :sold_too_tight { :full } else { :nothing }
+  }
+}
+
+// The position of the leg whose carrier answers for this leg's delay, if any carrier does.
+pub fn answerable(legs: [Leg], index: Size, terms: Charter) -> Size? {
+  require index < legs.size
+  claim if result is some(source) { source <= index }
+  claim if is_own_risk(legs, index, terms) { result is none }
+
+  source = origin(legs, index, terms)
+  if liability(legs, source, terms) == :nothing { none } else { source }
+}
+
+// A connection that was missed between separate bookings, and that the charter doesn't cover.
+pub spec fn is_own_risk(legs: [Leg], index: Int, terms: Charter) -> Bool {
+  if index < 1 or index >= legs.size { return false }
+  booked = legs[index].due_out.instant() - legs[index - 1].due_in.instant()
+  is_guaranteed = terms.has_guarantee and booked >= 180
+  legs[index].fate == :missed and legs[index].link != :together and not is_guaranteed
+}

@@ -1,0 +1,62 @@
+import ./fixtures { guaranteed, late, leg, standard }
+import ./journey { Link }
+
+// The first leg is due in at minute 60.
+fn connection(layover: Int, delay: Int, link: Link) -> List<Leg> {
+  [late(leg("A", 0), :delayed, delay), late(leg("B", 60 + layover, link: link), :missed, 500)]
+}
+
+test "on one booking, a change takes 45 minutes" {
+  expect answerable(connection(100, 56, :together), 1, standard) == 0
+  expect miss(connection(100, 55, :together), 1, standard) == :no_show
+  expect answerable(connection(100, 55, :together), 1, standard) is none
+}
+
+test "nobody answers for a miss between bookings" {
+  link = each(Link.separate, Link.unsure)
+  expect miss(connection(200, 190, link), 1, standard) == :separate_booking
+  expect answerable(connection(200, 190, link), 1, standard) is none
+}
+
+test "the guarantee needs three hours booked, and under 90 minutes left" {
+  expect answerable(connection(180, 91, :separate), 1, guaranteed) == 0
+  expect miss(connection(180, 90, :separate), 1, guaranteed) == :no_show
+  expect miss(connection(179, 170, :separate), 1, guaranteed) == :separate_booking
+}
+
+test "a delay is followed through two missed connections" {
+  legs = connection(100, 90, :together) + [late(leg("C", 400), :missed, 600)]
+  expect answerable(legs, 2, standard) == 0
+}
+
+test "nobody answers for what follows from a miss between bookings" {
+  legs = connection(100, 90, :separate) + [late(leg("C", 400), :missed, 600)]
+  expect origin(legs, 2, standard) == 1
+  expect answerable(legs, 2, standard) is none
+}
+
+test "a canceled leg is its own carrier's doing, however late the one before it was" {
+  legs = [late(leg("A", 0), :delayed, 300), late(leg("B", 200), :canceled, 500)]
+  expect answerable(legs, 1, standard) == 1
+}
+
+test "the onward carrier answers for a connection that was sold too tight" {
+  expect answerable(connection(44, 0, :together), 1, standard) == 1
+  expect answerable(connection(44, 0, :separate), 1, guaranteed) is none
+}
+
+test "nobody is blamed for a miss until the arrival before it is known" {
+  var legs = connection(100, 90, :together)
+  legs[0].arrived = none
+  expect miss(legs, 1, standard) == :unexplained
+  expect answerable(legs, 1, standard) is none
+}
+
+test "missing the first leg is the traveler's own doing" {
+  expect answerable([late(leg("A", 0), :missed, 500)], 0, guaranteed) is none
+}
+
+test "legs are grouped into bookings" {
+  legs = [leg("A", 0), leg("A", 200, link: :unsure), leg("B", 400), leg("B", 600, link: :separate)]
+  expect journey.bookings(legs) == [(0, 0), (1, 2), (3, 3)]
+}

@@ -1,0 +1,32 @@
+// Short ways to write journeys, in which a time is a count of minutes from one midnight in UTC.
+import ./charter { Charter, Reason }
+import ./clock { When }
+import ./journey { Fate, Leg, Link }
+
+pub const standard = Charter {}
+pub const guaranteed = Charter { has_guarantee: true }
+
+pub fn at(minutes: Int) -> When {
+  When { day: minutes.floor_div(1440), minute: minutes.floor_mod(1440), offset: 0 }
+}
+
+// A leg that takes an hour, and ran on time.
+pub fn leg(carrier: Str, due_out: Int, link: Link = :together) -> Leg {
+  Leg {
+    carrier,
+    from: "Here",
+    to: "There",
+    link,
+    due_out: at(due_out),
+    due_in: at(due_out + 60),
+    fate: :on_time,
+    reason: :unknown,
+    left: at(due_out),
+    arrived: at(due_out + 60),
+  }
+}
+
+pub fn late(booked: Leg, fate: Fate, minutes: Int, reason: Reason = :technical) -> Leg {
+  left = booked.due_out.instant() + minutes
+  Leg { ..booked, fate, reason, left: at(left), arrived: at(left + 60) }
+}

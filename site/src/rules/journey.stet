@@ -1,0 +1,53 @@
+// A journey as the rules see it: all that was booked, and as much as is known of what happened.
+import ./charter { Reason }
+import ./clock { When, elapsed }
+
+// How a leg was bought, compared with the leg before it.
+pub type Link = together | separate | unsure
+
+// What became of a leg. After the last three, the traveler went on by a replacement.
+pub type Fate = unanswered | on_time | delayed | canceled | bumped | missed
+
+pub fn Fate.is_rerouted(self) -> Bool { self is :canceled | :bumped | :missed }
+
+// `left` and `arrived` are the traveler's own times, so after a rerouting they're the
+// replacement's.
+pub data Leg {
+  carrier: Text,
+  from: Text,
+  to: Text,
+  link: Link,
+  due_out: When,
+  due_in: When,
+  fate: Fate,
+  reason: Reason,
+  left: When?,
+  arrived: When?,
+}
+
+// This is negative for an early arrival, and none while the arrival isn't known.
+pub fn Leg.minutes_late(self) -> Int? { elapsed(@due_in, try @arrived) }
+
+pub fn booked_layover(inbound: Leg, onward: Leg) -> Int { elapsed(inbound.due_in, onward.due_out) }
+
+// The time that was really left to change, which is negative if the onward leg was already due out.
+pub fn time_to_change(inbound: Leg, onward: Leg) -> Int? {
+  elapsed(try inbound.arrived, onward.due_out)
+}
+
+// Legs count as separate bookings until the traveler says that they were one.
+pub fn ends_booking(legs: [Leg], index: Size) -> Bool {
+  index + 1 >= legs.size or legs[index + 1].link != :together
+}
+
+// Each booking, as the positions of its first and last legs.
+pub fn bookings(legs: [Leg]) -> List<(Size, Size)> {
+  var found = List<(Size, Size)>(), first: Size = 0
+  for last in 0..legs.size {
+    if not ends_booking(legs, last) { continue }
+    found.push((first, last))
+    first = last + 1
+  }
+
+  found
+}
