@@ -1,0 +1,106 @@
+// Decides who pays for each receipt, and how much of it.
+import ./blame
+import ./charter { Cents, Charter }
+import ./clock { When }
+import ./journey { Leg }
+import ./waits { Expense, forced_wait }
+
+pub data Receipt { what: Text, kind: Expense, amount: Cents, stop: Size?, paid: When? }
+
+pub type Refusal =
+  | duplicate
+  | not_care  // It's for neither a meal nor lodging.
+  | undated   // It isn't known where or when it was paid.
+  | wait_unknown
+  | nobody_answers
+  | outside_wait
+  | wait_too_short
+  | allowance_spent
+
+// `source` is the position of the leg whose carrier pays.
+pub type Verdict = covered(source: Size, amount: Cents) | refused(Refusal)
+
+pub data Ruling { receipt: Receipt, verdict: Verdict }
+
+pub fn Ruling.amount(self) -> Cents {
+  if @verdict is :covered(_, amount) { amount } else { 0 }
+}
+
+// Two entries are one piece of paper if they show the same sum and the same time, even where
+// they're filed under different stops.
+pub fn is_same_paper(first: Receipt, second: Receipt) -> Bool {
+  first.amount == second.amount
+    and first.paid is not none
+    and first.paid?.face() == second.paid?.face()
+}
+
+// Gives each receipt one ruling. Receipts draw on an allowance in the order that they're listed.
+pub fn rule_on_all(receipts: [Receipt], legs: [Leg], terms: Charter) -> List<Ruling> {
+  claim result.size == receipts.size
+  claim every i in 0..result.size { result[i].receipt == receipts[i] }
+  claim every ruling in result { is_fair(ruling, legs, terms) }
+  claim every later in 0..result.size {
+    every earlier in 0..later {
+      if is_same_paper(receipts[earlier], receipts[later]) { result[later].verdict is :refused(_) }
+    }
+  }
+
+  claim every stop: Size {
+    every kind: Expense { spent(result, stop, kind) <= allowance(legs, stop, kind) }
+  }
+
+  var rulings = List<Ruling>()
+  for position, receipt in receipts {
+    invariant every stop: Size {
+      every kind: Expense { spent(rulings, stop, kind) <= allowance(legs, stop, kind) }
+    }
+
+    is_repeat = receipts[..position].any(earlier => is_same_paper(earlier, receipt))
+    verdict: Verdict = if is_repeat {
+      :refused(:duplicate)
+    } else {
+      rule_on(receipt, rulings, legs, terms)
+    }
+
+    rulings.push(Ruling { receipt, verdict })
+  }
+
+  rulings
+}
+
+fn rule_on(receipt: Receipt, earlier: [Ruling], legs: [Leg], terms: Charter) -> Verdict {
+  if receipt.kind == :other { return :refused(:not_care) }
+  (some(stop), some(paid)) = (receipt.stop, receipt.paid) else return :refused(:undated)
+  wait = forced_wait(legs, stop) else return :refused(:wait_unknown)
+  if wait.allowance(receipt.kind) == 0 { return :refused(:wait_too_short) }
+  source = blame.answerable(legs, stop, terms) else return :refused(:nobody_answers)
+  if not wait.includes(paid) { return :refused(:outside_wait) }
+
+  remaining = wait.allowance(receipt.kind) - spent(earlier, stop, receipt.kind)
+  if remaining <= 0 { return :refused(:allowance_spent) }
+  :covered(source, min(receipt.amount, remaining))
+}
+
+fn spent(rulings: [Ruling], stop: Size, kind: Expense) -> Int {
+  rulings.sum(ruling => if ruling.receipt.stop == stop and ruling.receipt.kind == kind {
+    ruling.amount()
+  } else {
+    0
+  })
+}
+
+spec fn allowance(legs: [Leg], stop: Size, kind: Expense) -> Int {
+  forced_wait(legs, stop)?.allowance(kind) else 0
+}
+
+// A carrier pays no more than the receipt shows, and only for a wait that its own trouble led to,
+// through connections that the charter lets a delay pass through.
+pub spec fn is_fair(ruling: Ruling, legs: [Leg], terms: Charter) -> Bool {
+  :covered(source, amount) = ruling.verdict else return true
+  stop = ruling.receipt.stop else return false
+  amount <= ruling.receipt.amount
+    and ruling.receipt.kind != :other
+    and source <= stop < legs.size
+    and not blame.is_own_risk(legs, stop, terms)
+    and every step in source..stop { blame.passes_on(legs[step], legs[step + 1], terms) }
+}

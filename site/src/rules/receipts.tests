@@ -1,0 +1,44 @@
+import ./fixtures { at, guaranteed, late, leg, standard }
+import ./journey { Link }
+
+fn meal(amount: Cents, stop: Size, minute: Int) -> Receipt {
+  Receipt { what: "Soup", kind: :meal, amount, stop, paid: at(minute) }
+}
+
+// The waits are from minute 0 to 200, which allows $30 of meals, and from 260 to 740, for $60.
+fn verdicts(
+  receipts: [Receipt],
+  link: Link = :together,
+  terms: Charter = standard,
+) -> List<Verdict> {
+  legs = [
+    late(leg("A", 0), :delayed, 200, reason: :weather),
+    late(leg("B", 240, link: link), :missed, 500),
+  ]
+  rule_on_all(receipts, legs, terms).map(ruling => ruling.verdict)
+}
+
+test "receipts share their stop's allowance, and no other's" {
+  expect verdicts([
+    meal(45_00, 1, 300), meal(40_00, 0, 100), meal(20_00, 1, 400), meal(5_00, 1, 500),
+  ]) == [:covered(0, 45_00), :covered(0, 30_00), :covered(0, 15_00), :refused(:allowance_spent)]
+}
+
+test "a receipt that's entered twice is paid once" {
+  expect verdicts([meal(9_00, 1, 300), meal(9_00, 1, 300), meal(9_00, 1, 301)])
+    == [:covered(0, 9_00), :refused(:duplicate), :covered(0, 9_00)]
+}
+
+test "a meal after a miss between bookings is paid only under the guarantee" {
+  expect verdicts([meal(9_00, 1, 300)], link: :separate) == [:refused(:nobody_answers)]
+  expect verdicts([meal(9_00, 1, 300)], link: :separate, terms: guaranteed) == [:covered(0, 9_00)]
+}
+
+test "each refusal gives its reason" {
+  soup = meal(9_00, 1, 300)
+  expect verdicts([Receipt { ..soup, kind: :other }]) == [:refused(:not_care)]
+  expect verdicts([Receipt { ..soup, kind: :lodging }]) == [:refused(:wait_too_short)]
+  expect verdicts([Receipt { ..soup, paid: none }]) == [:refused(:undated)]
+  expect verdicts([Receipt { ..soup, paid: at(741) }]) == [:refused(:outside_wait)]
+  expect verdicts([Receipt { ..soup, stop: 2 }]) == [:refused(:wait_unknown)]
+}
