@@ -46,13 +46,17 @@ pub fn rule_on_all(receipts: [Receipt], legs: [Leg], terms: Charter) -> List<Rul
   }
 
   claim every stop: Size {
-    every kind: Expense { spent(result, stop, kind) <= allowance(legs, stop, kind) }
+    every kind: Expense {
+      total_paid(result, stop, kind) <= allowance(legs, stop, kind)
+    }
   }
 
   var rulings = List<Ruling>()
   for position, receipt in receipts {
     invariant every stop: Size {
-      every kind: Expense { spent(rulings, stop, kind) <= allowance(legs, stop, kind) }
+      every kind: Expense {
+        total_paid(rulings, stop, kind) <= allowance(legs, stop, kind)
+      }
     }
 
     is_repeat = receipts[..position].any(earlier => is_same_paper(earlier, receipt))
@@ -69,6 +73,14 @@ pub fn rule_on_all(receipts: [Receipt], legs: [Leg], terms: Charter) -> List<Rul
 }
 
 fn rule_on(receipt: Receipt, earlier: [Ruling], legs: [Leg], terms: Charter) -> Verdict {
+  claim is_fair(Ruling { receipt, verdict: result }, legs, terms)
+  claim if result is :covered(_, amount) and receipt.stop is some(stop) {
+    amount == min(
+      receipt.amount,
+      allowance(legs, stop, receipt.kind) - total_paid(earlier, stop, receipt.kind),
+    )
+  }
+
   if receipt.kind == :other { return :refused(:not_care) }
   (some(stop), some(paid)) = (receipt.stop, receipt.paid) else return :refused(:undated)
   wait = forced_wait(legs, stop) else return :refused(:wait_unknown)
@@ -82,6 +94,16 @@ fn rule_on(receipt: Receipt, earlier: [Ruling], legs: [Leg], terms: Charter) -> 
 }
 
 fn spent(rulings: [Ruling], stop: Size, kind: Expense) -> Int {
+  claim result == total_paid(rulings, stop, kind)
+
+  rulings.sum(ruling => if ruling.receipt.stop == stop and ruling.receipt.kind == kind {
+    ruling.amount()
+  } else {
+    0
+  })
+}
+
+spec fn total_paid(rulings: [Ruling], stop: Size, kind: Expense) -> Int {
   rulings.sum(ruling => if ruling.receipt.stop == stop and ruling.receipt.kind == kind {
     ruling.amount()
   } else {
@@ -101,6 +123,6 @@ pub spec fn is_fair(ruling: Ruling, legs: [Leg], terms: Charter) -> Bool {
   amount <= ruling.receipt.amount
     and ruling.receipt.kind != :other
     and source <= stop < legs.size
-    and not blame.is_own_risk(legs, stop, terms)
+    and not blame.is_own_risk(legs, source, terms)
     and every step in source..stop { blame.passes_on(legs[step], legs[step + 1], terms) }
 }

@@ -1,0 +1,133 @@
+// Gathers the awards and the receipts into one claim for each carrier that answers for something.
+import ./blame
+import ./charter { Charter }
+import ./compensation { Award }
+import ./journey { Leg }
+import ./receipts { Receipt, Ruling }
+
+// `receipts` holds positions in the settlement's rulings.
+pub data Claim { key carrier: Text, awards: List<Award>, receipts: List<Size> }
+
+pub data Settlement { legs: List<Leg>, terms: Charter, rulings: List<Ruling>, claims: List<Claim> }
+
+pub fn settle(legs: [Leg], entered: [Receipt], terms: Charter) -> Settlement {
+  claim result.legs == legs and result.terms == terms
+  claim result.rulings == receipts.rule_on_all(entered, legs, terms)
+  claim every made in result.claims {
+    made == claim_against(made.carrier, legs, result.rulings, terms)
+  }
+
+  claim every ruling in result.rulings { receipts.is_fair(ruling, legs, terms) }
+
+  // A receipt that a carrier has to pay is in a claim.
+  claim every position in 0..result.rulings.size {
+    if payer(result.rulings[position], legs) is not none {
+      any made in result.claims { made.receipts.has(position) }
+    }
+  }
+
+  // No receipt appears in two claims.
+  claim every later in 0..result.claims.size {
+    every earlier in 0..later {
+      every position in result.claims[earlier].receipts {
+        not result.claims[later].receipts.has(position)
+      }
+    }
+  }
+
+  rulings = receipts.rule_on_all(entered, legs, terms)
+  var claims = List<Claim>()
+  for index, leg in legs {
+    invariant every seen in 0..index {
+      paid_by(legs[seen].carrier, legs, rulings).is_empty()
+        or any made in claims { made.carrier == legs[seen].carrier }
+    }
+
+    if claims.any(made => made.carrier == leg.carrier) { continue }
+    next = claim_against(leg.carrier, legs, rulings, terms)
+    if next.awards.size + next.receipts.size > 0 { claims.push(next) }
+  }
+
+  Settlement { legs, terms, rulings, claims }
+}
+
+fn claim_against(carrier: Str, legs: [Leg], rulings: [Ruling], terms: Charter) -> Claim {
+  claim result.carrier == carrier and result.receipts == paid_by(carrier, legs, rulings)
+  claim every award in result.awards {
+    compensation.is_earned(award, legs, terms) and legs[award.source].carrier == carrier
+  }
+
+  claim every position in result.receipts {
+    position < rulings.size and payer(rulings[position], legs) == carrier
+  }
+
+  var awards = List<Award>()
+  for source, leg in legs {
+    if leg.carrier == carrier and compensation.award(legs, source, terms) is some(award) {
+      awards.push(award)
+    }
+  }
+
+  Claim { carrier, awards, receipts: paid_by(carrier, legs, rulings) }
+}
+
+fn paid_by(carrier: Str, legs: [Leg], rulings: [Ruling]) -> List<Size> {
+  claim every position in result {
+    position < rulings.size and payer(rulings[position], legs) == carrier
+  }
+
+  claim every position in 0..rulings.size {
+    if payer(rulings[position], legs) == carrier { result.has(position) }
+  }
+
+  claim every i in 1..result.size { result[i - 1] < result[i] }
+
+  var positions = List<Size>()
+  for position, ruling in rulings {
+    if payer(ruling, legs) == carrier { positions.push(position) }
+  }
+
+  positions
+}
+
+pub fn payer(ruling: Ruling, legs: [Leg]) -> Text? {
+  :covered(source, _) = ruling.verdict else return none
+  legs.get(source)?.carrier
+}
+
+// What a claim asks for now, in cents.
+pub fn Settlement.owed_in(self, made: Claim) -> Int {
+  compensated = made.awards.filter(award => award.is_confirmed).sum(award => award.amount)
+  compensated + made.receipts.sum(position => @rulings[position].amount())
+}
+
+// What a claim may gain once the missing facts are known.
+pub fn Claim.unconfirmed(self) -> Int {
+  @awards.filter(award => not award.is_confirmed).sum(award => award.amount)
+}
+
+pub fn Settlement.owed(self) -> Int { @claims.sum(made => @owed_in(made)) }
+
+pub fn Settlement.unconfirmed(self) -> Int { @claims.sum(made => made.unconfirmed()) }
+
+// When a connection between separate bookings is missed and the charter doesn't cover it, no claim
+// has anything for that leg, and nothing after it is charged to a leg before it.
+pub proof fn separate_bookings_stay_apart(
+  legs: [Leg],
+  entered: [Receipt],
+  terms: Charter,
+  missed: Size,
+) {
+  require blame.is_own_risk(legs, missed, terms)
+
+  spec settled = settle(legs, entered, terms)
+  claim every made in settled.claims {
+    every award in made.awards { not (award.source <= missed <= award.end) }
+  }
+
+  claim every ruling in settled.rulings {
+    if ruling.verdict is :covered(source, _) and ruling.receipt.stop is some(stop) {
+      not (source <= missed <= stop)
+    }
+  }
+}
