@@ -1,4 +1,5 @@
 // The sample passenger charter. It's made up, and is no country's law.
+import json { Json }
 
 // Money is counted in US cents.
 pub type Cents = Int where 0 <= it <= 100_000_000
@@ -59,3 +60,5 @@ pub table Reason  | label: Str                      | phrase: Str               
   security        | "Security or medical emergency" | "an emergency"                    | :care_only
   other_strike    | "Strike by someone else"        | "an outside strike"               | :care_only
 }
+
+pub Reason is Json

@@ -1,12 +1,15 @@
 // A journey as the rules see it: all that was booked, and as much as is known of what happened.
+import json { Json }
 import ./charter { Reason }
 import ./clock { When, elapsed }
 
 // How a leg was bought, compared with the leg before it.
 pub type Link = together | separate | unsure
+pub Link is Json
 
 // What became of a leg. After the last three, the traveler went on by a replacement.
 pub type Fate = unanswered | on_time | delayed | canceled | bumped | missed
+pub Fate is Json
 
 pub fn Fate.is_rerouted(self) -> Bool { self is :canceled | :bumped | :missed }
 

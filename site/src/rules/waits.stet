@@ -1,5 +1,6 @@
 // The time that a traveler was kept waiting at a stop, and what the charter allows for it. A stop
 // is known by the position of the leg that leaves it.
+import json { Json }
 import ./charter
 import ./clock { When, elapsed }
 import ./journey { Leg }
@@ -9,6 +10,8 @@ pub table Expense | label: Str {
   lodging         | "Lodging"
   other           | "Something else"
 }
+
+pub Expense is Json
 
 // `reached` is when the traveler came in, and is none at the journey's first stop.
 pub data Wait { start: When, end: When, due_out: When, reached: When? }

@@ -1,0 +1,117 @@
+// The traveler's answers, just as they were given. Any of them may be blank or mistaken.
+import json { Json }
+import ../rules/charter { Cents, Reason }
+import ../rules/journey { Fate, Link }
+import ../rules/waits { Expense }
+import ./places
+import ./stamps { Stamp }
+
+pub data Place { name: Text = "", zone: Text = "" }
+pub Place is Json
+
+pub data LegAnswers {
+  key id: Int,
+  carrier: Text = "",
+  service: Text = "",
+  reference: Text = "",
+  link: Link = :unsure,
+  from: Place = Place {},
+  to: Place = Place {},
+  due_out: Stamp = Stamp {},
+  due_in: Stamp = Stamp {},
+  fate: Fate = :unanswered,
+  reason: Reason = :unknown,
+  replacement: Text = "",
+  left: Stamp = Stamp {},
+  arrived: Stamp = Stamp {},
+}
+
+pub LegAnswers is Json
+
+// `leg_id` is the leg that the traveler was waiting for.
+pub data ReceiptAnswers {
+  key id: Int,
+  what: Text = "",
+  kind: Expense = :meal,
+  amount: Cents = 0,
+  leg_id: Int? = none,
+  paid: Stamp = Stamp {},
+  has_copy: Bool = true,
+}
+
+pub ReceiptAnswers is Json
+
+pub data Trip {
+  traveler: Text = "",
+  legs: List<LegAnswers> = [LegAnswers { id: 1 }],
+  receipts: List<ReceiptAnswers> = [],
+  has_guarantee: Bool = false,
+  // No id is used twice, so a removed leg's receipts can't attach themselves to a new one.
+  last_id: Int = 1,
+}
+
+pub Trip is Json
+
+// A place with the zone that its name implies, if the page knows it.
+pub fn place(name: Str) -> Place { Place { name, zone: places.named(name)?.zone else "" } }
+
+// A new leg starts where and on the day that the one before it ends.
+pub fn Trip.insert_leg(edit self, position: Size) {
+  at = min(position, @legs.size)
+  var leg = LegAnswers { id: @new_id() }
+  if @legs.get(at - 1) is some(before) {
+    day = Stamp { date: before.due_in.date }
+    (leg.from, leg.due_out, leg.due_in) = (before.to, day, day)
+  }
+
+  // The next leg's link was an answer about another pair of legs.
+  if at < @legs.size {
+    leg.to = @legs[at].from
+    @legs[at].link = :unsure
+  }
+
+  @legs.insert(at, leg)
+}
+
+pub fn Trip.remove_leg(edit self, id: Int) {
+  at = @position_of(id) else return
+  if @legs.size == 1 { return }
+
+  // The legs on each side are on one booking only if both were on the removed leg's.
+  removed = @legs.remove(at)
+  if at < @legs.size and @legs[at].link == :together { @legs[at].link = removed.link }
+}
+
+pub fn Trip.position_of(self, leg_id: Int?) -> Size? { @legs.find_where(leg => leg.id == leg_id) }
+
+// Replaces the receipt that has this one's id, or else adds it under a new id.
+pub fn Trip.save_receipt(edit self, receipt: ReceiptAnswers) {
+  if @receipts.find_where(other => other.id == receipt.id) is some(at) {
+    @receipts[at] = receipt
+  } else {
+    id = @new_id()
+    @receipts.push(ReceiptAnswers { ..receipt, id })
+  }
+}
+
+fn Trip.new_id(edit self) -> Int {
+  @last_id += 1
+  @last_id
+}
+
+// Most legs end on the day they begin, so an arrival's date follows until it's set apart.
+pub fn LegAnswers.set_due_out(edit self, entered: Stamp) {
+  if @due_in.date == @due_out.date { @due_in.date = entered.date }
+  @due_out = entered
+}
+
+pub fn LegAnswers.set_left(edit self, entered: Stamp) {
+  if @arrived.time is none and @arrived.date == @left.date { @arrived.date = entered.date }
+  @left = entered
+}
+
+pub fn LegAnswers.set_fate(edit self, fate: Fate) {
+  @fate = fate
+  if @left.time is none { @left.date = @due_out.date }
+  if @arrived.time is none { @arrived.date = @due_in.date }
+}

@@ -1,0 +1,35 @@
+import ./samples { Sample }
+import ./stamps { stamp }
+
+test "every sample is the same after it's saved and read back" {
+  for sample in Sample.all {
+    expect json.try_decode<Trip>(json.encode(sample.trip())) == sample.trip()
+  }
+}
+
+test "a new leg goes on from the last" {
+  var answers = Sample.two_tickets.trip()
+  answers.insert_leg(2)
+  expect (answers.legs[2].from, answers.legs[2].due_out) == (place("Vienna"), stamp("2026-09-19"))
+}
+
+test "inserting a leg reopens the question of how the next was booked" {
+  var answers = Sample.nine_hours.trip()
+  answers.insert_leg(2)
+  expect answers.legs[3].link == :unsure
+}
+
+test "removing a leg doesn't join two bookings" {
+  var answers = Sample.nine_hours.trip()
+  answers.remove_leg(2)
+  expect answers.legs.map(leg => leg.id) == [1, 3] and answers.legs[1].link == :separate
+}
+
+test "an arrival's date follows the departure's until it's set apart" {
+  var leg = LegAnswers { id: 1 }
+  leg.set_due_out(stamp("2026-05-01"))
+  expect leg.due_in == stamp("2026-05-01")
+  leg.due_in = stamp("2026-05-03")
+  leg.set_due_out(stamp("2026-05-02"))
+  expect leg.due_in == stamp("2026-05-03")
+}
