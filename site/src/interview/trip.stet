@@ -1,5 +1,6 @@
 // The traveler's answers, just as they were given. Any of them may be blank or mistaken.
 import json { Json }
+import tzdata
 import ../rules/charter { Cents, Reason }
 import ../rules/journey { Fate, Link }
 import ../rules/waits { Expense }
@@ -54,6 +55,20 @@ pub Trip is Json
 
 // A place with the zone that its name implies, if the page knows it.
 pub fn place(name: Str) -> Place { Place { name, zone: places.named(name)?.zone else "" } }
+
+// Someone who typed just a code still gets the place's name in their letter.
+pub fn Place.label(self) -> Text { places.named(@name)?.name else @name.trim() }
+
+pub fn Place.is_complete(self) -> Bool { not @name.is_blank() and tzdata.load(@zone) is not none }
+
+pub fn ReceiptAnswers.title(self) -> Text {
+  if @what.is_blank() { @kind.label } else { @what.trim() }
+}
+
+// The zone of the stop that this leg leaves from, or "" if there's no such leg.
+pub fn Trip.zone_at(self, leg_id: Int?) -> Text {
+  @legs.first_where(leg => leg.id == leg_id)?.from.zone else ""
+}
 
 // A new leg starts where and on the day that the one before it ends.
 pub fn Trip.insert_leg(edit self, position: Size) {

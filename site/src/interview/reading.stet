@@ -1,0 +1,179 @@
+// Reads a traveler's answers as a journey. What happened may be left open, but the booked journey
+// has to be whole, and no claim is made from times that contradict each other.
+import unicode
+import ../rules/charter { Charter }
+import ../rules/claims { Settlement }
+import ../rules/clock { When, elapsed }
+import ../rules/journey { Leg }
+import ../rules/receipts { Receipt }
+import ./stamps { Stamp, Unclear }
+import ./trip { LegAnswers, Place, ReceiptAnswers, Trip }
+
+// A service that seems to have left more than this many minutes early has the wrong date.
+const max_minutes_early = 60
+
+pub table Field | label: Str                  | is_booked: Bool {
+  from          | "where it starts"           | true
+  to            | "where it ends"             | true
+  due_out       | "when it was due to leave"  | true
+  due_in        | "when it was due to arrive" | true
+  carrier       | "the carrier"               | true
+  fate          | "what happened"             | false
+  left          | "when you left"             | false
+  arrived       | "when you arrived"          | false
+}
+
+// An answer that's only missing has no `mistake`.
+pub data Problem { leg_id: Int, field: Field, mistake: Text? }
+
+// `legs` goes as far as the booked times can be read, even if there are problems.
+pub data Reading { legs: List<Leg> = [], problems: List<Problem> = [] }
+
+pub fn read_trip(answers: Trip) -> Reading {
+  var reading = Reading {}
+  for position, given in answers.legs {
+    var leg = reading.read_booked(given, carrier_name(answers, given)) else continue
+    if position > reading.legs.size { continue }
+    reading.read_outcome(given, edit leg)
+    reading.check_order(given.id, leg)
+    reading.legs.push(leg)
+  }
+
+  reading
+}
+
+pub fn Reading.settle(self, answers: Trip) -> Settlement? {
+  if not @problems.is_empty() { return none }
+  entered = answers.receipts.map(receipt => read_receipt(answers, receipt))
+  claims.settle(@legs, entered, Charter { has_guarantee: answers.has_guarantee })
+}
+
+pub fn Reading.mistake_in(self, leg_id: Int, field: Field) -> Text? {
+  @problems.first_where(problem => problem.leg_id == leg_id and problem.field == field)?.mistake
+}
+
+pub table explain(unclear: Unclear) -> Str? {
+  :blank         => none
+  :unlikely_year => "Check the year. It has to be from 2000 to 2099."
+  :skipped       => "The clocks went forward there, and skipped this time."
+  :repeated      => "The clocks went back there, so this time came twice. Say which it was."
+}
+
+// A carrier keeps its first spelling, so that "KLM" and "klm " get one claim.
+fn carrier_name(answers: Trip, given: LegAnswers) -> Text {
+  wanted = carrier_key(given.carrier)
+  first = answers.legs.first_where(leg => carrier_key(leg.carrier) == wanted) else given
+  unicode.trim(first.carrier)
+}
+
+fn carrier_key(name: Str) -> Text { unicode.name_key(name).replace(" ", "") }
+
+fn Reading.read_booked(edit self, given: LegAnswers, carrier: Str) -> Leg? {
+  due_out = @read_end(given.id, given.from, :from, given.due_out, :due_out)
+  due_in = @read_end(given.id, given.to, :to, given.due_in, :due_in)
+  if carrier.is_empty() { @report(given.id, :carrier, none) }
+
+  Leg {
+    carrier,
+    from: given.from.label(),
+    to: given.to.label(),
+    link: given.link,
+    due_out: try due_out,
+    due_in: try due_in,
+    fate: given.fate,
+    reason: given.reason,
+    left: none,
+    arrived: none,
+  }
+}
+
+fn Reading.read_end(
+  edit self,
+  leg_id: Int,
+  place: Place,
+  place_field: Field,
+  due: Stamp,
+  time_field: Field,
+) -> When? {
+  if not place.is_complete() { @report(leg_id, place_field, none) }
+  if due.date is none or due.time is none { @report(leg_id, time_field, none) }
+  @read_time(leg_id, time_field, due, place)
+}
+
+fn Reading.read_time(edit self, leg_id: Int, field: Field, entered: Stamp, place: Place) -> When? {
+  entered.resolve(place.zone) catch unclear {
+    if explain(unclear) is some(mistake) { @report(leg_id, field, mistake) }
+    return none
+  }
+}
+
+fn Reading.read_outcome(edit self, given: LegAnswers, edit leg: Leg) {
+  match given.fate {
+    :unanswered => {}
+    :on_time => (leg.left, leg.arrived) = (some(leg.due_out), some(leg.due_in))
+    :delayed | :canceled | :bumped | :missed => {
+      leg.left = @read_time(given.id, :left, given.left, given.from)
+      leg.arrived = @read_time(given.id, :arrived, given.arrived, given.to)
+    }
+  }
+}
+
+fn Reading.check_order(edit self, leg_id: Int, leg: Leg) {
+  if is_before(leg.due_out, @legs.last()?.due_in) {
+    @report(leg_id, :due_out, "This is before the previous leg was due to arrive. Check the date.")
+  }
+
+  if not is_before(leg.due_out, leg.due_in) {
+    @report(
+      leg_id,
+      :due_in,
+      "With the time zones counted, this isn't after the departure. Was it the next day?",
+    )
+  }
+
+  // A canceled service may be replaced by an earlier one.
+  for (field, time) in [(Field.left, leg.left), (Field.arrived, leg.arrived)] {
+    if leg.fate is :delayed | :bumped | :missed
+        and time is some(known)
+        and elapsed(known, leg.due_out) > max_minutes_early {
+      @report(leg_id, field, "This is well before the booked departure. Was it the next day?")
+    }
+  }
+
+  last_seen = @legs.filter_map(earlier => earlier.arrived else earlier.left).last()
+  if leg.fate == :on_time {
+    if is_before(leg.left, last_seen) {
+      @report(leg_id, :fate, "You hadn't arrived yet when this was due to leave. Did you miss it?")
+    }
+  } else if is_before(leg.left, last_seen) {
+    @report(leg_id, :left, "You hadn't arrived here yet. Check the date.")
+  } else if is_before(leg.arrived, leg.left else last_seen) {
+    @report(
+      leg_id,
+      :arrived,
+      "With the time zones counted, this is before you left. Was it the next day?",
+    )
+  }
+}
+
+// This is false unless both times are known.
+fn is_before(first: When?, second: When?) -> Bool {
+  first is some(start) and second is some(end) and elapsed(start, end) > 0
+}
+
+// A field shows only its first problem.
+fn Reading.report(edit self, leg_id: Int, field: Field, mistake: Text?) {
+  if @problems.any(problem => problem.leg_id == leg_id and problem.field == field) { return }
+  @problems.push(Problem { leg_id, field, mistake })
+}
+
+fn read_receipt(answers: Trip, given: ReceiptAnswers) -> Receipt {
+  paid = some(given.paid.resolve(answers.zone_at(given.leg_id))) catch _ { none }
+  Receipt {
+    what: given.title(),
+    kind: given.kind,
+    amount: given.amount,
+    stop: answers.position_of(given.leg_id),
+    paid,
+  }
+}

@@ -1,0 +1,56 @@
+import ./samples { Sample }
+import ./stamps { stamp }
+
+fn owed(answers: Trip) -> List<(Text, Int)>? {
+  settled = try read_trip(answers).settle(answers)
+  settled.claims.map(made => (made.carrier, settled.owed_in(made)))
+}
+
+fn faulty_fields(change: fn(edit Trip)) -> List<Field> {
+  var answers = Sample.nine_hours.trip()
+  change(edit answers)
+  expect owed(answers) is none
+  read_trip(answers).problems.map(problem => problem.field)
+}
+
+test "the samples come to what was worked out by hand" {
+  expect owed(Sample.nine_hours.trip())
+    == some([("Thistle Air", 250_00 + 14_50), ("Northlight", 600_00 + 41_80 + 180_00)])
+  expect owed(Sample.two_tickets.trip()) == some([("Atlas Blue", 250_00 + 22_00)])
+  expect owed(Sample.clock_change.trip()) == some([("Prairie Jet", 26_40)])
+}
+
+test "two spellings of a carrier get one claim" {
+  var answers = Sample.nine_hours.trip()
+  answers.legs[1].carrier = " thistle  AIR"
+  expect owed(answers) == some([("Thistle Air", 1086_30)])
+}
+
+test "a missing arrival holds back only what depends on it" {
+  var answers = Sample.nine_hours.trip()
+  answers.legs[2].arrived.time = none
+  expect owed(answers) == some([("Thistle Air", 264_50), ("Northlight", 221_80)])
+}
+
+test "a blank trip has answers missing, but no mistakes" {
+  problems = read_trip(Trip {}).problems
+  expect problems.size == 5 and problems.all(problem => problem.mistake is none)
+}
+
+test "times that contradict each other stop the claims" {
+  expect faulty_fields(it => it.legs[0].due_in = stamp("2026-11-12 10:00")) == [:due_in]
+  expect faulty_fields(it => it.legs[1].due_out = stamp("2026-11-12 11:29")) == [:due_out]
+  expect faulty_fields(it => it.legs[2].left = stamp("2026-11-12 05:20")) == [:left]
+  expect faulty_fields(it => it.legs[2].left = stamp("2026-11-12 21:59")) == [:left]
+  expect faulty_fields(it => it.legs[0].left = stamp("2026-11-12 00:10")) == [:left]
+  expect faulty_fields(it => it.legs[2].arrived = stamp("2026-11-13 00:19")) == [:arrived]
+  expect faulty_fields(it => {
+    it.legs[1].arrived = stamp("2026-11-12 22:16")
+    it.legs[2].fate = :on_time
+  }) == [:fate]
+}
+
+test "a leg that can't be read is never skipped in silence" {
+  expect faulty_fields(it => it.legs[1].to.zone = "Nowhere/Atlantis") == [:to]
+  expect faulty_fields(it => it.legs[1].due_out.time = none) == [:due_out]
+}
