@@ -56,6 +56,13 @@ pub Trip is Json
 // A place with the zone that its name implies, if the page knows it.
 pub fn place(name: Str) -> Place { Place { name, zone: places.named(name)?.zone else "" } }
 
+// A zone that was chosen by hand outlasts a correction to the name, but one that was implied
+// doesn't.
+pub fn Place.renamed(self, name: Str) -> Place {
+  is_by_hand = not @name.is_blank() and places.named(@name) is none and places.named(name) is none
+  if is_by_hand { Place { name, zone: @zone } } else { place(name) }
+}
+
 // Someone who typed just a code still gets the place's name in their letter.
 pub fn Place.label(self) -> Text { places.named(@name)?.name else @name.trim() }
 

@@ -1,0 +1,162 @@
+// The first step asks for the journey as it was booked.
+import icons { Icon }
+import widgets/dialog
+import ../interview/trip { LegAnswers }
+import ../rules/clock { elapsed }
+import ../rules/journey { Link, booked_layover }
+import ../saved
+import ../words/figures
+import ./inputs { Choice, PlaceField, StampField }
+
+pub view BookedStep() {
+  for position, leg in saved.answers.legs {
+    if position > 0 { <Connection leg={leg} position={position}/> }
+    <BookedLeg leg={leg} position={position}/>
+  }
+  <button class="add" on.click={saved.change(it => it.insert_leg(it.legs.size))}>
+    <Icon name={icons.plus}/>"Add the next leg"
+  </button>
+}
+
+action remove_leg(id: Int) {
+  skip if running
+
+  detail = "Its times and what happened to it will be forgotten."
+  if await dialog.confirm(
+    "Remove this leg?",
+    detail: detail,
+    accept: "Remove",
+    is_destructive: true,
+  ) {
+    saved.change(it => it.remove_leg(id))
+  }
+}
+
+view BookedLeg(leg: LegAnswers, position: Size) {
+  <article class="ticket" id="leg-{position + 1}" aria-label="Leg {position + 1}">
+    <LegHeader id={leg.id} position={position}/>
+    <div class="pair">
+      <div class="stack from">
+        <PlaceField
+          label="From"
+          place={leg.from}
+          on.change={saved.change_leg(leg.id, it => it.from = copy value)}
+        />
+        <StampField
+          label="Due to leave"
+          stamp={leg.due_out}
+          zone={leg.from.zone}
+          mistake={saved.journey.mistake_in(leg.id, :due_out)}
+          on.change={saved.change_leg(leg.id, it => it.set_due_out(value))}
+        />
+      </div>
+      <div class="stack to">
+        <PlaceField
+          label="To"
+          place={leg.to}
+          on.change={saved.change_leg(leg.id, it => it.to = copy value)}
+        />
+        <StampField
+          label="Due to arrive"
+          stamp={leg.due_in}
+          zone={leg.to.zone}
+          mistake={saved.journey.mistake_in(leg.id, :due_in)}
+          on.change={saved.change_leg(leg.id, it => it.due_in = value)}
+        />
+      </div>
+    </div>
+    <CarrierFields leg={leg} starts_booking={position == 0 or leg.link != :together}/>
+  </article>
+}
+
+view LegHeader(id: Int, position: Size) {
+  number = position + 1
+
+  <header>
+    <h3>"Leg {number}"</h3>
+    if saved.journey.legs.get(position) is some(leg) and elapsed(leg.due_out, leg.due_in) > 0 {
+      <span class="muted length">
+        "{figures.span(elapsed(leg.due_out, leg.due_in))} · "
+        "{figures.offset(leg.due_out)} to {figures.offset(leg.due_in)}"
+      </span>
+    }
+    <button
+      class="ghost icon small end"
+      aria-label="Insert a leg before leg {number}"
+      data-tip="Insert a leg before this one"
+      on.click={saved.change(it => if it.position_of(id) is some(at) { it.insert_leg(at) })}
+    >
+      <Icon name={icons.between_horizontal_start}/>
+    </button>
+    if saved.answers.legs.size > 1 {
+      <button
+        class="ghost icon small"
+        aria-label="Remove leg {number}"
+        data-tip="Remove this leg"
+        on.click={remove_leg(id)}
+      >
+        <Icon name={icons.trash_2}/>
+      </button>
+    }
+  </header>
+}
+
+view CarrierFields(leg: LegAnswers, starts_booking: Bool) {
+  <div class="stub">
+    <label class="carrier">
+      "Carrier"
+      <input
+        value={leg.carrier}
+        on.input={saved.change_leg(leg.id, it => it.carrier = copy value)}
+      />
+    </label>
+    <label>
+      "Flight or train number"
+      <input
+        placeholder="Optional"
+        value={leg.service}
+        on.input={saved.change_leg(leg.id, it => it.service = copy value)}
+      />
+    </label>
+    if starts_booking {
+      <label class="reference">
+        "Booking reference"
+        <input
+          placeholder="If you have it"
+          value={leg.reference}
+          on.input={saved.change_leg(leg.id, it => it.reference = copy value)}
+        />
+      </label>
+    }
+  </div>
+}
+
+table link_label(link: Link) -> Str {
+  :together => "One booking"
+  :separate => "Bought separately"
+  :unsure   => "Not sure"
+}
+
+view Connection(leg: LegAnswers, position: Size) {
+  legs = saved.journey.legs
+
+  <fieldset class="connection link-{leg.link.name}" id="link-{position + 1}">
+    <legend>"How did you buy legs {position} and {position + 1}?"</legend>
+    <div class="choices">
+      for link in Link.all {
+        <Choice
+          is_chosen={leg.link == link}
+          on.click={saved.change_leg(leg.id, it => it.link = link)}
+        >
+          {link_label(link)}
+        </Choice>
+      }
+      if legs.get(position - 1) is some(inbound) and legs.get(position) is some(onward) {
+        layover = booked_layover(inbound, onward)
+        if layover >= 0 {
+          <small class="muted">"{figures.span(layover)} between them"</small>
+        }
+      }
+    </div>
+  </fieldset>
+}

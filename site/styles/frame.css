@@ -1,0 +1,57 @@
+/* The page is tickets on a paper ground, under a departure board. */
+:root {
+  --radius: 8px;
+  --font-size: 15px;
+  --font-serif: "Iowan Old Style", Charter, Georgia, "Liberation Serif", serif;
+  --font-board: ui-monospace, "SF Mono", Menlo, Consolas, "DejaVu Sans Mono", monospace;
+  --paper: light-dark(#f5f1e8, #12161d);
+  --ticket: light-dark(#fff, #1b212b);
+  --rule: light-dark(#ddd5c4, #333c4a);
+  --board: #0f1c30;
+  --board-text: #eef2f8;
+  --board-muted: #a3b3ca;
+  --amber: #ffc247;
+  --gutter: max(1rem, (100% - 76rem) / 2);
+}
+
+body { background: var(--paper); }
+
+h1, h2 { font-family: var(--font-serif); font-weight: 600; letter-spacing: -0.01em; }
+
+.masthead {
+  display: flex;
+  align-items: center;
+  gap: 0.25rem;
+  min-height: 3.75rem;
+  padding: 0 var(--gutter);
+  background: var(--board);
+  color: var(--board-text);
+}
+
+.wordmark {
+  display: flex;
+  align-items: center;
+  gap: 0.6rem;
+  margin-inline-end: auto;
+  color: inherit;
+  font: 600 1.15rem var(--font-serif);
+  text-decoration: none;
+}
+
+.wordmark svg { color: var(--amber); }
+
+.interview { padding: 1rem var(--gutter) 4rem; }
+
+.ticket {
+  display: grid;
+  gap: 1rem;
+  padding: 1.1rem 1.25rem 1.25rem;
+  border: 1px solid var(--rule);
+  border-radius: 14px;
+  background: var(--ticket);
+  scroll-margin: 5rem;
+}
+
+.ticket > * { min-width: 0; margin-block: 0; }
+.ticket > header { display: flex; flex-wrap: wrap; align-items: center; gap: 0.25rem 0.75rem; }
+.ticket h3 { margin: 0; font-size: 1.1rem; }
