@@ -2,13 +2,14 @@
 import icons { Icon }
 import widgets/dialog
 import widgets/tooltips
-import ./views/booked { BookedStep }
+import ./steps
+import ./views/interview { Interview }
 
 view Page() {
-  <header class="masthead">
+  <header class="masthead" id="top">
     <span class="wordmark"><Icon name={icons.plane_landing}/>"What My Delayed Trip Owes"</span>
   </header>
-  <main class="interview"><div class="questions"><BookedStep/></div></main>
+  <Interview step={steps.current else :booked}/>
   <dialog.ConfirmDialog/>
   <tooltips.Tooltips/>
 }

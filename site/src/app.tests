@@ -1,5 +1,6 @@
 import test_tabs { css, open_tab, role }
-import ./driving { enter_end, enter_first_leg, enter_time }
+import ./driving { choose, enter_end, enter_first_leg, enter_time, open_trip }
+import ./interview/samples { Sample }
 
 with test_tabs
 
@@ -43,4 +44,39 @@ test "a second leg goes on from the first, and is removed only after a question"
   tab.click("Remove leg 1")
   tab.click("Remove")
   expect tab.texts(css(".length")) == ["2 h 30 min · UTC to UTC+1"]
+}
+
+test "each leg shows how late it was, and how much time was left to catch it" {
+  tab = open_trip(Sample.nine_hours.trip(), "happened")
+  expect tab.texts(css(".ticket .badge")) == ["3 h 10 min late", "1 h 15 min late", "9 h late"]
+  expect tab.texts(css(".standing")) == [
+    "You reached Amsterdam 3 h 50 min before this leg was due to leave.",
+    "You reached Reykjavík 15 min before this leg was due to leave.",
+  ]
+}
+
+test "changing an answer and changing it back loses no times" {
+  tab = open_trip(Sample.two_tickets.trip(), "happened")
+  choose(tab, "#leg-2", "On time")
+  expect tab.has_text(css("#leg-2 .mistake"), "Did you miss it?")
+  choose(tab, "#leg-2", "I missed it")
+  expect tab.texts(css("#leg-2 .badge")) == ["11 h 30 min late"]
+}
+
+test "a time that came twice is asked about" {
+  tab = open_trip(Sample.clock_change.trip(), "happened")
+  tab.type(css("#leg-2 .to [type=time]"), "01:30")
+  expect tab.has_text(css("#leg-2 .mistake"), "came twice")
+  tab.type(css("#leg-2 .to select"), "Before the clocks went back")
+  expect tab.texts(css("#leg-2 .badge")) == ["2 h 10 min late"]
+  tab.type(css("#leg-2 .to select"), "After the clocks went back")
+  expect tab.texts(css("#leg-2 .badge")) == ["3 h 10 min late"]
+}
+
+test "the browser's Back returns to the step before" {
+  tab = open_tab("/?step=booked")
+  tab.click("Next: What happened")
+  expect tab.texts(css("h1")) == ["What happened at each stop?"]
+  tab.back()
+  expect tab.texts(css("h1")) == ["What did you book?"]
 }

@@ -1,5 +1,7 @@
 // Steps that the page tests share.
+import json
 import test_tabs { BrowserTab, css, open_tab }
+import ./interview/trip { Trip }
 
 // Fills in a date and a time, which are given as in "2026-03-09 14:05".
 pub fn enter_time(tab: BrowserTab, within: Str, written: Str) {
@@ -19,4 +21,14 @@ pub fn enter_first_leg(tab: BrowserTab) {
   enter_end(tab, "#leg-1 .from", "jfk", "2026-01-10 22:30")
   enter_end(tab, "#leg-1 .to", "heath", "2026-01-11 10:30")
   tab.type(css("#leg-1 .carrier input"), "Gannet")
+}
+
+pub fn open_trip(answers: Trip, step: Str) -> BrowserTab {
+  tab = open_tab("/?step={step}")
+  tab.store(:local, "trip", json.encode(answers))
+  tab
+}
+
+pub fn choose(tab: BrowserTab, within: Str, answer: Str) {
+  tab.click(css("{within} .choice", text: answer))
 }

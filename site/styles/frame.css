@@ -55,3 +55,22 @@ h1, h2 { font-family: var(--font-serif); font-weight: 600; letter-spacing: -0.01
 .ticket > * { min-width: 0; margin-block: 0; }
 .ticket > header { display: flex; flex-wrap: wrap; align-items: center; gap: 0.25rem 0.75rem; }
 .ticket h3 { margin: 0; font-size: 1.1rem; }
+
+.steps { margin-bottom: 1.75rem; }
+.steps [role="tab"] { gap: 0.5rem; min-height: 3rem; }
+
+.step-number {
+  display: grid;
+  place-items: center;
+  width: 1.6rem;
+  height: 1.6rem;
+  border: 1px solid var(--input);
+  border-radius: 50%;
+  font-size: 0.8rem;
+}
+
+[aria-selected="true"] .step-number { border-color: var(--primary); background: var(--primary); color: var(--primary-foreground); }
+
+.step h1 { font-size: 2rem; outline: none; }
+.onward { margin-top: 0.5rem; }
+.onward button { min-height: 2.75rem; padding-inline: 1.1rem; }

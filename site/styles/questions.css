@@ -39,3 +39,6 @@ legend { margin-bottom: 0.35rem; padding: 0; font-size: inherit; font-weight: 50
 
 .add { min-height: 3rem; border: 2px dashed var(--rule); border-radius: 14px; background: none; box-shadow: none; }
 .add:hover { background: var(--ticket); }
+
+.schedule, .standing { flex-basis: 100%; margin: 0; font-size: 0.9rem; }
+.standing { margin-top: 0.5rem; padding: 0.5rem 0.75rem; border-radius: var(--radius); background: var(--paper); }

@@ -1,0 +1,54 @@
+// The frame around the steps: their tabs, a heading, and the way back and on.
+import icons { Icon }
+import widgets/tabs
+import ../steps { Step }
+import ./booked { BookedStep }
+import ./happened { HappenedStep }
+
+pub view Interview(step: Step) {
+  <main class="interview">
+    <tabs.Tabs
+      id="steps"
+      class="steps"
+      aria-label="Steps"
+      items={Step.all}
+      selected={step}
+      on.select={steps.go_to(value)}
+    >
+      view label(item) {
+        <span class="step-number" aria-hidden="true">"{Int(item) + 1}"</span>
+        <span class="step-name">{item.label}</span>
+      }
+    </tabs.Tabs>
+    <tabs.Panel id="steps" class="step step-{step.name}">
+      <div class="questions">
+        <hgroup><h1 id="heading" tabindex="-1">{step.heading}</h1><p>{step.hint}</p></hgroup>
+        match step {
+          :booked => <BookedStep/>
+          :happened => <HappenedStep/>
+        }
+        <Onward step={step}/>
+      </div>
+    </tabs.Panel>
+  </main>
+}
+
+view Onward(step: Step) {
+  fn turn_to(next: Step) {
+    Window.focus("heading")
+    steps.go_to(next)
+  }
+
+  <footer class="row onward">
+    if Step.all.get(Int(step) - 1) is some(previous) {
+      <button class="ghost" on.click={turn_to(previous)}>
+        <Icon name={icons.arrow_left}/>"Back"
+      </button>
+    }
+    if Step.all.get(Int(step) + 1) is some(next) {
+      <button class="primary end" on.click={turn_to(next)}>
+        "Next: {next.label}"<Icon name={icons.arrow_right}/>
+      </button>
+    }
+  </footer>
+}
