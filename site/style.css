@@ -1,5 +1,6 @@
 @import "stet/look";
 @import "./styles/frame.css";
 @import "./styles/questions.css";
+@import "./styles/chart.css";
 
 @palette { color: #1d4e89 }

@@ -74,3 +74,10 @@ h1, h2 { font-family: var(--font-serif); font-weight: 600; letter-spacing: -0.01
 .step h1 { font-size: 2rem; outline: none; }
 .onward { margin-top: 0.5rem; }
 .onward button { min-height: 2.75rem; padding-inline: 1.1rem; }
+
+.step { display: grid; grid-template-columns: minmax(0, 1fr); gap: 2rem; align-items: start; padding: 0; }
+
+@media (min-width: 64rem) {
+  .step { grid-template-columns: minmax(0, 1fr) 30rem; }
+  .so-far { position: sticky; top: 1rem; }
+}

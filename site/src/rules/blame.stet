@@ -60,6 +60,22 @@ pub fn origin(legs: [Leg], index: Size, terms: Charter) -> Size {
   if miss(legs, index, terms) == :knock_on { origin(legs, index - 1, terms) } else { index }
 }
 
+// The position of the leg whose trouble made the whole journey end late. This follows a delay even
+// between separate bookings, since it says what happened, and not who pays.
+pub fn decisive_leg(legs: [Leg]) -> Size? {
+  claim if result is some(index) { index < legs.size }
+
+  if not (try legs.last()).is_late() { return none }
+
+  var index = legs.size - 1
+  while index > 0 and legs[index - 1].is_late() {
+    if miss(legs, index, Charter {}) is not some(:knock_on | :separate_booking) { break }
+    index -= 1
+  }
+
+  index
+}
+
 // What a leg's own carrier bears for the trouble that began on that leg.
 pub fn liability(legs: [Leg], index: Size, terms: Charter) -> Liability {
   require index < legs.size

@@ -60,3 +60,9 @@ test "legs are grouped into bookings" {
   legs = [leg("A", 0), leg("A", 200, link: :unsure), leg("B", 400), leg("B", 600, link: :separate)]
   expect journey.bookings(legs) == [(0, 0), (1, 2), (3, 3)]
 }
+
+test "the delay that mattered is the one that reached the end, whoever pays for it" {
+  expect decisive_leg(connection(100, 90, each(Link.together, Link.separate))) == 0
+  expect decisive_leg(connection(100, 10, :together)) == 1
+  expect decisive_leg([late(leg("A", 0), :delayed, 300), leg("B", 600)]) is none
+}

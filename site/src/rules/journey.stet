@@ -31,6 +31,8 @@ pub data Leg {
 // This is negative for an early arrival, and none while the arrival isn't known.
 pub fn Leg.minutes_late(self) -> Int? { elapsed(@due_in, try @arrived) }
 
+pub fn Leg.is_late(self) -> Bool { (@minutes_late() else 0) > 0 }
+
 pub fn booked_layover(inbound: Leg, onward: Leg) -> Int { elapsed(inbound.due_in, onward.due_out) }
 
 // The time that was really left to change, which is negative if the onward leg was already due out.

@@ -1,8 +1,10 @@
 // The frame around the steps: their tabs, a heading, and the way back and on.
 import icons { Icon }
 import widgets/tabs
+import ../saved
 import ../steps { Step }
 import ./booked { BookedStep }
+import ./chart { Chart }
 import ./happened { HappenedStep }
 
 pub view Interview(step: Step) {
@@ -29,6 +31,7 @@ pub view Interview(step: Step) {
         }
         <Onward step={step}/>
       </div>
+      <SoFar/>
     </tabs.Panel>
   </main>
 }
@@ -51,4 +54,14 @@ view Onward(step: Step) {
       </button>
     }
   </footer>
+}
+
+view SoFar() {
+  <aside class="board so-far" aria-label="Your journey">
+    <h2 class="eyebrow">"Your journey"</h2>
+    if saved.journey.legs.is_empty() {
+      <p>"It'll be drawn here as soon as the first leg has its places and times."</p>
+    }
+    <Chart answers={saved.answers} legs={saved.journey.legs}/>
+  </aside>
 }
