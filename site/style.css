@@ -2,5 +2,6 @@
 @import "./styles/frame.css";
 @import "./styles/questions.css";
 @import "./styles/chart.css";
+@import "./styles/receipts.css";
 
 @palette { color: #1d4e89 }

@@ -1,6 +1,7 @@
 // What My Delayed Trip Owes: an interview that turns a disrupted journey into claims.
 import icons { Icon }
 import widgets/dialog
+import widgets/toasts
 import widgets/tooltips
 import ./steps
 import ./views/interview { Interview }
@@ -11,5 +12,6 @@ view Page() {
   </header>
   <Interview step={steps.current else :booked}/>
   <dialog.ConfirmDialog/>
+  <toasts.ToastList/>
   <tooltips.Tooltips/>
 }

@@ -1,9 +1,11 @@
 // The trip that's being worked on, which is kept in the browser, and all that follows from it.
 import storage
+import widgets/toasts
 import ./interview/reading { read_trip }
 import ./interview/trip { LegAnswers, Trip }
 
-live slot = storage.slot("trip", Trip {})
+// Another tab may have opened a different trip, which Undo mustn't put a receipt into.
+live slot = storage.slot("trip", Trip {}, on.outside_change: remove_receipt.stop())
 
 pub live answers = @slot.value
 pub live journey = read_trip(@answers)
@@ -14,4 +16,15 @@ pub fn change(make_change: pure fn(edit Trip)) { @slot.change(make_change) }
 // This does nothing if another tab has removed the leg.
 pub fn change_leg(id: Int, make_change: pure fn(edit LegAnswers)) {
   @slot.change(it => if it.position_of(id) is some(at) { make_change(edit it.legs[at]) })
+}
+
+pub action remove_receipt(id: Int) {
+  overlap if running
+
+  position = @answers.receipts.find_where(receipt => receipt.id == id) else return
+  removed = copy @answers.receipts[position]
+  change(it => it.receipts.retain(receipt => receipt.id != id))
+  if await toasts.show_with_button("Removed “{removed.title()}”.", "Undo") {
+    change(it => it.receipts.insert(min(position, it.receipts.size), removed))
+  }
 }

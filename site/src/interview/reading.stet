@@ -52,7 +52,12 @@ pub fn Reading.mistake_in(self, leg_id: Int, field: Field) -> Text? {
   @problems.first_where(problem => problem.leg_id == leg_id and problem.field == field)?.mistake
 }
 
-pub table explain(unclear: Unclear) -> Str? {
+pub fn mistake_in_stamp(entered: Stamp, zone: Str) -> Text? {
+  _ = entered.resolve(zone) catch unclear { return try explain(unclear) }
+  none
+}
+
+table explain(unclear: Unclear) -> Str? {
   :blank         => none
   :unlikely_year => "Check the year. It has to be from 2000 to 2099."
   :skipped       => "The clocks went forward there, and skipped this time."

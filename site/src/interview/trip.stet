@@ -106,6 +106,22 @@ pub fn Trip.remove_leg(edit self, id: Int) {
 
 pub fn Trip.position_of(self, leg_id: Int?) -> Size? { @legs.find_where(leg => leg.id == leg_id) }
 
+// A receipt to fill in, which starts at the first stop where something went wrong.
+pub fn Trip.blank_receipt(self) -> ReceiptAnswers {
+  disrupted = @legs.first_where(leg => leg.fate is not (:unanswered | :on_time))
+  @filed_under(ReceiptAnswers { id: 0 }, disrupted?.id)
+}
+
+// Moves a receipt to a leg's stop, and to that leg's day unless it already has a time.
+pub fn Trip.filed_under(self, receipt: ReceiptAnswers, leg_id: Int?) -> ReceiptAnswers {
+  var filed = ReceiptAnswers { ..receipt, leg_id }
+  if filed.paid.time is none and @position_of(leg_id) is some(at) {
+    filed.paid.date = @legs[at].due_out.date
+  }
+
+  filed
+}
+
 // Replaces the receipt that has this one's id, or else adds it under a new id.
 pub fn Trip.save_receipt(edit self, receipt: ReceiptAnswers) {
   if @receipts.find_where(other => other.id == receipt.id) is some(at) {

@@ -6,6 +6,7 @@ import ../steps { Step }
 import ./booked { BookedStep }
 import ./chart { Chart }
 import ./happened { HappenedStep }
+import ./receipt_list { ReceiptsStep }
 
 pub view Interview(step: Step) {
   <main class="interview">
@@ -28,6 +29,7 @@ pub view Interview(step: Step) {
         match step {
           :booked => <BookedStep/>
           :happened => <HappenedStep/>
+          :receipts => <ReceiptsStep/>
         }
         <Onward step={step}/>
       </div>

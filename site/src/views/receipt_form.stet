@@ -1,0 +1,72 @@
+// The dialog that adds a receipt or changes one. Nothing is kept until it's saved.
+import widgets/dialog
+import ../interview/reading
+import ../interview/trip { ReceiptAnswers }
+import ../rules/waits { Expense }
+import ../saved
+import ./inputs { Choice, StampField }
+
+type Dollars = Decimal(2)
+type Price = Dollars where 0 < it <= 1_000_000, "Enter a sum from 0.01 to 1000000."
+
+pub view ReceiptForm(receipt: ReceiptAnswers, on.close) {
+  var draft = receipt
+  var price = Price.of(Dollars.units(receipt.amount))
+  live zone = saved.answers.zone_at(@draft.leg_id)
+  live mistake = reading.mistake_in_stamp(@draft.paid, @zone)
+
+  fn save() {
+    entered = @price else return
+    finished = ReceiptAnswers { ..@draft, amount: entered.units }
+    saved.change(it => it.save_receipt(finished))
+    on.close()
+  }
+
+  <dialog.AlertDialog role="dialog" aria-label="Receipt" on.close={on.close()}>
+    <form class="receipt-form" on.submit={save()}>
+      <h2>"Receipt"</h2>
+      <div class="choices" role="group" aria-label="Kind of expense">
+        for kind in Expense.all {
+          <Choice is_chosen={@draft.kind == kind} on.click={@draft.kind = kind}>
+            {kind.label}
+          </Choice>
+        }
+      </div>
+      <label>
+        "Amount in US dollars"
+        <input inputmode="decimal" required autofocus value={edit @price}/>
+      </label>
+      <label>"What it was for" <input placeholder="Optional" value={edit @draft.what}/></label>
+      <StopField
+        leg_id={@draft.leg_id}
+        on.change={@draft = saved.answers.filed_under(@draft, value)}
+      />
+      <StampField
+        label={if @draft.kind == :lodging { "When you checked in" } else { "When you paid" }}
+        stamp={@draft.paid}
+        zone={@zone}
+        mistake={@mistake}
+        on.change={@draft.paid = value}
+      />
+      <label><input type="checkbox" checked={edit @draft.has_copy}/>"I have a copy to send"</label>
+      <footer>
+        <button type="button" on.click={on.close()}>"Cancel"</button>
+        <button class="primary" disabled={@mistake is not none}>"Save"</button>
+      </footer>
+    </form>
+  </dialog.AlertDialog>
+}
+
+view StopField(leg_id: Int?, on.change: Int?) {
+  live chosen = if saved.answers.position_of(leg_id) is none { none } else { leg_id }
+
+  <label>
+    "Where you were waiting"
+    <select value={@chosen} on.change={on.change(value)}>
+      <option value="">"Not sure"</option>
+      for position, leg in saved.answers.legs {
+        <option value="{leg.id}">"{leg.from.label()} (before leg {position + 1})"</option>
+      }
+    </select>
+  </label>
+}

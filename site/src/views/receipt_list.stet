@@ -1,0 +1,102 @@
+// The third step lists the receipts, each with who pays for it.
+import fields
+import icons { Icon }
+import extra/data_table { column }
+import ../interview/trip { ReceiptAnswers }
+import ../rules/claims { Settlement }
+import ../saved
+import ../words/figures { money }
+import ../words/rulings { explain_allowance, explain_ruling }
+import ./receipt_form { ReceiptForm }
+
+data Row { id: Int, what: Text, whereabouts: Text, paid: Text, claimed: Text, payer: Text }
+Row is fields.Fields
+
+fn row_for(receipt: ReceiptAnswers, position: Size, settlement: Settlement?) -> Row {
+  var row = Row {
+    id: receipt.id,
+    what: receipt.title(),
+    whereabouts: "",
+    paid: money(receipt.amount),
+    claimed: "–",
+    payer: "Not known until the journey is in order",
+  }
+
+  settled = settlement else return row
+  ruling = settled.rulings[position]
+  row.payer = explain_ruling(ruling, settled)
+  if ruling.amount() > 0 { row.claimed = money(ruling.amount()) }
+  if ruling.receipt.stop is some(stop) and ruling.receipt.paid is some(paid) {
+    row.whereabouts = "{settled.legs[stop].from}, {figures.hour(paid)}"
+  }
+
+  row
+}
+
+pub view ReceiptsStep() {
+  var open: ReceiptAnswers? = none
+
+  if saved.settlement is some(settled) { <Allowances settled={settled}/> }
+  <div class="ticket receipts" tabindex="-1">
+    <ReceiptTable
+      on.open={@open = saved.answers.receipts.first_where(receipt => receipt.id == value)}
+    />
+  </div>
+  <button class="add" on.click={@open = saved.answers.blank_receipt()}>
+    <Icon name={icons.plus}/>"Add a receipt"
+  </button>
+  if @open is some(receipt) {
+    <ReceiptForm key={receipt.id} receipt={receipt} on.close={@open = none}/>
+  }
+}
+
+view Allowances(settled: Settlement) {
+  <dl class="allowances">
+    for stop, leg in settled.legs key stop {
+      sentence = explain_allowance(settled, stop) else continue
+      <div><dt>{leg.from}</dt><dd>{sentence}</dd></div>
+    }
+  </dl>
+}
+
+view ReceiptTable(on.open: Int) {
+  live rows = List.filled_by(
+    saved.answers.receipts.size,
+    at => row_for(saved.answers.receipts[at], at, saved.settlement),
+  )
+  live columns = [
+    column("what", "Receipt", sortable: false),
+    column("paid", "Paid", sortable: false, numeric: true, cell_class: "paid"),
+    column("claimed", "Claimed", sortable: false, numeric: true, cell_class: "claimed"),
+    column("payer", "Who pays", sortable: false, cell_class: "payer"),
+    data_table.actions_column("Actions", width: 88),
+  ]
+  live table = data_table.table(@rows, row => "{row.id}", @columns, is_paged: false)
+
+  <data_table.Table
+    table={@table}
+    label="Receipts"
+    empty="No receipts yet. You can claim compensation without any."
+  >
+    view cell(row, field) {
+      match field {
+        "what" => <div class="what">
+          <b>{row.what}</b><small class="muted">{row.whereabouts}</small>
+        </div>
+        "paid" | "claimed" | "payer" => "{@table.cell_text(row, field)}"
+        else => <div class="row-buttons">
+          <button class="ghost icon small" aria-label="Edit {row.what}" on.click={on.open(row.id)}>
+            <Icon name={icons.pencil}/>
+          </button>
+          <button
+            class="ghost icon small"
+            aria-label="Remove {row.what}"
+            on.click={saved.remove_receipt(row.id)}
+          >
+            <Icon name={icons.trash_2}/>
+          </button>
+        </div>
+      }
+    }
+  </data_table.Table>
+}

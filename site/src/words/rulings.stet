@@ -1,0 +1,42 @@
+// Says what the charter allows at a stop, and why a receipt is or isn't claimed.
+import ../rules/blame
+import ../rules/claims { Settlement }
+import ../rules/receipts { Refusal, Ruling }
+import ../rules/waits { Expense, forced_wait }
+import ./figures { money, span }
+
+pub fn explain_ruling(ruling: Ruling, settled: Settlement) -> Text {
+  match ruling.verdict {
+    :covered(source, amount) if amount < ruling.receipt.amount =>
+      "{settled.legs[source].carrier}, up to the allowance"
+    :covered(source, _) => settled.legs[source].carrier
+    :refused(refusal) => explain_refusal(refusal, ruling.receipt.kind)
+  }
+}
+
+table explain_refusal(refusal: Refusal, kind: Expense) -> Str {
+  :duplicate       | _        => "Nobody: it has the same sum and time as an earlier receipt"
+  :not_care        | _        => "Nobody: the charter covers only meals and lodging"
+  :undated         | _        => "Not known until you say where and when you paid"
+  :wait_unknown    | _        => "Not known until you say when you came and went"
+  :nobody_answers  | _        => "Nobody: no carrier answers for this wait"
+  :outside_wait    | _        => "Nobody: it wasn't paid during the wait"
+  :wait_too_short  | :lodging => "Nobody: you weren't held up overnight there"
+  :wait_too_short  | _        => "Nobody: the wait was too short for meals"
+  :allowance_spent | _        => "Nobody: earlier receipts used up the allowance"
+}
+
+// Returns none if the traveler wasn't held up at this stop.
+pub fn explain_allowance(settled: Settlement, stop: Size) -> Text? {
+  wait = try forced_wait(settled.legs, stop)
+  if wait.minutes() == 0 { return none }
+
+  held = "Held up {span(wait.minutes())}"
+  (meals, lodging) = (wait.allowance(:meal), wait.allowance(:lodging))
+  if meals == 0 { return "{held}, which is too short for meals." }
+
+  source = blame.answerable(settled.legs, stop, settled.terms)
+    else return "{held}, but no carrier answers for it."
+  for_lodging = if lodging > 0 { " and {money(lodging)} for lodging" } else { "" }
+  "{held}. {settled.legs[source].carrier} owes up to {money(meals)} for meals{for_lodging}."
+}
