@@ -3,5 +3,6 @@
 @import "./styles/questions.css";
 @import "./styles/chart.css";
 @import "./styles/receipts.css";
+@import "./styles/results.css";
 
 @palette { color: #1d4e89 }

@@ -5,12 +5,15 @@ pub table Step | label: Str      | heading: Str                     | hint: Str 
   booked       | "Booked"        | "What did you book?"             | "Enter each leg as your tickets show it, in local time. Leave out the trip home."
   happened     | "What happened" | "What happened at each stop?"    | "Use the local clock at each place, and skip whatever you don't know yet."
   receipts     | "Receipts"      | "What did the waiting cost you?" | "Add your meals and lodging. Each receipt goes to the one carrier that caused that wait."
+  findings     | "Findings"      | "Which delay mattered?"          | "Each delay is followed through your connections, and each booking is judged where it ends."
 }
 
 // This is none before the interview has begun.
 pub live current = Step.from_name(router.query("step") else "")
 
-pub fn go_to(step: Step) {
+// `target` is the id of an element in that step, to show and to focus.
+pub fn go_to(step: Step, target: Str? = none) {
   if @current != step { router.push("?step={step.name}") }
-  Window.scroll_to("top")
+  if target is some(id) { Window.focus(id) }
+  Window.scroll_to(target else "top")
 }

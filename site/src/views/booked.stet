@@ -33,7 +33,7 @@ action remove_leg(id: Int) {
 }
 
 view BookedLeg(leg: LegAnswers, position: Size) {
-  <article class="ticket" id="leg-{position + 1}" aria-label="Leg {position + 1}">
+  <article class="ticket" tabindex="-1" id="leg-{position + 1}" aria-label="Leg {position + 1}">
     <LegHeader id={leg.id} position={position}/>
     <div class="pair">
       <div class="stack from">

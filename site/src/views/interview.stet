@@ -7,6 +7,8 @@ import ./booked { BookedStep }
 import ./chart { Chart }
 import ./happened { HappenedStep }
 import ./receipt_list { ReceiptsStep }
+import ./unfinished { Unfinished }
+import ./findings { FindingsStep }
 
 pub view Interview(step: Step) {
   <main class="interview">
@@ -30,10 +32,15 @@ pub view Interview(step: Step) {
           :booked => <BookedStep/>
           :happened => <HappenedStep/>
           :receipts => <ReceiptsStep/>
+          :findings => if saved.settlement is some(settled) {
+            <FindingsStep settled={settled}/>
+          } else {
+            <Unfinished/>
+          }
         }
         <Onward step={step}/>
       </div>
-      <SoFar/>
+      if step is :booked | :happened | :receipts { <SoFar/> }
     </tabs.Panel>
   </main>
 }

@@ -1,0 +1,122 @@
+// Tells the traveler what each delay led to, and what the charter makes of it.
+import ../rules/blame { Miss }
+import ../rules/charter { Band, compensation_for }
+import ../rules/claims { Settlement }
+import ../rules/compensation
+import ../rules/journey { Leg, booked_layover, time_to_change }
+import ./figures { lateness, money, span }
+
+pub fn headline(legs: [Leg]) -> Text {
+  last = legs.last() else return "There's no journey yet."
+  minutes =
+    last.minutes_late() else return "Say when you reached {last.to}, to see which delay mattered."
+  arrival = "You reached {last.to} {lateness(minutes)}."
+  index = blame.decisive_leg(legs) else return arrival
+  "{arrival} It goes back to {trouble(legs[index])}."
+}
+
+fn trouble(leg: Leg) -> Text {
+  match leg.fate {
+    :canceled => "{leg.carrier}'s cancellation in {leg.from}"
+    :bumped => "{leg.carrier}'s overbooking in {leg.from}"
+    :missed => "the missed departure in {leg.from}"
+    :delayed | :on_time | :unanswered =>
+      "{leg.carrier}'s {span(leg.minutes_late() else 0)} delay into {leg.to}"
+  }
+}
+
+pub fn tell_leg(settled: Settlement, index: Size) -> Text {
+  leg = settled.legs[index]
+  opening = match leg.fate {
+    :unanswered => return "You haven't said what became of this leg."
+    :on_time => return "It ran on time."
+    :delayed => "It was delayed{given_reason(leg)}."
+    :canceled => "It was canceled{given_reason(leg)}."
+    :bumped => "It was overbooked, and left without you."
+    :missed => tell_miss(settled, index)
+  }
+
+  minutes = leg.minutes_late() else return "{opening} It isn't known when you arrived."
+  means = if leg.fate.is_rerouted() { "Rerouted, you" } else { "You" }
+  "{opening} {means} reached {leg.to} {lateness(minutes)}.{tell_absorption(settled.legs, index)}"
+}
+
+pub fn given_reason(leg: Leg) -> Text {
+  if leg.reason == :unknown {
+    " for {leg.reason.phrase}"
+  } else {
+    " because of {leg.reason.phrase}"
+  }
+}
+
+fn tell_absorption(legs: [Leg], index: Size) -> Text {
+  onward = legs.get(index + 1) else return ""
+  time_left = time_to_change(legs[index], onward) else return ""
+  if not legs[index].is_late() or time_left < blame.time_needed(onward) { return "" }
+  " Your layover of {span(booked_layover(legs[index], onward))} absorbed that, so it went no further."
+}
+
+fn tell_miss(settled: Settlement, index: Size) -> Text {
+  onward = settled.legs[index]
+  inbound = settled.legs.get(index - 1) else return "You missed it."
+  time_left = time_to_change(inbound, onward) else return "You missed it."
+  needed = span(blame.time_needed(onward))
+  squeeze = if time_left < 0 {
+    "You came in {span(time_left)} after it was due to leave."
+  } else {
+    "You had {span(time_left)} to change, and the charter allows {needed}."
+  }
+
+  "{squeeze} {conclusion(blame.miss(settled.legs, index, settled.terms), inbound)}"
+}
+
+fn conclusion(miss: Miss?, inbound: Leg) -> Text {
+  match miss else :unexplained {
+    :knock_on => "So missing it was a knock-on effect of the leg from {inbound.from}."
+    :separate_booking =>
+      "But it counts as a separate booking, so missing it isn't charged to {inbound.carrier}."
+    :sold_too_tight => "So you missed it because the connection was sold too tight."
+    :no_show => "So no carrier answers for your missing it."
+    :unexplained => "You missed it."
+  }
+}
+
+// What's owed for the booking that ends with the leg at `end`, and why.
+pub fn tell_booking(settled: Settlement, end: Size) -> Text {
+  legs = settled.legs
+  minutes =
+    legs[end].minutes_late() else return "Compensation depends on when you reached {legs[end].to}."
+  if minutes <= 0 {
+    return "This booking didn't end late, so no compensation is due."
+  }
+
+  ending = "This booking ended {minutes.with_noun("minute", "minutes")} late"
+  if compensation_for(minutes) == 0 {
+    return "{ending}, and compensation begins at {Band.short.minutes}."
+  }
+
+  "{ending}. {tell_award(settled, end)}"
+}
+
+fn tell_award(settled: Settlement, end: Size) -> Text {
+  (legs, terms) = (settled.legs[..], settled.terms)
+  source = blame.origin(legs, end, terms)
+  if blame.miss(legs, source, terms) == :unexplained {
+    return "Who answers depends on when you reached {legs[source].from}."
+  }
+
+  if blame.answerable(legs, end, terms) is none { return "No carrier answers for that." }
+
+  culprit = legs[source]
+  award = compensation.award(legs, source, terms)
+    else return "The cause was {culprit.reason.phrase}, so {culprit.carrier} owes only meals and lodging."
+  if award.end != end {
+    return "A delay is paid for once, and this one is claimed at {legs[award.end].to}."
+  }
+
+  if not award.is_confirmed {
+    return "{culprit.carrier} may owe {money(award.amount)}, but a fact is still needed."
+  }
+
+  "{culprit.carrier} owes {money(award.amount)}."
+}

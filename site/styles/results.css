@@ -1,0 +1,23 @@
+.step.step-findings, .step.step-claims { grid-template-columns: minmax(0, 1fr); }
+
+.to-do { display: grid; gap: 0.6rem; margin: 0; padding: 0; list-style: none; }
+.to-do li { display: flex; align-items: center; justify-content: space-between; gap: 1rem; margin: 0; }
+.to-do p { margin: 0; }
+.to-do button { flex: none; }
+
+.verdict { padding: clamp(1rem, 3vw, 2rem); }
+.verdict h2 { max-width: 46rem; margin: 0 0 1.5rem; color: inherit; font-size: clamp(1.3rem, 3vw, 1.9rem); line-height: 1.25; }
+.verdict .chart { grid-template-columns: minmax(4.75rem, 11%) minmax(0, 1fr); }
+
+.bookings, .claims { display: grid; grid-template-columns: repeat(auto-fit, minmax(min(26rem, 100%), 1fr)); gap: 1rem; }
+.booking { grid-template-rows: auto 1fr auto; }
+.outcome { display: block; font-weight: 600; }
+
+.chain { margin: 0; padding: 0; list-style: none; }
+.chain li { --line: var(--input); position: relative; margin: 0; padding: 0 0 1rem 1.6rem; }
+.chain li:last-child { padding-bottom: 0; }
+.chain li.decisive { --line: #e09b00; }
+.chain li::before { content: ""; position: absolute; top: 0.35rem; left: 0; width: 0.75rem; height: 0.75rem; border-radius: 50%; background: var(--line); }
+.chain li:not(:last-child)::after { content: ""; position: absolute; inset: 1.1rem auto -0.35rem calc(0.375rem - 1px); border-left: 2px solid var(--line); }
+.chain h4 { display: flex; flex-wrap: wrap; align-items: center; gap: 0.2rem 0.6rem; margin: 0; font-size: 1rem; line-height: 1.5; }
+.chain p { max-width: 44rem; margin: 0.2rem 0 0; color: var(--muted-foreground); }
