@@ -32,3 +32,5 @@ pub fn open_trip(answers: Trip, step: Str) -> BrowserTab {
 pub fn choose(tab: BrowserTab, within: Str, answer: Str) {
   tab.click(css("{within} .choice", text: answer))
 }
+
+pub fn go_to(tab: BrowserTab, step: Str) { tab.click(css(".step-name", text: step)) }

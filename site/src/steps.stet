@@ -6,6 +6,7 @@ pub table Step | label: Str      | heading: Str                     | hint: Str 
   happened     | "What happened" | "What happened at each stop?"    | "Use the local clock at each place, and skip whatever you don't know yet."
   receipts     | "Receipts"      | "What did the waiting cost you?" | "Add your meals and lodging. Each receipt goes to the one carrier that caused that wait."
   findings     | "Findings"      | "Which delay mattered?"          | "Each delay is followed through your connections, and each booking is judged where it ends."
+  claims       | "Claims"        | "What your trip owes"            | "There's one claim for each carrier that answers for something under the sample charter."
 }
 
 // This is none before the interview has begun.

@@ -2,7 +2,7 @@
 import ./blame
 import ./charter { Charter }
 import ./compensation { Award }
-import ./journey { Leg }
+import ./journey { Leg, bookings }
 import ./receipts { Receipt, Ruling }
 
 // `receipts` holds positions in the settlement's rulings.
@@ -109,6 +109,26 @@ pub fn Claim.unconfirmed(self) -> Int {
 pub fn Settlement.owed(self) -> Int { @claims.sum(made => @owed_in(made)) }
 
 pub fn Settlement.unconfirmed(self) -> Int { @claims.sum(made => made.unconfirmed()) }
+
+// The position of the first leg of each booking where some of a claim's trouble began.
+pub fn Settlement.bookings_behind(self, made: Claim) -> List<Size> {
+  sources = @legs_behind(made).map(index => blame.origin(@legs, index, @terms))
+  bookings(@legs)
+    .filter(((first, last)) => sources.any(source => first <= source <= last))
+    .map(booking => booking.0)
+}
+
+// The positions of the legs that a claim rests on, in order.
+pub fn Settlement.legs_behind(self, made: Claim) -> List<Size> {
+  ends = made.awards.map(award => award.end)
+    + made.receipts.filter_map(position => @rulings[position].receipt.stop)
+  var found = List<Size>()
+  for index in 0..@legs.size {
+    if ends.any(end => blame.origin(@legs, end, @terms) <= index <= end) { found.push(index) }
+  }
+
+  found
+}
 
 // When a connection between separate bookings is missed and the charter doesn't cover it, no claim
 // has anything for that leg, and nothing after it is charged to a leg before it.

@@ -5,6 +5,7 @@ import ../saved
 import ../steps { Step }
 import ./booked { BookedStep }
 import ./chart { Chart }
+import ./claim_list { ClaimsStep, Total }
 import ./happened { HappenedStep }
 import ./receipt_list { ReceiptsStep }
 import ./unfinished { Unfinished }
@@ -34,6 +35,11 @@ pub view Interview(step: Step) {
           :receipts => <ReceiptsStep/>
           :findings => if saved.settlement is some(settled) {
             <FindingsStep settled={settled}/>
+          } else {
+            <Unfinished/>
+          }
+          :claims => if saved.settlement is some(settled) {
+            <ClaimsStep settled={settled}/>
           } else {
             <Unfinished/>
           }
@@ -72,5 +78,8 @@ view SoFar() {
       <p>"It'll be drawn here as soon as the first leg has its places and times."</p>
     }
     <Chart answers={saved.answers} legs={saved.journey.legs}/>
+    if saved.settlement is some(settled) and not settled.claims.is_empty() {
+      <Total settled={settled}/>
+    }
   </aside>
 }

@@ -1,0 +1,106 @@
+// The last step shows a claim for each carrier, and the facts that are still needed.
+import ../rules/claims { Claim, Settlement }
+import ../saved
+import ../steps
+import ../words/facts { Fact, still_needed }
+import ../words/figures { money }
+
+pub view ClaimsStep(settled: Settlement) {
+  needed = still_needed(saved.answers, settled)
+  loose = needed.filter(fact => not settled.claims.any(made => made.carrier == fact.carrier))
+
+  <section class="board summary"><Total settled={settled}/></section>
+  if settled.claims.is_empty() {
+    <p class="ticket">
+      "On these answers, the charter gives you no claim. The findings say why, leg by leg."
+    </p>
+  } else {
+    <div class="claims">
+      for made in settled.claims {
+        <ClaimCard
+          settled={settled}
+          made={made}
+          needed={needed.filter(fact => fact.carrier == made.carrier)}
+        />
+      }
+    </div>
+  }
+  if not loose.is_empty() { <Facts needed={loose}/> }
+}
+
+// The sum of all the claims, on the flaps of a departure board.
+pub view Total(settled: Settlement) {
+  <div class="total">
+    <p class="eyebrow">"You can claim"</p>
+    <div class="flaps" role="img" aria-label={money(settled.owed())}>
+      for i, symbol in money(settled.owed()).bytes key i { <span>"{Char(symbol)}"</span> }
+    </div>
+    if settled.unconfirmed() > 0 {
+      <p class="maybe">"and {money(settled.unconfirmed())} more if the facts bear it out"</p>
+    }
+  </div>
+}
+
+view ClaimCard(settled: Settlement, made: Claim, needed: List<Fact>) {
+  <article class="ticket claim" aria-label="Claim against {made.carrier}">
+    <header>
+      <h2>{made.carrier}</h2><strong class="owed end">{money(settled.owed_in(made))}</strong>
+    </header>
+    <Items settled={settled} made={made}/>
+    if not needed.is_empty() { <Facts needed={needed}/> }
+  </article>
+}
+
+view Items(settled: Settlement, made: Claim) {
+  <ul class="items">
+    for award in made.awards key award.source {
+      <li class.unconfirmed={not award.is_confirmed}>
+        <div>
+          if award.is_confirmed { "Compensation" } else { "Compensation, not counted yet" }
+          <small>"{award.minutes_late} minutes late into {settled.legs[award.end].to}"</small>
+        </div>
+        <b>{money(award.amount)}</b>
+      </li>
+    }
+    for position in made.receipts {
+      ruling = settled.rulings[position]
+      <li>
+        <div>
+          {ruling.receipt.what}
+          <small>
+            {ruling.receipt.kind.label}
+            if ruling.receipt.stop is some(stop) { " in {settled.legs[stop].from}" }
+            if ruling.amount() < ruling.receipt.amount {
+              ", capped from {money(ruling.receipt.amount)}"
+            }
+          </small>
+        </div>
+        <b>{money(ruling.amount())}</b>
+      </li>
+    }
+  </ul>
+}
+
+view Facts(needed: List<Fact>) {
+  fn answer(fact: Fact) {
+    if fact.leg is some(index) {
+      steps.go_to(fact.step, target: "leg-{index + 1}")
+    } else {
+      steps.go_to(fact.step)
+    }
+  }
+
+  <section class="facts">
+    <h3>"Facts still needed"</h3>
+    <ul class="to-do">
+      for i, fact in needed key i {
+        <li>
+          <p><b>{fact.question}</b><small>{fact.why}</small></p>
+          <button class="small" aria-label="Answer: {fact.question}" on.click={answer(fact)}>
+            "Answer"
+          </button>
+        </li>
+      }
+    </ul>
+  </section>
+}

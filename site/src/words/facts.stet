@@ -1,0 +1,125 @@
+// The facts that are still needed, each as a question with the reason for asking it.
+import ../interview/trip { Trip }
+import ../rules/blame
+import ../rules/claims { Claim, Settlement, payer, settle }
+import ../rules/journey { Link }
+import ../steps { Step }
+import ./figures { money }
+
+// A fact belongs to `carrier`'s claim, if there is one. It's answered in `step`, at the leg in the
+// position `leg`.
+pub data Fact { question: Text, why: Text, carrier: Text?, step: Step, leg: Size? = none }
+
+pub fn still_needed(answers: Trip, settled: Settlement) -> List<Fact> {
+  var facts = List<Fact>()
+  for index in 0..settled.legs.size {
+    if about_link(settled, index) is some(fact) { facts.push(fact) }
+    facts += about_outcome(settled, index)
+  }
+
+  for made in settled.claims {
+    facts += about_reasons(settled, made) + about_references(answers, settled, made)
+  }
+
+  facts + about_receipts(answers, settled)
+}
+
+// The link is asked about only if some answer to it would change the claims.
+fn about_link(settled: Settlement, index: Size) -> Fact? {
+  if index == 0 or settled.legs[index].link != :unsure { return none }
+  (together, separate) =
+    (supposing(settled, index, :together), supposing(settled, index, :separate))
+  if together.claims == settled.claims and separate.claims == settled.claims { return none }
+
+  Fact {
+    question: "Were the legs into and out of {settled.legs[index].from} on one booking?",
+    why: "You could claim {money(together.owed())} in all if they were, and {money(separate.owed())} if they weren't.",
+    carrier: carrier_behind(settled, index - 1),
+    step: :booked,
+    leg: index - 1,
+  }
+}
+
+fn supposing(settled: Settlement, index: Size, link: Link) -> Settlement {
+  var legs = copy settled.legs
+  legs[index].link = link
+  settle(legs, settled.rulings.map(ruling => ruling.receipt), settled.terms)
+}
+
+fn about_outcome(settled: Settlement, index: Size) -> List<Fact> {
+  leg = settled.legs[index]
+  var asked = List<(Text, Text)>()
+  if leg.fate == :unanswered {
+    asked.push(
+      (
+        "What became of the leg from {leg.from} to {leg.to}?",
+        "No delay can be followed through it until you say.",
+      )
+    )
+  } else {
+    if leg.left is none {
+      asked.push(
+        ("When did you leave {leg.from}?", "Meals and lodging depend on how long you waited.")
+      )
+    }
+
+    if leg.arrived is none {
+      asked.push(("When did you reach {leg.to}?", "A delay is measured on arrival."))
+    }
+  }
+
+  carrier = carrier_behind(settled, index)
+  asked.map(((question, why)) => Fact { question, why, carrier, step: :happened, leg: index })
+}
+
+fn carrier_behind(settled: Settlement, index: Size) -> Text? {
+  settled.legs[try blame.answerable(settled.legs, index, settled.terms)].carrier
+}
+
+fn about_reasons(settled: Settlement, made: Claim) -> List<Fact> {
+  open = made.awards.filter(
+    award => blame.liability(settled.legs, award.source, settled.terms) == :unconfirmed
+  )
+  open.map(award => Fact {
+    question: "Why was the leg from {settled.legs[award.source].from} {settled.legs[award.source].fate.name}?",
+    why: "{money(award.amount)} depends on the reason, so the letter asks for it.",
+    carrier: made.carrier,
+    step: :happened,
+    leg: award.source,
+  })
+}
+
+fn about_references(answers: Trip, settled: Settlement, made: Claim) -> List<Fact> {
+  blank = settled.bookings_behind(made).filter(first => answers.legs[first].reference.is_blank())
+  blank.map(first => Fact {
+    question: "What's the reference of your booking from {settled.legs[first].from}?",
+    why: "{made.carrier} needs it to find you.",
+    carrier: made.carrier,
+    step: :booked,
+    leg: first,
+  })
+}
+
+fn about_receipts(answers: Trip, settled: Settlement) -> List<Fact> {
+  var facts = List<Fact>()
+  for position, ruling in settled.rulings {
+    carrier = payer(ruling, settled.legs)
+    (question, why) = if ruling.verdict == :refused(:undated) {
+      (
+        "Where and when did you pay for “{ruling.receipt.what}”?",
+        "It's left out until it can be matched to a wait.",
+      )
+    } else if carrier is not none and not answers.receipts[position].has_copy {
+      (
+        "Can you get a copy of the receipt for “{ruling.receipt.what}”?",
+        "The carrier will want to see it before it pays {money(ruling.amount())}.",
+      )
+    } else {
+      continue
+    }
+
+    facts.push(Fact { question, why, carrier, step: :receipts })
+  }
+
+  facts
+}
