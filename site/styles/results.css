@@ -44,3 +44,15 @@
 .facts h3 { margin: 0 0 0.5rem; color: var(--warning); font-size: 0.9rem; }
 .facts b { font-weight: 500; }
 .facts button { border: 1px solid var(--rule); background: var(--ticket); }
+
+.summary label { width: 16rem; color: var(--board-muted); }
+.summary input { border-color: var(--board-muted); background: #1c2c44; color: var(--board-text); }
+.claim > button { min-height: 2.75rem; margin-top: auto; white-space: normal; }
+
+dialog.letter-dialog { width: min(44rem, 100vw - 1.5rem); max-width: none; }
+.letter { margin-top: 1.25rem; font: 1.05rem/1.55 var(--font-serif); white-space: pre-wrap; overflow-wrap: anywhere; }
+
+@media print {
+  .letter-tools, .steps, .onward, .masthead { display: none; }
+  .board { print-color-adjust: exact; }
+}

@@ -4,12 +4,24 @@ import ../saved
 import ../steps
 import ../words/facts { Fact, still_needed }
 import ../words/figures { money }
+import ../words/letter { write_letter }
+import ./letter_dialog { LetterDialog }
 
 pub view ClaimsStep(settled: Settlement) {
   needed = still_needed(saved.answers, settled)
   loose = needed.filter(fact => not settled.claims.any(made => made.carrier == fact.carrier))
 
-  <section class="board summary"><Total settled={settled}/></section>
+  <section class="board summary">
+    <Total settled={settled}/>
+    <label>
+      "Your name, for the letters"
+      <input
+        autocomplete="name"
+        value={saved.answers.traveler}
+        on.input={saved.change(it => it.traveler = copy value)}
+      />
+    </label>
+  </section>
   if settled.claims.is_empty() {
     <p class="ticket">
       "On these answers, the charter gives you no claim. The findings say why, leg by leg."
@@ -42,13 +54,25 @@ pub view Total(settled: Settlement) {
 }
 
 view ClaimCard(settled: Settlement, made: Claim, needed: List<Fact>) {
+  var is_reading = false
+
   <article class="ticket claim" aria-label="Claim against {made.carrier}">
     <header>
       <h2>{made.carrier}</h2><strong class="owed end">{money(settled.owed_in(made))}</strong>
     </header>
     <Items settled={settled} made={made}/>
     if not needed.is_empty() { <Facts needed={needed}/> }
+    <button class="primary" on.click={@is_reading = true}>
+      "Read the letter to {made.carrier}"
+    </button>
   </article>
+  if @is_reading {
+    <LetterDialog
+      carrier={made.carrier}
+      letter={write_letter(saved.answers, settled, made)}
+      on.close={@is_reading = false}
+    />
+  }
 }
 
 view Items(settled: Settlement, made: Claim) {

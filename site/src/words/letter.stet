@@ -1,0 +1,105 @@
+// Writes a claim as a letter that's ready to send.
+import ../interview/trip { LegAnswers, Trip }
+import ../rules/blame
+import ../rules/claims { Claim, Settlement }
+import ../rules/compensation { Award }
+import ../rules/receipts { Ruling }
+import ./figures { in_full, money }
+import ./story { given_reason }
+
+pub fn write_letter(answers: Trip, settled: Settlement, made: Claim) -> Text {
+  references = settled.bookings_behind(made)
+    .map(first => or_else(answers.legs[first].reference, "[booking reference]"))
+  var paragraphs: List<Text> = [
+    "Dear {made.carrier},",
+    "I am making a claim under the Sample Passenger Charter for booking {references.join(" and ")}. All times are local.",
+  ]
+
+  for index in settled.legs_behind(made) {
+    paragraphs.push(account(answers.legs[index], settled, index))
+  }
+
+  if settled.owed_in(made) > 0 { paragraphs.push(demand(answers, settled, made)) }
+  for award in made.awards {
+    if not award.is_confirmed { paragraphs.push(inquiry(settled, award)) }
+  }
+
+  paragraphs.push("Sincerely,\n{or_else(answers.traveler, "[your name]")}")
+  paragraphs.join("\n\n")
+}
+
+fn or_else(answer: Str, placeholder: Str) -> Text {
+  if answer.is_blank() { placeholder } else { answer.trim() }
+}
+
+fn account(given: LegAnswers, settled: Settlement, index: Size) -> Text {
+  leg = settled.legs[index]
+  name = if given.service.is_blank() {
+    "The {leg.carrier} service"
+  } else {
+    "{leg.carrier} {given.service.trim()}"
+  }
+
+  var text = "{name} was due to leave {leg.from} at {in_full(leg.due_out)}"
+  text += " and to reach {leg.to} at {in_full(leg.due_in)}. {what_happened(settled, index)}"
+  if leg.fate.is_rerouted() and not given.replacement.is_blank() {
+    text += " I was rerouted ({given.replacement.trim()})."
+  }
+
+  if leg.left is some(left) { text += " I left at {in_full(left)}." }
+  if leg.arrived is some(arrived) { text += " I arrived at {in_full(arrived)}." }
+  text
+}
+
+fn what_happened(settled: Settlement, index: Size) -> Text {
+  leg = settled.legs[index]
+  is_knock_on = blame.miss(settled.legs, index, settled.terms) == :knock_on
+  match leg.fate {
+    :delayed | :canceled => "It was {leg.fate.name}{given_reason(leg)}."
+    :bumped => "It was overbooked, and I was refused boarding."
+    :missed if not is_knock_on => "I missed it because the booking left too little time to change."
+    :missed if leg.link == :together =>
+      "I missed it because of that late arrival, on the same booking."
+    :missed => "I missed it because of that late arrival. It was booked separately, and the connection guarantee covers it."
+    :unanswered | :on_time => panic("no claim rests on a leg that had no trouble")
+  }
+}
+
+fn demand(answers: Trip, settled: Settlement, made: Claim) -> Text {
+  var lines: List<Text> = ["Please pay me {money(settled.owed_in(made))}:"]
+  for award in made.awards.filter(award => award.is_confirmed) {
+    lines.push(
+      "- {money(award.amount)} for reaching {settled.legs[award.end].to} {award.minutes_late} minutes late"
+    )
+  }
+
+  for position in made.receipts {
+    lines.push(receipt_line(settled.rulings[position], answers.receipts[position].has_copy))
+  }
+
+  lines.join("\n")
+}
+
+fn receipt_line(ruling: Ruling, has_copy: Bool) -> Text {
+  var notes = List<Text>()
+  if ruling.receipt.paid is some(paid) { notes.push("{figures.day(paid)} {figures.hour(paid)}") }
+  if ruling.amount() < ruling.receipt.amount { notes.push("I paid {money(ruling.receipt.amount)}") }
+  notes.push(if has_copy { "receipt enclosed" } else { "receipt to follow" })
+  "- {money(ruling.amount())} for {ruling.receipt.what} ({notes.join(", ")})"
+}
+
+// Asks for whichever facts an award is waiting on.
+fn inquiry(settled: Settlement, award: Award) -> Text {
+  end = settled.legs[award.end].to
+  var requests = List<Text>()
+  if blame.liability(settled.legs, award.source, settled.terms) == :unconfirmed {
+    requests.push("what caused the disruption in {settled.legs[award.source].from}")
+  }
+
+  if settled.legs.get(award.end + 1)?.link == :unsure {
+    requests.push("whether my booking ended in {end}")
+  }
+
+  "Please tell me in writing {requests.join(", and ")}."
+    + " Depending on your answer, I also claim {money(award.amount)} for reaching {end} {award.minutes_late} minutes late."
+}
