@@ -4,5 +4,6 @@
 @import "./styles/chart.css";
 @import "./styles/receipts.css";
 @import "./styles/results.css";
+@import "./styles/charter.css";
 
 @palette { color: #1d4e89 }

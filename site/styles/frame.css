@@ -38,6 +38,8 @@ h1, h2 { font-family: var(--font-serif); font-weight: 600; letter-spacing: -0.01
   text-decoration: none;
 }
 
+.masthead button { flex: none; color: var(--board-text); }
+.masthead button:hover { background: #ffffff1f; }
 .wordmark svg { color: var(--amber); }
 
 .interview { padding: 1rem var(--gutter) 4rem; }

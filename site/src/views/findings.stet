@@ -5,6 +5,7 @@ import ../rules/journey { bookings }
 import ../saved
 import ../words/story
 import ./chart { Chart }
+import ./charter_sheet { GuaranteeSwitch }
 
 pub view FindingsStep(settled: Settlement) {
   <section class="board verdict">
@@ -16,6 +17,9 @@ pub view FindingsStep(settled: Settlement) {
       <Booking settled={settled} number={number + 1} first={booking.0} last={booking.1}/>
     }
   </div>
+  if bookings(settled.legs).any(((first, _)) => first > 0 and settled.legs[first].fate == :missed) {
+    <GuaranteeSwitch/>
+  }
 }
 
 view Booking(settled: Settlement, number: Int, first: Size, last: Size) {

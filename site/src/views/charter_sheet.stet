@@ -1,0 +1,108 @@
+// The charter in words. Its figures come from the same constants that the rules use.
+import icons { Icon }
+import widgets/dialog
+import ../rules/charter { Band }
+import ../saved
+import ../words/figures { money, span }
+
+pub view CharterSheet(on.close) {
+  <dialog.Sheet
+    side={:right}
+    class="charter"
+    aria-label="The Sample Passenger Charter"
+    on.close={on.close()}
+  >
+    <div class="row">
+      <h2>"The Sample Passenger Charter"</h2>
+      <button class="ghost icon end" aria-label="Close" on.click={on.close()}>
+        <Icon name={icons.x}/>
+      </button>
+    </div>
+    <p class="muted">
+      "It's made up, and binds no real carrier. Your real rights depend on where you traveled."
+    </p>
+    <ol class="articles">
+      <CompensationArticles/>
+      <ConnectionArticles/>
+      <CareArticles/>
+    </ol>
+  </dialog.Sheet>
+}
+
+view CompensationArticles() {
+  <li>
+    <h3>"Compensation"</h3>
+    <p>
+      "A delay is the minutes that passed between the booked and the real arrival, at the end of each booking."
+    </p>
+    <dl class="bands">
+      for band in Band.all {
+        <div><dt>"From {span(band.minutes)}"</dt><dd>{money(band.amount)}</dd></div>
+      }
+    </dl>
+  </li>
+  <li>
+    <h3>"Reasons"</h3>
+    <p>
+      "A carrier compensates for technical faults, crew shortages, late incoming services, its own strikes and overbooking. "
+      "It doesn't for weather, traffic control, emergencies or other people's strikes. While the reason isn't known, compensation stays open."
+    </p>
+  </li>
+}
+
+view ConnectionArticles() {
+  <li>
+    <h3>"Connections on one booking"</h3>
+    <p>
+      "If a late leg leaves you under {span(charter.change_together)} before the next is due out, and you miss that, "
+      "the carrier that began the delay answers for it and for the rerouting. "
+      "If you were on time and still had less than that, the onward carrier answers. "
+      "A leg that's itself delayed, canceled or overbooked is its own carrier's."
+    </p>
+  </li>
+  <li>
+    <h3>"Separate bookings"</h3>
+    <p>
+      "A connection between separate bookings is at your own risk, unless this guarantee applies."
+    </p>
+    <GuaranteeSwitch/>
+  </li>
+}
+
+view CareArticles() {
+  <li>
+    <h3>"Meals and lodging"</h3>
+    <p>
+      "Whatever its reason, the carrier that answers for a wait of {span(charter.meal_wait)} or more repays meals, "
+      "up to {money(charter.meal_allowance)} for each {span(charter.meal_period)} begun. "
+      "From {span(charter.lodging_wait)} it also repays lodging, up to {money(charter.night_allowance)} for each night that you're still waiting at 03:00. "
+      "A wait begins at the booked departure, or when you came in if that was later."
+    </p>
+  </li>
+  <li>
+    <h3>"Receipts"</h3>
+    <p>
+      "A receipt counts if you paid while you were at the stop, and no more than {span(charter.notice_period)} before the booked departure. "
+      "It's claimed once, from one carrier. Two with the same sum and time are one receipt."
+    </p>
+  </li>
+}
+
+pub view GuaranteeSwitch() {
+  <div class="guarantee">
+    <label>
+      <input
+        type="checkbox"
+        role="switch"
+        checked={saved.answers.has_guarantee}
+        on.change={saved.change(it => it.has_guarantee = checked)}
+      />
+      "Apply the connection guarantee"
+    </label>
+    <p>
+      "This optional article protects separate bookings that were at least {span(charter.guaranteed_layover)} apart, "
+      "if a late leg leaves you under {span(charter.change_separately)} to change. "
+      "The delay is compensated once, where it was longest."
+    </p>
+  </div>
+}

@@ -1,0 +1,24 @@
+import test_tabs { css }
+import ../driving { go_to, open_trip }
+import ../interview/samples { Sample }
+
+with test_tabs
+
+test "the first carrier is charged for a separate booking only while the charter allows it" {
+  tab = open_trip(Sample.two_tickets.trip(), "claims")
+  expect tab.texts(css(".items b")) == ["$250", "$22"]
+  tab.click("The charter")
+  expect tab.texts(css(".bands dd")) == ["$250", "$400", "$600"]
+  tab.click("Apply the connection guarantee")
+  tab.click("Close")
+  expect tab.texts(css(".items b")) == ["$600", "$22", "$34.50", "$129"]
+
+  go_to(tab, "Findings")
+  expect tab.texts(css(".outcome")) == [
+    "This booking ended 230 minutes late. A delay is paid for once, and this one is claimed at Vienna.",
+    "This booking ended 690 minutes late. Atlas Blue owes $600.",
+  ]
+  tab.click("Apply the connection guarantee")
+  go_to(tab, "Claims")
+  expect tab.texts(css(".items b")) == ["$250", "$22"]
+}
