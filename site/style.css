@@ -5,5 +5,6 @@
 @import "./styles/receipts.css";
 @import "./styles/results.css";
 @import "./styles/charter.css";
+@import "./styles/welcome.css";
 
 @palette { color: #1d4e89 }

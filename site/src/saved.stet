@@ -13,6 +13,11 @@ pub live settlement = @journey.settle(@answers)
 
 pub fn change(make_change: pure fn(edit Trip)) { @slot.change(make_change) }
 
+pub fn replace_trip(next: Trip) {
+  remove_receipt.stop()
+  @slot.set(next)
+}
+
 // This does nothing if another tab has removed the leg.
 pub fn change_leg(id: Int, make_change: pure fn(edit LegAnswers)) {
   @slot.change(it => if it.position_of(id) is some(at) { make_change(edit it.legs[at]) })
