@@ -80,3 +80,13 @@ test "the browser's Back returns to the step before" {
   tab.back()
   expect tab.texts(css("h1")) == ["What did you book?"]
 }
+
+test "every screen fits a phone" {
+  set_time_limit(120s)
+  tab = open_trip(Sample.nine_hours.trip(), "booked")
+  tab.resize(360, 740)
+  for step in ["", "booked", "happened", "receipts", "findings", "claims"] {
+    tab.visit("/?step={step}")
+    expect not tab.overflows_horizontally(css("html"))
+  }
+}

@@ -14,7 +14,7 @@
   --gutter: max(1rem, (100% - 76rem) / 2);
 }
 
-body { background: var(--paper); }
+html, body { background: var(--paper); }
 
 h1, h2 { font-family: var(--font-serif); font-weight: 600; letter-spacing: -0.01em; }
 
@@ -82,4 +82,15 @@ h1, h2 { font-family: var(--font-serif); font-weight: 600; letter-spacing: -0.01
 @media (min-width: 64rem) {
   .step { grid-template-columns: minmax(0, 1fr) 30rem; }
   .so-far { position: sticky; top: 1rem; }
+}
+
+/* On a phone, only the current step shows its name. */
+@media (max-width: 44rem) {
+  .wordmark { font-size: 1rem; }
+  .masthead button { padding-inline: 0.5rem; }
+  .masthead button svg { display: none; }
+  .step h1 { font-size: 1.6rem; }
+  .steps [role="tab"] { position: relative; }
+  [aria-selected="false"] .step-name { position: absolute; width: 1px; overflow: hidden; clip-path: inset(50%); }
+  .length { order: 1; flex-basis: 100%; }
 }

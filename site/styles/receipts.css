@@ -4,7 +4,8 @@
 .allowances dt { color: inherit; font-weight: 600; }
 .allowances dd { margin: 0; color: var(--muted-foreground); font-size: 0.9rem; }
 
-.receipts { --background: var(--ticket); padding: 0.5rem 0.75rem; outline: none; }
+.receipts :is(tr, th, td) { background: var(--ticket); }
+.receipts { padding: 0.5rem 0.75rem; outline: none; }
 .receipts td.payer { white-space: normal; }
 .receipts td.claimed { font-weight: 700; }
 .what { display: grid; white-space: normal; overflow-wrap: anywhere; min-width: 8rem; }

@@ -66,9 +66,9 @@ view ReceiptTable(on.open: Int) {
   )
   live columns = [
     column("what", "Receipt", sortable: false),
-    column("paid", "Paid", sortable: false, numeric: true, cell_class: "paid"),
-    column("claimed", "Claimed", sortable: false, numeric: true, cell_class: "claimed"),
-    column("payer", "Who pays", sortable: false, cell_class: "payer"),
+    column("paid", "Paid", sortable: false, width: 96, numeric: true, cell_class: "paid"),
+    column("claimed", "Claimed", sortable: false, width: 104, numeric: true, cell_class: "claimed"),
+    column("payer", "Who pays", sortable: false, width: 220, cell_class: "payer"),
     data_table.actions_column("Actions", width: 88),
   ]
   live table = data_table.table(@rows, row => "{row.id}", @columns, is_paged: false)

@@ -4,6 +4,7 @@ import ../driving { choose, enter_first_leg, enter_time, go_to }
 with test_tabs
 
 test "a traveler goes from the first screen to a claim" {
+  set_time_limit(120s)
   tab = open_tab("/")
   expect tab.texts(css(".showcase ul li"))
     == ["Thistle Air owes $264.50", "Northlight owes $821.80"]
