@@ -100,7 +100,8 @@ fn Reading.read_end(
   due: Stamp,
   time_field: Field,
 ) -> When? {
-  if not place.is_complete() { @report(leg_id, place_field, none) }
+  if place.name.is_blank() { @report(leg_id, place_field, none) }
+  if not place.has_zone() { @report(leg_id, place_field, "It needs a time zone.") }
   if due.date is none or due.time is none { @report(leg_id, time_field, none) }
   @read_time(leg_id, time_field, due, place)
 }

@@ -66,7 +66,7 @@ pub fn Place.renamed(self, name: Str) -> Place {
 // Someone who typed just a code still gets the place's name in their letter.
 pub fn Place.label(self) -> Text { places.named(@name)?.name else @name.trim() }
 
-pub fn Place.is_complete(self) -> Bool { not @name.is_blank() and tzdata.load(@zone) is not none }
+pub fn Place.has_zone(self) -> Bool { tzdata.load(@zone) is not none }
 
 pub fn ReceiptAnswers.title(self) -> Text {
   if @what.is_blank() { @kind.label } else { @what.trim() }

@@ -56,3 +56,18 @@ test "a contradiction takes the findings away, and leads to its leg" {
   tab.click("Correct")
   expect tab.is_focused(css("#leg-3")) and tab.has_text(css("#leg-3 .mistake"), "next day")
 }
+
+test "a change of the clocks is counted, and explained" {
+  tab = open_trip(Sample.clock_change.trip(), "findings")
+  expect tab.has_text(
+    css(".chain .decisive"),
+    "3 h 20 min late. The clocks went back meanwhile, so it looks like 2 h 20 min late.",
+  )
+}
+
+test "a place with no time zone isn't reported as missing" {
+  var answers = Sample.two_tickets.trip()
+  answers.legs[1].to = answers.legs[1].to.renamed("Graz")
+  expect open_trip(answers, "findings").texts(css(".to-do p"))
+    == ["Leg 2, where it ends: It needs a time zone."]
+}

@@ -38,7 +38,9 @@ pub fn tell_leg(settled: Settlement, index: Size) -> Text {
 
   minutes = leg.minutes_late() else return "{opening} It isn't known when you arrived."
   means = if leg.fate.is_rerouted() { "Rerouted, you" } else { "You" }
-  "{opening} {means} reached {leg.to} {lateness(minutes)}.{tell_absorption(settled.legs, index)}"
+  "{opening} {means} reached {leg.to} {lateness(minutes)}."
+    + tell_clock_change(leg)
+    + tell_absorption(settled.legs, index)
 }
 
 pub fn given_reason(leg: Leg) -> Text {
@@ -47,6 +49,13 @@ pub fn given_reason(leg: Leg) -> Text {
   } else {
     " because of {leg.reason.phrase}"
   }
+}
+
+fn tell_clock_change(leg: Leg) -> Text {
+  arrived = leg.arrived else return ""
+  if arrived.offset == leg.due_in.offset { return "" }
+  direction = if arrived.offset < leg.due_in.offset { "back" } else { "forward" }
+  " The clocks went {direction} meanwhile, so it looks like {lateness(arrived.face() - leg.due_in.face())}."
 }
 
 fn tell_absorption(legs: [Leg], index: Size) -> Text {
