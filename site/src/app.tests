@@ -90,3 +90,29 @@ test "every screen fits a phone" {
     expect not tab.overflows_horizontally(css("html"))
   }
 }
+
+test "two tabs keep each other's answers" {
+  first = open_trip(Sample.two_tickets.trip(), "booked")
+  second = open_tab("/?step=booked")
+  first.click("Remove leg 2")
+  second.type(css("#leg-1 .carrier input"), "Tern")
+  second.click("Insert a leg before leg 1")
+  first.click("Remove")
+  expect second.count(css(".ticket")) == 2
+  expect first.value(css("#leg-2 .carrier input")) == "Tern"
+}
+
+test "a removed leg's receipts leave the claims, and are asked about" {
+  tab = open_trip(Sample.nine_hours.trip(), "booked")
+  tab.click("Remove leg 1")
+  tab.click("Remove")
+  tab.visit("/?step=claims")
+  expect tab.texts(css(".owed")) == ["$821.80"]
+  expect tab.texts(css(".facts b")) == ["Where and when did you pay for “Breakfast”?"]
+}
+
+test "random use doesn't break the page" {
+  set_time_limit(120s)
+  step = each("booked", "happened", "receipts", "claims")
+  open_trip(Sample.nine_hours.trip(), step).run_random_steps(30)
+}
