@@ -11,6 +11,7 @@ import ./inputs { Choice, PlaceField, StampField }
 pub view BookedStep() {
   for position, leg in saved.answers.legs {
     if position > 0 { <Connection leg={leg} position={position}/> }
+    // allow(old-index): The position is only shown. Each handler finds its leg by id.
     <BookedLeg leg={leg} position={position}/>
   }
   <button class="add" on.click={saved.change(it => it.insert_leg(it.legs.size))}>

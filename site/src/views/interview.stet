@@ -6,10 +6,10 @@ import ../steps { Step }
 import ./booked { BookedStep }
 import ./chart { Chart }
 import ./claim_list { ClaimsStep, Total }
+import ./findings { FindingsStep }
 import ./happened { HappenedStep }
 import ./receipt_list { ReceiptsStep }
 import ./unfinished { Unfinished }
-import ./findings { FindingsStep }
 
 pub view Interview(step: Step) {
   <main class="interview">
