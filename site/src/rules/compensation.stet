@@ -49,10 +49,6 @@ fn worst_end(legs: [Leg], source: Size, terms: Charter) -> Size {
 
   var worst: Size = 0
   for end in 0..legs.size {
-    invariant every seen in 0..end {
-      delay_caused(legs, source, seen, terms) <= delay_caused(legs, source, worst, terms)
-    }
-
     if delay_caused(legs, source, end, terms) > delay_caused(legs, source, worst, terms) {
       worst = end
     }

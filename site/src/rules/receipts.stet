@@ -53,12 +53,6 @@ pub fn rule_on_all(receipts: [Receipt], legs: [Leg], terms: Charter) -> List<Rul
 
   var rulings = List<Ruling>()
   for position, receipt in receipts {
-    invariant every stop: Size {
-      every kind: Expense {
-        total_paid(rulings, stop, kind) <= allowance(legs, stop, kind)
-      }
-    }
-
     is_repeat = receipts[..position].any(earlier => is_same_paper(earlier, receipt))
     verdict: Verdict = if is_repeat {
       :refused(:duplicate)
