@@ -61,8 +61,9 @@ fn worst_end(legs: [Leg], source: Size, terms: Charter) -> Size {
 // source and that end is one that the charter lets a delay pass through.
 pub spec fn is_earned(found: Award, legs: [Leg], terms: Charter) -> Bool {
   found.source <= found.end < legs.size
-    and ends_booking(legs, found.end)
-    and legs[found.end].minutes_late() == found.minutes_late
+    and (found.end == legs.size - 1 or legs[found.end + 1].link != :together)
+    and legs[found.end].arrived is some(arrived)
+    and found.minutes_late == arrived.instant() - legs[found.end].due_in.instant()
     and found.amount == compensation_for(found.minutes_late)
     and found.amount > 0
     and not blame.is_own_risk(legs, found.source, terms)
