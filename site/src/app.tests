@@ -49,6 +49,8 @@ test "a second leg goes on from the first, and is removed only after a question"
 test "each leg shows how late it was, and how much time was left to catch it" {
   tab = open_trip(Sample.nine_hours.trip(), "happened")
   expect tab.texts(css(".ticket .badge")) == ["3 h 10 min late", "1 h 15 min late", "9 h late"]
+  expect tab.texts(css("#leg-3 .schedule"))
+    == ["Meridian MD 615 · booked Thu 12 Nov 22:15 to Thu 12 Nov 23:25"]
   expect tab.texts(css(".standing")) == [
     "You reached Amsterdam 3 h 50 min before this leg was due to leave.",
     "You reached Reykjavík 15 min before this leg was due to leave.",

@@ -19,6 +19,7 @@ test "the chart draws each time where it falls in UTC" {
   expect has_line(tab, ".line-travel.decisive", "65.95", "87")
   expect tab.count(css(".line-travel.decisive")) == 2
   expect tab.attribute(css("text.lost"), "x") == "47.5%"
+  expect has_line(tab, ":is(.bracket *)", "63.56", "87")
   expect tab.texts(css(".bracket text")) == ["9 h late"]
 
   // It's midnight in New York at 05:00 UTC.

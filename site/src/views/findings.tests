@@ -10,6 +10,7 @@ test "the shorter delay is named as the one that mattered" {
   expect tab.texts(css(".verdict h2")) == [
     "You reached New York JFK 9 h late. It goes back to Northlight's 1 h 15 min delay into Reykjavík.",
   ]
+  expect tab.texts(css(".booking h3")) == ["Edinburgh → Amsterdam", "Amsterdam → New York JFK"]
   expect tab.has_text(css("h4:has(.badge)"), "Northlight")
   expect tab.texts(css(".chain p")) == [
     "It was delayed because of a crew shortage. You reached Amsterdam 3 h 10 min late. Your layover of 7 h absorbed that, so it went no further.",

@@ -11,6 +11,8 @@ test "each receipt shows how much is claimed, and from whom" {
     "Held up 1 h 20 min, which is too short for meals.",
     "Held up 7 h 5 min. Northlight owes up to $60 for meals and $180 for lodging.",
   ]
+  expect tab.texts(css(".what small"))
+    == ["Edinburgh, 10:05", "Amsterdam, 19:00", "Reykjavík, 22:40", "Reykjavík, 23:50"]
   expect tab.texts(css("td.paid")) == ["$14.50", "$9.20", "$41.80", "$212"]
   expect tab.texts(css("td.claimed")) == ["$14.50", "–", "$41.80", "$180"]
   expect tab.texts(css("td.payer")) == [
