@@ -62,6 +62,9 @@ also compared with a plain model, on generated journeys.
   rerouting that skips a booked stop, or for a trip that was given up.
 - A missing fact holds back only what depends on it. Times that contradict each other, or a gap in
   the booked journey, hold back every claim until they're put right.
+- A gap is a blank place, booked time or carrier, or a leg that starts in another city than the one
+  where the leg before it ended. Changing airports or stations within a city is no gap. A place that
+  isn't in places.csv is judged by its clocks alone, so a gap on the same clocks goes unnoticed there.
 - Sums are in US dollars, and years run from 2000 to 2099.
 - Zones come from Stet's copy of the tz database, so a later change to a country's clocks needs a
   new build. A place that isn't in places.csv is given its zone by hand.

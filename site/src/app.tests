@@ -113,6 +113,19 @@ test "a removed leg's receipts leave the claims, and are asked about" {
   expect tab.texts(css(".facts b")) == ["Where and when did you pay for “Breakfast”?"]
 }
 
+test "a gap between legs holds back the claims until it's put right" {
+  tab = open_trip(Sample.nine_hours.trip(), "booked")
+  tab.type(css("#leg-2 .from [role=combobox]"), "Madrid")
+  tab.visit("/?step=claims")
+  expect tab.count(css(".claim")) == 0
+  tab.click("Correct")
+  expect tab.texts(css("#leg-2 .from .mistake"))
+    == ["The leg before ends in Amsterdam. Check the place, or insert the leg between them."]
+  tab.type(css("#leg-2 .from [role=combobox]"), "Amsterdam")
+  tab.visit("/?step=claims")
+  expect tab.texts(css(".owed")) == ["$264.50", "$821.80"]
+}
+
 test "random use doesn't break the page" {
   set_time_limit(120s)
   step = each("booked", "happened", "receipts", "claims")

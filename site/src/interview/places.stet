@@ -18,6 +18,19 @@ pub fn named(typed: Str) -> Known? {
   )
 }
 
+// A traveler can come into one of a city's airports or stations, and leave from another.
+const cities: List<List<Text>> = [
+  ["LGW", "LHR", "LTN", "QQS", "STN"],
+  ["EWR", "JFK", "LGA", "ZYP"],
+  ["CDG", "ORY", "XPG"],
+  ["HND", "NRT"],
+  ["DCA", "IAD"],
+]
+
+pub fn Known.shares_city(self, other: Known) -> Bool {
+  self == other or cities.any(codes => codes.has(@code) and codes.has(other.code))
+}
+
 // A matching code comes first, and then the names that begin as typed.
 pub fn suggestions(typed: Str) -> List<Known> {
   wanted = text_search.fold(typed.trim())

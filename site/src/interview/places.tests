@@ -10,3 +10,16 @@ test "a search ignores case and accents, and puts a code first" {
   expect suggestions("los").map(place => place.name) == ["Lagos", "Los Angeles"]
   expect suggestions(" ").is_empty() and named("Lond") is none
 }
+
+fn city_of(place: Known) -> Text {
+  if place.name == "Newark" { return "New York" }
+  large: List<Text> = ["London", "New York", "Paris", "Tokyo", "Washington"]
+  large.first_where(city => place.name.starts_with(city)) else place.name
+}
+
+test "two places share a city just if they're named for the same one" {
+  for first in known {
+    neighbors = known.filter(second => city_of(second) == city_of(first))
+    expect known.filter(second => first.shares_city(second)) == neighbors
+  }
+}

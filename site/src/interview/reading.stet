@@ -6,6 +6,7 @@ import ../rules/claims { Settlement }
 import ../rules/clock { When, elapsed }
 import ../rules/journey { Leg }
 import ../rules/receipts { Receipt }
+import ./places
 import ./stamps { Stamp, Unclear }
 import ./trip { LegAnswers, Place, ReceiptAnswers, Trip }
 
@@ -34,6 +35,11 @@ pub fn read_trip(answers: Trip) -> Reading {
   for position, given in answers.legs {
     var leg = reading.read_booked(given, carrier_name(answers, given)) else continue
     if position > reading.legs.size { continue }
+    if position > 0
+        and gap_between(answers.legs[position - 1].to, given, leg.due_out) is some(gap) {
+      reading.report(given.id, :from, gap)
+    }
+
     reading.read_outcome(given, edit leg)
     reading.check_order(given.id, leg)
     reading.legs.push(leg)
@@ -122,6 +128,20 @@ fn Reading.read_outcome(edit self, given: LegAnswers, edit leg: Leg) {
       leg.arrived = @read_time(given.id, :arrived, given.arrived, given.to)
     }
   }
+}
+
+// A leg has to start in the city where the one before it ended. Of a place that isn't listed, only
+// the clocks are known, so those have to agree when the leg is due out.
+fn gap_between(reached: Place, onward: LegAnswers, due_out: When) -> Text? {
+  ended = "The leg before ends in {reached.label()}"
+  if places.named(reached.name) is some(end) and places.named(onward.from.name) is some(start) {
+    if end.shares_city(start) { return none }
+    return "{ended}. Check the place, or insert the leg between them."
+  }
+
+  due_out_there = some(onward.due_out.resolve(reached.zone)) catch _ { none }
+  if due_out_there == due_out { return none }
+  "{ended}, on other clocks. Check the time zones, or insert the leg between them."
 }
 
 fn Reading.check_order(edit self, leg_id: Int, leg: Leg) {

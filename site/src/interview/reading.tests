@@ -1,5 +1,7 @@
+import ../rules/journey { Link }
 import ./samples { Sample }
 import ./stamps { stamp }
+import ./trip { place }
 
 fn owed(answers: Trip) -> List<(Text, Int)>? {
   settled = try read_trip(answers).settle(answers)
@@ -53,4 +55,42 @@ test "times that contradict each other stop the claims" {
 test "a leg that can't be read is never skipped in silence" {
   expect faulty_fields(it => it.legs[1].to.zone = "Nowhere/Atlantis") == [:to]
   expect faulty_fields(it => it.legs[1].due_out.time = none) == [:due_out]
+}
+
+test "a leg that starts in another city stops the claims, however it was bought" {
+  // Madrid is on Amsterdam's clocks, and Lisbon's leave all of the times in order.
+  (start, link) = (each("Madrid", "Lisbon"), each(Link.together, Link.separate, Link.unsure))
+  expect faulty_fields(it => (it.legs[1].from, it.legs[1].link) = (place(start), link)) == [:from]
+}
+
+test "a missed leg from Tokyo isn't charged to a delay into Amsterdam" {
+  expect faulty_fields(it => {
+    it.remove_leg(2)
+    (it.legs[1].from, it.legs[1].link) = (place("Tokyo Haneda"), :together)
+  }) == [:from]
+}
+
+test "removing a middle leg leaves a gap" {
+  expect faulty_fields(it => it.remove_leg(2)) == [:from]
+}
+
+fn owed_after_changing(end: Place, start: Place) -> List<(Text, Int)>? {
+  var answers = Sample.two_tickets.trip()
+  (answers.legs[0].to, answers.legs[1].from) = (end, start)
+  owed(answers)
+}
+
+test "a change of station within a city is no gap, and nor is another spelling" {
+  usual: List<(Text, Int)> = [("Atlas Blue", 272_00)]
+  expect owed_after_changing(place("Paris Orly"), place("Paris Gare du Nord")) == usual
+  expect owed_after_changing(place("Frankfurt"), place(" fra")) == usual
+}
+
+test "a place that isn't listed is judged by its clocks" {
+  (frankfurt, mainz) = (place("Frankfurt"), Place { name: "Mainz", zone: "Europe/Paris" })
+  mistaken = Place { ..mainz, zone: "Europe/London" }
+  expect owed_after_changing(frankfurt, mainz) == some([("Atlas Blue", 272_00)])
+  expect owed_after_changing(frankfurt, mistaken) is none
+  expect owed_after_changing(mistaken, frankfurt) is none
+  expect owed_after_changing(mainz, mistaken) is none
 }

@@ -43,6 +43,10 @@ view BookedLeg(leg: LegAnswers, position: Size) {
           place={leg.from}
           on.change={saved.change_leg(leg.id, it => it.from = copy value)}
         />
+        // The field itself asks for a zone that's missing.
+        if leg.from.has_zone() and saved.journey.mistake_in(leg.id, :from) is some(message) {
+          <p class="mistake" role="alert">{message}</p>
+        }
         <StampField
           label="Due to leave"
           stamp={leg.due_out}
