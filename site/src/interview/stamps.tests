@@ -34,3 +34,11 @@ test "half an answer isn't a time" {
   expect stamp("2026-03-29 10:00").resolve("") fails Unclear.blank
   expect stamp("0020-03-29 10:00").resolve("Europe/Paris") fails Unclear.unlikely_year
 }
+
+test "years run from 2000 to 2099, and the clocks still change in the last of them" {
+  expect minutes("2000-01-01 00:00", "Europe/London", "2099-12-31 23:59", "Europe/London")
+    == 36525 * 1440 - 1
+  expect minutes("2099-07-01 12:00", "Europe/London", "2099-07-01 12:00", "Africa/Accra") == 60
+  expect stamp("1999-12-31 23:59").resolve("Europe/London") fails Unclear.unlikely_year
+  expect stamp("2100-01-01 00:00").resolve("Europe/London") fails Unclear.unlikely_year
+}

@@ -33,3 +33,11 @@ test "an arrival's date follows the departure's until it's set apart" {
   leg.set_due_out(stamp("2026-05-02"))
   expect leg.due_in == stamp("2026-05-03")
 }
+
+test "a renamed place keeps only a zone that was chosen by hand" {
+  expect place("Denver").renamed("Phoenix").zone == "America/Phoenix"
+  expect place("Denver").renamed("Tucson").zone == ""
+  by_hand = Place { name: "Tuscon", zone: "America/Phoenix" }
+  expect by_hand.renamed("Tucson").zone == "America/Phoenix"
+  expect by_hand.renamed("Denver").zone == "America/Denver"
+}
