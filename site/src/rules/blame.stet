@@ -63,7 +63,17 @@ pub fn origin(legs: [Leg], index: Size, terms: Charter) -> Size {
 // The position of the leg whose trouble made the whole journey end late. This follows a delay even
 // between separate bookings, since it says what happened, and not who pays.
 pub fn decisive_leg(legs: [Leg]) -> Size? {
+  claim (result is not none) == (legs.last() is some(last) and came_in_late(last))
   claim if result is some(index) { index < legs.size }
+  claim if result is some(index) {
+    (index == 0 or not breaks_connection(legs[index - 1], legs[index]))
+      and every step in index..legs.size - 1 { breaks_connection(legs[step], legs[step + 1]) }
+  }
+
+  // A leg that came in on time is never named, and nor is a delay that was made up later.
+  claim if result is some(index) {
+    every step in index..legs.size { came_in_late(legs[step]) }
+  }
 
   if not (try legs.last()).is_late() { return none }
 
@@ -74,6 +84,19 @@ pub fn decisive_leg(legs: [Leg]) -> Size? {
   }
 
   index
+}
+
+spec fn came_in_late(leg: Leg) -> Bool {
+  leg.arrived is some(arrived) and arrived.instant() > leg.due_in.instant()
+}
+
+// A late leg left too little time for the next, which was missed, whoever has to pay for that.
+spec fn breaks_connection(inbound: Leg, onward: Leg) -> Bool {
+  arrived = inbound.arrived else return false
+  needed = if onward.link == :together { 45 } else { 90 }
+  onward.fate == :missed
+    and came_in_late(inbound)
+    and onward.due_out.instant() - arrived.instant() < needed
 }
 
 // What a leg's own carrier bears for the trouble that began on that leg.

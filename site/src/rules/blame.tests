@@ -66,3 +66,16 @@ test "the delay that mattered is the one that reached the end, whoever pays for 
   expect decisive_leg(connection(100, 10, :together)) == 1
   expect decisive_leg([late(leg("A", 0), :delayed, 300), leg("B", 600)]) is none
 }
+
+test "the delay that mattered is followed back through every connection that it broke" {
+  var legs: List<Leg> = [
+    late(leg("A", 0), :delayed, 20),
+    late(leg("B", 200), :delayed, 90),
+    late(leg("C", 360), :missed, 200),
+    late(leg("D", 520, link: :separate), :missed, 300),
+    late(leg("E", 680), :missed, 400),
+  ]
+  expect decisive_leg(legs) == 1
+  legs[3].fate = :canceled
+  expect decisive_leg(legs) == 3
+}
