@@ -102,6 +102,7 @@ spec fn breaks_connection(inbound: Leg, onward: Leg) -> Bool {
 // What a leg's own carrier bears for the trouble that began on that leg.
 pub fn liability(legs: [Leg], index: Size, terms: Charter) -> Liability {
   require index < legs.size
+  claim result == bears(legs, index)
 
   leg = legs[index]
   match leg.fate {
@@ -112,14 +113,44 @@ pub fn liability(legs: [Leg], index: Size, terms: Charter) -> Liability {
   }
 }
 
+// The charter's own list of what a carrier answers for, which shares no slip with Reason's table.
+pub spec fn bears(legs: [Leg], index: Int) -> Liability {
+  leg = legs.get(index) else return :nothing
+  match (leg.fate, leg.reason) {
+    (:delayed | :canceled, :technical | :crew | :operations | :own_strike) => :full
+    (:delayed | :canceled, :weather | :traffic_control | :security | :other_strike) => :care_only
+    (:delayed | :canceled, :unknown) => :unconfirmed
+    (:bumped, _) => :full
+    (:missed, _) if index > 0 and was_sold_too_tight(legs[index - 1], leg) => :full
+    else => :nothing
+  }
+}
+
+spec fn was_sold_too_tight(inbound: Leg, onward: Leg) -> Bool {
+  arrived = inbound.arrived else return false
+  onward.link == :together
+    and not came_in_late(inbound)
+    and onward.due_out.instant() - arrived.instant() < 45
+}
+
 // The position of the leg whose carrier answers for this leg's delay, if any carrier does.
 pub fn answerable(legs: [Leg], index: Size, terms: Charter) -> Size? {
   require index < legs.size
   claim if result is some(source) { source <= index }
   claim if is_own_risk(legs, index, terms) { result is none }
+  claim every source in 0..legs.size {
+    (result == source) == answers_for(legs, source, index, terms)
+  }
 
   source = origin(legs, index, terms)
   if liability(legs, source, terms) == :nothing { none } else { source }
+}
+
+// The leg at `source` had trouble of its own, which the charter follows as far as `index`.
+pub spec fn answers_for(legs: [Leg], source: Int, index: Int, terms: Charter) -> Bool {
+  0 <= source <= index < legs.size
+    and bears(legs, source) != :nothing
+    and every step in source..index { passes_on(legs[step], legs[step + 1], terms) }
 }
 
 // A connection that was missed between separate bookings, and that the charter doesn't cover.
@@ -128,4 +159,10 @@ pub spec fn is_own_risk(legs: [Leg], index: Int, terms: Charter) -> Bool {
   booked = legs[index].due_out.instant() - legs[index - 1].due_in.instant()
   is_guaranteed = terms.has_guarantee and booked >= 180
   legs[index].fate == :missed and legs[index].link != :together and not is_guaranteed
+}
+
+// The findings never name one leg while another is charged for the journey's late end.
+pub proof fn the_leg_charged_is_the_leg_named(legs: [Leg], terms: Charter) {
+  require legs.size > 0 and came_in_late(legs[legs.size - 1])
+  claim if answerable(legs, legs.size - 1, terms) is some(source) { decisive_leg(legs) == source }
 }
