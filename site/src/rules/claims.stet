@@ -19,6 +19,26 @@ pub fn settle(legs: [Leg], entered: [Receipt], terms: Charter) -> Settlement {
 
   claim every ruling in result.rulings { receipts.is_fair(ruling, legs, terms) }
 
+  // Each carrier has one claim at most, and none is empty.
+  claim every later in 0..result.claims.size {
+    every earlier in 0..later {
+      result.claims[earlier].carrier != result.claims[later].carrier
+    }
+  }
+
+  claim every made in result.claims { made.awards.size + made.receipts.size > 0 }
+
+  // Compensation that's owed is in the claim against the carrier that owes it.
+  claim every source in 0..legs.size {
+    every end in 0..legs.size {
+      if compensation.is_owed(legs, source, end, terms) {
+        any made in result.claims {
+          made.carrier == legs[source].carrier and compensates(made, source, legs[end])
+        }
+      }
+    }
+  }
+
   // A receipt that a carrier has to pay is in a claim.
   claim every position in 0..result.rulings.size {
     if payer(result.rulings[position], legs) is not none {
@@ -57,6 +77,19 @@ fn claim_against(carrier: Str, legs: [Leg], rulings: [Ruling], terms: Charter) -
     compensation.is_earned(award, legs, terms) and legs[award.source].carrier == carrier
   }
 
+  claim every source in 0..legs.size {
+    every end in 0..legs.size {
+      if legs[source].carrier == carrier and compensation.is_owed(legs, source, end, terms) {
+        compensates(result, source, legs[end])
+      }
+    }
+  }
+
+  // No delay is compensated twice.
+  claim every later in 0..result.awards.size {
+    every earlier in 0..later { result.awards[earlier].source < result.awards[later].source }
+  }
+
   claim every position in result.receipts {
     position < rulings.size and payer(rulings[position], legs) == carrier
   }
@@ -69,6 +102,12 @@ fn claim_against(carrier: Str, legs: [Leg], rulings: [Ruling], terms: Charter) -
   }
 
   Claim { carrier, awards, receipts: paid_by(carrier, legs, rulings) }
+}
+
+spec fn compensates(made: Claim, source: Int, late: Leg) -> Bool {
+  any award in made.awards {
+    award.source == source and compensation.makes_up_for(award, late)
+  }
 }
 
 fn paid_by(carrier: Str, legs: [Leg], rulings: [Ruling]) -> List<Size> {

@@ -28,6 +28,12 @@ pub fn award(legs: [Leg], source: Size, terms: Charter) -> Award? {
     }
   }
 
+  claim every end in 0..legs.size {
+    if is_owed(legs, source, end, terms) {
+      result is some(found) and makes_up_for(found, legs[end])
+    }
+  }
+
   liability = blame.liability(legs, source, terms)
   if liability is :care_only | :nothing { return none }
 
@@ -58,7 +64,8 @@ fn worst_end(legs: [Leg], source: Size, terms: Charter) -> Size {
 }
 
 // An award is for the exact lateness at the end of a booking, and every connection between its
-// source and that end is one that the charter lets a delay pass through.
+// source and that end is one that the charter lets a delay pass through. Its carrier has no excuse,
+// and it's confirmed unless the reason, or whether the booking ended there, isn't known.
 pub spec fn is_earned(found: Award, legs: [Leg], terms: Charter) -> Bool {
   found.source <= found.end < legs.size
     and (found.end == legs.size - 1 or legs[found.end + 1].link != :together)
@@ -66,6 +73,23 @@ pub spec fn is_earned(found: Award, legs: [Leg], terms: Charter) -> Bool {
     and found.minutes_late == arrived.instant() - legs[found.end].due_in.instant()
     and found.amount == compensation_for(found.minutes_late)
     and found.amount > 0
+    and blame.bears(legs, found.source) is :full | :unconfirmed
+    and found.is_confirmed
+      == (blame.bears(legs, found.source) == :full and legs.get(found.end + 1)?.link != :unsure)
     and not blame.is_own_risk(legs, found.source, terms)
     and every step in found.source..found.end { blame.passes_on(legs[step], legs[step + 1], terms) }
+}
+
+// A booking ended at least three hours late, because of trouble at `source` that nothing excuses.
+pub spec fn is_owed(legs: [Leg], source: Int, end: Int, terms: Charter) -> Bool {
+  blame.answers_for(legs, source, end, terms)
+    and blame.bears(legs, source) != :care_only
+    and (end == legs.size - 1 or legs[end + 1].link != :together)
+    and legs[end].arrived is some(arrived)
+    and arrived.instant() - legs[end].due_in.instant() >= 180
+}
+
+// The award is for at least as many minutes as this leg was late.
+pub spec fn makes_up_for(found: Award, leg: Leg) -> Bool {
+  leg.arrived is some(arrived) and found.minutes_late >= arrived.instant() - leg.due_in.instant()
 }
