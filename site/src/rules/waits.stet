@@ -19,6 +19,14 @@ pub data Wait { start: When, end: When, due_out: When, reached: When? }
 // The layover that was booked isn't forced on anyone, so a wait begins when the leg was due out, or
 // on arrival if that was later. Returns none while either end of it isn't known.
 pub fn forced_wait(legs: [Leg], stop: Size) -> Wait? {
+  claim every kind: Expense {
+    (result?.allowance(kind) else 0) == allowed_at(legs, stop, kind)
+  }
+
+  claim every paid: When {
+    (result?.includes(paid) else false) == counts_at(legs, stop, paid)
+  }
+
   leg = try legs.get(stop)
   reached = if stop == 0 { none } else { some(try legs[stop - 1].arrived) }
   start = clock.later(leg.due_out, reached else leg.due_out)
@@ -44,4 +52,30 @@ pub fn Wait.allowance(self, kind: Expense) -> Int {
       clock.nights_between(@start, @end) * charter.night_allowance
     else => 0
   }
+}
+
+// The charter's allowance at a stop, from the times and its own figures, so that it shares no slip
+// with a Wait. It's 0 while either end of the wait isn't known.
+pub spec fn allowed_at(legs: [Leg], stop: Int, kind: Expense) -> Int {
+  leg = legs.get(stop) else return 0
+  left = leg.left else return 0
+  arrival = if stop == 0 { some(leg.due_out) } else { legs[stop - 1].arrived }
+  reached = arrival else return 0
+  start = if reached.instant() > leg.due_out.instant() { reached } else { leg.due_out }
+  minutes = left.instant() - start.instant()
+  first_night = if start.minute < 3 * 60 { start.day } else { start.day + 1 }
+  last_night = if left.minute >= 3 * 60 { left.day } else { left.day - 1 }
+  match kind {
+    :meal if minutes >= 120 => (minutes + 239) / 240 * 30_00
+    :lodging if minutes >= 360 => max(0, last_night - first_night + 1) * 180_00
+    else => 0
+  }
+}
+
+// The traveler was at the stop at this time, and their leg was due out in two hours at most.
+pub spec fn counts_at(legs: [Leg], stop: Int, paid: When) -> Bool {
+  leg = legs.get(stop) else return false
+  left = leg.left else return false
+  (stop == 0 or (legs[stop - 1].arrived is some(reached) and reached.instant() <= paid.instant()))
+    and leg.due_out.instant() - 120 <= paid.instant() <= left.instant()
 }
