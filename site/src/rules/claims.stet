@@ -130,6 +130,12 @@ fn paid_by(carrier: Str, legs: [Leg], rulings: [Ruling]) -> List<Size> {
 }
 
 pub fn payer(ruling: Ruling, legs: [Leg]) -> Text? {
+  claim if ruling.verdict is :covered(source, _) and source < legs.size {
+    result == legs[source].carrier
+  } else {
+    result is none
+  }
+
   :covered(source, _) = ruling.verdict else return none
   legs.get(source)?.carrier
 }

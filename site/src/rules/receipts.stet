@@ -3,7 +3,7 @@ import ./blame
 import ./charter { Cents, Charter }
 import ./clock { When }
 import ./journey { Leg }
-import ./waits { Expense, forced_wait }
+import ./waits { Expense, allowed_at, forced_wait }
 
 pub data Receipt { what: Text, kind: Expense, amount: Cents, stop: Size?, paid: When? }
 
@@ -23,12 +23,23 @@ pub type Verdict = covered(source: Size, amount: Cents) | refused(Refusal)
 pub data Ruling { receipt: Receipt, verdict: Verdict }
 
 pub fn Ruling.amount(self) -> Cents {
+  claim match @verdict {
+    :covered(_, amount) => result == amount
+    :refused(_) => result == 0
+  }
+
   if @verdict is :covered(_, amount) { amount } else { 0 }
 }
 
 // Two entries are one piece of paper if they show the same sum and the same time, even where
 // they're filed under different stops.
 pub fn is_same_paper(first: Receipt, second: Receipt) -> Bool {
+  claim result
+    == (first.amount == second.amount
+      and first.paid is some(one)
+      and second.paid is some(other)
+      and (one.day, one.minute) == (other.day, other.minute))
+
   first.amount == second.amount
     and first.paid is not none
     and first.paid?.face() == second.paid?.face()
@@ -47,7 +58,16 @@ pub fn rule_on_all(receipts: [Receipt], legs: [Leg], terms: Charter) -> List<Rul
 
   claim every stop: Size {
     every kind: Expense {
-      total_paid(result, stop, kind) <= allowance(legs, stop, kind)
+      total_paid(result, stop, kind) <= allowed_at(legs, stop, kind)
+    }
+  }
+
+  // A receipt that the charter covers is repaid in full, unless its whole allowance is paid out.
+  claim every i in 0..result.size {
+    every source in 0..legs.size {
+      if is_covered(receipts[i], source, legs, terms) and is_first_entry(receipts, i) {
+        result[i].amount() == receipts[i].amount or is_allowance_spent(receipts[i], result, legs)
+      }
     }
   }
 
@@ -71,8 +91,14 @@ fn rule_on(receipt: Receipt, earlier: [Ruling], legs: [Leg], terms: Charter) -> 
   claim if result is :covered(_, amount) and receipt.stop is some(stop) {
     amount == min(
       receipt.amount,
-      allowance(legs, stop, receipt.kind) - total_paid(earlier, stop, receipt.kind),
+      allowed_at(legs, stop, receipt.kind) - total_paid(earlier, stop, receipt.kind),
     )
+  }
+
+  claim every source in 0..legs.size {
+    if is_covered(receipt, source, legs, terms) {
+      (result is :refused(_)) == is_allowance_spent(receipt, earlier, legs)
+    }
   }
 
   if receipt.kind == :other { return :refused(:not_care) }
@@ -105,8 +131,23 @@ spec fn total_paid(rulings: [Ruling], stop: Size, kind: Expense) -> Int {
   })
 }
 
-spec fn allowance(legs: [Leg], stop: Size, kind: Expense) -> Int {
-  forced_wait(legs, stop)?.allowance(kind) else 0
+// The charter has the carrier of the leg at `source` repay this receipt, while the allowance lasts.
+pub spec fn is_covered(receipt: Receipt, source: Int, legs: [Leg], terms: Charter) -> Bool {
+  stop = receipt.stop else return false
+  paid = receipt.paid else return false
+  blame.answers_for(legs, source, stop, terms)
+    and allowed_at(legs, stop, receipt.kind) > 0
+    and waits.counts_at(legs, stop, paid)
+}
+
+spec fn is_allowance_spent(receipt: Receipt, rulings: [Ruling], legs: [Leg]) -> Bool {
+  stop = receipt.stop else return false
+  total_paid(rulings, stop, receipt.kind) >= allowed_at(legs, stop, receipt.kind)
+}
+
+spec fn is_first_entry(receipts: [Receipt], position: Int) -> Bool {
+  receipt = receipts.get(position) else return false
+  every earlier in 0..position { not is_same_paper(receipts[earlier], receipt) }
 }
 
 // A carrier pays no more than the receipt shows, and only for a wait that its own trouble led to,
@@ -115,6 +156,7 @@ pub spec fn is_fair(ruling: Ruling, legs: [Leg], terms: Charter) -> Bool {
   :covered(source, amount) = ruling.verdict else return true
   stop = ruling.receipt.stop else return false
   amount <= ruling.receipt.amount
+    and is_covered(ruling.receipt, source, legs, terms)
     and ruling.receipt.kind != :other
     and source <= stop < legs.size
     and not blame.is_own_risk(legs, source, terms)

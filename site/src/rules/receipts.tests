@@ -29,6 +29,17 @@ test "a receipt that's entered twice is paid once" {
     == [:covered(0, 9_00), :refused(:duplicate), :covered(0, 9_00)]
 }
 
+test "a receipt is one paper wherever it's filed, but another sum or day makes it another" {
+  soup = meal(9_00, 1, 300)
+  expect is_same_paper(soup, Receipt { ..soup, what: "Room", kind: :lodging, stop: 0 })
+  expect is_same_paper(soup, Receipt { ..soup, stop: 0, paid: When { ..at(300), offset: 60 } })
+  expect not is_same_paper(soup, meal(9_01, 1, 300))
+  expect not is_same_paper(soup, meal(9_00, 1, 300 + 1440))
+
+  undated = Receipt { ..soup, paid: none }
+  expect verdicts([undated, undated]) == [:refused(:undated), :refused(:undated)]
+}
+
 test "a meal after a miss between bookings is paid only under the guarantee" {
   expect verdicts([meal(9_00, 1, 300)], link: :separate) == [:refused(:nobody_answers)]
   expect verdicts([meal(9_00, 1, 300)], link: :separate, terms: guaranteed) == [:covered(0, 9_00)]
