@@ -120,6 +120,7 @@ fn paid_by(carrier: Str, legs: [Leg], rulings: [Ruling]) -> List<Size> {
   }
 
   claim every i in 1..result.size { result[i - 1] < result[i] }
+  claim itemized(result, rulings) == repaid_by(carrier, legs, rulings)
 
   var positions = List<Size>()
   for position, ruling in rulings {
@@ -127,6 +128,14 @@ fn paid_by(carrier: Str, legs: [Leg], rulings: [Ruling]) -> List<Size> {
   }
 
   positions
+}
+
+spec fn repaid_by(carrier: Str, legs: [Leg], rulings: [Ruling]) -> Int {
+  rulings.sum(ruling => share_of(carrier, legs, ruling))
+}
+
+spec fn share_of(carrier: Str, legs: [Leg], ruling: Ruling) -> Int {
+  if payer(ruling, legs) == carrier { ruling.amount() } else { 0 }
 }
 
 pub fn payer(ruling: Ruling, legs: [Leg]) -> Text? {
@@ -142,18 +151,39 @@ pub fn payer(ruling: Ruling, legs: [Leg]) -> Text? {
 
 // What a claim asks for now, in cents.
 pub fn Settlement.owed_in(self, made: Claim) -> Int {
+  claim result == awarded(made, is_confirmed: true) + itemized(made.receipts, @rulings)
+
   compensated = made.awards.filter(award => award.is_confirmed).sum(award => award.amount)
   compensated + made.receipts.sum(position => @rulings[position].amount())
 }
 
 // What a claim may gain once the missing facts are known.
 pub fn Claim.unconfirmed(self) -> Int {
+  claim result == awarded(self, is_confirmed: false)
+
   @awards.filter(award => not award.is_confirmed).sum(award => award.amount)
 }
 
-pub fn Settlement.owed(self) -> Int { @claims.sum(made => @owed_in(made)) }
+pub fn Settlement.owed(self) -> Int {
+  claim result
+    == @claims.sum(made => awarded(made, is_confirmed: true) + itemized(made.receipts, @rulings))
 
-pub fn Settlement.unconfirmed(self) -> Int { @claims.sum(made => made.unconfirmed()) }
+  @claims.sum(made => @owed_in(made))
+}
+
+pub fn Settlement.unconfirmed(self) -> Int {
+  claim result == @claims.sum(made => awarded(made, is_confirmed: false))
+
+  @claims.sum(made => made.unconfirmed())
+}
+
+spec fn awarded(made: Claim, is_confirmed: Bool) -> Int {
+  made.awards.sum(award => if award.is_confirmed == is_confirmed { award.amount } else { 0 })
+}
+
+spec fn itemized(positions: [Size], rulings: [Ruling]) -> Int {
+  positions.sum(position => rulings.get(position)?.amount() else 0)
+}
 
 // The position of the first leg of each booking where some of a claim's trouble began.
 pub fn Settlement.bookings_behind(self, made: Claim) -> List<Size> {
@@ -195,4 +225,37 @@ pub proof fn separate_bookings_stay_apart(
       not (source <= missed <= stop)
     }
   }
+}
+
+// Between them, the claims ask for each cent that's ruled payable exactly once.
+pub proof fn receipts_add_up(legs: [Leg], entered: [Receipt], terms: Charter) {
+  spec settled = settle(legs, entered, terms)
+  claim settled.claims.sum(made => itemized(made.receipts, settled.rulings))
+    == settled.rulings.sum(ruling => ruling.amount())
+
+  prove every ruling in settled.rulings {
+    ruling.amount() == settled.claims.sum(made => share_of(made.carrier, legs, ruling))
+  } by {
+    one_claim_has_it(settled.claims, legs, ruling)
+  }
+
+  sum_by_rows_or_columns(
+    settled.claims,
+    settled.rulings,
+    (made, ruling) => share_of(made.carrier, legs, ruling),
+    made => itemized(made.receipts, settled.rulings),
+    ruling => ruling.amount(),
+  )
+}
+
+proof fn one_claim_has_it(claims: [Claim], legs: [Leg], ruling: Ruling) {
+  require every later in 0..claims.size {
+    every earlier in 0..later { claims[earlier].carrier != claims[later].carrier }
+  }
+
+  spec is_claimed = any made in claims { payer(ruling, legs) == made.carrier }
+  claim claims.sum(made => share_of(made.carrier, legs, ruling))
+    == if is_claimed { ruling.amount() } else { 0 }
+
+  if claims.size > 0 { one_claim_has_it(claims[..claims.size - 1], legs, ruling) }
 }
