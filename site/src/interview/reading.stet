@@ -31,6 +31,19 @@ pub data Problem { leg_id: Int, field: Field, mistake: Text? }
 pub data Reading { legs: List<Leg> = [], problems: List<Problem> = [] }
 
 pub fn read_trip(answers: Trip) -> Reading {
+  claim result.legs.size <= answers.legs.size
+  claim every i in 0..result.legs.size { is_as_answered(result.legs[i], answers.legs[i]) }
+
+  // No leg is left out in silence, and no time runs backward.
+  claim if result.problems.is_empty() { result.legs.size == answers.legs.size }
+  claim if result.problems.is_empty() {
+    every leg in result.legs { runs_forward(leg) }
+  }
+
+  claim if result.problems.is_empty() {
+    every i in 1..result.legs.size { follows_on(result.legs[i - 1], result.legs[i]) }
+  }
+
   var reading = Reading {}
   for position, given in answers.legs {
     var leg = reading.read_booked(given, carrier_name(answers, given)) else continue
@@ -48,7 +61,37 @@ pub fn read_trip(answers: Trip) -> Reading {
   reading
 }
 
+spec fn is_as_answered(leg: Leg, given: LegAnswers) -> Bool {
+  leg.link == given.link and leg.fate == given.fate and leg.reason == given.reason
+}
+
+spec fn runs_forward(leg: Leg) -> Bool {
+  leg.due_out.instant() < leg.due_in.instant() and is_in_order(leg.left, leg.arrived)
+}
+
+spec fn follows_on(inbound: Leg, onward: Leg) -> Bool {
+  inbound.due_in.instant() <= onward.due_out.instant() and is_in_order(inbound.arrived, onward.left)
+}
+
+spec fn is_in_order(first: When?, second: When?) -> Bool {
+  start = first else return true
+  end = second else return true
+  start.instant() <= end.instant()
+}
+
 pub fn Reading.settle(self, answers: Trip) -> Settlement? {
+  claim (result is not none) == @problems.is_empty()
+  claim if result is some(settled) {
+    settled.legs == @legs and settled.terms.has_guarantee == answers.has_guarantee
+  }
+
+  claim if result is some(settled) {
+    settled.rulings.size == answers.receipts.size and every i, given in answers.receipts {
+      settled.rulings[i].receipt.amount == given.amount
+        and settled.rulings[i].receipt.kind == given.kind
+    }
+  }
+
   if not @problems.is_empty() { return none }
   entered = answers.receipts.map(receipt => read_receipt(answers, receipt))
   claims.settle(@legs, entered, Charter { has_guarantee: answers.has_guarantee })
