@@ -1,4 +1,4 @@
-import ../rules/journey { Link }
+import ../rules/journey { Fate, Link }
 import ./samples { Sample }
 import ./stamps { stamp }
 import ./trip { place }
@@ -93,4 +93,85 @@ test "a place that isn't listed is judged by its clocks" {
   expect owed_after_changing(frankfurt, mistaken) is none
   expect owed_after_changing(mistaken, frankfurt) is none
   expect owed_after_changing(mainz, mistaken) is none
+}
+
+test "any one blank in the booked journey stops the claims" {
+  expect faulty_fields(it => it.legs[1].carrier = " ") == [:carrier]
+  expect faulty_fields(it => it.legs[1].from.name = " ") == [:from]
+  expect faulty_fields(it => it.legs[2].to.name = "") == [:to]
+  expect faulty_fields(it => it.legs[2].due_in.date = none) == [:due_in]
+}
+
+test "a real time that can't be placed is a mistake, and isn't taken for a blank" {
+  written = each("2027-03-14 02:30", "2027-11-07 01:30", "2126-11-13 08:25")
+  expect faulty_fields(it => it.legs[2].arrived = stamp(written)) == [:arrived]
+}
+
+test "a contradiction is caught across the times that are missing" {
+  expect faulty_fields(it => {
+    it.legs[0].left = stamp("2026-11-13 05:21")
+    (it.legs[0].arrived.time, it.legs[1].fate) = (none, :unanswered)
+  }) == [:left]
+
+  expect faulty_fields(it => {
+    it.legs[1].arrived = stamp("2026-11-13 13:26")
+    it.legs[2].left.time = none
+  }) == [:arrived]
+}
+
+// The leg was due out at 09:00.
+fn may_leave(fate: Fate, written: Str) -> Bool {
+  var answers = Sample.nine_hours.trip()
+  (answers.legs[0].fate, answers.legs[0].left) = (fate, stamp("2026-11-12 {written}"))
+  owed(answers) is not none
+}
+
+test may_leave {
+  :delayed, "08:00"  => true
+  :delayed, "07:59"  => false
+  :bumped, "07:59"   => false
+  :missed, "07:59"   => false
+  :canceled, "05:00" => true
+}
+
+test "times that are left over from an earlier answer earn nothing" {
+  var answers = Sample.nine_hours.trip()
+  answers.legs[1].fate = each(Fate.on_time, Fate.unanswered)
+  expect owed(answers) == some([("Thistle Air", 264_50)])
+  expect not read_trip(answers).legs[1].is_late()
+}
+
+// Over the date line, the traveler is kept waiting at noon on 10 May twice.
+test "one receipt that's filed under two carriers' waits is in one claim" {
+  first = LegAnswers {
+    id: 1,
+    carrier: "Kea",
+    from: place("Auckland"),
+    to: place("Honolulu"),
+    due_out: stamp("2026-05-10 11:00"),
+    due_in: stamp("2026-05-09 22:00"),
+    fate: :delayed,
+    left: stamp("2026-05-10 13:00"),
+    arrived: stamp("2026-05-10 00:00"),
+  }
+
+  second = LegAnswers {
+    ..first,
+    id: 2,
+    carrier: "Nene",
+    from: place("Honolulu"),
+    to: place("Seattle"),
+    due_in: stamp("2026-05-10 20:00"),
+    arrived: stamp("2026-05-10 22:00"),
+  }
+
+  lunch = ReceiptAnswers { id: 3, amount: 18_00, leg_id: 1, paid: stamp("2026-05-10 12:00") }
+  var answers = Trip {
+    legs: [first, second],
+    receipts: [lunch, ReceiptAnswers { ..lunch, id: 4, leg_id: 2 }],
+  }
+
+  expect owed(answers) == some([("Kea", 18_00)])
+  answers.receipts[1].amount = 19_00
+  expect owed(answers) == some([("Kea", 18_00), ("Nene", 19_00)])
 }

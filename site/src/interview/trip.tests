@@ -41,3 +41,27 @@ test "a renamed place keeps only a zone that was chosen by hand" {
   expect by_hand.renamed("Tucson").zone == "America/Phoenix"
   expect by_hand.renamed("Denver").zone == "America/Denver"
 }
+
+type Position = Size where it < 4
+type Edit = insert_leg(Position) | remove_leg(Position) | add_receipt
+
+test "no id is ever used twice, and a trip always keeps a leg" (edits: List<Edit>) {
+  var answers =
+    each(Trip {}, Sample.nine_hours.trip(), Sample.two_tickets.trip(), Sample.clock_change.trip())
+  var used = answers.legs.map(leg => leg.id) + answers.receipts.map(receipt => receipt.id)
+  for step in edits {
+    match step {
+      :insert_leg(at) => {
+        answers.insert_leg(at)
+        used.push(answers.legs[min(at, answers.legs.size - 1)].id)
+      }
+      :remove_leg(at) => answers.remove_leg(answers.legs.get(at)?.id else 0)
+      :add_receipt => {
+        answers.save_receipt(answers.blank_receipt())
+        used.push(answers.receipts[answers.receipts.size - 1].id)
+      }
+    }
+
+    expect Set.of(used).size == used.size and not answers.legs.is_empty()
+  }
+}
