@@ -65,3 +65,11 @@ test "Undo puts a removed receipt back in its place" {
   tab.click("Undo")
   expect tab.texts(css(".what b")) == ["Lunch", "Dinner", "Station hotel"]
 }
+
+test "a wait after a miss between bookings is shown as nobody's" {
+  tab = open_trip(Sample.two_tickets.trip(), "receipts")
+  expect tab.texts(css(".allowances dd")).last()
+    == "Held up 11 h 10 min, but no carrier answers for it."
+  nobody = "Nobody: no carrier answers for this wait"
+  expect tab.texts(css("td.payer")) == ["Atlas Blue", nobody, nobody]
+}

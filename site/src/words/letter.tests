@@ -1,7 +1,7 @@
 import ../interview/trip { ReceiptAnswers }
 import ../rules/charter { Charter, Reason }
 import ../rules/claims { settle }
-import ../rules/fixtures { at, late, leg }
+import ../rules/fixtures { at, guaranteed, late, leg }
 import ../rules/journey { Fate, Leg, Link }
 import ../rules/receipts { Receipt }
 import ./facts { still_needed }
@@ -63,4 +63,46 @@ test "any journey can be told, and each claimed receipt is in just one letter" (
   for made in settled.claims.filter(made => made.unconfirmed() > 0) {
     expect needed.any(fact => fact.carrier == made.carrier and fact.why.contains("$"))
   }
+}
+
+// The one letter for these legs. A booking's reference has the position of its first leg.
+fn letter_for(legs: [Leg]) -> Text {
+  settled = settle(legs, [], guaranteed)
+  expect settled.claims.size == 1
+  answers = Trip { legs: List.filled_by(legs.size, id => LegAnswers { id, reference: "R{id}" }) }
+  write_letter(answers, settled, settled.claims[0])
+}
+
+test "a letter gives the true cause of each rerouting" {
+  (delayed, onward) = (late(leg("A", 0), :delayed, 170), late(leg("B", 240), :missed, 300))
+  expect letter_for([delayed, onward]).contains("that late arrival, on the same booking.")
+  expect letter_for([delayed, Leg { ..onward, link: :separate }]).contains("guarantee covers it.")
+  expect letter_for([leg("A", 140), onward]).contains("the booking left too little time")
+  expect letter_for([delayed, Leg { ..onward, fate: :bumped }]).contains("I was refused boarding.")
+  expect letter_for([delayed, Leg { ..onward, fate: :canceled }])
+    .contains("It was canceled because")
+}
+
+test "a letter cites each booking where its carrier's trouble began, and no other" {
+  letter = letter_for([
+    late(leg("A", 0), :delayed, 200),
+    leg("B", 600, link: :separate),
+    leg("B", 900, link: :separate),
+    late(leg("A", 1200), :delayed, 200),
+  ])
+  expect letter.contains("for booking R0 and R2.") and not letter.contains("The B service")
+}
+
+test "a letter asks for just the facts that its award waits on" {
+  (reason, link, request) = each(
+    (Reason.unknown, Link.separate, "what caused the disruption in Here"),
+    (Reason.crew, Link.unsure, "whether my booking ended in There"),
+    (
+      Reason.unknown,
+      Link.unsure,
+      "what caused the disruption in Here, and whether my booking ended in There",
+    ),
+  )
+  legs = [late(leg("A", 0), :delayed, 200, reason: reason), leg("B", 600, link: link)]
+  expect letter_for(legs).contains("Please tell me in writing {request}.")
 }
