@@ -233,12 +233,6 @@ pub proof fn receipts_add_up(legs: [Leg], entered: [Receipt], terms: Charter) {
   claim settled.claims.sum(made => itemized(made.receipts, settled.rulings))
     == settled.rulings.sum(ruling => ruling.amount())
 
-  prove every ruling in settled.rulings {
-    ruling.amount() == settled.claims.sum(made => share_of(made.carrier, legs, ruling))
-  } by {
-    one_claim_has_it(settled.claims, legs, ruling)
-  }
-
   sum_by_rows_or_columns(
     settled.claims,
     settled.rulings,
@@ -246,16 +240,4 @@ pub proof fn receipts_add_up(legs: [Leg], entered: [Receipt], terms: Charter) {
     made => itemized(made.receipts, settled.rulings),
     ruling => ruling.amount(),
   )
-}
-
-proof fn one_claim_has_it(claims: [Claim], legs: [Leg], ruling: Ruling) {
-  require every later in 0..claims.size {
-    every earlier in 0..later { claims[earlier].carrier != claims[later].carrier }
-  }
-
-  spec is_claimed = any made in claims { payer(ruling, legs) == made.carrier }
-  claim claims.sum(made => share_of(made.carrier, legs, ruling))
-    == if is_claimed { ruling.amount() } else { 0 }
-
-  if claims.size > 0 { one_claim_has_it(claims[..claims.size - 1], legs, ruling) }
 }
