@@ -25,6 +25,21 @@ test "removing a leg doesn't join two bookings" {
   expect answers.legs.map(leg => leg.id) == [1, 3] and answers.legs[1].link == :separate
 }
 
+test "the legs around a removed one share a booking only if all three did" {
+  var answers = Sample.nine_hours.trip()
+  before = each(Link.together, Link.separate, Link.unsure)
+  after = each(Link.together, Link.separate, Link.unsure)
+  (answers.legs[1].link, answers.legs[2].link) = (before, after)
+  answers.remove_leg(2)
+  expect (answers.legs[1].link == :together) == (before == :together and after == :together)
+}
+
+test "a new leg isn't taken to be on the same booking" {
+  var answers = Trip {}
+  answers.insert_leg(1)
+  expect answers.legs[1].link == :unsure
+}
+
 test "an arrival's date follows the departure's until it's set apart" {
   var leg = LegAnswers { id: 1 }
   leg.set_due_out(stamp("2026-05-01"))
