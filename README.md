@@ -23,23 +23,31 @@ need Chromium.
     stet prove          # proves the claims
     stet release        # writes the site to site/dist
 
+## An open question
+
+Should the guarantee ever give more than one booking does? A traveler who misses a connection with
+45 to 89 minutes left has a claim for it on separate bookings under the guarantee, and none on one
+booking. That follows the charter as it's worded, so it stands.
+
 ## The rules that it keeps
 
-The proofs are about the functions in site/src/rules, for every call that returns.
+The proofs are about the functions in site/src/rules and site/src/interview/reading.stet, for every
+call that returns. They don't rule out a panic, since sums, indexes and `require` lines are checked
+at run time where they aren't proved. The claims write out the charter's figures for themselves, so
+a change to the charter has to be made in them too, and in the plain models.
 
 **Delays are exact elapsed minutes, across time zones and midnight.**
 - Proved: given two clock readings and their offsets from UTC, the minutes between them are exact.
   Midnight takes one minute, and changing zones takes none. Compensation is for exactly the minutes
   that a booking ended late.
-- Only tested: finding a place's zone, and its offset on that date. A time that the clocks skipped
-  is refused, and one that came twice is asked about.
+- Only tested: finding a place's zone, and its offset on that date. Each listed place is compared
+  with a table written by hand, on every day of 2025, and a few in other years. A time that the
+  clocks skipped is refused, and one that came twice is asked about.
 
 **No receipt appears in two claims.**
-- Proved: no two claims share a receipt, and every receipt that's ruled payable is in a claim. No
-  receipt is claimed for more than it shows, and a stop's receipts stay within its allowance. An
-  entry that matches an earlier one is never paid.
-- Only tested: that matching means the same sum and time, which receipts are payable, and how large
-  each allowance is.
+- Proved: no two claims share a receipt, and every receipt that's ruled payable is in its carrier's
+  claim. An entry with the same sum, date and local time as an earlier one is never paid, whichever
+  stop it's filed under.
 
 **A connection missed between separate bookings isn't charged to the first carrier, unless the
 charter allows it.**
@@ -48,11 +56,38 @@ charter allows it.**
   charged to a leg before it. "Not sure" counts as separate.
 - Proved: a delay is traced back through just those connections that it broke and the charter
   protects, and through all of them.
+- Only tested: adding or removing a leg never joins two bookings.
 
-Everything else is only tested: reading the answers and catching contradictions, which reasons
-excuse a carrier, that every award reaches its claim, the totals, the delay that's named as the one
-that mattered, the facts still needed, the letters, the chart and the page itself. Compensation is
-also compared with a plain model, on generated journeys.
+**The delay that mattered is the one that reached the end.**
+- Proved: a leg is named just if the journey is known to have ended late. It's found by going back
+  through every connection that a late arrival broke, and no further. If a carrier answers for the
+  late end, its leg is the one that's named.
+
+**The traveler gets what the charter owes, and no more.**
+- Proved: a booking that ends three hours late or more, through a carrier's trouble that no reason
+  excuses, earns compensation in that carrier's claim, and nothing else does. A delay is compensated
+  once, where it was longest. It's left open just if the reason isn't known, or it isn't sure that
+  the booking ended there.
+- Proved: a receipt is paid only if the charter covers it, and by the carrier that answers for the
+  wait. Unless it repeats an earlier one, it's then paid in full, or else its stop's whole allowance
+  is paid out. No receipt is claimed for more than it shows, and a stop's receipts stay within the
+  allowance that the charter gives.
+- Proved: each carrier has one claim at most. A total is its confirmed compensation and its
+  receipts, and the claims together ask for each payable cent once.
+- Only tested: that two spellings are one carrier, that receipts draw on an allowance in the order
+  they're listed, and the reason that's given for a refusal.
+
+**No claim is made from a journey that isn't in order.**
+- Proved: claims are worked out just if no problem was found. The rules then get every leg, with its
+  booking, fate and reason as they were answered, each receipt's sum and kind, and the guarantee's
+  switch. No leg arrives before it leaves, or leaves before the one ahead of it has arrived.
+- Only tested: that a sound journey has no problems, that each time is read in its own place's zone,
+  finding a receipt's stop, and catching gaps and the other contradictions.
+
+Everything else is only tested: the findings' words, the facts still needed, the letters, the chart
+and the page itself. site/src/model.tests compares generated trips with a plain model of the
+charter, from the answers to the letters. They have receipts, the guarantee, "Not sure", every fate
+and reason, missing times, five zones and a change of the clocks.
 
 ## What it decides, where the brief is silent
 
@@ -65,6 +100,10 @@ also compared with a plain model, on generated journeys.
 - A gap is a blank place, booked time or carrier, or a leg that starts in another city than the one
   where the leg before it ended. Changing airports or stations within a city is no gap. A place that
   isn't in places.csv is judged by its clocks alone, so a gap on the same clocks goes unnoticed there.
+- An award is held back whole while it isn't sure that its booking ended there. Under the guarantee,
+  that's so even if the same delay would earn a sum at another arrival.
+- Of two matching receipts only the first is judged, even if it's refused. So one that's filed under
+  the wrong stop has to be corrected, and not entered again.
 - Sums are in US dollars, and years run from 2000 to 2099.
 - Zones come from Stet's copy of the tz database, so a later change to a country's clocks needs a
   new build. A place that isn't in places.csv is given its zone by hand.
