@@ -53,3 +53,9 @@ test "each refusal gives its reason" {
   expect verdicts([Receipt { ..soup, paid: at(741) }]) == [:refused(:outside_wait)]
   expect verdicts([Receipt { ..soup, stop: 2 }]) == [:refused(:wait_unknown)]
 }
+
+test "an entry that's refused doesn't keep its receipt from being entered properly" {
+  soup = meal(9_00, 1, 300)
+  misfiled = each(Receipt { ..soup, stop: 0 }, Receipt { ..soup, kind: :other })
+  expect verdicts([misfiled, soup, soup])[1..] == [:covered(0, 9_00), :refused(:duplicate)]
+}
