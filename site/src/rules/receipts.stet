@@ -62,10 +62,11 @@ pub fn rule_on_all(receipts: [Receipt], legs: [Leg], terms: Charter) -> List<Rul
     }
   }
 
-  // A receipt that the charter covers is repaid in full, unless its whole allowance is paid out.
+  // A receipt that the charter covers is repaid in full, unless it's been claimed already or its
+  // whole allowance is paid out.
   claim every i in 0..result.size {
     every source in 0..legs.size {
-      if is_covered(receipts[i], source, legs, terms) and is_first_entry(receipts, i) {
+      if is_covered(receipts[i], source, legs, terms) and is_unclaimed(result, i) {
         result[i].amount() == receipts[i].amount or is_allowance_spent(receipts[i], result, legs)
       }
     }
@@ -145,9 +146,12 @@ spec fn is_allowance_spent(receipt: Receipt, rulings: [Ruling], legs: [Leg]) -> 
   total_paid(rulings, stop, receipt.kind) >= allowed_at(legs, stop, receipt.kind)
 }
 
-spec fn is_first_entry(receipts: [Receipt], position: Int) -> Bool {
-  receipt = receipts.get(position) else return false
-  every earlier in 0..position { not is_same_paper(receipts[earlier], receipt) }
+// No earlier entry of the same paper is paid.
+spec fn is_unclaimed(rulings: [Ruling], position: Int) -> Bool {
+  ruling = rulings.get(position) else return false
+  every earlier in rulings[..position] {
+    if is_same_paper(earlier.receipt, ruling.receipt) { earlier.verdict is :refused(_) }
+  }
 }
 
 // A carrier pays no more than the receipt shows, and only for a wait that its own trouble led to,
