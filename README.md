@@ -46,8 +46,8 @@ a change to the charter has to be made in them too, and in the plain models.
 
 **No receipt appears in two claims.**
 - Proved: no two claims share a receipt, and every receipt that's ruled payable is in its carrier's
-  claim. An entry with the same sum, date and local time as an earlier one is never paid, whichever
-  stop it's filed under.
+  claim. Of the entries that have the same sum, date and local time, one at most is paid, whichever
+  stops they're filed under.
 
 **A connection missed between separate bookings isn't charged to the first carrier, unless the
 charter allows it.**
@@ -69,9 +69,9 @@ charter allows it.**
   once, where it was longest. It's left open just if the reason isn't known, or it isn't sure that
   the booking ended there.
 - Proved: a receipt is paid only if the charter covers it, and by the carrier that answers for the
-  wait. Unless it repeats an earlier one, it's then paid in full, or else its stop's whole allowance
-  is paid out. No receipt is claimed for more than it shows, and a stop's receipts stay within the
-  allowance that the charter gives.
+  wait. Unless it repeats one that's already claimed, it's then paid in full, or else its stop's
+  whole allowance is paid out. No receipt is claimed for more than it shows, and a stop's receipts
+  stay within the allowance that the charter gives.
 - Proved: each carrier has one claim at most. A total is its confirmed compensation and its
   receipts, and the claims together ask for each payable cent once.
 - Only tested: that two spellings are one carrier, that receipts draw on an allowance in the order
@@ -102,8 +102,7 @@ and reason, missing times, five zones and a change of the clocks.
   isn't in places.csv is judged by its clocks alone, so a gap on the same clocks goes unnoticed there.
 - An award is held back whole while it isn't sure that its booking ended there. Under the guarantee,
   that's so even if the same delay would earn a sum at another arrival.
-- Of two matching receipts only the first is judged, even if it's refused. So one that's filed under
-  the wrong stop has to be corrected, and not entered again.
+- Of two matching receipts, the one that's claimed is the first that the charter covers.
 - Sums are in US dollars, and years run from 2000 to 2099.
 - Zones come from Stet's copy of the tz database, so a later change to a country's clocks needs a
   new build. A place that isn't in places.csv is given its zone by hand.

@@ -90,13 +90,13 @@ fn debts(journey: Invented) -> List<Debt> {
     paid = purchase.paid else continue
     paper: (Int, Int) = (purchase.amount, journey.hops[purchase.stop].from.local(paid))
     if papers.has(paper) { continue }
-    papers.add(paper)
 
     culprit = culprits(journey)[purchase.stop] else continue
     edit used = spent.get_or_insert((purchase.stop, purchase.kind), 0)
     amount = min(purchase.amount, allowance(journey, purchase) - used)
     if amount <= 0 { continue }
     used += amount
+    papers.add(paper)
     found.push(Debt { carrier: journey.hops[culprit].carrier, amount, purchase: position })
   }
 

@@ -50,9 +50,13 @@ pub fn rule_on_all(receipts: [Receipt], legs: [Leg], terms: Charter) -> List<Rul
   claim result.size == receipts.size
   claim every i in 0..result.size { result[i].receipt == receipts[i] }
   claim every ruling in result { is_fair(ruling, legs, terms) }
+
+  // No piece of paper is paid twice.
   claim every later in 0..result.size {
     every earlier in 0..later {
-      if is_same_paper(receipts[earlier], receipts[later]) { result[later].verdict is :refused(_) }
+      if is_same_paper(receipts[earlier], receipts[later]) {
+        result[earlier].verdict is :refused(_) or result[later].verdict is :refused(_)
+      }
     }
   }
 
@@ -73,8 +77,10 @@ pub fn rule_on_all(receipts: [Receipt], legs: [Leg], terms: Charter) -> List<Rul
   }
 
   var rulings = List<Ruling>()
-  for position, receipt in receipts {
-    is_repeat = receipts[..position].any(earlier => is_same_paper(earlier, receipt))
+  for receipt in receipts {
+    is_repeat = rulings.any(
+      earlier => earlier.verdict is :covered(_, _) and is_same_paper(earlier.receipt, receipt)
+    )
     verdict: Verdict = if is_repeat {
       :refused(:duplicate)
     } else {
