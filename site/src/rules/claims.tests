@@ -1,5 +1,5 @@
 import ./charter { Reason }
-import ./fixtures { at, late, leg, standard }
+import ./fixtures { at, guaranteed, late, leg, standard }
 import ./journey { Fate, Link }
 
 fn meal(stop: Size, minute: Int) -> Receipt {
@@ -29,6 +29,13 @@ test "a carrier with two late bookings gets one claim" {
 test "a journey that ran on time has no claims" {
   expect settle([leg("A", 0)], [meal(0, 0)], standard).claims.is_empty()
   expect settle([], [meal(0, 0)], standard).claims.is_empty()
+}
+
+// An hour is too little between two bookings, but enough on one.
+test "nothing is demanded that an answer to “Not sure” could take away" {
+  (link, owed) = each((Link.separate, 610_00), (Link.together, 0), (Link.unsure, 0))
+  legs = [late(leg("A", 0), :delayed, 120), late(leg("B", 240, link: link), :missed, 540)]
+  expect settle(legs, [meal(1, 300)], guaranteed).owed() == owed
 }
 
 type Quarters = Int where 0 <= it <= 40

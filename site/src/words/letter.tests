@@ -83,6 +83,14 @@ test "a letter gives the true cause of each rerouting" {
     .contains("It was canceled because")
 }
 
+test "a letter says how a missed leg was bought just if the traveler did" {
+  link = each(Link.together, Link.separate, Link.unsure)
+  letter =
+    letter_for([late(leg("A", 0), :delayed, 170), late(leg("B", 240, link: link), :missed, 300)])
+  expect letter.contains("on the same booking") == (link == :together)
+  expect letter.contains("It was booked separately") == (link == :separate)
+}
+
 test "a letter cites each booking where its carrier's trouble began, and no other" {
   letter = letter_for([
     late(leg("A", 0), :delayed, 200),
