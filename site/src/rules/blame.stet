@@ -166,3 +166,17 @@ pub proof fn the_leg_charged_is_the_leg_named(legs: [Leg], terms: Charter) {
   require legs.size > 0 and came_in_late(legs[legs.size - 1])
   claim if answerable(legs, legs.size - 1, terms) is some(source) { decisive_leg(legs) == source }
 }
+
+// A carrier that's charged while the traveler isn't sure how some legs were bought is still
+// charged, however they turn out to have been bought.
+pub proof fn no_charge_rests_on_a_guess(legs: [Leg], answered: [Leg], index: Size, terms: Charter) {
+  require index < legs.size and answered.size == legs.size
+  require every i, leg in legs {
+    answered[i]
+      == Leg { ..leg, link: if leg.link == :unsure { answered[i].link } else { leg.link } }
+  }
+
+  claim if answerable(legs, index, terms) is some(source) {
+    answerable(answered, index, terms) == source
+  }
+}
