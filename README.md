@@ -53,7 +53,9 @@ a change to the charter has to be made in them too, and in the plain models.
 charter allows it.**
 - Proved: unless the guarantee is on and the bookings were at least three hours apart, no
   compensation and no receipt for the missed leg is charged to anyone, and nothing after it is
-  charged to a leg before it. "Not sure" counts as separate.
+  charged to a leg before it. That goes for "Not sure" too.
+- Proved: a carrier that answers for a leg while some bookings are "Not sure" still answers for it,
+  however they turn out to have been bought.
 - Proved: a delay is traced back through just those connections that it broke and the charter
   protects, and through all of them.
 - Only tested: adding or removing a leg never joins two bookings.

@@ -9,6 +9,7 @@ pub type Miss =
   | sold_too_tight    // The leg before was on time, and the one booking still left too little time.
   | no_show           // There was time enough.
   | unexplained       // It isn't known when the leg before came in.
+  | booking_unsure    // It depends on how the two legs were bought, which isn't known.
 
 pub fn time_needed(onward: Leg) -> Int {
   if onward.link == :together { charter.change_together } else { charter.change_separately }
@@ -30,7 +31,12 @@ pub fn miss(legs: [Leg], index: Size, terms: Charter) -> Miss? {
   inbound = legs[index - 1]
   time_left = time_to_change(inbound, onward) else return :unexplained
   if time_left >= time_needed(onward) { return :no_show }
-  if not is_protected(inbound, onward, terms) { return :separate_booking }
+
+  // Either answer to "Not sure" can be the one that protects a connection, so neither is assumed.
+  is_covered = is_protected(inbound, onward, terms)
+  is_covered_together = time_left < charter.change_together
+  if onward.link == :unsure and is_covered != is_covered_together { return :booking_unsure }
+  if not is_covered { return :separate_booking }
   if time_left < booked_layover(inbound, onward) { :knock_on } else { :sold_too_tight }
 }
 
@@ -41,10 +47,11 @@ pub spec fn passes_on(inbound: Leg, onward: Leg, terms: Charter) -> Bool {
   is_late = arrived.instant() > inbound.due_in.instant()
   left = onward.due_out.instant() - arrived.instant()
   booked = onward.due_out.instant() - inbound.due_in.instant()
-  is_covered = if onward.link == :together {
-    left < 45
-  } else {
-    terms.has_guarantee and booked >= 180 and left < 90
+  is_guaranteed = terms.has_guarantee and booked >= 180 and left < 90
+  is_covered = match onward.link {
+    :together => left < 45
+    :separate => is_guaranteed
+    :unsure => left < 45 and is_guaranteed
   }
 
   onward.fate == :missed and is_late and is_covered
@@ -79,7 +86,10 @@ pub fn decisive_leg(legs: [Leg]) -> Size? {
 
   var index = legs.size - 1
   while index > 0 and legs[index - 1].is_late() {
-    if miss(legs, index, Charter {}) is not some(:knock_on | :separate_booking) { break }
+    if miss(legs, index, Charter {}) is not some(:knock_on | :separate_booking | :booking_unsure) {
+      break
+    }
+
     index -= 1
   }
 

@@ -13,8 +13,8 @@ test "on one booking, a change takes 45 minutes" {
 }
 
 test "nobody answers for a miss between bookings" {
-  link = each(Link.separate, Link.unsure)
-  expect miss(connection(200, 190, link), 1, standard) == :separate_booking
+  (link, why) = each((Link.separate, Miss.separate_booking), (Link.unsure, Miss.booking_unsure))
+  expect miss(connection(200, 190, link), 1, standard) == why
   expect answerable(connection(200, 190, link), 1, standard) is none
 }
 

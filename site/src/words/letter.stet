@@ -60,7 +60,8 @@ fn what_happened(settled: Settlement, index: Size) -> Text {
     :missed if not is_knock_on => "I missed it because the booking left too little time to change."
     :missed if leg.link == :together =>
       "I missed it because of that late arrival, on the same booking."
-    :missed => "I missed it because of that late arrival. It was booked separately, and the connection guarantee covers it."
+    :missed if leg.link == :separate => "I missed it because of that late arrival. It was booked separately, and the connection guarantee covers it."
+    :missed => "I missed it because of that late arrival. With the connection guarantee, that is covered however it was booked."
     :unanswered | :on_time => panic("no claim rests on a leg that had no trouble")
   }
 }

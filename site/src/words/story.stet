@@ -87,6 +87,7 @@ fn conclusion(miss: Miss?, inbound: Leg) -> Text {
     :sold_too_tight => "So you missed it because the connection was sold too tight."
     :no_show => "So no carrier answers for your missing it."
     :unexplained => "You missed it."
+    :booking_unsure => "No carrier is charged for that while it isn't sure how it was booked."
   }
 }
 
