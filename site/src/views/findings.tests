@@ -72,3 +72,13 @@ test "a place with no time zone isn't reported as missing" {
   expect open_trip(answers, "findings").texts(css(".to-do p"))
     == ["Leg 2, where it ends: It needs a time zone."]
 }
+
+test "no leg is named while the arrival before a missed one isn't known" {
+  var answers = Sample.nine_hours.trip()
+  answers.legs[1].arrived.time = none
+  tab = open_trip(answers, "findings")
+  expect tab.texts(css(".verdict h2")) == [
+    "You reached New York JFK 9 h late. Say when you reached Reykjavík, to see which delay mattered.",
+  ]
+  expect tab.count(css("h4 .badge, .decisive")) == 0
+}
