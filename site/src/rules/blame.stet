@@ -190,3 +190,14 @@ pub proof fn no_charge_rests_on_a_guess(legs: [Leg], answered: [Leg], index: Siz
     answerable(answered, index, terms) == source
   }
 }
+
+// A leg that's named while some arrivals aren't known is still the one, whatever they turn out to
+// be.
+pub proof fn no_leg_is_named_on_a_guess(legs: [Leg], answered: [Leg]) {
+  require answered.size == legs.size
+  require every i, leg in legs {
+    answered[i] == Leg { ..leg, arrived: leg.arrived else answered[i].arrived }
+  }
+
+  claim if decisive_leg(legs) is some(index) { decisive_leg(answered) == index }
+}
