@@ -61,9 +61,11 @@ charter allows it.**
 - Only tested: adding or removing a leg never joins two bookings.
 
 **The delay that mattered is the one that reached the end.**
-- Proved: a leg is named just if the journey is known to have ended late. It's found by going back
-  through every connection that a late arrival broke, and no further. If a carrier answers for the
+- Proved: it's found by going back through every connection that a late arrival broke, and no
+  further. "Not sure" gets the 90 minutes of separate bookings here. If a carrier answers for the
   late end, its leg is the one that's named.
+- Proved: a leg is named just if the journey is known to have ended late, and no arrival on that way
+  back is missing. It's still the one, whatever the other missing arrivals turn out to be.
 
 **The traveler gets what the charter owes, and no more.**
 - Proved: a booking that ends three hours late or more, through a carrier's trouble that no reason

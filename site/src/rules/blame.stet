@@ -68,9 +68,11 @@ pub fn origin(legs: [Leg], index: Size, terms: Charter) -> Size {
 }
 
 // The position of the leg whose trouble made the whole journey end late. This follows a delay even
-// between separate bookings, since it says what happened, and not who pays.
+// between separate bookings, since it says what happened, and not who pays. It's none while that
+// depends on an arrival that isn't known.
 pub fn decisive_leg(legs: [Leg]) -> Size? {
-  claim (result is not none) == (legs.last() is some(last) and came_in_late(last))
+  claim (result is not none)
+    == (legs.last() is some(last) and came_in_late(last) and not is_trail_lost(legs))
   claim if result is some(index) { index < legs.size }
   claim if result is some(index) {
     (index == 0 or not breaks_connection(legs[index - 1], legs[index]))
@@ -93,7 +95,16 @@ pub fn decisive_leg(legs: [Leg]) -> Size? {
     index -= 1
   }
 
-  index
+  if miss(legs, index, Charter {}) == :unexplained { none } else { index }
+}
+
+// The broken connections lead back to a missed leg, and it isn't known when the one before came in.
+spec fn is_trail_lost(legs: [Leg]) -> Bool {
+  any index in 1..legs.size {
+    legs[index].fate == :missed
+      and legs[index - 1].arrived is none
+      and every step in index..legs.size - 1 { breaks_connection(legs[step], legs[step + 1]) }
+  }
 }
 
 spec fn came_in_late(leg: Leg) -> Bool {

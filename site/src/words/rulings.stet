@@ -4,12 +4,16 @@ import ../rules/claims { Settlement }
 import ../rules/receipts { Refusal, Ruling }
 import ../rules/waits { Expense, forced_wait }
 import ./figures { money, span }
+import ./story { deciding_fact }
 
 pub fn explain_ruling(ruling: Ruling, settled: Settlement) -> Text {
   match ruling.verdict {
     :covered(source, amount) if amount < ruling.receipt.amount =>
       "{settled.legs[source].carrier}, up to the allowance"
     :covered(source, _) => settled.legs[source].carrier
+    :refused(:nobody_answers)
+      if ruling.receipt.stop is some(stop) and deciding_fact(settled, stop) is some(fact) =>
+        "Not known until you say {fact}"
     :refused(refusal) => explain_refusal(refusal, ruling.receipt.kind)
   }
 }
@@ -34,6 +38,7 @@ pub fn explain_allowance(settled: Settlement, stop: Size) -> Text? {
   held = "Held up {span(wait.minutes())}"
   (meals, lodging) = (wait.allowance(:meal), wait.allowance(:lodging))
   if meals == 0 { return "{held}, which is too short for meals." }
+  if deciding_fact(settled, stop) is some(fact) { return "{held}. Who answers depends on {fact}." }
 
   source = blame.answerable(settled.legs, stop, settled.terms)
     else return "{held}, but no carrier answers for it."

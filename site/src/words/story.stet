@@ -8,11 +8,18 @@ import ./figures { lateness, money, span }
 
 pub fn headline(legs: [Leg]) -> Text {
   last = legs.last() else return "There's no journey yet."
-  minutes =
-    last.minutes_late() else return "Say when you reached {last.to}, to see which delay mattered."
+  minutes = last.minutes_late() else return ask_for_arrival(legs)
   arrival = "You reached {last.to} {lateness(minutes)}."
-  index = blame.decisive_leg(legs) else return arrival
+  if minutes <= 0 { return arrival }
+
+  index = blame.decisive_leg(legs) else return "{arrival} {ask_for_arrival(legs)}"
   "{arrival} It goes back to {trouble(legs[index])}."
+}
+
+// A delay is traced backward, so it's the last unknown arrival that's in the way.
+fn ask_for_arrival(legs: [Leg]) -> Text {
+  unknown = legs.last_where(leg => leg.arrived is none) else panic("an arrival is missing")
+  "Say when you reached {unknown.to}, to see which delay mattered."
 }
 
 fn trouble(leg: Leg) -> Text {
@@ -110,13 +117,9 @@ pub fn tell_booking(settled: Settlement, end: Size) -> Text {
 
 fn tell_award(settled: Settlement, end: Size) -> Text {
   (legs, terms) = (settled.legs[..], settled.terms)
-  source = blame.origin(legs, end, terms)
-  if blame.miss(legs, source, terms) == :unexplained {
-    return "Who answers depends on when you reached {legs[source].from}."
-  }
+  if deciding_fact(settled, end) is some(fact) { return "Who answers depends on {fact}." }
 
-  if blame.answerable(legs, end, terms) is none { return "No carrier answers for that." }
-
+  source = blame.answerable(legs, end, terms) else return "No carrier answers for that."
   culprit = legs[source]
   award = compensation.award(legs, source, terms)
     else return "The cause was {culprit.reason.phrase}, so {culprit.carrier} owes only meals and lodging."
@@ -129,4 +132,14 @@ fn tell_award(settled: Settlement, end: Size) -> Text {
   }
 
   "{culprit.carrier} owes {money(award.amount)}."
+}
+
+// The missing fact, if there is one, without which it can't be said who answers for this leg.
+pub fn deciding_fact(settled: Settlement, index: Size) -> Text? {
+  source = blame.origin(settled.legs, index, settled.terms)
+  match try blame.miss(settled.legs, source, settled.terms) {
+    :unexplained => "when you reached {settled.legs[source].from}"
+    :booking_unsure => "how you bought the leg from {settled.legs[source].from}"
+    :knock_on | :separate_booking | :sold_too_tight | :no_show => none
+  }
 }
