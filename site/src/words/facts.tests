@@ -16,6 +16,32 @@ test "an unsure booking is asked about just if a claim rides on it" {
     == ["A: Were the legs into and out of Here on one booking?"]
 }
 
+fn two_unsure_misses() -> List<Leg> {
+  [
+    late(leg("A", 0), :delayed, 30),
+    late(Leg { ..leg("B", 120, link: :unsure), from: "Oslo" }, :missed, 100),
+    late(Leg { ..leg("C", 240, link: :unsure), from: "Rome" }, :missed, 540),
+  ]
+}
+
+test "two unsure bookings are asked about when a claim needs both" {
+  expect asked(two_unsure_misses()) == [
+    "A: Were the legs into and out of Oslo on one booking?",
+    "A: Were the legs into and out of Rome on one booking?",
+  ]
+}
+
+fn stakes(legs: [Leg]) -> List<Text> {
+  still_needed(Trip {}, settle(legs, [], standard)).map(fact => fact.why)
+}
+
+test "what rides on a booking includes a sum that waits on another fact too" {
+  told = "You could claim $600 in all if they were, and $0 if they weren't. That depends on other facts too."
+  unexplained = late(leg("A", 0), :delayed, 30, reason: :unknown)
+  expect stakes([unexplained, late(leg("B", 120, link: :unsure), :missed, 540)]) == [told]
+  expect stakes(two_unsure_misses()) == [told, told]
+}
+
 test "a missing time is asked for with the claim of the carrier that began the delay" {
   missed = Leg { ..leg("B", 120), fate: :missed, left: none, arrived: none }
   expect asked([late(leg("A", 0), :delayed, 30), missed])
