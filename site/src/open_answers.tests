@@ -4,6 +4,8 @@ import ./interview/invented { Invented, invent }
 import ./interview/reading { read_trip }
 import ./rules/blame
 import ./rules/claims { Settlement }
+import ./rules/journey { Link }
+import ./words/facts { Fact, still_needed }
 import ./words/rulings { explain_allowance, explain_ruling }
 import ./words/story
 
@@ -33,5 +35,40 @@ test "a missing fact never makes a carrier's delay out to be nobody's" (has_guar
   for stop in 0..known.legs.size {
     if blame.answerable(known.legs, stop, known.terms) is none { continue }
     expect not all_said_about(open, stop).lower_ascii().contains("no carrier answers")
+  }
+}
+
+fn booking_questions(journey: Invented) -> List<Fact> {
+  needed = still_needed(journey.answers(), settlement(journey))
+  needed.filter(fact => fact.question.ends_with("on one booking?"))
+}
+
+// The traveler begins unsure of every booking, and looks up only those that they're asked about.
+fn as_interviewed(truth: Invented) -> Invented {
+  var told = copy truth
+  for edit hop in told.hops { hop.link = :unsure }
+  while booking_questions(told).last() is some(fact) {
+    expect not fact.why.contains("$0 in all if they were, and $0 if")
+    onward = (fact.leg else panic("it's asked at the leg before")) + 1
+    told.hops[onward].link = truth.hops[onward].link
+  }
+
+  told
+}
+
+test "answering just what's asked gets the claims that the whole truth would" (
+  has_guarantee: Bool,
+  has_receipts: Bool,
+  misses_every_connection: Bool,
+) {
+  for leg_count in [2, 3, 3, 3, 4, 4, 5] {
+    var truth = invent(leg_count, has_guarantee)
+    if not has_receipts { truth.purchases = [] }
+    for edit hop in truth.hops[1..] {
+      hop.link = sim.one_of([Link.together, Link.together, Link.separate])
+      if misses_every_connection { hop.fate = :missed }
+    }
+
+    expect settlement(as_interviewed(truth)).claims == settlement(truth).claims
   }
 }
