@@ -2,7 +2,7 @@
 import ../interview/trip { Trip }
 import ../rules/blame
 import ../rules/claims { Claim, Settlement, payer, settle }
-import ../rules/journey { Link }
+import ../rules/journey { Leg, Link }
 import ../steps { Step }
 import ./figures { money }
 
@@ -24,25 +24,55 @@ pub fn still_needed(answers: Trip, settled: Settlement) -> List<Fact> {
   facts + about_receipts(answers, settled)
 }
 
-// The link is asked about only if some answer to it would change the claims.
+// The link is asked about only if some answer to it would change the claims. A delay may have to
+// pass through several unsure links before it earns anything, so it's tried with those answered
+// too.
 fn about_link(settled: Settlement, index: Size) -> Fact? {
   if index == 0 or settled.legs[index].link != :unsure { return none }
+  weigh_link(settled, index, is_supposed: false)
+    else weigh_link(supposing_others_protect(settled, index), index, is_supposed: true)
+}
+
+fn weigh_link(settled: Settlement, index: Size, is_supposed: Bool) -> Fact? {
   (together, separate) =
     (supposing(settled, index, :together), supposing(settled, index, :separate))
   if together.claims == settled.claims and separate.claims == settled.claims { return none }
 
+  var why = "You could claim {at_best(together)} in all if they were, and {at_best(separate)} if they weren't."
+  if is_supposed or together.unconfirmed() > 0 or separate.unconfirmed() > 0 {
+    why += " That depends on other facts too."
+  }
+
   Fact {
     question: "Were the legs into and out of {settled.legs[index].from} on one booking?",
-    why: "You could claim {money(together.owed())} in all if they were, and {money(separate.owed())} if they weren't.",
+    why,
     carrier: carrier_behind(settled, index - 1),
     step: :booked,
     leg: index - 1,
   }
 }
 
+fn at_best(settled: Settlement) -> Text { money(settled.owed() + settled.unconfirmed()) }
+
+// Every other miss that turns on an unsure link gets the answer that protects it.
+fn supposing_others_protect(settled: Settlement, index: Size) -> Settlement {
+  var legs = copy settled.legs
+  for other in 1..legs.size {
+    if other == index or blame.miss(legs, other, settled.terms) != :booking_unsure { continue }
+    is_guaranteed = blame.is_protected(legs[other - 1], legs[other], settled.terms)
+    legs[other].link = if is_guaranteed { :separate } else { :together }
+  }
+
+  settle_again(settled, legs)
+}
+
 fn supposing(settled: Settlement, index: Size, link: Link) -> Settlement {
   var legs = copy settled.legs
   legs[index].link = link
+  settle_again(settled, legs)
+}
+
+fn settle_again(settled: Settlement, legs: [Leg]) -> Settlement {
   settle(legs, settled.rulings.map(ruling => ruling.receipt), settled.terms)
 }
 
