@@ -49,6 +49,28 @@ test "an arrival's date follows the departure's until it's set apart" {
   expect leg.due_in == stamp("2026-05-03")
 }
 
+test "a date that's entered ahead of its time outlasts a change of fate" {
+  var leg = copy Sample.two_tickets.trip().legs[1]
+  leg.set_left(stamp("2026-09-19"))
+  leg.set_fate(:canceled)
+  expect leg.left == stamp("2026-09-19")
+}
+
+test "a receipt's date follows its stop until it's set apart" {
+  var answers = Sample.two_tickets.trip()
+  answers.legs[1].due_out = stamp("2026-09-19 00:05")
+  var receipt = answers.blank_receipt()
+  expect answers.filed_under(receipt, 2).paid == stamp("2026-09-19")
+  receipt.paid = stamp("2026-09-20")
+  expect answers.filed_under(receipt, 2).paid == stamp("2026-09-20")
+}
+
+test "a booking keeps its reference when its first leg is removed" {
+  var answers = Sample.nine_hours.trip()
+  answers.remove_leg(2)
+  expect answers.legs[1].reference == "ZX94RB"
+}
+
 test "a renamed place keeps only a zone that was chosen by hand" {
   expect place("Denver").renamed("Phoenix").zone == "America/Phoenix"
   expect place("Denver").renamed("Tucson").zone == ""
