@@ -149,6 +149,14 @@ pub fn LegAnswers.set_left(edit self, entered: Stamp) {
 }
 
 pub fn LegAnswers.set_fate(edit self, fate: Fate) {
+  // It may fill in a blank date, and changes no other answer.
+  claim self == LegAnswers {
+    ..old self,
+    fate,
+    left: Stamp { ..old @left, date: (old @left.date) else @left.date },
+    arrived: Stamp { ..old @arrived, date: (old @arrived.date) else @arrived.date },
+  }
+
   @fate = fate
   if @left.time is none { @left.date = @due_out.date }
   if @arrived.time is none { @arrived.date = @due_in.date }

@@ -102,3 +102,38 @@ test "no id is ever used twice, and a trip always keeps a leg" (edits: List<Edit
     expect Set.of(used).size == used.size and not answers.legs.is_empty()
   }
 }
+
+// The reference that the page shows for this leg's booking.
+fn reference_for(answers: Trip, id: Int) -> Text {
+  var first = answers.position_of(id) else panic("the leg is in the trip")
+  while first > 0 and answers.legs[first].link == :together { first -= 1 }
+  answers.legs[first].reference
+}
+
+test "removing a leg leaves the others their answers and their booking's reference" (
+  links: List<Link>,
+  removed: Position,
+) {
+  before = Trip {
+    legs: List.filled_by(links.size, id => LegAnswers { id, link: links[id], reference: "R{id}" }),
+  }
+
+  var after = copy before
+  after.remove_leg(removed)
+  for leg in after.legs {
+    expect leg == LegAnswers { ..before.legs[leg.id], link: leg.link, reference: leg.reference }
+    expect reference_for(after, leg.id) == reference_for(before, leg.id)
+  }
+}
+
+test "moving a receipt keeps all that the traveler entered" (entered: ReceiptAnswers) {
+  answers = Sample.two_tickets.trip()
+  (from, to) = (each(none, some(1), some(2)), each(none, some(1), some(2)))
+  receipt = ReceiptAnswers {
+    ..entered,
+    leg_id: from,
+    paid: stamp(each("2026-09-20", "2026-09-18 12:00")),
+  }
+
+  expect answers.filed_under(receipt, to) == ReceiptAnswers { ..receipt, leg_id: to }
+}
