@@ -1,5 +1,6 @@
 // The traveler's answers, just as they were given. Any of them may be blank or mistaken.
 import json { Json }
+import time
 import tzdata
 import ../rules/charter { Cents, Reason }
 import ../rules/journey { Fate, Link }
@@ -99,9 +100,14 @@ pub fn Trip.remove_leg(edit self, id: Int) {
   at = @position_of(id) else return
   if @legs.size == 1 { return }
 
-  // The legs on each side are on one booking only if both were on the removed leg's.
   removed = @legs.remove(at)
-  if at < @legs.size and @legs[at].link == :together { @legs[at].link = removed.link }
+  if @legs.get(at)?.link != :together { return }
+
+  // If the removed leg began a booking that goes on, the next leg begins it now.
+  if at == 0 or removed.link != :together {
+    @legs[at].link = removed.link
+    if not removed.reference.is_blank() { @legs[at].reference = removed.reference }
+  }
 }
 
 pub fn Trip.position_of(self, leg_id: Int?) -> Size? { @legs.find_where(leg => leg.id == leg_id) }
@@ -112,15 +118,15 @@ pub fn Trip.blank_receipt(self) -> ReceiptAnswers {
   @filed_under(ReceiptAnswers { id: 0 }, disrupted?.id)
 }
 
-// Moves a receipt to a leg's stop, and to that leg's day unless it already has a time.
+// Moves a receipt to a leg's stop, and to that leg's day unless it has a time or a date of its own.
 pub fn Trip.filed_under(self, receipt: ReceiptAnswers, leg_id: Int?) -> ReceiptAnswers {
   var filed = ReceiptAnswers { ..receipt, leg_id }
-  if filed.paid.time is none and @position_of(leg_id) is some(at) {
-    filed.paid.date = @legs[at].due_out.date
-  }
-
+  is_untouched = receipt.paid == Stamp {} or receipt.paid == Stamp { date: @day_of(receipt.leg_id) }
+  if is_untouched and @day_of(leg_id) is some(day) { filed.paid.date = day }
   filed
 }
+
+fn Trip.day_of(self, leg_id: Int?) -> time.Date? { @legs[try @position_of(leg_id)].due_out.date }
 
 // Replaces the receipt that has this one's id, or else adds it under a new id.
 pub fn Trip.save_receipt(edit self, receipt: ReceiptAnswers) {
@@ -158,6 +164,9 @@ pub fn LegAnswers.set_fate(edit self, fate: Fate) {
   }
 
   @fate = fate
-  if @left.time is none { @left.date = @due_out.date }
-  if @arrived.time is none { @arrived.date = @due_in.date }
+
+  // A date that's filled in out of sight would go stale if the booked one were corrected.
+  if fate is :unanswered | :on_time { return }
+  if @left.date is none { @left.date = @due_out.date }
+  if @arrived.date is none { @arrived.date = @due_in.date }
 }

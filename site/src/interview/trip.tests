@@ -56,6 +56,14 @@ test "a date that's entered ahead of its time outlasts a change of fate" {
   expect leg.left == stamp("2026-09-19")
 }
 
+test "the real times start on the booked days, as they are when those times are first asked for" {
+  var leg = LegAnswers { id: 1, due_out: stamp("2026-05-01"), due_in: stamp("2026-05-01") }
+  leg.set_fate(:on_time)
+  (leg.due_out, leg.due_in) = (stamp("2026-05-02 23:00"), stamp("2026-05-03 01:00"))
+  leg.set_fate(:delayed)
+  expect (leg.left, leg.arrived) == (stamp("2026-05-02"), stamp("2026-05-03"))
+}
+
 test "a receipt's date follows its stop until it's set apart" {
   var answers = Sample.two_tickets.trip()
   answers.legs[1].due_out = stamp("2026-09-19 00:05")
