@@ -104,6 +104,14 @@ test "two tabs keep each other's answers" {
   expect first.value(css("#leg-2 .carrier input")) == "Tern"
 }
 
+test "a receipt that's left open isn't saved over one in a trip that another tab has opened" {
+  first = open_trip(Sample.nine_hours.trip(), "receipts")
+  first.click("Edit Breakfast")
+  open_tab("/").click("Two tickets, one missed train")
+  first.click("Save")
+  expect first.texts(css(".what b")) == ["Lunch", "Dinner", "Station hotel"]
+}
+
 test "a removed leg's receipts leave the claims, and are asked about" {
   tab = open_trip(Sample.nine_hours.trip(), "booked")
   tab.click("Remove leg 1")
