@@ -112,6 +112,26 @@ test "a receipt that's left open isn't saved over one in a trip that another tab
   expect first.texts(css(".what b")) == ["Lunch", "Dinner", "Station hotel"]
 }
 
+test "nothing that's begun on one trip is finished on another" {
+  set_time_limit(120s)
+  (step, begin, finish) = each(
+    ("booked", "Remove leg 2", "Remove"),
+    ("receipts", "Add a receipt", "Save"),
+    ("receipts", "Edit Airport hotel", "Save"),
+    ("receipts", "Remove Breakfast", "Undo"),
+  )
+  first = open_trip(Sample.nine_hours.trip(), step)
+  first.click(begin)
+  if finish == "Save" { first.type("Amount in US dollars", "5") }
+
+  second = open_tab("/")
+  second.click("Two tickets, one missed train")
+  if finish == "Undo" { second.click("Replace") }
+  opened = second.stored(:local, "trip")
+  if first.is_visible(finish) { first.click(finish) }
+  expect first.stored(:local, "trip") == opened
+}
+
 test "a removed leg's receipts leave the claims, and are asked about" {
   tab = open_trip(Sample.nine_hours.trip(), "booked")
   tab.click("Remove leg 1")
