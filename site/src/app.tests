@@ -110,6 +110,7 @@ test "a receipt that's left open isn't saved over one in a trip that another tab
   open_tab("/").click("Two tickets, one missed train")
   first.click("Save")
   expect first.texts(css(".what b")) == ["Lunch", "Dinner", "Station hotel"]
+  expect first.is_visible("Nothing was changed, since another tab has opened a different trip.")
 }
 
 test "nothing that's begun on one trip is finished on another" {

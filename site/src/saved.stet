@@ -15,7 +15,18 @@ pub fn change(make_change: pure fn(edit Trip)) { @slot.change(make_change) }
 
 pub fn replace_trip(next: Trip) {
   remove_receipt.stop()
-  @slot.set(next)
+  @slot.change(it => it = Trip { ..next, serial: it.serial + 1 })
+}
+
+// This is for a change that waited in a dialog, while another tab may have opened a different trip.
+pub fn change_if_still_open(serial: Int, make_change: pure fn(edit Trip)) {
+  change(it => if it.serial == serial { make_change(edit it) })
+  if @answers.serial != serial {
+    toasts.show(
+      "Nothing was changed, since another tab has opened a different trip.",
+      kind: :warning,
+    )
+  }
 }
 
 // This does nothing if another tab has removed the leg.

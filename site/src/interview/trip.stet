@@ -50,6 +50,8 @@ pub data Trip {
   has_guarantee: Bool = false,
   // No id is used twice, so a removed leg's receipts can't attach themselves to a new one.
   last_id: Int = 1,
+  // Each trip that's opened gets the next serial, since ids mean nothing outside their own trip.
+  serial: Int = 0,
 }
 
 pub Trip is Json

@@ -7,6 +7,12 @@ test "every sample is the same after it's saved and read back" {
   }
 }
 
+test "a trip that was saved without a serial is still read" {
+  written = json.encode(Sample.nine_hours.trip()).replace(`,"serial":0`, "")
+  expect not written.contains("serial")
+  expect json.try_decode<Trip>(written) == Sample.nine_hours.trip()
+}
+
 test "a new leg goes on from the last" {
   var answers = Sample.two_tickets.trip()
   answers.insert_leg(2)

@@ -22,6 +22,7 @@ pub view BookedStep() {
 action remove_leg(id: Int) {
   skip if running
 
+  serial = saved.answers.serial
   detail = "Its times and what happened to it will be forgotten."
   if await dialog.confirm(
     "Remove this leg?",
@@ -29,7 +30,7 @@ action remove_leg(id: Int) {
     accept: "Remove",
     is_destructive: true,
   ) {
-    saved.change(it => it.remove_leg(id))
+    saved.change_if_still_open(serial, it => it.remove_leg(id))
   }
 }
 

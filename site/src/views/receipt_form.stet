@@ -10,6 +10,7 @@ type Dollars = Decimal(2)
 type Price = Dollars where 0 < it <= 1_000_000, "Enter a sum from 0.01 to 1000000."
 
 pub view ReceiptForm(receipt: ReceiptAnswers, on.close) {
+  var serial = saved.answers.serial
   var draft = receipt
   var price = Price.of(Dollars.units(receipt.amount))
   live zone = saved.answers.zone_at(@draft.leg_id)
@@ -18,7 +19,7 @@ pub view ReceiptForm(receipt: ReceiptAnswers, on.close) {
   fn save() {
     entered = @price else return
     finished = ReceiptAnswers { ..@draft, amount: entered.units }
-    saved.change(it => it.save_receipt(finished))
+    saved.change_if_still_open(@serial, it => it.save_receipt(finished))
     on.close()
   }
 

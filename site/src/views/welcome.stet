@@ -13,7 +13,7 @@ import ./chart { Chart }
 live has_own_work = is_own_work(saved.answers)
 
 fn is_own_work(answers: Trip) -> Bool {
-  plain = Trip { ..answers, has_guarantee: false }
+  plain = Trip { ..answers, has_guarantee: false, serial: 0 }
   plain != Trip {} and Sample.all.all(sample => sample.trip() != plain)
 }
 

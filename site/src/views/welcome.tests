@@ -39,6 +39,14 @@ test "a trip of one's own isn't replaced without a question" {
   expect tab.value("Carrier") == ""
 }
 
+test "an untouched sample is replaced without a question" {
+  tab = open_tab("/")
+  tab.click("Nine hours late")
+  tab.back()
+  tab.click("Start with my trip")
+  expect tab.value("Carrier") == ""
+}
+
 test "Undo can't carry a receipt into another trip" {
   tab = open_tab("/")
   tab.click("Nine hours late")
