@@ -43,3 +43,12 @@ test "a letter asks for what isn't known, and doesn't demand what depends on it"
     expect tab.has_text(css(".letter"), phrase)
   }
 }
+
+test "a letter is printed without the claims that are behind it" {
+  set_time_limit(120s)
+  tab = open_trip(Sample.nine_hours.trip(), "claims")
+  tab.set_printing(true)
+  expect tab.is_visible("Thistle Air")
+  tab.click("Read the letter to Northlight")
+  expect tab.is_visible(css(".letter")) and not tab.is_visible("Thistle Air")
+}
