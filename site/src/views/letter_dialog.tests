@@ -51,4 +51,8 @@ test "a letter is printed without the claims that are behind it" {
   expect tab.is_visible("Thistle Air")
   tab.click("Read the letter to Northlight")
   expect tab.is_visible(css(".letter")) and not tab.is_visible("Thistle Air")
+
+  // The screen's first two lines give its address and the dialog's name.
+  printed = tab.screen().lines()[2..].join(" ")
+  expect printed.starts_with("Dear Northlight,") and printed.ends_with("Robin Adair")
 }
