@@ -53,6 +53,9 @@ dialog.letter-dialog { width: min(44rem, 100vw - 1.5rem); max-width: none; }
 .letter { margin-top: 1.25rem; font: 1.05rem/1.55 var(--font-serif); white-space: pre-wrap; overflow-wrap: anywhere; }
 
 @media print {
-  .letter-tools, .steps, .onward, .masthead { display: none; }
+  .steps, .onward, .masthead { display: none; }
   .board { print-color-adjust: exact; }
+
+  /* A PDF keeps the text that a backdrop only covers, and that has the other carriers' claims. */
+  body:has(.letter) :not(.letter, :has(.letter)) { display: none; }
 }
