@@ -23,16 +23,38 @@ need Chromium.
     stet prove          # proves the claims
     stet release        # writes the site to site/dist
 
-## An open question
+## Open questions for the owner
 
-Should the guarantee ever give more than one booking does? A traveler who misses a connection with
-45 to 89 minutes left has a claim for it on separate bookings under the guarantee, and none on one
-booking. That follows the charter as it's worded, so it stands.
+The brief doesn't settle these. Each can change what a traveler claims, so answer them before a
+release.
+
+1. **Should a rerouting be able to skip a booked stop, or a trip be given up?** The interview has no
+   answer for either, so it asks for an arrival that never happened, and claims no compensation.
+   Entering the legs on each side of a skipped stop as one leg gets the claim. The alternative is two
+   more answers, each with an article in the charter.
+2. **Should a canceled leg's replacement be queried if it leaves hours early?** Any early one is
+   accepted. So someone who was moved to the next morning, and leaves the date as it was filled in,
+   is told that they arrived early. The alternative is to have them confirm the date.
+3. **Who answers for a canceled leg that the traveler had already missed?** Its own carrier does. So
+   ten hours lost to a technical fault earn no compensation, if the connection on the same booking
+   was canceled for the weather. The alternative is to follow the delay through it.
+4. **Who answers for a connection that's sold too tight, if the leg before is a little late too?**
+   The late leg's carrier does. So with 20 minutes booked, one minute of bad weather turns $600 into
+   no compensation. The alternative is that the onward carrier answers whenever under 45 were booked.
+5. **Should the guarantee ever give more than one booking does?** A miss with 45 to 89 minutes left
+   earns a claim on separate bookings under the guarantee, and none on one booking. The alternative
+   is to give one booking the guarantee's terms too.
+6. **Should a sum that's owed either way be demanded while a booking is "Not sure"?** An award is held
+   back whole while it isn't sure that its booking ended there, with or without the guarantee. The
+   page shows what each answer would give. The alternative is a letter that demands the smaller sum,
+   and argues it from both arrivals.
+7. **Should a place that isn't listed be taken on trust?** It's judged by its clocks alone, so a leg
+   from Dakar can follow one into Reykjavík. The alternative is to ask whether they're one city.
 
 ## The rules that it keeps
 
-The proofs are about the functions in site/src/rules and site/src/interview/reading.stet, for every
-call that returns. They don't rule out a panic, since sums, indexes and `require` lines are checked
+The proofs are about the functions in site/src/rules and site/src/interview, for every call that
+returns. They don't rule out a panic, since sums, indexes and `require` lines are checked
 at run time where they aren't proved. The claims write out the charter's figures for themselves, so
 a change to the charter has to be made in them too, and in the plain models.
 
@@ -85,28 +107,35 @@ charter allows it.**
 - Proved: claims are worked out just if no problem was found. The rules then get every leg, with its
   booking, fate and reason as they were answered, each receipt's sum and kind, and the guarantee's
   switch. No leg arrives before it leaves, or leaves before the one ahead of it has arrived.
-- Only tested: that a sound journey has no problems, that each time is read in its own place's zone,
-  finding a receipt's stop, and catching gaps and the other contradictions.
+- Only tested: that a sound journey has no problems, that the rules get the carriers and the times
+  that were entered, each time in its own place's zone, finding a receipt's stop, and catching gaps
+  and the other contradictions.
+
+**One answer doesn't wipe out another.**
+- Proved: changing what became of a leg may fill in a blank date, and changes no other answer.
+- Only tested: a booking keeps its reference when a leg is removed, and a receipt keeps its own date
+  when it's moved. A dialog that's left open changes nothing once another tab has opened a new trip.
 
 Everything else is only tested: the findings' words, the facts still needed, the letters, the chart
 and the page itself. site/src/model.tests compares generated trips with a plain model of the
 charter, from the answers to the letters. They have receipts, the guarantee, "Not sure", every fate
-and reason, missing times, five zones and a change of the clocks.
+and reason, missing times, five zones and a change of the clocks. site/src/open_answers.tests checks
+that the questions about bookings lead to every claim that's owed, and that a missing fact never has
+the page say that no carrier answers for a delay when one does.
 
 ## What it decides, where the brief is silent
 
 - Each booking is judged where it ends, so one trip can earn compensation from two carriers.
 - A rerouting is one stretch, from the stop where it began to that leg's booked destination. Whoever
-  answers for the rerouting answers for all of its lateness. The interview has no answer for a
-  rerouting that skips a booked stop, or for a trip that was given up.
+  answers for the rerouting answers for all of its lateness.
 - A missing fact holds back only what depends on it. Times that contradict each other, or a gap in
   the booked journey, hold back every claim until they're put right.
 - A gap is a blank place, booked time or carrier, or a leg that starts in another city than the one
-  where the leg before it ended. Changing airports or stations within a city is no gap. A place that
-  isn't in places.csv is judged by its clocks alone, so a gap on the same clocks goes unnoticed there.
-- An award is held back whole while it isn't sure that its booking ended there. Under the guarantee,
-  that's so even if the same delay would earn a sum at another arrival.
-- Of two matching receipts, the one that's claimed is the first that the charter covers.
+  where the leg before it ended. Changing airports or stations within a city is no gap.
+- A delay passes through a "Not sure" connection only if it would on either answer.
+- Two spellings are one carrier if they differ only in capitals and spaces.
+- Of two matching receipts, the one that's claimed is the first that the charter covers. So a hotel
+  that's paid in part as a meal has to be corrected, and not entered again.
 - Sums are in US dollars, and years run from 2000 to 2099.
 - Zones come from Stet's copy of the tz database, so a later change to a country's clocks needs a
   new build. A place that isn't in places.csv is given its zone by hand.
