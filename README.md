@@ -23,33 +23,33 @@ need Chromium.
     stet prove          # proves the claims
     stet release        # writes the site to site/dist
 
-## Open questions for the owner
+## Who answers for a broken connection
 
-The brief doesn't settle these. Each can change what a traveler claims, so answer them before a
-release.
+The first row that fits applies. "Booked" is the layover on the tickets, and "left" is the time from
+the real arrival to the minute that the next leg was due out.
 
-1. **Should a rerouting be able to skip a booked stop, or a trip be given up?** The interview has no
-   answer for either, so it asks for an arrival that never happened, and claims no compensation.
-   Entering the legs on each side of a skipped stop as one leg gets the claim. The alternative is two
-   more answers, each with an article in the charter.
-2. **Should a canceled leg's replacement be queried if it leaves hours early?** Any early one is
-   accepted. So someone who was moved to the next morning, and leaves the date as it was filled in,
-   is told that they arrived early. The alternative is to have them confirm the date.
-3. **Who answers for a canceled leg that the traveler had already missed?** Its own carrier does. So
-   ten hours lost to a technical fault earn no compensation, if the connection on the same booking
-   was canceled for the weather. The alternative is to follow the delay through it.
-4. **Who answers for a connection that's sold too tight, if the leg before is a little late too?**
-   The late leg's carrier does. So with 20 minutes booked, one minute of bad weather turns $600 into
-   no compensation. The alternative is that the onward carrier answers whenever under 45 were booked.
-5. **Should the guarantee ever give more than one booking does?** A miss with 45 to 89 minutes left
-   earns a claim on separate bookings under the guarantee, and none on one booking. The alternative
-   is to give one booking the guarantee's terms too.
-6. **Should a sum that's owed either way be demanded while a booking is "Not sure"?** An award is held
-   back whole while it isn't sure that its booking ended there, with or without the guarantee. The
-   page shows what each answer would give. The alternative is a letter that demands the smaller sum,
-   and argues it from both arrivals.
-7. **Should a place that isn't listed be taken on trust?** It's judged by its clocks alone, so a leg
-   from Dakar can follow one into Reykjavík. The alternative is to ask whether they're one city.
+| The next leg was | On one booking | On separate bookings |
+|-|-|-|
+| delayed or overbooked | its own carrier | its own carrier |
+| canceled, and the traveler came in at or before the minute it was due out | its own carrier | its own carrier |
+| canceled, and they came in later | whoever answers for the late leg | its own carrier |
+| missed, with under 45 minutes booked, and they came in at or before that minute | its own carrier, as sold too tight | nobody |
+| missed, with the guarantee on, three hours or more booked and under 90 minutes left | whoever answers for the late leg | whoever answers for the late leg |
+| missed, with under 45 minutes left | whoever answers for the late leg | nobody |
+| missed otherwise | nobody | nobody |
+
+While the answer turns on a missing arrival or on "Not sure", nobody is charged for that leg, and
+the page asks.
+
+## Limits
+
+- **A rerouting can't skip a booked stop, and a trip can't be given up.** The interview has no answer
+  for either, so it asks for an arrival that never happened, and claims no compensation. Entering
+  the legs on each side of a skipped stop as one leg gets the claim.
+- **An award is held back whole while it isn't sure that its booking ended there,** even if some of
+  it is owed on either answer. The page shows what each answer would give.
+- **A place that isn't listed is trusted on its clocks,** so a leg from Dakar can follow one into
+  Reykjavík.
 
 ## The rules that it keeps
 
@@ -130,6 +130,10 @@ the page say that no carrier answers for a delay when one does.
   answers for the rerouting answers for all of its lateness.
 - A missing fact holds back only what depends on it. Times that contradict each other, or a gap in
   the booked journey, hold back every claim until they're put right.
+- If a canceled leg's replacement leaves or arrives more than 60 minutes before the booked departure,
+  the page asks whether the date is right, and holds back every claim until it's confirmed or
+  corrected. A confirmation is saved with the trip, and holds only for the times that were confirmed.
+- A layover is never said to have absorbed a delay if the next leg was missed.
 - A gap is a blank place, booked time or carrier, or a leg that starts in another city than the one
   where the leg before it ended. Changing airports or stations within a city is no gap.
 - A delay passes through a "Not sure" connection only if it would on either answer.
