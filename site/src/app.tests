@@ -1,6 +1,8 @@
 import test_tabs { css, open_tab, role }
 import ./driving { choose, enter_end, enter_first_leg, enter_time, open_trip }
 import ./interview/samples { Sample }
+import ./interview/trip { place }
+import ./interview/via_amsterdam { booked_on_at }
 
 with test_tabs
 
@@ -153,6 +155,16 @@ test "a gap between legs holds back the claims until it's put right" {
   tab.type(css("#leg-2 .from [role=combobox]"), "Amsterdam")
   tab.visit("/?step=claims")
   expect tab.texts(css(".owed")) == ["$264.50", "$821.80"]
+}
+
+test "a leg out of Munich can't follow one into Frankfurt" {
+  var answers = booked_on_at("13:00", "15:15")
+  (answers.legs[0].to, answers.legs[1].from) = (place("Frankfurt"), place("Munich"))
+  tab = open_trip(answers, "claims")
+  expect tab.texts(css(".to-do p")) == [
+    "Leg 2, where it starts: The leg before ends in Frankfurt. Check the place, or insert the leg between them.",
+  ]
+  expect tab.count(css(".total, .claim")) == 0
 }
 
 test "random use doesn't break the page" {

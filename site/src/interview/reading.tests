@@ -86,6 +86,12 @@ test "a change of station within a city is no gap, and nor is another spelling" 
   expect owed_after_changing(place("Frankfurt"), place(" fra")) == usual
 }
 
+test "two listed cities are a gap even if they're in one zone" {
+  (end, start) = each(("Frankfurt", "Munich"), ("Paris Orly", "Nice"), ("Naples", "Rome"))
+  expect faulty_fields(it => (it.legs[0].to, it.legs[1].from) = (place(end), place(start)))
+    == [:from]
+}
+
 test "a place that isn't listed is judged by its clocks" {
   (frankfurt, mainz) = (place("Frankfurt"), Place { name: "Mainz", zone: "Europe/Paris" })
   mistaken = Place { ..mainz, zone: "Europe/London" }

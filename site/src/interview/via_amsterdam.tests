@@ -1,0 +1,33 @@
+// A trip to Rome on one booking, for tests to disrupt. A bare time is on 12 November 2026.
+import ./stamps { Stamp, stamp }
+import ./trip { LegAnswers, Trip, place }
+
+pub fn at(written: Str) -> Stamp {
+  if written.has(' ') { stamp(written) } else { stamp("2026-11-12 {written}") }
+}
+
+// Thistle is due into Amsterdam at 11:30, and these are Meridian's times from there.
+pub fn booked_on_at(due_out: Str, due_in: Str) -> Trip {
+  thistle = LegAnswers {
+    id: 1,
+    carrier: "Thistle",
+    reference: "TH1",
+    from: place("Edinburgh"),
+    to: place("Amsterdam"),
+    due_out: at("09:00"),
+    due_in: at("11:30"),
+  }
+
+  meridian = LegAnswers {
+    id: 2,
+    carrier: "Meridian",
+    reference: "MD2",
+    link: :together,
+    from: place("Amsterdam"),
+    to: place("Rome"),
+    due_out: at(due_out),
+    due_in: at(due_in),
+  }
+
+  Trip { legs: [thistle, meridian], last_id: 2 }
+}
