@@ -67,6 +67,7 @@ fn tell_clock_change(leg: Leg) -> Text {
 
 fn tell_absorption(legs: [Leg], index: Size) -> Text {
   onward = legs.get(index + 1) else return ""
+  if onward.fate == :missed { return "" }
   time_left = time_to_change(legs[index], onward) else return ""
   if not legs[index].is_late() or time_left < blame.time_needed(onward) { return "" }
   " Your layover of {span(booked_layover(legs[index], onward))} absorbed that, so it went no further."

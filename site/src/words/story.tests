@@ -50,6 +50,12 @@ test "a layover absorbs a delay only if it leaves time to change" {
   expect tell_leg(settled, 0).contains("absorbed") == is_absorbed
 }
 
+test "no layover absorbed a delay if the next leg was then missed" {
+  onward = late(leg("B", 600, link: each(Link.together, Link.separate, Link.unsure)), :missed, 300)
+  expect tell_leg(settle([late(leg("A", 0), :delayed, 10), onward], [], standard), 0)
+    == "It was delayed because of a technical fault. You reached There 10 min late."
+}
+
 test "nobody is said to owe while a fact is missing" {
   var legs = [late(leg("A", 0), :delayed, 30, reason: :unknown), late(leg("B", 120), :missed, 200)]
   expect tell_award(settle(legs, [], standard), 1) == "A may owe $250, but a fact is still needed."
