@@ -18,10 +18,9 @@ fn culprits(journey: Invented) -> List<Size?> {
       culprit = i
     } else if hop.fate == :missed and journey.hops.get(i - 1)?.arrived is some(arrived) {
       due_in = journey.hops[i - 1].due_in
-      is_protected =
-        hop.link == :together or (journey.has_guarantee and hop.due_out - due_in >= 180)
-      needed = if hop.link == :separate { 90 } else { 45 }
-      is_protected_miss = is_protected and hop.due_out - arrived < needed
+      (booked, left) = (hop.due_out - due_in, hop.due_out - arrived)
+      is_guaranteed = journey.has_guarantee and booked >= 180 and left < 90
+      is_protected_miss = is_guaranteed or (hop.link == :together and left < 45)
       if not is_protected_miss { culprit = none } else if arrived <= due_in { culprit = i }
     } else {
       culprit = none

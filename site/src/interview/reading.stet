@@ -1,7 +1,6 @@
 // Reads a traveler's answers as a journey. What happened may be left open, but the booked journey
 // has to be whole, and no claim is made from times that contradict each other.
 import unicode
-import ../rules/charter { Charter }
 import ../rules/claims { Settlement }
 import ../rules/clock { When, elapsed }
 import ../rules/journey { Leg }
@@ -94,7 +93,7 @@ pub fn Reading.settle(self, answers: Trip) -> Settlement? {
 
   if not @problems.is_empty() { return none }
   entered = answers.receipts.map(receipt => read_receipt(answers, receipt))
-  claims.settle(@legs, entered, Charter { has_guarantee: answers.has_guarantee })
+  claims.settle(@legs, entered, answers.terms())
 }
 
 pub fn Reading.mistake_in(self, leg_id: Int, field: Field) -> Text? {

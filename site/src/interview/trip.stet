@@ -2,7 +2,7 @@
 import json { Json }
 import time
 import tzdata
-import ../rules/charter { Cents, Reason }
+import ../rules/charter { Cents, Charter, Reason }
 import ../rules/journey { Fate, Link }
 import ../rules/waits { Expense }
 import ./places
@@ -74,6 +74,8 @@ pub fn Place.has_zone(self) -> Bool { tzdata.load(@zone) is not none }
 pub fn ReceiptAnswers.title(self) -> Text {
   if @what.is_blank() { @kind.label } else { @what.trim() }
 }
+
+pub fn Trip.terms(self) -> Charter { Charter { has_guarantee: @has_guarantee } }
 
 // The zone of the stop that this leg leaves from, or "" if there's no such leg.
 pub fn Trip.zone_at(self, leg_id: Int?) -> Text {

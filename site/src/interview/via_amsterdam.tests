@@ -1,4 +1,6 @@
 // A trip to Rome on one booking, for tests to disrupt. A bare time is on 12 November 2026.
+import ../rules/charter { Reason }
+import ../rules/journey { Fate }
 import ./stamps { Stamp, stamp }
 import ./trip { LegAnswers, Trip, place }
 
@@ -30,4 +32,14 @@ pub fn booked_on_at(due_out: Str, due_in: Str) -> Trip {
   }
 
   Trip { legs: [thistle, meridian], last_id: 2 }
+}
+
+pub fn disrupt(
+  edit leg: LegAnswers,
+  fate: Fate,
+  left: Str,
+  arrived: Str,
+  reason: Reason = :unknown,
+) {
+  (leg.fate, leg.reason, leg.left, leg.arrived) = (fate, reason, at(left), at(arrived))
 }

@@ -11,13 +11,17 @@ pub type Miss =
   | unexplained       // It isn't known when the leg before came in.
   | booking_unsure    // It depends on how the two legs were bought, which isn't known.
 
-pub fn time_needed(onward: Leg) -> Int {
-  if onward.link == :together { charter.change_together } else { charter.change_separately }
+// The guarantee gives one booking as long to change as it gives two.
+pub fn time_needed(inbound: Leg, onward: Leg, terms: Charter) -> Int {
+  if onward.link == :together and not is_guaranteed(inbound, onward, terms) {
+    charter.change_together
+  } else {
+    charter.change_separately
+  }
 }
 
-pub fn is_protected(inbound: Leg, onward: Leg, terms: Charter) -> Bool {
-  onward.link == :together
-    or (terms.has_guarantee and booked_layover(inbound, onward) >= charter.guaranteed_layover)
+fn is_guaranteed(inbound: Leg, onward: Leg, terms: Charter) -> Bool {
+  terms.has_guarantee and booked_layover(inbound, onward) >= charter.guaranteed_layover
 }
 
 // Returns none unless the leg was missed.
@@ -30,13 +34,10 @@ pub fn miss(legs: [Leg], index: Size, terms: Charter) -> Miss? {
 
   inbound = legs[index - 1]
   time_left = time_to_change(inbound, onward) else return :unexplained
-  if time_left >= time_needed(onward) { return :no_show }
-
-  // Either answer to "Not sure" can be the one that protects a connection, so neither is assumed.
-  is_covered = is_protected(inbound, onward, terms)
-  is_covered_together = time_left < charter.change_together
-  if onward.link == :unsure and is_covered != is_covered_together { return :booking_unsure }
-  if not is_covered { return :separate_booking }
+  if time_left >= time_needed(inbound, onward, terms) { return :no_show }
+  if is_guaranteed(inbound, onward, terms) { return :knock_on }
+  if onward.link == :separate or time_left >= charter.change_together { return :separate_booking }
+  if onward.link == :unsure { return :booking_unsure }
   if time_left < booked_layover(inbound, onward) { :knock_on } else { :sold_too_tight }
 }
 
@@ -47,13 +48,8 @@ pub spec fn passes_on(inbound: Leg, onward: Leg, terms: Charter) -> Bool {
   is_late = arrived.instant() > inbound.due_in.instant()
   left = onward.due_out.instant() - arrived.instant()
   booked = onward.due_out.instant() - inbound.due_in.instant()
-  is_guaranteed = terms.has_guarantee and booked >= 180 and left < 90
-  is_covered = match onward.link {
-    :together => left < 45
-    :separate => is_guaranteed
-    :unsure => left < 45 and is_guaranteed
-  }
-
+  is_covered = (onward.link == :together and left < 45)
+    or (terms.has_guarantee and booked >= 180 and left < 90)
   onward.fate == :missed and is_late and is_covered
 }
 
@@ -70,13 +66,15 @@ pub fn origin(legs: [Leg], index: Size, terms: Charter) -> Size {
 // The position of the leg whose trouble made the whole journey end late. This follows a delay even
 // between separate bookings, since it says what happened, and not who pays. It's none while that
 // depends on an arrival that isn't known.
-pub fn decisive_leg(legs: [Leg]) -> Size? {
+pub fn decisive_leg(legs: [Leg], terms: Charter) -> Size? {
   claim (result is not none)
-    == (legs.last() is some(last) and came_in_late(last) and not is_trail_lost(legs))
+    == (legs.last() is some(last) and came_in_late(last) and not is_trail_lost(legs, terms))
   claim if result is some(index) { index < legs.size }
   claim if result is some(index) {
-    (index == 0 or not breaks_connection(legs[index - 1], legs[index]))
-      and every step in index..legs.size - 1 { breaks_connection(legs[step], legs[step + 1]) }
+    (index == 0 or not breaks_connection(legs[index - 1], legs[index], terms))
+      and every step in index..legs.size - 1 {
+        breaks_connection(legs[step], legs[step + 1], terms)
+      }
   }
 
   // A leg that came in on time is never named, and nor is a delay that was made up later.
@@ -88,22 +86,24 @@ pub fn decisive_leg(legs: [Leg]) -> Size? {
 
   var index = legs.size - 1
   while index > 0 and legs[index - 1].is_late() {
-    if miss(legs, index, Charter {}) is not some(:knock_on | :separate_booking | :booking_unsure) {
+    if miss(legs, index, terms) is not some(:knock_on | :separate_booking | :booking_unsure) {
       break
     }
 
     index -= 1
   }
 
-  if miss(legs, index, Charter {}) == :unexplained { none } else { index }
+  if miss(legs, index, terms) == :unexplained { none } else { index }
 }
 
 // The broken connections lead back to a missed leg, and it isn't known when the one before came in.
-spec fn is_trail_lost(legs: [Leg]) -> Bool {
+spec fn is_trail_lost(legs: [Leg], terms: Charter) -> Bool {
   any index in 1..legs.size {
     legs[index].fate == :missed
       and legs[index - 1].arrived is none
-      and every step in index..legs.size - 1 { breaks_connection(legs[step], legs[step + 1]) }
+      and every step in index..legs.size - 1 {
+        breaks_connection(legs[step], legs[step + 1], terms)
+      }
   }
 }
 
@@ -112,9 +112,10 @@ spec fn came_in_late(leg: Leg) -> Bool {
 }
 
 // A late leg left too little time for the next, which was missed, whoever has to pay for that.
-spec fn breaks_connection(inbound: Leg, onward: Leg) -> Bool {
+spec fn breaks_connection(inbound: Leg, onward: Leg, terms: Charter) -> Bool {
   arrived = inbound.arrived else return false
-  needed = if onward.link == :together { 45 } else { 90 }
+  booked = onward.due_out.instant() - inbound.due_in.instant()
+  needed = if onward.link != :together or (terms.has_guarantee and booked >= 180) { 90 } else { 45 }
   onward.fate == :missed
     and came_in_late(inbound)
     and onward.due_out.instant() - arrived.instant() < needed
@@ -178,14 +179,16 @@ pub spec fn answers_for(legs: [Leg], source: Int, index: Int, terms: Charter) ->
 pub spec fn is_own_risk(legs: [Leg], index: Int, terms: Charter) -> Bool {
   if index < 1 or index >= legs.size { return false }
   booked = legs[index].due_out.instant() - legs[index - 1].due_in.instant()
-  is_guaranteed = terms.has_guarantee and booked >= 180
-  legs[index].fate == :missed and legs[index].link != :together and not is_guaranteed
+  is_covered = terms.has_guarantee and booked >= 180
+  legs[index].fate == :missed and legs[index].link != :together and not is_covered
 }
 
 // The findings never name one leg while another is charged for the journey's late end.
 pub proof fn the_leg_charged_is_the_leg_named(legs: [Leg], terms: Charter) {
   require legs.size > 0 and came_in_late(legs[legs.size - 1])
-  claim if answerable(legs, legs.size - 1, terms) is some(source) { decisive_leg(legs) == source }
+  claim if answerable(legs, legs.size - 1, terms) is some(source) {
+    decisive_leg(legs, terms) == source
+  }
 }
 
 // A carrier that's charged while the traveler isn't sure how some legs were bought is still
@@ -204,11 +207,11 @@ pub proof fn no_charge_rests_on_a_guess(legs: [Leg], answered: [Leg], index: Siz
 
 // A leg that's named while some arrivals aren't known is still the one, whatever they turn out to
 // be.
-pub proof fn no_leg_is_named_on_a_guess(legs: [Leg], answered: [Leg]) {
+pub proof fn no_leg_is_named_on_a_guess(legs: [Leg], answered: [Leg], terms: Charter) {
   require answered.size == legs.size
   require every i, leg in legs {
     answered[i] == Leg { ..leg, arrived: leg.arrived else answered[i].arrived }
   }
 
-  claim if decisive_leg(legs) is some(index) { decisive_leg(answered) == index }
+  claim if decisive_leg(legs, terms) is some(index) { decisive_leg(answered, terms) == index }
 }

@@ -19,8 +19,11 @@ test "nobody answers for a miss between bookings" {
 }
 
 test "the guarantee needs three hours booked, and under 90 minutes left" {
-  expect answerable(connection(180, 91, :separate), 1, guaranteed) == 0
-  expect miss(connection(180, 90, :separate), 1, guaranteed) == :no_show
+  link = each(Link.together, Link.separate, Link.unsure)
+  expect answerable(connection(180, 91, link), 1, guaranteed) == 0
+  expect miss(connection(180, 90, link), 1, guaranteed) == :no_show
+  expect answerable(connection(179, 91, link), 1, guaranteed) is none
+  expect answerable(connection(180, 91, link), 1, standard) is none
   expect miss(connection(179, 170, :separate), 1, guaranteed) == :separate_booking
 }
 
@@ -62,9 +65,9 @@ test "legs are grouped into bookings" {
 }
 
 test "the delay that mattered is the one that reached the end, whoever pays for it" {
-  expect decisive_leg(connection(100, 90, each(Link.together, Link.separate))) == 0
-  expect decisive_leg(connection(100, 10, :together)) == 1
-  expect decisive_leg([late(leg("A", 0), :delayed, 300), leg("B", 600)]) is none
+  expect decisive_leg(connection(100, 90, each(Link.together, Link.separate)), standard) == 0
+  expect decisive_leg(connection(100, 10, :together), standard) == 1
+  expect decisive_leg([late(leg("A", 0), :delayed, 300), leg("B", 600)], standard) is none
 }
 
 test "the delay that mattered is followed back through every connection that it broke" {
@@ -75,7 +78,7 @@ test "the delay that mattered is followed back through every connection that it 
     late(leg("D", 520, link: :separate), :missed, 300),
     late(leg("E", 680), :missed, 400),
   ]
-  expect decisive_leg(legs) == 1
+  expect decisive_leg(legs, standard) == 1
   legs[3].fate = :canceled
-  expect decisive_leg(legs) == 3
+  expect decisive_leg(legs, standard) == 3
 }

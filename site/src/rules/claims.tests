@@ -31,10 +31,16 @@ test "a journey that ran on time has no claims" {
   expect settle([], [meal(0, 0)], standard).claims.is_empty()
 }
 
-// An hour is too little between two bookings, but enough on one.
-test "nothing is demanded that an answer to “Not sure” could take away" {
-  (link, owed) = each((Link.separate, 610_00), (Link.together, 0), (Link.unsure, 0))
+test "the guarantee covers a miss with an hour left, however it was booked" {
+  link = each(Link.separate, Link.together, Link.unsure)
   legs = [late(leg("A", 0), :delayed, 120), late(leg("B", 240, link: link), :missed, 540)]
+  expect settle(legs, [meal(1, 300)], guaranteed).owed() == 610_00
+}
+
+// The layover is a minute too short for the guarantee, so only one booking protects it.
+test "nothing is demanded that an answer to “Not sure” could take away" {
+  (link, owed) = each((Link.separate, 0), (Link.together, 610_00), (Link.unsure, 0))
+  legs = [late(leg("A", 0), :delayed, 150), late(leg("B", 239, link: link), :missed, 540)]
   expect settle(legs, [meal(1, 300)], guaranteed).owed() == owed
 }
 

@@ -1,5 +1,6 @@
 // Draws the booked journey and the real one on one clock, so that a delay is the gap between them.
 import ../interview/trip { Trip }
+import ../rules/charter { Charter }
 import ../rules/clock { When }
 import ../rules/journey { Leg }
 import ../words/figures
@@ -28,7 +29,9 @@ pub view Chart(answers: Trip, legs: List<Leg>) {
         zone = answers.legs.get(stop)?.from.zone else answers.legs.last()?.to.zone else ""
         <Band scale={scale} zone={zone} y={y_of(stop)}/>
       }
-      for stop in 0..legs.size { <Lines legs={legs} stop={stop} scale={scale}/> }
+      for stop in 0..legs.size {
+        <Lines legs={legs} terms={answers.terms()} stop={stop} scale={scale}/>
+      }
       for stop, leg in legs key stop { <Marks leg={leg} stop={stop} scale={scale}/> }
       if last.arrived is some(arrived) and last.minutes_late() is some(minutes) and minutes > 0 {
         <Bracket
@@ -75,8 +78,8 @@ view Band(scale: Scale, zone: Str, y: Int) {
   }
 }
 
-view Lines(legs: List<Leg>, stop: Size, scale: Scale) {
-  for i, segment in segments(legs, stop) key i {
+view Lines(legs: List<Leg>, terms: Charter, stop: Size, scale: Scale) {
+  for i, segment in segments(legs, stop, terms) key i {
     <line
       class="line-{segment.stroke.name}"
       class.decisive={segment.is_decisive and segment.stroke is :wait | :travel}

@@ -4,6 +4,7 @@ import time
 import tzdata
 import zone
 import ../rules/blame
+import ../rules/charter { Charter }
 import ../rules/clock { When, minutes_per_day }
 import ../rules/journey { Leg }
 import ../rules/waits { forced_wait }
@@ -45,7 +46,7 @@ pub data Segment {
   end_stop: Int,
 }
 
-pub fn segments(legs: [Leg], stop: Size) -> List<Segment> {
+pub fn segments(legs: [Leg], stop: Size, terms: Charter) -> List<Segment> {
   (leg, inbound) = (legs[stop], legs.get(stop - 1))
   wait = forced_wait(legs, stop)
   spans: List<(Stroke, When?, When?, Int)> = [
@@ -56,7 +57,7 @@ pub fn segments(legs: [Leg], stop: Size) -> List<Segment> {
     (:travel, leg.left, leg.arrived, stop + 1),
   ]
 
-  is_decisive = stop >= (blame.decisive_leg(legs) else legs.size)
+  is_decisive = stop >= (blame.decisive_leg(legs, terms) else legs.size)
   spans.filter_map(((stroke, start, end, end_stop)) => some(Segment {
     stroke,
     is_decisive,

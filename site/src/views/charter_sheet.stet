@@ -100,8 +100,9 @@ pub view GuaranteeSwitch() {
       "Apply the connection guarantee"
     </label>
     <p>
-      "This optional article protects separate bookings that were at least {span(charter.guaranteed_layover)} apart, "
-      "if a late leg leaves you under {span(charter.change_separately)} to change. "
+      "This optional article protects a missed connection, on one booking or between two, "
+      "if the legs were booked at least {span(charter.guaranteed_layover)} apart "
+      "and a late leg leaves you under {span(charter.change_separately)} to change. "
       "The delay is compensated once, where it was longest."
     </p>
   </div>

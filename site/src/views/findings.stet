@@ -1,7 +1,8 @@
 // The fourth step shows which delay mattered, booking by booking.
 import ../rules/blame
+import ../rules/charter
 import ../rules/claims { Settlement }
-import ../rules/journey { bookings }
+import ../rules/journey { Leg, booked_layover, bookings }
 import ../saved
 import ../words/story
 import ./chart { Chart }
@@ -9,7 +10,7 @@ import ./charter_sheet { GuaranteeSwitch }
 
 pub view FindingsStep(settled: Settlement) {
   <section class="board verdict">
-    <h2>{story.headline(settled.legs)}</h2>
+    <h2>{story.headline(settled.legs, settled.terms)}</h2>
     <Chart answers={saved.answers} legs={settled.legs}/>
   </section>
   <div class="bookings">
@@ -17,13 +18,22 @@ pub view FindingsStep(settled: Settlement) {
       <Booking settled={settled} number={number + 1} first={booking.0} last={booking.1}/>
     }
   </div>
-  if bookings(settled.legs).any(((first, _)) => first > 0 and settled.legs[first].fate == :missed) {
-    <GuaranteeSwitch/>
+  if may_want_guarantee(settled.legs) { <GuaranteeSwitch/> }
+}
+
+// A connection was missed between bookings, or on one booking after a layover that's long enough.
+fn may_want_guarantee(legs: [Leg]) -> Bool {
+  for index in 1..legs.size {
+    onward = legs[index]
+    is_long = booked_layover(legs[index - 1], onward) >= charter.guaranteed_layover
+    if onward.fate == :missed and (onward.link != :together or is_long) { return true }
   }
+
+  false
 }
 
 view Booking(settled: Settlement, number: Int, first: Size, last: Size) {
-  decisive = blame.decisive_leg(settled.legs)
+  decisive = blame.decisive_leg(settled.legs, settled.terms)
 
   <section class="ticket booking">
     <header>

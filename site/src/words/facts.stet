@@ -54,13 +54,12 @@ fn weigh_link(settled: Settlement, index: Size, is_supposed: Bool) -> Fact? {
 
 fn at_best(settled: Settlement) -> Text { money(settled.owed() + settled.unconfirmed()) }
 
-// Every other miss that turns on an unsure link gets the answer that protects it.
+// Every other miss that turns on an unsure link is put on one booking, which protects it.
 fn supposing_others_protect(settled: Settlement, index: Size) -> Settlement {
   var legs = copy settled.legs
   for other in 1..legs.size {
     if other == index or blame.miss(legs, other, settled.terms) != :booking_unsure { continue }
-    is_guaranteed = blame.is_protected(legs[other - 1], legs[other], settled.terms)
-    legs[other].link = if is_guaranteed { :separate } else { :together }
+    legs[other].link = :together
   }
 
   settle_again(settled, legs)

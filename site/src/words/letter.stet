@@ -1,8 +1,10 @@
 // Writes a claim as a letter that's ready to send.
 import ../interview/trip { LegAnswers, Trip }
 import ../rules/blame
+import ../rules/charter
 import ../rules/claims { Claim, Settlement }
 import ../rules/compensation { Award }
+import ../rules/journey { Leg, time_to_change }
 import ../rules/receipts { Ruling }
 import ./figures { in_full, money }
 import ./story { given_reason }
@@ -60,10 +62,17 @@ fn what_happened(settled: Settlement, index: Size) -> Text {
     :missed if not is_knock_on => "I missed it because the booking left too little time to change."
     :missed if leg.link == :together =>
       "I missed it because of that late arrival, on the same booking."
+        + cite_guarantee(settled.legs[index - 1], leg)
     :missed if leg.link == :separate => "I missed it because of that late arrival. It was booked separately, and the connection guarantee covers it."
     :missed => "I missed it because of that late arrival. With the connection guarantee, that is covered however it was booked."
     :unanswered | :on_time => panic("no claim rests on a leg that had no trouble")
   }
+}
+
+// One booking needs the guarantee only if its own time to change was left.
+fn cite_guarantee(inbound: Leg, onward: Leg) -> Text {
+  time_left = time_to_change(inbound, onward) else panic("a knock-on effect has a known arrival")
+  if time_left < charter.change_together { "" } else { " The connection guarantee covers it." }
 }
 
 fn demand(answers: Trip, settled: Settlement, made: Claim) -> Text {

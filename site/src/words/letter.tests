@@ -91,6 +91,12 @@ test "a letter says how a missed leg was bought just if the traveler did" {
   expect letter.contains("It was booked separately") == (link == :separate)
 }
 
+test "a letter about one booking cites the guarantee just if it needs it" {
+  (delay, is_cited) = each((135, true), (136, false))
+  letter = letter_for([late(leg("A", 0), :delayed, delay), late(leg("B", 240), :missed, 300)])
+  expect letter.contains("on the same booking. The connection guarantee covers it.") == is_cited
+}
+
 test "a letter cites each booking where its carrier's trouble began, and no other" {
   letter = letter_for([
     late(leg("A", 0), :delayed, 200),

@@ -1,18 +1,18 @@
 // Tells the traveler what each delay led to, and what the charter makes of it.
 import ../rules/blame { Miss }
-import ../rules/charter { Band, compensation_for }
+import ../rules/charter { Band, Charter, compensation_for }
 import ../rules/claims { Settlement }
 import ../rules/compensation
 import ../rules/journey { Leg, booked_layover, time_to_change }
 import ./figures { lateness, money, span }
 
-pub fn headline(legs: [Leg]) -> Text {
+pub fn headline(legs: [Leg], terms: Charter) -> Text {
   last = legs.last() else return "There's no journey yet."
   minutes = last.minutes_late() else return ask_for_arrival(legs)
   arrival = "You reached {last.to} {lateness(minutes)}."
   if minutes <= 0 { return arrival }
 
-  index = blame.decisive_leg(legs) else return "{arrival} {ask_for_arrival(legs)}"
+  index = blame.decisive_leg(legs, terms) else return "{arrival} {ask_for_arrival(legs)}"
   "{arrival} It goes back to {trouble(legs[index])}."
 }
 
@@ -69,7 +69,10 @@ fn tell_absorption(legs: [Leg], index: Size) -> Text {
   onward = legs.get(index + 1) else return ""
   if onward.fate == :missed { return "" }
   time_left = time_to_change(legs[index], onward) else return ""
-  if not legs[index].is_late() or time_left < blame.time_needed(onward) { return "" }
+
+  // The guarantee is only about legs that were missed.
+  needed = blame.time_needed(legs[index], onward, Charter { has_guarantee: false })
+  if not legs[index].is_late() or time_left < needed { return "" }
   " Your layover of {span(booked_layover(legs[index], onward))} absorbed that, so it went no further."
 }
 
@@ -77,7 +80,7 @@ fn tell_miss(settled: Settlement, index: Size) -> Text {
   onward = settled.legs[index]
   inbound = settled.legs.get(index - 1) else return "You missed it."
   time_left = time_to_change(inbound, onward) else return "You missed it."
-  needed = span(blame.time_needed(onward))
+  needed = span(blame.time_needed(inbound, onward, settled.terms))
   squeeze = if time_left < 0 {
     "You came in {span(time_left)} after it was due to leave."
   } else {

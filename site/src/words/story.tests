@@ -2,7 +2,9 @@ import ../rules/claims { settle }
 import ../rules/fixtures { late, leg, standard }
 import ../rules/journey { Fate, Link }
 
-fn headline_after(fate: Fate, minutes: Int) -> Text { headline([late(leg("A", 0), fate, minutes)]) }
+fn headline_after(fate: Fate, minutes: Int) -> Text {
+  headline([late(leg("A", 0), fate, minutes)], standard)
+}
 
 test headline_after {
   :on_time, 0    => "You reached There on time."
@@ -19,10 +21,10 @@ test "the headline goes back through two missed connections, once the last arriv
     late(leg("B", 120), :missed, 200),
     late(leg("C", 240), :missed, 540),
   ]
-  expect headline(legs)
+  expect headline(legs, standard)
     == "You reached There 9 h late. It goes back to A's 30 min delay into There."
   legs[2].arrived = none
-  expect headline(legs) == "Say when you reached There, to see which delay mattered."
+  expect headline(legs, standard) == "Say when you reached There, to see which delay mattered."
 }
 
 fn told_of_miss(layover: Int, delay: Int, link: Link) -> Text {
