@@ -3,7 +3,7 @@ import test_tabs { BrowserTab, css }
 import ./driving { go_to, open_trip }
 import ./interview/trip { ReceiptAnswers, Trip }
 import ./interview/via_amsterdam { at, booked_on_at, disrupt }
-import ./rules/journey { Link }
+import ./rules/journey { Fate, Link }
 
 with test_tabs
 
@@ -49,4 +49,49 @@ test "one booking has no claim with the guarantee off, or with 90 minutes left" 
   expect tab.has_text(css(".verdict h2"), "the missed departure in Amsterdam")
   expect not tab.screen().contains("absorbed")
   expect claims_shown(tab) == []
+}
+
+// Meridian's replacement leaves at 22:00, and the traveler has dinner while they wait for it.
+fn rerouted_that_night(due_out: Str, due_in: Str, fate: Fate) -> Trip {
+  var answers = booked_on_at(due_out, due_in)
+  disrupt(edit answers.legs[1], fate, "22:00", "2026-11-13 00:15")
+  answers.save_receipt(ReceiptAnswers { id: 0, amount: 28_00, leg_id: 2, paid: at("18:00") })
+  answers
+}
+
+fn missed_in_bad_weather(arrived: Str, due_out: Str, due_in: Str) -> Trip {
+  var answers = rerouted_that_night(due_out, due_in, :missed)
+  disrupt(edit answers.legs[0], :delayed, "09:01", arrived, reason: :weather)
+  answers
+}
+
+test "a little bad weather doesn't excuse a connection that was sold too tight" {
+  arrived = each("11:31", "12:00")
+  tab = open_trip(missed_in_bad_weather(arrived, "12:00", "14:15"), "findings")
+  expect tab.texts(css(".verdict h2")) == [
+    "You reached Rome 10 h late. It goes back to the connection in Amsterdam, which was sold too tight.",
+  ]
+  expect tab.has_text(css("h4:has(.badge)"), "Meridian")
+  expect tab.texts(css(".chain p"))[1]
+    == "The booking gave you 30 min to change, and the charter allows 45 min. So you missed it because the connection was sold too tight. Rerouted, you reached Rome 10 h late."
+  expect not tab.screen().contains("on time")
+  tab.click("The charter")
+  expect not tab.screen().contains("on time")
+  tab.click("Close")
+
+  expect claims_shown(tab) == ["Meridian", "$628"]
+  tab.click("Read the letter to Meridian")
+  expect tab.has_text(
+    css(".letter"),
+    "It allowed 30 min, where the charter asks for 45 min, and I reached Amsterdam at {arrived}",
+  )
+  expect tab.has_text(css(".letter"), "$600 for reaching Rome 600 minutes late")
+  expect not tab.screen().contains("on time")
+}
+
+test "it's the weather's doing if it outlasted the layover, or if 45 minutes were booked" {
+  (arrived, due_out, due_in) = each(("12:01", "12:00", "14:15"), ("11:31", "12:15", "14:30"))
+  tab = open_trip(missed_in_bad_weather(arrived, due_out, due_in), "findings")
+  expect tab.has_text(css("h4:has(.badge)"), "Thistle")
+  expect claims_shown(tab) == ["Thistle", "$28"]
 }

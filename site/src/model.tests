@@ -21,7 +21,8 @@ fn culprits(journey: Invented) -> List<Size?> {
       (booked, left) = (hop.due_out - due_in, hop.due_out - arrived)
       is_guaranteed = journey.has_guarantee and booked >= 180 and left < 90
       is_protected_miss = is_guaranteed or (hop.link == :together and left < 45)
-      if not is_protected_miss { culprit = none } else if arrived <= due_in { culprit = i }
+      is_too_tight = hop.link == :together and booked < 45 and left >= 0
+      if is_too_tight { culprit = i } else if not is_protected_miss { culprit = none }
     } else {
       culprit = none
     }

@@ -51,8 +51,9 @@ pub fn invent(leg_count: Size, has_guarantee: Bool) -> Invented {
     fate = sim.one_of(
       Fate.all[..] + [Fate.delayed, Fate.delayed] + List.filled(min(stop, 1) * 5, Fate.missed)
     )
-    delay =
-      sim.one_of([-30, 0, 55, 56, 90, 91, 119, 120, 179, 180, 240, 241, 359, 360, 539, 540, 1800])
+    delay = sim.one_of([
+      -30, 0, 1, 44, 45, 55, 56, 90, 91, 119, 120, 179, 180, 240, 241, 359, 360, 539, 540, 1800,
+    ])
     left = max(reached, if fate == :on_time { due_out } else { due_out + delay })
     town = sim.one_of(Town.all)
     due_in = due_out + 120

@@ -6,7 +6,7 @@ import ./journey { Leg, booked_layover, time_to_change }
 pub type Miss =
   | knock_on          // The leg before came in too late, and the charter protects the connection.
   | separate_booking  // There was too little time, and nothing protects the connection.
-  | sold_too_tight    // The leg before was on time, and the one booking still left too little time.
+  | sold_too_tight    // The one booking allowed too little time, and no delay outlasted it.
   | no_show           // There was time enough.
   | unexplained       // It isn't known when the leg before came in.
   | booking_unsure    // It depends on how the two legs were bought, which isn't known.
@@ -34,11 +34,18 @@ pub fn miss(legs: [Leg], index: Size, terms: Charter) -> Miss? {
 
   inbound = legs[index - 1]
   time_left = time_to_change(inbound, onward) else return :unexplained
+
+  // A layover that's too short is the cause, unless a delay ran on past the departure.
+  is_overrun = time_left < 0 and inbound.is_late()
+  if booked_layover(inbound, onward) < charter.change_together and not is_overrun {
+    if onward.link == :together { return :sold_too_tight }
+    if onward.link == :unsure { return :booking_unsure }
+  }
+
   if time_left >= time_needed(inbound, onward, terms) { return :no_show }
-  if is_guaranteed(inbound, onward, terms) { return :knock_on }
-  if onward.link == :separate or time_left >= charter.change_together { return :separate_booking }
-  if onward.link == :unsure { return :booking_unsure }
-  if time_left < booked_layover(inbound, onward) { :knock_on } else { :sold_too_tight }
+  if onward.link == :together or is_guaranteed(inbound, onward, terms) { return :knock_on }
+  if onward.link == :unsure and time_left < charter.change_together { return :booking_unsure }
+  :separate_booking
 }
 
 // What the charter asks before one leg's delay may be blamed for the next one's. It's worked out
@@ -48,7 +55,7 @@ pub spec fn passes_on(inbound: Leg, onward: Leg, terms: Charter) -> Bool {
   is_late = arrived.instant() > inbound.due_in.instant()
   left = onward.due_out.instant() - arrived.instant()
   booked = onward.due_out.instant() - inbound.due_in.instant()
-  is_covered = (onward.link == :together and left < 45)
+  is_covered = (onward.link == :together and left < (if booked < 45 { 0 } else { 45 }))
     or (terms.has_guarantee and booked >= 180 and left < 90)
   onward.fate == :missed and is_late and is_covered
 }
@@ -118,6 +125,7 @@ spec fn breaks_connection(inbound: Leg, onward: Leg, terms: Charter) -> Bool {
   needed = if onward.link != :together or (terms.has_guarantee and booked >= 180) { 90 } else { 45 }
   onward.fate == :missed
     and came_in_late(inbound)
+    and not was_sold_too_tight(inbound, onward)
     and onward.due_out.instant() - arrived.instant() < needed
 }
 
@@ -148,11 +156,13 @@ pub spec fn bears(legs: [Leg], index: Int) -> Liability {
   }
 }
 
+// One booking allowed under 45 minutes, and the traveler was there when the next leg was due out.
+// Legs that overlap are too tight for anyone who's on time, though the interview refuses those.
 spec fn was_sold_too_tight(inbound: Leg, onward: Leg) -> Bool {
   arrived = inbound.arrived else return false
   onward.link == :together
-    and not came_in_late(inbound)
-    and onward.due_out.instant() - arrived.instant() < 45
+    and onward.due_out.instant() - inbound.due_in.instant() < 45
+    and (arrived.instant() <= onward.due_out.instant() or not came_in_late(inbound))
 }
 
 // The position of the leg whose carrier answers for this leg's delay, if any carrier does.

@@ -48,6 +48,14 @@ test "the onward carrier answers for a connection that was sold too tight" {
   expect answerable(connection(44, 0, :separate), 1, guaranteed) is none
 }
 
+test "a connection that was sold too tight is the cause until a delay outlasts it" {
+  (layover, delay, source) =
+    each((44, -60, 1), (44, 1, 1), (44, 44, 1), (44, 45, 0), (45, 1, 0), (0, 0, 1))
+  legs = connection(layover, delay, :together)
+  expect answerable(legs, 1, standard) == source and decisive_leg(legs, standard) == source
+  expect miss(connection(layover, delay, :unsure), 1, standard) == :booking_unsure
+}
+
 test "nobody is blamed for a miss until the arrival before it is known" {
   var legs = connection(100, 90, :together)
   legs[0].arrived = none

@@ -62,7 +62,7 @@ test "compensation agrees with a plain model" (plans: List<Plan>) {
       culprit = if plan.is_storm { none } else { carrier }
     } else if i == 0 or plan.is_separate or layover - lateness >= 45 {
       culprit = none
-    } else if lateness == 0 {
+    } else if layover < 45 and lateness <= layover {
       culprit = carrier
     }
 

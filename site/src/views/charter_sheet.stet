@@ -56,7 +56,8 @@ view ConnectionArticles() {
     <p>
       "If a late leg leaves you under {span(charter.change_together)} before the next is due out, and you miss that, "
       "the carrier that began the delay answers for it and for the rerouting. "
-      "If you were on time and still had less than that, the onward carrier answers. "
+      "But if the booking itself allowed under {span(charter.change_together)}, the onward carrier answers, "
+      "so long as you came in at or before the minute that its leg was due out. "
       "A leg that's itself delayed, canceled or overbooked is its own carrier's."
     </p>
   </li>

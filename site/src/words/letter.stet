@@ -4,9 +4,9 @@ import ../rules/blame
 import ../rules/charter
 import ../rules/claims { Claim, Settlement }
 import ../rules/compensation { Award }
-import ../rules/journey { Leg, time_to_change }
+import ../rules/journey { Leg, booked_layover, time_to_change }
 import ../rules/receipts { Ruling }
-import ./figures { in_full, money }
+import ./figures { in_full, money, span }
 import ./story { given_reason }
 
 pub fn write_letter(answers: Trip, settled: Settlement, made: Claim) -> Text {
@@ -59,7 +59,7 @@ fn what_happened(settled: Settlement, index: Size) -> Text {
   match leg.fate {
     :delayed | :canceled => "It was {leg.fate.name}{given_reason(leg)}."
     :bumped => "It was overbooked, and I was refused boarding."
-    :missed if not is_knock_on => "I missed it because the booking left too little time to change."
+    :missed if not is_knock_on => tell_tight_connection(settled.legs[index - 1], leg)
     :missed if leg.link == :together =>
       "I missed it because of that late arrival, on the same booking."
         + cite_guarantee(settled.legs[index - 1], leg)
@@ -67,6 +67,14 @@ fn what_happened(settled: Settlement, index: Size) -> Text {
     :missed => "I missed it because of that late arrival. With the connection guarantee, that is covered however it was booked."
     :unanswered | :on_time => panic("no claim rests on a leg that had no trouble")
   }
+}
+
+// The leg before isn't in this carrier's letter, so its part is told here.
+fn tell_tight_connection(inbound: Leg, onward: Leg) -> Text {
+  arrived = inbound.arrived else panic("no miss is charged until the arrival before it is known")
+  "I missed it because the booking left too little time to change."
+    + " It allowed {span(booked_layover(inbound, onward))}, where the charter asks for {span(charter.change_together)},"
+    + " and I reached {inbound.to} at {in_full(arrived)}."
 }
 
 // One booking needs the guarantee only if its own time to change was left.

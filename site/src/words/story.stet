@@ -13,7 +13,7 @@ pub fn headline(legs: [Leg], terms: Charter) -> Text {
   if minutes <= 0 { return arrival }
 
   index = blame.decisive_leg(legs, terms) else return "{arrival} {ask_for_arrival(legs)}"
-  "{arrival} It goes back to {trouble(legs[index])}."
+  "{arrival} It goes back to {trouble(legs[index], blame.miss(legs, index, terms))}."
 }
 
 // A delay is traced backward, so it's the last unknown arrival that's in the way.
@@ -22,10 +22,11 @@ fn ask_for_arrival(legs: [Leg]) -> Text {
   "Say when you reached {unknown.to}, to see which delay mattered."
 }
 
-fn trouble(leg: Leg) -> Text {
+fn trouble(leg: Leg, miss: Miss?) -> Text {
   match leg.fate {
     :canceled => "{leg.carrier}'s cancellation in {leg.from}"
     :bumped => "{leg.carrier}'s overbooking in {leg.from}"
+    :missed if miss == :sold_too_tight => "the connection in {leg.from}, which was sold too tight"
     :missed => "the missed departure in {leg.from}"
     :delayed | :on_time | :unanswered =>
       "{leg.carrier}'s {span(leg.minutes_late() else 0)} delay into {leg.to}"
@@ -81,13 +82,16 @@ fn tell_miss(settled: Settlement, index: Size) -> Text {
   inbound = settled.legs.get(index - 1) else return "You missed it."
   time_left = time_to_change(inbound, onward) else return "You missed it."
   needed = span(blame.time_needed(inbound, onward, settled.terms))
-  squeeze = if time_left < 0 {
+  miss = blame.miss(settled.legs, index, settled.terms)
+  squeeze = if miss == :sold_too_tight {
+    "The booking gave you {span(booked_layover(inbound, onward))} to change, and the charter allows {needed}."
+  } else if time_left < 0 {
     "You came in {span(time_left)} after it was due to leave."
   } else {
     "You had {span(time_left)} to change, and the charter allows {needed}."
   }
 
-  "{squeeze} {conclusion(blame.miss(settled.legs, index, settled.terms), inbound)}"
+  "{squeeze} {conclusion(miss, inbound)}"
 }
 
 fn conclusion(miss: Miss?, inbound: Leg) -> Text {
