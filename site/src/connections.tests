@@ -3,6 +3,7 @@ import test_tabs { BrowserTab, css }
 import ./driving { go_to, open_trip }
 import ./interview/trip { ReceiptAnswers, Trip }
 import ./interview/via_amsterdam { at, booked_on_at, disrupt }
+import ./rules/charter { Reason }
 import ./rules/journey { Fate, Link }
 
 with test_tabs
@@ -94,4 +95,69 @@ test "it's the weather's doing if it outlasted the layover, or if 45 minutes wer
   tab = open_trip(missed_in_bad_weather(arrived, due_out, due_in), "findings")
   expect tab.has_text(css("h4:has(.badge)"), "Thistle")
   expect claims_shown(tab) == ["Thistle", "$28"]
+}
+
+fn canceled_after_a_fault(left: Str, arrived: Str) -> Trip {
+  var answers = rerouted_that_night("13:00", "15:15", :canceled)
+  answers.legs[1].reason = :weather
+  disrupt(edit answers.legs[0], :delayed, left, arrived, reason: :technical)
+  answers
+}
+
+test "a canceled leg that was already lost is charged to the delay before it" {
+  tab = open_trip(canceled_after_a_fault("12:00", "14:30"), "findings")
+  expect tab.texts(css(".verdict h2"))
+    == ["You reached Rome 9 h late. It goes back to Thistle's 3 h delay into Amsterdam."]
+  expect tab.texts(css(".chain p"))[1]
+    == "It was canceled because of the weather. But it counts as missed. You came in 1 h 30 min after it was due to leave. So missing it was a knock-on effect of the leg from Edinburgh. Rerouted, you reached Rome 9 h late."
+  expect claims_shown(tab) == ["Thistle", "$628"]
+  tab.click("Read the letter to Thistle")
+  expect tab.has_text(
+    css(".letter"),
+    "It was canceled because of the weather. But that late arrival came after it was due to leave",
+  )
+}
+
+test "a lost leg's own reason doesn't count, even where it would pay more" {
+  var answers = canceled_after_a_fault("12:00", "14:30")
+  (answers.legs[0].reason, answers.legs[1].reason) =
+    (:weather, each(Reason.technical, Reason.unknown))
+  tab = open_trip(answers, "findings")
+  expect claims_shown(tab) == ["Thistle", "$28"]
+  expect tab.count(css(".facts")) == 0
+}
+
+test "a canceled leg is lost from the minute after it was due out" {
+  (arrived, carrier, owed) = each(("13:00", "Meridian", "$28"), ("13:01", "Thistle", "$628"))
+  tab = open_trip(canceled_after_a_fault("10:30", arrived), "findings")
+  expect tab.has_text(css("h4:has(.badge)"), carrier)
+  expect claims_shown(tab) == [carrier, owed]
+}
+
+test "nobody is named or charged for a canceled leg until the arrival before it is known" {
+  tab = open_trip(canceled_after_a_fault("10:30", ""), "findings")
+  expect tab.texts(css(".verdict h2"))
+    == ["You reached Rome 9 h late. Say when you reached Amsterdam, to see which delay mattered."]
+  expect tab.count(css("h4 .badge, .decisive")) == 0
+  expect tab.texts(css(".chain p"))[1]
+    == "It was canceled because of the weather. Who answers for it depends on when you reached Amsterdam. Rerouted, you reached Rome 9 h late."
+  expect claims_shown(tab) == []
+  expect tab.texts(css(".facts b")) == ["When did you reach Amsterdam?"]
+}
+
+test "on separate bookings, each carrier answers for its own leg" {
+  var answers = canceled_after_a_fault("12:00", "14:30")
+  answers.legs[1].link = :separate
+  expect claims_shown(open_trip(answers, "findings")) == ["Thistle", "$250", "Meridian", "$28"]
+}
+
+test "nothing is demanded for a canceled leg while it turns on “Not sure”" {
+  var answers = canceled_after_a_fault("12:00", "14:30")
+  answers.legs[1].link = :unsure
+  tab = open_trip(answers, "findings")
+  expect tab.texts(css(".outcome"))[1]
+    == "This booking ended 540 minutes late. Who answers depends on how you bought the leg from Amsterdam."
+  expect claims_shown(tab) == ["Thistle", "$0"]
+  expect tab.texts(css(".facts small"))
+    == ["You could claim $628 in all if they were, and $278 if they weren't."]
 }

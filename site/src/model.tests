@@ -2,6 +2,7 @@
 // culprit in hand and counts a wait minute by minute, where they trace backward and divide.
 import ./interview/invented { Hop, Invented, Purchase, invent }
 import ./interview/reading { read_trip }
+import ./rules/journey { Fate }
 import ./rules/waits { Expense }
 import ./words/facts { still_needed }
 import ./words/figures { money }
@@ -10,13 +11,26 @@ import ./words/letter { write_letter }
 // `purchase` is none for compensation.
 data Debt { carrier: Text, amount: Int, is_certain: Bool = true, purchase: Size? = none }
 
+// A canceled leg may be judged as missed, and is as good as unanswered while that can't be told.
+fn judged_fate(journey: Invented, i: Size) -> Fate {
+  hop = journey.hops[i]
+  if hop.fate != :canceled or i == 0 { return hop.fate }
+  match (hop.link, journey.hops[i - 1].arrived) {
+    (:separate, _) => :canceled
+    (_, some(arrived)) if arrived <= hop.due_out => :canceled
+    (:together, some(_)) => :missed
+    else => :unanswered
+  }
+}
+
 // For each leg, the leg whose carrier answers for it.
 fn culprits(journey: Invented) -> List<Size?> {
   var found = List<Size?>(), culprit: Size? = none
   for i, hop in journey.hops {
-    if hop.fate is :delayed | :canceled | :bumped {
+    fate = judged_fate(journey, i)
+    if fate is :delayed | :canceled | :bumped {
       culprit = i
-    } else if hop.fate == :missed and journey.hops.get(i - 1)?.arrived is some(arrived) {
+    } else if fate == :missed and journey.hops.get(i - 1)?.arrived is some(arrived) {
       due_in = journey.hops[i - 1].due_in
       (booked, left) = (hop.due_out - due_in, hop.due_out - arrived)
       is_guaranteed = journey.has_guarantee and booked >= 180 and left < 90

@@ -2,7 +2,7 @@
 import ./charter { Charter, Liability }
 import ./journey { Leg, booked_layover, time_to_change }
 
-// Why a leg was missed.
+// Why a leg was missed, or counts as missed.
 pub type Miss =
   | knock_on          // The leg before came in too late, and the charter protects the connection.
   | separate_booking  // There was too little time, and nothing protects the connection.
@@ -24,16 +24,22 @@ fn is_guaranteed(inbound: Leg, onward: Leg, terms: Charter) -> Bool {
   terms.has_guarantee and booked_layover(inbound, onward) >= charter.guaranteed_layover
 }
 
-// Returns none unless the leg was missed.
+// Returns none unless the leg was missed, or may count as missed. A canceled one does if it was due
+// out before the traveler came in on the same booking.
 pub fn miss(legs: [Leg], index: Size, terms: Charter) -> Miss? {
   require index < legs.size
 
   onward = legs[index]
-  if onward.fate != :missed { return none }
+  may_count = onward.fate == :canceled and index > 0 and onward.link != :separate
+  if onward.fate != :missed and not may_count { return none }
   if index == 0 { return :no_show }
 
   inbound = legs[index - 1]
   time_left = time_to_change(inbound, onward) else return :unexplained
+  if onward.fate == :canceled {
+    if time_left >= 0 { return none }
+    if onward.link == :unsure { return :booking_unsure }
+  }
 
   // A layover that's too short is the cause, unless a delay ran on past the departure.
   is_overrun = time_left < 0 and inbound.is_late()
@@ -57,7 +63,17 @@ pub spec fn passes_on(inbound: Leg, onward: Leg, terms: Charter) -> Bool {
   booked = onward.due_out.instant() - inbound.due_in.instant()
   is_covered = (onward.link == :together and left < (if booked < 45 { 0 } else { 45 }))
     or (terms.has_guarantee and booked >= 180 and left < 90)
-  onward.fate == :missed and is_late and is_covered
+  counts_as_missed(inbound, onward) and is_late and is_covered
+}
+
+spec fn counts_as_missed(inbound: Leg, onward: Leg) -> Bool {
+  onward.fate == :missed or (onward.fate == :canceled and was_already_lost(inbound, onward))
+}
+
+// The legs are on one booking, and the second was due out before the traveler came in.
+pub spec fn was_already_lost(inbound: Leg, onward: Leg) -> Bool {
+  arrived = inbound.arrived else return false
+  onward.link == :together and arrived.instant() > onward.due_out.instant()
 }
 
 // The position of the leg whose own trouble led to this leg's.
@@ -93,20 +109,26 @@ pub fn decisive_leg(legs: [Leg], terms: Charter) -> Size? {
 
   var index = legs.size - 1
   while index > 0 and legs[index - 1].is_late() {
-    if miss(legs, index, terms) is not some(:knock_on | :separate_booking | :booking_unsure) {
-      break
+    is_broken = match miss(legs, index, terms) {
+      some(:knock_on | :separate_booking) => true
+      // It's told as a separate booking's would be, where a cancellation is its own cause.
+      some(:booking_unsure) => legs[index].fate == :missed
+      else => false
     }
 
+    if not is_broken { break }
     index -= 1
   }
 
   if miss(legs, index, terms) == :unexplained { none } else { index }
 }
 
-// The broken connections lead back to a missed leg, and it isn't known when the one before came in.
+// The broken connections lead back to a leg that was missed, or may count as missed, and it isn't
+// known when the one before came in.
 spec fn is_trail_lost(legs: [Leg], terms: Charter) -> Bool {
   any index in 1..legs.size {
-    legs[index].fate == :missed
+    (legs[index].fate == :missed
+        or (legs[index].fate == :canceled and legs[index].link != :separate))
       and legs[index - 1].arrived is none
       and every step in index..legs.size - 1 {
         breaks_connection(legs[step], legs[step + 1], terms)
@@ -123,7 +145,7 @@ spec fn breaks_connection(inbound: Leg, onward: Leg, terms: Charter) -> Bool {
   arrived = inbound.arrived else return false
   booked = onward.due_out.instant() - inbound.due_in.instant()
   needed = if onward.link != :together or (terms.has_guarantee and booked >= 180) { 90 } else { 45 }
-  onward.fate == :missed
+  counts_as_missed(inbound, onward)
     and came_in_late(inbound)
     and not was_sold_too_tight(inbound, onward)
     and onward.due_out.instant() - arrived.instant() < needed
@@ -134,26 +156,40 @@ pub fn liability(legs: [Leg], index: Size, terms: Charter) -> Liability {
   require index < legs.size
   claim result == bears(legs, index)
 
+  if miss(legs, index, terms) is some(cause) {
+    return if cause == :sold_too_tight { :full } else { :nothing }
+  }
+
   leg = legs[index]
   match leg.fate {
-    :unanswered | :on_time => :nothing
+    :unanswered | :on_time | :missed => :nothing
     :delayed | :canceled => leg.reason.liability
     :bumped => :full
-    :missed => if miss(legs, index, terms) == :sold_too_tight { :full } else { :nothing }
   }
 }
 
 // The charter's own list of what a carrier answers for, which shares no slip with Reason's table.
 pub spec fn bears(legs: [Leg], index: Int) -> Liability {
   leg = legs.get(index) else return :nothing
+  if legs.get(index - 1) is some(inbound) {
+    if counts_as_missed(inbound, leg) and was_sold_too_tight(inbound, leg) { return :full }
+    if leg.fate == :canceled and not is_own_cancellation(inbound, leg) { return :nothing }
+  }
+
   match (leg.fate, leg.reason) {
     (:delayed | :canceled, :technical | :crew | :operations | :own_strike) => :full
     (:delayed | :canceled, :weather | :traffic_control | :security | :other_strike) => :care_only
     (:delayed | :canceled, :unknown) => :unconfirmed
     (:bumped, _) => :full
-    (:missed, _) if index > 0 and was_sold_too_tight(legs[index - 1], leg) => :full
     else => :nothing
   }
+}
+
+// It's known that the leg was booked separately, or that the traveler was there when it was due
+// out.
+spec fn is_own_cancellation(inbound: Leg, onward: Leg) -> Bool {
+  onward.link == :separate
+    or (inbound.arrived is some(arrived) and arrived.instant() <= onward.due_out.instant())
 }
 
 // One booking allowed under 45 minutes, and the traveler was there when the next leg was due out.

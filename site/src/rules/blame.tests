@@ -1,5 +1,5 @@
 import ./fixtures { guaranteed, late, leg, standard }
-import ./journey { Link }
+import ./journey { Fate, Link }
 
 // The first leg is due in at minute 60.
 fn connection(layover: Int, delay: Int, link: Link) -> List<Leg> {
@@ -38,9 +38,34 @@ test "nobody answers for what follows from a miss between bookings" {
   expect answerable(legs, 2, standard) is none
 }
 
-test "a canceled leg is its own carrier's doing, however late the one before it was" {
-  legs = [late(leg("A", 0), :delayed, 300), late(leg("B", 200), :canceled, 500)]
-  expect answerable(legs, 1, standard) == 1
+// The second leg is due out 100 minutes after the first is due in.
+fn answers_after(delay: Int?, fate: Fate, link: Link) -> Size? {
+  var legs = connection(100, delay else 0, link)
+  legs[1].fate = fate
+  if delay is none { legs[0].arrived = none }
+  answerable(legs, 1, standard)
+}
+
+test answers_after {
+  100, :canceled, :together  => 1
+  101, :canceled, :together  => 0
+  none, :canceled, :together => none
+  100, :canceled, :unsure    => 1
+  101, :canceled, :unsure    => none
+  none, :canceled, :unsure   => none
+  300, :canceled, :separate  => 1
+  none, :canceled, :separate => 1
+  300, :delayed, :together   => 1
+  none, :delayed, :unsure    => 1
+  300, :bumped, :together    => 1
+  none, :bumped, :unsure     => 1
+}
+
+test "the guarantee doesn't take a separate booking's cancellation from its carrier" {
+  (link, source) = each<(Link, Size?)>((Link.separate, some(1)), (Link.unsure, none))
+  var legs = connection(180, 300, link)
+  legs[1].fate = :canceled
+  expect answerable(legs, 1, guaranteed) == source and decisive_leg(legs, guaranteed) == 1
 }
 
 test "the onward carrier answers for a connection that was sold too tight" {

@@ -57,13 +57,17 @@ view ConnectionArticles() {
       "If a late leg leaves you under {span(charter.change_together)} before the next is due out, and you miss that, "
       "the carrier that began the delay answers for it and for the rerouting. "
       "But if the booking itself allowed under {span(charter.change_together)}, the onward carrier answers, "
-      "so long as you came in at or before the minute that its leg was due out. "
-      "A leg that's itself delayed, canceled or overbooked is its own carrier's."
+      "so long as you came in at or before the minute that its leg was due out."
+    </p>
+    <p>
+      "A canceled leg counts as missed if you came in after it was due out, whatever the reason for canceling it. "
+      "Any other leg that's delayed, canceled or overbooked is its own carrier's."
     </p>
   </li>
   <li>
     <h3>"Separate bookings"</h3>
     <p>
+      "A canceled leg that was booked separately is its own carrier's, however late you came in. "
       "A connection between separate bookings is at your own risk, unless this guarantee applies."
     </p>
     <GuaranteeSwitch/>

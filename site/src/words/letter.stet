@@ -57,6 +57,9 @@ fn what_happened(settled: Settlement, index: Size) -> Text {
   leg = settled.legs[index]
   is_knock_on = blame.miss(settled.legs, index, settled.terms) == :knock_on
   match leg.fate {
+    :canceled if is_knock_on =>
+      "It was canceled{given_reason(leg)}. But that late arrival came after it was due to leave,"
+        + " on the same booking, so it counts as a missed connection."
     :delayed | :canceled => "It was {leg.fate.name}{given_reason(leg)}."
     :bumped => "It was overbooked, and I was refused boarding."
     :missed if not is_knock_on => tell_tight_connection(settled.legs[index - 1], leg)

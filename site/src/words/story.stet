@@ -39,7 +39,7 @@ pub fn tell_leg(settled: Settlement, index: Size) -> Text {
     :unanswered => return "You haven't said what became of this leg."
     :on_time => return "It ran on time."
     :delayed => "It was delayed{given_reason(leg)}."
-    :canceled => "It was canceled{given_reason(leg)}."
+    :canceled => tell_cancellation(settled, index)
     :bumped => "It was overbooked, and left without you."
     :missed => tell_miss(settled, index)
   }
@@ -75,6 +75,18 @@ fn tell_absorption(legs: [Leg], index: Size) -> Text {
   needed = blame.time_needed(legs[index], onward, Charter { has_guarantee: false })
   if not legs[index].is_late() or time_left < needed { return "" }
   " Your layover of {span(booked_layover(legs[index], onward))} absorbed that, so it went no further."
+}
+
+fn tell_cancellation(settled: Settlement, index: Size) -> Text {
+  leg = settled.legs[index]
+  canceled = "It was canceled{given_reason(leg)}."
+  match blame.miss(settled.legs, index, settled.terms) {
+    none => canceled
+    some(:unexplained) => "{canceled} Who answers for it depends on when you reached {leg.from}."
+    some(:booking_unsure) =>
+      "{canceled} On one booking, it would count as missed. {tell_miss(settled, index)}"
+    some(_) => "{canceled} But it counts as missed. {tell_miss(settled, index)}"
+  }
 }
 
 fn tell_miss(settled: Settlement, index: Size) -> Text {
