@@ -60,6 +60,7 @@ test "answering just what's asked gets the claims that the whole truth would" (
   has_guarantee: Bool,
   has_receipts: Bool,
   misses_every_connection: Bool,
+  has_cancellations: Bool,
 ) {
   for leg_count in [2, 3, 3, 3, 4, 4, 5] {
     var truth = invent(leg_count, has_guarantee)
@@ -67,6 +68,7 @@ test "answering just what's asked gets the claims that the whole truth would" (
     for edit hop in truth.hops[1..] {
       hop.link = sim.one_of([Link.together, Link.together, Link.separate])
       if misses_every_connection { hop.fate = :missed }
+      if has_cancellations and Sim.below(2) == 1 { hop.fate = :canceled }
     }
 
     expect settlement(as_interviewed(truth)).claims == settlement(truth).claims

@@ -30,7 +30,29 @@ pub fn still_needed(answers: Trip, settled: Settlement) -> List<Fact> {
 fn about_link(settled: Settlement, index: Size) -> Fact? {
   if index == 0 or settled.legs[index].link != :unsure { return none }
   weigh_link(settled, index, is_supposed: false)
-    else weigh_link(supposing_others_protect(settled, index), index, is_supposed: true)
+    else weigh_link(
+      supposing_others_protect(settled, index, settled.legs.size),
+      index,
+      is_supposed: true,
+    )
+    else weigh_shorter_bookings(settled, index)
+}
+
+// A canceled leg may begin a booking of its own, whose claim needs it to end at a later unsure
+// link.
+fn weigh_shorter_bookings(settled: Settlement, index: Size) -> Fact? {
+  if settled.legs[index].fate != :canceled or not turns_on_link(settled, index) { return none }
+  for end in index + 1..settled.legs.size {
+    if not turns_on_link(settled, end) { continue }
+    supposed = supposing_others_protect(settled, index, end)
+    if weigh_link(supposed, index, is_supposed: true) is some(fact) { return fact }
+  }
+
+  none
+}
+
+fn turns_on_link(settled: Settlement, index: Size) -> Bool {
+  blame.miss(settled.legs, index, settled.terms) == :booking_unsure
 }
 
 fn weigh_link(settled: Settlement, index: Size, is_supposed: Bool) -> Fact? {
@@ -54,12 +76,12 @@ fn weigh_link(settled: Settlement, index: Size, is_supposed: Bool) -> Fact? {
 
 fn at_best(settled: Settlement) -> Text { money(settled.owed() + settled.unconfirmed()) }
 
-// Every other miss that turns on an unsure link is put on one booking, which protects it.
-fn supposing_others_protect(settled: Settlement, index: Size) -> Settlement {
+// Every other miss before `end` that turns on an unsure link is put on one booking, which protects
+// it.
+fn supposing_others_protect(settled: Settlement, index: Size, end: Size) -> Settlement {
   var legs = copy settled.legs
-  for other in 1..legs.size {
-    if other == index or blame.miss(legs, other, settled.terms) != :booking_unsure { continue }
-    legs[other].link = :together
+  for other in 1..end {
+    if other != index and turns_on_link(settled, other) { legs[other].link = :together }
   }
 
   settle_again(settled, legs)

@@ -31,6 +31,17 @@ test "two unsure bookings are asked about when a claim needs both" {
   ]
 }
 
+// B owes for the delay into Bern, but only on a booking that runs from Oslo and ends there.
+test "a canceled leg's booking is asked about when its claim needs later ones answered both ways" {
+  legs = [
+    late(leg("A", 0), :delayed, 70, reason: :weather),
+    late(Leg { ..leg("B", 120, link: :unsure), from: "Oslo" }, :canceled, 100),
+    late(Leg { ..leg("C", 240, link: :unsure), from: "Rome" }, :missed, 200),
+    late(Leg { ..leg("D", 420, link: :unsure), from: "Bern" }, :missed, 100),
+  ]
+  expect asked(legs) == ["A: Were the legs into and out of Oslo on one booking?"]
+}
+
 fn stakes(legs: [Leg]) -> List<Text> {
   still_needed(Trip {}, settle(legs, [], standard)).map(fact => fact.why)
 }
