@@ -7,9 +7,9 @@ import ../rules/journey { Leg }
 import ../rules/receipts { Receipt }
 import ./places
 import ./stamps { Stamp, Unclear }
-import ./trip { LegAnswers, Place, ReceiptAnswers, Trip }
+import ./trip { Confirmed, LegAnswers, Place, ReceiptAnswers, Trip }
 
-// A service that seems to have left more than this many minutes early has the wrong date.
+// A service that seems to have left more than this many minutes early likely has the wrong date.
 const max_minutes_early = 60
 
 pub table Field | label: Str                  | is_booked: Bool {
@@ -23,8 +23,8 @@ pub table Field | label: Str                  | is_booked: Bool {
   arrived       | "when you arrived"          | false
 }
 
-// An answer that's only missing has no `mistake`.
-pub data Problem { leg_id: Int, field: Field, mistake: Text? }
+// An answer that's only missing has no `mistake`. One that's only unlikely can be confirmed.
+pub data Problem { leg_id: Int, field: Field, mistake: Text?, can_confirm: Bool }
 
 // `legs` goes as far as the booked times can be read, even if there are problems.
 pub data Reading { legs: List<Leg> = [], problems: List<Problem> = [] }
@@ -43,6 +43,11 @@ pub fn read_trip(answers: Trip) -> Reading {
     every i in 1..result.legs.size { follows_on(result.legs[i - 1], result.legs[i]) }
   }
 
+  // No replacement is taken to be hours early unless the traveler said so, of that very time.
+  claim if result.problems.is_empty() {
+    every i in 0..result.legs.size { is_vouched_for(result.legs[i], answers.legs[i].confirmed) }
+  }
+
   var reading = Reading {}
   for position, given in answers.legs {
     var leg = reading.read_booked(given, carrier_name(answers, given)) else continue
@@ -54,6 +59,7 @@ pub fn read_trip(answers: Trip) -> Reading {
 
     reading.read_outcome(given, edit leg)
     reading.check_order(given.id, leg)
+    if leg.fate == :canceled { reading.check_replacement(given, leg) }
     reading.legs.push(leg)
   }
 
@@ -62,6 +68,18 @@ pub fn read_trip(answers: Trip) -> Reading {
 
 spec fn is_as_answered(leg: Leg, given: LegAnswers) -> Bool {
   leg.link == given.link and leg.fate == given.fate and leg.reason == given.reason
+}
+
+spec fn is_vouched_for(leg: Leg, confirmed: Confirmed?) -> Bool {
+  due_out = leg.due_out.instant()
+  is_same_booking = confirmed?.due_out == due_out
+  leg.fate != :canceled
+    or ((if leg.left is some(left) and left.instant() < due_out - 60 {
+      is_same_booking and confirmed?.left == left.instant()
+    })
+      and (if leg.arrived is some(arrived) and arrived.instant() < due_out - 60 {
+        is_same_booking and confirmed?.arrived == arrived.instant()
+      }))
 }
 
 spec fn runs_forward(leg: Leg) -> Bool {
@@ -98,6 +116,10 @@ pub fn Reading.settle(self, answers: Trip) -> Settlement? {
 
 pub fn Reading.mistake_in(self, leg_id: Int, field: Field) -> Text? {
   @problems.first_where(problem => problem.leg_id == leg_id and problem.field == field)?.mistake
+}
+
+pub fn Reading.dates_to_confirm(self, leg_id: Int) -> Size {
+  @problems.count(problem => problem.leg_id == leg_id and problem.can_confirm)
 }
 
 pub fn mistake_in_stamp(entered: Stamp, zone: Str) -> Text? {
@@ -201,9 +223,7 @@ fn Reading.check_order(edit self, leg_id: Int, leg: Leg) {
 
   // A canceled service may be replaced by an earlier one.
   for (field, time) in [(Field.left, leg.left), (Field.arrived, leg.arrived)] {
-    if leg.fate is :delayed | :bumped | :missed
-        and time is some(known)
-        and elapsed(known, leg.due_out) > max_minutes_early {
+    if leg.fate is :delayed | :bumped | :missed and is_well_before(time, leg.due_out) {
       @report(leg_id, field, "This is well before the booked departure. Was it the next day?")
     }
   }
@@ -224,15 +244,37 @@ fn Reading.check_order(edit self, leg_id: Int, leg: Leg) {
   }
 }
 
+// An early replacement often has the date that was filled in for it, where the next day was meant.
+fn Reading.check_replacement(edit self, given: LegAnswers, leg: Leg) {
+  // Times that can't be right aren't offered for confirming.
+  if (@mistake_in(given.id, :left) else @mistake_in(given.id, :arrived)) is not none { return }
+
+  confirmed = if given.confirmed?.due_out == leg.due_out.instant() { given.confirmed } else { none }
+  for (field, time, vouched) in [
+    (Field.left, leg.left, confirmed?.left),
+    (Field.arrived, leg.arrived, confirmed?.arrived),
+  ] {
+    if is_well_before(time, leg.due_out) and time?.instant() != vouched {
+      question =
+        "This is well before the booked departure. Is the date right, or was it the next day?"
+      @report(given.id, field, question, can_confirm: true)
+    }
+  }
+}
+
+fn is_well_before(time: When?, due_out: When) -> Bool {
+  time is some(known) and elapsed(known, due_out) > max_minutes_early
+}
+
 // This is false unless both times are known.
 fn is_before(first: When?, second: When?) -> Bool {
   first is some(start) and second is some(end) and elapsed(start, end) > 0
 }
 
 // A field shows only its first problem.
-fn Reading.report(edit self, leg_id: Int, field: Field, mistake: Text?) {
+fn Reading.report(edit self, leg_id: Int, field: Field, mistake: Text?, can_confirm: Bool = false) {
   if @problems.any(problem => problem.leg_id == leg_id and problem.field == field) { return }
-  @problems.push(Problem { leg_id, field, mistake })
+  @problems.push(Problem { leg_id, field, mistake, can_confirm })
 }
 
 fn read_receipt(answers: Trip, given: ReceiptAnswers) -> Receipt {

@@ -2,6 +2,7 @@ import ../rules/journey { Fate, Link }
 import ./samples { Sample }
 import ./stamps { stamp }
 import ./trip { place }
+import ./via_amsterdam { at, disrupt }
 
 fn owed(answers: Trip) -> List<(Text, Int)>? {
   settled = try read_trip(answers).settle(answers)
@@ -137,7 +138,36 @@ test may_leave {
   :delayed, "07:59"  => false
   :bumped, "07:59"   => false
   :missed, "07:59"   => false
-  :canceled, "05:00" => true
+  :canceled, "08:00" => true
+  :canceled, "07:59" => false
+  :canceled, "05:00" => false
+}
+
+// The problems after a change to a trip whose first leg was replaced by one from 05:00 to 07:30,
+// as the traveler has confirmed. Each says whether it can be confirmed in its turn.
+fn after_confirming(change: fn(edit LegAnswers)) -> List<(Field, Bool)> {
+  var answers = Sample.nine_hours.trip()
+  disrupt(edit answers.legs[0], :canceled, "05:00", "07:30")
+  shown = read_trip(answers).legs[0]
+  answers.legs[0].confirm_dates(shown)
+  change(edit answers.legs[0])
+  read_trip(answers).problems.map(problem => (problem.field, problem.can_confirm))
+}
+
+test "a confirmation holds just for the times that were confirmed" {
+  expect after_confirming(it => it.reason = :weather) == []
+  expect after_confirming(it => it.arrived = at("09:00")) == []
+  expect after_confirming(it => it.arrived = at("08:59")) == [(:arrived, true)]
+  expect after_confirming(it => it.left = at("05:01")) == [(:left, true)]
+  expect after_confirming(it => it.left = at("2026-11-11 05:00")) == [(:left, true)]
+  expect after_confirming(it => (it.left, it.arrived) = (at(""), at("07:31"))) == [(:arrived, true)]
+  expect after_confirming(it => it.due_out = at("09:30")) == [(:left, true), (:arrived, true)]
+}
+
+test "a confirmation excuses no contradiction, and no leg that wasn't canceled" {
+  expect after_confirming(it => it.left = at("06:31")) == [(:arrived, false)]
+  fate = each(Fate.delayed, Fate.bumped, Fate.missed)
+  expect after_confirming(it => it.fate = fate) == [(:left, false), (:arrived, false)]
 }
 
 test "times that are left over from an earlier answer earn nothing" {

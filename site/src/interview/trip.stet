@@ -3,13 +3,18 @@ import json { Json }
 import time
 import tzdata
 import ../rules/charter { Cents, Charter, Reason }
-import ../rules/journey { Fate, Link }
+import ../rules/journey { Fate, Leg, Link }
 import ../rules/waits { Expense }
 import ./places
 import ./stamps { Stamp }
 
 pub data Place { name: Text = "", zone: Text = "" }
 pub Place is Json
+
+// The times that stood when the traveler said that an early replacement's dates were right, each as
+// an instant in minutes.
+pub data Confirmed { due_out: Int, left: Int?, arrived: Int? }
+pub Confirmed is Json
 
 pub data LegAnswers {
   key id: Int,
@@ -26,6 +31,7 @@ pub data LegAnswers {
   replacement: Text = "",
   left: Stamp = Stamp {},
   arrived: Stamp = Stamp {},
+  confirmed: Confirmed? = none,
 }
 
 pub LegAnswers is Json
@@ -156,6 +162,15 @@ pub fn LegAnswers.set_due_out(edit self, entered: Stamp) {
 pub fn LegAnswers.set_left(edit self, entered: Stamp) {
   if @arrived.time is none and @arrived.date == @left.date { @arrived.date = entered.date }
   @left = entered
+}
+
+// `shown` is the leg as the traveler saw it, which another tab may have changed since.
+pub fn LegAnswers.confirm_dates(edit self, shown: Leg) {
+  @confirmed = Confirmed {
+    due_out: shown.due_out.instant(),
+    left: shown.left?.instant(),
+    arrived: shown.arrived?.instant(),
+  }
 }
 
 pub fn LegAnswers.set_fate(edit self, fate: Fate) {

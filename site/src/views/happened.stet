@@ -43,6 +43,7 @@ view Outcome(leg: LegAnswers, position: Size) {
     if leg.fate is not (:unanswered | :on_time) {
       <Explanation leg={leg}/>
       <RealTimes leg={leg}/>
+      <ConfirmDates id={leg.id} position={position}/>
     }
   </article>
 }
@@ -123,4 +124,22 @@ view RealTimes(leg: LegAnswers) {
       />
     </div>
   </div>
+}
+
+// One press answers for the departure and the arrival, if both are asked about.
+view ConfirmDates(id: Int, position: Size) {
+  fn confirm(shown: Leg) {
+    Window.focus("leg-{position + 1}")
+    saved.change_leg(id, it => it.confirm_dates(shown))
+  }
+
+  count = saved.journey.dates_to_confirm(id)
+
+  if count > 0 and saved.journey.legs.get(position) is some(leg) {
+    <div class="choices">
+      <button on.click={confirm(leg)}>
+        if count == 1 { "The date is right" } else { "Both dates are right" }
+      </button>
+    </div>
+  }
 }
