@@ -150,3 +150,25 @@ fn compare_with_model(journey: Invented) {
 test "from the answers to the letters, the claims agree with a plain model" (has_guarantee: Bool) {
   for leg_count in 1..=6 { compare_with_model(invent(leg_count, has_guarantee)) }
 }
+
+fn sums(journey: Invented) -> List<(Text, Int, Int)> {
+  answers = journey.answers()
+  settled = read_trip(answers).settle(answers) else panic("an invented journey has no problems")
+  settled.claims.map(made => (made.carrier, settled.owed_in(made), made.unconfirmed()))
+}
+
+test "a leg that was already lost gives the same sums, whether it's called canceled or missed" (
+  has_guarantee: Bool,
+) {
+  var canceled = invent(5, has_guarantee)
+  var missed = copy canceled
+  for i in 1..missed.hops.size {
+    arrived = missed.hops[i - 1].arrived else continue
+    if arrived <= missed.hops[i].due_out { continue }
+    (canceled.hops[i].link, canceled.hops[i].fate) = (:together, :canceled)
+    (missed.hops[i].link, missed.hops[i].fate) = (:together, :missed)
+  }
+
+  expect sums(canceled) == sums(missed)
+  compare_with_model(canceled)
+}

@@ -237,13 +237,16 @@ pub proof fn the_leg_charged_is_the_leg_named(legs: [Leg], terms: Charter) {
   }
 }
 
-// A carrier that's charged while the traveler isn't sure how some legs were bought is still
-// charged, however they turn out to have been bought.
+// A carrier that's charged while some bookings or arrivals aren't known is still charged, whatever
+// they turn out to be.
 pub proof fn no_charge_rests_on_a_guess(legs: [Leg], answered: [Leg], index: Size, terms: Charter) {
   require index < legs.size and answered.size == legs.size
   require every i, leg in legs {
-    answered[i]
-      == Leg { ..leg, link: if leg.link == :unsure { answered[i].link } else { leg.link } }
+    answered[i] == Leg {
+      ..leg,
+      link: if leg.link == :unsure { answered[i].link } else { leg.link },
+      arrived: leg.arrived else answered[i].arrived,
+    }
   }
 
   claim if answerable(legs, index, terms) is some(source) {
@@ -260,4 +263,23 @@ pub proof fn no_leg_is_named_on_a_guess(legs: [Leg], answered: [Leg], terms: Cha
   }
 
   claim if decisive_leg(legs, terms) is some(index) { decisive_leg(answered, terms) == index }
+}
+
+// A missed connection that's protected between separate bookings is protected on one, and the same
+// carrier answers for it.
+pub proof fn one_booking_is_protected_no_less(
+  apart: [Leg],
+  joined: [Leg],
+  index: Size,
+  terms: Charter,
+) {
+  require index < apart.size and joined.size == apart.size
+  require apart[index].fate == :missed and apart[index].link == :separate
+  require every i, leg in apart {
+    joined[i] == Leg { ..leg, link: if i == index { :together } else { leg.link } }
+  }
+
+  claim if answerable(apart, index, terms) is some(source) {
+    answerable(joined, index, terms) == source
+  }
 }

@@ -4,6 +4,7 @@ import ./charter { Charter }
 import ./compensation { Award }
 import ./journey { Leg, bookings }
 import ./receipts { Receipt, Ruling }
+import ./waits
 
 // `receipts` holds positions in the settlement's rulings.
 pub data Claim { key carrier: Text, awards: List<Award>, receipts: List<Size> }
@@ -240,4 +241,39 @@ pub proof fn receipts_add_up(legs: [Leg], entered: [Receipt], terms: Charter) {
     made => itemized(made.receipts, settled.rulings),
     ruling => ruling.amount(),
   )
+}
+
+// On one booking, a leg that was due out before the traveler came in gives the same awards, cover
+// and allowances whether they call it canceled, for any reason, or missed.
+pub proof fn a_lost_leg_pays_the_same_by_either_name(
+  canceled: [Leg],
+  missed: [Leg],
+  lost: Size,
+  receipt: Receipt,
+  terms: Charter,
+) {
+  require 0 < lost < canceled.size and missed.size == canceled.size
+  require canceled[lost].fate == :canceled
+  require blame.was_already_lost(canceled[lost - 1], canceled[lost])
+  require every i, leg in canceled {
+    missed[i]
+      == if i == lost { Leg { ..leg, fate: :missed, reason: missed[i].reason } } else { leg }
+  }
+
+  claim every index in 0..missed.size {
+    blame.answerable(canceled, index, terms) == blame.answerable(missed, index, terms)
+  }
+
+  claim every source in 0..missed.size {
+    compensation.award(canceled, source, terms) == compensation.award(missed, source, terms)
+  }
+
+  claim every source in 0..missed.size {
+    receipts.is_covered(receipt, source, canceled, terms)
+      == receipts.is_covered(receipt, source, missed, terms)
+  }
+
+  claim every stop in 0..missed.size {
+    waits.allowed_at(canceled, stop, receipt.kind) == waits.allowed_at(missed, stop, receipt.kind)
+  }
 }

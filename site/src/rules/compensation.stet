@@ -53,6 +53,11 @@ fn worst_end(legs: [Leg], source: Size, terms: Charter) -> Size {
     delay_caused(legs, source, end, terms) <= delay_caused(legs, source, result, terms)
   }
 
+  // A tie goes to the earlier end.
+  claim every end in 0..result {
+    delay_caused(legs, source, end, terms) < delay_caused(legs, source, result, terms)
+  }
+
   var worst: Size = 0
   for end in 0..legs.size {
     if delay_caused(legs, source, end, terms) > delay_caused(legs, source, worst, terms) {
