@@ -8,7 +8,7 @@ pub type Cents = Int where 0 <= it <= 100_000_000
 pub const change_together = 45
 pub const change_separately = 90
 
-// The guarantee is only for travelers who left this many minutes between their bookings.
+// The guarantee is only for travelers who booked this many minutes between two legs.
 pub const guaranteed_layover = 180
 
 // A forced wait earns meals from this many minutes on, and more for each period that it runs into.
@@ -24,7 +24,7 @@ pub const night_allowance = 180_00
 pub const notice_period = 120
 
 // The charter's one optional article, by which a carrier also answers for a connection to a
-// separate booking.
+// separate booking, and one booking gets as long to change as two do.
 pub data Charter { has_guarantee: Bool = false }
 
 pub table Band | minutes: Int | amount: Cents {

@@ -67,9 +67,12 @@ view ConnectionArticles() {
   <li>
     <h3>"Separate bookings"</h3>
     <p>
-      "A canceled leg that was booked separately is its own carrier's, however late you came in. "
-      "A connection between separate bookings is at your own risk, unless this guarantee applies."
+      "A connection between separate bookings is at your own risk, unless the guarantee applies. "
+      "A canceled leg that was booked separately is its own carrier's, however late you came in."
     </p>
+  </li>
+  <li>
+    <h3>"The connection guarantee"</h3>
     <GuaranteeSwitch/>
   </li>
 }

@@ -22,3 +22,15 @@ test "the first carrier is charged for a separate booking only while the charter
   go_to(tab, "Claims")
   expect tab.texts(css(".items b")) == ["$250", "$22"]
 }
+
+test "the charter gives the rules for a broken connection" {
+  tab = open_trip(Sample.two_tickets.trip(), "claims")
+  tab.click("The charter")
+  for phrase in [
+    "if the booking itself allowed under 45 min, the onward carrier answers, so long as you came in at or before",
+    "A canceled leg counts as missed if you came in after it was due out",
+    "on one booking or between two, if the legs were booked at least 3 h apart and a late leg leaves you under 1 h 30 min",
+  ] {
+    expect tab.has_text(css(".articles"), phrase)
+  }
+}
