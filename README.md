@@ -13,7 +13,7 @@ Open one of the three sample trips, or go through the steps with your own:
 5. **Claims.** Get a letter for each carrier, with any facts that are still needed.
 
 "The charter", at the top of the page, has the rules in words. It also has the switch for the one
-optional article, a guarantee for connections between separate bookings, which starts off.
+optional article, a guarantee for connections with three hours or more booked, which starts off.
 
 It's written in Stet, whose pages are experimental. It needs Node 22.15 or later, and some tests
 need Chromium.
@@ -76,16 +76,25 @@ charter allows it.**
 - Proved: unless the guarantee is on and the bookings were at least three hours apart, no
   compensation and no receipt for the missed leg is charged to anyone, and nothing after it is
   charged to a leg before it. That goes for "Not sure" too.
-- Proved: a carrier that answers for a leg while some bookings are "Not sure" still answers for it,
-  however they turn out to have been bought.
 - Proved: a delay is traced back through just those connections that it broke and the charter
   protects, and through all of them.
 - Only tested: adding or removing a leg never joins two bookings.
 
+**Who answers doesn't depend on a label or a guess.**
+- Proved: on one booking, a leg that was due out before the traveler came in gives the same
+  compensation from the same carriers, whether it's called canceled or missed. The same carriers
+  cover each receipt, under the same allowances.
+- Only tested: that the claims' totals, with the receipts, are then the same too.
+- Proved: a missed connection that's protected on separate bookings is protected on one, and the
+  same carrier answers for it.
+- Proved: a carrier that answers for a leg while some arrivals are missing, or some bookings are
+  "Not sure", still answers for it, whatever those turn out to be.
+
 **The delay that mattered is the one that reached the end.**
 - Proved: it's found by going back through every connection that a late arrival broke, and no
-  further. "Not sure" gets the 90 minutes of separate bookings here. If a carrier answers for the
-  late end, its leg is the one that's named.
+  further, so it stops at one that was sold too tight. "Not sure" counts as separate bookings here,
+  once the arrival before it is known. If a carrier answers for the late end, its leg is the one
+  that's named.
 - Proved: a leg is named just if the journey is known to have ended late, and no arrival on that way
   back is missing. It's still the one, whatever the other missing arrivals turn out to be.
 
@@ -107,6 +116,9 @@ charter allows it.**
 - Proved: claims are worked out just if no problem was found. The rules then get every leg, with its
   booking, fate and reason as they were answered, each receipt's sum and kind, and the guarantee's
   switch. No leg arrives before it leaves, or leaves before the one ahead of it has arrived.
+- Proved: they get no replacement for a canceled leg that leaves or arrives over 60 minutes before
+  the booked departure, unless that very time was confirmed against that very departure.
+- Only tested: asking for that confirmation and saving it, and that it lets the claims through.
 - Only tested: that a sound journey has no problems, that the rules get the carriers and the times
   that were entered, each time in its own place's zone, finding a receipt's stop, and catching gaps
   and the other contradictions.
@@ -121,7 +133,8 @@ and the page itself. site/src/model.tests compares generated trips with a plain 
 charter, from the answers to the letters. They have receipts, the guarantee, "Not sure", every fate
 and reason, missing times, five zones and a change of the clocks. site/src/open_answers.tests checks
 that the questions about bookings lead to every claim that's owed, and that a missing fact never has
-the page say that no carrier answers for a delay when one does.
+the page say that no carrier answers for a delay when one does. site/src/connections.tests reads the
+owner's cases of broken connections back from the page.
 
 ## What it decides, where the brief is silent
 
@@ -133,6 +146,10 @@ the page say that no carrier answers for a delay when one does.
 - If a canceled leg's replacement leaves or arrives more than 60 minutes before the booked departure,
   the page asks whether the date is right, and holds back every claim until it's confirmed or
   corrected. A confirmation is saved with the trip, and holds only for the times that were confirmed.
+  One press confirms both dates, and changing the booked departure asks again. If the replacement's
+  times can't be right, the page says that first.
+- A connection with under 45 minutes booked was sold too tight even if an early arrival left more.
+- A missing arrival is asked for, and never worked out from the times around it.
 - A layover is never said to have absorbed a delay if the next leg was missed.
 - A gap is a blank place, booked time or carrier, or a leg that starts in another city than the one
   where the leg before it ended. Changing airports or stations within a city is no gap.
