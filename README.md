@@ -41,11 +41,43 @@ the real arrival to the minute that the next leg was due out.
 While the answer turns on a missing arrival or on "Not sure", nobody is charged for that leg, and
 the page asks.
 
+## When the journey didn't go as booked
+
+A delayed, canceled, overbooked or missed leg has three more answers, for those who need them.
+
+**Skipping booked stops.** The traveler names the later booked place that they went to, and when they
+reached it. On one booking, that stretch is judged as one leg with the first one's carrier: it's late
+against the booked arrival there, and the next connection is judged as usual.
+
+**Stops that weren't booked.** Each is a wait of its own, from arrival to departure, with the usual
+thresholds and allowances. Whoever answers for the leg repays the receipts that were paid within it.
+It changes no compensation or blame. Times out of order are a contradiction, and a blank holds back
+only that stop's receipts.
+
+**Giving up.** The traveler took neither this leg nor any later one. The time that they stopped
+waiting ends the wait. It can't be before they came in, and needs confirming if it's over 60 minutes
+before the booked departure. Counting the minutes from that departure, whoever answers for the leg owes:
+
+| The leg was | Receipts | The booking's unused fare | Compensation, if the reason allows |
+|-|-|-|-|
+| delayed, and given up within 179 minutes | yes | no | no |
+| delayed, and given up from 180 minutes on | yes | yes | by the usual bands |
+| canceled, overbooked or missed | yes | yes | by the usual bands, and at least $250 |
+
+If the same trouble made an earlier booking late too, only the larger compensation is paid.
+
+**Skipping past the end of a booking** counts as giving that booking up at the minute they left.
+Nobody answers for that stretch's stops or its late arrival, even under the guarantee. While this
+turns on "Not sure", only the receipts from before they left are demanded for it, and the page asks.
+
+Nothing is asked about what happened on a leg that was skipped, or comes after giving up. What was
+said of it is kept, and counts again if that's undone. A receipt at a stop that's never reached, or
+is removed, stays listed and unpaid until it's moved.
+
 ## Limits
 
-- **A rerouting can't skip a booked stop, and a trip can't be given up.** The interview has no answer
-  for either, so it asks for an arrival that never happened, and claims no compensation. Entering
-  the legs on each side of a skipped stop as one leg gets the claim.
+- **The unused fare is taken on the traveler's word.**
+- **The way home isn't covered,** for someone who gave up along the way.
 - **An award is held back whole while it isn't sure that its booking ended there,** even if some of
   it is owed on either answer. The page shows what each answer would give.
 - **A place that isn't listed is trusted on its clocks,** so a leg from Dakar can follow one into
