@@ -15,10 +15,10 @@ fn settlement(journey: Invented) -> Settlement {
 }
 
 fn all_said_about(settled: Settlement, stop: Size) -> Text {
-  rulings = settled.rulings.filter(ruling => ruling.receipt.stop == stop)
+  rulings = settled.rulings.filter(ruling => ruling.receipt.stop == :booked(stop))
   story.tell_leg(settled, stop)
     + story.tell_booking(settled, stop)
-    + (explain_allowance(settled, stop) else "")
+    + (explain_allowance(settled, :booked(stop)) else "")
     + rulings.map(ruling => explain_ruling(ruling, settled)).join("")
 }
 

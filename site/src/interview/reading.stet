@@ -3,7 +3,7 @@
 import unicode
 import ../rules/claims { Settlement }
 import ../rules/clock { When, elapsed }
-import ../rules/journey { Leg }
+import ../rules/journey { Leg, Stop }
 import ../rules/receipts { Receipt }
 import ./places
 import ./stamps { Stamp, Unclear }
@@ -283,7 +283,13 @@ fn read_receipt(answers: Trip, given: ReceiptAnswers) -> Receipt {
     what: given.title(),
     kind: given.kind,
     amount: given.amount,
-    stop: answers.position_of(given.leg_id),
+    stop: find_stop(answers, given),
     paid,
   }
+}
+
+fn find_stop(answers: Trip, given: ReceiptAnswers) -> Stop {
+  if given.leg_id is none { return :unknown }
+  index = answers.position_of(given.leg_id) else return :removed
+  :booked(index)
 }

@@ -2,7 +2,7 @@
 import ./blame
 import ./charter { Charter }
 import ./compensation { Award }
-import ./journey { Leg, bookings }
+import ./journey { Leg, Stop, bookings }
 import ./receipts { Receipt, Ruling }
 import ./waits
 
@@ -197,7 +197,7 @@ pub fn Settlement.bookings_behind(self, made: Claim) -> List<Size> {
 // The positions of the legs that a claim rests on, in order.
 pub fn Settlement.legs_behind(self, made: Claim) -> List<Size> {
   ends = made.awards.map(award => award.end)
-    + made.receipts.filter_map(position => @rulings[position].receipt.stop)
+    + made.receipts.filter_map(position => @rulings[position].receipt.stop.leg())
   var found = List<Size>()
   for index in 0..@legs.size {
     if ends.any(end => blame.origin(@legs, end, @terms) <= index <= end) { found.push(index) }
@@ -222,8 +222,8 @@ pub proof fn separate_bookings_stay_apart(
   }
 
   claim every ruling in settled.rulings {
-    if ruling.verdict is :covered(source, _) and ruling.receipt.stop is some(stop) {
-      not (source <= missed <= stop)
+    if ruling.verdict is :covered(source, _) and ruling.receipt.stop.leg() is some(index) {
+      not (source <= missed <= index)
     }
   }
 }
@@ -273,7 +273,7 @@ pub proof fn a_lost_leg_pays_the_same_by_either_name(
       == receipts.is_covered(receipt, source, missed, terms)
   }
 
-  claim every stop in 0..missed.size {
+  claim every stop: Stop {
     waits.allowed_at(canceled, stop, receipt.kind) == waits.allowed_at(missed, stop, receipt.kind)
   }
 }

@@ -1,7 +1,7 @@
 // Short ways to write journeys, in which a time is a count of minutes from one midnight in UTC.
 import ./charter { Charter, Reason }
 import ./clock { When }
-import ./journey { Fate, Leg, Link }
+import ./journey { Fate, Leg, Link, UnbookedStop }
 
 pub const standard = Charter {}
 pub const guaranteed = Charter { has_guarantee: true }
@@ -29,4 +29,8 @@ pub fn leg(carrier: Str, due_out: Int, link: Link = :together) -> Leg {
 pub fn late(booked: Leg, fate: Fate, minutes: Int, reason: Reason = :technical) -> Leg {
   left = booked.due_out.instant() + minutes
   Leg { ..booked, fate, reason, left: at(left), arrived: at(left + 60) }
+}
+
+pub fn stop_from(arrived: Int, left: Int) -> UnbookedStop {
+  UnbookedStop { name: "Yonder", has_zone: true, arrived: at(arrived), left: at(left) }
 }

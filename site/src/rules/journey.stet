@@ -13,6 +13,11 @@ pub Fate is Json
 
 pub fn Fate.is_rerouted(self) -> Bool { self is :canceled | :bumped | :missed }
 
+// A stop on the way, which was on no ticket. Its times aren't known until its name and zone are.
+pub data UnbookedStop { name: Text, has_zone: Bool, arrived: When?, left: When? }
+
+pub fn UnbookedStop.label(self) -> Text { if @name.is_empty() { "an unnamed place" } else { @name } }
+
 // `left` and `arrived` are the traveler's own times, so after a rerouting they're the
 // replacement's.
 pub data Leg {
@@ -26,6 +31,37 @@ pub data Leg {
   reason: Reason,
   left: When?,
   arrived: When?,
+  stops: List<UnbookedStop> = [],
+}
+
+// Where a receipt is filed. `leg` is the position of a leg that the traveler took or waited for.
+pub type Stop =
+  | booked(leg: Size)                    // Where that leg was due to leave from.
+  | unbooked(leg: Size, position: Size)  // One of that leg's own stops.
+  | removed
+  | unknown
+
+pub fn Stop.leg(self) -> Size? {
+  match self {
+    :booked(leg) | :unbooked(leg, _) => leg
+    else => none
+  }
+}
+
+pub fn Stop.place(self, legs: [Leg]) -> Text? {
+  leg = legs[try @leg()]
+  if self is :unbooked(_, position) { leg.stops[position].label() } else { leg.from }
+}
+
+// The stops where the traveler may have waited, in order.
+pub fn stops_along(legs: [Leg]) -> List<Stop> {
+  var found = List<Stop>()
+  for index, leg in legs {
+    found.push(:booked(index))
+    for position in 0..leg.stops.size { found.push(:unbooked(index, position)) }
+  }
+
+  found
 }
 
 // This is negative for an early arrival, and none while the arrival isn't known.

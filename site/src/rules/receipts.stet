@@ -2,15 +2,16 @@
 import ./blame
 import ./charter { Cents, Charter }
 import ./clock { When }
-import ./journey { Leg }
+import ./journey { Leg, Stop }
 import ./waits { Expense, allowed_at, forced_wait }
 
-pub data Receipt { what: Text, kind: Expense, amount: Cents, stop: Size?, paid: When? }
+pub data Receipt { what: Text, kind: Expense, amount: Cents, stop: Stop, paid: When? }
 
 pub type Refusal =
   | duplicate
   | not_care  // It's for neither a meal nor lodging.
   | undated   // It isn't known where or when it was paid.
+  | stop_removed
   | wait_unknown
   | nobody_answers
   | outside_wait
@@ -60,7 +61,7 @@ pub fn rule_on_all(receipts: [Receipt], legs: [Leg], terms: Charter) -> List<Rul
     }
   }
 
-  claim every stop: Size {
+  claim every stop: Stop {
     every kind: Expense {
       total_paid(result, stop, kind) <= allowed_at(legs, stop, kind)
     }
@@ -95,10 +96,11 @@ pub fn rule_on_all(receipts: [Receipt], legs: [Leg], terms: Charter) -> List<Rul
 
 fn rule_on(receipt: Receipt, earlier: [Ruling], legs: [Leg], terms: Charter) -> Verdict {
   claim is_fair(Ruling { receipt, verdict: result }, legs, terms)
-  claim if result is :covered(_, amount) and receipt.stop is some(stop) {
+  claim if result is :covered(_, amount) {
     amount == min(
       receipt.amount,
-      allowed_at(legs, stop, receipt.kind) - total_paid(earlier, stop, receipt.kind),
+      allowed_at(legs, receipt.stop, receipt.kind)
+        - total_paid(earlier, receipt.stop, receipt.kind),
     )
   }
 
@@ -108,11 +110,13 @@ fn rule_on(receipt: Receipt, earlier: [Ruling], legs: [Leg], terms: Charter) -> 
     }
   }
 
+  stop = receipt.stop
   if receipt.kind == :other { return :refused(:not_care) }
-  (some(stop), some(paid)) = (receipt.stop, receipt.paid) else return :refused(:undated)
+  if stop == :removed { return :refused(:stop_removed) }
+  (some(index), some(paid)) = (stop.leg(), receipt.paid) else return :refused(:undated)
   wait = forced_wait(legs, stop) else return :refused(:wait_unknown)
   if wait.allowance(receipt.kind) == 0 { return :refused(:wait_too_short) }
-  source = blame.answerable(legs, stop, terms) else return :refused(:nobody_answers)
+  source = blame.answerable(legs, index, terms) else return :refused(:nobody_answers)
   if not wait.includes(paid) { return :refused(:outside_wait) }
 
   remaining = wait.allowance(receipt.kind) - spent(earlier, stop, receipt.kind)
@@ -120,7 +124,7 @@ fn rule_on(receipt: Receipt, earlier: [Ruling], legs: [Leg], terms: Charter) -> 
   :covered(source, min(receipt.amount, remaining))
 }
 
-fn spent(rulings: [Ruling], stop: Size, kind: Expense) -> Int {
+fn spent(rulings: [Ruling], stop: Stop, kind: Expense) -> Int {
   claim result == total_paid(rulings, stop, kind)
 
   rulings.sum(ruling => if ruling.receipt.stop == stop and ruling.receipt.kind == kind {
@@ -130,7 +134,7 @@ fn spent(rulings: [Ruling], stop: Size, kind: Expense) -> Int {
   })
 }
 
-spec fn total_paid(rulings: [Ruling], stop: Size, kind: Expense) -> Int {
+spec fn total_paid(rulings: [Ruling], stop: Stop, kind: Expense) -> Int {
   rulings.sum(ruling => if ruling.receipt.stop == stop and ruling.receipt.kind == kind {
     ruling.amount()
   } else {
@@ -140,16 +144,15 @@ spec fn total_paid(rulings: [Ruling], stop: Size, kind: Expense) -> Int {
 
 // The charter has the carrier of the leg at `source` repay this receipt, while the allowance lasts.
 pub spec fn is_covered(receipt: Receipt, source: Int, legs: [Leg], terms: Charter) -> Bool {
-  stop = receipt.stop else return false
+  index = receipt.stop.leg() else return false
   paid = receipt.paid else return false
-  blame.answers_for(legs, source, stop, terms)
-    and allowed_at(legs, stop, receipt.kind) > 0
-    and waits.counts_at(legs, stop, paid)
+  blame.answers_for(legs, source, index, terms)
+    and allowed_at(legs, receipt.stop, receipt.kind) > 0
+    and waits.counts_at(legs, receipt.stop, paid)
 }
 
 spec fn is_allowance_spent(receipt: Receipt, rulings: [Ruling], legs: [Leg]) -> Bool {
-  stop = receipt.stop else return false
-  total_paid(rulings, stop, receipt.kind) >= allowed_at(legs, stop, receipt.kind)
+  total_paid(rulings, receipt.stop, receipt.kind) >= allowed_at(legs, receipt.stop, receipt.kind)
 }
 
 // No earlier entry of the same paper is paid.
@@ -164,11 +167,11 @@ spec fn is_unclaimed(rulings: [Ruling], position: Int) -> Bool {
 // through connections that the charter lets a delay pass through.
 pub spec fn is_fair(ruling: Ruling, legs: [Leg], terms: Charter) -> Bool {
   :covered(source, amount) = ruling.verdict else return true
-  stop = ruling.receipt.stop else return false
+  index = ruling.receipt.stop.leg() else return false
   amount <= ruling.receipt.amount
     and is_covered(ruling.receipt, source, legs, terms)
     and ruling.receipt.kind != :other
-    and source <= stop < legs.size
+    and source <= index < legs.size
     and not blame.is_own_risk(legs, source, terms)
-    and every step in source..stop { blame.passes_on(legs[step], legs[step + 1], terms) }
+    and every step in source..index { blame.passes_on(legs[step], legs[step + 1], terms) }
 }

@@ -1,8 +1,8 @@
-import ./fixtures { at, guaranteed, late, leg, standard }
+import ./fixtures { at, guaranteed, late, leg, standard, stop_from }
 import ./journey { Link }
 
 fn meal(amount: Cents, stop: Size, minute: Int) -> Receipt {
-  Receipt { what: "Soup", kind: :meal, amount, stop, paid: at(minute) }
+  Receipt { what: "Soup", kind: :meal, amount, stop: :booked(stop), paid: at(minute) }
 }
 
 // The waits are from minute 0 to 200, which allows $30 of meals, and from 260 to 740, for $60.
@@ -31,8 +31,13 @@ test "a receipt that's entered twice is paid once" {
 
 test "a receipt is one paper wherever it's filed, but another sum or day makes it another" {
   soup = meal(9_00, 1, 300)
-  expect is_same_paper(soup, Receipt { ..soup, what: "Room", kind: :lodging, stop: 0 })
-  expect is_same_paper(soup, Receipt { ..soup, stop: 0, paid: When { ..at(300), offset: 60 } })
+  expect is_same_paper(soup, Receipt { ..soup, what: "Room", kind: :lodging, stop: :booked(0) })
+  expect is_same_paper(soup, Receipt {
+    ..soup,
+    stop: :booked(0),
+    paid: When { ..at(300), offset: 60 },
+  })
+
   expect not is_same_paper(soup, meal(9_01, 1, 300))
   expect not is_same_paper(soup, meal(9_00, 1, 300 + 1440))
 
@@ -51,11 +56,25 @@ test "each refusal gives its reason" {
   expect verdicts([Receipt { ..soup, kind: :lodging }]) == [:refused(:wait_too_short)]
   expect verdicts([Receipt { ..soup, paid: none }]) == [:refused(:undated)]
   expect verdicts([Receipt { ..soup, paid: at(741) }]) == [:refused(:outside_wait)]
-  expect verdicts([Receipt { ..soup, stop: 2 }]) == [:refused(:wait_unknown)]
+  expect verdicts([Receipt { ..soup, stop: :booked(2) }]) == [:refused(:wait_unknown)]
+  expect verdicts([Receipt { ..soup, stop: :removed }]) == [:refused(:stop_removed)]
 }
 
 test "an entry that's refused doesn't keep its receipt from being entered properly" {
   soup = meal(9_00, 1, 300)
-  misfiled = each(Receipt { ..soup, stop: 0 }, Receipt { ..soup, kind: :other })
+  misfiled = each(Receipt { ..soup, stop: :booked(0) }, Receipt { ..soup, kind: :other })
   expect verdicts([misfiled, soup, soup])[1..] == [:covered(0, 9_00), :refused(:duplicate)]
+}
+
+test "each unbooked stop has its own allowance, from whoever answers for its leg" {
+  stops = [stop_from(500, 620), stop_from(700, 941), stop_from(1000, 1119)]
+  legs = [
+    late(leg("A", 0), :delayed, 200),
+    Leg { ..late(leg("B", 240), :missed, 200), stops, arrived: at(1200) },
+  ]
+  entered = [
+    (Stop.booked(1), 300), (:unbooked(1, 0), 500), (:unbooked(1, 1), 700), (:unbooked(1, 2), 1000),
+  ].map(((stop, minute)) => Receipt { ..meal(99_00, 1, minute), stop })
+  expect rule_on_all(entered, legs, standard).map(ruling => ruling.verdict)
+    == [:covered(0, 30_00), :covered(0, 30_00), :covered(0, 60_00), :refused(:wait_too_short)]
 }

@@ -1,9 +1,8 @@
-// The time that a traveler was kept waiting at a stop, and what the charter allows for it. A stop
-// is known by the position of the leg that leaves it.
+// The time that a traveler was kept waiting at a stop, and what the charter allows for it.
 import json { Json }
 import ./charter
 import ./clock { When, elapsed }
-import ./journey { Leg }
+import ./journey { Leg, Stop }
 
 pub table Expense | label: Str {
   meal            | "Meal"
@@ -17,8 +16,9 @@ pub Expense is Json
 pub data Wait { start: When, end: When, due_out: When, reached: When? }
 
 // The layover that was booked isn't forced on anyone, so a wait begins when the leg was due out, or
-// on arrival if that was later. Returns none while either end of it isn't known.
-pub fn forced_wait(legs: [Leg], stop: Size) -> Wait? {
+// on arrival if that was later. All the time at an unbooked stop is forced. Returns none while
+// either end of the wait isn't known.
+pub fn forced_wait(legs: [Leg], stop: Stop) -> Wait? {
   claim every kind: Expense {
     (result?.allowance(kind) else 0) == allowed_at(legs, stop, kind)
   }
@@ -27,8 +27,15 @@ pub fn forced_wait(legs: [Leg], stop: Size) -> Wait? {
     (result?.includes(paid) else false) == counts_at(legs, stop, paid)
   }
 
-  leg = try legs.get(stop)
-  reached = if stop == 0 { none } else { some(try legs[stop - 1].arrived) }
+  index = try stop.leg()
+  leg = try legs.get(index)
+  if stop is :unbooked(_, position) {
+    made = try leg.stops.get(position)
+    arrived = try made.arrived
+    return Wait { start: arrived, end: try made.left, due_out: arrived, reached: arrived }
+  }
+
+  reached = if index == 0 { none } else { some(try legs[index - 1].arrived) }
   start = clock.later(leg.due_out, reached else leg.due_out)
   Wait { start, end: try leg.left, due_out: leg.due_out, reached }
 }
@@ -56,12 +63,25 @@ pub fn Wait.allowance(self, kind: Expense) -> Int {
 
 // The charter's allowance at a stop, from the times and its own figures, so that it shares no slip
 // with a Wait. It's 0 while either end of the wait isn't known.
-pub spec fn allowed_at(legs: [Leg], stop: Int, kind: Expense) -> Int {
-  leg = legs.get(stop) else return 0
-  left = leg.left else return 0
-  arrival = if stop == 0 { some(leg.due_out) } else { legs[stop - 1].arrived }
-  reached = arrival else return 0
-  start = if reached.instant() > leg.due_out.instant() { reached } else { leg.due_out }
+pub spec fn allowed_at(legs: [Leg], stop: Stop, kind: Expense) -> Int {
+  match stop {
+    :booked(index) if index < legs.size => {
+      leg = legs[index]
+      arrival = if index == 0 { some(leg.due_out) } else { legs[index - 1].arrived }
+      (some(reached), some(left)) = (arrival, leg.left) else return 0
+      start = if reached.instant() > leg.due_out.instant() { reached } else { leg.due_out }
+      allowed_between(start, left, kind)
+    }
+    :unbooked(index, position) if index < legs.size and position < legs[index].stops.size => {
+      made = legs[index].stops[position]
+      (some(reached), some(left)) = (made.arrived, made.left) else return 0
+      allowed_between(reached, left, kind)
+    }
+    else => 0
+  }
+}
+
+spec fn allowed_between(start: When, left: When, kind: Expense) -> Int {
   minutes = left.instant() - start.instant()
   first_night = if start.minute < 3 * 60 { start.day } else { start.day + 1 }
   last_night = if left.minute >= 3 * 60 { left.day } else { left.day - 1 }
@@ -72,10 +92,18 @@ pub spec fn allowed_at(legs: [Leg], stop: Int, kind: Expense) -> Int {
   }
 }
 
-// The traveler was at the stop at this time, and their leg was due out in two hours at most.
-pub spec fn counts_at(legs: [Leg], stop: Int, paid: When) -> Bool {
-  leg = legs.get(stop) else return false
-  left = leg.left else return false
-  (stop == 0 or (legs[stop - 1].arrived is some(reached) and reached.instant() <= paid.instant()))
-    and leg.due_out.instant() - 120 <= paid.instant() <= left.instant()
+// The traveler was at the stop at this time. If it was booked, their leg was due out in two hours
+// at most.
+pub spec fn counts_at(legs: [Leg], stop: Stop, paid: When) -> Bool {
+  match stop {
+    :booked(index) if index < legs.size => (index == 0
+        or (legs[index - 1].arrived is some(reached) and reached.instant() <= paid.instant()))
+      and legs[index].left is some(left)
+      and legs[index].due_out.instant() - 120 <= paid.instant() <= left.instant()
+    :unbooked(index, position) if index < legs.size and position < legs[index].stops.size =>
+      legs[index].stops[position].arrived is some(reached)
+        and legs[index].stops[position].left is some(left)
+        and reached.instant() <= paid.instant() <= left.instant()
+    else => false
+  }
 }

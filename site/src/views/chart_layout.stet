@@ -48,7 +48,7 @@ pub data Segment {
 
 pub fn segments(legs: [Leg], stop: Size, terms: Charter) -> List<Segment> {
   (leg, inbound) = (legs[stop], legs.get(stop - 1))
-  wait = forced_wait(legs, stop)
+  wait = forced_wait(legs, :booked(stop))
   spans: List<(Stroke, When?, When?, Int)> = [
     (:booked, if leg.link == :together { inbound?.due_in } else { none }, leg.due_out, stop),
     (:booked, leg.due_out, leg.due_in, stop + 1),

@@ -93,7 +93,7 @@ view Items(settled: Settlement, made: Claim) {
           {ruling.receipt.what}
           <small>
             {ruling.receipt.kind.label}
-            if ruling.receipt.stop is some(stop) { " in {settled.legs[stop].from}" }
+            if ruling.receipt.stop.place(settled.legs) is some(place) { " in {place}" }
             if ruling.amount() < ruling.receipt.amount {
               ", capped from {money(ruling.receipt.amount)}"
             }

@@ -4,6 +4,7 @@ import icons { Icon }
 import extra/data_table { column }
 import ../interview/trip { ReceiptAnswers }
 import ../rules/claims { Settlement }
+import ../rules/journey { stops_along }
 import ../saved
 import ../words/figures { money }
 import ../words/rulings { explain_allowance, explain_ruling }
@@ -26,8 +27,8 @@ fn row_for(receipt: ReceiptAnswers, position: Size, settlement: Settlement?) -> 
   ruling = settled.rulings[position]
   row.payer = explain_ruling(ruling, settled)
   if ruling.amount() > 0 { row.claimed = money(ruling.amount()) }
-  if ruling.receipt.stop is some(stop) and ruling.receipt.paid is some(paid) {
-    row.whereabouts = "{settled.legs[stop].from}, {figures.hour(paid)}"
+  if ruling.receipt.stop.place(settled.legs) is some(place) and ruling.receipt.paid is some(paid) {
+    row.whereabouts = "{place}, {figures.hour(paid)}"
   }
 
   row
@@ -52,9 +53,9 @@ pub view ReceiptsStep() {
 
 view Allowances(settled: Settlement) {
   <dl class="allowances">
-    for stop, leg in settled.legs key stop {
+    for i, stop in stops_along(settled.legs) key i {
       sentence = explain_allowance(settled, stop) else continue
-      <div><dt>{leg.from}</dt><dd>{sentence}</dd></div>
+      <div><dt>{stop.place(settled.legs) else ""}</dt><dd>{sentence}</dd></div>
     }
   </dl>
 }

@@ -155,7 +155,7 @@ fn about_receipts(answers: Trip, settled: Settlement) -> List<Fact> {
   var facts = List<Fact>()
   for position, ruling in settled.rulings {
     carrier = payer(ruling, settled.legs)
-    (question, why) = if ruling.verdict == :refused(:undated) {
+    (question, why) = if ruling.verdict is :refused(:undated | :stop_removed) {
       (
         "Where and when did you pay for “{ruling.receipt.what}”?",
         "It's left out until it can be matched to a wait.",

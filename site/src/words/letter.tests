@@ -33,7 +33,7 @@ fn play_out(plans: [Plan], terms: Charter) -> Settlement {
       what: "meal <{stop}>",
       kind: :meal,
       amount: 12_00,
-      stop,
+      stop: :booked(stop),
       paid: at(due_out + delay),
     })
   }

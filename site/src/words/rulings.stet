@@ -1,6 +1,7 @@
 // Says what the charter allows at a stop, and why a receipt is or isn't claimed.
 import ../rules/blame
 import ../rules/claims { Settlement }
+import ../rules/journey { Stop }
 import ../rules/receipts { Refusal, Ruling }
 import ../rules/waits { Expense, forced_wait }
 import ./figures { money, span }
@@ -12,7 +13,7 @@ pub fn explain_ruling(ruling: Ruling, settled: Settlement) -> Text {
       "{settled.legs[source].carrier}, up to the allowance"
     :covered(source, _) => settled.legs[source].carrier
     :refused(:nobody_answers)
-      if ruling.receipt.stop is some(stop) and deciding_fact(settled, stop) is some(fact) =>
+      if ruling.receipt.stop.leg() is some(index) and deciding_fact(settled, index) is some(fact) =>
         "Not known until you say {fact}"
     :refused(refusal) => explain_refusal(refusal, ruling.receipt.kind)
   }
@@ -22,6 +23,7 @@ table explain_refusal(refusal: Refusal, kind: Expense) -> Str {
   :duplicate       | _        => "Nobody: it has the same sum and time as an earlier receipt"
   :not_care        | _        => "Nobody: the charter covers only meals and lodging"
   :undated         | _        => "Not known until you say where and when you paid"
+  :stop_removed    | _        => "Nobody: its stop was removed"
   :wait_unknown    | _        => "Not known until you say when you came and went"
   :nobody_answers  | _        => "Nobody: no carrier answers for this wait"
   :outside_wait    | _        => "Nobody: it wasn't paid during the wait"
@@ -31,16 +33,17 @@ table explain_refusal(refusal: Refusal, kind: Expense) -> Str {
 }
 
 // Returns none if the traveler wasn't held up at this stop.
-pub fn explain_allowance(settled: Settlement, stop: Size) -> Text? {
+pub fn explain_allowance(settled: Settlement, stop: Stop) -> Text? {
+  index = try stop.leg()
   wait = try forced_wait(settled.legs, stop)
   if wait.minutes() == 0 { return none }
 
   held = "Held up {span(wait.minutes())}"
   (meals, lodging) = (wait.allowance(:meal), wait.allowance(:lodging))
   if meals == 0 { return "{held}, which is too short for meals." }
-  if deciding_fact(settled, stop) is some(fact) { return "{held}. Who answers depends on {fact}." }
+  if deciding_fact(settled, index) is some(fact) { return "{held}. Who answers depends on {fact}." }
 
-  source = blame.answerable(settled.legs, stop, settled.terms)
+  source = blame.answerable(settled.legs, index, settled.terms)
     else return "{held}, but no carrier answers for it."
   for_lodging = if lodging > 0 { " and {money(lodging)} for lodging" } else { "" }
   "{held}. {settled.legs[source].carrier} owes up to {money(meals)} for meals{for_lodging}."

@@ -11,9 +11,9 @@ fn told_of_meal(forget: fn(edit List<Leg>)) -> (Text, Text?) {
     late(leg("C", 240), :missed, 280),
   ]
   forget(edit legs)
-  meal = Receipt { what: "Soup", kind: :meal, amount: 10_00, stop: 2, paid: at(400) }
+  meal = Receipt { what: "Soup", kind: :meal, amount: 10_00, stop: :booked(2), paid: at(400) }
   settled = settle(legs, [meal], standard)
-  (explain_ruling(settled.rulings[0], settled), explain_allowance(settled, 2))
+  (explain_ruling(settled.rulings[0], settled), explain_allowance(settled, :booked(2)))
 }
 
 test "a receipt isn't called nobody's while an earlier arrival is missing" {
