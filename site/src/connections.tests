@@ -1,18 +1,12 @@
 // Who answers for a broken connection, as the page shows it. The trips and sums are the owner's.
-import test_tabs { BrowserTab, css }
-import ./driving { go_to, open_trip }
+import test_tabs { css }
+import ./driving { claims_shown, open_trip }
 import ./interview/trip { ReceiptAnswers, Trip }
 import ./interview/via_amsterdam { at, booked_on_at, disrupt }
 import ./rules/charter { Reason }
 import ./rules/journey { Fate, Link }
 
 with test_tabs
-
-// Each claim's carrier, and then its sum.
-fn claims_shown(tab: BrowserTab) -> List<Text> {
-  go_to(tab, "Claims")
-  tab.texts(css(".claim h2, .claim .owed"))
-}
 
 fn missed_after_long_layover(arrived: Str) -> Trip {
   var answers = booked_on_at("16:00", "18:15")

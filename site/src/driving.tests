@@ -34,3 +34,17 @@ pub fn choose(tab: BrowserTab, within: Str, answer: Str) {
 }
 
 pub fn go_to(tab: BrowserTab, step: Str) { tab.click(css(".step-name", text: step)) }
+
+// Each claim's carrier, and then its sum.
+pub fn claims_shown(tab: BrowserTab) -> List<Text> {
+  go_to(tab, "Claims")
+  tab.texts(css(".claim h2, .claim .owed"))
+}
+
+pub fn letter_to(tab: BrowserTab, carrier: Str) -> Text {
+  go_to(tab, "Claims")
+  tab.click("Read the letter to {carrier}")
+  letter = tab.texts(css(".letter")).join("")
+  tab.click("Close")
+  letter
+}

@@ -2,7 +2,7 @@
 import storage
 import widgets/toasts
 import ./interview/reading { read_trip }
-import ./interview/trip { LegAnswers, Trip }
+import ./interview/trip { LegAnswers, StopAnswers, Trip }
 
 // Another tab may have opened a different trip, which Undo mustn't put a receipt into.
 live slot = storage.slot("trip", Trip {}, on.outside_change: remove_receipt.stop())
@@ -32,6 +32,13 @@ pub fn change_if_still_open(serial: Int, make_change: pure fn(edit Trip)) {
 // This does nothing if another tab has removed the leg.
 pub fn change_leg(id: Int, make_change: pure fn(edit LegAnswers)) {
   @slot.change(it => if it.position_of(id) is some(at) { make_change(edit it.legs[at]) })
+}
+
+// This does nothing if another tab has removed the stop.
+pub fn change_stop(leg_id: Int, id: Int, make_change: pure fn(edit StopAnswers)) {
+  change_leg(leg_id, it => if it.stops.find_where(stop => stop.id == id) is some(at) {
+    make_change(edit it.stops[at])
+  })
 }
 
 pub action remove_receipt(id: Int) {

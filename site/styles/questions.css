@@ -42,3 +42,6 @@ legend { margin-bottom: 0.35rem; padding: 0; font-size: inherit; font-weight: 50
 
 .schedule, .standing { flex-basis: 100%; margin: 0; font-size: 0.9rem; }
 .standing { margin-top: 0.5rem; padding: 0.5rem 0.75rem; border-radius: var(--radius); background: var(--paper); }
+
+.unbooked { display: grid; gap: 0.75rem; padding-inline-start: 0.9rem; border-inline-start: 3px solid var(--rule); }
+.stop-place { display: grid; grid-template-columns: minmax(0, 1fr) auto; gap: 0.5rem; align-items: start; }

@@ -3,11 +3,11 @@
 import unicode
 import ../rules/claims { Settlement }
 import ../rules/clock { When, elapsed }
-import ../rules/journey { Leg, Stop }
+import ../rules/journey { Leg, Stop, UnbookedStop }
 import ../rules/receipts { Receipt }
 import ./places
 import ./stamps { Stamp, Unclear }
-import ./trip { Confirmed, LegAnswers, Place, ReceiptAnswers, Trip }
+import ./trip { Confirmed, LegAnswers, Place, ReceiptAnswers, StopAnswers, Trip }
 
 // A service that seems to have left more than this many minutes early likely has the wrong date.
 const max_minutes_early = 60
@@ -23,8 +23,9 @@ pub table Field | label: Str                  | is_booked: Bool {
   arrived       | "when you arrived"          | false
 }
 
-// An answer that's only missing has no `mistake`. One that's only unlikely can be confirmed.
-pub data Problem { leg_id: Int, field: Field, mistake: Text?, can_confirm: Bool }
+// `id` is a leg's, or an unbooked stop's. An answer that's only missing has no `mistake`. One
+// that's only unlikely can be confirmed.
+pub data Problem { id: Int, field: Field, mistake: Text?, can_confirm: Bool }
 
 // `legs` goes as far as the booked times can be read, even if there are problems.
 pub data Reading { legs: List<Leg> = [], problems: List<Problem> = [] }
@@ -59,6 +60,7 @@ pub fn read_trip(answers: Trip) -> Reading {
 
     reading.read_outcome(given, edit leg)
     reading.check_order(given.id, leg)
+    reading.check_stops(given, leg)
     if leg.fate == :canceled { reading.check_replacement(given, leg) }
     reading.legs.push(leg)
   }
@@ -114,12 +116,12 @@ pub fn Reading.settle(self, answers: Trip) -> Settlement? {
   claims.settle(@legs, entered, answers.terms())
 }
 
-pub fn Reading.mistake_in(self, leg_id: Int, field: Field) -> Text? {
-  @problems.first_where(problem => problem.leg_id == leg_id and problem.field == field)?.mistake
+pub fn Reading.mistake_in(self, id: Int, field: Field) -> Text? {
+  @problems.first_where(problem => problem.id == id and problem.field == field)?.mistake
 }
 
-pub fn Reading.dates_to_confirm(self, leg_id: Int) -> Size {
-  @problems.count(problem => problem.leg_id == leg_id and problem.can_confirm)
+pub fn Reading.dates_to_confirm(self, id: Int) -> Size {
+  @problems.count(problem => problem.id == id and problem.can_confirm)
 }
 
 pub fn mistake_in_stamp(entered: Stamp, zone: Str) -> Text? {
@@ -164,21 +166,21 @@ fn Reading.read_booked(edit self, given: LegAnswers, carrier: Str) -> Leg? {
 
 fn Reading.read_end(
   edit self,
-  leg_id: Int,
+  id: Int,
   place: Place,
   place_field: Field,
   due: Stamp,
   time_field: Field,
 ) -> When? {
-  if place.name.is_blank() { @report(leg_id, place_field, none) }
-  if not place.has_zone() { @report(leg_id, place_field, "It needs a time zone.") }
-  if due.date is none or due.time is none { @report(leg_id, time_field, none) }
-  @read_time(leg_id, time_field, due, place)
+  if place.name.is_blank() { @report(id, place_field, none) }
+  if not place.has_zone() { @report(id, place_field, "It needs a time zone.") }
+  if due.date is none or due.time is none { @report(id, time_field, none) }
+  @read_time(id, time_field, due, place)
 }
 
-fn Reading.read_time(edit self, leg_id: Int, field: Field, entered: Stamp, place: Place) -> When? {
+fn Reading.read_time(edit self, id: Int, field: Field, entered: Stamp, place: Place) -> When? {
   entered.resolve(place.zone) catch unclear {
-    if explain(unclear) is some(mistake) { @report(leg_id, field, mistake) }
+    if explain(unclear) is some(mistake) { @report(id, field, mistake) }
     return none
   }
 }
@@ -190,8 +192,23 @@ fn Reading.read_outcome(edit self, given: LegAnswers, edit leg: Leg) {
     :delayed | :canceled | :bumped | :missed => {
       leg.left = @read_time(given.id, :left, given.left, given.from)
       leg.arrived = @read_time(given.id, :arrived, given.arrived, given.to)
+      for stop in given.stops { leg.stops.push(@read_stop(stop)) }
     }
   }
+}
+
+fn Reading.read_stop(edit self, given: StopAnswers) -> UnbookedStop {
+  var stop = UnbookedStop {
+    name: given.place.label(),
+    has_zone: given.place.has_zone(),
+    arrived: none,
+    left: none,
+  }
+
+  if stop.name.is_empty() { return stop }
+  stop.arrived = @read_time(given.id, :arrived, given.arrived, given.place)
+  stop.left = @read_time(given.id, :left, given.left, given.place)
+  stop
 }
 
 // A leg has to start in the city where the one before it ended. Of a place that isn't listed, only
@@ -208,40 +225,72 @@ fn gap_between(reached: Place, onward: LegAnswers, due_out: When) -> Text? {
   "{ended}, on other clocks. Check the time zones, or insert the leg between them."
 }
 
-fn Reading.check_order(edit self, leg_id: Int, leg: Leg) {
+fn Reading.check_order(edit self, id: Int, leg: Leg) {
   if is_before(leg.due_out, @legs.last()?.due_in) {
-    @report(leg_id, :due_out, "This is before the previous leg was due to arrive. Check the date.")
+    @report(id, :due_out, "This is before the previous leg was due to arrive. Check the date.")
   }
 
   if not is_before(leg.due_out, leg.due_in) {
     @report(
-      leg_id,
+      id,
       :due_in,
       "With the time zones counted, this isn't after the departure. Was it the next day?",
     )
   }
 
-  // A canceled service may be replaced by an earlier one.
-  for (field, time) in [(Field.left, leg.left), (Field.arrived, leg.arrived)] {
-    if leg.fate is :delayed | :bumped | :missed and is_well_before(time, leg.due_out) {
-      @report(leg_id, field, "This is well before the booked departure. Was it the next day?")
-    }
-  }
+  @check_not_early(id, :left, leg.left, leg)
+  @check_not_early(id, :arrived, leg.arrived, leg)
 
-  last_seen = @legs.filter_map(earlier => earlier.arrived else earlier.left).last()
+  last_seen = @last_seen()
   if leg.fate == :on_time {
     if is_before(leg.left, last_seen) {
-      @report(leg_id, :fate, "You hadn't arrived yet when this was due to leave. Did you miss it?")
+      @report(id, :fate, "You hadn't arrived yet when this was due to leave. Did you miss it?")
     }
   } else if is_before(leg.left, last_seen) {
-    @report(leg_id, :left, "You hadn't arrived here yet. Check the date.")
+    @report(id, :left, "You hadn't arrived here yet. Check the date.")
   } else if is_before(leg.arrived, leg.left else last_seen) {
     @report(
-      leg_id,
+      id,
       :arrived,
       "With the time zones counted, this is before you left. Was it the next day?",
     )
   }
+}
+
+// A canceled service may be replaced by an earlier one.
+fn Reading.check_not_early(edit self, id: Int, field: Field, time: When?, leg: Leg) {
+  if leg.fate is :delayed | :bumped | :missed and is_well_before(time, leg.due_out) {
+    @report(id, field, "This is well before the booked departure. Was it the next day?")
+  }
+}
+
+// Each time on the way is compared with the last one before it that's known.
+fn Reading.check_stops(edit self, given: LegAnswers, leg: Leg) {
+  if leg.stops.is_empty() { return }
+
+  too_soon = "With the time zones counted, this is before you left the last place. Check the date."
+  var last_seen = leg.left else @last_seen()
+  for position, stop in leg.stops {
+    id = given.stops[position].id
+    if is_before(stop.arrived, last_seen) { @report(id, :arrived, too_soon) }
+    last_seen = stop.arrived else last_seen
+    if is_before(stop.left, last_seen) {
+      @report(id, :left, "You hadn't arrived here yet. Check the date.")
+    }
+
+    last_seen = stop.left else last_seen
+    @check_not_early(id, :arrived, stop.arrived, leg)
+    @check_not_early(id, :left, stop.left, leg)
+  }
+
+  if is_before(leg.arrived, last_seen) { @report(given.id, :arrived, too_soon) }
+}
+
+// The last time that's known, in the legs that have been read so far.
+fn Reading.last_seen(self) -> When? { @legs.filter_map(last_time_on).last() }
+
+fn last_time_on(leg: Leg) -> When? {
+  leg.arrived else leg.stops.filter_map(stop => stop.left else stop.arrived).last() else leg.left
 }
 
 // An early replacement often has the date that was filled in for it, where the next day was meant.
@@ -272,13 +321,13 @@ fn is_before(first: When?, second: When?) -> Bool {
 }
 
 // A field shows only its first problem.
-fn Reading.report(edit self, leg_id: Int, field: Field, mistake: Text?, can_confirm: Bool = false) {
-  if @problems.any(problem => problem.leg_id == leg_id and problem.field == field) { return }
-  @problems.push(Problem { leg_id, field, mistake, can_confirm })
+fn Reading.report(edit self, id: Int, field: Field, mistake: Text?, can_confirm: Bool = false) {
+  if @problems.any(problem => problem.id == id and problem.field == field) { return }
+  @problems.push(Problem { id, field, mistake, can_confirm })
 }
 
 fn read_receipt(answers: Trip, given: ReceiptAnswers) -> Receipt {
-  paid = some(given.paid.resolve(answers.zone_at(given.leg_id))) catch _ { none }
+  paid = some(given.paid.resolve(answers.zone_at(given.filed_at()))) catch _ { none }
   Receipt {
     what: given.title(),
     kind: given.kind,
@@ -289,7 +338,9 @@ fn read_receipt(answers: Trip, given: ReceiptAnswers) -> Receipt {
 }
 
 fn find_stop(answers: Trip, given: ReceiptAnswers) -> Stop {
-  if given.leg_id is none { return :unknown }
+  if given.filed_at() is none { return :unknown }
   index = answers.position_of(given.leg_id) else return :removed
-  :booked(index)
+  id = given.stop_id else return :booked(index)
+  position = answers.legs[index].stops.find_where(stop => stop.id == id) else return :removed
+  if answers.legs[index].fate.is_disrupted() { :unbooked(index, position) } else { :never_reached }
 }

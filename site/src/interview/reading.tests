@@ -2,7 +2,7 @@ import ../rules/journey { Fate, Link }
 import ./samples { Sample }
 import ./stamps { stamp }
 import ./trip { place }
-import ./via_amsterdam { at, disrupt }
+import ./via_amsterdam { at, disrupt, stop_in }
 
 fn owed(answers: Trip) -> List<(Text, Int)>? {
   settled = try read_trip(answers).settle(answers)
@@ -210,4 +210,37 @@ test "one receipt that's filed under two carriers' waits is in one claim" {
   expect owed(answers) == some([("Kea", 18_00)])
   answers.receipts[1].amount = 19_00
   expect owed(answers) == some([("Kea", 18_00), ("Nene", 19_00)])
+}
+
+// The first leg left Edinburgh at 12:10 and arrived at 13:40, on the clocks of both these stops.
+fn stops_out_of_order(times: Str) -> List<Field> {
+  [first_in, first_out, second_in, second_out] =
+    times.split(',').list() else panic("two stops have four times")
+  var answers = Sample.nine_hours.trip()
+  _ = stop_in(edit answers, 0, "Dublin", first_in, first_out)
+  _ = stop_in(edit answers, 0, "Bristol", second_in, second_out)
+  read_trip(answers).problems.map(problem => problem.field)
+}
+
+test stops_out_of_order {
+  "12:10,12:10,13:40,13:40" => []
+  ",,,"                     => []
+  "12:09,12:30,13:00,13:10" => [:arrived]
+  "12:31,12:30,13:00,13:10" => [:left]
+  "12:20,12:30,12:29,13:10" => [:arrived]
+  "12:20,,,12:19"           => [:left]
+  "12:20,12:30,13:00,13:41" => [:arrived]
+  "13:41,,,"                => [:arrived]
+}
+
+test "a stop's times are checked across its leg's blanks" {
+  expect faulty_fields(it => {
+    it.legs[0].arrived.time = none
+    _ = stop_in(edit it, 0, "Bristol", "13:00", "18:51")
+  }) == [:left]
+
+  expect faulty_fields(it => {
+    it.legs[0].left.time = none
+    _ = stop_in(edit it, 0, "Bristol", "07:59", "13:00")
+  }) == [:arrived]
 }

@@ -16,6 +16,16 @@ pub Place is Json
 pub data Confirmed { due_out: Int, left: Int?, arrived: Int? }
 pub Confirmed is Json
 
+// A stop that wasn't booked. It never has the same id as a leg.
+pub data StopAnswers {
+  key id: Int,
+  place: Place = Place {},
+  arrived: Stamp = Stamp {},
+  left: Stamp = Stamp {},
+}
+
+pub StopAnswers is Json
+
 pub data LegAnswers {
   key id: Int,
   carrier: Text = "",
@@ -32,17 +42,19 @@ pub data LegAnswers {
   left: Stamp = Stamp {},
   arrived: Stamp = Stamp {},
   confirmed: Confirmed? = none,
+  stops: List<StopAnswers> = [],
 }
 
 pub LegAnswers is Json
 
-// `leg_id` is the leg that the traveler was waiting for.
+// `leg_id` is the leg that the traveler was waiting for, or was on if they paid at its `stop_id`.
 pub data ReceiptAnswers {
   key id: Int,
   what: Text = "",
   kind: Expense = :meal,
   amount: Cents = 0,
   leg_id: Int? = none,
+  stop_id: Int? = none,
   paid: Stamp = Stamp {},
   has_copy: Bool = true,
 }
@@ -81,12 +93,23 @@ pub fn ReceiptAnswers.title(self) -> Text {
   if @what.is_blank() { @kind.label } else { @what.trim() }
 }
 
+// A booked stop goes by the id of the leg that leaves it, and an unbooked one by its own.
+pub fn ReceiptAnswers.filed_at(self) -> Int? { @stop_id else @leg_id }
+
 pub fn Trip.terms(self) -> Charter { Charter { has_guarantee: @has_guarantee } }
 
-// The zone of the stop that this leg leaves from, or "" if there's no such leg.
-pub fn Trip.zone_at(self, leg_id: Int?) -> Text {
-  @legs.first_where(leg => leg.id == leg_id)?.from.zone else ""
+// The leg that leaves the stop with this id, or that made that stop on its way.
+fn Trip.leg_through(self, id: Int?) -> read LegAnswers? {
+  @legs.first_where(leg => leg.id == id or leg.stops.any(stop => stop.id == id))
 }
+
+pub fn Trip.place_at(self, id: Int?) -> Place? {
+  leg = try @leg_through(id)
+  leg.stops.first_where(stop => stop.id == id)?.place else leg.from
+}
+
+// This is "" if there's no such stop.
+pub fn Trip.zone_at(self, id: Int?) -> Text { @place_at(id)?.zone else "" }
 
 // A new leg starts where and on the day that the one before it ends.
 pub fn Trip.insert_leg(edit self, position: Size) {
@@ -120,23 +143,36 @@ pub fn Trip.remove_leg(edit self, id: Int) {
   }
 }
 
+// A new stop begins on the day that the traveler left the place before it.
+pub fn Trip.add_stop(edit self, leg_id: Int) {
+  at = @position_of(leg_id) else return
+  day = Stamp { date: (@legs[at].stops.last()?.left else @legs[at].left).date }
+  id = @new_id()
+  @legs[at].stops.push(StopAnswers { id, arrived: day, left: day })
+}
+
 pub fn Trip.position_of(self, leg_id: Int?) -> Size? { @legs.find_where(leg => leg.id == leg_id) }
 
 // A receipt to fill in, which starts at the first stop where something went wrong.
 pub fn Trip.blank_receipt(self) -> ReceiptAnswers {
-  disrupted = @legs.first_where(leg => leg.fate is not (:unanswered | :on_time))
-  @filed_under(ReceiptAnswers { id: 0 }, disrupted?.id)
+  disrupted = @legs.first_where(leg => leg.fate.is_disrupted())?.id
+  @filed_under(ReceiptAnswers { id: 0 }, disrupted)
 }
 
-// Moves a receipt to a leg's stop, and to that leg's day unless it has a time or a date of its own.
-pub fn Trip.filed_under(self, receipt: ReceiptAnswers, leg_id: Int?) -> ReceiptAnswers {
-  var filed = ReceiptAnswers { ..receipt, leg_id }
-  is_untouched = receipt.paid == Stamp {} or receipt.paid == Stamp { date: @day_of(receipt.leg_id) }
-  if is_untouched and @day_of(leg_id) is some(day) { filed.paid.date = day }
+// Moves a receipt to a stop, and to that stop's day unless it has a time or a date of its own.
+pub fn Trip.filed_under(self, receipt: ReceiptAnswers, id: Int?) -> ReceiptAnswers {
+  leg_id = @leg_through(id)?.id
+  var filed = ReceiptAnswers { ..receipt, leg_id, stop_id: if id == leg_id { none } else { id } }
+  is_untouched = receipt.paid == Stamp {}
+    or receipt.paid == Stamp { date: @day_of(receipt.filed_at()) }
+  if is_untouched and @day_of(id) is some(day) { filed.paid.date = day }
   filed
 }
 
-fn Trip.day_of(self, leg_id: Int?) -> time.Date? { @legs[try @position_of(leg_id)].due_out.date }
+fn Trip.day_of(self, id: Int?) -> time.Date? {
+  leg = try @leg_through(id)
+  (leg.stops.first_where(stop => stop.id == id)?.arrived else leg.due_out).date
+}
 
 // Replaces the receipt that has this one's id, or else adds it under a new id.
 pub fn Trip.save_receipt(edit self, receipt: ReceiptAnswers) {
@@ -162,6 +198,11 @@ pub fn LegAnswers.set_due_out(edit self, entered: Stamp) {
 pub fn LegAnswers.set_left(edit self, entered: Stamp) {
   if @arrived.time is none and @arrived.date == @left.date { @arrived.date = entered.date }
   @left = entered
+}
+
+pub fn StopAnswers.set_arrived(edit self, entered: Stamp) {
+  if @left.time is none and @left.date == @arrived.date { @left.date = entered.date }
+  @arrived = entered
 }
 
 // `shown` is the leg as the traveler saw it, which another tab may have changed since.

@@ -149,5 +149,5 @@ test "moving a receipt keeps all that the traveler entered" (entered: ReceiptAns
     paid: stamp(each("2026-09-20", "2026-09-18 12:00")),
   }
 
-  expect answers.filed_under(receipt, to) == ReceiptAnswers { ..receipt, leg_id: to }
+  expect answers.filed_under(receipt, to) == ReceiptAnswers { ..receipt, leg_id: to, stop_id: none }
 }

@@ -1,8 +1,9 @@
 // A trip to Rome on one booking, for tests to disrupt. A bare time is on 12 November 2026.
-import ../rules/charter { Reason }
+import ../rules/charter { Cents, Reason }
 import ../rules/journey { Fate }
+import ../rules/waits { Expense }
 import ./stamps { Stamp, stamp }
-import ./trip { LegAnswers, Trip, place }
+import ./trip { LegAnswers, ReceiptAnswers, StopAnswers, Trip, place }
 
 pub fn at(written: Str) -> Stamp {
   if written.has(' ') { stamp(written) } else { stamp("2026-11-12 {written}") }
@@ -42,4 +43,23 @@ pub fn disrupt(
   reason: Reason = :unknown,
 ) {
   (leg.fate, leg.reason, leg.left, leg.arrived) = (fate, reason, at(left), at(arrived))
+}
+
+// Returns the new stop's id.
+pub fn stop_in(edit answers: Trip, position: Size, name: Str, arrived: Str, left: Str) -> Int {
+  answers.last_id += 1
+  id = answers.last_id
+  answers.legs[position].stops.push(StopAnswers {
+    id,
+    place: place(name),
+    arrived: at(arrived),
+    left: at(left),
+  })
+
+  id
+}
+
+pub fn pay(edit answers: Trip, amount: Cents, filed_at: Int, paid: Str, kind: Expense = :meal) {
+  receipt = answers.filed_under(ReceiptAnswers { id: 0, kind, amount, paid: at(paid) }, filed_at)
+  answers.save_receipt(receipt)
 }

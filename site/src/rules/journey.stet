@@ -11,12 +11,16 @@ pub Link is Json
 pub type Fate = unanswered | on_time | delayed | canceled | bumped | missed
 pub Fate is Json
 
+pub fn Fate.is_disrupted(self) -> Bool { self is not (:unanswered | :on_time) }
+
 pub fn Fate.is_rerouted(self) -> Bool { self is :canceled | :bumped | :missed }
 
 // A stop on the way, which was on no ticket. Its times aren't known until its name and zone are.
 pub data UnbookedStop { name: Text, has_zone: Bool, arrived: When?, left: When? }
 
-pub fn UnbookedStop.label(self) -> Text { if @name.is_empty() { "an unnamed place" } else { @name } }
+pub fn UnbookedStop.label(self) -> Text {
+  if @name.is_empty() { "an unnamed place" } else { @name }
+}
 
 // `left` and `arrived` are the traveler's own times, so after a rerouting they're the
 // replacement's.
@@ -38,6 +42,7 @@ pub data Leg {
 pub type Stop =
   | booked(leg: Size)                    // Where that leg was due to leave from.
   | unbooked(leg: Size, position: Size)  // One of that leg's own stops.
+  | never_reached
   | removed
   | unknown
 

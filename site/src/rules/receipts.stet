@@ -11,7 +11,9 @@ pub type Refusal =
   | duplicate
   | not_care  // It's for neither a meal nor lodging.
   | undated   // It isn't known where or when it was paid.
+  | stop_never_reached
   | stop_removed
+  | stop_unfinished  // An unbooked stop has a blank.
   | wait_unknown
   | nobody_answers
   | outside_wait
@@ -112,7 +114,13 @@ fn rule_on(receipt: Receipt, earlier: [Ruling], legs: [Leg], terms: Charter) -> 
 
   stop = receipt.stop
   if receipt.kind == :other { return :refused(:not_care) }
-  if stop == :removed { return :refused(:stop_removed) }
+  match stop {
+    :never_reached => return :refused(:stop_never_reached)
+    :removed => return :refused(:stop_removed)
+    :unbooked(_, _) if forced_wait(legs, stop) is none => return :refused(:stop_unfinished)
+    else => {}
+  }
+
   (some(index), some(paid)) = (stop.leg(), receipt.paid) else return :refused(:undated)
   wait = forced_wait(legs, stop) else return :refused(:wait_unknown)
   if wait.allowance(receipt.kind) == 0 { return :refused(:wait_too_short) }

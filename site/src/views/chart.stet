@@ -53,7 +53,8 @@ pub view Chart(answers: Trip, legs: List<Leg>) {
 }
 
 view StopName(legs: List<Leg>, stop: Int) {
-  (inbound, onward) = (legs.get(stop - 1), legs.get(stop))
+  inbound: read Leg? = legs.get(stop - 1)
+  onward: read Leg? = legs.get(stop)
 
   <li style.top="{y_of(stop) - 2}px">
     <b>{inbound?.to else onward?.from else ""}</b>

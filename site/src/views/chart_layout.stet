@@ -47,7 +47,8 @@ pub data Segment {
 }
 
 pub fn segments(legs: [Leg], stop: Size, terms: Charter) -> List<Segment> {
-  (leg, inbound) = (legs[stop], legs.get(stop - 1))
+  leg = legs[stop]
+  inbound: read Leg? = legs.get(stop - 1)
   wait = forced_wait(legs, :booked(stop))
   spans: List<(Stroke, When?, When?, Int)> = [
     (:booked, if leg.link == :together { inbound?.due_in } else { none }, leg.due_out, stop),

@@ -5,6 +5,7 @@ import ../rules/journey { Fate, Leg, time_to_change }
 import ../saved
 import ../words/figures
 import ./inputs { Choice, StampField }
+import ./unbooked_stops { UnbookedStops }
 
 const fates: List<Fate> = [:on_time, :delayed, :canceled, :bumped, :missed]
 
@@ -18,7 +19,10 @@ pub table fate_label(fate: Fate) -> Str {
 }
 
 pub view HappenedStep() {
-  for position, leg in saved.answers.legs { <Outcome leg={leg} position={position}/> }
+  for position, leg in saved.answers.legs {
+    // allow(old-index): The position is only shown. Each handler finds its leg by id.
+    <Outcome leg={leg} position={position}/>
+  }
 }
 
 view Outcome(leg: LegAnswers, position: Size) {
@@ -40,10 +44,11 @@ view Outcome(leg: LegAnswers, position: Size) {
         <p class="mistake" role="alert">{message}</p>
       }
     </fieldset>
-    if leg.fate is not (:unanswered | :on_time) {
+    if leg.fate.is_disrupted() {
       <Explanation leg={leg}/>
       <RealTimes leg={leg}/>
       <ConfirmDates id={leg.id} position={position}/>
+      <UnbookedStops leg={leg}/>
     }
   </article>
 }

@@ -13,7 +13,7 @@ pub view ReceiptForm(receipt: ReceiptAnswers, on.close) {
   var serial = saved.answers.serial
   var draft = receipt
   var price = Price.of(Dollars.units(receipt.amount))
-  live zone = saved.answers.zone_at(@draft.leg_id)
+  live zone = saved.answers.zone_at(@draft.filed_at())
   live mistake = reading.mistake_in_stamp(@draft.paid, @zone)
 
   fn save() {
@@ -39,7 +39,7 @@ pub view ReceiptForm(receipt: ReceiptAnswers, on.close) {
       </label>
       <label>"What it was for" <input placeholder="Optional" value={edit @draft.what}/></label>
       <StopField
-        leg_id={@draft.leg_id}
+        filed_at={@draft.filed_at()}
         on.change={@draft = saved.answers.filed_under(@draft, value)}
       />
       <StampField
@@ -58,8 +58,8 @@ pub view ReceiptForm(receipt: ReceiptAnswers, on.close) {
   </dialog.AlertDialog>
 }
 
-view StopField(leg_id: Int?, on.change: Int?) {
-  live chosen = if saved.answers.position_of(leg_id) is none { none } else { leg_id }
+view StopField(filed_at: Int?, on.change: Int?) {
+  live chosen = if saved.answers.place_at(filed_at) is none { none } else { filed_at }
 
   <label>
     "Where you were waiting"
@@ -67,6 +67,11 @@ view StopField(leg_id: Int?, on.change: Int?) {
       <option value="">"Not sure"</option>
       for position, leg in saved.answers.legs {
         <option value="{leg.id}">"{leg.from.label()} (before leg {position + 1})"</option>
+        for i, stop in leg.stops {
+          <option value="{stop.id}">
+            "{stop.place.label()} (stop {i + 1} on leg {position + 1})"
+          </option>
+        }
       }
     </select>
   </label>

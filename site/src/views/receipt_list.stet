@@ -2,7 +2,7 @@
 import fields
 import icons { Icon }
 import extra/data_table { column }
-import ../interview/trip { ReceiptAnswers }
+import ../interview/trip { ReceiptAnswers, Trip }
 import ../rules/claims { Settlement }
 import ../rules/journey { stops_along }
 import ../saved
@@ -13,7 +13,8 @@ import ./receipt_form { ReceiptForm }
 data Row { id: Int, what: Text, whereabouts: Text, paid: Text, claimed: Text, payer: Text }
 Row is fields.Fields
 
-fn row_for(receipt: ReceiptAnswers, position: Size, settlement: Settlement?) -> Row {
+fn row_for(answers: Trip, position: Size, settlement: Settlement?) -> Row {
+  receipt = answers.receipts[position]
   var row = Row {
     id: receipt.id,
     what: receipt.title(),
@@ -27,8 +28,8 @@ fn row_for(receipt: ReceiptAnswers, position: Size, settlement: Settlement?) -> 
   ruling = settled.rulings[position]
   row.payer = explain_ruling(ruling, settled)
   if ruling.amount() > 0 { row.claimed = money(ruling.amount()) }
-  if ruling.receipt.stop.place(settled.legs) is some(place) and ruling.receipt.paid is some(paid) {
-    row.whereabouts = "{place}, {figures.hour(paid)}"
+  if answers.place_at(receipt.filed_at()) is some(place) and ruling.receipt.paid is some(paid) {
+    row.whereabouts = "{place.label()}, {figures.hour(paid)}"
   }
 
   row
@@ -61,10 +62,8 @@ view Allowances(settled: Settlement) {
 }
 
 view ReceiptTable(on.open: Int) {
-  live rows = List.filled_by(
-    saved.answers.receipts.size,
-    at => row_for(saved.answers.receipts[at], at, saved.settlement),
-  )
+  live rows =
+    List.filled_by(saved.answers.receipts.size, at => row_for(saved.answers, at, saved.settlement))
   live columns = [
     column("what", "Receipt", sortable: false),
     column("paid", "Paid", sortable: false, width: 96, numeric: true, cell_class: "paid"),

@@ -1,6 +1,5 @@
 // Stands in for the findings and the claims while an answer is missing or mistaken.
 import locale
-import ../interview/reading { Problem }
 import ../saved
 import ../steps
 
@@ -9,22 +8,25 @@ pub view Unfinished() {
     <h3>"The journey has to be in order first"</h3>
     <ul class="to-do">
       for position, leg in saved.answers.legs {
-        <LegProblems
-          number={position + 1}
-          problems={saved.journey.problems.filter(problem => problem.leg_id == leg.id)}
-        />
+        number = position + 1
+        <Problems id={leg.id} name="Leg {number}" number={number}/>
+        for i, stop in leg.stops {
+          <Problems id={stop.id} name="Leg {number}, stop {i + 1}" number={number}/>
+        }
       }
     </ul>
   </section>
 }
 
-view LegProblems(number: Int, problems: List<Problem>) {
+// The problems of the leg or the unbooked stop that has this id. `number` is the leg's.
+view Problems(id: Int, name: Text, number: Int) {
+  problems = saved.journey.problems.filter(problem => problem.id == id)
   missing: List<Text> =
     problems.filter(problem => problem.mistake is none).map(problem => "{problem.field.label}")
 
   if not missing.is_empty() {
     <li>
-      <p>"Leg {number} is missing {locale.list(missing)}."</p>
+      <p>"{name} is missing {locale.list(missing)}."</p>
       <button class="small" on.click={steps.go_to(:booked, target: "leg-{number}")}>
         "Fill in"
       </button>
@@ -33,7 +35,7 @@ view LegProblems(number: Int, problems: List<Problem>) {
   for problem in problems key problem.field {
     mistake = problem.mistake else continue
     <li>
-      <p>"Leg {number}, {problem.field.label}: {mistake}"</p>
+      <p>"{name}, {problem.field.label}: {mistake}"</p>
       <button
         class="small"
         on.click={steps.go_to(

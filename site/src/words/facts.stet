@@ -2,7 +2,7 @@
 import ../interview/trip { Trip }
 import ../rules/blame
 import ../rules/claims { Claim, Settlement, payer, settle }
-import ../rules/journey { Leg, Link }
+import ../rules/journey { Leg, Link, UnbookedStop }
 import ../steps { Step }
 import ./figures { money }
 
@@ -114,6 +114,12 @@ fn about_outcome(settled: Settlement, index: Size) -> List<Fact> {
       )
     }
 
+    for stop in leg.stops {
+      for question in about_stop(stop, leg) {
+        asked.push((question, "Meals and lodging there depend on it."))
+      }
+    }
+
     if leg.arrived is none {
       asked.push(("When did you reach {leg.to}?", "A delay is measured on arrival."))
     }
@@ -121,6 +127,19 @@ fn about_outcome(settled: Settlement, index: Size) -> List<Fact> {
 
   carrier = carrier_behind(settled, index)
   asked.map(((question, why)) => Fact { question, why, carrier, step: :happened, leg: index })
+}
+
+fn about_stop(stop: UnbookedStop, leg: Leg) -> List<Text> {
+  if stop.name.is_empty() {
+    return ["Where did you stop between {leg.from} and {leg.to}?"]
+  }
+
+  if not stop.has_zone { return ["Which time zone is {stop.name} in?"] }
+
+  var questions = List<Text>()
+  if stop.arrived is none { questions.push("When did you reach {stop.name}?") }
+  if stop.left is none { questions.push("When did you leave {stop.name}?") }
+  questions
 }
 
 fn carrier_behind(settled: Settlement, index: Size) -> Text? {

@@ -4,7 +4,7 @@ import ../rules/blame
 import ../rules/charter
 import ../rules/claims { Claim, Settlement }
 import ../rules/compensation { Award }
-import ../rules/journey { Leg, booked_layover, time_to_change }
+import ../rules/journey { Leg, UnbookedStop, booked_layover, time_to_change }
 import ../rules/receipts { Ruling }
 import ./figures { in_full, money, span }
 import ./story { given_reason }
@@ -49,8 +49,20 @@ fn account(given: LegAnswers, settled: Settlement, index: Size) -> Text {
   }
 
   if leg.left is some(left) { text += " I left at {in_full(left)}." }
-  if leg.arrived is some(arrived) { text += " I arrived at {in_full(arrived)}." }
+  for stop in leg.stops { text += tell_stop(stop) }
+  if leg.arrived is some(arrived) {
+    there = if leg.stops.is_empty() { "" } else { " in {leg.to}" }
+    text += " I arrived{there} at {in_full(arrived)}."
+  }
+
   text
+}
+
+fn tell_stop(stop: UnbookedStop) -> Text {
+  var text = " I stopped in {stop.label()}"
+  if stop.arrived is some(arrived) { text += " from {in_full(arrived)}" }
+  if stop.left is some(left) { text += " until {in_full(left)}" }
+  "{text}."
 }
 
 fn what_happened(settled: Settlement, index: Size) -> Text {

@@ -20,16 +20,18 @@ pub fn explain_ruling(ruling: Ruling, settled: Settlement) -> Text {
 }
 
 table explain_refusal(refusal: Refusal, kind: Expense) -> Str {
-  :duplicate       | _        => "Nobody: it has the same sum and time as an earlier receipt"
-  :not_care        | _        => "Nobody: the charter covers only meals and lodging"
-  :undated         | _        => "Not known until you say where and when you paid"
-  :stop_removed    | _        => "Nobody: its stop was removed"
-  :wait_unknown    | _        => "Not known until you say when you came and went"
-  :nobody_answers  | _        => "Nobody: no carrier answers for this wait"
-  :outside_wait    | _        => "Nobody: it wasn't paid during the wait"
-  :wait_too_short  | :lodging => "Nobody: you weren't held up overnight there"
-  :wait_too_short  | _        => "Nobody: the wait was too short for meals"
-  :allowance_spent | _        => "Nobody: earlier receipts used up the allowance"
+  :duplicate          | _        => "Nobody: it has the same sum and time as an earlier receipt"
+  :not_care           | _        => "Nobody: the charter covers only meals and lodging"
+  :undated            | _        => "Not known until you say where and when you paid"
+  :stop_removed       | _        => "Nobody: its stop was removed"
+  :stop_never_reached | _        => "Nobody: you never reached this stop"
+  :stop_unfinished    | _        => "Not known until its stop has a place and both times"
+  :wait_unknown       | _        => "Not known until you say when you came and went"
+  :nobody_answers     | _        => "Nobody: no carrier answers for this wait"
+  :outside_wait       | _        => "Nobody: it wasn't paid during the wait"
+  :wait_too_short     | :lodging => "Nobody: you weren't held up overnight there"
+  :wait_too_short     | _        => "Nobody: the wait was too short for meals"
+  :allowance_spent    | _        => "Nobody: earlier receipts used up the allowance"
 }
 
 // Returns none if the traveler wasn't held up at this stop.

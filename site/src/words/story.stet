@@ -2,8 +2,9 @@
 import ../rules/blame { Miss }
 import ../rules/charter { Band, Charter, compensation_for }
 import ../rules/claims { Settlement }
+import ../rules/clock { elapsed }
 import ../rules/compensation
-import ../rules/journey { Leg, booked_layover, time_to_change }
+import ../rules/journey { Leg, UnbookedStop, booked_layover, time_to_change }
 import ./figures { lateness, money, span }
 
 pub fn headline(legs: [Leg], terms: Charter) -> Text {
@@ -35,7 +36,7 @@ fn trouble(leg: Leg, miss: Miss?) -> Text {
 
 pub fn tell_leg(settled: Settlement, index: Size) -> Text {
   leg = settled.legs[index]
-  opening = match leg.fate {
+  var opening = match leg.fate {
     :unanswered => return "You haven't said what became of this leg."
     :on_time => return "It ran on time."
     :delayed => "It was delayed{given_reason(leg)}."
@@ -44,11 +45,19 @@ pub fn tell_leg(settled: Settlement, index: Size) -> Text {
     :missed => tell_miss(settled, index)
   }
 
+  for stop in leg.stops { opening += tell_stop(stop) }
+
   minutes = leg.minutes_late() else return "{opening} It isn't known when you arrived."
   means = if leg.fate.is_rerouted() { "Rerouted, you" } else { "You" }
   "{opening} {means} reached {leg.to} {lateness(minutes)}."
     + tell_clock_change(leg)
     + tell_absorption(settled.legs, index)
+}
+
+fn tell_stop(stop: UnbookedStop) -> Text {
+  stopped = " You stopped in {stop.label()}"
+  (some(arrived), some(left)) = (stop.arrived, stop.left) else return "{stopped}."
+  "{stopped} for {span(elapsed(arrived, left))}."
 }
 
 pub fn given_reason(leg: Leg) -> Text {
