@@ -86,12 +86,12 @@ pub fn origin(legs: [Leg], index: Size, terms: Charter) -> Size {
   if miss(legs, index, terms) == :knock_on { origin(legs, index - 1, terms) } else { index }
 }
 
-// The position of the leg whose trouble made the whole journey end late. This follows a delay even
-// between separate bookings, since it says what happened, and not who pays. It's none while that
-// depends on an arrival that isn't known.
+// The position of the leg whose trouble made the whole journey end late, or be given up. This
+// follows a delay even between separate bookings, since it says what happened, and not who pays.
+// It's none while that depends on an arrival that isn't known.
 pub fn decisive_leg(legs: [Leg], terms: Charter) -> Size? {
   claim (result is not none)
-    == (legs.last() is some(last) and came_in_late(last) and not is_trail_lost(legs, terms))
+    == (legs.last() is some(last) and ended_badly(last) and not is_trail_lost(legs, terms))
   claim if result is some(index) { index < legs.size }
   claim if result is some(index) {
     (index == 0 or not breaks_connection(legs[index - 1], legs[index], terms))
@@ -102,10 +102,11 @@ pub fn decisive_leg(legs: [Leg], terms: Charter) -> Size? {
 
   // A leg that came in on time is never named, and nor is a delay that was made up later.
   claim if result is some(index) {
-    every step in index..legs.size { came_in_late(legs[step]) }
+    every step in index..legs.size { ended_badly(legs[step]) }
   }
 
-  if not (try legs.last()).is_late() { return none }
+  final = try legs.last()
+  if not final.is_late() and not final.is_given_up { return none }
 
   var index = legs.size - 1
   while index > 0 and legs[index - 1].is_late() {
@@ -135,6 +136,8 @@ spec fn is_trail_lost(legs: [Leg], terms: Charter) -> Bool {
       }
   }
 }
+
+spec fn ended_badly(leg: Leg) -> Bool { leg.is_given_up or came_in_late(leg) }
 
 spec fn came_in_late(leg: Leg) -> Bool {
   leg.arrived is some(arrived) and arrived.instant() > leg.due_in.instant()
@@ -229,9 +232,9 @@ pub spec fn is_own_risk(legs: [Leg], index: Int, terms: Charter) -> Bool {
   legs[index].fate == :missed and legs[index].link != :together and not is_covered
 }
 
-// The findings never name one leg while another is charged for the journey's late end.
+// The findings never name one leg while another is charged for a late end, or for giving up.
 pub proof fn the_leg_charged_is_the_leg_named(legs: [Leg], terms: Charter) {
-  require legs.size > 0 and came_in_late(legs[legs.size - 1])
+  require legs.size > 0 and ended_badly(legs[legs.size - 1])
   claim if answerable(legs, legs.size - 1, terms) is some(source) {
     decisive_leg(legs, terms) == source
   }

@@ -23,6 +23,9 @@ pub const night_allowance = 180_00
 // Delays are announced ahead, so a purchase counts from this many minutes before the booked time.
 pub const notice_period = 120
 
+// A leg that's only delayed has to be waited for this many minutes before giving up earns anything.
+pub const wait_before_giving_up = 180
+
 // The charter's one optional article, by which a carrier also answers for a connection to a
 // separate booking, and one booking gets as long to change as two do.
 pub data Charter { has_guarantee: Bool = false }

@@ -1,13 +1,14 @@
-// Gathers the awards and the receipts into one claim for each carrier that answers for something.
+// Gathers the awards, refunds and receipts into one claim for each carrier that owes any.
 import ./blame
 import ./charter { Charter }
 import ./compensation { Award }
+import ./giving_up { Refund }
 import ./journey { Leg, Stop, bookings }
 import ./receipts { Receipt, Ruling }
 import ./waits
 
 // `receipts` holds positions in the settlement's rulings.
-pub data Claim { key carrier: Text, awards: List<Award>, receipts: List<Size> }
+pub data Claim { key carrier: Text, awards: List<Award>, refunds: List<Refund>, receipts: List<Size> }
 
 pub data Settlement { legs: List<Leg>, terms: Charter, rulings: List<Ruling>, claims: List<Claim> }
 
@@ -27,14 +28,14 @@ pub fn settle(legs: [Leg], entered: [Receipt], terms: Charter) -> Settlement {
     }
   }
 
-  claim every made in result.claims { made.awards.size + made.receipts.size > 0 }
+  claim every made in result.claims { made.awards.size + made.refunds.size + made.receipts.size > 0 }
 
   // Compensation that's owed is in the claim against the carrier that owes it.
   claim every source in 0..legs.size {
     every end in 0..legs.size {
       if compensation.is_owed(legs, source, end, terms) {
         any made in result.claims {
-          made.carrier == legs[source].carrier and compensates(made, source, legs[end])
+          made.carrier == legs[source].carrier and compensates(made, source, legs, end)
         }
       }
     }
@@ -66,7 +67,7 @@ pub fn settle(legs: [Leg], entered: [Receipt], terms: Charter) -> Settlement {
 
     if claims.any(made => made.carrier == leg.carrier) { continue }
     next = claim_against(leg.carrier, legs, rulings, terms)
-    if next.awards.size + next.receipts.size > 0 { claims.push(next) }
+    if next.awards.size + next.refunds.size + next.receipts.size > 0 { claims.push(next) }
   }
 
   Settlement { legs, terms, rulings, claims }
@@ -81,7 +82,7 @@ fn claim_against(carrier: Str, legs: [Leg], rulings: [Ruling], terms: Charter) -
   claim every source in 0..legs.size {
     every end in 0..legs.size {
       if legs[source].carrier == carrier and compensation.is_owed(legs, source, end, terms) {
-        compensates(result, source, legs[end])
+        compensates(result, source, legs, end)
       }
     }
   }
@@ -102,12 +103,12 @@ fn claim_against(carrier: Str, legs: [Leg], rulings: [Ruling], terms: Charter) -
     }
   }
 
-  Claim { carrier, awards, receipts: paid_by(carrier, legs, rulings) }
+  Claim { carrier, awards, refunds: giving_up.refunds_from(carrier, legs, terms), receipts: paid_by(carrier, legs, rulings) }
 }
 
-spec fn compensates(made: Claim, source: Int, late: Leg) -> Bool {
+spec fn compensates(made: Claim, source: Int, legs: [Leg], end: Int) -> Bool {
   any award in made.awards {
-    award.source == source and compensation.makes_up_for(award, late)
+    award.source == source and compensation.makes_up_for(award, legs, end)
   }
 }
 
@@ -152,10 +153,11 @@ pub fn payer(ruling: Ruling, legs: [Leg]) -> Text? {
 
 // What a claim asks for now, in cents.
 pub fn Settlement.owed_in(self, made: Claim) -> Int {
-  claim result == awarded(made, is_confirmed: true) + itemized(made.receipts, @rulings)
+  claim result == awarded(made, is_confirmed: true) + refunded(made) + itemized(made.receipts, @rulings)
 
   compensated = made.awards.filter(award => award.is_confirmed).sum(award => award.amount)
-  compensated + made.receipts.sum(position => @rulings[position].amount())
+  fares = made.refunds.sum(refund => refund.amount)
+  compensated + fares + made.receipts.sum(position => @rulings[position].amount())
 }
 
 // What a claim may gain once the missing facts are known.
@@ -167,7 +169,7 @@ pub fn Claim.unconfirmed(self) -> Int {
 
 pub fn Settlement.owed(self) -> Int {
   claim result
-    == @claims.sum(made => awarded(made, is_confirmed: true) + itemized(made.receipts, @rulings))
+    == @claims.sum(made => awarded(made, is_confirmed: true) + refunded(made) + itemized(made.receipts, @rulings))
 
   @claims.sum(made => @owed_in(made))
 }
@@ -181,6 +183,8 @@ pub fn Settlement.unconfirmed(self) -> Int {
 spec fn awarded(made: Claim, is_confirmed: Bool) -> Int {
   made.awards.sum(award => if award.is_confirmed == is_confirmed { award.amount } else { 0 })
 }
+
+spec fn refunded(made: Claim) -> Int { made.refunds.sum(refund => refund.amount) }
 
 spec fn itemized(positions: [Size], rulings: [Ruling]) -> Int {
   positions.sum(position => rulings.get(position)?.amount() else 0)
@@ -197,6 +201,7 @@ pub fn Settlement.bookings_behind(self, made: Claim) -> List<Size> {
 // The positions of the legs that a claim rests on, in order.
 pub fn Settlement.legs_behind(self, made: Claim) -> List<Size> {
   ends = made.awards.map(award => award.end)
+    + made.refunds.map(refund => refund.end)
     + made.receipts.filter_map(position => @rulings[position].receipt.stop.leg())
   var found = List<Size>()
   for index in 0..@legs.size {

@@ -1,10 +1,12 @@
-// The fixed sums that are owed for reaching the end of a booking late.
+// The fixed sums that are owed for reaching the end of a booking late, or for giving one up.
 import ./blame
-import ./charter { Cents, Charter, compensation_for }
+import ./charter { Band, Cents, Charter, compensation_for }
+import ./giving_up
 import ./journey { Leg, ends_booking }
 
-// The trouble began on the leg at `source`, and made the booking that ends at `end` late. An award
-// that isn't confirmed depends on a fact that's still missing.
+// The trouble began on the leg at `source`, and made the booking that ends at `end` late. Or else
+// the booking was given up at `end`, `minutes_late` after that leg was due out. An award that isn't
+// confirmed depends on a fact that's still missing.
 pub data Award { source: Size, end: Size, minutes_late: Int, amount: Cents, is_confirmed: Bool }
 
 // How late the trouble at `source` made the booking that ends at `end`, or 0 if it didn't.
@@ -16,7 +18,7 @@ fn delay_caused(legs: [Leg], source: Size, end: Size, terms: Charter) -> Int {
 }
 
 // A delay is paid for once. If the guarantee carries it into a second booking, that's for the
-// arrival that was the most late.
+// arrival that was the most late, or for giving up if that pays as much.
 pub fn award(legs: [Leg], source: Size, terms: Charter) -> Award? {
   require source < legs.size
   claim if result is some(found) { found.source == source and is_earned(found, legs, terms) }
@@ -30,7 +32,7 @@ pub fn award(legs: [Leg], source: Size, terms: Charter) -> Award? {
 
   claim every end in 0..legs.size {
     if is_owed(legs, source, end, terms) {
-      result is some(found) and makes_up_for(found, legs[end])
+      result is some(found) and makes_up_for(found, legs, end)
     }
   }
 
@@ -40,10 +42,31 @@ pub fn award(legs: [Leg], source: Size, terms: Charter) -> Award? {
   end = worst_end(legs, source, terms)
   minutes_late = delay_caused(legs, source, end, terms)
   amount = compensation_for(minutes_late)
+  if where_given_up(legs, source, terms) is some(last) and legs[last].minutes_overdue() is some(minutes) {
+    sum = max(Band.short.amount, compensation_for(minutes))
+    if sum >= amount {
+      return Award { source, end: last, minutes_late: minutes, amount: sum, is_confirmed: liability == :full }
+    }
+  }
+
   if amount == 0 { return none }
 
   is_confirmed = liability == :full and legs.get(end + 1)?.link != :unsure
   Award { source, end, minutes_late, amount, is_confirmed }
+}
+
+// The position of the leg where the trouble at `source` gave cause to give a booking up.
+fn where_given_up(legs: [Leg], source: Size, terms: Charter) -> Size? {
+  claim if result is some(end) { end < legs.size }
+  claim every end in 0..legs.size {
+    (result == end) == (giving_up.had_cause(legs[end]) and blame.answerable(legs, end, terms) == source)
+  }
+
+  for end in 0..legs.size {
+    if giving_up.refunder(legs, end, terms) == source { return end }
+  }
+
+  none
 }
 
 fn worst_end(legs: [Leg], source: Size, terms: Charter) -> Size {
@@ -68,33 +91,47 @@ fn worst_end(legs: [Leg], source: Size, terms: Charter) -> Size {
   worst
 }
 
-// An award is for the exact lateness at the end of a booking, and every connection between its
-// source and that end is one that the charter lets a delay pass through. Its carrier has no excuse,
-// and it's confirmed unless the reason, or whether the booking ended there, isn't known.
+// An award is for the exact lateness at the end of a booking, or the exact wait before giving one
+// up, and every connection between its source and that end is one that the charter lets a delay pass
+// through. Its carrier has no excuse, and it's confirmed unless the reason, or whether a late
+// booking ended there, isn't known.
 pub spec fn is_earned(found: Award, legs: [Leg], terms: Charter) -> Bool {
   found.source <= found.end < legs.size
-    and (found.end == legs.size - 1 or legs[found.end + 1].link != :together)
-    and legs[found.end].arrived is some(arrived)
-    and found.minutes_late == arrived.instant() - legs[found.end].due_in.instant()
-    and found.amount == compensation_for(found.minutes_late)
-    and found.amount > 0
+    and minutes_that_count(legs, found.end) == found.minutes_late
+    and found.amount == sum_for(found.minutes_late)
     and blame.bears(legs, found.source) is :full | :unconfirmed
     and found.is_confirmed
-      == (blame.bears(legs, found.source) == :full and legs.get(found.end + 1)?.link != :unsure)
+      == (blame.bears(legs, found.source) == :full
+        and (giving_up.had_cause(legs[found.end]) or legs.get(found.end + 1)?.link != :unsure))
     and not blame.is_own_risk(legs, found.source, terms)
     and every step in found.source..found.end { blame.passes_on(legs[step], legs[step + 1], terms) }
 }
 
-// A booking ended at least three hours late, because of trouble at `source` that nothing excuses.
+// It's none unless a booking was given up at this leg with cause, or ended here three hours late.
+spec fn minutes_that_count(legs: [Leg], end: Int) -> Int? {
+  leg = try legs.get(end)
+  if giving_up.had_cause(leg) { return (try leg.left).instant() - leg.due_out.instant() }
+  minutes = (try leg.arrived).instant() - leg.due_in.instant()
+  if legs.get(end + 1)?.link != :together and minutes >= 180 { minutes } else { none }
+}
+
+spec fn sum_for(minutes: Int) -> Int {
+  if minutes >= 540 { 600_00 } else if minutes >= 360 { 400_00 } else { 250_00 }
+}
+
+// A booking ended at least three hours late, or was given up with cause, because of trouble at
+// `source` that nothing excuses.
 pub spec fn is_owed(legs: [Leg], source: Int, end: Int, terms: Charter) -> Bool {
   blame.answers_for(legs, source, end, terms)
     and blame.bears(legs, source) != :care_only
-    and (end == legs.size - 1 or legs[end + 1].link != :together)
-    and legs[end].arrived is some(arrived)
-    and arrived.instant() - legs[end].due_in.instant() >= 180
+    and minutes_that_count(legs, end) is not none
 }
 
-// The award is for at least as many minutes as this leg was late.
-pub spec fn makes_up_for(found: Award, leg: Leg) -> Bool {
-  leg.arrived is some(arrived) and found.minutes_late >= arrived.instant() - leg.due_in.instant()
+// The award is at least the sum that this leg earns. Between two late arrivals, it's also for at
+// least as many minutes.
+pub spec fn makes_up_for(found: Award, legs: [Leg], end: Int) -> Bool {
+  minutes = minutes_that_count(legs, end) else return false
+  found.end < legs.size
+    and found.amount >= sum_for(minutes)
+    and (found.minutes_late >= minutes or giving_up.had_cause(legs[end]) or giving_up.had_cause(legs[found.end]))
 }

@@ -1,6 +1,6 @@
 // A journey as the rules see it: all that was booked, and as much as is known of what happened.
 import json { Json }
-import ./charter { Reason }
+import ./charter { Cents, Reason }
 import ./clock { When, elapsed }
 
 // How a leg was bought, compared with the leg before it.
@@ -23,7 +23,8 @@ pub fn UnbookedStop.label(self) -> Text {
 }
 
 // `left` and `arrived` are the traveler's own times, so after a rerouting they're the
-// replacement's.
+// replacement's. If they gave up, `left` is when they stopped waiting, and `fare` is what they
+// didn't use of the booking.
 pub data Leg {
   carrier: Text,
   from: Text,
@@ -36,6 +37,8 @@ pub data Leg {
   left: When?,
   arrived: When?,
   stops: List<UnbookedStop> = [],
+  is_given_up: Bool = false,
+  fare: Cents? = none,
 }
 
 // Where a receipt is filed. `leg` is the position of a leg that the traveler took or waited for.
@@ -73,6 +76,11 @@ pub fn stops_along(legs: [Leg]) -> List<Stop> {
 pub fn Leg.minutes_late(self) -> Int? { elapsed(@due_in, try @arrived) }
 
 pub fn Leg.is_late(self) -> Bool { (@minutes_late() else 0) > 0 }
+
+// How long after the booked departure the traveler left or gave up, which is negative if it was before.
+pub fn Leg.minutes_overdue(self) -> Int? { elapsed(@due_out, try @left) }
+
+pub fn Leg.gives_up_booking(self) -> Bool { @is_given_up }
 
 pub fn booked_layover(inbound: Leg, onward: Leg) -> Int { elapsed(inbound.due_in, onward.due_out) }
 
