@@ -2,6 +2,7 @@
 .questions > * { min-width: 0; }
 
 .pair { display: grid; grid-template-columns: repeat(auto-fit, minmax(min(17rem, 100%), 1fr)); gap: 1rem 1.25rem; align-items: start; }
+.pair:empty { display: none; }
 .pair input, .pair select, .stub input { width: 100%; min-width: 0; }
 
 /* The carrier's details are on a stub, below a perforation. */
@@ -24,7 +25,7 @@ legend { margin-bottom: 0.35rem; padding: 0; font-size: inherit; font-weight: 50
 .stamp-field { display: grid; gap: 0.4rem; }
 .stamp-inputs { display: grid; grid-template-columns: 6fr 5fr; gap: 0.4rem; }
 .stamp-inputs input { width: 100%; min-width: 0; }
-.mistaken input { border-color: var(--destructive); }
+.mistaken input, .fare input:invalid { border-color: var(--destructive); }
 .mistake { margin: 0; color: var(--destructive); font-size: 0.875rem; }
 
 .choices { display: flex; flex-wrap: wrap; align-items: center; gap: 0.4rem; }

@@ -3,7 +3,7 @@
 import unicode
 import ../rules/claims { Settlement }
 import ../rules/clock { When, elapsed }
-import ../rules/journey { Leg, Stop, UnbookedStop }
+import ../rules/journey { Leg, UnbookedStop }
 import ../rules/receipts { Receipt }
 import ./places
 import ./stamps { Stamp, Unclear }
@@ -20,6 +20,7 @@ pub table Field | label: Str                  | is_booked: Bool {
   carrier       | "the carrier"               | true
   fate          | "what happened"             | false
   left          | "when you left"             | false
+  gave_up       | "when you gave up"          | false
   arrived       | "when you arrived"          | false
 }
 
@@ -27,8 +28,10 @@ pub table Field | label: Str                  | is_booked: Bool {
 // that's only unlikely can be confirmed.
 pub data Problem { id: Int, field: Field, mistake: Text?, can_confirm: Bool }
 
-// `legs` goes as far as the booked times can be read, even if there are problems.
-pub data Reading { legs: List<Leg> = [], problems: List<Problem> = [] }
+// `booked` has the legs on the tickets, with nothing of what happened, and `legs` has those that
+// the traveler took or waited for. Both go as far as the booked times can be read, even if there
+// are problems.
+pub data Reading { booked: List<Leg> = [], legs: List<Leg> = [], problems: List<Problem> = [] }
 
 pub fn read_trip(answers: Trip) -> Reading {
   claim result.legs.size <= answers.legs.size
@@ -49,20 +52,33 @@ pub fn read_trip(answers: Trip) -> Reading {
     every i in 0..result.legs.size { is_vouched_for(result.legs[i], answers.legs[i].confirmed) }
   }
 
+  var reading = read_tickets(answers)
+  for position in answers.route() {
+    if position >= reading.booked.size { break }
+    given = answers.legs[position]
+    var leg = copy reading.booked[position]
+    reading.read_outcome(given, edit leg)
+    reading.check_order(given.id, leg)
+    reading.check_stops(given, leg)
+    if may_be_early(leg) { reading.check_confirmed(given, leg) }
+    reading.legs.push(leg)
+  }
+
+  reading
+}
+
+fn read_tickets(answers: Trip) -> Reading {
   var reading = Reading {}
   for position, given in answers.legs {
-    var leg = reading.read_booked(given, carrier_name(answers, given)) else continue
-    if position > reading.legs.size { continue }
+    leg = reading.read_booked(given, carrier_name(answers, given)) else continue
+    if position > reading.booked.size { continue }
     if position > 0
         and gap_between(answers.legs[position - 1].to, given, leg.due_out) is some(gap) {
       reading.report(given.id, :from, gap)
     }
 
-    reading.read_outcome(given, edit leg)
-    reading.check_order(given.id, leg)
-    reading.check_stops(given, leg)
-    if leg.fate == :canceled { reading.check_replacement(given, leg) }
-    reading.legs.push(leg)
+    reading.check_booked_order(given.id, leg)
+    reading.booked.push(leg)
   }
 
   reading
@@ -157,8 +173,8 @@ fn Reading.read_booked(edit self, given: LegAnswers, carrier: Str) -> Leg? {
     link: given.link,
     due_out: try due_out,
     due_in: try due_in,
-    fate: given.fate,
-    reason: given.reason,
+    fate: :unanswered,
+    reason: :unknown,
     left: none,
     arrived: none,
   }
@@ -186,9 +202,14 @@ fn Reading.read_time(edit self, id: Int, field: Field, entered: Stamp, place: Pl
 }
 
 fn Reading.read_outcome(edit self, given: LegAnswers, edit leg: Leg) {
+  (leg.fate, leg.reason) = (given.fate, given.reason)
   match given.fate {
     :unanswered => {}
     :on_time => (leg.left, leg.arrived) = (some(leg.due_out), some(leg.due_in))
+    _ if given.is_given_up() => {
+      leg.left = @read_time(given.id, :gave_up, given.gave_up, given.from)
+      (leg.is_given_up, leg.fare) = (true, given.fare)
+    }
     :delayed | :canceled | :bumped | :missed => {
       leg.left = @read_time(given.id, :left, given.left, given.from)
       leg.arrived = @read_time(given.id, :arrived, given.arrived, given.to)
@@ -225,8 +246,8 @@ fn gap_between(reached: Place, onward: LegAnswers, due_out: When) -> Text? {
   "{ended}, on other clocks. Check the time zones, or insert the leg between them."
 }
 
-fn Reading.check_order(edit self, id: Int, leg: Leg) {
-  if is_before(leg.due_out, @legs.last()?.due_in) {
+fn Reading.check_booked_order(edit self, id: Int, leg: Leg) {
+  if is_before(leg.due_out, @booked.last()?.due_in) {
     @report(id, :due_out, "This is before the previous leg was due to arrive. Check the date.")
   }
 
@@ -237,7 +258,9 @@ fn Reading.check_order(edit self, id: Int, leg: Leg) {
       "With the time zones counted, this isn't after the departure. Was it the next day?",
     )
   }
+}
 
+fn Reading.check_order(edit self, id: Int, leg: Leg) {
   @check_not_early(id, :left, leg.left, leg)
   @check_not_early(id, :arrived, leg.arrived, leg)
 
@@ -247,7 +270,7 @@ fn Reading.check_order(edit self, id: Int, leg: Leg) {
       @report(id, :fate, "You hadn't arrived yet when this was due to leave. Did you miss it?")
     }
   } else if is_before(leg.left, last_seen) {
-    @report(id, :left, "You hadn't arrived here yet. Check the date.")
+    @report(id, end_of_wait(leg), "You hadn't arrived here yet. Check the date.")
   } else if is_before(leg.arrived, leg.left else last_seen) {
     @report(
       id,
@@ -257,9 +280,16 @@ fn Reading.check_order(edit self, id: Int, leg: Leg) {
   }
 }
 
-// A canceled service may be replaced by an earlier one.
+// The field that `leg.left` was read from.
+fn end_of_wait(leg: Leg) -> Field {
+  if leg.is_given_up { :gave_up } else { :left }
+}
+
+// A canceled service may be replaced by an earlier one, and any may be given up ahead of its time.
+fn may_be_early(leg: Leg) -> Bool { leg.fate == :canceled or leg.is_given_up }
+
 fn Reading.check_not_early(edit self, id: Int, field: Field, time: When?, leg: Leg) {
-  if leg.fate is :delayed | :bumped | :missed and is_well_before(time, leg.due_out) {
+  if leg.fate.is_disrupted() and not may_be_early(leg) and is_well_before(time, leg.due_out) {
     @report(id, field, "This is well before the booked departure. Was it the next day?")
   }
 }
@@ -293,14 +323,16 @@ fn last_time_on(leg: Leg) -> When? {
   leg.arrived else leg.stops.filter_map(stop => stop.left else stop.arrived).last() else leg.left
 }
 
-// An early replacement often has the date that was filled in for it, where the next day was meant.
-fn Reading.check_replacement(edit self, given: LegAnswers, leg: Leg) {
+// An early time often has the date that was filled in for it, where the next day was meant.
+fn Reading.check_confirmed(edit self, given: LegAnswers, leg: Leg) {
   // Times that can't be right aren't offered for confirming.
-  if (@mistake_in(given.id, :left) else @mistake_in(given.id, :arrived)) is not none { return }
+  if (@mistake_in(given.id, end_of_wait(leg)) else @mistake_in(given.id, :arrived)) is not none {
+    return
+  }
 
   confirmed = if given.confirmed?.due_out == leg.due_out.instant() { given.confirmed } else { none }
   for (field, time, vouched) in [
-    (Field.left, leg.left, confirmed?.left),
+    (end_of_wait(leg), leg.left, confirmed?.left),
     (Field.arrived, leg.arrived, confirmed?.arrived),
   ] {
     if is_well_before(time, leg.due_out) and time?.instant() != vouched {
@@ -332,15 +364,7 @@ fn read_receipt(answers: Trip, given: ReceiptAnswers) -> Receipt {
     what: given.title(),
     kind: given.kind,
     amount: given.amount,
-    stop: find_stop(answers, given),
+    stop: answers.find_stop(given.filed_at()),
     paid,
   }
-}
-
-fn find_stop(answers: Trip, given: ReceiptAnswers) -> Stop {
-  if given.filed_at() is none { return :unknown }
-  index = answers.position_of(given.leg_id) else return :removed
-  id = given.stop_id else return :booked(index)
-  position = answers.legs[index].stops.find_where(stop => stop.id == id) else return :removed
-  if answers.legs[index].fate.is_disrupted() { :unbooked(index, position) } else { :never_reached }
 }

@@ -3,7 +3,7 @@ import json { Json }
 import time
 import tzdata
 import ../rules/charter { Cents, Charter, Reason }
-import ../rules/journey { Fate, Leg, Link }
+import ../rules/journey { Fate, Leg, Link, Stop }
 import ../rules/waits { Expense }
 import ./places
 import ./stamps { Stamp }
@@ -26,6 +26,11 @@ pub data StopAnswers {
 
 pub StopAnswers is Json
 
+// What the traveler did about a disrupted leg.
+pub type Course = went_on | gave_up
+pub Course is Json
+
+// Each course has its own times, so that trying another wipes none out.
 pub data LegAnswers {
   key id: Int,
   carrier: Text = "",
@@ -43,6 +48,9 @@ pub data LegAnswers {
   arrived: Stamp = Stamp {},
   confirmed: Confirmed? = none,
   stops: List<StopAnswers> = [],
+  course: Course = :went_on,
+  gave_up: Stamp = Stamp {},
+  fare: Cents? = none,
 }
 
 pub LegAnswers is Json
@@ -98,13 +106,37 @@ pub fn ReceiptAnswers.filed_at(self) -> Int? { @stop_id else @leg_id }
 
 pub fn Trip.terms(self) -> Charter { Charter { has_guarantee: @has_guarantee } }
 
-// The leg that leaves the stop with this id, or that made that stop on its way.
-fn Trip.leg_through(self, id: Int?) -> read LegAnswers? {
-  @legs.first_where(leg => leg.id == id or leg.stops.any(stop => stop.id == id))
+pub fn LegAnswers.is_given_up(self) -> Bool { @fate.is_disrupted() and @course == :gave_up }
+
+pub fn LegAnswers.makes_its_stops(self) -> Bool { @fate.is_disrupted() and @course != :gave_up }
+
+// The positions of the legs that the traveler took or waited for.
+pub fn Trip.route(self) -> List<Size> {
+  var positions = List<Size>()
+  for position, leg in @legs {
+    positions.push(position)
+    if leg.is_given_up() { break }
+  }
+
+  positions
+}
+
+// The position of the leg that leaves the stop with this id, or that made that stop on its way.
+fn Trip.leg_through(self, id: Int?) -> Size? {
+  @legs.find_where(leg => leg.id == id or leg.stops.any(stop => stop.id == id))
+}
+
+// Where the stop with this id lies on the route.
+pub fn Trip.find_stop(self, id: Int?) -> Stop {
+  if id is none { return :unknown }
+  at = @leg_through(id) else return :removed
+  index = @route().find(at) else return :never_reached
+  position = @legs[at].stops.find_where(stop => stop.id == id) else return :booked(index)
+  if @legs[at].makes_its_stops() { :unbooked(index, position) } else { :never_reached }
 }
 
 pub fn Trip.place_at(self, id: Int?) -> Place? {
-  leg = try @leg_through(id)
+  leg = @legs[try @leg_through(id)]
   leg.stops.first_where(stop => stop.id == id)?.place else leg.from
 }
 
@@ -161,7 +193,7 @@ pub fn Trip.blank_receipt(self) -> ReceiptAnswers {
 
 // Moves a receipt to a stop, and to that stop's day unless it has a time or a date of its own.
 pub fn Trip.filed_under(self, receipt: ReceiptAnswers, id: Int?) -> ReceiptAnswers {
-  leg_id = @leg_through(id)?.id
+  leg_id = @leg_through(id).map(at => @legs[at].id)
   var filed = ReceiptAnswers { ..receipt, leg_id, stop_id: if id == leg_id { none } else { id } }
   is_untouched = receipt.paid == Stamp {}
     or receipt.paid == Stamp { date: @day_of(receipt.filed_at()) }
@@ -170,7 +202,7 @@ pub fn Trip.filed_under(self, receipt: ReceiptAnswers, id: Int?) -> ReceiptAnswe
 }
 
 fn Trip.day_of(self, id: Int?) -> time.Date? {
-  leg = try @leg_through(id)
+  leg = @legs[try @leg_through(id)]
   (leg.stops.first_where(stop => stop.id == id)?.arrived else leg.due_out).date
 }
 
@@ -229,4 +261,16 @@ pub fn LegAnswers.set_fate(edit self, fate: Fate) {
   if fate is :unanswered | :on_time { return }
   if @left.date is none { @left.date = @due_out.date }
   if @arrived.date is none { @arrived.date = @due_in.date }
+}
+
+pub fn LegAnswers.give_up(edit self) {
+  // It may fill in a blank date, and changes no other answer.
+  claim self == LegAnswers {
+    ..old self,
+    course: :gave_up,
+    gave_up: Stamp { ..old @gave_up, date: (old @gave_up.date) else @gave_up.date },
+  }
+
+  @course = :gave_up
+  if @gave_up.date is none { @gave_up.date = @due_out.date }
 }

@@ -63,3 +63,13 @@ pub fn pay(edit answers: Trip, amount: Cents, filed_at: Int, paid: Str, kind: Ex
   receipt = answers.filed_under(ReceiptAnswers { id: 0, kind, amount, paid: at(paid) }, filed_at)
   answers.save_receipt(receipt)
 }
+
+pub fn give_up(edit leg: LegAnswers, fate: Fate, when: Str, fare: Cents?) {
+  (leg.fate, leg.reason, leg.course, leg.gave_up, leg.fare) =
+    (fate, :technical, :gave_up, at(when), fare)
+}
+
+pub fn with_lunch(take answers: Trip) -> Trip {
+  pay(edit answers, 20_00, 1, "11:30")
+  answers
+}

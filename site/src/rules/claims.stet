@@ -8,7 +8,12 @@ import ./receipts { Receipt, Ruling }
 import ./waits
 
 // `receipts` holds positions in the settlement's rulings.
-pub data Claim { key carrier: Text, awards: List<Award>, refunds: List<Refund>, receipts: List<Size> }
+pub data Claim {
+  key carrier: Text,
+  awards: List<Award>,
+  refunds: List<Refund>,
+  receipts: List<Size>,
+}
 
 pub data Settlement { legs: List<Leg>, terms: Charter, rulings: List<Ruling>, claims: List<Claim> }
 
@@ -28,7 +33,9 @@ pub fn settle(legs: [Leg], entered: [Receipt], terms: Charter) -> Settlement {
     }
   }
 
-  claim every made in result.claims { made.awards.size + made.refunds.size + made.receipts.size > 0 }
+  claim every made in result.claims {
+    made.awards.size + made.refunds.size + made.receipts.size > 0
+  }
 
   // Compensation that's owed is in the claim against the carrier that owes it.
   claim every source in 0..legs.size {
@@ -103,7 +110,12 @@ fn claim_against(carrier: Str, legs: [Leg], rulings: [Ruling], terms: Charter) -
     }
   }
 
-  Claim { carrier, awards, refunds: giving_up.refunds_from(carrier, legs, terms), receipts: paid_by(carrier, legs, rulings) }
+  Claim {
+    carrier,
+    awards,
+    refunds: giving_up.refunds_from(carrier, legs, terms),
+    receipts: paid_by(carrier, legs, rulings),
+  }
 }
 
 spec fn compensates(made: Claim, source: Int, legs: [Leg], end: Int) -> Bool {
@@ -153,7 +165,8 @@ pub fn payer(ruling: Ruling, legs: [Leg]) -> Text? {
 
 // What a claim asks for now, in cents.
 pub fn Settlement.owed_in(self, made: Claim) -> Int {
-  claim result == awarded(made, is_confirmed: true) + refunded(made) + itemized(made.receipts, @rulings)
+  claim result
+    == awarded(made, is_confirmed: true) + refunded(made) + itemized(made.receipts, @rulings)
 
   compensated = made.awards.filter(award => award.is_confirmed).sum(award => award.amount)
   fares = made.refunds.sum(refund => refund.amount)
@@ -168,8 +181,9 @@ pub fn Claim.unconfirmed(self) -> Int {
 }
 
 pub fn Settlement.owed(self) -> Int {
-  claim result
-    == @claims.sum(made => awarded(made, is_confirmed: true) + refunded(made) + itemized(made.receipts, @rulings))
+  claim result == @claims.sum(
+    made => awarded(made, is_confirmed: true) + refunded(made) + itemized(made.receipts, @rulings)
+  )
 
   @claims.sum(made => @owed_in(made))
 }

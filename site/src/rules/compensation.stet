@@ -42,10 +42,17 @@ pub fn award(legs: [Leg], source: Size, terms: Charter) -> Award? {
   end = worst_end(legs, source, terms)
   minutes_late = delay_caused(legs, source, end, terms)
   amount = compensation_for(minutes_late)
-  if where_given_up(legs, source, terms) is some(last) and legs[last].minutes_overdue() is some(minutes) {
+  if where_given_up(legs, source, terms) is some(last)
+      and legs[last].minutes_overdue() is some(minutes) {
     sum = max(Band.short.amount, compensation_for(minutes))
     if sum >= amount {
-      return Award { source, end: last, minutes_late: minutes, amount: sum, is_confirmed: liability == :full }
+      return Award {
+        source,
+        end: last,
+        minutes_late: minutes,
+        amount: sum,
+        is_confirmed: liability == :full,
+      }
     }
   }
 
@@ -59,7 +66,8 @@ pub fn award(legs: [Leg], source: Size, terms: Charter) -> Award? {
 fn where_given_up(legs: [Leg], source: Size, terms: Charter) -> Size? {
   claim if result is some(end) { end < legs.size }
   claim every end in 0..legs.size {
-    (result == end) == (giving_up.had_cause(legs[end]) and blame.answerable(legs, end, terms) == source)
+    (result == end)
+      == (giving_up.had_cause(legs[end]) and blame.answerable(legs, end, terms) == source)
   }
 
   for end in 0..legs.size {
@@ -92,8 +100,8 @@ fn worst_end(legs: [Leg], source: Size, terms: Charter) -> Size {
 }
 
 // An award is for the exact lateness at the end of a booking, or the exact wait before giving one
-// up, and every connection between its source and that end is one that the charter lets a delay pass
-// through. Its carrier has no excuse, and it's confirmed unless the reason, or whether a late
+// up, and every connection between its source and that end is one that the charter lets a delay
+// pass through. Its carrier has no excuse, and it's confirmed unless the reason, or whether a late
 // booking ended there, isn't known.
 pub spec fn is_earned(found: Award, legs: [Leg], terms: Charter) -> Bool {
   found.source <= found.end < legs.size
@@ -133,5 +141,7 @@ pub spec fn makes_up_for(found: Award, legs: [Leg], end: Int) -> Bool {
   minutes = minutes_that_count(legs, end) else return false
   found.end < legs.size
     and found.amount >= sum_for(minutes)
-    and (found.minutes_late >= minutes or giving_up.had_cause(legs[end]) or giving_up.had_cause(legs[found.end]))
+    and (found.minutes_late >= minutes
+      or giving_up.had_cause(legs[end])
+      or giving_up.had_cause(legs[found.end]))
 }

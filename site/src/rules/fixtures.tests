@@ -35,7 +35,13 @@ pub fn stop_from(arrived: Int, left: Int) -> UnbookedStop {
   UnbookedStop { name: "Yonder", has_zone: true, arrived: at(arrived), left: at(left) }
 }
 
-// The traveler stopped waiting this many minutes after the leg was due out, with $100 of fare unused.
+// The traveler stopped waiting this many minutes after the leg was due out, with $100 of fare
+// unused.
 pub fn given_up(booked: Leg, fate: Fate, minutes: Int, reason: Reason = :technical) -> Leg {
-  Leg { ..late(booked, fate, minutes, reason: reason), arrived: none, is_given_up: true, fare: 100_00 }
+  Leg {
+    ..late(booked, fate, minutes, reason: reason),
+    arrived: none,
+    is_given_up: true,
+    fare: 100_00,
+  }
 }

@@ -77,7 +77,8 @@ pub fn Leg.minutes_late(self) -> Int? { elapsed(@due_in, try @arrived) }
 
 pub fn Leg.is_late(self) -> Bool { (@minutes_late() else 0) > 0 }
 
-// How long after the booked departure the traveler left or gave up, which is negative if it was before.
+// How long after the booked departure the traveler left or gave up, which is negative if it was
+// before.
 pub fn Leg.minutes_overdue(self) -> Int? { elapsed(@due_out, try @left) }
 
 pub fn Leg.gives_up_booking(self) -> Bool { @is_given_up }

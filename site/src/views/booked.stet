@@ -80,7 +80,7 @@ view LegHeader(id: Int, position: Size) {
 
   <header>
     <h3>"Leg {number}"</h3>
-    if saved.journey.legs.get(position) is some(leg) and elapsed(leg.due_out, leg.due_in) > 0 {
+    if saved.journey.booked.get(position) is some(leg) and elapsed(leg.due_out, leg.due_in) > 0 {
       <span class="muted length">
         "{figures.span(elapsed(leg.due_out, leg.due_in))} · "
         "{figures.offset(leg.due_out)} to {figures.offset(leg.due_in)}"
@@ -144,7 +144,7 @@ table link_label(link: Link) -> Str {
 }
 
 view Connection(leg: LegAnswers, position: Size) {
-  legs = saved.journey.legs
+  legs = saved.journey.booked
 
   <fieldset class="connection link-{leg.link.name}" id="link-{position + 1}">
     <legend>"How did you buy legs {position} and {position + 1}?"</legend>

@@ -3,7 +3,7 @@ import ../rules/claims { Claim, Settlement }
 import ../saved
 import ../steps
 import ../words/facts { Fact, still_needed }
-import ../words/figures { money }
+import ../words/figures { from_departure, money }
 import ../words/letter { write_letter }
 import ./letter_dialog { LetterDialog }
 
@@ -78,12 +78,23 @@ view ClaimCard(settled: Settlement, made: Claim, needed: List<Fact>) {
 view Items(settled: Settlement, made: Claim) {
   <ul class="items">
     for award in made.awards key award.source {
+      leg = settled.legs[award.end]
       <li class.unconfirmed={not award.is_confirmed}>
         <div>
           if award.is_confirmed { "Compensation" } else { "Compensation, not counted yet" }
-          <small>"{award.minutes_late} minutes late into {settled.legs[award.end].to}"</small>
+          if leg.gives_up_booking() {
+            <small>"Given up in {leg.from}, {from_departure(award.minutes_late)}"</small>
+          } else {
+            <small>"{award.minutes_late} minutes late into {leg.to}"</small>
+          }
         </div>
         <b>{money(award.amount)}</b>
+      </li>
+    }
+    for refund in made.refunds key refund.end {
+      <li>
+        <div>"Refund"<small>"The unused fare from {settled.legs[refund.end].from}"</small></div>
+        <b>{money(refund.amount)}</b>
       </li>
     }
     for position in made.receipts {

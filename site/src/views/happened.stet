@@ -1,11 +1,13 @@
 // The second step asks what became of each leg, and what reason was given.
-import ../interview/trip { LegAnswers }
-import ../rules/charter { Reason }
+import ../interview/trip { Course, LegAnswers }
+import ../rules/charter { Cents, Reason }
 import ../rules/journey { Fate, Leg, time_to_change }
 import ../saved
 import ../words/figures
-import ./inputs { Choice, StampField }
+import ./inputs { Choice, Dollars, StampField }
 import ./unbooked_stops { UnbookedStops }
+
+type Fare = Dollars where 0 <= it <= 1_000_000, "Enter a sum from 0 to 1000000."
 
 const fates: List<Fate> = [:on_time, :delayed, :canceled, :bumped, :missed]
 
@@ -19,48 +21,57 @@ pub table fate_label(fate: Fate) -> Str {
 }
 
 pub view HappenedStep() {
+  route = saved.answers.route()
+
   for position, leg in saved.answers.legs {
-    // allow(old-index): The position is only shown. Each handler finds its leg by id.
-    <Outcome leg={leg} position={position}/>
+    index = route.find_where(taken => taken == position)
+    <article class="ticket" id="leg-{position + 1}" aria-label="Leg {position + 1}" tabindex="-1">
+      <Recap given={leg} position={position} index={index}/>
+      if index is some(on_route) {
+        // allow(old-index): The position is only shown. Each handler finds its leg by id.
+        <Outcome leg={leg} position={position} index={on_route}/>
+      } else {
+        <p class="standing">"You didn't take this leg, so there's nothing to answer."</p>
+      }
+    </article>
   }
 }
 
-view Outcome(leg: LegAnswers, position: Size) {
-  <article class="ticket" id="leg-{position + 1}" aria-label="Leg {position + 1}" tabindex="-1">
-    <Recap given={leg} position={position}/>
-    <fieldset class="stamp-field">
-      <legend>"What became of this leg?"</legend>
-      <div class="choices">
-        for fate in fates {
-          <Choice
-            is_chosen={leg.fate == fate}
-            on.click={saved.change_leg(leg.id, it => it.set_fate(fate))}
-          >
-            {fate_label(fate)}
-          </Choice>
-        }
-      </div>
-      if saved.journey.mistake_in(leg.id, :fate) is some(message) {
-        <p class="mistake" role="alert">{message}</p>
+// `position` is the leg's place among those that were booked, and `index` its place on the route.
+view Outcome(leg: LegAnswers, position: Size, index: Size) {
+  <fieldset class="stamp-field">
+    <legend>"What became of this leg?"</legend>
+    <div class="choices">
+      for fate in fates {
+        <Choice
+          is_chosen={leg.fate == fate}
+          on.click={saved.change_leg(leg.id, it => it.set_fate(fate))}
+        >
+          {fate_label(fate)}
+        </Choice>
       }
-    </fieldset>
-    if leg.fate.is_disrupted() {
-      <Explanation leg={leg}/>
-      <RealTimes leg={leg}/>
-      <ConfirmDates id={leg.id} position={position}/>
-      <UnbookedStops leg={leg}/>
+    </div>
+    if saved.journey.mistake_in(leg.id, :fate) is some(message) {
+      <p class="mistake" role="alert">{message}</p>
     }
-  </article>
+  </fieldset>
+  if leg.fate.is_disrupted() {
+    <Explanation leg={leg}/>
+    <CourseChoice leg={leg}/>
+    if leg.is_given_up() { <GivingUp leg={leg}/> } else { <RealTimes leg={leg}/> }
+    <ConfirmDates id={leg.id} position={position} index={index}/>
+    if leg.makes_its_stops() { <UnbookedStops leg={leg}/> }
+  }
 }
 
 // Reminds the traveler of what was booked, and of how things stood when they reached this stop.
-view Recap(given: LegAnswers, position: Size) {
+view Recap(given: LegAnswers, position: Size, index: Size?) {
   legs = saved.journey.legs
 
   <header>
-    if legs.get(position) is some(leg) {
+    if saved.journey.booked.get(position) is some(leg) {
       <h3>"{leg.from} → {leg.to}"</h3>
-      if leg.minutes_late() is some(minutes) {
+      if index is some(at) and legs.get(at)?.minutes_late() is some(minutes) {
         <span class="badge end" class.warning={minutes > 0} class.success={minutes <= 0}>
           {figures.lateness(minutes)}
         </span>
@@ -69,7 +80,9 @@ view Recap(given: LegAnswers, position: Size) {
         "{leg.carrier} {given.service} · booked {figures.day(leg.due_out)} {figures.hour(leg.due_out)}"
         " to {figures.day(leg.due_in)} {figures.hour(leg.due_in)}"
       </p>
-      if legs.get(position - 1) is some(inbound) and standing(inbound, leg) is some(sentence) {
+      if index is some(at)
+          and legs.get(at - 1) is some(inbound)
+          and standing(inbound, leg) is some(sentence) {
         <p class="standing">{sentence}</p>
       }
     } else {
@@ -95,7 +108,7 @@ view Explanation(leg: LegAnswers) {
         </select>
       </label>
     }
-    if leg.fate.is_rerouted() {
+    if leg.fate.is_rerouted() and not leg.is_given_up() {
       <label>
         "How were you rerouted?"
         <input
@@ -106,6 +119,58 @@ view Explanation(leg: LegAnswers) {
       </label>
     }
   </div>
+}
+
+table course_label(course: Course) -> Str {
+  :went_on => "Went on to the next stop"
+  :gave_up => "Gave up the trip"
+}
+
+view CourseChoice(leg: LegAnswers) {
+  fn choose(course: Course) {
+    match course {
+      :went_on => saved.change_leg(leg.id, it => it.course = :went_on)
+      :gave_up => saved.change_leg(leg.id, it => it.give_up())
+    }
+  }
+
+  <fieldset class="stamp-field course">
+    <legend>"What did you do then?"</legend>
+    <div class="choices">
+      for course in Course.all {
+        <Choice is_chosen={leg.course == course} on.click={choose(course)}>
+          {course_label(course)}
+        </Choice>
+      }
+    </div>
+  </fieldset>
+}
+
+view GivingUp(leg: LegAnswers) {
+  <div class="pair">
+    <StampField
+      label="When you stopped waiting"
+      stamp={leg.gave_up}
+      zone={leg.from.zone}
+      mistake={saved.journey.mistake_in(leg.id, :gave_up)}
+      on.change={saved.change_leg(leg.id, it => it.gave_up = value)}
+    />
+    <FareField leg={leg}/>
+  </div>
+}
+
+view FareField(leg: LegAnswers) {
+  live shown: Fare? = if leg.fare is some(cents) { Fare.of(Dollars.units(cents)) } else { none }
+
+  fn enter(fare: Fare?) {
+    cents: Cents? = if fare is some(sum) { sum.units } else { none }
+    saved.change_leg(leg.id, it => it.fare = cents)
+  }
+
+  <label class="fare">
+    "This booking's unused fare, in US dollars"
+    <input inputmode="decimal" value={@shown} on.change={enter(value)}/>
+  </label>
 }
 
 view RealTimes(leg: LegAnswers) {
@@ -132,7 +197,7 @@ view RealTimes(leg: LegAnswers) {
 }
 
 // One press answers for the departure and the arrival, if both are asked about.
-view ConfirmDates(id: Int, position: Size) {
+view ConfirmDates(id: Int, position: Size, index: Size) {
   fn confirm(shown: Leg) {
     Window.focus("leg-{position + 1}")
     saved.change_leg(id, it => it.confirm_dates(shown))
@@ -140,7 +205,7 @@ view ConfirmDates(id: Int, position: Size) {
 
   count = saved.journey.dates_to_confirm(id)
 
-  if count > 0 and saved.journey.legs.get(position) is some(leg) {
+  if count > 0 and saved.journey.legs.get(index) is some(leg) {
     <div class="choices">
       <button on.click={confirm(leg)}>
         if count == 1 { "The date is right" } else { "Both dates are right" }

@@ -4,6 +4,8 @@ import ../interview/places
 import ../interview/stamps { Pass, Stamp }
 import ../interview/trip { Place }
 
+pub type Dollars = Decimal(2)
+
 pub view PlaceField(label: Str, place: Place, on.change: Place) {
   <div class="place-field">
     <label>

@@ -4,9 +4,8 @@ import ../interview/reading
 import ../interview/trip { ReceiptAnswers }
 import ../rules/waits { Expense }
 import ../saved
-import ./inputs { Choice, StampField }
+import ./inputs { Choice, Dollars, StampField }
 
-type Dollars = Decimal(2)
 type Price = Dollars where 0 < it <= 1_000_000, "Enter a sum from 0.01 to 1000000."
 
 pub view ReceiptForm(receipt: ReceiptAnswers, on.close) {
@@ -66,13 +65,28 @@ view StopField(filed_at: Int?, on.change: Int?) {
     <select value={@chosen} on.change={on.change(value)}>
       <option value="">"Not sure"</option>
       for position, leg in saved.answers.legs {
-        <option value="{leg.id}">"{leg.from.label()} (before leg {position + 1})"</option>
+        <StopOption
+          id={leg.id}
+          label="{leg.from.label()} (before leg {position + 1})"
+          filed_at={filed_at}
+        />
         for i, stop in leg.stops {
-          <option value="{stop.id}">
-            "{stop.place.label()} (stop {i + 1} on leg {position + 1})"
-          </option>
+          <StopOption
+            id={stop.id}
+            label="{stop.place.label()} (stop {i + 1} on leg {position + 1})"
+            filed_at={filed_at}
+          />
         }
       }
     </select>
   </label>
+}
+
+// A stop that was never reached is listed only for a receipt that's already there.
+view StopOption(id: Int, label: Text, filed_at: Int?) {
+  if saved.answers.find_stop(id) != :never_reached {
+    <option value="{id}">{label}</option>
+  } else if id == filed_at {
+    <option value="{id}">"{label}, never reached"</option>
+  }
 }

@@ -109,8 +109,19 @@ fn about_outcome(settled: Settlement, index: Size) -> List<Fact> {
     )
   } else {
     if leg.left is none {
+      verb = if leg.is_given_up { "stop waiting in" } else { "leave" }
+      stakes = if leg.gives_up_booking() {
+        "What you're owed depends"
+      } else {
+        "Meals and lodging depend"
+      }
+
+      asked.push(("When did you {verb} {leg.from}?", "{stakes} on how long you waited."))
+    }
+
+    if leg.gives_up_booking() and leg.fare is none {
       asked.push(
-        ("When did you leave {leg.from}?", "Meals and lodging depend on how long you waited.")
+        ("What was your booking's unused fare from {leg.from}?", "Any refund is for that sum.")
       )
     }
 
@@ -120,7 +131,7 @@ fn about_outcome(settled: Settlement, index: Size) -> List<Fact> {
       }
     }
 
-    if leg.arrived is none {
+    if leg.arrived is none and not leg.is_given_up {
       asked.push(("When did you reach {leg.to}?", "A delay is measured on arrival."))
     }
   }

@@ -28,6 +28,11 @@ pub fn lateness(minutes: Int) -> Text {
   }
 }
 
+pub fn from_departure(minutes: Int) -> Text {
+  side = if minutes < 0 { "before" } else { "after" }
+  "{minutes.abs().with_noun("minute", "minutes")} {side} the booked departure"
+}
+
 pub fn hour(when: When) -> Text {
   "{(when.minute / 60).zero_pad(2)}:{(when.minute % 60).zero_pad(2)}"
 }

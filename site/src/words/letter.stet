@@ -6,7 +6,7 @@ import ../rules/claims { Claim, Settlement }
 import ../rules/compensation { Award }
 import ../rules/journey { Leg, UnbookedStop, booked_layover, time_to_change }
 import ../rules/receipts { Ruling }
-import ./figures { in_full, money, span }
+import ./figures { from_departure, in_full, money, span }
 import ./story { given_reason }
 
 pub fn write_letter(answers: Trip, settled: Settlement, made: Claim) -> Text {
@@ -44,6 +44,11 @@ fn account(given: LegAnswers, settled: Settlement, index: Size) -> Text {
 
   var text = "{name} was due to leave {leg.from} at {in_full(leg.due_out)}"
   text += " and to reach {leg.to} at {in_full(leg.due_in)}. {what_happened(settled, index)}"
+  if leg.is_given_up {
+    when = if leg.left is some(left) { " at {in_full(left)}" } else { "" }
+    return "{text} I gave up the journey in {leg.from}{when}."
+  }
+
   if leg.fate.is_rerouted() and not given.replacement.is_blank() {
     text += " I was rerouted ({given.replacement.trim()})."
   }
@@ -101,8 +106,12 @@ fn cite_guarantee(inbound: Leg, onward: Leg) -> Text {
 fn demand(answers: Trip, settled: Settlement, made: Claim) -> Text {
   var lines: List<Text> = ["Please pay me {money(settled.owed_in(made))}:"]
   for award in made.awards.filter(award => award.is_confirmed) {
+    lines.push("- {award_line(settled, award)}")
+  }
+
+  for refund in made.refunds {
     lines.push(
-      "- {money(award.amount)} for reaching {settled.legs[award.end].to} {award.minutes_late} minutes late"
+      "- {money(refund.amount)} as a refund of the unused fare from {settled.legs[refund.end].from}"
     )
   }
 
@@ -111,6 +120,15 @@ fn demand(answers: Trip, settled: Settlement, made: Claim) -> Text {
   }
 
   lines.join("\n")
+}
+
+fn award_line(settled: Settlement, award: Award) -> Text {
+  leg = settled.legs[award.end]
+  if leg.gives_up_booking() {
+    "{money(award.amount)} for giving up my booking in {leg.from} {from_departure(award.minutes_late)}"
+  } else {
+    "{money(award.amount)} for reaching {leg.to} {award.minutes_late} minutes late"
+  }
 }
 
 fn receipt_line(ruling: Ruling, has_copy: Bool) -> Text {
@@ -123,16 +141,16 @@ fn receipt_line(ruling: Ruling, has_copy: Bool) -> Text {
 
 // Asks for whichever facts an award is waiting on.
 fn inquiry(settled: Settlement, award: Award) -> Text {
-  end = settled.legs[award.end].to
+  last = settled.legs[award.end]
   var requests = List<Text>()
   if blame.liability(settled.legs, award.source, settled.terms) == :unconfirmed {
     requests.push("what caused the disruption in {settled.legs[award.source].from}")
   }
 
-  if settled.legs.get(award.end + 1)?.link == :unsure {
-    requests.push("whether my booking ended in {end}")
+  if settled.legs.get(award.end + 1)?.link == :unsure and not last.gives_up_booking() {
+    requests.push("whether my booking ended in {last.to}")
   }
 
   "Please tell me in writing {requests.join(", and ")}."
-    + " Depending on your answer, I also claim {money(award.amount)} for reaching {end} {award.minutes_late} minutes late."
+    + " Depending on your answer, I also claim {award_line(settled, award)}."
 }

@@ -4,22 +4,27 @@ import ../rules/charter { Band, Charter, compensation_for }
 import ../rules/claims { Settlement }
 import ../rules/clock { elapsed }
 import ../rules/compensation
+import ../rules/giving_up
 import ../rules/journey { Leg, UnbookedStop, booked_layover, time_to_change }
-import ./figures { lateness, money, span }
+import ./figures { from_departure, lateness, money, span }
 
 pub fn headline(legs: [Leg], terms: Charter) -> Text {
   last = legs.last() else return "There's no journey yet."
-  minutes = last.minutes_late() else return ask_for_arrival(legs)
-  arrival = "You reached {last.to} {lateness(minutes)}."
-  if minutes <= 0 { return arrival }
+  var ending = "You gave up in {last.from}."
+  if not last.is_given_up {
+    minutes = last.minutes_late() else return ask_for_arrival(legs)
+    ending = "You reached {last.to} {lateness(minutes)}."
+    if minutes <= 0 { return ending }
+  }
 
-  index = blame.decisive_leg(legs, terms) else return "{arrival} {ask_for_arrival(legs)}"
-  "{arrival} It goes back to {trouble(legs[index], blame.miss(legs, index, terms))}."
+  index = blame.decisive_leg(legs, terms) else return "{ending} {ask_for_arrival(legs)}"
+  "{ending} It goes back to {trouble(legs[index], blame.miss(legs, index, terms))}."
 }
 
 // A delay is traced backward, so it's the last unknown arrival that's in the way.
 fn ask_for_arrival(legs: [Leg]) -> Text {
-  unknown = legs.last_where(leg => leg.arrived is none) else panic("an arrival is missing")
+  unknown = legs.last_where(leg => leg.arrived is none and not leg.is_given_up)
+    else panic("an arrival is missing")
   "Say when you reached {unknown.to}, to see which delay mattered."
 }
 
@@ -29,6 +34,7 @@ fn trouble(leg: Leg, miss: Miss?) -> Text {
     :bumped => "{leg.carrier}'s overbooking in {leg.from}"
     :missed if miss == :sold_too_tight => "the connection in {leg.from}, which was sold too tight"
     :missed => "the missed departure in {leg.from}"
+    :delayed if leg.is_given_up => "{leg.carrier}'s delay in {leg.from}"
     :delayed | :on_time | :unanswered =>
       "{leg.carrier}'s {span(leg.minutes_late() else 0)} delay into {leg.to}"
   }
@@ -45,6 +51,7 @@ pub fn tell_leg(settled: Settlement, index: Size) -> Text {
     :missed => tell_miss(settled, index)
   }
 
+  if leg.is_given_up { return "{opening} You gave up in {leg.from}." }
   for stop in leg.stops { opening += tell_stop(stop) }
 
   minutes = leg.minutes_late() else return "{opening} It isn't known when you arrived."
@@ -130,6 +137,8 @@ fn conclusion(miss: Miss?, inbound: Leg) -> Text {
 // What's owed for the booking that ends with the leg at `end`, and why.
 pub fn tell_booking(settled: Settlement, end: Size) -> Text {
   legs = settled.legs
+  if legs[end].gives_up_booking() { return tell_giving_up(settled, end) }
+
   minutes =
     legs[end].minutes_late() else return "Compensation depends on when you reached {legs[end].to}."
   if minutes <= 0 {
@@ -144,6 +153,35 @@ pub fn tell_booking(settled: Settlement, end: Size) -> Text {
   "{ending}. {tell_award(settled, end)}"
 }
 
+fn tell_giving_up(settled: Settlement, end: Size) -> Text {
+  (leg, minutes) = (settled.legs[end], settled.legs[end].minutes_overdue())
+  when = if minutes is some(known) { " {from_departure(known)}" } else { "" }
+  opening = "You gave this booking up{when}."
+  source = blame.answerable(settled.legs, end, settled.terms)
+    else return "{opening} {tell_award(settled, end)}"
+  carrier = settled.legs[source].carrier
+  if not giving_up.is_justified(leg) {
+    if minutes is none { return "{opening} What {carrier} owes depends on when." }
+    return "{opening} It was only delayed, so before {charter.wait_before_giving_up} minutes {carrier} owes only meals and lodging."
+  }
+
+  refund = match leg.fare {
+    none => "{carrier} refunds the unused fare, once you say what it was."
+    some(0) => "There's no unused fare to refund."
+    some(fare) => "{carrier} refunds the unused fare of {money(fare)}."
+  }
+
+  compensated = if blame.liability(settled.legs, source, settled.terms) == :care_only {
+    "The cause was {settled.legs[source].reason.phrase}, so no compensation is due."
+  } else if minutes is none {
+    "Compensation depends on when."
+  } else {
+    tell_award(settled, end)
+  }
+
+  "{opening} {compensated} {refund}"
+}
+
 fn tell_award(settled: Settlement, end: Size) -> Text {
   (legs, terms) = (settled.legs[..], settled.terms)
   if deciding_fact(settled, end) is some(fact) { return "Who answers depends on {fact}." }
@@ -156,11 +194,12 @@ fn tell_award(settled: Settlement, end: Size) -> Text {
     return "A delay is paid for once, and this one is claimed at {legs[award.end].to}."
   }
 
+  sum = money(award.amount) + (if legs[end].gives_up_booking() { " in compensation" } else { "" })
   if not award.is_confirmed {
-    return "{culprit.carrier} may owe {money(award.amount)}, but a fact is still needed."
+    return "{culprit.carrier} may owe {sum}, but a fact is still needed."
   }
 
-  "{culprit.carrier} owes {money(award.amount)}."
+  "{culprit.carrier} owes {sum}."
 }
 
 // The missing fact, if there is one, without which it can't be said who answers for this leg.
