@@ -10,6 +10,8 @@ pub type Miss =
   | no_show           // There was time enough.
   | unexplained       // It isn't known when the leg before came in.
   | booking_unsure    // It depends on how the two legs were bought, which isn't known.
+  | own_way           // There was too little time, after skipping past the end of a booking.
+  | way_unsure        // It depends on whether the leg before skipped past the end of its booking.
 
 // The guarantee gives one booking as long to change as it gives two.
 pub fn time_needed(inbound: Leg, onward: Leg, terms: Charter) -> Int {
@@ -49,7 +51,11 @@ pub fn miss(legs: [Leg], index: Size, terms: Charter) -> Miss? {
   }
 
   if time_left >= time_needed(inbound, onward, terms) { return :no_show }
-  if onward.link == :together or is_guaranteed(inbound, onward, terms) { return :knock_on }
+  if inbound.gives_up_booking() { return :own_way }
+  if onward.link == :together or is_guaranteed(inbound, onward, terms) {
+    return if inbound.keeps_booking() { :knock_on } else { :way_unsure }
+  }
+
   if onward.link == :unsure and time_left < charter.change_together { return :booking_unsure }
   :separate_booking
 }
@@ -63,7 +69,12 @@ pub spec fn passes_on(inbound: Leg, onward: Leg, terms: Charter) -> Bool {
   booked = onward.due_out.instant() - inbound.due_in.instant()
   is_covered = (onward.link == :together and left < (if booked < 45 { 0 } else { 45 }))
     or (terms.has_guarantee and booked >= 180 and left < 90)
-  counts_as_missed(inbound, onward) and is_late and is_covered
+  counts_as_missed(inbound, onward) and is_late and is_covered and stays_on_booking(inbound)
+}
+
+// The traveler took the leg, and any that they skipped with it are known to be on its booking.
+pub spec fn stays_on_booking(leg: Leg) -> Bool {
+  not leg.is_given_up and every stop in leg.skipped { stop.link == :together }
 }
 
 spec fn counts_as_missed(inbound: Leg, onward: Leg) -> Bool {
@@ -111,7 +122,7 @@ pub fn decisive_leg(legs: [Leg], terms: Charter) -> Size? {
   var index = legs.size - 1
   while index > 0 and legs[index - 1].is_late() {
     is_broken = match miss(legs, index, terms) {
-      some(:knock_on | :separate_booking) => true
+      some(:knock_on | :separate_booking | :own_way | :way_unsure) => true
       // It's told as a separate booking's would be, where a cancellation is its own cause.
       some(:booking_unsure) => legs[index].fate == :missed
       else => false

@@ -3,7 +3,7 @@ import ./blame
 import ./charter { Charter }
 import ./compensation { Award }
 import ./giving_up { Refund }
-import ./journey { Leg, Stop, bookings }
+import ./journey { Leg, Stop, booking_start }
 import ./receipts { Receipt, Ruling }
 import ./waits
 
@@ -204,12 +204,15 @@ spec fn itemized(positions: [Size], rulings: [Ruling]) -> Int {
   positions.sum(position => rulings.get(position)?.amount() else 0)
 }
 
-// The position of the first leg of each booking where some of a claim's trouble began.
+// The booked position of the first leg of each booking where some of a claim's trouble began.
 pub fn Settlement.bookings_behind(self, made: Claim) -> List<Size> {
-  sources = @legs_behind(made).map(index => blame.origin(@legs, index, @terms))
-  bookings(@legs)
-    .filter(((first, last)) => sources.any(source => first <= source <= last))
-    .map(booking => booking.0)
+  var starts = List<Size>()
+  for index in @legs_behind(made) {
+    start = booking_start(@legs, blame.origin(@legs, index, @terms))
+    if not starts.has(start) { starts.push(start) }
+  }
+
+  starts
 }
 
 // The positions of the legs that a claim rests on, in order.

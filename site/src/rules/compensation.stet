@@ -14,7 +14,7 @@ fn delay_caused(legs: [Leg], source: Size, end: Size, terms: Charter) -> Int {
   require end < legs.size
 
   if not ends_booking(legs, end) or blame.answerable(legs, end, terms) != source { return 0 }
-  legs[end].minutes_late() else 0
+  if legs[end].keeps_booking() { legs[end].minutes_late() else 0 } else { 0 }
 }
 
 // A delay is paid for once. If the guarantee carries it into a second booking, that's for the
@@ -119,6 +119,7 @@ pub spec fn is_earned(found: Award, legs: [Leg], terms: Charter) -> Bool {
 spec fn minutes_that_count(legs: [Leg], end: Int) -> Int? {
   leg = try legs.get(end)
   if giving_up.had_cause(leg) { return (try leg.left).instant() - leg.due_out.instant() }
+  if not blame.stays_on_booking(leg) { return none }
   minutes = (try leg.arrived).instant() - leg.due_in.instant()
   if legs.get(end + 1)?.link != :together and minutes >= 180 { minutes } else { none }
 }

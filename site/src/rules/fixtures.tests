@@ -1,7 +1,7 @@
 // Short ways to write journeys, in which a time is a count of minutes from one midnight in UTC.
 import ./charter { Charter, Reason }
 import ./clock { When }
-import ./journey { Fate, Leg, Link, UnbookedStop }
+import ./journey { Fate, Leg, Link, UnbookedStop, join }
 
 pub const standard = Charter {}
 pub const guaranteed = Charter { has_guarantee: true }
@@ -44,4 +44,12 @@ pub fn given_up(booked: Leg, fate: Fate, minutes: Int, reason: Reason = :technic
     is_given_up: true,
     fare: 100_00,
   }
+}
+
+// A's leg from minute 0, joined to one more leg of B's for each link, every two hours. $100 of its
+// fare would go unused.
+pub fn skipping(links: [Link]) -> Leg {
+  var booked: List<Leg> = [leg("A", 0)]
+  for i, link in links { booked.push(leg("B", (i + 1) * 120, link: link)) }
+  Leg { ..join(booked, 0, links.size), fare: 100_00 }
 }

@@ -15,9 +15,9 @@ pub fn is_justified(leg: Leg) -> Bool {
       or (leg.minutes_overdue() is some(minutes) and minutes >= charter.wait_before_giving_up))
 }
 
-// The booking was given up, and not over a mere delay of under three hours.
+// The booking was given up or skipped out of, and not over a mere delay of under three hours.
 pub spec fn had_cause(leg: Leg) -> Bool {
-  leg.is_given_up
+  (leg.is_given_up or any stop in leg.skipped { stop.link == :separate })
     and if leg.fate == :delayed {
       leg.left is some(left) and left.instant() - leg.due_out.instant() >= 180
     }

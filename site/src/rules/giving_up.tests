@@ -1,7 +1,8 @@
 import ./charter { Reason }
 import ./claims { settle }
-import ./fixtures { given_up, guaranteed, late, leg, standard }
-import ./journey { Fate, Link }
+import ./fixtures { at, given_up, guaranteed, late, leg, skipping, standard, stop_from }
+import ./journey { Fate, Link, Stop }
+import ./receipts { Receipt }
 
 // The dollars of compensation and of refunds that are demanded.
 fn demanded(legs: [Leg], terms: Charter = standard) -> (Int, Int) {
@@ -53,4 +54,44 @@ test "a fare that's blank or nothing makes no claim" {
   fare = each<Cents?>(none, some(0))
   only = Leg { ..given_up(leg("A", 0), :canceled, 10, reason: :weather), fare }
   expect settle([only], [], standard).claims == []
+}
+
+// The traveler arrives 240 minutes less late than they left.
+fn for_skipping_two_stops(first: Link, second: Link, fate: Fate, minutes: Int) -> (Int, Int) {
+  demanded([late(skipping([first, second]), fate, minutes)], terms: guaranteed)
+}
+
+test for_skipping_two_stops {
+  :together, :together, :canceled, 540 => (250, 0)
+  :together, :separate, :canceled, 540 => (600, 100)
+  :separate, :unsure, :canceled, 540   => (600, 100)
+  :unsure, :separate, :canceled, 0     => (250, 100)
+  :together, :unsure, :canceled, 540   => (0, 0)
+  :separate, :together, :delayed, 179  => (0, 0)
+  :separate, :together, :delayed, 180  => (250, 100)
+}
+
+test "a skip's stops and its knock-on effects are charged only if it's known to be on one booking" {
+  link = each(Link.together, Link.separate, Link.unsure)
+  stretch = Leg {
+    ..late(skipping([link]), :canceled, 200),
+    stops: [stop_from(300, 500)],
+    arrived: at(600),
+  }
+
+  legs = [stretch, late(leg("C", 400), each(Fate.missed, Fate.canceled), 400)]
+  meals = [(Stop.booked(0), 100), (:unbooked(0, 0), 400), (:booked(1), 700)].map(
+    ((stop, minute)) => Receipt { what: "Soup", kind: :meal, amount: 9_00, stop, paid: at(minute) }
+  )
+  settled = settle(legs, meals, guaranteed)
+  expect settled.claims.map(made => made.carrier) == ["A"]
+  expect settled.claims[0].receipts.size == if link == :together { 3 } else { 1 }
+  expect settled.claims[0].receipts[0] == 0 and blame.decisive_leg(legs, guaranteed) == 0
+}
+
+test "a leg's own trouble is judged as usual after skipping into its booking" {
+  legs = [late(skipping([:separate]), :canceled, 200), late(leg("C", 600), :delayed, 360)]
+  settled = settle(legs, [], standard)
+  expect settled.claims.map(made => (settled.owed_in(made), settled.bookings_behind(made)))
+    == [(350_00, [0]), (400_00, [1])]
 }

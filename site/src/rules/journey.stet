@@ -22,6 +22,10 @@ pub fn UnbookedStop.label(self) -> Text {
   if @name.is_empty() { "an unnamed place" } else { @name }
 }
 
+// A booked stop that the traveler went past. `link` is that of the leg that was due to leave it.
+pub data SkippedStop { name: Text, due_in: When, link: Link }
+
+// A leg that skips booked stops takes the place of all the legs around them.
 // `left` and `arrived` are the traveler's own times, so after a rerouting they're the
 // replacement's. If they gave up, `left` is when they stopped waiting, and `fare` is what they
 // didn't use of the booking.
@@ -36,6 +40,7 @@ pub data Leg {
   reason: Reason,
   left: When?,
   arrived: When?,
+  skipped: List<SkippedStop> = [],
   stops: List<UnbookedStop> = [],
   is_given_up: Bool = false,
   fare: Cents? = none,
@@ -81,7 +86,28 @@ pub fn Leg.is_late(self) -> Bool { (@minutes_late() else 0) > 0 }
 // before.
 pub fn Leg.minutes_overdue(self) -> Int? { elapsed(@due_out, try @left) }
 
-pub fn Leg.gives_up_booking(self) -> Bool { @is_given_up }
+// Skipping past the end of a booking counts as giving it up.
+pub fn Leg.gives_up_booking(self) -> Bool { @is_given_up or @skipped.any(stop => stop.link == :separate) }
+
+// While it isn't sure how a skipped leg was bought, a booking is neither kept nor given up.
+pub fn Leg.keeps_booking(self) -> Bool { not @is_given_up and @skipped.all(stop => stop.link == :together) }
+
+pub fn Leg.is_booking_in_doubt(self) -> Bool { not @keeps_booking() and not @gives_up_booking() }
+
+// Makes one leg of the booked legs from `first` to `last`, which skips the stops between them.
+pub fn join(booked: [Leg], first: Size, last: Size) -> Leg {
+  require first <= last < booked.size
+  claim result == Leg { ..booked[first], to: booked[last].to, due_in: booked[last].due_in, skipped: result.skipped }
+  claim result.skipped.size == last - first
+  claim every i, stop in result.skipped { stop.link == booked[first + i + 1].link }
+
+  var skipped = List<SkippedStop>()
+  for at in first..last {
+    skipped.push(SkippedStop { name: booked[at].to, due_in: booked[at].due_in, link: booked[at + 1].link })
+  }
+
+  Leg { ..booked[first], to: booked[last].to, due_in: booked[last].due_in, skipped }
+}
 
 pub fn booked_layover(inbound: Leg, onward: Leg) -> Int { elapsed(inbound.due_in, onward.due_out) }
 
@@ -92,7 +118,7 @@ pub fn time_to_change(inbound: Leg, onward: Leg) -> Int? {
 
 // Legs count as separate bookings until the traveler says that they were one.
 pub fn ends_booking(legs: [Leg], index: Size) -> Bool {
-  index + 1 >= legs.size or legs[index + 1].link != :together
+  index + 1 >= legs.size or legs[index + 1].link != :together or not legs[index].keeps_booking()
 }
 
 // Each booking, as the positions of its first and last legs.
@@ -105,4 +131,34 @@ pub fn bookings(legs: [Leg]) -> List<(Size, Size)> {
   }
 
   found
+}
+
+// Where a booked leg was due to leave from, and how it was bought. That's the start of the leg at
+// `leg`, or else the stop that it `skipped`.
+pub data Departure { place: Text, link: Link, leg: Size, skipped: Size? }
+
+// There's one for each booked leg, up to where the journey was given up.
+pub fn departures(legs: [Leg]) -> List<Departure> {
+  var found = List<Departure>()
+  for index, leg in legs {
+    found.push(Departure { place: leg.from, link: leg.link, leg: index, skipped: none })
+    for skipped, stop in leg.skipped {
+      found.push(Departure { place: stop.name, link: stop.link, leg: index, skipped })
+    }
+  }
+
+  found
+}
+
+// The leg's position among those that were booked.
+pub fn booked_position(legs: [Leg], index: Size) -> Size {
+  index + legs[..index].sum(leg => leg.skipped.size)
+}
+
+// The booked position at which the leg's booking began, even if the leg there was skipped.
+pub fn booking_start(legs: [Leg], index: Size) -> Size {
+  booked = departures(legs)
+  var start = booked_position(legs, index)
+  while start > 0 and booked[start].link == :together { start -= 1 }
+  start
 }

@@ -121,15 +121,22 @@ fn rule_on(receipt: Receipt, earlier: [Ruling], legs: [Leg], terms: Charter) -> 
     else => {}
   }
 
-  (some(index), some(paid)) = (stop.leg(), receipt.paid) else return :refused(:undated)
+  (some(_), some(paid)) = (stop.leg(), receipt.paid) else return :refused(:undated)
   wait = forced_wait(legs, stop) else return :refused(:wait_unknown)
   if wait.allowance(receipt.kind) == 0 { return :refused(:wait_too_short) }
-  source = blame.answerable(legs, index, terms) else return :refused(:nobody_answers)
+  source = answerable_at(legs, stop, terms) else return :refused(:nobody_answers)
   if not wait.includes(paid) { return :refused(:outside_wait) }
 
   remaining = wait.allowance(receipt.kind) - spent(earlier, stop, receipt.kind)
   if remaining <= 0 { return :refused(:allowance_spent) }
   :covered(source, min(receipt.amount, remaining))
+}
+
+// The position of the leg whose carrier answers for a wait at this stop, if any carrier does.
+pub fn answerable_at(legs: [Leg], stop: Stop, terms: Charter) -> Size? {
+  index = try stop.leg()
+  if stop is :unbooked(_, _) and not legs[index].keeps_booking() { return none }
+  blame.answerable(legs, index, terms)
 }
 
 fn spent(rulings: [Ruling], stop: Stop, kind: Expense) -> Int {
@@ -155,6 +162,7 @@ pub spec fn is_covered(receipt: Receipt, source: Int, legs: [Leg], terms: Charte
   index = receipt.stop.leg() else return false
   paid = receipt.paid else return false
   blame.answers_for(legs, source, index, terms)
+    and (receipt.stop is :booked(_) or blame.stays_on_booking(legs[index]))
     and allowed_at(legs, receipt.stop, receipt.kind) > 0
     and waits.counts_at(legs, receipt.stop, paid)
 }

@@ -2,12 +2,12 @@
 import ../interview/trip { Trip }
 import ../rules/blame
 import ../rules/claims { Claim, Settlement, payer, settle }
-import ../rules/journey { Leg, Link, UnbookedStop }
+import ../rules/journey { Leg, Link, UnbookedStop, booked_position, departures }
 import ../steps { Step }
 import ./figures { money }
 
 // A fact belongs to `carrier`'s claim, if there is one. It's answered in `step`, at the leg in the
-// position `leg`.
+// booked position `leg`.
 pub data Fact { question: Text, why: Text, carrier: Text?, step: Step, leg: Size? = none }
 
 pub fn still_needed(answers: Trip, settled: Settlement) -> List<Fact> {
@@ -70,7 +70,7 @@ fn weigh_link(settled: Settlement, index: Size, is_supposed: Bool) -> Fact? {
     why,
     carrier: carrier_behind(settled, index - 1),
     step: :booked,
-    leg: index - 1,
+    leg: booked_position(settled.legs, index) - 1,
   }
 }
 
@@ -137,7 +137,8 @@ fn about_outcome(settled: Settlement, index: Size) -> List<Fact> {
   }
 
   carrier = carrier_behind(settled, index)
-  asked.map(((question, why)) => Fact { question, why, carrier, step: :happened, leg: index })
+  position = booked_position(settled.legs, index)
+  asked.map(((question, why)) => Fact { question, why, carrier, step: :happened, leg: position })
 }
 
 fn about_stop(stop: UnbookedStop, leg: Leg) -> List<Text> {
@@ -166,14 +167,14 @@ fn about_reasons(settled: Settlement, made: Claim) -> List<Fact> {
     why: "{money(award.amount)} depends on the reason, so the letter asks for it.",
     carrier: made.carrier,
     step: :happened,
-    leg: award.source,
+    leg: booked_position(settled.legs, award.source),
   })
 }
 
 fn about_references(answers: Trip, settled: Settlement, made: Claim) -> List<Fact> {
   blank = settled.bookings_behind(made).filter(first => answers.legs[first].reference.is_blank())
   blank.map(first => Fact {
-    question: "What's the reference of your booking from {settled.legs[first].from}?",
+    question: "What's the reference of your booking from {departures(settled.legs)[first].place}?",
     why: "{made.carrier} needs it to find you.",
     carrier: made.carrier,
     step: :booked,

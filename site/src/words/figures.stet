@@ -33,6 +33,11 @@ pub fn from_departure(minutes: Int) -> Text {
   "{minutes.abs().with_noun("minute", "minutes")} {side} the booked departure"
 }
 
+pub fn listed(names: [Text]) -> Text {
+  if names.size < 2 { return names.join("") }
+  "{names[..names.size - 1].join(", ")} and {names[names.size - 1]}"
+}
+
 pub fn hour(when: When) -> Text {
   "{(when.minute / 60).zero_pad(2)}:{(when.minute % 60).zero_pad(2)}"
 }
@@ -57,4 +62,5 @@ pub fn in_full(when: When) -> Text {
 
 expect [0, 5, 250_00, 1086_30].map(money) == ["$0", "$0.05", "$250", "$1,086.30"]
 expect [0, -5, 540, 61].map(lateness) == ["on time", "5 min early", "9 h late", "1 h 1 min late"]
+expect listed(["Oslo", "Bern", "Rome"]) == "Oslo, Bern and Rome"
 expect in_full(When { day: 0, minute: 65, offset: -210 }) == "01:05 on Thu 1 Jan 1970 (UTC−3:30)"

@@ -4,10 +4,10 @@ import ../rules/blame
 import ../rules/charter
 import ../rules/claims { Claim, Settlement }
 import ../rules/compensation { Award }
-import ../rules/journey { Leg, UnbookedStop, booked_layover, time_to_change }
+import ../rules/journey { Leg, UnbookedStop, booked_layover, booked_position, time_to_change }
 import ../rules/receipts { Ruling }
 import ./figures { from_departure, in_full, money, span }
-import ./story { given_reason }
+import ./story { given_reason, skipped_stops }
 
 pub fn write_letter(answers: Trip, settled: Settlement, made: Claim) -> Text {
   references = settled.bookings_behind(made)
@@ -18,7 +18,7 @@ pub fn write_letter(answers: Trip, settled: Settlement, made: Claim) -> Text {
   ]
 
   for index in settled.legs_behind(made) {
-    paragraphs.push(account(answers.legs[index], settled, index))
+    paragraphs.push(account(answers.legs[booked_position(settled.legs, index)], settled, index))
   }
 
   if settled.owed_in(made) > 0 { paragraphs.push(demand(answers, settled, made)) }
@@ -42,8 +42,10 @@ fn account(given: LegAnswers, settled: Settlement, index: Size) -> Text {
     "{leg.carrier} {given.service.trim()}"
   }
 
+  (to, due_in) =
+    (leg.skipped.first()?.name else leg.to, leg.skipped.first()?.due_in else leg.due_in)
   var text = "{name} was due to leave {leg.from} at {in_full(leg.due_out)}"
-  text += " and to reach {leg.to} at {in_full(leg.due_in)}. {what_happened(settled, index)}"
+  text += " and to reach {to} at {in_full(due_in)}. {what_happened(settled, index)}"
   if leg.is_given_up {
     when = if leg.left is some(left) { " at {in_full(left)}" } else { "" }
     return "{text} I gave up the journey in {leg.from}{when}."
@@ -54,9 +56,17 @@ fn account(given: LegAnswers, settled: Settlement, index: Size) -> Text {
   }
 
   if leg.left is some(left) { text += " I left at {in_full(left)}." }
+  if not leg.skipped.is_empty() {
+    text += " I skipped {skipped_stops(leg)} to go to {leg.to}, where I was due at {in_full(leg.due_in)}."
+  }
+
+  if leg.gives_up_booking() {
+    text += " That's past the end of this booking, so I gave it up as I left."
+  }
+
   for stop in leg.stops { text += tell_stop(stop) }
   if leg.arrived is some(arrived) {
-    there = if leg.stops.is_empty() { "" } else { " in {leg.to}" }
+    there = if leg.stops.is_empty() and leg.skipped.is_empty() { "" } else { " in {leg.to}" }
     text += " I arrived{there} at {in_full(arrived)}."
   }
 

@@ -1,20 +1,18 @@
 // Says what the charter allows at a stop, and why a receipt is or isn't claimed.
-import ../rules/blame
 import ../rules/claims { Settlement }
 import ../rules/journey { Stop }
-import ../rules/receipts { Refusal, Ruling }
+import ../rules/receipts { Refusal, Ruling, answerable_at }
 import ../rules/waits { Expense, forced_wait }
 import ./figures { money, span }
-import ./story { deciding_fact }
+import ./story { deciding_fact_at }
 
 pub fn explain_ruling(ruling: Ruling, settled: Settlement) -> Text {
   match ruling.verdict {
     :covered(source, amount) if amount < ruling.receipt.amount =>
       "{settled.legs[source].carrier}, up to the allowance"
     :covered(source, _) => settled.legs[source].carrier
-    :refused(:nobody_answers)
-      if ruling.receipt.stop.leg() is some(index) and deciding_fact(settled, index) is some(fact) =>
-        "Not known until you say {fact}"
+    :refused(:nobody_answers) if deciding_fact_at(settled, ruling.receipt.stop) is some(fact) =>
+      "Not known until you say {fact}"
     :refused(refusal) => explain_refusal(refusal, ruling.receipt.kind)
   }
 }
@@ -36,16 +34,17 @@ table explain_refusal(refusal: Refusal, kind: Expense) -> Str {
 
 // Returns none if the traveler wasn't held up at this stop.
 pub fn explain_allowance(settled: Settlement, stop: Stop) -> Text? {
-  index = try stop.leg()
   wait = try forced_wait(settled.legs, stop)
   if wait.minutes() == 0 { return none }
 
   held = "Held up {span(wait.minutes())}"
   (meals, lodging) = (wait.allowance(:meal), wait.allowance(:lodging))
   if meals == 0 { return "{held}, which is too short for meals." }
-  if deciding_fact(settled, index) is some(fact) { return "{held}. Who answers depends on {fact}." }
+  if deciding_fact_at(settled, stop) is some(fact) {
+    return "{held}. Who answers depends on {fact}."
+  }
 
-  source = blame.answerable(settled.legs, index, settled.terms)
+  source = answerable_at(settled.legs, stop, settled.terms)
     else return "{held}, but no carrier answers for it."
   for_lodging = if lodging > 0 { " and {money(lodging)} for lodging" } else { "" }
   "{held}. {settled.legs[source].carrier} owes up to {money(meals)} for meals{for_lodging}."

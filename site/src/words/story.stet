@@ -5,8 +5,8 @@ import ../rules/claims { Settlement }
 import ../rules/clock { elapsed }
 import ../rules/compensation
 import ../rules/giving_up
-import ../rules/journey { Leg, UnbookedStop, booked_layover, time_to_change }
-import ./figures { from_departure, lateness, money, span }
+import ../rules/journey { Leg, Stop, UnbookedStop, booked_layover, time_to_change }
+import ./figures { from_departure, lateness, listed, money, span }
 
 pub fn headline(legs: [Leg], terms: Charter) -> Text {
   last = legs.last() else return "There's no journey yet."
@@ -34,7 +34,7 @@ fn trouble(leg: Leg, miss: Miss?) -> Text {
     :bumped => "{leg.carrier}'s overbooking in {leg.from}"
     :missed if miss == :sold_too_tight => "the connection in {leg.from}, which was sold too tight"
     :missed => "the missed departure in {leg.from}"
-    :delayed if leg.is_given_up => "{leg.carrier}'s delay in {leg.from}"
+    :delayed if leg.is_given_up or not leg.skipped.is_empty() => "{leg.carrier}'s delay in {leg.from}"
     :delayed | :on_time | :unanswered =>
       "{leg.carrier}'s {span(leg.minutes_late() else 0)} delay into {leg.to}"
   }
@@ -52,6 +52,7 @@ pub fn tell_leg(settled: Settlement, index: Size) -> Text {
   }
 
   if leg.is_given_up { return "{opening} You gave up in {leg.from}." }
+  if not leg.skipped.is_empty() { opening += " You skipped {skipped_stops(leg)}." }
   for stop in leg.stops { opening += tell_stop(stop) }
 
   minutes = leg.minutes_late() else return "{opening} It isn't known when you arrived."
@@ -60,6 +61,8 @@ pub fn tell_leg(settled: Settlement, index: Size) -> Text {
     + tell_clock_change(leg)
     + tell_absorption(settled.legs, index)
 }
+
+pub fn skipped_stops(leg: Leg) -> Text { listed(leg.skipped.map(stop => stop.name)) }
 
 fn tell_stop(stop: UnbookedStop) -> Text {
   stopped = " You stopped in {stop.label()}"
@@ -130,6 +133,8 @@ fn conclusion(miss: Miss?, inbound: Leg) -> Text {
     :sold_too_tight => "So you missed it because the connection was sold too tight."
     :no_show => "So no carrier answers for your missing it."
     :unexplained => "You missed it."
+    :own_way => "But you had given up the booking from {inbound.from}, so no carrier answers for your missing it."
+    :way_unsure => "No carrier is charged for that while it isn't sure {extent_of_booking(inbound)}."
     :booking_unsure => "No carrier is charged for that while it isn't sure how it was booked."
   }
 }
@@ -137,7 +142,15 @@ fn conclusion(miss: Miss?, inbound: Leg) -> Text {
 // What's owed for the booking that ends with the leg at `end`, and why.
 pub fn tell_booking(settled: Settlement, end: Size) -> Text {
   legs = settled.legs
-  if legs[end].gives_up_booking() { return tell_giving_up(settled, end) }
+  if legs[end].is_given_up { return tell_giving_up(settled, end) }
+  if legs[end].gives_up_booking() {
+    return "{legs[end].to} is past the end of this booking. {tell_giving_up(settled, end)}"
+      + " Nobody answers for any stops or lateness on the way there."
+  }
+
+  if legs[end].is_booking_in_doubt() and blame.answerable(legs, end, settled.terms) is not none {
+    return "What's owed depends on {extent_of_booking(legs[end])}."
+  }
 
   minutes =
     legs[end].minutes_late() else return "Compensation depends on when you reached {legs[end].to}."
@@ -208,6 +221,23 @@ pub fn deciding_fact(settled: Settlement, index: Size) -> Text? {
   match try blame.miss(settled.legs, source, settled.terms) {
     :unexplained => "when you reached {settled.legs[source].from}"
     :booking_unsure => "how you bought the leg from {settled.legs[source].from}"
-    :knock_on | :separate_booking | :sold_too_tight | :no_show => none
+    :way_unsure => extent_of_booking(settled.legs[source - 1])
+    :knock_on | :separate_booking | :sold_too_tight | :no_show | :own_way => none
   }
 }
+
+// The same, for a wait at this stop.
+pub fn deciding_fact_at(settled: Settlement, stop: Stop) -> Text? {
+  index = try stop.leg()
+  leg = settled.legs[index]
+  if stop is :unbooked(_, _) {
+    if leg.gives_up_booking() { return none }
+    if leg.is_booking_in_doubt() and blame.answerable(settled.legs, index, settled.terms) is not none {
+      return extent_of_booking(leg)
+    }
+  }
+
+  deciding_fact(settled, index)
+}
+
+fn extent_of_booking(leg: Leg) -> Text { "whether your booking from {leg.from} went as far as {leg.to}" }
