@@ -3,7 +3,7 @@
 import unicode
 import ../rules/claims { Settlement }
 import ../rules/clock { When, elapsed }
-import ../rules/journey { Leg, UnbookedStop }
+import ../rules/journey { Leg, UnbookedStop, join }
 import ../rules/receipts { Receipt }
 import ./places
 import ./stamps { Stamp, Unclear }
@@ -19,6 +19,7 @@ pub table Field | label: Str                  | is_booked: Bool {
   due_in        | "when it was due to arrive" | true
   carrier       | "the carrier"               | true
   fate          | "what happened"             | false
+  skipped_to    | "where you went instead"    | false
   left          | "when you left"             | false
   gave_up       | "when you gave up"          | false
   arrived       | "when you arrived"          | false
@@ -53,11 +54,11 @@ pub fn read_trip(answers: Trip) -> Reading {
   }
 
   var reading = read_tickets(answers)
-  for position in answers.route() {
-    if position >= reading.booked.size { break }
-    given = answers.legs[position]
-    var leg = copy reading.booked[position]
-    reading.read_outcome(given, edit leg)
+  for stretch in answers.route() {
+    if stretch.last >= reading.booked.size { break }
+    given = answers.legs[stretch.first]
+    var leg = join(reading.booked, stretch.first, stretch.last)
+    reading.read_outcome(given, answers.legs[stretch.last].to, edit leg)
     reading.check_order(given.id, leg)
     reading.check_stops(given, leg)
     if may_be_early(leg) { reading.check_confirmed(given, leg) }
@@ -201,7 +202,7 @@ fn Reading.read_time(edit self, id: Int, field: Field, entered: Stamp, place: Pl
   }
 }
 
-fn Reading.read_outcome(edit self, given: LegAnswers, edit leg: Leg) {
+fn Reading.read_outcome(edit self, given: LegAnswers, end: Place, edit leg: Leg) {
   (leg.fate, leg.reason) = (given.fate, given.reason)
   match given.fate {
     :unanswered => {}
@@ -210,9 +211,13 @@ fn Reading.read_outcome(edit self, given: LegAnswers, edit leg: Leg) {
       leg.left = @read_time(given.id, :gave_up, given.gave_up, given.from)
       (leg.is_given_up, leg.fare) = (true, given.fare)
     }
+    _ if given.is_skipping() and leg.skipped.is_empty() =>
+      @report(given.id, :skipped_to, "That place is no longer in the booked journey. Choose again.")
     :delayed | :canceled | :bumped | :missed => {
       leg.left = @read_time(given.id, :left, given.left, given.from)
-      leg.arrived = @read_time(given.id, :arrived, given.arrived, given.to)
+      arrived = if given.is_skipping() { given.rejoined } else { given.arrived }
+      leg.arrived = @read_time(given.id, :arrived, arrived, end)
+      if not leg.keeps_booking() { leg.fare = given.fare }
       for stop in given.stops { leg.stops.push(@read_stop(stop)) }
     }
   }

@@ -27,10 +27,11 @@ pub data StopAnswers {
 pub StopAnswers is Json
 
 // What the traveler did about a disrupted leg.
-pub type Course = went_on | gave_up
+pub type Course = went_on | skipped | gave_up
 pub Course is Json
 
-// Each course has its own times, so that trying another wipes none out.
+// Each course has its own times, so that trying another wipes none out. `skipped_to` is the id of
+// the last leg that was skipped, and `rejoined` is when the traveler reached its end.
 pub data LegAnswers {
   key id: Int,
   carrier: Text = "",
@@ -49,6 +50,8 @@ pub data LegAnswers {
   confirmed: Confirmed? = none,
   stops: List<StopAnswers> = [],
   course: Course = :went_on,
+  skipped_to: Int? = none,
+  rejoined: Stamp = Stamp {},
   gave_up: Stamp = Stamp {},
   fare: Cents? = none,
 }
@@ -110,15 +113,28 @@ pub fn LegAnswers.is_given_up(self) -> Bool { @fate.is_disrupted() and @course =
 
 pub fn LegAnswers.makes_its_stops(self) -> Bool { @fate.is_disrupted() and @course != :gave_up }
 
-// The positions of the legs that the traveler took or waited for.
-pub fn Trip.route(self) -> List<Size> {
-  var positions = List<Size>()
-  for position, leg in @legs {
-    positions.push(position)
-    if leg.is_given_up() { break }
+pub fn LegAnswers.is_skipping(self) -> Bool { @fate.is_disrupted() and @course == :skipped }
+
+// The position of the leg that this one was said to skip to, unless that's been removed since.
+pub fn Trip.last_skipped(self, at: Size) -> Size? {
+  last = try @position_of(@legs[at].skipped_to)
+  if last > at { last } else { none }
+}
+
+// The traveler set out on the leg at `first`, and skipped any others as far as `last`.
+pub data Stretch { first: Size, last: Size }
+
+// The stretches that the traveler took or waited for.
+pub fn Trip.route(self) -> List<Stretch> {
+  var stretches = List<Stretch>(), first: Size = 0
+  while first < @legs.size {
+    last = if @legs[first].is_skipping() { @last_skipped(first) else first } else { first }
+    stretches.push(Stretch { first, last })
+    if @legs[first].is_given_up() { break }
+    first = last + 1
   }
 
-  positions
+  stretches
 }
 
 // The position of the leg that leaves the stop with this id, or that made that stop on its way.
@@ -130,7 +146,7 @@ fn Trip.leg_through(self, id: Int?) -> Size? {
 pub fn Trip.find_stop(self, id: Int?) -> Stop {
   if id is none { return :unknown }
   at = @leg_through(id) else return :removed
-  index = @route().find(at) else return :never_reached
+  index = @route().find_where(stretch => stretch.first == at) else return :never_reached
   position = @legs[at].stops.find_where(stop => stop.id == id) else return :booked(index)
   if @legs[at].makes_its_stops() { :unbooked(index, position) } else { :never_reached }
 }
@@ -173,6 +189,26 @@ pub fn Trip.remove_leg(edit self, id: Int) {
     @legs[at].link = removed.link
     if not removed.reference.is_blank() { @legs[at].reference = removed.reference }
   }
+}
+
+// A skip goes as far as was said before, or else past just the next stop.
+pub fn Trip.set_course(edit self, leg_id: Int, course: Course) {
+  at = @position_of(leg_id) else return
+  last = @last_skipped(at) else (at + 1)
+  match course {
+    :went_on => @legs[at].course = :went_on
+    :skipped => if last < @legs.size { @skip_to(leg_id, @legs[last].id) }
+    :gave_up => @legs[at].give_up()
+  }
+}
+
+// Until the arrival has a time, its date is the one that was booked there.
+pub fn Trip.skip_to(edit self, leg_id: Int, last_id: Int?) {
+  (some(at), some(last)) = (@position_of(leg_id), @position_of(last_id)) else return
+  day = @legs[last].due_in.date
+  edit leg = @legs[at]
+  if leg.rejoined.time is none and leg.skipped_to != last_id { leg.rejoined.date = day }
+  (leg.course, leg.skipped_to) = (:skipped, last_id)
 }
 
 // A new stop begins on the day that the traveler left the place before it.
@@ -229,6 +265,7 @@ pub fn LegAnswers.set_due_out(edit self, entered: Stamp) {
 
 pub fn LegAnswers.set_left(edit self, entered: Stamp) {
   if @arrived.time is none and @arrived.date == @left.date { @arrived.date = entered.date }
+  if @rejoined.time is none and @rejoined.date == @left.date { @rejoined.date = entered.date }
   @left = entered
 }
 
@@ -263,7 +300,7 @@ pub fn LegAnswers.set_fate(edit self, fate: Fate) {
   if @arrived.date is none { @arrived.date = @due_in.date }
 }
 
-pub fn LegAnswers.give_up(edit self) {
+fn LegAnswers.give_up(edit self) {
   // It may fill in a blank date, and changes no other answer.
   claim self == LegAnswers {
     ..old self,

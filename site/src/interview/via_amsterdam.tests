@@ -73,3 +73,20 @@ pub fn with_lunch(take answers: Trip) -> Trip {
   pay(edit answers, 20_00, 1, "11:30")
   answers
 }
+
+// Thistle is canceled for a technical fault, and the traveler has lunch and skips Amsterdam.
+pub fn straight_to_rome(take booked: Trip, left: Str, arrived: Str) -> Trip {
+  disrupt(edit booked.legs[0], :canceled, left, "", reason: :technical)
+  booked.set_course(1, :skipped)
+  booked.legs[0].rejoined = at(arrived)
+  with_lunch(booked)
+}
+
+pub fn booked_on_to_athens() -> Trip {
+  var answers = booked_on_at("13:00", "15:15")
+  answers.insert_leg(2)
+  edit aegis = answers.legs[2]
+  (aegis.carrier, aegis.link, aegis.to) = ("Aegis", :together, place("Athens"))
+  (aegis.due_out, aegis.due_in) = (at("17:00"), at("20:00"))
+  answers
+}

@@ -87,23 +87,37 @@ pub fn Leg.is_late(self) -> Bool { (@minutes_late() else 0) > 0 }
 pub fn Leg.minutes_overdue(self) -> Int? { elapsed(@due_out, try @left) }
 
 // Skipping past the end of a booking counts as giving it up.
-pub fn Leg.gives_up_booking(self) -> Bool { @is_given_up or @skipped.any(stop => stop.link == :separate) }
+pub fn Leg.gives_up_booking(self) -> Bool {
+  @is_given_up or @skipped.any(stop => stop.link == :separate)
+}
 
 // While it isn't sure how a skipped leg was bought, a booking is neither kept nor given up.
-pub fn Leg.keeps_booking(self) -> Bool { not @is_given_up and @skipped.all(stop => stop.link == :together) }
+pub fn Leg.keeps_booking(self) -> Bool {
+  not @is_given_up and @skipped.all(stop => stop.link == :together)
+}
 
 pub fn Leg.is_booking_in_doubt(self) -> Bool { not @keeps_booking() and not @gives_up_booking() }
 
 // Makes one leg of the booked legs from `first` to `last`, which skips the stops between them.
 pub fn join(booked: [Leg], first: Size, last: Size) -> Leg {
   require first <= last < booked.size
-  claim result == Leg { ..booked[first], to: booked[last].to, due_in: booked[last].due_in, skipped: result.skipped }
+  claim result == Leg {
+    ..booked[first],
+    to: booked[last].to,
+    due_in: booked[last].due_in,
+    skipped: result.skipped,
+  }
+
   claim result.skipped.size == last - first
   claim every i, stop in result.skipped { stop.link == booked[first + i + 1].link }
 
   var skipped = List<SkippedStop>()
   for at in first..last {
-    skipped.push(SkippedStop { name: booked[at].to, due_in: booked[at].due_in, link: booked[at + 1].link })
+    skipped.push(SkippedStop {
+      name: booked[at].to,
+      due_in: booked[at].due_in,
+      link: booked[at + 1].link,
+    })
   }
 
   Leg { ..booked[first], to: booked[last].to, due_in: booked[last].due_in, skipped }

@@ -2,7 +2,7 @@
 import ../rules/blame
 import ../rules/charter
 import ../rules/claims { Settlement }
-import ../rules/journey { Leg, booked_layover, bookings }
+import ../rules/journey { Leg, booked_layover, booked_position, bookings, departures }
 import ../saved
 import ../words/story
 import ./chart { Chart }
@@ -14,8 +14,8 @@ pub view FindingsStep(settled: Settlement) {
     <Chart answers={saved.answers} legs={settled.legs}/>
   </section>
   <div class="bookings">
-    for number, booking in bookings(settled.legs) key number {
-      <Booking settled={settled} number={number + 1} first={booking.0} last={booking.1}/>
+    for booking in bookings(settled.legs) key booking.0 {
+      <Booking settled={settled} first={booking.0} last={booking.1}/>
     }
   </div>
   if may_want_guarantee(settled.legs) { <GuaranteeSwitch/> }
@@ -32,12 +32,17 @@ fn may_want_guarantee(legs: [Leg]) -> Bool {
   false
 }
 
-view Booking(settled: Settlement, number: Int, first: Size, last: Size) {
+view Booking(settled: Settlement, first: Size, last: Size) {
   decisive = blame.decisive_leg(settled.legs, settled.terms)
+
+  // A booking that was skipped altogether still has its number.
+  number = 1 + departures(settled.legs)[1..booked_position(settled.legs, first) + 1]
+    .count(booked => booked.link != :together)
 
   <section class="ticket booking">
     <header>
       <h3>"{settled.legs[first].from} → {settled.legs[last].to}"</h3>
+      if settled.legs[last].is_given_up { <span class="muted">"given up"</span> }
       <span class="muted end">"Booking {number}"</span>
     </header>
     <ol class="chain">
@@ -45,7 +50,7 @@ view Booking(settled: Settlement, number: Int, first: Size, last: Size) {
         leg = settled.legs[index]
         <li class.decisive={index >= (decisive else settled.legs.size)}>
           <h4>
-            "{leg.carrier} to {leg.to}"
+            "{leg.carrier} to {leg.skipped.first()?.name else leg.to}"
             if decisive == index { <span class="badge warning">"This one mattered"</span> }
           </h4>
           <p>{story.tell_leg(settled, index)}</p>

@@ -1,5 +1,6 @@
 // The second step asks what became of each leg, and what reason was given.
-import ../interview/trip { Course, LegAnswers }
+import ../interview/stamps { Stamp }
+import ../interview/trip { Course, LegAnswers, Place }
 import ../rules/charter { Cents, Reason }
 import ../rules/journey { Fate, Leg, time_to_change }
 import ../saved
@@ -24,7 +25,7 @@ pub view HappenedStep() {
   route = saved.answers.route()
 
   for position, leg in saved.answers.legs {
-    index = route.find_where(taken => taken == position)
+    index = route.find_where(stretch => stretch.first == position)
     <article class="ticket" id="leg-{position + 1}" aria-label="Leg {position + 1}" tabindex="-1">
       <Recap given={leg} position={position} index={index}/>
       if index is some(on_route) {
@@ -58,7 +59,16 @@ view Outcome(leg: LegAnswers, position: Size, index: Size) {
   if leg.fate.is_disrupted() {
     <Explanation leg={leg}/>
     <CourseChoice leg={leg}/>
-    if leg.is_given_up() { <GivingUp leg={leg}/> } else { <RealTimes leg={leg}/> }
+    match leg.course {
+      :went_on => <RealTimes
+        leg={leg}
+        end={leg.to}
+        arrived={leg.arrived}
+        on.arrive={saved.change_leg(leg.id, it => it.arrived = value)}
+      />
+      :skipped => <Skipping leg={leg} position={position} index={index}/>
+      :gave_up => <GivingUp leg={leg}/>
+    }
     <ConfirmDates id={leg.id} position={position} index={index}/>
     if leg.makes_its_stops() { <UnbookedStops leg={leg}/> }
   }
@@ -74,6 +84,7 @@ view Recap(given: LegAnswers, position: Size, index: Size?) {
       if index is some(at) and legs.get(at)?.minutes_late() is some(minutes) {
         <span class="badge end" class.warning={minutes > 0} class.success={minutes <= 0}>
           {figures.lateness(minutes)}
+          if not legs[at].skipped.is_empty() { " into {legs[at].to}" }
         </span>
       }
       <p class="schedule muted">
@@ -123,27 +134,53 @@ view Explanation(leg: LegAnswers) {
 
 table course_label(course: Course) -> Str {
   :went_on => "Went on to the next stop"
+  :skipped => "Skipped a booked stop"
   :gave_up => "Gave up the trip"
 }
 
 view CourseChoice(leg: LegAnswers) {
-  fn choose(course: Course) {
-    match course {
-      :went_on => saved.change_leg(leg.id, it => it.course = :went_on)
-      :gave_up => saved.change_leg(leg.id, it => it.give_up())
-    }
-  }
+  is_last = saved.answers.legs.last()?.id == leg.id
 
   <fieldset class="stamp-field course">
     <legend>"What did you do then?"</legend>
     <div class="choices">
       for course in Course.all {
-        <Choice is_chosen={leg.course == course} on.click={choose(course)}>
+        if course == :skipped and is_last and not leg.is_skipping() { continue }
+        <Choice
+          is_chosen={leg.course == course}
+          on.click={saved.change(it => it.set_course(leg.id, course))}
+        >
           {course_label(course)}
         </Choice>
       }
     </div>
   </fieldset>
+}
+
+view Skipping(leg: LegAnswers, position: Size, index: Size) {
+  <div class="pair">
+    <label>
+      "Where did you go instead?"
+      <select value={leg.skipped_to} on.change={saved.change(it => it.skip_to(leg.id, value))}>
+        for later, other in saved.answers.legs {
+          if later > position {
+            <option value="{other.id}">"{other.to.label()} (end of leg {later + 1})"</option>
+          }
+        }
+      </select>
+    </label>
+    if saved.journey.legs.get(index)?.keeps_booking() == false { <FareField leg={leg}/> }
+  </div>
+  if saved.answers.last_skipped(position) is some(last) {
+    <RealTimes
+      leg={leg}
+      end={saved.answers.legs[last].to}
+      arrived={leg.rejoined}
+      on.arrive={saved.change_leg(leg.id, it => it.rejoined = value)}
+    />
+  } else if saved.journey.mistake_in(leg.id, :skipped_to) is some(message) {
+    <p class="mistake" role="alert">{message}</p>
+  }
 }
 
 view GivingUp(leg: LegAnswers) {
@@ -173,7 +210,7 @@ view FareField(leg: LegAnswers) {
   </label>
 }
 
-view RealTimes(leg: LegAnswers) {
+view RealTimes(leg: LegAnswers, end: Place, arrived: Stamp, on.arrive: Stamp) {
   <div class="pair">
     <div class="from">
       <StampField
@@ -186,11 +223,11 @@ view RealTimes(leg: LegAnswers) {
     </div>
     <div class="to">
       <StampField
-        label="When you reached {leg.to.label()}"
-        stamp={leg.arrived}
-        zone={leg.to.zone}
+        label="When you reached {end.label()}"
+        stamp={arrived}
+        zone={end.zone}
         mistake={saved.journey.mistake_in(leg.id, :arrived)}
-        on.change={saved.change_leg(leg.id, it => it.arrived = value)}
+        on.change={on.arrive(value)}
       />
     </div>
   </div>

@@ -34,7 +34,8 @@ fn trouble(leg: Leg, miss: Miss?) -> Text {
     :bumped => "{leg.carrier}'s overbooking in {leg.from}"
     :missed if miss == :sold_too_tight => "the connection in {leg.from}, which was sold too tight"
     :missed => "the missed departure in {leg.from}"
-    :delayed if leg.is_given_up or not leg.skipped.is_empty() => "{leg.carrier}'s delay in {leg.from}"
+    :delayed if leg.is_given_up or not leg.skipped.is_empty() =>
+      "{leg.carrier}'s delay in {leg.from}"
     :delayed | :on_time | :unanswered =>
       "{leg.carrier}'s {span(leg.minutes_late() else 0)} delay into {leg.to}"
   }
@@ -134,7 +135,8 @@ fn conclusion(miss: Miss?, inbound: Leg) -> Text {
     :no_show => "So no carrier answers for your missing it."
     :unexplained => "You missed it."
     :own_way => "But you had given up the booking from {inbound.from}, so no carrier answers for your missing it."
-    :way_unsure => "No carrier is charged for that while it isn't sure {extent_of_booking(inbound)}."
+    :way_unsure =>
+      "No carrier is charged for that while it isn't sure {extent_of_booking(inbound)}."
     :booking_unsure => "No carrier is charged for that while it isn't sure how it was booked."
   }
 }
@@ -232,7 +234,8 @@ pub fn deciding_fact_at(settled: Settlement, stop: Stop) -> Text? {
   leg = settled.legs[index]
   if stop is :unbooked(_, _) {
     if leg.gives_up_booking() { return none }
-    if leg.is_booking_in_doubt() and blame.answerable(settled.legs, index, settled.terms) is not none {
+    if leg.is_booking_in_doubt()
+        and blame.answerable(settled.legs, index, settled.terms) is not none {
       return extent_of_booking(leg)
     }
   }
@@ -240,4 +243,6 @@ pub fn deciding_fact_at(settled: Settlement, stop: Stop) -> Text? {
   deciding_fact(settled, index)
 }
 
-fn extent_of_booking(leg: Leg) -> Text { "whether your booking from {leg.from} went as far as {leg.to}" }
+fn extent_of_booking(leg: Leg) -> Text {
+  "whether your booking from {leg.from} went as far as {leg.to}"
+}
