@@ -123,6 +123,20 @@ test "skipping past the end of a booking gives it up, with the guarantee or with
     .contains("past the end of this booking, so I gave it up as I left")
 }
 
+test "while a skip turns on “Not sure”, only the receipts from before it are demanded" {
+  tab = open_trip(past_amsterdam(:unsure, "18:00", "22:15"), "findings")
+  expect tab.texts(css(".outcome"))
+    == ["What's owed depends on whether your booking from Edinburgh went as far as Rome."]
+  expect claims_shown(tab) == ["Thistle", "$20"]
+  expect tab.texts(css(".claim .facts b, .claim .facts small")) == [
+    "Were the legs into and out of Amsterdam on one booking?",
+    "You could claim $270 in all if they were, and $740 if they weren't.",
+  ]
+  tab.click(css(".facts button"))
+  choose(tab, "#link-2", "One booking")
+  expect claims_shown(tab) == ["Thistle", "$270"]
+}
+
 test "a letter about a later leg cites its own booking, though that began with a skipped leg" {
   var answers = straight_to_rome(booked_on_to_athens(), "12:30", "16:00")
   (answers.legs[1].link, answers.legs[2].service) = (:separate, "AE 3")

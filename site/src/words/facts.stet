@@ -2,7 +2,8 @@
 import ../interview/trip { Trip }
 import ../rules/blame
 import ../rules/claims { Claim, Settlement, payer, settle }
-import ../rules/journey { Leg, Link, UnbookedStop, booked_position, departures }
+import ../rules/giving_up
+import ../rules/journey { Departure, Leg, Link, UnbookedStop, booked_position, departures }
 import ../steps { Step }
 import ./figures { money }
 
@@ -12,9 +13,9 @@ pub data Fact { question: Text, why: Text, carrier: Text?, step: Step, leg: Size
 
 pub fn still_needed(answers: Trip, settled: Settlement) -> List<Fact> {
   var facts = List<Fact>()
-  for index in 0..settled.legs.size {
-    if about_link(settled, index) is some(fact) { facts.push(fact) }
-    facts += about_outcome(settled, index)
+  for position, asked in departures(settled.legs) {
+    if position > 0 and about_link(settled, asked) is some(fact) { facts.push(fact) }
+    if asked.skipped is none { facts += about_outcome(settled, asked.leg) }
   }
 
   for made in settled.claims {
@@ -27,38 +28,54 @@ pub fn still_needed(answers: Trip, settled: Settlement) -> List<Fact> {
 // The link is asked about only if some answer to it would change the claims. A delay may have to
 // pass through several unsure links before it earns anything, so it's tried with those answered
 // too.
-fn about_link(settled: Settlement, index: Size) -> Fact? {
-  if index == 0 or settled.legs[index].link != :unsure { return none }
-  weigh_link(settled, index, is_supposed: false)
-    else weigh_link(
-      supposing_others_protect(settled, index, settled.legs.size),
-      index,
-      is_supposed: true,
-    )
-    else weigh_shorter_bookings(settled, index)
+fn about_link(settled: Settlement, asked: Departure) -> Fact? {
+  if asked.link != :unsure { return none }
+  if asked.skipped is not none
+      and settled.legs[asked.leg].skipped.count(stop => stop.link == :unsure) > 1 {
+    if weigh_link(supposing_rest_of_skip(settled, asked), asked, is_supposed: true) is some(fact) {
+      return fact
+    }
+  }
+
+  weigh_link(settled, asked, is_supposed: false)
+    else weigh_link(supposing_others_protect(settled, asked, none), asked, is_supposed: true)
+    else weigh_shorter_bookings(settled, asked)
 }
 
 // A canceled leg may begin a booking of its own, whose claim needs it to end at a later unsure
 // link.
-fn weigh_shorter_bookings(settled: Settlement, index: Size) -> Fact? {
-  if settled.legs[index].fate != :canceled or not turns_on_link(settled, index) { return none }
-  for end in index + 1..settled.legs.size {
-    if not turns_on_link(settled, end) { continue }
-    supposed = supposing_others_protect(settled, index, end)
-    if weigh_link(supposed, index, is_supposed: true) is some(fact) { return fact }
+fn weigh_shorter_bookings(settled: Settlement, asked: Departure) -> Fact? {
+  if asked.skipped is not none or settled.legs[asked.leg].fate != :canceled { return none }
+  if not turns_on_link(settled, asked) { return none }
+
+  for end in departures(settled.legs) {
+    if end.leg < asked.leg or end == asked or not turns_on_link(settled, end) { continue }
+    var supposed = supposing_others_protect(settled, asked, end)
+
+    // An unsure skip has no award, not even an open one.
+    if end.skipped is not none { supposed = supposing(supposed, [end], :separate) }
+    if weigh_link(supposed, asked, is_supposed: true) is some(fact) { return fact }
   }
 
   none
 }
 
-fn turns_on_link(settled: Settlement, index: Size) -> Bool {
-  blame.miss(settled.legs, index, settled.terms) == :booking_unsure
+fn turns_on_link(settled: Settlement, asked: Departure) -> Bool {
+  if asked.skipped is none {
+    blame.miss(settled.legs, asked.leg, settled.terms) == :booking_unsure
+  } else {
+    asked.link == :unsure and settled.legs[asked.leg].is_booking_in_doubt()
+  }
 }
 
-fn weigh_link(settled: Settlement, index: Size, is_supposed: Bool) -> Fact? {
+fn weigh_link(settled: Settlement, asked: Departure, is_supposed: Bool) -> Fact? {
   (together, separate) =
-    (supposing(settled, index, :together), supposing(settled, index, :separate))
-  if together.claims == settled.claims and separate.claims == settled.claims { return none }
+    (supposing(settled, [asked], :together), supposing(settled, [asked], :separate))
+  if together.claims == settled.claims
+      and separate.claims == settled.claims
+      and blank_refunds(together) == blank_refunds(separate) {
+    return none
+  }
 
   var why = "You could claim {at_best(together)} in all if they were, and {at_best(separate)} if they weren't."
   if is_supposed or together.unconfirmed() > 0 or separate.unconfirmed() > 0 {
@@ -66,30 +83,62 @@ fn weigh_link(settled: Settlement, index: Size, is_supposed: Bool) -> Fact? {
   }
 
   Fact {
-    question: "Were the legs into and out of {settled.legs[index].from} on one booking?",
+    question: "Were the legs into and out of {asked.place} on one booking?",
     why,
-    carrier: carrier_behind(settled, index - 1),
+    carrier: carrier_behind(settled, if asked.skipped is none { asked.leg - 1 } else { asked.leg }),
     step: :booked,
-    leg: booked_position(settled.legs, index) - 1,
+    // It's asked below the booked leg into that place.
+    leg: booked_position(settled.legs, asked.leg) + (asked.skipped else -1),
   }
 }
 
-fn at_best(settled: Settlement) -> Text { money(settled.owed() + settled.unconfirmed()) }
+fn at_best(settled: Settlement) -> Text {
+  sum = money(settled.owed() + settled.unconfirmed())
+  if blank_refunds(settled) > 0 { "{sum} plus the unused fare" } else { sum }
+}
 
-// Every other miss before `end` that turns on an unsure link is put on one booking, which protects
+// How many refunds are waiting only for their fares.
+fn blank_refunds(settled: Settlement) -> Int {
+  var count = 0
+  for end, leg in settled.legs {
+    if leg.fare is none and giving_up.refunder(settled.legs, end, settled.terms) is not none {
+      count += 1
+    }
+  }
+
+  count
+}
+
+// Everything else before `end` that turns on an unsure link is put on one booking, which protects
 // it.
-fn supposing_others_protect(settled: Settlement, index: Size, end: Size) -> Settlement {
-  var legs = copy settled.legs
-  for other in 1..end {
-    if other != index and turns_on_link(settled, other) { legs[other].link = :together }
+fn supposing_others_protect(settled: Settlement, asked: Departure, end: Departure?) -> Settlement {
+  var others = List<Departure>()
+  for other in departures(settled.legs) {
+    if other == end { break }
+    if other != asked and turns_on_link(settled, other) { others.push(other) }
   }
 
-  settle_again(settled, legs)
+  supposing(settled, others, :together)
 }
 
-fn supposing(settled: Settlement, index: Size, link: Link) -> Settlement {
+// A skip is on one booking only if all of its links are.
+fn supposing_rest_of_skip(settled: Settlement, asked: Departure) -> Settlement {
+  rest = departures(settled.legs).filter(
+    other => other != asked
+      and other.leg == asked.leg
+      and other.skipped is not none
+      and other.link == :unsure
+  )
+  supposing(settled, rest, :together)
+}
+
+fn supposing(settled: Settlement, answered: [Departure], link: Link) -> Settlement {
   var legs = copy settled.legs
-  legs[index].link = link
+  for departure in answered {
+    edit leg = legs[departure.leg]
+    if departure.skipped is some(stop) { leg.skipped[stop].link = link } else { leg.link = link }
+  }
+
   settle_again(settled, legs)
 }
 
@@ -119,7 +168,7 @@ fn about_outcome(settled: Settlement, index: Size) -> List<Fact> {
       asked.push(("When did you {verb} {leg.from}?", "{stakes} on how long you waited."))
     }
 
-    if leg.gives_up_booking() and leg.fare is none {
+    if not leg.keeps_booking() and leg.fare is none {
       asked.push(
         ("What was your booking's unused fare from {leg.from}?", "Any refund is for that sum.")
       )

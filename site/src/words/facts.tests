@@ -1,5 +1,5 @@
 import ../interview/trip { LegAnswers }
-import ../rules/fixtures { late, leg, standard }
+import ../rules/fixtures { late, leg, skipping, standard }
 import ../rules/journey { Leg }
 
 // Each question, after the carrier whose claim it's shown with.
@@ -64,4 +64,21 @@ test "a reason is asked for just if compensation rides on it" {
   expect asked([late(leg("A", 0), :bumped, 180, reason: :unknown)]) == []
   expect asked([late(leg("A", 0), :delayed, 180, reason: :unknown)])
     == ["A: Why was the leg from Here delayed?"]
+}
+
+test "a skip over two unsure links gives both totals for each" {
+  told = "You could claim $250 in all if they were, and $700 if they weren't. That depends on other facts too."
+  expect stakes([late(skipping([:unsure, :unsure]), :canceled, 540)]) == [told, told]
+}
+
+test "a skip's unsure link isn't asked about once another is known to be separate" {
+  expect asked([late(skipping([:unsure, :separate]), :canceled, 540)]) == []
+}
+
+test "a skip's unsure link is asked about even if only a blank fare rides on it" {
+  stretch = late(Leg { ..skipping([:unsure]), fare: none }, :canceled, 540, reason: :weather)
+  expect stakes([stretch]) == [
+    "Any refund is for that sum.",
+    "You could claim $0 in all if they were, and $0 plus the unused fare if they weren't.",
+  ]
 }
