@@ -123,6 +123,19 @@ test "skipping past the end of a booking gives it up, with the guarantee or with
     .contains("past the end of this booking, so I gave it up as I left")
 }
 
+test "skipping out of a booking early needs confirming, as giving it up does" {
+  link = each(Link.separate, Link.together)
+  var answers = past_amsterdam(link, "07:59", "12:00")
+  answers.legs[0].fate = :bumped
+  tab = open_trip(answers, "happened")
+  expect tab.has_text(css(".from .mistake"), "well before the booked departure")
+  expect tab.is_visible("The date is right") == (link == :separate)
+  if link == :separate {
+    tab.click("The date is right")
+    expect claims_shown(tab) == ["Thistle", "$370"]
+  }
+}
+
 test "while a skip turns on “Not sure”, only the receipts from before it are demanded" {
   tab = open_trip(past_amsterdam(:unsure, "18:00", "22:15"), "findings")
   expect tab.texts(css(".outcome"))

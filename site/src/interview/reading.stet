@@ -290,8 +290,8 @@ fn end_of_wait(leg: Leg) -> Field {
   if leg.is_given_up { :gave_up } else { :left }
 }
 
-// A canceled service may be replaced by an earlier one, and any may be given up ahead of its time.
-fn may_be_early(leg: Leg) -> Bool { leg.fate == :canceled or leg.is_given_up }
+// A canceled service may be replaced by an earlier one, and any booking may be given up early.
+fn may_be_early(leg: Leg) -> Bool { leg.fate == :canceled or not leg.keeps_booking() }
 
 fn Reading.check_not_early(edit self, id: Int, field: Field, time: When?, leg: Leg) {
   if leg.fate.is_disrupted() and not may_be_early(leg) and is_well_before(time, leg.due_out) {
