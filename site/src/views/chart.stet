@@ -1,43 +1,49 @@
 // Draws the booked journey and the real one on one clock, so that a delay is the gap between them.
+import ../interview/reading { Reading }
 import ../interview/trip { Trip }
-import ../rules/charter { Charter }
-import ../rules/clock { When }
-import ../rules/journey { Leg }
 import ../words/figures
-import ./chart_layout { Scale, nights, scale_for, segments }
+import ./chart_layout { Mark, Scale, Segment, lay_out, nights }
 
 const row_height = 84
 const band_height = 16
 
-fn y_of(stop: Int) -> Int { 20 + stop * row_height }
+fn y_of(row: Int) -> Int { 20 + row * row_height }
 
-pub view Chart(answers: Trip, legs: List<Leg>) {
-  last = legs.last() else return
-  scale = scale_for(legs)
+pub view Chart(answers: Trip, journey: Reading) {
+  if journey.booked.is_empty() { return }
+
+  layout = lay_out(answers, journey)
+  (scale, bottom) = (layout.scale(), y_of(layout.rows.size - 1))
 
   <figure class="chart">
     <ol class="stops">
-      for stop in 0..=legs.size { <StopName legs={legs} stop={stop}/> }
+      for i, row in layout.rows key i {
+        <li style.top="{y_of(i) - 2}px">
+          <b>{row.name}</b>
+          if row.note is some(note) { <small>{note}</small> }
+        </li>
+      }
     </ol>
     <svg
       width="100%"
-      height={y_of(legs.size) + 56}
+      height={bottom + 56}
       role="img"
       aria-label="The booked and the real journey, over time"
     >
-      for stop in 0..=legs.size {
-        zone = answers.legs.get(stop)?.from.zone else answers.legs.last()?.to.zone else ""
-        <Band scale={scale} zone={zone} y={y_of(stop)}/>
+      for i, row in layout.rows key i { <Band scale={scale} zone={row.zone} y={y_of(i)}/> }
+      for i, segment in layout.segments key i { <Line segment={segment} scale={scale}/> }
+      for i, mark in layout.marks key i { <Time mark={mark} scale={scale}/> }
+      for i, lost in layout.lost key i {
+        <text class="lost" x="{scale.x(lost.0)}%" y={y_of(lost.1) + 6}>"✕"</text>
       }
-      for stop in 0..legs.size {
-        <Lines legs={legs} terms={answers.terms()} stop={stop} scale={scale}/>
-      }
-      for stop, leg in legs key stop { <Marks leg={leg} stop={stop} scale={scale}/> }
-      if last.arrived is some(arrived) and last.minutes_late() is some(minutes) and minutes > 0 {
+      if journey.legs.last() is some(last)
+          and last.arrived is some(arrived)
+          and last.minutes_late() is some(minutes)
+          and minutes > 0 {
         <Bracket
           start={scale.x(last.due_in)}
           end={scale.x(arrived)}
-          y={y_of(legs.size) + 27}
+          y={bottom + 27}
           minutes={minutes}
         />
       }
@@ -50,16 +56,6 @@ pub view Chart(answers: Trip, legs: List<Leg>) {
       <span><b class="lost">"✕"</b>" Missed or canceled"</span>
     </figcaption>
   </figure>
-}
-
-view StopName(legs: List<Leg>, stop: Int) {
-  inbound: read Leg? = legs.get(stop - 1)
-  onward: read Leg? = legs.get(stop)
-
-  <li style.top="{y_of(stop) - 2}px">
-    <b>{inbound?.to else onward?.from else ""}</b>
-    if onward is some(leg) and stop > 0 and leg.link != :together { <small>"new booking"</small> }
-  </li>
 }
 
 view Band(scale: Scale, zone: Str, y: Int) {
@@ -79,45 +75,25 @@ view Band(scale: Scale, zone: Str, y: Int) {
   }
 }
 
-view Lines(legs: List<Leg>, terms: Charter, stop: Size, scale: Scale) {
-  for i, segment in segments(legs, stop, terms) key i {
-    <line
-      class="line-{segment.stroke.name}"
-      class.decisive={segment.is_decisive and segment.stroke is :wait | :travel}
-      x1="{scale.x(segment.start)}%"
-      y1={y_of(segment.start_stop)}
-      x2="{scale.x(segment.end)}%"
-      y2={y_of(segment.end_stop)}
-    />
-  }
+view Line(segment: Segment, scale: Scale) {
+  <line
+    class="line-{segment.stroke.name}"
+    class.decisive={segment.is_decisive}
+    x1="{scale.x(segment.start)}%"
+    y1={y_of(segment.start_row)}
+    x2="{scale.x(segment.end)}%"
+    y2={y_of(segment.end_row)}
+  />
 }
 
-// A leg is labeled with its booked times until its real ones are known.
-view Marks(leg: Leg, stop: Int, scale: Scale) {
-  <Time
-    when={leg.left else leg.due_out}
-    is_real={leg.left is not none}
-    is_departure={true}
-    y={y_of(stop)}
-    scale={scale}
-  />
-  <Time
-    when={leg.arrived else leg.due_in}
-    is_real={leg.arrived is not none}
-    is_departure={false}
-    y={y_of(stop + 1)}
-    scale={scale}
-  />
-  if leg.fate.is_rerouted() {
-    <text class="lost" x="{scale.x(leg.due_out)}%" y={y_of(stop) + 6}>"✕"</text>
-  }
-}
+view Time(mark: Mark, scale: Scale) {
+  (x, y, is_below) = (scale.x(mark.when), y_of(mark.row), mark.event != :arrival)
 
-view Time(when: When, is_real: Bool, is_departure: Bool, y: Int, scale: Scale) {
-  <g class="time" class.real={is_real} class.departure={is_departure}>
-    <circle cx="{scale.x(when)}%" cy={y} r="3.5"/>
-    <text x="{scale.x(when)}%" y={if is_departure { y + band_height + 14 } else { y - 9 }}>
-      {figures.hour(when)}
+  <g class="time" class.real={mark.is_real} class.departure={is_below}>
+    <circle cx="{x}%" cy={y} r="3.5"/>
+    <text x="{x}%" y={if is_below { y + band_height + 14 } else { y - 9 }}>
+      if mark.event == :giving_up { "gave up " }
+      {figures.hour(mark.when)}
     </text>
   </g>
 }

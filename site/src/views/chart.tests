@@ -1,6 +1,9 @@
 import test_tabs { BrowserTab, css }
 import ../driving { open_trip }
 import ../interview/samples { Sample }
+import ../interview/via_amsterdam {
+  booked_on_at, booked_on_to_athens, disrupt, give_up, stop_in, straight_to_rome,
+}
 
 with test_tabs
 
@@ -24,4 +27,32 @@ test "the chart draws each time where it falls in UTC" {
 
   // It's midnight in New York at 05:00 UTC.
   expect tab.count(css(".midnight[x='65.08%']")) == 1
+}
+
+// This journey runs from 09:00 UTC to 21:15, which is 735 minutes.
+test "the real route goes through an unbooked stop, and past a skipped one" {
+  var answers = straight_to_rome(booked_on_at("13:00", "15:15"), "14:00", "22:15")
+  _ = stop_in(edit answers, 0, "London Heathrow", "15:30", "17:30")
+  tab = open_trip(answers, "findings")
+  expect tab.texts(css(".stops b, .stops small"))
+    == ["Edinburgh", "London Heathrow", "not booked", "Amsterdam", "skipped", "Rome"]
+  expect tab.texts(css(".time text")) == ["14:00", "15:30", "17:30", "22:15"]
+  expect has_line(tab, ".line-booked[y1='20'][y2='188']", "13", "22.06")
+  expect has_line(tab, ".line-travel.decisive[y1='20'][y2='104']", "43.2", "52.27")
+  expect has_line(tab, ".line-wait[y1='104']", "52.27", "64.35")
+  expect has_line(tab, ".line-travel.decisive[y1='104'][y2='272']", "64.35", "87")
+  expect tab.texts(css(".bracket text")) == ["7 h late"]
+}
+
+test "the real route ends where it was given up" {
+  var answers = booked_on_to_athens()
+  disrupt(edit answers.legs[0], :delayed, "12:00", "14:30")
+  give_up(edit answers.legs[1], :missed, "22:00", none)
+  disrupt(edit answers.legs[2], :canceled, "23:00", "2026-11-13 02:00")
+  tab = open_trip(answers, "findings")
+  expect tab.texts(css(".stops b, .stops small"))
+    == ["Edinburgh", "Amsterdam", "Rome", "not reached", "Athens", "not reached"]
+  expect tab.texts(css(".time text")) == ["12:00", "14:30", "gave up 22:00"]
+  expect tab.count(css(".line-travel.decisive")) == 1 and tab.count(css(".line-wait.decisive")) == 2
+  expect tab.count(css("text.lost")) == 1 and tab.count(css(".bracket")) == 0
 }

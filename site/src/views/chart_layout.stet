@@ -1,10 +1,11 @@
 // Lays a journey out as a train graph: time runs from left to right, and the stops from top to
-// bottom. An x is a percentage of the width, and a stop is a row's number.
+// bottom. An x is a percentage of the width.
 import time
 import tzdata
 import zone
+import ../interview/reading { Reading }
+import ../interview/trip { Trip }
 import ../rules/blame
-import ../rules/charter { Charter }
 import ../rules/clock { When, minutes_per_day }
 import ../rules/journey { Leg }
 import ../rules/waits { forced_wait }
@@ -18,12 +19,9 @@ const max_days_with_nights = 7
 
 pub data Scale { start: Int, end: Int }
 
-pub fn scale_for(legs: [Leg]) -> Scale {
-  instants = legs.flat_map(
-    leg => [leg.due_out, leg.due_in, leg.left else leg.due_out, leg.arrived else leg.due_in].map(
-      when => when.instant()
-    )
-  )
+pub fn Layout.scale(self) -> Scale {
+  instants = @segments.flat_map(line => [line.start.instant(), line.end.instant()])
+    + @marks.map(mark => mark.when.instant())
   Scale { start: instants.min() else 0, end: instants.max() else 0 }
 }
 
@@ -36,37 +34,116 @@ fn Scale.x_of_instant(self, instant: Int) -> F64 {
 
 pub type Stroke = booked | layover | wait | travel
 
-// A segment is decisive if it's part of the chain that made the last arrival late.
+// A segment is decisive if it's part of the chain that made the journey end late, or be given up.
 pub data Segment {
   stroke: Stroke,
   is_decisive: Bool,
   start: When,
-  start_stop: Int,
+  start_row: Int,
   end: When,
-  end_stop: Int,
+  end_row: Int,
 }
 
-pub fn segments(legs: [Leg], stop: Size, terms: Charter) -> List<Segment> {
-  leg = legs[stop]
-  inbound: read Leg? = legs.get(stop - 1)
-  wait = forced_wait(legs, :booked(stop))
-  spans: List<(Stroke, When?, When?, Int)> = [
-    (:booked, if leg.link == :together { inbound?.due_in } else { none }, leg.due_out, stop),
-    (:booked, leg.due_out, leg.due_in, stop + 1),
-    (:layover, inbound?.arrived, leg.left, stop),
-    (:wait, if (wait?.minutes() else 0) > 0 { wait?.start } else { none }, leg.left, stop),
-    (:travel, leg.left, leg.arrived, stop + 1),
-  ]
+pub data Row { name: Text, zone: Text, note: Text? }
 
-  is_decisive = stop >= (blame.decisive_leg(legs, terms) else legs.size)
-  spans.filter_map(((stroke, start, end, end_stop)) => some(Segment {
-    stroke,
-    is_decisive,
-    start: try start,
-    start_stop: stop,
-    end: try end,
-    end_stop,
-  }))
+pub type Event = arrival | departure | giving_up
+
+// A leg is labeled with its booked times until its real ones are known.
+pub data Mark { event: Event, when: When, row: Int, is_real: Bool = true }
+
+// `lost` has the booked departure and the row of each leg that left without the traveler, or not at
+// all.
+pub data Layout {
+  rows: List<Row> = [],
+  segments: List<Segment> = [],
+  marks: List<Mark> = [],
+  lost: List<(When, Int)> = [],
+}
+
+pub fn lay_out(answers: Trip, journey: Reading) -> Layout {
+  var layout = Layout {}
+  booked_rows = layout.add_rows(answers, journey)
+  for position, leg in journey.booked {
+    row = booked_rows[position]
+    if position > 0 and leg.link == :together {
+      layout.draw(:booked, journey.booked[position - 1].due_in, row, leg.due_out, row)
+    }
+
+    layout.draw(:booked, leg.due_out, row, leg.due_in, booked_rows[position + 1])
+  }
+
+  decisive = blame.decisive_leg(journey.legs, answers.terms()) else journey.legs.size
+  for index, stretch in answers.route()[..journey.legs.size] {
+    (top, bottom) = (booked_rows[stretch.first], booked_rows[stretch.last + 1])
+    layout.add_wait(journey.legs, index, top, is_decisive: index >= decisive)
+    if not journey.legs[index].is_given_up {
+      layout.add_travel(journey.legs[index], top, bottom, is_decisive: index >= decisive)
+    }
+  }
+
+  layout
+}
+
+// Returns the row of each booked stop. A leg's unbooked stops come just below the one that it left.
+fn Layout.add_rows(edit self, answers: Trip, journey: Reading) -> List<Int> {
+  route = answers.route()
+  var booked_rows: List<Int> = [0]
+  @rows.push(Row { name: journey.booked[0].from, zone: answers.legs[0].from.zone, note: none })
+  for position, leg in journey.booked {
+    given = answers.legs[position]
+    if route.find_where(stretch => stretch.first == position) is some(index) and index < journey.legs.size {
+      for i, stop in journey.legs[index].stops {
+        @rows.push(Row { name: stop.label(), zone: given.stops[i].place.zone, note: "not booked" })
+      }
+    }
+
+    note: Text? = match route.first_where(stretch => position <= stretch.last) {
+      none => "not reached"
+      some(stretch) if position < stretch.last => "skipped"
+      some(stretch) if answers.legs[stretch.first].is_given_up() => "not reached"
+      some(_) if journey.booked.get(position + 1)?.link is some(:separate | :unsure) => "new booking"
+      some(_) => none
+    }
+
+    booked_rows.push(@rows.size)
+    @rows.push(Row { name: leg.to, zone: given.to.zone, note })
+  }
+
+  booked_rows
+}
+
+fn Layout.add_wait(edit self, legs: [Leg], index: Size, row: Int, is_decisive: Bool) {
+  leg = legs[index]
+  @draw(:layover, legs.get(index - 1)?.arrived, row, leg.left, row)
+  if forced_wait(legs, :booked(index)) is some(wait) and wait.minutes() > 0 {
+    @draw(:wait, wait.start, row, wait.end, row, is_decisive: is_decisive)
+  }
+
+  is_real = leg.left is not none
+  event: Event = if leg.is_given_up and is_real { :giving_up } else { :departure }
+  @marks.push(Mark { event, when: leg.left else leg.due_out, row, is_real })
+  if leg.fate.is_rerouted() { @lost.push((leg.due_out, row)) }
+}
+
+fn Layout.add_travel(edit self, leg: Leg, top: Int, bottom: Int, is_decisive: Bool) {
+  var left = leg.left, row = top
+  for stop in leg.stops {
+    @draw(:travel, left, row, stop.arrived, row + 1, is_decisive: is_decisive)
+    (left, row) = (stop.left, row + 1)
+    @draw(:wait, stop.arrived, row, stop.left, row, is_decisive: is_decisive)
+    if stop.arrived is some(when) { @marks.push(Mark { event: :arrival, when, row }) }
+    if stop.left is some(when) { @marks.push(Mark { event: :departure, when, row }) }
+  }
+
+  @draw(:travel, left, row, leg.arrived, bottom, is_decisive: is_decisive)
+  is_real = leg.arrived is not none
+  @marks.push(Mark { event: :arrival, when: leg.arrived else leg.due_in, row: bottom, is_real })
+}
+
+// Nothing is drawn unless both times are known.
+fn Layout.draw(edit self, stroke: Stroke, from: When?, start_row: Int, to: When?, end_row: Int, is_decisive: Bool = false) {
+  (some(start), some(end)) = (from, to) else return
+  @segments.push(Segment { stroke, is_decisive, start, start_row, end, end_row })
 }
 
 // The hours from 22:00 to 06:00 at one stop, and the name of the day that begins in them.

@@ -11,7 +11,7 @@ import ./charter_sheet { GuaranteeSwitch }
 pub view FindingsStep(settled: Settlement) {
   <section class="board verdict">
     <h2>{story.headline(settled.legs, settled.terms)}</h2>
-    <Chart answers={saved.answers} legs={settled.legs}/>
+    <Chart answers={saved.answers} journey={saved.journey}/>
   </section>
   <div class="bookings">
     for booking in bookings(settled.legs) key booking.0 {

@@ -74,10 +74,10 @@ view Onward(step: Step) {
 view SoFar() {
   <aside class="board so-far" aria-label="Your journey">
     <h2 class="eyebrow">"Your journey"</h2>
-    if saved.journey.legs.is_empty() {
+    if saved.journey.booked.is_empty() {
       <p>"It'll be drawn here as soon as the first leg has its places and times."</p>
     }
-    <Chart answers={saved.answers} legs={saved.journey.legs}/>
+    <Chart answers={saved.answers} journey={saved.journey}/>
     if saved.settlement is some(settled) and not settled.claims.is_empty() {
       <Total settled={settled}/>
     }

@@ -68,11 +68,12 @@ pub view Welcome() {
 }
 
 view Showcase(answers: Trip) {
-  settled = read_trip(answers).settle(answers) else return
+  journey = read_trip(answers)
+  settled = journey.settle(answers) else return
 
   <div class="showcase">
     <p class="eyebrow">"An example"</p>
-    <Chart answers={answers} legs={settled.legs}/>
+    <Chart answers={answers} journey={journey}/>
     <ul>
       for made in settled.claims {
         <li>"{made.carrier} owes " <b>{money(settled.owed_in(made))}</b></li>
