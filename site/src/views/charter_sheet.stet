@@ -25,6 +25,7 @@ pub view CharterSheet(on.close) {
       <CompensationArticles/>
       <ConnectionArticles/>
       <CareArticles/>
+      <RouteArticles/>
     </ol>
   </dialog.Sheet>
 }
@@ -92,6 +93,43 @@ view CareArticles() {
     <p>
       "A receipt counts if you paid while you were at the stop, and no more than {span(charter.notice_period)} before the booked departure. "
       "It's claimed once, from one carrier. Two with the same sum and time are one receipt."
+    </p>
+  </li>
+}
+
+view RouteArticles() {
+  <li>
+    <h3>"Stops that weren't booked"</h3>
+    <p>
+      "Each is a wait of its own, from arrival to departure, with the usual allowances. "
+      "Whoever answers for that leg repays the receipts that were paid within it. "
+      "These stops change no compensation or blame."
+    </p>
+  </li>
+  <li>
+    <h3>"Giving up"</h3>
+    <p>
+      "If you take neither a disrupted leg nor any later one, your wait ends when you give up. "
+      "Whoever answers for that leg repays receipts as usual, and refunds that booking's unused fare, whatever the reason. "
+      "Where the reason allows, it also compensates for the minutes from the leg's booked departure to giving up, "
+      "by the usual bands but at least {money(Band.short.amount)}."
+    </p>
+    <p>
+      "If the leg was only delayed, and you give up under {span(charter.wait_before_giving_up)} after it was due out, only receipts are owed. "
+      "If the same trouble made an earlier booking late too, only the larger compensation is paid. "
+      "The way home isn't covered."
+    </p>
+  </li>
+  <li>
+    <h3>"Skipping booked stops"</h3>
+    <p>
+      "If you go to a later place on the same booking instead, lateness is measured against the booked arrival there. "
+      "Whoever answers for the disrupted leg answers for that, and the next connection is judged as usual."
+    </p>
+    <p>
+      "Skipping past the end of a booking counts as giving it up at the minute you left. "
+      "Nobody answers for that stretch's stops or its late arrival, even under the guarantee. "
+      "Legs that you travel afterward are judged as usual."
     </p>
   </li>
 }

@@ -34,3 +34,17 @@ test "the charter gives the rules for a broken connection" {
     expect tab.has_text(css(".articles"), phrase)
   }
 }
+
+test "the charter gives the rules for unbooked stops, giving up and skipping" {
+  tab = open_trip(Sample.two_tickets.trip(), "claims")
+  tab.click("The charter")
+  for phrase in [
+    "a wait of its own, from arrival to departure",
+    "refunds that booking's unused fare, whatever the reason",
+    "by the usual bands but at least $250",
+    "you give up under 3 h after it was due out, only receipts are owed",
+    "Skipping past the end of a booking counts as giving it up at the minute you left",
+  ] {
+    expect tab.has_text(css(".articles"), phrase)
+  }
+}
