@@ -155,6 +155,8 @@ test "a letter about a later leg cites its own booking, though that began with a
   (answers.legs[1].link, answers.legs[2].service) = (:separate, "AE 3")
   disrupt(edit answers.legs[2], :delayed, "20:00", "23:00", reason: :crew)
   tab = open_trip(answers, "findings")
+  expect tab.texts(css(".booking header > *"))
+    == ["Edinburgh → Amsterdam", "Booking 1, given up", "Amsterdam → Athens", "Booking 2"]
   expect claims_shown(tab) == ["Thistle", "$270", "Aegis", "$250"]
   expect tab.texts(css(".facts b")) == ["What was your booking's unused fare from Edinburgh?"]
   letter = letter_to(tab, "Aegis")

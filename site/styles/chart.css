@@ -44,6 +44,7 @@
 .time circle { fill: currentColor; }
 .time text { translate: 3px; }
 .time.departure text { text-anchor: end; translate: -1px; }
+.time.given-up text { text-anchor: middle; }
 
 .chart .lost { color: #ff8272; text-anchor: middle; }
 .chart text.lost { font: 700 17px var(--font-sans); }

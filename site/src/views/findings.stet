@@ -2,7 +2,7 @@
 import ../rules/blame
 import ../rules/charter
 import ../rules/claims { Settlement }
-import ../rules/journey { Leg, booked_layover, booked_position, bookings, departures }
+import ../rules/journey { Leg, booked_layover, booked_position, bookings }
 import ../saved
 import ../words/story
 import ./chart { Chart }
@@ -35,16 +35,11 @@ fn may_want_guarantee(legs: [Leg]) -> Bool {
 view Booking(settled: Settlement, first: Size, last: Size) {
   decisive = blame.decisive_leg(settled.legs, settled.terms)
 
-  // A booking that was skipped altogether still has its number.
-  number = 1 + departures(settled.legs)[1..booked_position(settled.legs, first) + 1]
-    .count(booked => booked.link != :together)
-
   <section class="ticket booking">
-    <header>
-      <h3>"{settled.legs[first].from} → {settled.legs[last].to}"</h3>
-      if settled.legs[last].is_given_up { <span class="muted">"given up"</span> }
-      <span class="muted end">"Booking {number}"</span>
-    </header>
+    <BookingHeader
+      position={booked_position(settled.legs, first)}
+      is_given_up={settled.legs[last].gives_up_booking()}
+    />
     <ol class="chain">
       for index in first..=last {
         leg = settled.legs[index]
@@ -59,4 +54,18 @@ view Booking(settled: Settlement, first: Size, last: Size) {
     </ol>
     <p class="stub outcome">{story.tell_booking(settled, last)}</p>
   </section>
+}
+
+// Names the booking that has the booked leg at `position`, by the ends that were on its tickets.
+view BookingHeader(position: Size, is_given_up: Bool) {
+  booked = saved.journey.booked
+  number = bookings(booked).find_where(((_, last)) => position <= last) else return
+  (first, last) = bookings(booked)[number]
+
+  <header>
+    <h3>"{booked[first].from} → {booked[last].to}"</h3>
+    <span class="muted end">
+      "Booking {number + 1}" if is_given_up { ", given up" }
+    </span>
+  </header>
 }
