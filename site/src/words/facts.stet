@@ -46,7 +46,7 @@ fn about_link(settled: Settlement, asked: Departure) -> Fact? {
 // link.
 fn weigh_shorter_bookings(settled: Settlement, asked: Departure) -> Fact? {
   if asked.skipped is not none or settled.legs[asked.leg].fate != :canceled { return none }
-  if not turns_on_link(settled, asked) { return none }
+  if blame.miss(settled.legs, asked.leg, settled.terms) is none { return none }
 
   for end in departures(settled.legs) {
     if end.leg < asked.leg or end == asked or not turns_on_link(settled, end) { continue }

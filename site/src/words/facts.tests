@@ -82,3 +82,9 @@ test "a skip's unsure link is asked about even if only a blank fare rides on it"
     "You could claim $0 in all if they were, and $0 plus the unused fare if they weren't.",
   ]
 }
+
+test "a canceled leg's booking is asked about after a missing arrival, if its skip is unsure too" {
+  before = Leg { ..late(leg("C", -200), :delayed, 10), arrived: none }
+  stretch = Leg { ..late(skipping([:unsure]), :canceled, 10), link: :unsure }
+  expect asked([before, stretch]).has("C: Were the legs into and out of Here on one booking?")
+}
