@@ -1,15 +1,22 @@
 // A plain model of the whole charter, which calls none of the rules. It walks forward with one
 // culprit in hand and counts a wait minute by minute, where they trace backward and divide.
-import ./interview/invented { Hop, Invented, Purchase, invent }
+import ./interview/invented { Hop, Invented, Purchase, invent, invent_wandering }
 import ./interview/reading { read_trip }
+import ./interview/trip { LegAnswers, Trip }
 import ./rules/journey { Fate }
 import ./rules/waits { Expense }
 import ./words/facts { still_needed }
 import ./words/figures { money }
 import ./words/letter { write_letter }
 
-// `purchase` is none for compensation.
-data Debt { carrier: Text, amount: Int, is_certain: Bool = true, purchase: Size? = none }
+// `purchase` is none for compensation or a refund. `words` follow the sum in the letter.
+data Debt {
+  carrier: Text,
+  amount: Int,
+  words: Text,
+  is_certain: Bool = true,
+  purchase: Size? = none,
+}
 
 // A canceled leg may be judged as missed, and is as good as unanswered while that can't be told.
 fn judged_fate(journey: Invented, i: Size) -> Fate {
@@ -21,6 +28,18 @@ fn judged_fate(journey: Invented, i: Size) -> Fate {
     (:together, some(_)) => :missed
     else => :unanswered
   }
+}
+
+fn quits(hop: Hop) -> Bool { hop.is_given_up or hop.skipped.has(:separate) }
+
+fn stays(hop: Hop) -> Bool { not quits(hop) and not hop.skipped.has(:unsure) }
+
+fn quits_with_cause(hop: Hop) -> Bool {
+  quits(hop) and (hop.fate != :delayed or (hop.left else hop.due_out) >= hop.due_out + 180)
+}
+
+fn band(minutes: Int) -> Int {
+  if minutes >= 540 { 600_00 } else if minutes >= 360 { 400_00 } else { 250_00 }
 }
 
 // For each leg, the leg whose carrier answers for it.
@@ -41,7 +60,8 @@ fn culprits(journey: Invented) -> List<Size?> {
       culprit = none
     }
 
-    found.push(culprit)
+    found.push(if journey.hops[..i].any(earlier => earlier.is_given_up) { none } else { culprit })
+    if not stays(hop) { culprit = none }
   }
 
   found
@@ -54,7 +74,22 @@ fn compensation(journey: Invented, source: Size) -> Debt? {
   if has_reason and is_excused { return none }
 
   var longest = 0, surely_ended = true
+  is_reason_known = not (has_reason and cause.reason == :unknown)
   for i, culprit in culprits(journey) {
+    hop = journey.hops[i]
+    if culprit == source
+        and quits_with_cause(hop)
+        and hop.left is some(left)
+        and band(left - hop.due_out) >= band(longest) {
+      return Debt {
+        carrier: cause.carrier,
+        amount: band(left - hop.due_out),
+        words: "for giving up",
+        is_certain: is_reason_known,
+      }
+    }
+
+    if not stays(hop) { continue }
     next_link = journey.hops.get(i + 1)?.link else :separate
     arrived = journey.hops[i].arrived else continue
     delay = arrived - journey.hops[i].due_in
@@ -66,8 +101,9 @@ fn compensation(journey: Invented, source: Size) -> Debt? {
   if longest < 180 { return none }
   Debt {
     carrier: cause.carrier,
-    amount: if longest >= 540 { 600_00 } else if longest >= 360 { 400_00 } else { 250_00 },
-    is_certain: surely_ended and not (has_reason and cause.reason == :unknown),
+    amount: band(longest),
+    words: "for reaching",
+    is_certain: surely_ended and is_reason_known,
   }
 }
 
@@ -75,13 +111,20 @@ fn compensation(journey: Invented, source: Size) -> Debt? {
 fn allowance(journey: Invented, purchase: Purchase) -> Int {
   hop = journey.hops[purchase.stop]
   arrival = if purchase.stop == 0 { some(-1440) } else { journey.hops[purchase.stop - 1].arrived }
-  (some(reached), some(paid), some(left)) = (arrival, purchase.paid, hop.left) else return 0
-  if paid < reached or paid < hop.due_out - 120 or paid > left { return 0 }
+  times = if purchase.visit is some(i) {
+    (hop.visits[i].arrived, hop.visits[i].arrived, hop.visits[i].left)
+  } else {
+    (arrival, some(hop.due_out), hop.left)
+  }
+
+  (some(reached), some(due_out), some(left)) = times else return 0
+  paid = purchase.paid else return 0
+  if paid < reached or paid < due_out - 120 or paid > left { return 0 }
 
   var waited = 0, meals = 0, lodging = 0
-  for minute in max(reached, hop.due_out)..left {
+  for minute in max(reached, due_out)..left {
     if waited % 240 == 0 { meals += 30_00 }
-    if hop.from.local(minute + 1).floor_mod(1440) == 180 { lodging += 180_00 }
+    if journey.town_of(purchase).local(minute + 1).floor_mod(1440) == 180 { lodging += 180_00 }
     waited += 1
   }
 
@@ -93,23 +136,42 @@ fn allowance(journey: Invented, purchase: Purchase) -> Int {
 }
 
 fn debts(journey: Invented) -> List<Debt> {
-  var found = List<Debt>(), papers = Set<(Int, Int)>(), spent = Map<(Size, Expense), Int>()
+  var found = List<Debt>(), papers = Set<(Int, Int)>(), spent = Map<(Size, Size?, Expense), Int>()
   for source in 0..journey.hops.size {
     if compensation(journey, source) is some(debt) { found.push(debt) }
   }
 
+  for i, hop in journey.hops {
+    if quits_with_cause(hop)
+        and culprits(journey)[i] is some(culprit)
+        and hop.fare is some(fare)
+        and fare > 0 {
+      found.push(Debt {
+        carrier: journey.hops[culprit].carrier,
+        amount: fare,
+        words: "as a refund",
+      })
+    }
+  }
+
   for position, purchase in journey.purchases {
     paid = purchase.paid else continue
-    paper: (Int, Int) = (purchase.amount, journey.hops[purchase.stop].from.local(paid))
+    paper: (Int, Int) = (purchase.amount, journey.town_of(purchase).local(paid))
     if papers.has(paper) { continue }
 
+    if purchase.visit is not none and not stays(journey.hops[purchase.stop]) { continue }
     culprit = culprits(journey)[purchase.stop] else continue
-    edit used = spent.get_or_insert((purchase.stop, purchase.kind), 0)
+    edit used = spent.get_or_insert((purchase.stop, purchase.visit, purchase.kind), 0)
     amount = min(purchase.amount, allowance(journey, purchase) - used)
     if amount <= 0 { continue }
     used += amount
     papers.add(paper)
-    found.push(Debt { carrier: journey.hops[culprit].carrier, amount, purchase: position })
+    found.push(Debt {
+      carrier: journey.hops[culprit].carrier,
+      amount,
+      words: "for purchase <{position}>",
+      purchase: position,
+    })
   }
 
   found
@@ -135,12 +197,10 @@ fn compare_with_model(journey: Invented) {
     expect letter.contains("Please pay me {money(total)}:") == (total > 0)
     expect letter.lines().count(line => line.starts_with("- ")) == certain.size
     for debt in own {
-      if debt.purchase is some(position) {
-        expect letter.contains("- {money(debt.amount)} for purchase <{position}>")
-      } else if debt.is_certain {
-        expect letter.contains("- {money(debt.amount)} for reaching")
+      if debt.is_certain {
+        expect letter.contains("- {money(debt.amount)} {debt.words}")
       } else {
-        expect letter.contains("I also claim {money(debt.amount)} for reaching")
+        expect letter.contains("I also claim {money(debt.amount)} {debt.words}")
         expect needed.any(fact => fact.carrier == made.carrier and fact.why.contains("$"))
       }
     }
@@ -149,6 +209,12 @@ fn compare_with_model(journey: Invented) {
 
 test "from the answers to the letters, the claims agree with a plain model" (has_guarantee: Bool) {
   for leg_count in 1..=6 { compare_with_model(invent(leg_count, has_guarantee)) }
+}
+
+test "so do the claims of those who skip stops, make others or give up" (has_guarantee: Bool) {
+  for hop_count in [1, 2, 2, 3, 3, 5] {
+    compare_with_model(invent_wandering(hop_count, has_guarantee))
+  }
 }
 
 fn sums(journey: Invented) -> List<(Text, Int, Int)> {
@@ -171,4 +237,36 @@ test "a leg that was already lost gives the same sums, whether it's called cance
 
   expect sums(canceled) == sums(missed)
   compare_with_model(canceled)
+}
+
+test "on one booking, a skip pays what it would if it had been booked as one leg" (
+  has_guarantee: Bool,
+) {
+  skipping = invent_wandering(4, has_guarantee)
+  var direct = copy skipping
+  for edit hop in direct.hops {
+    if stays(hop) { hop.skipped = [] }
+  }
+
+  expect sums(skipping) == sums(direct)
+}
+
+test "nothing that's said of a leg that wasn't taken changes a claim or a question" (
+  has_guarantee: Bool,
+  said: LegAnswers,
+) {
+  journey = invent_wandering(4, has_guarantee)
+  (answers, last) = (journey.answers(), journey.hops.find_where(hop => hop.is_given_up) else 3)
+  var retold = copy answers
+  for edit leg in retold.legs {
+    if leg.carrier != "East" and leg.id >= 100 - last * 10 { continue }
+    (leg.fate, leg.reason, leg.left, leg.arrived) =
+      (said.fate, said.reason, said.left, said.arrived)
+    (leg.course, leg.gave_up, leg.fare) = (said.course, said.gave_up, said.fare)
+    (leg.skipped_to, leg.rejoined) = (answers.legs.last()?.id, said.rejoined)
+  }
+
+  settled = read_trip(answers).settle(answers) else panic("an invented journey has no problems")
+  expect read_trip(retold).settle(retold) == settled
+  expect still_needed(retold, settled) == still_needed(answers, settled)
 }

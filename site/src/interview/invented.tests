@@ -5,7 +5,7 @@ import ../rules/charter { Cents, Reason }
 import ../rules/journey { Fate, Link }
 import ../rules/waits { Expense }
 import ./stamps { Stamp, stamp }
-import ./trip { LegAnswers, ReceiptAnswers, Trip, place }
+import ./trip { LegAnswers, ReceiptAnswers, StopAnswers, Trip, place }
 
 // Minute 0 is the start of 25 October 2025 in UTC, and Europe's clocks go back 25 hours later.
 const first_day = 20386
@@ -24,6 +24,9 @@ pub fn Town.local(self, minute: Int) -> Int {
   minute + (if minute < clocks_go_back { @before } else { @after })
 }
 
+pub data Visit { town: Town, arrived: Int?, left: Int? }
+
+// A hop that skips stops was booked as several legs, and `skipped` has the links between them.
 pub data Hop {
   carrier: Text,
   link: Link,
@@ -35,9 +38,14 @@ pub data Hop {
   due_in: Int,
   left: Int?,
   arrived: Int?,
+  skipped: List<Link> = [],
+  visits: List<Visit> = [],
+  is_given_up: Bool = false,
+  fare: Cents? = none,
 }
 
-pub data Purchase { kind: Expense, amount: Cents, stop: Size, paid: Int? }
+// It was made before the hop at `stop`, or else on one of its visits.
+pub data Purchase { kind: Expense, amount: Cents, stop: Size, paid: Int?, visit: Size? = none }
 
 pub data Invented { hops: List<Hop> = [], purchases: List<Purchase> = [], has_guarantee: Bool }
 
@@ -89,16 +97,72 @@ pub fn invent(leg_count: Size, has_guarantee: Bool) -> Invented {
   invented
 }
 
+// The same, but the traveler may skip stops, make others and give up.
+pub fn invent_wandering(hop_count: Size, has_guarantee: Bool) -> Invented {
+  var invented = invent(hop_count, has_guarantee)
+  for stop in 0..hop_count {
+    if invented.hops[stop].fate is :unanswered | :on_time { continue }
+    invented.hops[stop].wander()
+    for visit, made in copy invented.hops[stop].visits {
+      (arrived, left) = (made.arrived else 0, made.left else 0)
+      invented.buy(stop, [arrived, arrived - 1, left, left + 1], visit: visit)
+    }
+
+    // The hops after a longer way are put off by as much, so that the times stay in order.
+    longer = invented.hops[stop].visits.size * 900
+    invented.hops[stop].due_in += longer
+    invented.hops[stop].arrived = invented.hops[stop].arrived.map(minute => minute + longer)
+    invented.put_off(stop + 1, longer)
+  }
+
+  invented
+}
+
+fn Hop.wander(edit self) {
+  @is_given_up = Sim.below(5) == 1
+  @fare = sim.one_of([some(Cents(120_00)), some(310_00), some(0), none])
+  for _ in 0..sim.one_of([0, 0, 1, 2]) { @skipped.push(sim.one_of(Link.all[..] + [Link.together])) }
+
+  var minute = @left else return
+  for _ in 0..sim.one_of([0, 0, 1, 2]) {
+    arrived = minute + 30
+    minute = arrived + sim.one_of([119, 120, 241, 359, 360, 800])
+    @visits.push(Visit {
+      town: sim.one_of(Town.all),
+      arrived: if is_forgotten(@fate) { none } else { arrived },
+      left: if is_forgotten(@fate) { none } else { minute },
+    })
+  }
+}
+
+fn Invented.put_off(edit self, first: Size, minutes: Int) {
+  for edit hop in @hops[first..] {
+    (hop.due_out, hop.due_in) = (hop.due_out + minutes, hop.due_in + minutes)
+    hop.left = hop.left.map(minute => minute + minutes)
+    hop.arrived = hop.arrived.map(minute => minute + minutes)
+  }
+
+  for edit purchase in @purchases {
+    if purchase.stop >= first { purchase.paid = purchase.paid.map(minute => minute + minutes) }
+  }
+}
+
+pub fn Invented.town_of(self, purchase: Purchase) -> Town {
+  hop = @hops[purchase.stop]
+  if purchase.visit is some(visit) { hop.visits[visit].town } else { hop.from }
+}
+
 fn is_forgotten(fate: Fate) -> Bool {
   fate == :unanswered or (fate != :on_time and Sim.below(10) == 5)
 }
 
-fn Invented.buy(edit self, stop: Size, minutes: [Int]) {
+fn Invented.buy(edit self, stop: Size, minutes: [Int], visit: Size? = none) {
   for _ in 0..Sim.below(5) {
     @purchases.push(Purchase {
       kind: sim.one_of(Expense.all[..] + [Expense.meal]),
       amount: sim.one_of([12_00, 25_50, 400_00]),
       stop,
+      visit,
       paid: if Sim.below(10) == 5 { none } else { sim.one_of(minutes) },
     })
   }
@@ -108,8 +172,8 @@ fn Invented.buy(edit self, stop: Size, minutes: [Int]) {
 pub fn Invented.answers(self) -> Trip {
   var answers = Trip { legs: [], has_guarantee: @has_guarantee }
   for position, hop in @hops {
-    answers.legs.push(LegAnswers {
-      id: 100 - position,
+    whole = LegAnswers {
+      id: 100 - position * 10,
       carrier: hop.carrier,
       link: hop.link,
       from: place(hop.from.code),
@@ -120,7 +184,10 @@ pub fn Invented.answers(self) -> Trip {
       reason: hop.reason,
       left: noted(hop.from, hop.left),
       arrived: noted(hop.to, hop.arrived),
-    })
+      fare: hop.fare,
+    }
+
+    answers.legs += as_booked(hop, whole)
   }
 
   for position, purchase in @purchases {
@@ -129,12 +196,36 @@ pub fn Invented.answers(self) -> Trip {
       what: "purchase <{position}>",
       kind: purchase.kind,
       amount: purchase.amount,
-      leg_id: 100 - purchase.stop,
-      paid: noted(@hops[purchase.stop].from, purchase.paid),
+      leg_id: 100 - purchase.stop * 10,
+      stop_id: purchase.visit.map(visit => 105 - purchase.stop * 10 + visit),
+      paid: noted(@town_of(purchase), purchase.paid),
     })
   }
 
   answers
+}
+
+// Each skipped leg takes a minute, and has the first one's answers under another carrier.
+fn as_booked(hop: Hop, whole: LegAnswers) -> List<LegAnswers> {
+  var legs: List<LegAnswers> = [whole]
+  for i, link in hop.skipped {
+    (between, due) = (place(Town.paris.code), noted(:paris, hop.due_out + i + 1))
+    (legs[i].to, legs[i].due_in, legs[i].arrived) = (between, due, due)
+    legs.push(LegAnswers { ..whole, id: whole.id + i + 1, carrier: "East", link, from: between, due_out: due })
+    (legs[0].course, legs[0].skipped_to, legs[0].rejoined) = (:skipped, whole.id + i + 1, whole.arrived)
+  }
+
+  for i, visit in hop.visits {
+    legs[0].stops.push(StopAnswers {
+      id: whole.id + 5 + i,
+      place: place(visit.town.code),
+      arrived: noted(visit.town, visit.arrived),
+      left: noted(visit.town, visit.left),
+    })
+  }
+
+  if hop.is_given_up { (legs[0].course, legs[0].gave_up, legs[0].left) = (:gave_up, whole.left, whole.due_out) }
+  legs
 }
 
 fn noted(town: Town, remembered: Int?) -> Stamp {
