@@ -143,7 +143,9 @@ fn Invented.put_off(edit self, first: Size, minutes: Int) {
   }
 
   for edit purchase in @purchases {
-    if purchase.stop >= first { purchase.paid = purchase.paid.map(minute => minute + minutes) }
+    if purchase.stop >= first {
+      purchase.paid = purchase.paid.map(minute => minute + minutes)
+    }
   }
 }
 
@@ -211,8 +213,17 @@ fn as_booked(hop: Hop, whole: LegAnswers) -> List<LegAnswers> {
   for i, link in hop.skipped {
     (between, due) = (place(Town.paris.code), noted(:paris, hop.due_out + i + 1))
     (legs[i].to, legs[i].due_in, legs[i].arrived) = (between, due, due)
-    legs.push(LegAnswers { ..whole, id: whole.id + i + 1, carrier: "East", link, from: between, due_out: due })
-    (legs[0].course, legs[0].skipped_to, legs[0].rejoined) = (:skipped, whole.id + i + 1, whole.arrived)
+    legs.push(LegAnswers {
+      ..whole,
+      id: whole.id + i + 1,
+      carrier: "East",
+      link,
+      from: between,
+      due_out: due,
+    })
+
+    (legs[0].course, legs[0].skipped_to, legs[0].rejoined) =
+      (:skipped, whole.id + i + 1, whole.arrived)
   }
 
   for i, visit in hop.visits {
@@ -224,7 +235,10 @@ fn as_booked(hop: Hop, whole: LegAnswers) -> List<LegAnswers> {
     })
   }
 
-  if hop.is_given_up { (legs[0].course, legs[0].gave_up, legs[0].left) = (:gave_up, whole.left, whole.due_out) }
+  if hop.is_given_up {
+    (legs[0].course, legs[0].gave_up, legs[0].left) = (:gave_up, whole.left, whole.due_out)
+  }
+
   legs
 }
 

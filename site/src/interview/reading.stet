@@ -7,7 +7,7 @@ import ../rules/journey { Leg, UnbookedStop, join }
 import ../rules/receipts { Receipt }
 import ./places
 import ./stamps { Stamp, Unclear }
-import ./trip { Confirmed, LegAnswers, Place, ReceiptAnswers, StopAnswers, Trip }
+import ./trip { Confirmed, LegAnswers, Place, ReceiptAnswers, StopAnswers, Stretch, Trip }
 
 // A service that seems to have left more than this many minutes early likely has the wrong date.
 const max_minutes_early = 60
@@ -35,11 +35,12 @@ pub data Problem { id: Int, field: Field, mistake: Text?, can_confirm: Bool }
 pub data Reading { booked: List<Leg> = [], legs: List<Leg> = [], problems: List<Problem> = [] }
 
 pub fn read_trip(answers: Trip) -> Reading {
-  claim result.legs.size <= answers.legs.size
-  claim every i in 0..result.legs.size { is_as_answered(result.legs[i], answers.legs[i]) }
+  spec route = answers.route()
+  claim result.legs.size <= route.size
+  claim every i in 0..result.legs.size { is_as_answered(result.legs[i], answers, route[i]) }
 
   // No leg is left out in silence, and no time runs backward.
-  claim if result.problems.is_empty() { result.legs.size == answers.legs.size }
+  claim if result.problems.is_empty() { result.legs.size == route.size }
   claim if result.problems.is_empty() {
     every leg in result.legs { runs_forward(leg) }
   }
@@ -48,9 +49,11 @@ pub fn read_trip(answers: Trip) -> Reading {
     every i in 1..result.legs.size { follows_on(result.legs[i - 1], result.legs[i]) }
   }
 
-  // No replacement is taken to be hours early unless the traveler said so, of that very time.
+  // Nobody is taken to have left or given up hours early unless they said so, of that very time.
   claim if result.problems.is_empty() {
-    every i in 0..result.legs.size { is_vouched_for(result.legs[i], answers.legs[i].confirmed) }
+    every i in 0..result.legs.size {
+      is_vouched_for(result.legs[i], answers.legs[route[i].first].confirmed)
+    }
   }
 
   var reading = read_tickets(answers)
@@ -69,8 +72,18 @@ pub fn read_trip(answers: Trip) -> Reading {
 }
 
 fn read_tickets(answers: Trip) -> Reading {
+  claim result.legs.is_empty() and result.booked.size <= answers.legs.size
+  claim every i, leg in result.booked { leg.link == answers.legs[i].link and not leg.is_given_up }
+  claim if result.problems.is_empty() {
+    result.booked.size == answers.legs.size and is_booked_in_order(result.booked)
+  }
+
   var reading = Reading {}
   for position, given in answers.legs {
+    invariant if reading.problems.is_empty() {
+      reading.booked.size == position and is_booked_in_order(reading.booked)
+    }
+
     leg = reading.read_booked(given, carrier_name(answers, given)) else continue
     if position > reading.booked.size { continue }
     if position > 0
@@ -85,20 +98,35 @@ fn read_tickets(answers: Trip) -> Reading {
   reading
 }
 
-spec fn is_as_answered(leg: Leg, given: LegAnswers) -> Bool {
-  leg.link == given.link and leg.fate == given.fate and leg.reason == given.reason
+// What happened is as it was said of the stretch's first leg. The others give only their links.
+spec fn is_as_answered(leg: Leg, answers: Trip, stretch: Stretch) -> Bool {
+  given = answers.legs.get(stretch.first) else return false
+  leg.link == given.link
+    and leg.fate == given.fate
+    and leg.reason == given.reason
+    and leg.is_given_up == (given.course == :gave_up and given.fate is not (:unanswered | :on_time))
+    and leg.fare == given.fare
+    and leg.skipped.size == stretch.last - stretch.first
+    and every i, stop in leg.skipped { stop.link == answers.legs.get(stretch.first + i + 1)?.link }
 }
 
 spec fn is_vouched_for(leg: Leg, confirmed: Confirmed?) -> Bool {
   due_out = leg.due_out.instant()
   is_same_booking = confirmed?.due_out == due_out
-  leg.fate != :canceled
+  (leg.fate != :canceled and not leg.is_given_up)
     or ((if leg.left is some(left) and left.instant() < due_out - 60 {
       is_same_booking and confirmed?.left == left.instant()
     })
       and (if leg.arrived is some(arrived) and arrived.instant() < due_out - 60 {
         is_same_booking and confirmed?.arrived == arrived.instant()
       }))
+}
+
+spec fn is_booked_in_order(booked: [Leg]) -> Bool {
+  every later, leg in booked {
+    leg.due_out.instant() < leg.due_in.instant()
+      and every earlier in 0..later { booked[earlier].due_in.instant() <= leg.due_out.instant() }
+  }
 }
 
 spec fn runs_forward(leg: Leg) -> Bool {
@@ -203,13 +231,13 @@ fn Reading.read_time(edit self, id: Int, field: Field, entered: Stamp, place: Pl
 }
 
 fn Reading.read_outcome(edit self, given: LegAnswers, end: Place, edit leg: Leg) {
-  (leg.fate, leg.reason) = (given.fate, given.reason)
+  (leg.fate, leg.reason, leg.fare) = (given.fate, given.reason, given.fare)
   match given.fate {
     :unanswered => {}
     :on_time => (leg.left, leg.arrived) = (some(leg.due_out), some(leg.due_in))
     _ if given.is_given_up() => {
       leg.left = @read_time(given.id, :gave_up, given.gave_up, given.from)
-      (leg.is_given_up, leg.fare) = (true, given.fare)
+      leg.is_given_up = true
     }
     _ if given.is_skipping() and leg.skipped.is_empty() =>
       @report(given.id, :skipped_to, "That place is no longer in the booked journey. Choose again.")
@@ -217,7 +245,6 @@ fn Reading.read_outcome(edit self, given: LegAnswers, end: Place, edit leg: Leg)
       leg.left = @read_time(given.id, :left, given.left, given.from)
       arrived = if given.is_skipping() { given.rejoined } else { given.arrived }
       leg.arrived = @read_time(given.id, :arrived, arrived, end)
-      if not leg.keeps_booking() { leg.fare = given.fare }
       for stop in given.stops { leg.stops.push(@read_stop(stop)) }
     }
   }

@@ -48,6 +48,40 @@ pub fn settle(legs: [Leg], entered: [Receipt], terms: Charter) -> Settlement {
     }
   }
 
+  // One trouble is compensated once, and a fare is refunded once, over all the claims.
+  claim every i, one in result.claims {
+    every j, other in result.claims {
+      every a, first in one.awards {
+        every b, second in other.awards {
+          if first.source == second.source { i == j and a == b }
+        }
+      }
+    }
+  }
+
+  claim every i, one in result.claims {
+    every j, other in result.claims {
+      every a, first in one.refunds {
+        every b, second in other.refunds {
+          if first.end == second.end { i == j and a == b }
+        }
+      }
+    }
+  }
+
+  // A refund is claimed just if it's due, and from the carrier that owes it.
+  claim every made in result.claims {
+    every refund in made.refunds {
+      giving_up.is_due(refund, legs, terms) and legs[refund.source].carrier == made.carrier
+    }
+  }
+
+  claim every refund: Refund {
+    if giving_up.is_due(refund, legs, terms) {
+      any made in result.claims { made.refunds.has(refund) }
+    }
+  }
+
   // A receipt that a carrier has to pay is in a claim.
   claim every position in 0..result.rulings.size {
     if payer(result.rulings[position], legs) is not none {
@@ -68,7 +102,8 @@ pub fn settle(legs: [Leg], entered: [Receipt], terms: Charter) -> Settlement {
   var claims = List<Claim>()
   for index, leg in legs {
     invariant every seen in 0..index {
-      paid_by(legs[seen].carrier, legs, rulings).is_empty()
+      (paid_by(legs[seen].carrier, legs, rulings).is_empty()
+          and giving_up.refunds_from(legs[seen].carrier, legs, terms).is_empty())
         or any made in claims { made.carrier == legs[seen].carrier }
     }
 
@@ -82,6 +117,7 @@ pub fn settle(legs: [Leg], entered: [Receipt], terms: Charter) -> Settlement {
 
 fn claim_against(carrier: Str, legs: [Leg], rulings: [Ruling], terms: Charter) -> Claim {
   claim result.carrier == carrier and result.receipts == paid_by(carrier, legs, rulings)
+  claim result.refunds == giving_up.refunds_from(carrier, legs, terms)
   claim every award in result.awards {
     compensation.is_earned(award, legs, terms) and legs[award.source].carrier == carrier
   }
@@ -243,6 +279,10 @@ pub proof fn separate_bookings_stay_apart(
     every award in made.awards { not (award.source <= missed <= award.end) }
   }
 
+  claim every made in settled.claims {
+    every refund in made.refunds { not (refund.source <= missed <= refund.end) }
+  }
+
   claim every ruling in settled.rulings {
     if ruling.verdict is :covered(source, _) and ruling.receipt.stop.leg() is some(index) {
       not (source <= missed <= index)
@@ -265,8 +305,8 @@ pub proof fn receipts_add_up(legs: [Leg], entered: [Receipt], terms: Charter) {
   )
 }
 
-// On one booking, a leg that was due out before the traveler came in gives the same awards, cover
-// and allowances whether they call it canceled, for any reason, or missed.
+// On one booking, a leg that was due out before the traveler came in gives the same awards,
+// refunds, cover and allowances whether they call it canceled, for any reason, or missed.
 pub proof fn a_lost_leg_pays_the_same_by_either_name(
   canceled: [Leg],
   missed: [Leg],
@@ -290,6 +330,10 @@ pub proof fn a_lost_leg_pays_the_same_by_either_name(
     compensation.award(canceled, source, terms) == compensation.award(missed, source, terms)
   }
 
+  claim every refund: Refund {
+    giving_up.is_due(refund, canceled, terms) == giving_up.is_due(refund, missed, terms)
+  }
+
   claim every source in 0..missed.size {
     receipts.is_covered(receipt, source, canceled, terms)
       == receipts.is_covered(receipt, source, missed, terms)
@@ -297,5 +341,96 @@ pub proof fn a_lost_leg_pays_the_same_by_either_name(
 
   claim every stop: Stop {
     waits.allowed_at(canceled, stop, receipt.kind) == waits.allowed_at(missed, stop, receipt.kind)
+  }
+
+  prove every i, leg in canceled {
+    giving_up.had_cause(leg) == giving_up.had_cause(missed[i])
+      and leg.keeps_booking() == missed[i].keeps_booking()
+      and blame.bears(canceled, i) == blame.bears(missed, i)
+  }
+}
+
+// On one booking, a leg that skips stops gives the same awards, refunds, cover and allowances as it
+// would if it had been booked straight through.
+pub proof fn a_skip_pays_as_one_leg(
+  skipping: [Leg],
+  direct: [Leg],
+  at: Size,
+  receipt: Receipt,
+  terms: Charter,
+) {
+  require at < skipping.size and direct.size == skipping.size
+  require blame.stays_on_booking(skipping[at])
+  require every i, leg in skipping {
+    direct[i] == if i == at { Leg { ..leg, skipped: [] } } else { leg }
+  }
+
+  claim every index in 0..direct.size {
+    blame.answerable(skipping, index, terms) == blame.answerable(direct, index, terms)
+  }
+
+  claim every source in 0..direct.size {
+    compensation.award(skipping, source, terms) == compensation.award(direct, source, terms)
+  }
+
+  claim every refund: Refund {
+    giving_up.is_due(refund, skipping, terms) == giving_up.is_due(refund, direct, terms)
+  }
+
+  claim every source in 0..direct.size {
+    receipts.is_covered(receipt, source, skipping, terms)
+      == receipts.is_covered(receipt, source, direct, terms)
+  }
+
+  claim waits.allowed_at(skipping, receipt.stop, receipt.kind)
+    == waits.allowed_at(direct, receipt.stop, receipt.kind)
+}
+
+pub proof fn unbooked_stops_change_no_compensation_or_blame(
+  stopping: [Leg],
+  nonstop: [Leg],
+  terms: Charter,
+) {
+  require nonstop.size == stopping.size
+  require every i, leg in stopping { nonstop[i] == Leg { ..leg, stops: [] } }
+
+  claim every index in 0..nonstop.size {
+    blame.answerable(stopping, index, terms) == blame.answerable(nonstop, index, terms)
+  }
+
+  claim every source in 0..nonstop.size {
+    compensation.award(stopping, source, terms) == compensation.award(nonstop, source, terms)
+  }
+}
+
+// Unless a skip is known to stay on its booking, no carrier up to it is charged for its stops, its
+// arrival or anything after it. While it's in doubt, it earns no compensation or refund either.
+pub proof fn a_way_of_ones_own_is_charged_to_nobody(
+  legs: [Leg],
+  entered: [Receipt],
+  terms: Charter,
+  at: Size,
+) {
+  require at < legs.size and any stop in legs[at].skipped { stop.link != :together }
+
+  spec settled = settle(legs, entered, terms)
+  claim every made in settled.claims {
+    every award in made.awards {
+      if award.source <= at <= award.end { award.end == at and giving_up.had_cause(legs[at]) }
+    }
+  }
+
+  claim every made in settled.claims {
+    every refund in made.refunds {
+      if refund.source <= at <= refund.end { refund.end == at and giving_up.had_cause(legs[at]) }
+    }
+  }
+
+  claim every ruling in settled.rulings {
+    if ruling.verdict is :covered(source, _)
+        and ruling.receipt.stop.leg() is some(index)
+        and source <= at <= index {
+      ruling.receipt.stop == :booked(at)
+    }
   }
 }

@@ -89,7 +89,12 @@ view Line(segment: Segment, scale: Scale) {
 view Time(mark: Mark, scale: Scale) {
   (x, y, is_below) = (scale.x(mark.when), y_of(mark.row), mark.event != :arrival)
 
-  <g class="time" class.real={mark.is_real} class.departure={is_below} class.given-up={mark.event == :giving_up}>
+  <g
+    class="time"
+    class.real={mark.is_real}
+    class.departure={is_below}
+    class.given-up={mark.event == :giving_up}
+  >
     <circle cx="{x}%" cy={y} r="3.5"/>
     <text x="{x}%" y={if is_below { y + band_height + 14 } else { y - 9 }}>
       if mark.event == :giving_up { "gave up " }

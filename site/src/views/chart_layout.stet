@@ -91,7 +91,8 @@ fn Layout.add_rows(edit self, answers: Trip, journey: Reading) -> List<Int> {
   @rows.push(Row { name: journey.booked[0].from, zone: answers.legs[0].from.zone, note: none })
   for position, leg in journey.booked {
     given = answers.legs[position]
-    if route.find_where(stretch => stretch.first == position) is some(index) and index < journey.legs.size {
+    if route.find_where(stretch => stretch.first == position) is some(index)
+        and index < journey.legs.size {
       for i, stop in journey.legs[index].stops {
         @rows.push(Row { name: stop.label(), zone: given.stops[i].place.zone, note: "not booked" })
       }
@@ -101,7 +102,8 @@ fn Layout.add_rows(edit self, answers: Trip, journey: Reading) -> List<Int> {
       none => "not reached"
       some(stretch) if position < stretch.last => "skipped"
       some(stretch) if answers.legs[stretch.first].is_given_up() => "not reached"
-      some(_) if journey.booked.get(position + 1)?.link is some(:separate | :unsure) => "new booking"
+      some(_) if journey.booked.get(position + 1)?.link is some(:separate | :unsure) =>
+        "new booking"
       some(_) => none
     }
 
@@ -141,7 +143,15 @@ fn Layout.add_travel(edit self, leg: Leg, top: Int, bottom: Int, is_decisive: Bo
 }
 
 // Nothing is drawn unless both times are known.
-fn Layout.draw(edit self, stroke: Stroke, from: When?, start_row: Int, to: When?, end_row: Int, is_decisive: Bool = false) {
+fn Layout.draw(
+  edit self,
+  stroke: Stroke,
+  from: When?,
+  start_row: Int,
+  to: When?,
+  end_row: Int,
+  is_decisive: Bool = false,
+) {
   (some(start), some(end)) = (from, to) else return
   @segments.push(Segment { stroke, is_decisive, start, start_row, end, end_row })
 }
