@@ -49,6 +49,10 @@ pub fn read_trip(answers: Trip) -> Reading {
     every i in 1..result.legs.size { follows_on(result.legs[i - 1], result.legs[i]) }
   }
 
+  claim if result.problems.is_empty() {
+    every leg in result.legs { has_stops_in_order(leg) }
+  }
+
   // Nobody is taken to have left or given up hours early unless they said so, of that very time.
   claim if result.problems.is_empty() {
     every i in 0..result.legs.size {
@@ -131,6 +135,21 @@ spec fn is_booked_in_order(booked: [Leg]) -> Bool {
 
 spec fn runs_forward(leg: Leg) -> Bool {
   leg.due_out.instant() < leg.due_in.instant() and is_in_order(leg.left, leg.arrived)
+}
+
+spec fn has_stops_in_order(leg: Leg) -> Bool {
+  is_in_order(leg.stops.last()?.left, leg.arrived)
+    and every i in 0..leg.stops.size { is_stop_in_order(leg, i) }
+}
+
+spec fn is_stop_in_order(leg: Leg, position: Int) -> Bool {
+  stop = leg.stops.get(position) else return false
+  is_in_order(left_before(leg, position), stop.arrived) and is_in_order(stop.arrived, stop.left)
+}
+
+// When the traveler left the place before this stop.
+spec fn left_before(leg: Leg, position: Int) -> When? {
+  if position == 0 { leg.left } else { leg.stops.get(position - 1)?.left }
 }
 
 spec fn follows_on(inbound: Leg, onward: Leg) -> Bool {
@@ -328,11 +347,20 @@ fn Reading.check_not_early(edit self, id: Int, field: Field, time: When?, leg: L
 
 // Each time on the way is compared with the last one before it that's known.
 fn Reading.check_stops(edit self, given: LegAnswers, leg: Leg) {
+  claim @legs == old @legs and @booked == old @booked
+  claim if @problems.is_empty() { old @problems.is_empty() and has_stops_in_order(leg) }
+
   if leg.stops.is_empty() { return }
 
   too_soon = "With the time zones counted, this is before you left the last place. Check the date."
   var last_seen = leg.left else @last_seen()
   for position, stop in leg.stops {
+    invariant if @problems.is_empty() {
+      every i in 0..position { is_stop_in_order(leg, i) }
+    }
+
+    invariant if left_before(leg, position) is some(left) { last_seen == left }
+
     id = given.stops[position].id
     if is_before(stop.arrived, last_seen) { @report(id, :arrived, too_soon) }
     last_seen = stop.arrived else last_seen
