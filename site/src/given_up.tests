@@ -124,6 +124,13 @@ test "giving up after a missed connection is charged to the delay, and compensat
   expect tab.count(css(".facts")) == 0
 }
 
+test "the findings say where the one compensation is claimed" {
+  var answers = Trip { ..in_amsterdam("22:00"), has_guarantee: true }
+  answers.legs[1].link = :separate
+  expect open_trip(answers, "findings").texts(css(".outcome"))[0]
+    == "This booking ended 360 minutes late. A delay is paid for once, and this one is claimed for giving up in Amsterdam."
+}
+
 test "nobody can give up at a stop before they came in" {
   tab = open_trip(in_amsterdam("17:29"), "happened")
   expect tab.texts(css("#leg-2 .mistake")) == ["You hadn't arrived here yet. Check the date."]

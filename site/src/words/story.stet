@@ -206,7 +206,14 @@ fn tell_award(settled: Settlement, end: Size) -> Text {
   award = compensation.award(legs, source, terms)
     else return "The cause was {culprit.reason.phrase}, so {culprit.carrier} owes only meals and lodging."
   if award.end != end {
-    return "A delay is paid for once, and this one is claimed at {legs[award.end].to}."
+    other = legs[award.end]
+    claimed = if other.gives_up_booking() {
+      "for giving up in {other.from}"
+    } else {
+      "at {other.to}"
+    }
+
+    return "A delay is paid for once, and this one is claimed {claimed}."
   }
 
   sum = money(award.amount) + (if legs[end].gives_up_booking() { " in compensation" } else { "" })
