@@ -13,6 +13,19 @@ test "a trip that was saved without a serial is still read" {
   expect json.try_decode<Trip>(written) == Sample.nine_hours.trip()
 }
 
+test "a trip that was saved before it could skip, stop or give up is read as it was" {
+  blank = json.encode(Stamp {})
+  added = `,"stops":[],"course":"went_on","rejoined":` + blank + `,"gave_up":` + blank
+  for sample in Sample.all {
+    written = json.encode(sample.trip()).replace(added, "")
+    for field in ["stop", "course", "skipped_to", "rejoined", "gave_up", "fare"] {
+      expect not written.contains(field)
+    }
+
+    expect json.try_decode<Trip>(written) == sample.trip()
+  }
+}
+
 test "a new leg goes on from the last" {
   var answers = Sample.two_tickets.trip()
   answers.insert_leg(2)
