@@ -128,6 +128,13 @@ fn Trip.end_of_stretch(self, first: Size) -> Size {
     @legs[first].is_skipping() and @legs[result].id == @legs[first].skipped_to
   }
 
+  claim every last in first + 1..@legs.size {
+    if @legs[first].is_skipping()
+        and @legs.find_where(leg => leg.id == @legs[first].skipped_to) == last {
+      result == last
+    }
+  }
+
   if @legs[first].is_skipping() { @last_skipped(first) else first } else { first }
 }
 

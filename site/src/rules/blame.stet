@@ -260,7 +260,7 @@ pub proof fn no_charge_rests_on_a_guess(legs: [Leg], answered: [Leg], index: Siz
       ..leg,
       link: if leg.link == :unsure { answered[i].link } else { leg.link },
       arrived: leg.arrived else answered[i].arrived,
-      skipped: if leg.is_booking_in_doubt() { answered[i].skipped } else { leg.skipped },
+      skipped: if stays_on_booking(leg) { leg.skipped } else { answered[i].skipped },
     }
   }
 
