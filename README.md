@@ -8,6 +8,7 @@ Open one of the three sample trips, or go through the steps with your own:
 
 1. **Booked.** Enter each leg in local time, and say which legs were bought together.
 2. **What happened.** Say what became of each leg, when you really left and arrived, and why.
+   If you skipped a stop, made another or gave up, say that too.
 3. **Receipts.** Add meals and lodging, and see who pays for each.
 4. **Findings.** See the booked and the real journey on one clock, and what each delay led to.
 5. **Claims.** Get a letter for each carrier, with any facts that are still needed.
@@ -39,7 +40,7 @@ the real arrival to the minute that the next leg was due out.
 | missed otherwise | nobody | nobody |
 
 While the answer turns on a missing arrival or on "Not sure", nobody is charged for that leg, and
-the page asks.
+the page asks. Nobody answers for a late leg that skipped past the end of its booking.
 
 ## When the journey didn't go as booked
 
@@ -106,7 +107,7 @@ a change to the charter has to be made in them too, and in the plain models.
 **A connection missed between separate bookings isn't charged to the first carrier, unless the
 charter allows it.**
 - Proved: unless the guarantee is on and the bookings were at least three hours apart, no
-  compensation and no receipt for the missed leg is charged to anyone, and nothing after it is
+  compensation, refund or receipt for the missed leg is charged to anyone, and nothing after it is
   charged to a leg before it. That goes for "Not sure" too.
 - Proved: a delay is traced back through just those connections that it broke and the charter
   protects, and through all of them.
@@ -114,8 +115,8 @@ charter allows it.**
 
 **Who answers doesn't depend on a label or a guess.**
 - Proved: on one booking, a leg that was due out before the traveler came in gives the same
-  compensation from the same carriers, whether it's called canceled or missed. The same carriers
-  cover each receipt, under the same allowances.
+  compensation and refunds from the same carriers, whether it's called canceled or missed. The same
+  carriers cover each receipt, under the same allowances.
 - Only tested: that the claims' totals, with the receipts, are then the same too.
 - Proved: a missed connection that's protected on separate bookings is protected on one, and the
   same carrier answers for it.
@@ -127,52 +128,84 @@ charter allows it.**
   further, so it stops at one that was sold too tight. "Not sure" counts as separate bookings here,
   once the arrival before it is known. If a carrier answers for the late end, its leg is the one
   that's named.
-- Proved: a leg is named just if the journey is known to have ended late, and no arrival on that way
-  back is missing. It's still the one, whatever the other missing arrivals turn out to be.
+- Proved: a leg is named just if the journey is known to have ended late or been given up, and no
+  arrival on that way back is missing. It's still the one, whatever the other missing arrivals turn
+  out to be.
+
+**The journey is judged as it really went.**
+- Proved: on one booking, a stretch that skips stops gives the same compensation and refunds from the
+  same carriers as one leg with its times would. The same carriers cover each receipt, under the same
+  allowances.
+- Only tested: that the claims' totals are then the same too, starting from the answers.
+- Proved: nothing that's said of a leg that's skipped, or comes after giving up, changes the route.
+  The rules get just that route, with each fate, reason and fare as it was said of the leg where that
+  stretch began.
+- Only tested: that such a leg's answers change no claim and no question, its times included.
+- Proved: unbooked stops change no compensation, nor who answers for any leg.
+- Proved: unless a skip is known to stay on its booking, no leg up to it is charged for its stops,
+  its arrival or anything after it. While that turns on "Not sure", it earns no compensation or
+  refund either.
 
 **The traveler gets what the charter owes, and no more.**
-- Proved: a booking that ends three hours late or more, through a carrier's trouble that no reason
-  excuses, earns compensation in that carrier's claim, and nothing else does. A delay is compensated
-  once, where it was longest. It's left open just if the reason isn't known, or it isn't sure that
-  the booking ended there.
+- Proved: a booking that ends three hours late or more, or is given up at a known time as the table
+  above allows, through a carrier's trouble that no reason excuses, earns compensation in that
+  carrier's claim, and nothing else does. One trouble is compensated once, with the largest sum that
+  it earns. It's left open just if the reason isn't known, or it isn't sure that a late booking ended
+  there.
+- Proved: an unused fare is refunded just if that table says so, in full, by whoever answers for the
+  leg. It's in one claim at most, and there once.
 - Proved: a receipt is paid only if the charter covers it, and by the carrier that answers for the
   wait. Unless it repeats one that's already claimed, it's then paid in full, or else its stop's
   whole allowance is paid out. No receipt is claimed for more than it shows, and a stop's receipts
   stay within the allowance that the charter gives.
-- Proved: each carrier has one claim at most. A total is its confirmed compensation and its
-  receipts, and the claims together ask for each payable cent once.
+- Proved: each carrier has one claim at most. A total is its confirmed compensation, its refunds and
+  its receipts, and the claims together ask for each payable cent of the receipts once.
 - Only tested: that two spellings are one carrier, that receipts draw on an allowance in the order
   they're listed, and the reason that's given for a refusal.
 
 **No claim is made from a journey that isn't in order.**
-- Proved: claims are worked out just if no problem was found. The rules then get every leg, with its
-  booking, fate and reason as they were answered, each receipt's sum and kind, and the guarantee's
-  switch. No leg arrives before it leaves, or leaves before the one ahead of it has arrived.
+- Proved: claims are worked out just if no problem was found. The rules then get every leg of the
+  route, with its booking, fate and reason as they were answered, each receipt's sum and kind, and the
+  guarantee's switch. No leg arrives before it leaves, or leaves or is given up before the one ahead
+  of it has arrived. Each time at an unbooked stop is in order with the times next to it.
 - Proved: they get no replacement for a canceled leg that leaves or arrives over 60 minutes before
-  the booked departure, unless that very time was confirmed against that very departure.
+  the booked departure, unless that very time was confirmed against that very departure. The same
+  goes for a time of giving up.
 - Only tested: asking for that confirmation and saving it, and that it lets the claims through.
 - Only tested: that a sound journey has no problems, that the rules get the carriers and the times
   that were entered, each time in its own place's zone, finding a receipt's stop, and catching gaps
   and the other contradictions.
 
 **One answer doesn't wipe out another.**
-- Proved: changing what became of a leg may fill in a blank date, and changes no other answer.
+- Proved: changing what became of a leg, or giving it up, may fill in a blank date, and changes no
+  other answer of that leg's.
+- Only tested: undoing a skip, or giving up, brings the earlier answers back, also after a reload.
 - Only tested: a booking keeps its reference when a leg is removed, and a receipt keeps its own date
   when it's moved. A dialog that's left open changes nothing once another tab has opened a new trip.
 
 Everything else is only tested: the findings' words, the facts still needed, the letters, the chart
 and the page itself. site/src/model.tests compares generated trips with a plain model of the
 charter, from the answers to the letters. They have receipts, the guarantee, "Not sure", every fate
-and reason, missing times, five zones and a change of the clocks. site/src/open_answers.tests checks
-that the questions about bookings lead to every claim that's owed, and that a missing fact never has
-the page say that no carrier answers for a delay when one does. site/src/connections.tests reads the
-owner's cases of broken connections back from the page.
+and reason, skips, unbooked stops, giving up, missing times, five zones and a change of the clocks.
+site/src/open_answers.tests checks that the questions about bookings lead to every claim that's
+owed, and that a missing fact never has the page say that no carrier answers for a delay when one
+does. site/src/connections.tests reads the owner's cases of broken connections back from the page,
+and skipped.tests, given_up.tests and views/unbooked_stops.tests do that for their own.
 
 ## What it decides, where the brief is silent
 
 - Each booking is judged where it ends, so one trip can earn compensation from two carriers.
-- A rerouting is one stretch, from the stop where it began to that leg's booked destination. Whoever
-  answers for the rerouting answers for all of its lateness.
+- A rerouting is one stretch, from the stop where it began to that leg's booked destination, or the
+  later one that it skipped to. On one booking, whoever answers for it answers for all of its lateness.
+- While the time of giving up is blank, its compensation is held back whole, even the $250 that any
+  time would earn. The fare is still refunded, unless the leg was only delayed.
+- If giving up and an earlier late booking earn the same sum, it's claimed for giving up.
+- A skip is past the end of its booking if any leg that it skips was bought separately, even if
+  another is "Not sure". Leaving on it over 60 minutes early can be confirmed, as giving up can.
+- A leg that's skipped, or comes after giving up, still needs its booked places, times and carrier.
+- If the leg that was skipped to is removed, every claim is held back until the traveler chooses again.
+- An unbooked stop's missing place or time zone is a blank, like a missing time.
+- A receipt whose stop was removed is asked about. One at a stop that was never reached isn't.
 - A missing fact holds back only what depends on it. Times that contradict each other, or a gap in
   the booked journey, hold back every claim until they're put right.
 - If a canceled leg's replacement leaves or arrives more than 60 minutes before the booked departure,
@@ -197,7 +230,7 @@ owner's cases of broken connections back from the page.
 
 | In site/src | What it has |
 |-|-|
-| rules/ | The charter, the clock, blame, compensation, receipts and claims |
+| rules/ | The charter, the clock, blame, compensation, refunds, receipts and claims |
 | interview/ | The traveler's answers, the samples, and reading answers as a journey |
 | words/ | The findings, the missing facts and the letters, as text |
 | views/ | The screens, whose styles are in site/styles |
