@@ -75,8 +75,25 @@ Nothing is asked about what happened on a leg that was skipped, or comes after g
 said of it is kept, and counts again if that's undone. A receipt at a stop that's never reached, or
 is removed, stays listed and unpaid until it's moved.
 
+## Receipts in other currencies
+
+A receipt's currency is any three letters from A to Z, in either case, and starts as USD. In any other:
+
+- **The sum** is entered as printed. It's above zero, a billion at most, and has up to three decimals.
+- **The rate** is the receipt's own, in dollars for one unit. It's above zero, with up to eight
+  decimals and no commas. Choosing a currency fills in the rate of the last listed receipt that has
+  one in that currency, or else a blank.
+- **Its worth** is the sum times the rate, to the nearest cent, with half a cent going up. If that's
+  under $0.01 or over $1,000,000, the receipt can't be saved.
+- **A blank rate** can be saved. That receipt is held back, and the page asks for the rate.
+
+Allowances, claims and totals are in dollars. The list, the claim and the letter show the code and the
+printed sum beside the dollars, and the letter gives the rate too.
+
 ## Limits
 
+- **A rate is taken on the traveler's word.**
+- **Fares are in dollars.**
 - **The unused fare is taken on the traveler's word.**
 - **The way home isn't covered,** for someone who gave up along the way.
 - **An award is held back whole while it isn't sure that its booking ended there,** even if some of
@@ -222,7 +239,7 @@ and skipped.tests, given_up.tests and views/unbooked_stops.tests do that for the
 - Two spellings are one carrier if they differ only in capitals and spaces.
 - Of two matching receipts, the one that's claimed is the first that the charter covers. So a hotel
   that's paid in part as a meal has to be corrected, and not entered again.
-- Sums are in US dollars, and years run from 2000 to 2099.
+- Dollars are US dollars, and years run from 2000 to 2099.
 - Zones come from Stet's copy of the tz database, so a later change to a country's clocks needs a
   new build. A place that isn't in places.csv is given its zone by hand.
 
