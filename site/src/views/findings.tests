@@ -25,7 +25,7 @@ test "the shorter delay is named as the one that mattered" {
 
 test "a miss between bookings is traced to the first carrier, but not charged to it" {
   tab = open_trip(Sample.two_tickets.trip(), "findings")
-  expect tab.has_text(css(".verdict h2"), "Atlas Blue's 3 h 50 min delay")
+  expect tab.has_text(css(".verdict h2"), "Atlas Blue's 3\u{a0}h 50\u{a0}min delay")
   expect tab.texts(css(".outcome")) == [
     "This booking ended 230 minutes late. Atlas Blue owes $250.",
     "This booking ended 690 minutes late. No carrier answers for that.",

@@ -28,6 +28,11 @@ pub fn lateness(minutes: Int) -> Text {
   }
 }
 
+// Keeps each number of a span on the same line as its unit.
+pub fn unbroken(written: Str) -> Text {
+  written.replace(" h", "\u{a0}h").replace(" min", "\u{a0}min")
+}
+
 pub fn from_departure(minutes: Int) -> Text {
   side = if minutes < 0 { "before" } else { "after" }
   "{minutes.abs().with_noun("minute", "minutes")} {side} the booked departure"

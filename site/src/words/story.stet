@@ -6,14 +6,14 @@ import ../rules/clock { elapsed }
 import ../rules/compensation
 import ../rules/giving_up
 import ../rules/journey { Leg, Stop, UnbookedStop, booked_layover, time_to_change }
-import ./figures { from_departure, lateness, listed, money, span }
+import ./figures { from_departure, lateness, listed, money, span, unbroken }
 
 pub fn headline(legs: [Leg], terms: Charter) -> Text {
   last = legs.last() else return "There's no journey yet."
   var ending = "You gave up in {last.from}."
   if not last.is_given_up {
     minutes = last.minutes_late() else return ask_for_arrival(legs)
-    ending = "You reached {last.to} {lateness(minutes)}."
+    ending = "You reached {last.to} {unbroken(lateness(minutes))}."
     if minutes <= 0 { return ending }
   }
 
@@ -37,7 +37,7 @@ fn trouble(leg: Leg, miss: Miss?) -> Text {
     :delayed if leg.is_given_up or not leg.skipped.is_empty() =>
       "{leg.carrier}'s delay in {leg.from}"
     :delayed | :on_time | :unanswered =>
-      "{leg.carrier}'s {span(leg.minutes_late() else 0)} delay into {leg.to}"
+      "{leg.carrier}'s {unbroken(span(leg.minutes_late() else 0))} delay into {leg.to}"
   }
 }
 

@@ -8,11 +8,12 @@ fn headline_after(fate: Fate, minutes: Int) -> Text {
 
 test headline_after {
   :on_time, 0    => "You reached There on time."
-  :canceled, -30 => "You reached There 30 min early."
-  :delayed, 1    => "You reached There 1 min late. It goes back to A's 1 min delay into There."
-  :canceled, 60  => "You reached There 1 h late. It goes back to A's cancellation in Here."
-  :bumped, 60    => "You reached There 1 h late. It goes back to A's overbooking in Here."
-  :missed, 60    => "You reached There 1 h late. It goes back to the missed departure in Here."
+  :canceled, -30 => "You reached There 30\u{a0}min early."
+  :delayed, 1    => "You reached There 1\u{a0}min late. It goes back to A's 1\u{a0}min delay into There."
+  :delayed, 375  => "You reached There 6\u{a0}h 15\u{a0}min late. It goes back to A's 6\u{a0}h 15\u{a0}min delay into There."
+  :canceled, 60  => "You reached There 1\u{a0}h late. It goes back to A's cancellation in Here."
+  :bumped, 60    => "You reached There 1\u{a0}h late. It goes back to A's overbooking in Here."
+  :missed, 60    => "You reached There 1\u{a0}h late. It goes back to the missed departure in Here."
 }
 
 test "the headline goes back through two missed connections, once the last arrival is known" {
@@ -22,7 +23,7 @@ test "the headline goes back through two missed connections, once the last arriv
     late(leg("C", 240), :missed, 540),
   ]
   expect headline(legs, standard)
-    == "You reached There 9 h late. It goes back to A's 30 min delay into There."
+    == "You reached There 9\u{a0}h late. It goes back to A's 30\u{a0}min delay into There."
   legs[2].arrived = none
   expect headline(legs, standard) == "Say when you reached There, to see which delay mattered."
 }
