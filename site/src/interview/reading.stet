@@ -170,7 +170,7 @@ pub fn Reading.settle(self, answers: Trip) -> Settlement? {
 
   claim if result is some(settled) {
     settled.rulings.size == answers.receipts.size and every i, given in answers.receipts {
-      settled.rulings[i].receipt.amount == given.amount
+      is_priced_as_answered(settled.rulings[i].receipt, given)
         and settled.rulings[i].receipt.kind == given.kind
     }
   }
@@ -178,6 +178,13 @@ pub fn Reading.settle(self, answers: Trip) -> Settlement? {
   if not @problems.is_empty() { return none }
   entered = answers.receipts.map(receipt => read_receipt(answers, receipt))
   claims.settle(@legs, entered, answers.terms())
+}
+
+spec fn is_priced_as_answered(receipt: Receipt, given: ReceiptAnswers) -> Bool {
+  match receipt.price {
+    :dollars(cents) => given.foreign is none and given.amount == cents
+    :foreign(paid) => given.foreign == paid
+  }
 }
 
 pub fn Reading.mistake_in(self, id: Int, field: Field) -> Text? {
@@ -423,7 +430,7 @@ fn read_receipt(answers: Trip, given: ReceiptAnswers) -> Receipt {
   Receipt {
     what: given.title(),
     kind: given.kind,
-    amount: given.amount,
+    price: given.price(),
     stop: answers.find_stop(given.filed_at()),
     paid,
   }

@@ -4,6 +4,7 @@ import time
 import tzdata
 import ../rules/charter { Cents, Charter, Reason }
 import ../rules/journey { Fate, Leg, Link, Stop }
+import ../rules/prices { Foreign, Price }
 import ../rules/waits { Expense }
 import ./places
 import ./stamps { Stamp }
@@ -59,11 +60,13 @@ pub data LegAnswers {
 pub LegAnswers is Json
 
 // `leg_id` is the leg that the traveler was waiting for, or was on if they paid at its `stop_id`.
+// `amount` counts only if it wasn't paid in a `foreign` currency.
 pub data ReceiptAnswers {
   key id: Int,
   what: Text = "",
   kind: Expense = :meal,
   amount: Cents = 0,
+  foreign: Foreign? = none,
   leg_id: Int? = none,
   stop_id: Int? = none,
   paid: Stamp = Stamp {},
@@ -102,6 +105,10 @@ pub fn Place.has_zone(self) -> Bool { tzdata.load(@zone) is not none }
 
 pub fn ReceiptAnswers.title(self) -> Text {
   if @what.is_blank() { @kind.label } else { @what.trim() }
+}
+
+pub fn ReceiptAnswers.price(self) -> Price {
+  if @foreign is some(paid) { :foreign(paid) } else { :dollars(@amount) }
 }
 
 // A booked stop goes by the id of the leg that leaves it, and an unbooked one by its own.

@@ -26,6 +26,17 @@ test "a trip that was saved before it could skip, stop or give up is read as it 
   }
 }
 
+test "a receipt that was saved before it had a currency is in dollars" {
+  written = `{"receipts":[{"id":4,"what":"Tea","kind":"meal","amount":1450,"has_copy":true}]}`
+  expect json.decode<Trip>(written).receipts[0].price() == :dollars(14_50)
+}
+
+test "a sum and a rate are saved to their last digit" {
+  foreign = Foreign { currency: "XAU", sum: 0.001, decimals: 3, rate: 999_999_994.99999999 }
+  answers = Trip { receipts: [ReceiptAnswers { id: 2, foreign }] }
+  expect json.try_decode<Trip>(json.encode(answers)) == answers
+}
+
 test "a new leg goes on from the last" {
   var answers = Sample.two_tickets.trip()
   answers.insert_leg(2)

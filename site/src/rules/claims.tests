@@ -3,7 +3,13 @@ import ./fixtures { at, guaranteed, late, leg, standard }
 import ./journey { Fate, Link }
 
 fn meal(stop: Size, minute: Int) -> Receipt {
-  Receipt { what: "Soup", kind: :meal, amount: 10_00, stop: :booked(stop), paid: at(minute) }
+  Receipt {
+    what: "Soup",
+    kind: :meal,
+    price: :dollars(10_00),
+    stop: :booked(stop),
+    paid: at(minute),
+  }
 }
 
 fn two_late_bookings(second_carrier: Str) -> Settlement {

@@ -15,6 +15,8 @@ pub type Rate = HundredMillionths where it > 0
 
 // `decimals` is how many the sum was printed with, so that 8.500 isn't shown as 8.5.
 pub data Foreign { currency: Currency, sum: Sum, decimals: Decimals, rate: Rate? }
+  where currency != usd
+
 pub Foreign is Json
 
 pub type Price = dollars(Cents) | foreign(Foreign)
@@ -42,6 +44,14 @@ pub fn Price.worth(self) -> Cents? {
   match self {
     :dollars(cents) => cents
     :foreign(paid) => convert(paid.sum, try paid.rate)
+  }
+}
+
+// What's on the paper, which the rate isn't.
+pub fn Price.face(self) -> (Currency, Thousandths) {
+  match self {
+    :dollars(cents) => (usd, Thousandths.units(cents * 10))
+    :foreign(paid) => (paid.currency, paid.sum)
   }
 }
 

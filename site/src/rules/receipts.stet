@@ -3,9 +3,10 @@ import ./blame
 import ./charter { Cents, Charter }
 import ./clock { When }
 import ./journey { Leg, Stop }
+import ./prices { Price }
 import ./waits { Expense, allowed_at, forced_wait }
 
-pub data Receipt { what: Text, kind: Expense, amount: Cents, stop: Stop, paid: When? }
+pub data Receipt { what: Text, kind: Expense, price: Price, stop: Stop, paid: When? }
 
 pub type Refusal =
   | duplicate
@@ -18,6 +19,7 @@ pub type Refusal =
   | nobody_answers
   | outside_wait
   | wait_too_short
+  | no_rate
   | allowance_spent
 
 // `source` is the position of the leg whose carrier pays.
@@ -34,18 +36,30 @@ pub fn Ruling.amount(self) -> Cents {
   if @verdict is :covered(_, amount) { amount } else { 0 }
 }
 
-// Two entries are one piece of paper if they show the same sum and the same time, even where
-// they're filed under different stops.
+// The allowance ran out partway through this receipt.
+pub fn Ruling.is_capped(self) -> Bool {
+  @verdict is :covered(_, amount) and @receipt.price.worth() != amount
+}
+
+// Two entries are one piece of paper if they show the same currency, sum and time, even where they
+// have different rates, or are filed under different stops.
 pub fn is_same_paper(first: Receipt, second: Receipt) -> Bool {
   claim result
-    == (first.amount == second.amount
+    == (is_same_sum(first.price, second.price)
       and first.paid is some(one)
       and second.paid is some(other)
       and (one.day, one.minute) == (other.day, other.minute))
 
-  first.amount == second.amount
+  first.price.face() == second.price.face()
     and first.paid is not none
     and first.paid?.face() == second.paid?.face()
+}
+
+spec fn is_same_sum(first: Price, second: Price) -> Bool {
+  match (first, second) {
+    (:foreign(one), :foreign(other)) => one.currency == other.currency and one.sum == other.sum
+    else => first == second
+  }
 }
 
 // Gives each receipt one ruling. Receipts draw on an allowance in the order that they're listed.
@@ -69,12 +83,14 @@ pub fn rule_on_all(receipts: [Receipt], legs: [Leg], terms: Charter) -> List<Rul
     }
   }
 
-  // A receipt that the charter covers is repaid in full, unless it's been claimed already or its
-  // whole allowance is paid out.
+  // A receipt that the charter covers is repaid in full, unless it has no rate, it's been claimed
+  // already or its whole allowance is paid out.
   claim every i in 0..result.size {
     every source in 0..legs.size {
-      if is_covered(receipts[i], source, legs, terms) and is_unclaimed(result, i) {
-        result[i].amount() == receipts[i].amount or is_allowance_spent(receipts[i], result, legs)
+      if is_covered(receipts[i], source, legs, terms)
+          and is_unclaimed(result, i)
+          and receipts[i].price.worth() is some(worth) {
+        result[i].amount() == worth or is_allowance_spent(receipts[i], result, legs)
       }
     }
   }
@@ -99,15 +115,16 @@ pub fn rule_on_all(receipts: [Receipt], legs: [Leg], terms: Charter) -> List<Rul
 fn rule_on(receipt: Receipt, earlier: [Ruling], legs: [Leg], terms: Charter) -> Verdict {
   claim is_fair(Ruling { receipt, verdict: result }, legs, terms)
   claim if result is :covered(_, amount) {
-    amount == min(
-      receipt.amount,
-      allowed_at(legs, receipt.stop, receipt.kind)
-        - total_paid(earlier, receipt.stop, receipt.kind),
-    )
+    receipt.price.worth() is some(worth)
+      and amount == min(
+        worth,
+        allowed_at(legs, receipt.stop, receipt.kind)
+          - total_paid(earlier, receipt.stop, receipt.kind),
+      )
   }
 
   claim every source in 0..legs.size {
-    if is_covered(receipt, source, legs, terms) {
+    if is_covered(receipt, source, legs, terms) and receipt.price.worth() is not none {
       (result is :refused(_)) == is_allowance_spent(receipt, earlier, legs)
     }
   }
@@ -127,9 +144,10 @@ fn rule_on(receipt: Receipt, earlier: [Ruling], legs: [Leg], terms: Charter) -> 
   source = answerable_at(legs, stop, terms) else return :refused(:nobody_answers)
   if not wait.includes(paid) { return :refused(:outside_wait) }
 
+  worth = receipt.price.worth() else return :refused(:no_rate)
   remaining = wait.allowance(receipt.kind) - spent(earlier, stop, receipt.kind)
   if remaining <= 0 { return :refused(:allowance_spent) }
-  :covered(source, min(receipt.amount, remaining))
+  :covered(source, min(worth, remaining))
 }
 
 // The position of the leg whose carrier answers for a wait at this stop, if any carrier does.
@@ -179,12 +197,13 @@ spec fn is_unclaimed(rulings: [Ruling], position: Int) -> Bool {
   }
 }
 
-// A carrier pays no more than the receipt shows, and only for a wait that its own trouble led to,
-// through connections that the charter lets a delay pass through.
+// A carrier pays no more than the receipt is worth, and only for a wait that its own trouble led
+// to, through connections that the charter lets a delay pass through.
 pub spec fn is_fair(ruling: Ruling, legs: [Leg], terms: Charter) -> Bool {
   :covered(source, amount) = ruling.verdict else return true
   index = ruling.receipt.stop.leg() else return false
-  amount <= ruling.receipt.amount
+  worth = ruling.receipt.price.worth() else return false
+  amount <= worth
     and is_covered(ruling.receipt, source, legs, terms)
     and ruling.receipt.kind != :other
     and source <= index < legs.size

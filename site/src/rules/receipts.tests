@@ -1,8 +1,15 @@
 import ./fixtures { at, guaranteed, late, leg, standard, stop_from }
 import ./journey { Link }
+import ./prices { Currency, Foreign, Rate, Sum }
 
 fn meal(amount: Cents, stop: Size, minute: Int) -> Receipt {
-  Receipt { what: "Soup", kind: :meal, amount, stop: :booked(stop), paid: at(minute) }
+  Receipt {
+    what: "Soup",
+    kind: :meal,
+    price: :dollars(amount),
+    stop: :booked(stop),
+    paid: at(minute),
+  }
 }
 
 // The waits are from minute 0 to 200, which allows $30 of meals, and from 260 to 740, for $60.
@@ -77,4 +84,39 @@ test "each unbooked stop has its own allowance, from whoever answers for its leg
   ].map(((stop, minute)) => Receipt { ..meal(99_00, 1, minute), stop })
   expect rule_on_all(entered, legs, standard).map(ruling => ruling.verdict)
     == [:covered(0, 30_00), :covered(0, 30_00), :covered(0, 60_00), :refused(:wait_too_short)]
+}
+
+fn meal_in(currency: Currency, sum: Sum, rate: Rate?) -> Receipt {
+  Receipt { ..meal(0, 1, 300), price: :foreign(Foreign { currency, sum, decimals: 2, rate }) }
+}
+
+test "a receipt in another currency draws its worth from the allowance" {
+  expect verdicts([meal_in("EUR", 25.90, 1.0825), meal_in("GBP", 30, 1.27)])
+    == [:covered(0, 28_04), :covered(0, 31_96)]
+}
+
+test "a receipt with no rate is held back, and leaves the allowance to the others" {
+  expect verdicts([meal_in("EUR", 50, none), meal(60_00, 1, 400)])
+    == [:refused(:no_rate), :covered(0, 60_00)]
+}
+
+test "a missing rate doesn't hide a reason that no rate would mend" {
+  expect verdicts([Receipt { ..meal_in("EUR", 9, none), paid: at(741) }])
+    == [:refused(:outside_wait)]
+}
+
+test "another rate, or another way to write the sum, doesn't make another paper" {
+  rate = each(some(Rate(1.2)), none)
+  first = meal_in("EUR", 10, 1.1)
+  again = Receipt {
+    ..first,
+    price: :foreign(Foreign { currency: "EUR", sum: 10, decimals: 0, rate }),
+  }
+
+  expect verdicts([first, again]) == [:covered(0, 11_00), :refused(:duplicate)]
+}
+
+test "another currency makes another paper, even with the same sum or worth" {
+  expect verdicts([meal_in("EUR", 10, 1), meal_in("CHF", 10, 1), meal(10_00, 1, 300)])
+    == [:covered(0, 10_00), :covered(0, 10_00), :covered(0, 10_00)]
 }

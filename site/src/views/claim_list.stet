@@ -3,7 +3,7 @@ import ../rules/claims { Claim, Settlement }
 import ../saved
 import ../steps
 import ../words/facts { Fact, still_needed }
-import ../words/figures { from_departure, money }
+import ../words/figures { from_departure, in_dollars, money }
 import ../words/letter { write_letter }
 import ./letter_dialog { LetterDialog }
 
@@ -105,8 +105,8 @@ view Items(settled: Settlement, made: Claim) {
           <small>
             {ruling.receipt.kind.label}
             if ruling.receipt.stop.place(settled.legs) is some(place) { " in {place}" }
-            if ruling.amount() < ruling.receipt.amount {
-              ", capped from {money(ruling.receipt.amount)}"
+            if ruling.is_capped() and in_dollars(ruling.receipt.price) is some(worth) {
+              ", capped from {worth}"
             }
           </small>
         </div>

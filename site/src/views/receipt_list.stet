@@ -6,7 +6,7 @@ import ../interview/trip { ReceiptAnswers, Trip }
 import ../rules/claims { Settlement }
 import ../rules/journey { stops_along }
 import ../saved
-import ../words/figures { money }
+import ../words/figures { in_dollars, money }
 import ../words/rulings { explain_allowance, explain_ruling }
 import ./receipt_form { ReceiptForm }
 
@@ -19,7 +19,7 @@ fn row_for(answers: Trip, position: Size, settlement: Settlement?) -> Row {
     id: receipt.id,
     what: receipt.title(),
     whereabouts: "",
-    paid: money(receipt.amount),
+    paid: in_dollars(receipt.price()) else "",
     claimed: "–",
     payer: "Not known until the journey is in order",
   }

@@ -1,6 +1,7 @@
 // How times, spans and money are written. The letters use these too, so they don't vary by device.
 import time
 import ../rules/clock { When }
+import ../rules/prices { Price }
 
 const weekdays: List<Text> = ["Mon", "Tue", "Wed", "Thu", "Fri", "Sat", "Sun"]
 
@@ -8,6 +9,9 @@ pub fn money(cents: Int) -> Text {
   dollars = "${(cents / 100).with_commas()}"
   if cents % 100 == 0 { dollars } else { "{dollars}.{(cents % 100).zero_pad(2)}" }
 }
+
+// This is none while a rate is missing.
+pub fn in_dollars(price: Price) -> Text? { money(try price.worth()) }
 
 // The length of a span, whichever way it runs.
 pub fn span(minutes: Int) -> Text {

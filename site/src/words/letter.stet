@@ -6,7 +6,7 @@ import ../rules/claims { Claim, Settlement }
 import ../rules/compensation { Award }
 import ../rules/journey { Leg, UnbookedStop, booked_layover, booked_position, time_to_change }
 import ../rules/receipts { Ruling }
-import ./figures { from_departure, in_full, money, span }
+import ./figures { from_departure, in_dollars, in_full, money, span }
 import ./story { given_reason, skipped_stops }
 
 pub fn write_letter(answers: Trip, settled: Settlement, made: Claim) -> Text {
@@ -144,7 +144,10 @@ fn award_line(settled: Settlement, award: Award) -> Text {
 fn receipt_line(ruling: Ruling, has_copy: Bool) -> Text {
   var notes = List<Text>()
   if ruling.receipt.paid is some(paid) { notes.push("{figures.day(paid)} {figures.hour(paid)}") }
-  if ruling.amount() < ruling.receipt.amount { notes.push("I paid {money(ruling.receipt.amount)}") }
+  if ruling.is_capped() and in_dollars(ruling.receipt.price) is some(worth) {
+    notes.push("I paid {worth}")
+  }
+
   notes.push(if has_copy { "receipt enclosed" } else { "receipt to follow" })
   "- {money(ruling.amount())} for {ruling.receipt.what} ({notes.join(", ")})"
 }

@@ -32,7 +32,7 @@ fn play_out(plans: [Plan], terms: Charter) -> Settlement {
     meals.push(Receipt {
       what: "meal <{stop}>",
       kind: :meal,
-      amount: 12_00,
+      price: :dollars(12_00),
       stop: :booked(stop),
       paid: at(due_out + delay),
     })

@@ -8,7 +8,7 @@ import ./story { deciding_fact_at }
 
 pub fn explain_ruling(ruling: Ruling, settled: Settlement) -> Text {
   match ruling.verdict {
-    :covered(source, amount) if amount < ruling.receipt.amount =>
+    :covered(source, _) if ruling.is_capped() =>
       "{settled.legs[source].carrier}, up to the allowance"
     :covered(source, _) => settled.legs[source].carrier
     :refused(:nobody_answers) if deciding_fact_at(settled, ruling.receipt.stop) is some(fact) =>
@@ -29,6 +29,7 @@ table explain_refusal(refusal: Refusal, kind: Expense) -> Str {
   :outside_wait       | _        => "Nobody: it wasn't paid during the wait"
   :wait_too_short     | :lodging => "Nobody: you weren't held up overnight there"
   :wait_too_short     | _        => "Nobody: the wait was too short for meals"
+  :no_rate            | _        => "Held back until you give its exchange rate"
   :allowance_spent    | _        => "Nobody: earlier receipts used up the allowance"
 }
 

@@ -11,7 +11,14 @@ fn told_of_meal(forget: fn(edit List<Leg>)) -> (Text, Text?) {
     late(leg("C", 240), :missed, 280),
   ]
   forget(edit legs)
-  meal = Receipt { what: "Soup", kind: :meal, amount: 10_00, stop: :booked(2), paid: at(400) }
+  meal = Receipt {
+    what: "Soup",
+    kind: :meal,
+    price: :dollars(10_00),
+    stop: :booked(2),
+    paid: at(400),
+  }
+
   settled = settle(legs, [meal], standard)
   (explain_ruling(settled.rulings[0], settled), explain_allowance(settled, :booked(2)))
 }
