@@ -9,4 +9,5 @@
 .receipts td.payer { white-space: normal; }
 .receipts td.claimed { font-weight: 700; }
 .what { display: grid; white-space: normal; overflow-wrap: anywhere; min-width: 8rem; }
+.converted { display: grid; white-space: normal; overflow-wrap: anywhere; }
 .row-buttons { display: flex; justify-content: end; }

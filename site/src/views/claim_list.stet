@@ -3,7 +3,7 @@ import ../rules/claims { Claim, Settlement }
 import ../saved
 import ../steps
 import ../words/facts { Fact, still_needed }
-import ../words/figures { from_departure, in_dollars, money }
+import ../words/figures { as_printed, from_departure, in_dollars, money }
 import ../words/letter { write_letter }
 import ./letter_dialog { LetterDialog }
 
@@ -105,6 +105,7 @@ view Items(settled: Settlement, made: Claim) {
           <small>
             {ruling.receipt.kind.label}
             if ruling.receipt.stop.place(settled.legs) is some(place) { " in {place}" }
+            if ruling.receipt.price is :foreign(paid) { ", {as_printed(paid)}" }
             if ruling.is_capped() and in_dollars(ruling.receipt.price) is some(worth) {
               ", capped from {worth}"
             }

@@ -6,11 +6,20 @@ import ../interview/trip { ReceiptAnswers, Trip }
 import ../rules/claims { Settlement }
 import ../rules/journey { stops_along }
 import ../saved
-import ../words/figures { in_dollars, money }
+import ../words/figures { as_printed, in_dollars, money }
 import ../words/rulings { explain_allowance, explain_ruling }
 import ./receipt_form { ReceiptForm }
 
-data Row { id: Int, what: Text, whereabouts: Text, paid: Text, claimed: Text, payer: Text }
+data Row {
+  id: Int,
+  what: Text,
+  whereabouts: Text,
+  printed: Text,
+  paid: Text,
+  claimed: Text,
+  payer: Text,
+}
+
 Row is fields.Fields
 
 fn row_for(answers: Trip, position: Size, settlement: Settlement?) -> Row {
@@ -19,6 +28,7 @@ fn row_for(answers: Trip, position: Size, settlement: Settlement?) -> Row {
     id: receipt.id,
     what: receipt.title(),
     whereabouts: "",
+    printed: receipt.foreign.map(as_printed) else "",
     paid: in_dollars(receipt.price()) else "",
     claimed: "–",
     payer: "Not known until the journey is in order",
@@ -64,9 +74,15 @@ view Allowances(settled: Settlement) {
 view ReceiptTable(on.open: Int) {
   live rows =
     List.filled_by(saved.answers.receipts.size, at => row_for(saved.answers, at, saved.settlement))
+  live paid_width: data_table.Width = if @rows.all(row => row.printed.is_empty()) {
+    96
+  } else {
+    136
+  }
+
   live columns = [
     column("what", "Receipt", sortable: false),
-    column("paid", "Paid", sortable: false, width: 96, numeric: true, cell_class: "paid"),
+    column("paid", "Paid", sortable: false, width: @paid_width, numeric: true, cell_class: "paid"),
     column("claimed", "Claimed", sortable: false, width: 104, numeric: true, cell_class: "claimed"),
     column("payer", "Who pays", sortable: false, width: 220, cell_class: "payer"),
     data_table.actions_column("Actions", width: 88),
@@ -82,6 +98,10 @@ view ReceiptTable(on.open: Int) {
       match field {
         "what" => <div class="what">
           <b>{row.what}</b><small class="muted">{row.whereabouts}</small>
+        </div>
+        "paid" if not row.printed.is_empty() => <div class="converted">
+          <span>{row.printed}</span>
+          if not row.paid.is_empty() { <small class="muted">{row.paid}</small> }
         </div>
         "paid" | "claimed" | "payer" => "{@table.cell_text(row, field)}"
         else => <div class="row-buttons">

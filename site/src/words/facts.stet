@@ -4,8 +4,9 @@ import ../rules/blame
 import ../rules/claims { Claim, Settlement, payer, settle }
 import ../rules/giving_up
 import ../rules/journey { Departure, Leg, Link, UnbookedStop, booked_position, departures }
+import ../rules/receipts { Ruling, answerable_at }
 import ../steps { Step }
-import ./figures { money }
+import ./figures { as_printed, money }
 
 // A fact belongs to `carrier`'s claim, if there is one. It's answered in `step`, at the leg in the
 // booked position `leg`.
@@ -234,6 +235,7 @@ fn about_references(answers: Trip, settled: Settlement, made: Claim) -> List<Fac
 fn about_receipts(answers: Trip, settled: Settlement) -> List<Fact> {
   var facts = List<Fact>()
   for position, ruling in settled.rulings {
+    if about_rate(settled, ruling) is some(fact) { facts.push(fact) }
     carrier = payer(ruling, settled.legs)
     (question, why) = if ruling.verdict is :refused(:undated | :stop_removed) {
       (
@@ -253,4 +255,24 @@ fn about_receipts(answers: Trip, settled: Settlement) -> List<Fact> {
   }
 
   facts
+}
+
+fn about_rate(settled: Settlement, ruling: Ruling) -> Fact? {
+  receipt = ruling.receipt
+  :foreign(paid) = receipt.price else return none
+  if receipt.price.worth() is not none or receipt.stop == :never_reached { return none }
+
+  // It's part of a carrier's claim only if nothing else is in its way.
+  source = if ruling.verdict == :refused(:no_rate) {
+    answerable_at(settled.legs, receipt.stop, settled.terms)
+  } else {
+    none
+  }
+
+  Fact {
+    question: "What was the exchange rate for “{receipt.what}”?",
+    why: "{as_printed(paid)} can't be claimed without one.",
+    carrier: source.map(index => settled.legs[index].carrier),
+    step: :receipts,
+  }
 }

@@ -1,7 +1,7 @@
 // How times, spans and money are written. The letters use these too, so they don't vary by device.
 import time
 import ../rules/clock { When }
-import ../rules/prices { Price }
+import ../rules/prices { Foreign, Price, Rate }
 
 const weekdays: List<Text> = ["Mon", "Tue", "Wed", "Thu", "Fri", "Sat", "Sun"]
 
@@ -12,6 +12,19 @@ pub fn money(cents: Int) -> Text {
 
 // This is none while a rate is missing.
 pub fn in_dollars(price: Price) -> Text? { money(try price.worth()) }
+
+pub fn as_printed(paid: Foreign) -> Text { "{paid.currency} {sum_digits(paid).with_commas()}" }
+
+pub fn sum_digits(paid: Foreign) -> Text { trim_zeros(paid.sum.text(), paid.decimals) }
+
+pub fn rate_digits(rate: Rate) -> Text { trim_zeros(rate.text(), 2) }
+
+fn trim_zeros(digits: Str, fewest_decimals: Size) -> Text {
+  trimmed = digits.without_trailing_zeros()
+  (whole, fraction) = trimmed.cut('.')
+  decimals = (fraction else "").pad_end(fewest_decimals, fill: '0')
+  if decimals.is_empty() { whole } else { "{whole}.{decimals}" }
+}
 
 // The length of a span, whichever way it runs.
 pub fn span(minutes: Int) -> Text {
@@ -71,5 +84,6 @@ pub fn in_full(when: When) -> Text {
 
 expect [0, 5, 250_00, 1086_30].map(money) == ["$0", "$0.05", "$250", "$1,086.30"]
 expect [0, -5, 540, 61].map(lateness) == ["on time", "5 min early", "9 h late", "1 h 1 min late"]
+expect [Rate(1.3), Rate(100), Rate(0.0000625)].map(rate_digits) == ["1.30", "100.00", "0.0000625"]
 expect listed(["Oslo", "Bern", "Rome"]) == "Oslo, Bern and Rome"
 expect in_full(When { day: 0, minute: 65, offset: -210 }) == "01:05 on Thu 1 Jan 1970 (UTC−3:30)"

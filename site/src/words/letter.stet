@@ -6,7 +6,7 @@ import ../rules/claims { Claim, Settlement }
 import ../rules/compensation { Award }
 import ../rules/journey { Leg, UnbookedStop, booked_layover, booked_position, time_to_change }
 import ../rules/receipts { Ruling }
-import ./figures { from_departure, in_dollars, in_full, money, span }
+import ./figures { as_printed, from_departure, in_dollars, in_full, money, rate_digits, span }
 import ./story { given_reason, skipped_stops }
 
 pub fn write_letter(answers: Trip, settled: Settlement, made: Claim) -> Text {
@@ -144,7 +144,12 @@ fn award_line(settled: Settlement, award: Award) -> Text {
 fn receipt_line(ruling: Ruling, has_copy: Bool) -> Text {
   var notes = List<Text>()
   if ruling.receipt.paid is some(paid) { notes.push("{figures.day(paid)} {figures.hour(paid)}") }
-  if ruling.is_capped() and in_dollars(ruling.receipt.price) is some(worth) {
+  worth = in_dollars(ruling.receipt.price) else panic("no receipt is claimed without a rate")
+  if ruling.receipt.price is :foreign(paid) and paid.rate is some(rate) {
+    notes.push(
+      "I paid {as_printed(paid)}, worth {worth} at {rate_digits(rate)} dollars per {paid.currency}"
+    )
+  } else if ruling.is_capped() {
     notes.push("I paid {worth}")
   }
 
