@@ -1,5 +1,5 @@
 // Receipts in other currencies, as the page shows them. The trip and most sums are the owner's.
-import test_tabs { BrowserTab, css }
+import test_tabs { BrowserTab, css, open_blank_tab }
 import ./driving { claims_shown, letter_to, open_trip }
 import ./interview/trip { ReceiptAnswers, Trip }
 import ./interview/via_amsterdam { at, booked_on_at, disrupt, straight_to_rome }
@@ -59,6 +59,13 @@ test "a receipt with a blank rate is held back, and its rate is asked for" {
   expect claims_shown(tab) == ["Thistle", "$740"]
   expect tab.texts(css(".claim .facts b")) == [rate_question]
   expect not letter_to(tab, "Thistle").contains("EUR")
+
+  tab.click("Answer: {rate_question}")
+  tab.click("Edit Meal")
+  tab.type("Rate, in US dollars for 1 EUR", "1.0825")
+  tab.click("Save")
+  expect claims_shown(tab) == ["Thistle", "$768.04"]
+  expect tab.count(css(".facts")) == 0
 }
 
 test "a missing rate and a missing time are both asked for" {
@@ -96,4 +103,133 @@ test "large sums and small rates are exact, and fit a phone" {
   tab.visit("/?step=receipts")
   tab.click("Remove Meal")
   expect total_so_far(tab) == "$715.63"
+}
+
+// The sum goes in first, since that's where the focus starts.
+fn enter_price(tab: BrowserTab, code: Str, sum: Str, rate: Str) {
+  tab.type(css("[name=sum]"), sum)
+  tab.type("Currency", code)
+  if not rate.is_empty() { tab.type(css(".rate input"), rate) }
+}
+
+fn rate_shown(tab: BrowserTab) -> Text { tab.value(css(".rate input")) }
+
+test "a receipt is entered as printed, with its code in either case, and outlasts a reload" {
+  set_time_limit(120s)
+  (code, sum, rate, printed, total) = each(
+    ("eur", "25.90", "1.0825", "EUR 25.90", "$628.04"),
+    ("KWD", "8.125", "3.26", "KWD 8.125", "$626.49"),
+    ("Idr", "1850000", "0.0000625", "IDR 1,850,000", "$715.63"),
+  )
+  tab = open_trip(overnight([]), "receipts")
+  tab.click("Add a receipt")
+  expect tab.value("Currency") == "USD" and tab.count(css(".rate")) == 0
+  expect tab.is_focused("Amount in US dollars")
+  enter_price(tab, code, sum, rate)
+  tab.type("Where you were waiting", "Amsterdam (before leg 2)")
+  tab.type("When you paid, time", "19:00")
+  tab.click("Save")
+  tab.reload()
+  expect sums_listed(tab)[0] == printed and total_so_far(tab) == total
+  tab.click("Edit Meal")
+  expect tab.value("Amount in {code.upper_ascii()}") == sum and rate_shown(tab) == rate
+}
+
+test "a rate is filled in from an earlier receipt, which keeps its own" {
+  pounds = Foreign { currency: "GBP", sum: 18.50, decimals: 2, rate: 1.27 }
+  lunch = ReceiptAnswers { id: 0, foreign: pounds, leg_id: 1, paid: at("11:00") }
+  tab = open_trip(overnight([lunch]), "receipts")
+  tab.click("Add a receipt")
+  tab.type("Currency", "GBP")
+  expect rate_shown(tab) == "1.27"
+  enter_price(tab, "GBP", "6", "1.30")
+  tab.type("When you paid, time", "11:30")
+  tab.click("Save")
+  expect sums_listed(tab) == ["GBP 18.50", "$23.50", "$23.50", "GBP 6", "$7.80", "$6.50"]
+  expect claims_shown(tab) == ["Thistle", "$630"]
+}
+
+test "typing a receipt's own code again keeps its own rate" {
+  tab = open_trip(overnight([dinner(euros), hotel(Foreign { ..euros, rate: 1.2 })]), "receipts")
+  tab.click("Edit Meal")
+  for typed in ["", "e", "eu", "eur"] { tab.type("Currency", typed) }
+  expect rate_shown(tab) == "1.0825"
+}
+
+test "the form says what's wrong with a price, and doesn't save it" {
+  set_time_limit(120s)
+  tab = open_trip(overnight([dinner(euros)]), "receipts")
+  before = tab.stored(:local, "trip")
+  tab.click("Edit Meal")
+  for (code, sum, rate, complaint) in [
+    ("EU", "25.90", "1.0825", "three letters"),
+    ("E1R", "25.90", "1.0825", "three letters"),
+    ("EUR", "25.90", "0", "a rate above zero"),
+    ("EUR", "25.90", "-1", "a rate above zero"),
+    ("EUR", "25.90", "1,085", "no commas"),
+    ("EUR", "", "1.0825", "required"),
+    ("EUR", "25.9001", "1.0825", "up to three decimals"),
+    ("JPY", "1", "0.004", "under $0.01"),
+    ("EUR", "1000000", "1.01", "over $1,000,000"),
+    ("USD", "1850000", "", "from 0.01 to 1000000"),
+    ("USD", "10.005", "", "decimal"),
+    ("KWD", "10.005", "0", "a rate above zero"),
+  ] {
+    enter_price(tab, code, sum, rate)
+    tab.click("Save")
+    said = tab.texts(css("dialog .mistake, dialog .field-error"))
+    expect said.size == 1 and said[0].contains(complaint)
+    expect tab.stored(:local, "trip") == before
+  }
+
+  enter_price(tab, "JPY", "1", "0.005")
+  tab.click("Save")
+  expect sums_listed(tab) == ["JPY 1", "$0.01", "$0.01"]
+}
+
+test "a receipt that's changed to dollars keeps its sum, and has no rate" {
+  tab = open_trip(overnight([dinner(euros)]), "receipts")
+  tab.click("Edit Meal")
+  tab.type("Currency", "usd")
+  expect tab.count(css(".rate")) == 0
+  tab.click("Save")
+  expect tab.texts(css("td.paid")) == ["$25.90"]
+  expect claims_shown(tab) == ["Thistle", "$625.90"]
+  expect letter_to(tab, "Thistle")
+    .contains("- $25.90 for Meal (Thu 12 Nov 19:00, receipt enclosed)")
+}
+
+test "a receipt that's changed to another currency doesn't keep the old one's rate" {
+  tab = open_trip(overnight([dinner(euros)]), "receipts")
+  tab.click("Edit Meal")
+  tab.type("Currency", "GBP")
+  expect rate_shown(tab) == ""
+  tab.click("Save")
+  expect sums_listed(tab) == ["GBP 25.90", "–"]
+  expect claims_shown(tab) == ["Thistle", "$600"]
+  expect tab.texts(css(".facts b")) == [rate_question]
+}
+
+test "a sum that's refused in dollars can be saved once its currency is chosen" {
+  tab = open_trip(overnight([hotel(none)]), "receipts")
+  tab.click("Edit Lodging")
+  expect tab.value("Amount in US dollars") == "140.00"
+  tab.type("Amount in US dollars", "8.125")
+  tab.click("Save")
+  expect tab.count(css(".field-error")) == 1
+  tab.type("Currency", "KWD")
+  expect tab.count(css(".field-error")) == 0 and tab.is_focused("Currency")
+  tab.click("Save")
+  expect tab.texts(css("td.paid")) == ["KWD 8.125"]
+}
+
+test "a sum in dollars is still read in the traveler's language" {
+  (language, typed, paid) = each(("en", "1,200", "$1,200"), ("de", "25,90", "$25.90"))
+  tab = open_blank_tab()
+  tab.set_language(language)
+  tab.visit("/?step=receipts")
+  tab.click("Add a receipt")
+  tab.type("Amount in US dollars", typed)
+  tab.press("enter")
+  expect tab.texts(css("td.paid")) == [paid]
 }

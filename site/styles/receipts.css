@@ -11,3 +11,8 @@
 .what { display: grid; white-space: normal; overflow-wrap: anywhere; min-width: 8rem; }
 .converted { display: grid; white-space: normal; overflow-wrap: anywhere; }
 .row-buttons { display: flex; justify-content: end; }
+
+.price { display: grid; grid-template-columns: 5rem minmax(0, 1fr); gap: 1rem 0.75rem; align-items: end; }
+.price input { width: 100%; min-width: 0; }
+.price > :is(.rate, .field-error) { grid-column: 1 / -1; }
+.currency input { text-transform: uppercase; }

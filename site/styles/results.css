@@ -37,6 +37,7 @@
 .items { margin: 0; padding: 0; list-style: none; }
 .items li { display: flex; justify-content: space-between; gap: 1rem; margin: 0; padding-block: 0.6rem; border-top: 1px solid var(--rule); }
 .items b { font-variant-numeric: tabular-nums; white-space: nowrap; }
+.items .printed { white-space: nowrap; }
 .items small, .facts small { display: block; color: var(--muted-foreground); }
 .unconfirmed { color: var(--muted-foreground); font-style: italic; }
 

@@ -4,7 +4,7 @@ import time
 import tzdata
 import ../rules/charter { Cents, Charter, Reason }
 import ../rules/journey { Fate, Leg, Link, Stop }
-import ../rules/prices { Foreign, Price }
+import ../rules/prices { Currency, Foreign, Price, Rate }
 import ../rules/waits { Expense }
 import ./places
 import ./stamps { Stamp }
@@ -301,6 +301,13 @@ pub fn Trip.filed_under(self, receipt: ReceiptAnswers, id: Int?) -> ReceiptAnswe
 fn Trip.day_of(self, id: Int?) -> time.Date? {
   leg = @legs[try @leg_through(id)]
   (leg.stops.first_where(stop => stop.id == id)?.arrived else leg.due_out).date
+}
+
+// The rate of the last listed receipt that has one in this currency.
+pub fn Trip.last_rate(self, currency: Currency) -> Rate? {
+  @receipts
+    .filter_map(receipt => receipt.foreign)
+    .last_where(paid => paid.currency == currency and paid.rate is not none)?.rate
 }
 
 // Replaces the receipt that has this one's id, or else adds it under a new id.

@@ -103,6 +103,22 @@ test "a receipt's date follows its stop until it's set apart" {
   expect answers.filed_under(receipt, 2).paid == stamp("2026-09-20")
 }
 
+test "the rate that's offered is the last one that's listed in that currency" {
+  listed: List<(Currency, Rate?)> = [
+    ("EUR", 1.1), ("EUR", 1.2), ("GBP", 1.3), ("EUR", none), ("CHF", none),
+  ]
+  var answers = Sample.two_tickets.trip()
+  for (currency, rate) in listed {
+    answers.save_receipt(ReceiptAnswers {
+      id: 0,
+      foreign: Foreign { currency, sum: 5, decimals: 0, rate },
+    })
+  }
+
+  expect answers.last_rate("EUR") == 1.2 and answers.last_rate("GBP") == 1.3
+  expect answers.last_rate("CHF") is none and answers.last_rate("USD") is none
+}
+
 test "a booking keeps its reference when its first leg is removed" {
   var answers = Sample.nine_hours.trip()
   answers.remove_leg(2)

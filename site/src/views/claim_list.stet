@@ -105,7 +105,9 @@ view Items(settled: Settlement, made: Claim) {
           <small>
             {ruling.receipt.kind.label}
             if ruling.receipt.stop.place(settled.legs) is some(place) { " in {place}" }
-            if ruling.receipt.price is :foreign(paid) { ", {as_printed(paid)}" }
+            if ruling.receipt.price is :foreign(paid) {
+              ", "<span class="printed">{as_printed(paid)}</span>
+            }
             if ruling.is_capped() and in_dollars(ruling.receipt.price) is some(worth) {
               ", capped from {worth}"
             }

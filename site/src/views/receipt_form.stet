@@ -2,28 +2,68 @@
 import widgets/dialog
 import ../interview/reading
 import ../interview/trip { ReceiptAnswers }
+import ../interview/typed_prices { PriceMistake, read_currency, read_foreign }
+import ../rules/prices { Currency, usd }
 import ../rules/waits { Expense }
 import ../saved
+import ../words/figures { rate_digits, sum_digits }
 import ./inputs { Choice, Dollars, StampField }
 
-type Price = Dollars where 0 < it <= 1_000_000, "Enter a sum from 0.01 to 1000000."
+type DollarSum = Dollars where 0 < it <= 1_000_000, "Enter a sum from 0.01 to 1000000."
+
+// What's in the fields. `currency` is the last whole code, which stands while another is half
+// typed.
+data TypedPrice { currency: Currency = usd, code: Text = usd, sum: Text, rate: Text = "" }
+
+fn typed_price(receipt: ReceiptAnswers) -> TypedPrice {
+  paid = receipt.foreign else return TypedPrice {
+    sum: if receipt.amount == 0 { "" } else { Dollars.units(receipt.amount).text() },
+  }
+
+  TypedPrice {
+    currency: paid.currency,
+    code: paid.currency,
+    sum: sum_digits(paid),
+    rate: paid.rate.map(rate_digits) else "",
+  }
+}
 
 pub view ReceiptForm(receipt: ReceiptAnswers, on.close) {
   var serial = saved.answers.serial
   var draft = receipt
-  var price = Price.of(Dollars.units(receipt.amount))
+  var price = typed_price(receipt)
+  var refusal: PriceMistake? = none
   live zone = saved.answers.zone_at(@draft.filed_at())
   live mistake = reading.mistake_in_stamp(@draft.paid, @zone)
 
-  fn save() {
-    entered = @price else return
-    finished = ReceiptAnswers { ..@draft, amount: entered.units }
+  fn save_dollars(sum: DollarSum) {
+    save(ReceiptAnswers { ..@draft, amount: sum.units, foreign: none })
+  }
+
+  fn save_foreign(currency: Currency) {
+    foreign = read_foreign(currency, @price.sum, @price.rate) catch wrong {
+      @refusal = wrong
+      return
+    }
+
+    save(ReceiptAnswers { ..@draft, amount: 0, foreign })
+  }
+
+  fn save(finished: ReceiptAnswers) {
     saved.change_if_still_open(@serial, it => it.save_receipt(finished))
     on.close()
   }
 
   <dialog.AlertDialog role="dialog" aria-label="Receipt" on.close={on.close()}>
-    <form class="receipt-form" on.submit={save()}>
+    <form
+      class="receipt-form"
+      on.submit={match read_currency(@price.code) {
+        none => @refusal = :currency
+        some(currency) if currency != usd => save_foreign(currency)
+        // allow(unchecked-edit): `form` only reads the sum. Save replaces the whole receipt.
+        some(_) => save_dollars(form)
+      }}
+    >
       <h2>"Receipt"</h2>
       <div class="choices" role="group" aria-label="Kind of expense">
         for kind in Expense.all {
@@ -32,10 +72,8 @@ pub view ReceiptForm(receipt: ReceiptAnswers, on.close) {
           </Choice>
         }
       </div>
-      <label>
-        "Amount in US dollars"
-        <input inputmode="decimal" required autofocus value={edit @price}/>
-      </label>
+      <PriceFields price={edit @price} on.input={@refusal = none}/>
+      if @refusal is some(wrong) { <p class="mistake" role="alert">{wrong.message}</p> }
       <label>"What it was for" <input placeholder="Optional" value={edit @draft.what}/></label>
       <StopField
         filed_at={@draft.filed_at()}
@@ -55,6 +93,47 @@ pub view ReceiptForm(receipt: ReceiptAnswers, on.close) {
       </footer>
     </form>
   </dialog.AlertDialog>
+}
+
+// A phone's number pad may have a comma and no point, which a rate and three decimals both need.
+view PriceFields(edit price: TypedPrice, ...div) {
+  var has_chosen = false
+
+  fn choose_currency() {
+    chosen = read_currency(@price.code) else return
+    if chosen == @price.currency { return }
+    @price.rate = saved.answers.last_rate(chosen).map(rate_digits) else ""
+    (@price.currency, @has_chosen) = (chosen, true)
+  }
+
+  <div class="price" ...>
+    <label class="currency">
+      "Currency"
+      <input
+        autocapitalize="characters"
+        spellcheck="false"
+        value={edit @price.code}
+        on.input={choose_currency()}
+      />
+    </label>
+    // The key takes away a complaint that was made of the sum in another currency.
+    <label key={@price.currency}>
+      if @price.currency == usd { "Amount in US dollars" } else { "Amount in {@price.currency}" }
+      <input
+        name="sum"
+        inputmode={if @price.currency == usd { "decimal" } else { "text" }}
+        required
+        autofocus={not @has_chosen}
+        value={edit @price.sum}
+      />
+    </label>
+    if @price.currency != usd {
+      <label class="rate">
+        "Rate, in US dollars for 1 {@price.currency}"
+        <input placeholder="Blank if you don't know yet" value={edit @price.rate}/>
+      </label>
+    }
+  </div>
 }
 
 view StopField(filed_at: Int?, on.change: Int?) {
