@@ -92,7 +92,15 @@ view CareArticles() {
     <h3>"Receipts"</h3>
     <p>
       "A receipt counts if you paid while you were at the stop, and no more than {span(charter.notice_period)} before the booked departure. "
-      "It's claimed once, from one carrier. Two with the same sum and time are one receipt."
+      "It's claimed once, from one carrier. Two with the same currency, sum and time are one receipt."
+    </p>
+  </li>
+  <li>
+    <h3>"Other currencies"</h3>
+    <p>
+      "A receipt in another currency is worth its printed sum times its own rate, in US dollars for one unit, "
+      "to the nearest cent, with half a cent going up. It's held back until it has a rate. "
+      "Allowances, fares and claims are in dollars."
     </p>
   </li>
 }

@@ -48,3 +48,15 @@ test "the charter gives the rules for unbooked stops, giving up and skipping" {
     expect tab.has_text(css(".articles"), phrase)
   }
 }
+
+test "the charter says how a receipt is converted" {
+  tab = open_trip(Sample.two_tickets.trip(), "claims")
+  tab.click("The charter")
+  for phrase in [
+    "worth its printed sum times its own rate",
+    "to the nearest cent, with half a cent going up",
+    "Two with the same currency, sum and time are one receipt",
+  ] {
+    expect tab.has_text(css(".articles"), phrase)
+  }
+}
