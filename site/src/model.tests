@@ -3,11 +3,12 @@
 import ./interview/invented { Hop, Invented, Purchase, invent, invent_wandering }
 import ./interview/reading { read_trip }
 import ./interview/trip { LegAnswers, Trip }
-import ./rules/journey { Fate }
+import ./rules/journey { Fate, stops_along }
 import ./rules/waits { Expense }
 import ./words/facts { still_needed }
 import ./words/figures { money }
 import ./words/letter { write_letter }
+import ./words/rulings { explain_allowance }
 
 // `purchase` is none for compensation or a refund. `words` follow the sum in the letter.
 data Debt {
@@ -135,8 +136,16 @@ fn allowance(journey: Invented, purchase: Purchase) -> Int {
   }
 }
 
+fn worth(purchase: Purchase) -> Int? {
+  if purchase.currency == "USD" { return purchase.amount }
+  exact = purchase.amount * (try purchase.rate)
+  exact / 10_000 + (if exact % 10_000 >= 5_000 { 1 } else { 0 })
+}
+
 fn debts(journey: Invented) -> List<Debt> {
-  var found = List<Debt>(), papers = Set<(Int, Int)>(), spent = Map<(Size, Size?, Expense), Int>()
+  var found = List<Debt>()
+  var papers = Set<(Text, Int, Int)>()
+  var spent = Map<(Size, Size?, Expense), Int>()
   for source in 0..journey.hops.size {
     if compensation(journey, source) is some(debt) { found.push(debt) }
   }
@@ -156,13 +165,14 @@ fn debts(journey: Invented) -> List<Debt> {
 
   for position, purchase in journey.purchases {
     paid = purchase.paid else continue
-    paper: (Int, Int) = (purchase.amount, journey.town_of(purchase).local(paid))
+    paper: (Text, Int, Int) =
+      (purchase.currency, purchase.amount, journey.town_of(purchase).local(paid))
     if papers.has(paper) { continue }
 
     if purchase.visit is not none and not stays(journey.hops[purchase.stop]) { continue }
     culprit = culprits(journey)[purchase.stop] else continue
     edit used = spent.get_or_insert((purchase.stop, purchase.visit, purchase.kind), 0)
-    amount = min(purchase.amount, allowance(journey, purchase) - used)
+    amount = min(worth(purchase) else continue, allowance(journey, purchase) - used)
     if amount <= 0 { continue }
     used += amount
     papers.add(paper)
@@ -269,4 +279,18 @@ test "nothing that's said of a leg that wasn't taken changes a claim or a questi
   settled = read_trip(answers).settle(answers) else panic("an invented journey has no problems")
   expect read_trip(retold).settle(retold) == settled
   expect still_needed(retold, settled) == still_needed(answers, settled)
+}
+
+test "currencies and rates change no compensation, refund or allowance" (has_guarantee: Bool) {
+  answers = invent_wandering(4, has_guarantee).answers()
+  var in_dollars = copy answers
+  for edit receipt in in_dollars.receipts { receipt.foreign = none }
+
+  mixed = read_trip(answers).settle(answers) else panic("an invented journey has no problems")
+  plain = read_trip(in_dollars).settle(in_dollars) else panic("nor has it any in dollars")
+  expect mixed.claims.flat_map(made => made.awards) == plain.claims.flat_map(made => made.awards)
+  expect mixed.claims.flat_map(made => made.refunds) == plain.claims.flat_map(made => made.refunds)
+  for stop in stops_along(mixed.legs) {
+    expect explain_allowance(mixed, stop) == explain_allowance(plain, stop)
+  }
 }

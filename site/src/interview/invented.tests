@@ -3,6 +3,7 @@ import sim
 import time
 import ../rules/charter { Cents, Reason }
 import ../rules/journey { Fate, Link }
+import ../rules/prices { Currency, Foreign, HundredMillionths, Thousandths }
 import ../rules/waits { Expense }
 import ./stamps { Stamp, stamp }
 import ./trip { LegAnswers, ReceiptAnswers, StopAnswers, Trip, place }
@@ -44,8 +45,9 @@ pub data Hop {
   fare: Cents? = none,
 }
 
-// It was made before the hop at `stop`, or else on one of its visits.
-pub data Purchase { kind: Expense, amount: Cents, stop: Size, paid: Int?, visit: Size? = none }
+// It was made before the hop at `stop`, or else on one of its visits. `amount` is in hundredths of
+// its currency, and `rate` is in dollars for 10,000 units.
+pub data Purchase { kind: Expense, amount: Cents, stop: Size, paid: Int?, visit: Size? = none, currency: Currency = "USD", rate: Int? = none }
 
 pub data Invented { hops: List<Hop> = [], purchases: List<Purchase> = [], has_guarantee: Bool }
 
@@ -163,6 +165,8 @@ fn Invented.buy(edit self, stop: Size, minutes: [Int], visit: Size? = none) {
     @purchases.push(Purchase {
       kind: sim.one_of(Expense.all[..] + [Expense.meal]),
       amount: sim.one_of([12_00, 25_50, 400_00]),
+      currency: sim.one_of([Currency("USD"), Currency("USD"), Currency("EUR"), Currency("EUR"), Currency("GBP")]),
+      rate: sim.one_of([some(10_000), some(10_825), some(12_700), some(5), none]),
       stop,
       visit,
       paid: if Sim.below(10) == 5 { none } else { sim.one_of(minutes) },
@@ -198,6 +202,7 @@ pub fn Invented.answers(self) -> Trip {
       what: "purchase <{position}>",
       kind: purchase.kind,
       amount: purchase.amount,
+      foreign: as_foreign(purchase),
       leg_id: 100 - purchase.stop * 10,
       stop_id: purchase.visit.map(visit => 105 - purchase.stop * 10 + visit),
       paid: noted(@town_of(purchase), purchase.paid),
@@ -205,6 +210,13 @@ pub fn Invented.answers(self) -> Trip {
   }
 
   answers
+}
+
+fn as_foreign(purchase: Purchase) -> Foreign? {
+  if purchase.currency == "USD" { return none }
+  var paid = Foreign { currency: purchase.currency, sum: Thousandths.units(purchase.amount * 10), decimals: 2, rate: none }
+  if purchase.rate is some(rate) { paid.rate = HundredMillionths.units(rate * 10_000) }
+  paid
 }
 
 // Each skipped leg takes a minute, and has the first one's answers under another carrier.
