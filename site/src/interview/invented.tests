@@ -47,7 +47,15 @@ pub data Hop {
 
 // It was made before the hop at `stop`, or else on one of its visits. `amount` is in hundredths of
 // its currency, and `rate` is in dollars for 10,000 units.
-pub data Purchase { kind: Expense, amount: Cents, stop: Size, paid: Int?, visit: Size? = none, currency: Currency = "USD", rate: Int? = none }
+pub data Purchase {
+  kind: Expense,
+  amount: Cents,
+  stop: Size,
+  paid: Int?,
+  visit: Size? = none,
+  currency: Currency = "USD",
+  rate: Int? = none,
+}
 
 pub data Invented { hops: List<Hop> = [], purchases: List<Purchase> = [], has_guarantee: Bool }
 
@@ -165,7 +173,9 @@ fn Invented.buy(edit self, stop: Size, minutes: [Int], visit: Size? = none) {
     @purchases.push(Purchase {
       kind: sim.one_of(Expense.all[..] + [Expense.meal]),
       amount: sim.one_of([12_00, 25_50, 400_00]),
-      currency: sim.one_of([Currency("USD"), Currency("USD"), Currency("EUR"), Currency("EUR"), Currency("GBP")]),
+      currency: sim.one_of([
+        Currency("USD"), Currency("USD"), Currency("EUR"), Currency("EUR"), Currency("GBP"),
+      ]),
       rate: sim.one_of([some(10_000), some(10_825), some(12_700), some(5), none]),
       stop,
       visit,
@@ -214,7 +224,13 @@ pub fn Invented.answers(self) -> Trip {
 
 fn as_foreign(purchase: Purchase) -> Foreign? {
   if purchase.currency == "USD" { return none }
-  var paid = Foreign { currency: purchase.currency, sum: Thousandths.units(purchase.amount * 10), decimals: 2, rate: none }
+  var paid = Foreign {
+    currency: purchase.currency,
+    sum: Thousandths.units(purchase.amount * 10),
+    decimals: 2,
+    rate: none,
+  }
+
   if purchase.rate is some(rate) { paid.rate = HundredMillionths.units(rate * 10_000) }
   paid
 }

@@ -68,6 +68,14 @@ pub fn rule_on_all(receipts: [Receipt], legs: [Leg], terms: Charter) -> List<Rul
   claim every i in 0..result.size { result[i].receipt == receipts[i] }
   claim every ruling in result { is_fair(ruling, legs, terms) }
 
+  // No carrier is asked for over half a cent more than was spent, or for a sum that has no rate.
+  claim every ruling in result {
+    if ruling.receipt.price is :foreign(paid) and ruling.verdict is :covered(_, amount) {
+      paid.rate is some(rate)
+        and amount * 1_000_000_000 <= paid.sum.units * rate.units + 500_000_000
+    }
+  }
+
   // No piece of paper is paid twice.
   claim every later in 0..result.size {
     every earlier in 0..later {
