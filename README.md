@@ -9,7 +9,7 @@ Open one of the three sample trips, or go through the steps with your own:
 1. **Booked.** Enter each leg in local time, and say which legs were bought together.
 2. **What happened.** Say what became of each leg, when you really left and arrived, and why.
    If you skipped a stop, made another or gave up, say that too.
-3. **Receipts.** Add meals and lodging, and see who pays for each.
+3. **Receipts.** Add meals and lodging in the currency that you paid, and see who pays for each.
 4. **Findings.** See the booked and the real journey on one clock, and what each delay led to.
 5. **Claims.** Get a letter for each carrier, with any facts that are still needed.
 
@@ -118,8 +118,19 @@ a change to the charter has to be made in them too, and in the plain models.
 
 **No receipt appears in two claims.**
 - Proved: no two claims share a receipt, and every receipt that's ruled payable is in its carrier's
-  claim. Of the entries that have the same sum, date and local time, one at most is paid, whichever
-  stops they're filed under.
+  claim. Of the entries that have the same currency, printed sum, date and local time, one at most is
+  paid, whatever their rates, and whichever stops they're filed under.
+
+**A receipt's worth is exact to the cent, and it's never claimed for more.**
+- Proved: its worth is the sum times the rate, to the nearest cent, with half a cent going up, whenever
+  that's from $0.01 to $1,000,000. No receipt is claimed for more, and none without a rate.
+- Only tested: reading the code, sum and rate that were typed, the form's refusals, filling in a rate,
+  asking for a blank one, and that an older trip's receipts are read as dollars.
+
+**Currencies and rates change no compensation, refund or allowance.**
+- Proved: on the same legs, whatever the receipts' sums, currencies and rates, each carrier owes the
+  same compensation and refunds, and covers the same receipts under the same allowances.
+- Only tested: the same for compensation, refunds and allowances, starting from the answers.
 
 **A connection missed between separate bookings isn't charged to the first carrier, unless the
 charter allows it.**
@@ -172,9 +183,9 @@ charter allows it.**
 - Proved: an unused fare is refunded just if that table says so, in full, by whoever answers for the
   leg. It's in one claim at most, and there once.
 - Proved: a receipt is paid only if the charter covers it, and by the carrier that answers for the
-  wait. Unless it repeats one that's already claimed, it's then paid in full, or else its stop's
-  whole allowance is paid out. No receipt is claimed for more than it shows, and a stop's receipts
-  stay within the allowance that the charter gives.
+  wait. Unless it has no rate, or repeats one that's already claimed, it's then paid its full worth,
+  or else its stop's whole allowance is paid out. A stop's receipts stay within the allowance that
+  the charter gives.
 - Proved: each carrier has one claim at most. A total is its confirmed compensation, its refunds and
   its receipts, and the claims together ask for each payable cent of the receipts once.
 - Only tested: that two spellings are one carrier, that receipts draw on an allowance in the order
@@ -182,9 +193,10 @@ charter allows it.**
 
 **No claim is made from a journey that isn't in order.**
 - Proved: claims are worked out just if no problem was found. The rules then get every leg of the
-  route, with its booking, fate and reason as they were answered, each receipt's sum and kind, and the
-  guarantee's switch. No leg arrives before it leaves, or leaves or is given up before the one ahead
-  of it has arrived. Each time at an unbooked stop is in order with the times next to it.
+  route, with its booking, fate and reason as they were answered, each receipt's sum, currency, rate
+  and kind, and the guarantee's switch. No leg arrives before it leaves, or leaves or is given up
+  before the one ahead of it has arrived. Each time at an unbooked stop is in order with the times
+  next to it.
 - Proved: they get no replacement for a canceled leg that leaves or arrives over 60 minutes before
   the booked departure, unless that very time was confirmed against that very departure. The same
   goes for a time of giving up.
@@ -202,12 +214,14 @@ charter allows it.**
 
 Everything else is only tested: the findings' words, the facts still needed, the letters, the chart
 and the page itself. site/src/model.tests compares generated trips with a plain model of the
-charter, from the answers to the letters. They have receipts, the guarantee, "Not sure", every fate
-and reason, skips, unbooked stops, giving up, missing times, five zones and a change of the clocks.
+charter, from the answers to the letters. They have receipts in three currencies, the guarantee,
+"Not sure", every fate and reason, skips, unbooked stops, giving up, missing times and rates, five
+zones and a change of the clocks.
 site/src/open_answers.tests checks that the questions about bookings lead to every claim that's
 owed, and that a missing fact never has the page say that no carrier answers for a delay when one
 does. site/src/connections.tests reads the owner's cases of broken connections back from the page,
-and skipped.tests, given_up.tests and views/unbooked_stops.tests do that for their own.
+and skipped.tests, given_up.tests, currencies.tests and views/unbooked_stops.tests do that for their
+own.
 
 ## What it decides, where the brief is silent
 
@@ -239,6 +253,13 @@ and skipped.tests, given_up.tests and views/unbooked_stops.tests do that for the
 - Two spellings are one carrier if they differ only in capitals and spaces.
 - Of two matching receipts, the one that's claimed is the first that the charter covers. So a hotel
   that's paid in part as a meal has to be corrected, and not entered again.
+- Two receipts match by their currency, printed sum and time, and not by their worth. So one that was
+  converted by hand has to be corrected, and not entered again in its own currency.
+- A receipt with a blank rate uses none of its allowance. If something else keeps it from being paid,
+  the list gives that reason. Its rate is asked for either way, unless its stop was never reached.
+- A printed sum keeps the decimals that it was typed with. It may be typed as 25,90 or 1,850,000, but
+  8,125 could be meant either way, and is refused.
+- Changing a receipt's currency keeps its sum. Typing the same code again keeps its rate too.
 - Dollars are US dollars, and years run from 2000 to 2099.
 - Zones come from Stet's copy of the tz database, so a later change to a country's clocks needs a
   new build. A place that isn't in places.csv is given its zone by hand.
@@ -247,7 +268,7 @@ and skipped.tests, given_up.tests and views/unbooked_stops.tests do that for the
 
 | In site/src | What it has |
 |-|-|
-| rules/ | The charter, the clock, blame, compensation, refunds, receipts and claims |
+| rules/ | The charter, the clock, blame, compensation, refunds, prices, receipts and claims |
 | interview/ | The traveler's answers, the samples, and reading answers as a journey |
 | words/ | The findings, the missing facts and the letters, as text |
 | views/ | The screens, whose styles are in site/styles |
@@ -256,4 +277,5 @@ and skipped.tests, given_up.tests and views/unbooked_stops.tests do that for the
 It uses Stet's look, icons, tabs, dialogs, toasts, tooltips, combobox and data table. It leaves out
 extra/sortable, since legs are ordered by their times, and dragging one would only make those
 contradict each other. It leaves out uploads, since there's no server to send a receipt's photo to.
+A currency is a plain field and not a combobox, since any three letters will do.
 A claim's few items are a plain list and not a data table, since they read as a bill with no headings.
