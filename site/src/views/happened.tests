@@ -63,7 +63,7 @@ test "a replacement is asked about from 61 minutes early" {
   tab.type(css(".to [type=time]"), "21:30")
   expect tab.is_visible(question) == is_asked and tab.is_visible("The date is right") == is_asked
   go_to(tab, "Findings")
-  expect tab.is_visible("You reached Amsterdam 1 h early.") != is_asked
+  expect tab.is_visible("You reached Amsterdam 1\u{a0}h early.") != is_asked
 }
 
 test "a confirmation reaches another tab, and doesn't cover a time that's entered there" {
