@@ -277,5 +277,5 @@ own.
 It uses Stet's look, icons, tabs, dialogs, toasts, tooltips, combobox and data table. It leaves out
 extra/sortable, since legs are ordered by their times, and dragging one would only make those
 contradict each other. It leaves out uploads, since there's no server to send a receipt's photo to.
-A currency is a plain field and not a combobox, since any three letters will do.
+A currency is a plain field and not a combobox, since the page has no list of currencies to suggest.
 A claim's few items are a plain list and not a data table, since they read as a bill with no headings.
