@@ -142,6 +142,12 @@ fn claim_against(carrier: Str, legs: [Leg], rulings: [Ruling], terms: Charter) -
 
   var awards = List<Award>()
   for source, leg in legs {
+    invariant every seen in 0..source {
+      if legs[seen].carrier == carrier and compensation.award(legs, seen, terms) is some(found) {
+        awards.has(found)
+      }
+    }
+
     if leg.carrier == carrier and compensation.award(legs, source, terms) is some(award) {
       awards.push(award)
     }
