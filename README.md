@@ -103,107 +103,113 @@ printed sum beside the dollars, and the letter gives the rate too.
 
 ## The rules that it keeps
 
-The proofs are about the functions in site/src/rules and site/src/interview, for every call that
-returns. They don't rule out a panic, since sums, indexes and `require` lines are checked
-at run time where they aren't proved. The claims write out the charter's figures for themselves, so
-a change to the charter has to be made in them too, and in the plain models.
+The proofs are about the functions in site/src/rules and site/src/interview. They don't rule out a
+panic. They have their own copy of the charter's figures, as do the tests' plain models, so a change
+to the charter has to be made there too.
+
+Every rule below has the same two gaps, which are only tested:
+- **Reading the answers.** That's the carriers, each time in its own place's zone, whether a leg
+  skipped stops, the unbooked stops, and where and when each receipt was paid. The proofs take these
+  as given.
+- **Showing the result,** on the page and in the letters.
 
 **Delays are exact elapsed minutes, across time zones and midnight.**
 - Proved: given two clock readings and their offsets from UTC, the minutes between them are exact.
-  Midnight takes one minute, and changing zones takes none. Compensation is for exactly the minutes
-  that a booking ended late.
+  Compensation goes by exactly the minutes that a booking ended late, or the minutes from the booked
+  departure to giving up.
 - Only tested: finding a place's zone, and its offset on that date. Each listed place is compared
   with a table written by hand, on every day of 2025, and a few in other years. A time that the
   clocks skipped is refused, and one that came twice is asked about.
 
 **No receipt appears in two claims.**
-- Proved: no two claims share a receipt, and every receipt that's ruled payable is in its carrier's
-  claim. Of the entries that have the same currency, printed sum, date and local time, one at most is
-  paid, whatever their rates, and whichever stops they're filed under.
+- Proved: no two claims share a receipt, and every payable receipt is in its carrier's claim. Of the
+  entries that have the same currency, printed sum, date and local time, one at most is paid, whatever
+  their rates and stops.
+- Not caught: one paper that's entered twice with any of those changed, such as once in dollars and
+  once in euros.
 
 **A receipt's worth is exact to the cent, and it's never claimed for more.**
 - Proved: its worth is the sum times the rate, to the nearest cent, with half a cent going up, whenever
-  that's from $0.01 to $1,000,000. No receipt is claimed for more, and none without a rate.
+  that's from $0.01 to $1,000,000. No receipt is claimed for more, and no foreign one without a rate.
 - Only tested: reading the code, sum and rate that were typed, the form's refusals, filling in a rate,
   asking for a blank one, and that an older trip's receipts are read as dollars.
 
 **Currencies and rates change no compensation, refund or allowance.**
-- Proved: on the same legs, whatever the receipts' sums, currencies and rates, each carrier owes the
-  same compensation and refunds, and covers the same receipts under the same allowances.
-- Only tested: the same for compensation, refunds and allowances, starting from the answers.
+- Proved: whatever the receipts' sums, currencies and rates, each carrier owes the same compensation
+  and refunds, and each stop has the same allowances. The same receipts qualify too, though a sum or
+  a rate can change which of them are paid, and how much.
 
 **A connection missed between separate bookings isn't charged to the first carrier, unless the
 charter allows it.**
 - Proved: unless the guarantee is on and the bookings were at least three hours apart, no
   compensation, refund or receipt for the missed leg is charged to anyone, and nothing after it is
   charged to a leg before it. That goes for "Not sure" too.
-- Proved: a delay is traced back through just those connections that it broke and the charter
-  protects, and through all of them.
+- Proved: blame is traced back through every connection that the delay broke and the charter
+  protects, and through no other.
 - Only tested: adding or removing a leg never joins two bookings.
 
 **Who answers doesn't depend on a label or a guess.**
-- Proved: on one booking, a leg that was due out before the traveler came in gives the same
-  compensation and refunds from the same carriers, whether it's called canceled or missed. The same
-  carriers cover each receipt, under the same allowances.
-- Only tested: that the claims' totals, with the receipts, are then the same too.
+- Proved: on one booking, if a leg was due out before the traveler came in, it doesn't matter whether
+  they call it canceled or missed. The same carriers owe the same compensation and refunds, and the
+  same receipts qualify, under the same allowances.
+- Only tested: that the claims' totals are then the same too.
 - Proved: a missed connection that's protected on separate bookings is protected on one, and the
   same carrier answers for it.
 - Proved: a carrier that answers for a leg while some arrivals are missing, or some bookings are
   "Not sure", still answers for it, whatever those turn out to be.
 
 **The delay that mattered is the one that reached the end.**
-- Proved: it's found by going back through every connection that a late arrival broke, and no
-  further, so it stops at one that was sold too tight. "Not sure" counts as separate bookings here,
-  once the arrival before it is known. If a carrier answers for the late end, its leg is the one
-  that's named.
-- Proved: a leg is named just if the journey is known to have ended late or been given up, and no
-  arrival on that way back is missing. It's still the one, whatever the other missing arrivals turn
-  out to be.
+- Proved: it's found by going back from the end through every connection that a late arrival broke,
+  and no further. So it stops at one that was sold too tight. "Not sure" counts as separate bookings
+  here. If a carrier answers for the late end, its leg is the one that's named.
+- Proved: a leg is named when, and only when, the journey is known to have ended late or been given
+  up, and no arrival that's needed to trace that back is missing. Filling in the other arrivals
+  doesn't change which leg it is.
 
 **The journey is judged as it really went.**
-- Proved: on one booking, a stretch that skips stops gives the same compensation and refunds from the
-  same carriers as one leg with its times would. The same carriers cover each receipt, under the same
-  allowances.
-- Only tested: that the claims' totals are then the same too, starting from the answers.
-- Proved: nothing that's said of a leg that's skipped, or comes after giving up, changes the route.
-  The rules get just that route, with each fate, reason and fare as it was said of the leg where that
-  stretch began.
-- Only tested: that such a leg's answers change no claim and no question, its times included.
+- Proved: on one booking, a stretch that skips stops is judged as one leg with its times would be.
+  The same carriers owe the same compensation and refunds, and the same receipts qualify, under the
+  same allowances.
+- Only tested: that the claims' totals are then the same too.
+- Proved: what's said to have happened on a leg that's skipped, or comes after giving up, doesn't
+  change which legs are judged, or their fates, reasons and fares.
+- Only tested: that it changes no claim and no question.
 - Proved: unbooked stops change no compensation, nor who answers for any leg.
-- Proved: unless a skip is known to stay on its booking, no leg up to it is charged for its stops,
-  its arrival or anything after it. While that turns on "Not sure", it earns no compensation or
-  refund either.
+- Proved: after a skip past the end of a booking, neither that leg nor an earlier one is charged for
+  the stops on the way, the late arrival or anything later. The same holds while that turns on
+  "Not sure", and the skip then earns no compensation or refund either.
 
 **The traveler gets what the charter owes, and no more.**
-- Proved: a booking that ends three hours late or more, or is given up at a known time as the table
-  above allows, through a carrier's trouble that no reason excuses, earns compensation in that
-  carrier's claim, and nothing else does. One trouble is compensated once, with the largest sum that
-  it earns. It's left open just if the reason isn't known, or it isn't sure that a late booking ended
-  there.
-- Proved: an unused fare is refunded just if that table says so, in full, by whoever answers for the
-  leg. It's in one claim at most, and there once.
+- Proved: compensation is earned in two ways only: a booking ends three hours late or more, or it's
+  given up at a known time, as the table above allows. Either way, a carrier has to answer for it,
+  with no reason that excuses it. It's then in that carrier's claim.
+- Proved: one trouble is compensated once, with the largest sum that it earns. That sum is left open
+  when, and only when, the reason isn't known, or it isn't sure that a late booking ended there.
+- Proved: an unused fare is refunded when, and only when, that table says so. It's refunded once, in
+  full, by whoever answers for the leg.
 - Proved: a receipt is paid only if the charter covers it, and by the carrier that answers for the
-  wait. Unless it has no rate, or repeats one that's already claimed, it's then paid its full worth,
-  or else its stop's whole allowance is paid out. A stop's receipts stay within the allowance that
-  the charter gives.
+  wait. A covered receipt is paid in full, unless it lacks a rate, repeats one that's already claimed,
+  or its stop's allowance runs out. A stop's receipts stay within that allowance.
 - Proved: each carrier has one claim at most. A total is its confirmed compensation, its refunds and
   its receipts, and the claims together ask for each payable cent of the receipts once.
 - Only tested: that two spellings are one carrier, that receipts draw on an allowance in the order
   they're listed, and the reason that's given for a refusal.
 
 **No claim is made from a journey that isn't in order.**
-- Proved: claims are worked out just if no problem was found. The rules then get every leg of the
-  route, with its booking, fate and reason as they were answered, each receipt's sum, currency, rate
-  and kind, and the guarantee's switch. No leg arrives before it leaves, or leaves or is given up
-  before the one ahead of it has arrived. Each time at an unbooked stop is in order with the times
-  next to it.
-- Proved: they get no replacement for a canceled leg that leaves or arrives over 60 minutes before
-  the booked departure, unless that very time was confirmed against that very departure. The same
-  goes for a time of giving up.
-- Only tested: asking for that confirmation and saving it, and that it lets the claims through.
-- Only tested: that a sound journey has no problems, that the rules get the carriers and the times
-  that were entered, each time in its own place's zone, finding a receipt's stop, and catching gaps
-  and the other contradictions.
+- Proved: claims are worked out when, and only when, the page finds no problem with the journey. They
+  then rest on every leg of the route, with its booking, fate, reason and fare as they were answered.
+  The same goes for each receipt's sum, currency, rate and kind, and for the guarantee's switch.
+- Proved: in such a journey, no leg arrives before it leaves, and none leaves or is given up before
+  the one ahead of it has arrived. Each time at an unbooked stop is in order with the times next to
+  it. All of this holds where both times are known.
+- Proved: no claim is made while a canceled leg's replacement leaves or arrives over 60 minutes before
+  the booked departure, unless the traveler confirmed those very times. The same goes for the time
+  entered under "Gave up the trip".
+- Only tested: that an early skip past the end of a booking needs confirming too, and that a
+  confirmation is asked for, is saved, and lets the claims through.
+- Only tested: catching gaps, contradictions across a blank time, and the other mistakes.
+- Only tested: that a sound journey has no problems. REVIEWS.md has one that's refused, where an
+  overbooked leg is replaced by one that's over 60 minutes earlier.
 
 **One answer doesn't wipe out another.**
 - Proved: changing what became of a leg, or giving it up, may fill in a blank date, and changes no
@@ -211,12 +217,12 @@ charter allows it.**
 - Only tested: undoing a skip, or giving up, brings the earlier answers back, also after a reload.
 - Only tested: a booking keeps its reference when a leg is removed, and a receipt keeps its own date
   when it's moved. A dialog that's left open changes nothing once another tab has opened a new trip.
+- Not caught: if two tabs edit one receipt, the later Save replaces all of the earlier one.
 
-Everything else is only tested: the findings' words, the facts still needed, the letters, the chart
-and the page itself. site/src/model.tests compares generated trips with a plain model of the
-charter, from the answers to the letters. They have receipts in three currencies, the guarantee,
-"Not sure", every fate and reason, skips, unbooked stops, giving up, missing times and rates, five
-zones and a change of the clocks.
+Everything else is only tested, including which facts are still needed. site/src/model.tests
+compares generated trips with a plain model of the charter, from the answers to the letters. They
+have receipts in three currencies, the guarantee, "Not sure", every fate and reason, skips, unbooked
+stops, giving up, missing times and rates, five zones and a change of the clocks.
 site/src/open_answers.tests checks that the questions about bookings lead to every claim that's
 owed, and that a missing fact never has the page say that no carrier answers for a delay when one
 does. site/src/connections.tests reads the owner's cases of broken connections back from the page,
