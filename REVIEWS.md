@@ -63,3 +63,69 @@ Each was seen, may be deliberate, and could hurt a traveler. The worst is first.
    given the listed one's zone, and can't be given another until it's renamed.
 8. **Should the receipts fit a tablet that's held sideways?** At 1024 pixels wide, "Who pays" is cut
    off, and Edit and Remove are out of sight until the table is scrolled. It still scrolls at 1180.
+
+## 8 January 2027, second review, at 02ef5e8
+
+Two more bugs were found: a fare can be lost, and one sentence of the findings can be false. The code
+hasn't changed since the review above, so its bug and its questions still stand.
+
+### What was tried
+
+This review looked at the words, and at changing answers. All of it was on the released page, in Chromium.
+
+- 700 generated trips, with 519 letters. The findings, claims, letters and totals agreed on every sum.
+  Each "Not sure" was then answered both ways. The page had asked whenever that changed a sum, and its
+  two totals came true unless it had said that they depend on other facts.
+- About 9,400 random presses and entries in two tabs, with the trip sometimes replaced. Nothing
+  panicked. A tab showed the same answers and sums as a fresh load, all 705 times that it was compared.
+- Back, reloading and closing the tab while typing, double clicks, Japanese input, and full storage.
+- All 489 zones that can be chosen by hand, against Chromium's own, in January and July 2025.
+- Browsers in five other locales and zones, and copying, downloading and printing a letter in dark mode.
+
+The cases use the same two legs as the review above, on 12 November 2026 unless another day is given.
+
+### Bugs
+
+**1. A fare that's been typed is lost on Back, a reload or closing the tab, and the old one is claimed.**
+
+- Input: Thistle is canceled for a technical fault, and the traveler gives up at 13:00, with an unused
+  fare of $310. From Claims they open "What happened", and type 410 over the fare. With the cursor
+  still in that field, they go Back in the browser.
+- Right answer: Thistle owes $660. The page showed 410 in the field, and that step has no Save. A time
+  or a booking reference that's typed in the same way is kept.
+- What the page did: it claims $560, with a refund of $310, and gives no notice. The field says 310.00
+  again. A reload or closing the tab loses it too. A first fare is lost in the same way: press
+  "Answer" beside the question about it, type 310 and go Back, and the claim is still $250, though the
+  page does then ask again. Tab, Enter, "Next" and the steps' own tabs all keep the fare.
+
+**2. After an early arrival, the findings say that the clocks changed the wrong way.** No sum is affected.
+
+- Input: the only leg is Thistle's, booked for 25 October 2026 and canceled. Its replacement runs from
+  18:00 to 20:30 on the 24th, and both dates are confirmed.
+- Right answer: the clocks went back, as they did in Amsterdam that night.
+- What the page did: "you reached Amsterdam 16 h early. The clocks went forward meanwhile, so it looks
+  like 15 h early."
+
+### For the owner to decide
+
+Each was seen, may be deliberate, and could hurt a traveler. The worst is first.
+
+1. **Should correcting a booked date move or query the real dates that the page filled in?** Book
+   Thistle alone on the 13th by mistake. Say that a technical fault delayed it, and type only the times,
+   09:20 and 11:50. There's no claim. Correct the booked date to the 12th, and the page demands $600
+   for 1,460 minutes, with no warning, for a flight that was 20 minutes late.
+2. **Should a traveler be able to give up at a stop that wasn't booked?** After missing Meridian, they're
+   flown to Lisbon, pay $140 for a hotel, and give up there the next day. "Went on" claims the hotel,
+   but no compensation or fare, and keeps asking when they reached Rome. "Gave up" claims those two,
+   but says "you never reached this stop" of the hotel, and its letter says that they gave up in
+   Amsterdam. README.md doesn't list this among the limits.
+3. **Should starting a trip keep the guarantee's switch?** Turn it on in "The charter" on the first
+   screen, and press "Start with my trip". It's off again, with no notice.
+4. **Should a letter name the booking whose fare it asks for?** Book Meridian separately, from 16:00 to
+   18:15, with the guarantee on. Thistle arrives at 17:30, and the traveler gives up in Amsterdam. The
+   letter asks Thistle to refund Meridian's fare, but gives only Thistle's own reference.
+5. **Should removing a leg that was just inserted bring back "One booking"?** On the overnight trip,
+   insert a leg before leg 2 and remove it. The answer is now "Not sure", and the $600 is $0 until
+   it's given again. The page does ask.
+6. **Should a refused hotel mention the six hours?** Someone who's held up from 23:00 to 04:59 is told
+   "you weren't held up overnight there". The refusal is right, but it's because the wait was too short.
