@@ -1,14 +1,16 @@
 // Receipts in other currencies, as the page shows them. The trip and most sums are the owner's.
 import test_tabs { BrowserTab, css, open_blank_tab }
 import ./driving { claims_shown, letter_to, open_trip }
-import ./interview/trip { ReceiptAnswers, Trip }
+import ./interview/trip { ReceiptAnswers, Trip, place }
 import ./interview/via_amsterdam { at, booked_on_at, disrupt, straight_to_rome }
+import ./rules/charter { Cents }
 import ./rules/prices { Foreign }
 
 with test_tabs
 
 const euros = Foreign { currency: "EUR", sum: 25.90, decimals: 2, rate: 1.0825 }
 const rate_question = "What was the exchange rate for “Meal”?"
+const repeat = "Nobody: it has the same sum and time as an earlier receipt"
 
 fn overnight(receipts: [ReceiptAnswers]) -> Trip {
   var answers = booked_on_at("13:00", "15:15")
@@ -232,4 +234,52 @@ test "a sum in dollars is still read in the traveler's language" {
   tab.type("Amount in US dollars", typed)
   tab.press("enter")
   expect tab.texts(css("td.paid")) == [paid]
+}
+
+fn on_the_card(amount: Cents) -> ReceiptAnswers {
+  ReceiptAnswers { id: 0, what: "Card", amount, leg_id: 2, paid: at("19:00") }
+}
+
+test "a dinner that's entered in euros and at its worth in dollars is claimed once" {
+  entries = [dinner(euros), on_the_card(28_04)]
+  tab = open_trip(
+    overnight(if each(true, false) { entries } else { entries.reversed() }),
+    "receipts",
+  )
+  expect tab.texts(css("td.claimed, td.payer")) == ["$28.04", "Thistle", "–", repeat]
+  expect claims_shown(tab) == ["Thistle", "$628.04"]
+}
+
+test "a dinner with a blank rate has no worth to match until it's given one" {
+  tab = open_trip(
+    overnight([dinner(Foreign { ..euros, rate: none }), on_the_card(28_04)]),
+    "receipts",
+  )
+  expect tab.texts(css("td.payer")) == ["Held back until you give its exchange rate", "Thistle"]
+  expect total_so_far(tab) == "$628.04"
+  tab.click("Edit Meal")
+  tab.type("Rate, in US dollars for 1 EUR", "1.0825")
+  tab.click("Save")
+  expect tab.texts(css("td.payer")) == ["Thistle", repeat]
+  expect total_so_far(tab) == "$628.04"
+}
+
+test "a cent's difference makes another receipt, and so does another foreign currency" {
+  (other, owed) =
+    each((on_the_card(28_05), "$656.09"), (dinner(Foreign { ..euros, currency: "GBP" }), "$656.08"))
+  expect claims_shown(open_trip(overnight([dinner(euros), other]), "receipts")) == ["Thistle", owed]
+}
+
+test "a dinner that's entered in two currencies, at two stops, goes to one carrier" {
+  var answers = booked_on_at("13:30", "15:00")
+  (amsterdam, heathrow) = (place("Amsterdam"), place("London Heathrow"))
+  edit thistle = answers.legs[0]
+  (thistle.from, thistle.to, thistle.due_in) = (amsterdam, heathrow, at("09:00"))
+  disrupt(edit thistle, :delayed, "12:00", "12:00", reason: :technical)
+  edit meridian = answers.legs[1]
+  (meridian.from, meridian.to, meridian.link) = (heathrow, place("Edinburgh"), :separate)
+  disrupt(edit meridian, :delayed, "17:00", "18:30", reason: :technical)
+  answers.save_receipt(ReceiptAnswers { ..dinner(euros), leg_id: 1, paid: at("12:00") })
+  answers.save_receipt(ReceiptAnswers { ..on_the_card(28_04), paid: at("12:00") })
+  expect claims_shown(open_trip(answers, "receipts")) == ["Thistle", "$278.04", "Meridian", "$250"]
 }
