@@ -142,9 +142,28 @@ fn worth(purchase: Purchase) -> Int? {
   exact / 10_000 + (if exact % 10_000 >= 5_000 { 1 } else { 0 })
 }
 
+// A currency, an amount and a local time.
+type Paper = (Text, Int, Int)
+
+fn paper_of(journey: Invented, purchase: Purchase) -> Paper? {
+  (purchase.currency, purchase.amount, journey.town_of(purchase).local(try purchase.paid))
+}
+
+// Each foreign purchase as it was printed, and as a card's statement would show it.
+fn conversions(journey: Invented) -> List<(Paper, Paper)> {
+  var found = List<(Paper, Paper)>()
+  for purchase in journey.purchases {
+    if purchase.currency == "USD" { continue }
+    (some(paper), some(dollars)) = (paper_of(journey, purchase), worth(purchase)) else continue
+    found.push((paper, ("USD", dollars, paper.2)))
+  }
+
+  found
+}
+
 fn debts(journey: Invented) -> List<Debt> {
   var found = List<Debt>()
-  var papers = Set<(Text, Int, Int)>()
+  var papers = Set<Paper>()
   var spent = Map<(Size, Size?, Expense), Int>()
   for source in 0..journey.hops.size {
     if compensation(journey, source) is some(debt) { found.push(debt) }
@@ -164,9 +183,7 @@ fn debts(journey: Invented) -> List<Debt> {
   }
 
   for position, purchase in journey.purchases {
-    paid = purchase.paid else continue
-    paper: (Text, Int, Int) =
-      (purchase.currency, purchase.amount, journey.town_of(purchase).local(paid))
+    paper = paper_of(journey, purchase) else continue
     if papers.has(paper) { continue }
 
     if purchase.visit is not none and not stays(journey.hops[purchase.stop]) { continue }
@@ -176,6 +193,11 @@ fn debts(journey: Invented) -> List<Debt> {
     if amount <= 0 { continue }
     used += amount
     papers.add(paper)
+    for (printed, charged) in conversions(journey) {
+      if printed == paper { papers.add(charged) }
+      if charged == paper { papers.add(printed) }
+    }
+
     found.push(Debt {
       carrier: journey.hops[culprit].carrier,
       amount,
@@ -224,6 +246,14 @@ test "from the answers to the letters, the claims agree with a plain model" (has
 test "so do the claims of those who skip stops, make others or give up" (has_guarantee: Bool) {
   for hop_count in [1, 2, 2, 3, 3, 5] {
     compare_with_model(invent_wandering(hop_count, has_guarantee))
+  }
+}
+
+test "so do they when a meal is entered many times, in any currency" (has_guarantee: Bool) {
+  for leg_count in [1, 1, 2, 2, 3] {
+    var journey = invent(leg_count, has_guarantee)
+    journey.enter_again()
+    compare_with_model(journey)
   }
 }
 

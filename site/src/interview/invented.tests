@@ -184,6 +184,22 @@ fn Invented.buy(edit self, stop: Size, minutes: [Int], visit: Size? = none) {
   }
 }
 
+// Each purchase becomes several meals at its minute. At these rates, 4.00 is $4, $4.33 or $5.08.
+pub fn Invented.enter_again(edit self) {
+  for purchase in replace(edit @purchases, []) {
+    for _ in 0..4 {
+      currency = sim.one_of([Currency("USD"), Currency("EUR"), Currency("EUR"), Currency("GBP")])
+      @purchases.push(Purchase {
+        ..purchase,
+        kind: sim.one_of([Expense.meal, Expense.meal, Expense.meal, Expense.other]),
+        amount: if currency == "USD" { sim.one_of([4_00, 4_33, 4_34, 5_08]) } else { 4_00 },
+        currency,
+        rate: sim.one_of([some(10_000), some(10_825), some(12_700), none]),
+      })
+    }
+  }
+}
+
 // The ids run backward, so that none can pass for a position.
 pub fn Invented.answers(self) -> Trip {
   var answers = Trip { legs: [], has_guarantee: @has_guarantee }

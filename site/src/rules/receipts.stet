@@ -62,6 +62,13 @@ spec fn is_same_sum(first: Price, second: Price) -> Bool {
   }
 }
 
+// `card` is in dollars, for the worth of the foreign `paper`, and at the same date and local time.
+spec fn is_worth_of(card: Receipt, paper: Receipt) -> Bool {
+  (:dollars(cents), :foreign(_)) = (card.price, paper.price) else return false
+  (some(one), some(other)) = (card.paid, paper.paid) else return false
+  paper.price.worth() == cents and (one.day, one.minute) == (other.day, other.minute)
+}
+
 // Gives each receipt one ruling. Receipts draw on an allowance in the order that they're listed.
 pub fn rule_on_all(receipts: [Receipt], legs: [Leg], terms: Charter) -> List<Ruling> {
   claim result.size == receipts.size
@@ -81,6 +88,17 @@ pub fn rule_on_all(receipts: [Receipt], legs: [Leg], terms: Charter) -> List<Rul
     every earlier in 0..later {
       if is_same_paper(receipts[earlier], receipts[later]) {
         result[earlier].verdict is :refused(_) or result[later].verdict is :refused(_)
+      }
+    }
+  }
+
+  // Nor is it paid along with its worth in dollars, at any of the rates that it was entered with.
+  claim every card in result {
+    every paper in result {
+      every entry in receipts {
+        if is_worth_of(card.receipt, entry) and is_same_paper(entry, paper.receipt) {
+          card.verdict is :refused(_) or paper.verdict is :refused(_)
+        }
       }
     }
   }
