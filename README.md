@@ -86,6 +86,9 @@ A receipt's currency is any three letters from A to Z, in either case, and start
 - **Its worth** is the sum times the rate, to the nearest cent, with half a cent going up. If that's
   under $0.01 or over $1,000,000, the receipt can't be saved.
 - **A blank rate** can be saved. That receipt is held back, and the page asks for the rate.
+- **A dollar entry and a foreign one are one receipt** if they have the same worth, to the cent, and
+  the same date and local time, whatever their stops. An entry with a blank rate has no worth to match
+  yet, and entries in two different foreign currencies never match each other.
 
 Allowances, claims and totals are in dollars. The list, the claim and the letter show the code and the
 printed sum beside the dollars, and the letter gives the rate too.
@@ -93,6 +96,8 @@ printed sum beside the dollars, and the letter gives the rate too.
 ## Limits
 
 - **A rate is taken on the traveler's word.**
+- **A repeat in dollars that's even a cent off isn't caught,** as when a card's rate differs from the
+  one that was entered.
 - **Fares are in dollars.**
 - **The unused fare is taken on the traveler's word.**
 - **The way home isn't covered,** for someone who gave up along the way.
@@ -125,8 +130,9 @@ Every rule below has the same two gaps, which are only tested:
 - Proved: no two claims share a receipt, and every payable receipt is in its carrier's claim. Of the
   entries that have the same currency, printed sum, date and local time, one at most is paid, whatever
   their rates and stops.
-- Not caught: one paper that's entered twice with any of those changed, such as once in dollars and
-  once in euros.
+- Proved: a foreign receipt isn't paid along with a dollar entry for its worth, at the same date and
+  local time. That goes for every rate that it was entered with.
+- Not caught: one paper that's entered twice with another sum or time, or in two foreign currencies.
 
 **A receipt's worth is exact to the cent, and it's never claimed for more.**
 - Proved: its worth is the sum times the rate, to the nearest cent, with half a cent going up, whenever
@@ -259,8 +265,7 @@ own.
 - Two spellings are one carrier if they differ only in capitals and spaces.
 - Of two matching receipts, the one that's claimed is the first that the charter covers. So a hotel
   that's paid in part as a meal has to be corrected, and not entered again.
-- Two receipts match by their currency, printed sum and time, and not by their worth. So one that was
-  converted by hand has to be corrected, and not entered again in its own currency.
+- A paper that's entered with several rates matches a dollar entry for its worth at any of them.
 - A receipt with a blank rate uses none of its allowance. If something else keeps it from being paid,
   the list gives that reason. Its rate is asked for either way, unless its stop was never reached.
 - A printed sum keeps the decimals that it was typed with. It may be typed as 25,90 or 1,850,000, but

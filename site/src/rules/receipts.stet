@@ -50,9 +50,11 @@ pub fn is_same_paper(first: Receipt, second: Receipt) -> Bool {
       and second.paid is some(other)
       and (one.day, one.minute) == (other.day, other.minute))
 
-  first.price.face() == second.price.face()
-    and first.paid is not none
-    and first.paid?.face() == second.paid?.face()
+  first.price.face() == second.price.face() and is_same_time(first, second)
+}
+
+fn is_same_time(first: Receipt, second: Receipt) -> Bool {
+  first.paid is not none and first.paid?.face() == second.paid?.face()
 }
 
 spec fn is_same_sum(first: Price, second: Price) -> Bool {
@@ -60,6 +62,26 @@ spec fn is_same_sum(first: Price, second: Price) -> Bool {
     (:foreign(one), :foreign(other)) => one.currency == other.currency and one.sum == other.sum
     else => first == second
   }
+}
+
+// A foreign paper may also be entered in dollars, as a card's statement shows it.
+fn is_same_receipt(first: Receipt, second: Receipt, entered: [Receipt]) -> Bool {
+  claim result
+    == (is_same_paper(first, second) or any entry in entered {
+      (is_worth_of(first, entry) and is_same_paper(entry, second))
+        or (is_worth_of(second, entry) and is_same_paper(entry, first))
+    })
+
+  is_same_paper(first, second)
+    or is_converted_from(first, second, entered)
+    or is_converted_from(second, first, entered)
+}
+
+// A paper that's entered with several rates has the worth of each.
+fn is_converted_from(card: Receipt, paper: Receipt, entered: [Receipt]) -> Bool {
+  (:dollars(cents), :foreign(_)) = (card.price, paper.price) else return false
+  is_same_time(card, paper)
+    and entered.any(entry => is_same_paper(entry, paper) and entry.price.worth() == cents)
 }
 
 // `card` is in dollars, for the worth of the foreign `paper`, and at the same date and local time.
@@ -114,7 +136,7 @@ pub fn rule_on_all(receipts: [Receipt], legs: [Leg], terms: Charter) -> List<Rul
   claim every i in 0..result.size {
     every source in 0..legs.size {
       if is_covered(receipts[i], source, legs, terms)
-          and is_unclaimed(result, i)
+          and is_unclaimed(result, i, receipts)
           and receipts[i].price.worth() is some(worth) {
         result[i].amount() == worth or is_allowance_spent(receipts[i], result, legs)
       }
@@ -124,7 +146,8 @@ pub fn rule_on_all(receipts: [Receipt], legs: [Leg], terms: Charter) -> List<Rul
   var rulings = List<Ruling>()
   for receipt in receipts {
     is_repeat = rulings.any(
-      earlier => earlier.verdict is :covered(_, _) and is_same_paper(earlier.receipt, receipt)
+      earlier => earlier.verdict is :covered(_, _)
+        and is_same_receipt(earlier.receipt, receipt, receipts)
     )
     verdict: Verdict = if is_repeat {
       :refused(:duplicate)
@@ -215,11 +238,11 @@ spec fn is_allowance_spent(receipt: Receipt, rulings: [Ruling], legs: [Leg]) -> 
   total_paid(rulings, receipt.stop, receipt.kind) >= allowed_at(legs, receipt.stop, receipt.kind)
 }
 
-// No earlier entry of the same paper is paid.
-spec fn is_unclaimed(rulings: [Ruling], position: Int) -> Bool {
+// No earlier entry of the same receipt is paid.
+spec fn is_unclaimed(rulings: [Ruling], position: Int, entered: [Receipt]) -> Bool {
   ruling = rulings.get(position) else return false
   every earlier in rulings[..position] {
-    if is_same_paper(earlier.receipt, ruling.receipt) { earlier.verdict is :refused(_) }
+    if is_same_receipt(earlier.receipt, ruling.receipt, entered) { earlier.verdict is :refused(_) }
   }
 }
 

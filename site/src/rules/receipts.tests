@@ -116,7 +116,24 @@ test "another rate, or another way to write the sum, doesn't make another paper"
   expect verdicts([first, again]) == [:covered(0, 11_00), :refused(:duplicate)]
 }
 
-test "another currency makes another paper, even with the same sum or worth" {
+test "another foreign currency makes another receipt, even with the same sum and worth" {
   expect verdicts([meal_in("EUR", 10, 1), meal_in("CHF", 10, 1), meal(10_00, 1, 300)])
-    == [:covered(0, 10_00), :covered(0, 10_00), :covered(0, 10_00)]
+    == [:covered(0, 10_00), :covered(0, 10_00), :refused(:duplicate)]
+}
+
+test "a dollar entry matches a foreign one only by its worth, and at its minute" {
+  other = each(meal(10_00, 1, 300), meal(11_01, 1, 300), meal(11_00, 1, 301))
+  expect verdicts([meal_in("EUR", 10, 1.1), other]).all(verdict => verdict is :covered(_, _))
+}
+
+test "a dollar entry that's refused doesn't keep its paper from being claimed" {
+  expect verdicts([meal(11_00, 0, 300), meal_in("EUR", 10, 1.1)])
+    == [:refused(:outside_wait), :covered(0, 11_00)]
+}
+
+test "a paper at two rates, and its worth at one of them, are claimed once in any order" {
+  entries = [meal_in("EUR", 10, 1.1), meal_in("EUR", 10, 1.2), meal(12_00, 1, 300)]
+  order = each([0, 1, 2], [0, 2, 1], [1, 0, 2], [1, 2, 0], [2, 0, 1], [2, 1, 0])
+  found = verdicts(order.map(i => entries[i]))
+  expect found[0] is :covered(_, _) and found[1..] == [:refused(:duplicate), :refused(:duplicate)]
 }

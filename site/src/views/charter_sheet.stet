@@ -92,7 +92,9 @@ view CareArticles() {
     <h3>"Receipts"</h3>
     <p>
       "A receipt counts if you paid while you were at the stop, and no more than {span(charter.notice_period)} before the booked departure. "
-      "It's claimed once, from one carrier. Two with the same currency, sum and time are one receipt."
+      "It's claimed once, from one carrier. Two with the same currency, sum and time are one receipt. "
+      "So are one in dollars and one in another currency, if they have the same worth, to the cent, "
+      "and the same date and local time, whatever their stops."
     </p>
   </li>
   <li>

@@ -56,6 +56,7 @@ test "the charter says how a receipt is converted" {
     "worth its printed sum times its own rate",
     "to the nearest cent, with half a cent going up",
     "Two with the same currency, sum and time are one receipt",
+    "one in dollars and one in another currency, if they have the same worth, to the cent",
   ] {
     expect tab.has_text(css(".articles"), phrase)
   }
