@@ -1,5 +1,6 @@
 // Correcting a booked date, as the page shows it. The trips and sums are the owner's.
-import test_tabs { BrowserTab, css }
+import sim
+import test_tabs { BrowserTab, css, open_tab }
 import ./driving { choose, claims_shown, go_to, open_trip }
 import ./interview/trip { Trip }
 import ./interview/via_amsterdam { at, booked_on_at, disrupt }
@@ -40,8 +41,10 @@ fn correct_booking(tab: BrowserTab, leg: Str) {
   go_to(tab, "What happened")
 }
 
+fn date_in(tab: BrowserTab, within: Str) -> Text { tab.value(css("{within} [type=date]")) }
+
 fn real_dates(tab: BrowserTab) -> List<Text> {
-  ["from", "to"].map(end => tab.value(css("#leg-1 .{end} [type=date]")))
+  [date_in(tab, "#leg-1 .from"), date_in(tab, "#leg-1 .to")]
 }
 
 test "the real dates that the page filled in follow a corrected booking" {
@@ -107,4 +110,68 @@ test "the dates of unbooked stops and receipts stay" {
   go_to(tab, "Receipts")
   tab.click("Edit Meal")
   expect tab.value("When you paid, date") == "2026-11-13"
+}
+
+// Each date that's asked for on the first leg, and the booked one that it's filled in from.
+table Asked    | label: Str                   | course: Str                | booked: Str? {
+  left         | "When you left Edinburgh"    | "Went on to the next stop" | "#leg-1 .from"
+  arrived      | "When you reached Amsterdam" | "Went on to the next stop" | "#leg-1 .to"
+  rejoined     | "When you reached Rome"      | "Skipped a booked stop"    | "#leg-2 .to"
+  gave_up      | "When you stopped waiting"   | "Gave up the trip"         | "#leg-1 .from"
+  stop_arrived | "When you got there"         | "Went on to the next stop" | none
+  stop_left    | "When you left there"        | "Went on to the next stop" | none
+}
+
+fn any_day() -> Text { sim.one_of(["2026-11-11", "2026-11-12", "2026-11-13"]) }
+
+test "in any order of answers and corrections, typed dates stay and filled-in ones follow" (
+  has_times: Bool,
+) {
+  set_time_limit(120s)
+  happened = open_disrupted(a_day_out(), "Delayed")
+  happened.click(css(".add-stop"))
+  booked = open_tab("/?step=booked")
+  var typed = Map<Asked, Text>(), set_apart = Map<Text, Text>()
+  for _ in 0..12 {
+    (asked, day) = (sim.one_of(Asked.all), any_day())
+    choose(happened, "#leg-1", asked.course)
+    match Sim.below(3) {
+      0 => {
+        happened.type("{asked.label}, date", day)
+        typed[asked] = day
+      }
+      1 if has_times => happened.type("{asked.label}, time", "12:00")
+      else => {}
+    }
+
+    (leg, end) = (sim.one_of(["#leg-1", "#leg-2"]), sim.one_of([".from", ".to"]))
+    for date in [sim.one_of(["", "2026-11-01"]), any_day()] {
+      booked.type(css("{leg} {end} [type=date]"), date)
+    }
+
+    // A booked arrival goes with its departure, unless it was typed as another day.
+    (due_out, due_in) = (date_in(booked, "{leg} .from"), date_in(booked, "{leg} .to"))
+    if end == ".to" {
+      if due_in == due_out { _ = set_apart.swap_remove(leg) } else { set_apart[leg] = due_in }
+    }
+
+    for other, date in set_apart { expect date_in(booked, "{other} .to") == date }
+    if Sim.below(6) == 1 { happened.reload() }
+    expect_dates(happened, booked, typed)
+  }
+}
+
+fn expect_dates(happened: BrowserTab, booked: BrowserTab, typed: Map<Asked, Text>) {
+  for asked in Asked.all {
+    if not happened.is_visible("{asked.label}, date") { continue }
+    shown = happened.value("{asked.label}, date")
+
+    // An arrival may go with a departure that was typed, and then it isn't the booking's.
+    may_follow_departure = asked is :arrived | :rejoined and typed.has(:left)
+    if typed.get(asked) is some(date) {
+      expect shown == date
+    } else if asked.booked is some(within) and not may_follow_departure {
+      expect shown == date_in(booked, within)
+    }
+  }
 }
