@@ -75,6 +75,15 @@ Nothing is asked about what happened on a leg that was skipped, or comes after g
 said of it is kept, and counts again if that's undone. A receipt at a stop that's never reached, or
 is removed, stays listed and unpaid until it's moved.
 
+## Correcting a date
+
+The page fills in a leg's real dates from the booked ones: for leaving, arriving, arriving after a skip
+and giving up. Each follows its booked date until the traveler changes it. An arrival that has no time
+yet goes with a departure on the same day, and once it has been moved that way it stays.
+
+No other real date moves with a booked one. So those that were typed stay, as do those of receipts, of
+unbooked stops, and of trips that were saved before the page kept track of this.
+
 ## Receipts in other currencies
 
 A receipt's currency is any three letters from A to Z, in either case, and starts as USD. In any other:
@@ -95,6 +104,7 @@ printed sum beside the dollars, and the letter gives the rate too.
 
 ## Limits
 
+- **Someone who really traveled on a filled-in date has to type it again** if they correct the booked one.
 - **A rate is taken on the traveler's word.**
 - **A repeat in dollars that's even a cent off isn't caught,** as when a card's rate differs from the
   one that was entered.
@@ -217,6 +227,14 @@ charter allows it.**
 - Only tested: that a sound journey has no problems. REVIEWS.md has one that's refused, where an
   overbooked leg is replaced by one that's over 60 minutes earlier.
 
+**The traveler's corrections count.**
+- Proved: when a leg's booked times are replaced, every real date that's marked as filled in from them
+  follows. No other real date moves, and nor does any receipt's or unbooked stop's.
+- Proved: entering when they left doesn't move an arrival that's marked as typed, and entering when
+  they reached an unbooked stop doesn't move such a departure from it.
+- Only tested: marking each date as typed or filled in, and keeping that after a reload. So is that a
+  typed date outlasts a change of the booked departure, the place skipped to, or a receipt's stop.
+
 **One answer doesn't wipe out another.**
 - Proved: changing what became of a leg, or giving it up, may fill in a blank date, and changes no
   other answer of that leg's.
@@ -232,8 +250,8 @@ stops, giving up, missing times and rates, five zones and a change of the clocks
 site/src/open_answers.tests checks that the questions about bookings lead to every claim that's
 owed, and that a missing fact never has the page say that no carrier answers for a delay when one
 does. site/src/connections.tests reads the owner's cases of broken connections back from the page,
-and skipped.tests, given_up.tests, currencies.tests and views/unbooked_stops.tests do that for their
-own.
+and skipped.tests, given_up.tests, currencies.tests, corrections.tests and views/unbooked_stops.tests
+do that for their own.
 
 ## What it decides, where the brief is silent
 
@@ -246,6 +264,10 @@ own.
 - A skip is past the end of its booking if any leg that it skips was bought separately, even if
   another is "Not sure". Leaving on it over 60 minutes early can be confirmed, as giving up can.
 - A leg that's skipped, or comes after giving up, still needs its booked places, times and carrier.
+- A booked arrival that's entered for its departure's own day goes with that departure, even if it was
+  typed. One that's typed as another day stays.
+- If another place is skipped to once the arrival has a time, its filled-in date stays. It follows the
+  new place's booked date if that's the same day, and otherwise the one that it was filled in from.
 - If the leg that was skipped to is removed, every claim is held back until the traveler chooses again.
 - An unbooked stop's missing place or time zone is a blank, like a missing time.
 - A receipt whose stop was removed is asked about. One at a stop that was never reached isn't.

@@ -1,5 +1,5 @@
 // Correcting a booked date, as the page shows it. The trips and sums are the owner's.
-import sim
+import random
 import test_tabs { BrowserTab, css, open_tab }
 import ./driving { choose, claims_shown, go_to, open_trip }
 import ./interview/trip { Trip }
@@ -122,30 +122,31 @@ table Asked    | label: Str                   | course: Str                | boo
   stop_left    | "When you left there"        | "Went on to the next stop" | none
 }
 
-fn any_day() -> Text { sim.one_of(["2026-11-11", "2026-11-12", "2026-11-13"]) }
+const days: List<Text> = ["2026-11-11", "2026-11-12", "2026-11-13"]
+const legs: List<Text> = ["#leg-1", "#leg-2"]
 
-test "in any order of answers and corrections, typed dates stay and filled-in ones follow" (
-  has_times: Bool,
-) {
+test "in any order of answers and corrections, typed dates stay and filled-in ones follow" {
   set_time_limit(120s)
+  seed = each(0..8)
+  var rng = random.new(seed)
   happened = open_disrupted(a_day_out(), "Delayed")
   happened.click(css(".add-stop"))
   booked = open_tab("/?step=booked")
   var typed = Map<Asked, Text>(), set_apart = Map<Text, Text>()
   for _ in 0..12 {
-    (asked, day) = (sim.one_of(Asked.all), any_day())
+    (asked, day) = (Asked.all[rng.below(Asked.all.size)], days[rng.below(3)])
     choose(happened, "#leg-1", asked.course)
-    match Sim.below(3) {
+    match rng.below(3) {
       0 => {
         happened.type("{asked.label}, date", day)
         typed[asked] = day
       }
-      1 if has_times => happened.type("{asked.label}, time", "12:00")
+      1 if seed % 2 == 1 => happened.type("{asked.label}, time", "12:00")
       else => {}
     }
 
-    (leg, end) = (sim.one_of(["#leg-1", "#leg-2"]), sim.one_of([".from", ".to"]))
-    for date in [sim.one_of(["", "2026-11-01"]), any_day()] {
+    (leg, end) = (legs[rng.below(2)], if rng.below(2) == 0 { ".from" } else { ".to" })
+    for date in [if rng.below(2) == 0 { "" } else { "2026-11-01" }, days[rng.below(3)]] {
       booked.type(css("{leg} {end} [type=date]"), date)
     }
 
@@ -156,7 +157,14 @@ test "in any order of answers and corrections, typed dates stay and filled-in on
     }
 
     for other, date in set_apart { expect date_in(booked, "{other} .to") == date }
-    if Sim.below(6) == 1 { happened.reload() }
+    if rng.below(6) == 1 { happened.reload() }
+    expect_dates(happened, booked, typed)
+  }
+
+  // The dates that are out of sight have to follow too.
+  for leg in legs { booked.type(css("{leg} .from [type=date]"), "2026-11-20") }
+  for asked in [Asked.left, Asked.rejoined, Asked.gave_up] {
+    choose(happened, "#leg-1", asked.course)
     expect_dates(happened, booked, typed)
   }
 }

@@ -7,7 +7,7 @@ import ../rules/journey { Fate, Leg, Link, Stop }
 import ../rules/prices { Currency, Foreign, Price, Rate }
 import ../rules/waits { Expense }
 import ./places
-import ./stamps { Stamp }
+import ./stamps { Source, Stamp }
 
 pub data Place { name: Text = "", zone: Text = "" }
 pub Place is Json
@@ -263,12 +263,15 @@ pub fn Trip.set_course(edit self, leg_id: Int, course: Course) {
   }
 }
 
-// Until the arrival has a time, its date is the one that was booked there.
+// Until the arrival has a time or a typed date, its date is the one that was booked there. After
+// that it stays, but a filled-in date that's right for the new place goes on to follow that one.
 pub fn Trip.skip_to(edit self, leg_id: Int, last_id: Int?) {
   (some(at), some(last)) = (@position_of(leg_id), @position_of(last_id)) else return
-  day = @legs[last].due_in.date
+  (due_in, id) = (@legs[last].due_in, @legs[last].id)
   edit leg = @legs[at]
-  if leg.rejoined.time is none and leg.skipped_to != last_id { leg.rejoined.date = day }
+  is_untouched = leg.rejoined.time is none and leg.rejoined.source != :typed
+  is_as_booked = leg.rejoined.source is some(:booked(_)) and leg.rejoined.date == due_in.date
+  if leg.skipped_to != id and (is_untouched or is_as_booked) { leg.rejoined.fill_in(due_in, id) }
   (leg.course, leg.skipped_to) = (:skipped, last_id)
 }
 
@@ -326,19 +329,77 @@ fn Trip.new_id(edit self) -> Int {
 }
 
 // Most legs end on the day they begin, so an arrival's date follows until it's set apart.
-pub fn LegAnswers.set_due_out(edit self, entered: Stamp) {
-  if @due_in.date == @due_out.date { @due_in.date = entered.date }
-  @due_out = entered
+pub fn Trip.set_due_out(edit self, leg_id: Int, entered: Stamp) {
+  at = @position_of(leg_id) else return
+  var due_in = copy @legs[at].due_in
+  due_in.go_with(@legs[at].due_out, entered)
+  @rebook(at, entered, due_in)
+}
+
+// Entering the departure's own day doesn't set an arrival apart.
+pub fn Trip.set_due_in(edit self, leg_id: Int, entered: Stamp) {
+  at = @position_of(leg_id) else return
+  due_out = @legs[at].due_out
+  @rebook(
+    at,
+    due_out,
+    if entered.date == due_out.date { Stamp { ..entered, source: none } } else { entered },
+  )
+}
+
+fn Trip.rebook(edit self, at: Size, due_out: Stamp, due_in: Stamp) {
+  require at < @legs.size
+  spec from_here = Source.booked(old @legs[at].id)
+  claim @legs.size == old @legs.size and @receipts == old @receipts
+  claim @legs[at].due_out == due_out and @legs[at].due_in == due_in
+
+  // No date that was filled in from this leg's booking is left behind.
+  claim every leg in @legs {
+    [leg.left, leg.gave_up].all(real => real.source != from_here or real.date == due_out.date)
+      and [leg.arrived, leg.rejoined].all(
+        real => real.source != from_here or real.date == due_in.date
+      )
+  }
+
+  // No other real date moves, and no real time does.
+  claim every i, leg in @legs {
+    leg.stops == old @legs[i].stops and every k, before in real_stamps(old @legs[i]) {
+      real_stamps(leg)[k] == Stamp {
+        ..before,
+        date: if before.source == from_here { real_stamps(leg)[k].date } else { before.date },
+      }
+    }
+  }
+
+  id = @legs[at].id
+  (@legs[at].due_out, @legs[at].due_in) = (due_out, due_in)
+  for edit leg in @legs {
+    leg.left.follow(due_out, id)
+    leg.gave_up.follow(due_out, id)
+    leg.arrived.follow(due_in, id)
+    leg.rejoined.follow(due_in, id)
+  }
+}
+
+spec fn real_stamps(leg: LegAnswers) -> [Stamp] {
+  [leg.left, leg.gave_up, leg.arrived, leg.rejoined]
 }
 
 pub fn LegAnswers.set_left(edit self, entered: Stamp) {
-  if @arrived.time is none and @arrived.date == @left.date { @arrived.date = entered.date }
-  if @rejoined.time is none and @rejoined.date == @left.date { @rejoined.date = entered.date }
+  claim @left == entered
+  claim if old @arrived.source == :typed { @arrived == old @arrived }
+  claim if old @rejoined.source == :typed { @rejoined == old @rejoined }
+
+  if @arrived.time is none { @arrived.go_with(@left, entered) }
+  if @rejoined.time is none { @rejoined.go_with(@left, entered) }
   @left = entered
 }
 
 pub fn StopAnswers.set_arrived(edit self, entered: Stamp) {
-  if @left.time is none and @left.date == @arrived.date { @left.date = entered.date }
+  claim @arrived == entered
+  claim if old @left.source == :typed { @left == old @left }
+
+  if @left.time is none { @left.go_with(@arrived, entered) }
   @arrived = entered
 }
 
@@ -353,29 +414,25 @@ pub fn LegAnswers.confirm_dates(edit self, shown: Leg) {
 
 pub fn LegAnswers.set_fate(edit self, fate: Fate) {
   // It may fill in a blank date, and changes no other answer.
-  claim self == LegAnswers {
-    ..old self,
-    fate,
-    left: Stamp { ..old @left, date: (old @left.date) else @left.date },
-    arrived: Stamp { ..old @arrived, date: (old @arrived.date) else @arrived.date },
-  }
+  claim self == LegAnswers { ..old self, fate, left: @left, arrived: @arrived }
+  claim is_kept_or_filled_in(old @left, @left) and is_kept_or_filled_in(old @arrived, @arrived)
 
   @fate = fate
-
-  // A date that's filled in out of sight would go stale if the booked one were corrected.
-  if fate is :unanswered | :on_time { return }
-  if @left.date is none { @left.date = @due_out.date }
-  if @arrived.date is none { @arrived.date = @due_in.date }
+  if not fate.is_disrupted() { return }
+  if @left.date is none { @left.fill_in(@due_out, @id) }
+  if @arrived.date is none { @arrived.fill_in(@due_in, @id) }
 }
 
 fn LegAnswers.give_up(edit self) {
   // It may fill in a blank date, and changes no other answer.
-  claim self == LegAnswers {
-    ..old self,
-    course: :gave_up,
-    gave_up: Stamp { ..old @gave_up, date: (old @gave_up.date) else @gave_up.date },
-  }
+  claim self == LegAnswers { ..old self, course: :gave_up, gave_up: @gave_up }
+  claim is_kept_or_filled_in(old @gave_up, @gave_up)
 
   @course = :gave_up
-  if @gave_up.date is none { @gave_up.date = @due_out.date }
+  if @gave_up.date is none { @gave_up.fill_in(@due_out, @id) }
+}
+
+spec fn is_kept_or_filled_in(before: Stamp, after: Stamp) -> Bool {
+  after == before
+    or (before.date is none and after == Stamp { ..before, date: after.date, source: after.source })
 }

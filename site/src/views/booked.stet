@@ -53,7 +53,7 @@ view BookedLeg(leg: LegAnswers, position: Size) {
           stamp={leg.due_out}
           zone={leg.from.zone}
           mistake={saved.journey.mistake_in(leg.id, :due_out)}
-          on.change={saved.change_leg(leg.id, it => it.set_due_out(value))}
+          on.change={saved.change(it => it.set_due_out(leg.id, value))}
         />
       </div>
       <div class="stack to">
@@ -67,7 +67,7 @@ view BookedLeg(leg: LegAnswers, position: Size) {
           stamp={leg.due_in}
           zone={leg.to.zone}
           mistake={saved.journey.mistake_in(leg.id, :due_in)}
-          on.change={saved.change_leg(leg.id, it => it.due_in = value)}
+          on.change={saved.change(it => it.set_due_in(leg.id, value))}
         />
       </div>
     </div>

@@ -47,13 +47,13 @@ pub view StampField(label: Str, stamp: Stamp, zone: Str, mistake: Text?, on.chan
         aria-label="{label}, date"
         max="9999-12-31"
         value={stamp.date}
-        on.input={on.change(Stamp { date: value, time: stamp.time })}
+        on.input={on.change(stamp.with_typed_date(value))}
       />
       <input
         type="time"
         aria-label="{label}, time"
         value={stamp.time}
-        on.input={on.change(Stamp { date: stamp.date, time: value })}
+        on.input={on.change(Stamp { ..stamp, time: value, pass: :unchosen })}
       />
     </div>
     if mistake is some(message) { <p class="mistake" role="alert">{message}</p> }
