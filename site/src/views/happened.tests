@@ -1,5 +1,8 @@
 import test_tabs { BrowserTab, css, open_tab }
-import ../driving { enter_time, go_to }
+import ../driving { claims_shown, enter_time, go_to, open_trip }
+import ../interview/trip { Trip }
+import ../interview/via_amsterdam { booked_on_at, disrupt }
+import ../rules/journey { Fate }
 
 with test_tabs
 
@@ -72,4 +75,40 @@ test "a confirmation reaches another tab, and doesn't cover a time that's entere
   expect second.count(css(".mistake")) == 0
   second.type(css(".to [type=time]"), "09:45")
   expect first.texts(css(".to .mistake")) == [question]
+}
+
+fn moved_earlier(fate: Fate, left: Str, arrived: Str) -> Trip {
+  var answers = booked_on_at("13:00", "15:15")
+  disrupt(edit answers.legs[0], fate, left, arrived, reason: :technical)
+  disrupt(edit answers.legs[1], :canceled, "22:00", "2026-11-13 00:15", reason: :crew)
+  answers
+}
+
+test "an earlier flight after an overbooking or a delay holds back the claims until it's confirmed" {
+  tab = open_trip(moved_earlier(each(Fate.bumped, Fate.delayed), "07:30", "10:00"), "happened")
+  expect claims_shown(tab) == []
+  expect tab.texts(css(".to-do p")) == ["Leg 1, when you left: {question}"]
+  tab.click("Correct")
+  tab.click("The date is right")
+  expect claims_shown(tab) == ["Meridian", "$600"]
+  tab.reload()
+  expect tab.texts(css(".claim h2, .owed, .items small"))
+    == ["Meridian", "$600", "540 minutes late into Rome"]
+
+  go_to(tab, "What happened")
+  tab.type("When you left Edinburgh, time", "07:15")
+  expect tab.texts(css(".mistake")) == [question] and tab.is_visible("The date is right")
+  expect claims_shown(tab) == []
+}
+
+test "one that's only an hour earlier needs no confirming" {
+  tab = open_trip(moved_earlier(each(Fate.bumped, Fate.delayed), "08:00", "10:30"), "happened")
+  expect claims_shown(tab) == ["Meridian", "$600"]
+}
+
+test "an earlier flight after a missed one is refused, and can't be confirmed" {
+  tab = open_trip(moved_earlier(:missed, "07:30", "10:00"), "happened")
+  expect tab.texts(css(".mistake"))
+    == ["This is well before the booked departure. Was it the next day?"]
+  expect not tab.is_visible("The date is right") and claims_shown(tab) == []
 }
