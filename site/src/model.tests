@@ -209,8 +209,9 @@ fn debts(journey: Invented) -> List<Debt> {
   found
 }
 
-fn compare_with_model(journey: Invented) {
-  (answers, expected) = (journey.answers(), debts(journey))
+fn compare_with_model(journey: Invented) { compare_answers(journey.answers(), debts(journey)) }
+
+fn compare_answers(answers: Trip, expected: [Debt]) {
   reading = read_trip(answers)
   expect reading.problems == []
   settled = reading.settle(answers) else panic("it has no problems")
@@ -254,6 +255,28 @@ test "so do they when a meal is entered many times, in any currency" (has_guaran
     var journey = invent(leg_count, has_guarantee)
     journey.enter_again()
     compare_with_model(journey)
+  }
+}
+
+test "an early replacement holds back every claim until it's confirmed, and none after that" (
+  has_guarantee: Bool,
+) {
+  for hop_count in [1, 2, 3, 4] {
+    var journey = invent_wandering(hop_count, has_guarantee)
+    journey.leave_early()
+    var answers = journey.answers()
+    shown = read_trip(answers)
+    for index, stretch in answers.route() {
+      hop = journey.hops[index]
+      first_known = hop.left else (if hop.is_given_up { none } else { hop.arrived })
+      if first_known is some(minute) and minute < hop.due_out - 60 {
+        expect read_trip(answers).settle(answers) is none
+        expect shown.dates_to_confirm(answers.legs[stretch.first].id) > 0
+        answers.legs[stretch.first].confirm_dates(shown.legs[index])
+      }
+    }
+
+    compare_answers(answers, debts(journey))
   }
 }
 

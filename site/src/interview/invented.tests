@@ -200,6 +200,18 @@ pub fn Invented.enter_again(edit self) {
   }
 }
 
+// Whoever wasn't flown as booked, and didn't miss their leg, goes on early if they've come in.
+pub fn Invented.leave_early(edit self) {
+  for i in 0..@hops.size {
+    reached = if i == 0 { -1440 } else { @hops[i - 1].arrived else continue }
+    edit hop = @hops[i]
+    if hop.fate is not (:delayed | :canceled | :bumped) { continue }
+    left = max(reached, hop.due_out - sim.one_of([60, 61, 90, 91, 600]))
+    hop.left = hop.left.map(_ => left)
+    if hop.visits.is_empty() and Sim.below(2) == 1 { hop.arrived = left + 30 }
+  }
+}
+
 // The ids run backward, so that none can pass for a position.
 pub fn Invented.answers(self) -> Trip {
   var answers = Trip { legs: [], has_guarantee: @has_guarantee }

@@ -117,7 +117,7 @@ spec fn is_as_answered(leg: Leg, answers: Trip, stretch: Stretch) -> Bool {
 spec fn is_vouched_for(leg: Leg, confirmed: Confirmed?) -> Bool {
   due_out = leg.due_out.instant()
   is_same_booking = confirmed?.due_out == due_out
-  (leg.fate != :canceled and not leg.is_given_up)
+  leg.fate is :unanswered | :on_time
     or ((if leg.left is some(left) and left.instant() < due_out - 60 {
       is_same_booking and confirmed?.left == left.instant()
     })
