@@ -218,14 +218,13 @@ charter allows it.**
 - Proved: in such a journey, no leg arrives before it leaves, and none leaves or is given up before
   the one ahead of it has arrived. Each time at an unbooked stop is in order with the times next to
   it. All of this holds where both times are known.
-- Proved: no claim is made while a canceled leg's replacement leaves or arrives over 60 minutes before
-  the booked departure, unless the traveler confirmed those very times. The same goes for the time
-  entered under "Gave up the trip".
-- Only tested: that an early skip past the end of a booking needs confirming too, and that a
-  confirmation is asked for, is saved, and lets the claims through.
+- Proved: no claim is made while a delayed, canceled, overbooked or missed leg is said to have left or
+  arrived over 60 minutes before its booked departure, unless the traveler confirmed those very times.
+  The same goes for the time entered under "Gave up the trip".
+- Only tested: which early times can be confirmed, and that a confirmation is asked for, is saved, and
+  lets the claims through. So is asking about an early stop while the departure is blank.
 - Only tested: catching gaps, contradictions across a blank time, and the other mistakes.
-- Only tested: that a sound journey has no problems. REVIEWS.md has one that's refused, where an
-  overbooked leg is replaced by one that's over 60 minutes earlier.
+- Only tested: that a sound journey has no problems.
 
 **The traveler's corrections count.**
 - Proved: when a leg's booked times are replaced, every real date that's marked as filled in from them
@@ -273,11 +272,15 @@ do that for their own.
 - A receipt whose stop was removed is asked about. One at a stop that was never reached isn't.
 - A missing fact holds back only what depends on it. Times that contradict each other, or a gap in
   the booked journey, hold back every claim until they're put right.
-- If a canceled leg's replacement leaves or arrives more than 60 minutes before the booked departure,
-  the page asks whether the date is right, and holds back every claim until it's confirmed or
-  corrected. A confirmation is saved with the trip, and holds only for the times that were confirmed.
-  One press confirms both dates, and changing the booked departure asks again. If the replacement's
-  times can't be right, the page says that first.
+- If a canceled, overbooked or delayed leg's replacement leaves or arrives more than 60 minutes before
+  the booked departure, the page asks whether the date is right, and holds back every claim until it's
+  confirmed or corrected. A confirmation is saved with the trip, and holds only for the times that were
+  confirmed. One press confirms both dates, and changing the booked departure asks again. If the
+  replacement's times can't be right, the page says that first. While the departure is blank, the
+  first time at an unbooked stop is asked about in its place.
+- On a missed leg, such an early time is refused, can't be confirmed, and holds back every claim until
+  it's corrected. It can be confirmed only if the traveler gave up, or skipped past the end of the
+  booking, or isn't sure whether they did.
 - A connection with under 45 minutes booked was sold too tight even if an early arrival left more.
 - A missing arrival is asked for, and never worked out from the times around it.
 - A layover is never said to have absorbed a delay if the next leg was missed.

@@ -126,13 +126,17 @@ test "skipping past the end of a booking gives it up, with the guarantee or with
 test "skipping out of a booking early needs confirming, as giving it up does" {
   link = each(Link.separate, Link.together)
   var answers = past_amsterdam(link, "07:59", "12:00")
-  answers.legs[0].fate = :bumped
+  fate = each(Fate.bumped, Fate.missed)
+  answers.legs[0].fate = fate
   tab = open_trip(answers, "happened")
   expect tab.has_text(css(".from .mistake"), "well before the booked departure")
-  expect tab.is_visible("The date is right") == (link == :separate)
-  if link == :separate {
+  can_confirm = link == :separate or fate == :bumped
+  expect tab.is_visible("The date is right") == can_confirm
+  if can_confirm {
     tab.click("The date is right")
-    expect claims_shown(tab) == ["Thistle", "$370"]
+    expect tab.count(css(".mistake")) == 0
+    is_owed = link == :separate and fate == :bumped
+    expect claims_shown(tab).join(" ") == if is_owed { "Thistle $370" } else { "" }
   }
 }
 

@@ -343,8 +343,10 @@ fn end_of_wait(leg: Leg) -> Field {
   if leg.is_given_up { :gave_up } else { :left }
 }
 
-// A canceled service may be replaced by an earlier one, and any booking may be given up early.
-fn may_be_early(leg: Leg) -> Bool { leg.fate == :canceled or not leg.keeps_booking() }
+// A carrier may move a traveler to an earlier service, and any booking may be given up early.
+fn may_be_early(leg: Leg) -> Bool {
+  leg.fate is :delayed | :canceled | :bumped or not leg.keeps_booking()
+}
 
 fn Reading.check_not_early(edit self, id: Int, field: Field, time: When?, leg: Leg) {
   if leg.fate.is_disrupted() and not may_be_early(leg) and is_well_before(time, leg.due_out) {
@@ -398,13 +400,14 @@ fn Reading.check_confirmed(edit self, given: LegAnswers, leg: Leg) {
   }
 
   confirmed = if given.confirmed?.due_out == leg.due_out.instant() { given.confirmed } else { none }
-  for (field, time, vouched) in [
-    (end_of_wait(leg), leg.left, confirmed?.left),
-    (Field.arrived, leg.arrived, confirmed?.arrived),
+  departure = if leg.left is none { "Your first stop" } else { "This" }
+  for (field, subject, time, vouched) in [
+    (end_of_wait(leg), departure, leg.gone_by(), confirmed?.left),
+    (Field.arrived, "This", leg.arrived, confirmed?.arrived),
   ] {
     if is_well_before(time, leg.due_out) and time?.instant() != vouched {
       question =
-        "This is well before the booked departure. Is the date right, or was it the next day?"
+        "{subject} is well before the booked departure. Is the date right, or was it the next day?"
       @report(given.id, field, question, can_confirm: true)
     }
   }

@@ -164,10 +164,11 @@ test "a confirmation holds just for the times that were confirmed" {
   expect after_confirming(it => it.due_out = at("09:30")) == [(:left, true), (:arrived, true)]
 }
 
-test "a confirmation excuses no contradiction, and no leg that wasn't canceled" {
+test "a confirmation excuses no contradiction, and no leg that was missed" {
   expect after_confirming(it => it.left = at("06:31")) == [(:arrived, false)]
-  fate = each(Fate.delayed, Fate.bumped, Fate.missed)
-  expect after_confirming(it => it.fate = fate) == [(:left, false), (:arrived, false)]
+  expect after_confirming(it => it.fate = :missed) == [(:left, false), (:arrived, false)]
+  fate = each(Fate.delayed, Fate.bumped)
+  expect after_confirming(it => it.fate = fate) == []
 }
 
 test "times that are left over from an earlier answer earn nothing" {
@@ -240,7 +241,21 @@ test "a stop's times are checked across its leg's blanks" {
   }) == [:left]
 
   expect faulty_fields(it => {
-    it.legs[0].left.time = none
+    (it.legs[0].fate, it.legs[0].left.time) = (:missed, none)
     _ = stop_in(edit it, 0, "Bristol", "07:59", "13:00")
   }) == [:arrived]
+}
+
+test "while the departure is blank, an early stop on the way is confirmed in its place" {
+  var answers = Sample.nine_hours.trip()
+  answers.legs[0].fate = each(Fate.delayed, Fate.canceled, Fate.bumped)
+  answers.legs[0].left.time = none
+  _ = stop_in(edit answers, 0, "Bristol", "07:59", "13:00")
+  asked = read_trip(answers)
+  expect owed(answers) is none and asked.dates_to_confirm(1) == 1
+  expect asked.mistake_in(1, :left)?.starts_with("Your first stop is well before") == true
+  answers.legs[0].confirm_dates(asked.legs[0])
+  expect owed(answers) is not none
+  answers.legs[0].stops[0].arrived = at("07:58")
+  expect owed(answers) is none
 }

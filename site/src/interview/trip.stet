@@ -407,7 +407,7 @@ pub fn StopAnswers.set_arrived(edit self, entered: Stamp) {
 pub fn LegAnswers.confirm_dates(edit self, shown: Leg) {
   @confirmed = Confirmed {
     due_out: shown.due_out.instant(),
-    left: shown.left?.instant(),
+    left: shown.gone_by()?.instant(),
     arrived: shown.arrived?.instant(),
   }
 }
