@@ -1,13 +1,18 @@
 // Giving up, as the page shows it. The trips and sums are the owner's.
-import test_tabs { css }
+import json
+import test_tabs { css, open_blank_tab, open_tab }
 import ./driving { choose, claims_shown, go_to, letter_to, open_trip }
 import ./interview/trip { Trip }
 import ./interview/via_amsterdam { at, booked_on_at, disrupt, give_up, pay, stop_in, with_lunch }
+import ./rules/charter { Cents }
 import ./rules/journey { Fate, Link }
 
 with test_tabs
 
 const fare_label = "This booking's unused fare, in US dollars"
+
+const how_to_write =
+  "Enter a sum such as 410.50, from 0 to 1000000. Until then, the fare counts as blank."
 
 fn in_edinburgh(fate: Fate, when: Str) -> Trip {
   var answers = with_lunch(booked_on_at("13:00", "15:15"))
@@ -80,10 +85,71 @@ test "a blank fare or time is asked for, and holds back only what depends on it"
   expect tab.texts(css(".claim .facts b")) == [question]
 }
 
-test "a fare that isn't a sum isn't saved" {
-  tab = open_trip(in_edinburgh(:canceled, "13:00"), "happened")
-  tab.type(fare_label, each("lots", "-4", "1000000.01"))
-  expect claims_shown(tab) == ["Thistle", "$580"]
+fn with_fare(fare: Cents?) -> Trip {
+  var answers = booked_on_at("13:00", "15:15")
+  give_up(edit answers.legs[0], :canceled, "13:00", fare)
+  answers
+}
+
+test "a fare is kept though the cursor never leaves its field" {
+  tab = open_trip(with_fare(each(some(Cents(310_00)), none)), "claims")
+  go_to(tab, "What happened")
+  tab.type(fare_label, "410")
+  leaving = each("back", "reload", "close")
+  match leaving {
+    "back" => tab.back()
+    "reload" => tab.reload()
+    else => tab.close()
+  }
+
+  shown = if leaving == "close" { open_tab("/?step=claims") } else { tab }
+  expect claims_shown(shown) == ["Thistle", "$660"]
+}
+
+test "a fare that isn't a sum counts as blank, and the field says how to write one" {
+  typed = each("41x", "lots", "-4", "410.001", "1000000.01")
+  tab = open_trip(with_fare(310_00), "happened")
+  tab.type(fare_label, typed)
+  expect tab.texts(css(".mistake")) == [how_to_write]
+  expect claims_shown(tab) == ["Thistle", "$250"]
+  expect tab.texts(css(".facts b")) == ["What was your booking's unused fare from Edinburgh?"]
+
+  tab.reload()
+  go_to(tab, "What happened")
+  expect tab.value(fare_label) == typed and tab.texts(css(".mistake")) == [how_to_write]
+  tab.type(fare_label, "")
+  expect tab.count(css(".mistake")) == 0
+}
+
+test "a fare that's typed key by key is left as it was typed" {
+  tab = open_trip(with_fare(none), "happened")
+  var typed = ""
+  for key in ["4", "1", "0", ".", "5", "0"] {
+    tab.press_in(fare_label, key)
+    typed += key
+    expect tab.value(fare_label) == typed and tab.count(css(".mistake")) == 0
+  }
+
+  expect claims_shown(tab) == ["Thistle", "$660.50"]
+}
+
+test "a fare is read in the traveler's language" {
+  (language, typed, owed) = each(("en", "1,200", "$1,450"), ("de", "410,50", "$660.50"))
+  tab = open_blank_tab()
+  tab.set_language(language)
+  tab.visit("/?step=happened")
+  tab.store(:local, "trip", json.encode(with_fare(310_00)))
+  tab.type(fare_label, typed)
+  expect claims_shown(tab) == ["Thistle", owed]
+}
+
+test "two tabs show the fare that was last typed in either" {
+  (first, second) = (open_trip(with_fare(310_00), "happened"), open_tab("/?step=happened"))
+  first.type(fare_label, "41x")
+  expect second.value(fare_label) == "41x"
+  second.type(fare_label, "410")
+  expect first.value(fare_label) == "410.00" and first.count(css(".mistake")) == 0
+  expect claims_shown(first) == ["Thistle", "$660"]
 }
 
 test "giving up over an hour early has to be confirmed" {
