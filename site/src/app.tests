@@ -1,7 +1,7 @@
 import test_tabs { css, open_tab, role }
 import ./driving { choose, enter_end, enter_first_leg, enter_time, open_trip }
 import ./interview/samples { Sample }
-import ./interview/trip { place }
+import ./interview/trip { Course, place }
 import ./interview/via_amsterdam { booked_on_at }
 
 with test_tabs
@@ -12,6 +12,33 @@ test "a leg shows its true length, and is still there after a reload" {
   tab.reload()
   expect tab.value(css(".to [role=combobox]")) == "London Heathrow"
   expect tab.texts(css(".length")) == ["7 h · UTC−5 to UTC"]
+}
+
+// It finds the fields by itself, so that one that's added later is tried too.
+test "every text field saves what's typed in it at once, whether or not that makes sense" {
+  set_time_limit(120s)
+  var answers = Sample.two_tickets.trip()
+  answers.remove_leg(2)
+  (answers.legs[0].fate, answers.legs[0].fare) = (:canceled, 310_00)
+  answers.legs[0].gave_up = answers.legs[0].left
+  answers.add_stop(1)
+  (step, course) = each(
+    ("booked", Course.went_on),
+    ("happened", Course.went_on),
+    ("happened", Course.gave_up),
+    ("claims", Course.gave_up),
+  )
+  answers.legs[0].course = course
+  tab = open_trip(answers, step)
+  labels = tab.texts(css("label:has(input:is(:not([type]), [type=text]))"))
+  expect not labels.is_empty()
+  for label in labels {
+    for typed in ["410.25", "41x"] {
+      tab.type(label, typed)
+      tab.reload()
+      expect tab.value(label) == typed
+    }
+  }
 }
 
 test "forgetting that a flight lands the next day is pointed out" {
