@@ -67,6 +67,9 @@ before the booked departure. Counting the minutes from that departure, whoever a
 
 If the same trouble made an earlier booking late too, only the larger compensation is paid.
 
+The fare is saved as it's typed. While what was last typed isn't a sum from $0 to $1,000,000, the fare
+counts as blank, and the field keeps that text and says how to write one.
+
 **Skipping past the end of a booking** counts as giving that booking up at the minute they left.
 Nobody answers for that stretch's stops or its late arrival, even under the guarantee. While this
 turns on "Not sure", only the receipts from before they left are demanded for it, and the page asks.
@@ -233,6 +236,7 @@ charter allows it.**
   they reached an unbooked stop doesn't move such a departure from it.
 - Only tested: marking each date as typed or filled in, and keeping that after a reload. So is that a
   typed date outlasts a change of the booked departure, the place skipped to, or a receipt's stop.
+- Only tested: each text field outside a dialog saves at every key, so an old fare is never claimed.
 
 **One answer doesn't wipe out another.**
 - Proved: changing what became of a leg, or giving it up, may fill in a blank date, and changes no

@@ -22,10 +22,10 @@
 fieldset { min-width: 0; margin: 0; padding: 0; border: 0; }
 legend { margin-bottom: 0.35rem; padding: 0; font-size: inherit; font-weight: 500; }
 
-.stamp-field { display: grid; gap: 0.4rem; }
+.stamp-field, .fare { display: grid; gap: 0.4rem; }
 .stamp-inputs { display: grid; grid-template-columns: 6fr 5fr; gap: 0.4rem; }
 .stamp-inputs input { width: 100%; min-width: 0; }
-.mistaken input, .fare input:invalid { border-color: var(--destructive); }
+.mistaken input { border-color: var(--destructive); }
 .mistake { margin: 0; color: var(--destructive); font-size: 0.875rem; }
 
 .choices { display: flex; flex-wrap: wrap; align-items: center; gap: 0.4rem; }

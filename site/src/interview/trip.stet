@@ -55,6 +55,8 @@ pub data LegAnswers {
   rejoined: Stamp = Stamp {},
   gave_up: Stamp = Stamp {},
   fare: Cents? = none,
+  // What was typed for the fare, if that isn't one. The fare is then none.
+  mistyped_fare: Text? = none,
 }
 
 pub LegAnswers is Json

@@ -1,4 +1,5 @@
 // The second step asks what became of each leg, and what reason was given.
+import editing { Draft }
 import ../interview/stamps { Stamp }
 import ../interview/trip { Course, LegAnswers, Place }
 import ../rules/charter { Cents, Reason }
@@ -196,18 +197,42 @@ view GivingUp(leg: LegAnswers) {
   </div>
 }
 
-view FareField(leg: LegAnswers) {
-  live shown: Fare? = if leg.fare is some(cents) { Fare.of(Dollars.units(cents)) } else { none }
+fn saved_fare(leg: LegAnswers) -> Draft<Fare?> {
+  var draft = Draft<Fare?>.blank()
+  if leg.fare is some(cents) { draft.set(Fare.of(Dollars.units(cents))) }
+  if leg.mistyped_fare is some(typed) { editing.enter_invalid(edit draft, typed) }
+  draft
+}
 
-  fn enter(fare: Fare?) {
-    cents: Cents? = if fare is some(sum) { sum.units } else { none }
-    saved.change_leg(leg.id, it => it.fare = cents)
+// A draft reads a sum in the traveler's language, and still has the text if that isn't one.
+view FareField(leg: LegAnswers) {
+  var draft = saved_fare(leg)
+  live cents: Cents? = if @draft.value() is some(sum) { sum.units } else { none }
+  live mistyped: Text? =
+    if @cents is none and not @draft.text().is_blank() { @draft.text() } else { none }
+
+  task follow_other_tabs {
+    restart on leg.fare, leg.mistyped_fare
+
+    if (leg.fare, leg.mistyped_fare) != (@cents, @mistyped) { @draft = saved_fare(leg) }
   }
 
-  <label class="fare">
-    "This booking's unused fare, in US dollars"
-    <input inputmode="decimal" value={@shown} on.change={enter(value)}/>
-  </label>
+  fn save() {
+    entered = (@cents, copy @mistyped)
+    saved.change_leg(leg.id, it => (it.fare, it.mistyped_fare) = entered)
+  }
+
+  <div class="fare" class.mistaken={@mistyped is not none}>
+    <label>
+      "This booking's unused fare, in US dollars"
+      <input inputmode="decimal" value={edit @draft} on.input={save()}/>
+    </label>
+    if @mistyped is not none {
+      <p class="mistake" role="alert">
+        "Enter a sum such as 410.50, from 0 to 1000000. Until then, the fare counts as blank."
+      </p>
+    }
+  </div>
 }
 
 view RealTimes(leg: LegAnswers, end: Place, arrived: Stamp, on.arrive: Stamp) {
