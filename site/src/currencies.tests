@@ -283,3 +283,38 @@ test "a dinner that's entered in two currencies, at two stops, goes to one carri
   answers.save_receipt(ReceiptAnswers { ..on_the_card(28_04), paid: at("12:00") })
   expect claims_shown(open_trip(answers, "receipts")) == ["Thistle", "$278.04", "Meridian", "$250"]
 }
+
+test "a point that may mark thousands is refused, except in a currency with three decimals" {
+  set_time_limit(120s)
+  tab = open_trip(overnight([hotel(none), dinner(euros)]), "receipts")
+  for (receipt, code, refused, sum, rate, total) in [
+    ("Lodging", "IDR", "850.000", "850000", "0.0000625", "$681.17"),
+    ("Meal", "EUR", "1.250", "1.25", "1.0825", "$654.48"),
+  ] {
+    before = tab.stored(:local, "trip")
+    tab.click("Edit {receipt}")
+    enter_price(tab, code, refused, rate)
+    tab.click("Save")
+    expect tab.stored(:local, "trip") == before
+    expect tab.has_text(css("dialog .mistake"), "Leave out a point that marks thousands")
+    enter_price(tab, code, sum, rate)
+    tab.click("Save")
+    expect total_so_far(tab) == total
+  }
+
+  tab.click("Remove Meal")
+  expect total_so_far(tab) == "$653.13"
+  tab.click("Add a receipt")
+  enter_price(tab, "KWD", "8.125", "3.26")
+  tab.type("Where you were waiting", "Amsterdam (before leg 2)")
+  tab.type("When you paid, time", "19:00")
+  tab.click("Save")
+  expect claims_shown(tab) == ["Thistle", "$679.62"]
+}
+
+test "a receipt that was saved with three decimals keeps its worth" {
+  rupiah = Foreign { currency: "IDR", sum: 850, decimals: 3, rate: 0.0000625 }
+  tab = open_trip(overnight([hotel(rupiah)]), "receipts")
+  expect sums_listed(tab) == ["IDR 850.000", "$0.05", "$0.05"]
+  expect claims_shown(tab) == ["Thistle", "$600.05"]
+}
