@@ -15,6 +15,9 @@ pub fn read_currency(typed: Str) -> Currency? { Currency.of(typed.trim().upper_a
 pub fn read_foreign(currency: Currency, typed_sum: Str, typed_rate: Str) -> Foreign {
   require currency != prices.usd
   claim if succeeds and result.rate is some(given) { prices.convert(result.sum, given) is not none }
+  claim if succeeds and result.decimals == 3 {
+    currency is "BHD" | "JOD" | "KWD" | "LYD" | "OMR" | "TND"
+  }
 
   digits = without_commas(typed_sum.trim())
   decimals =

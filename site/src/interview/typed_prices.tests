@@ -39,6 +39,16 @@ test "a bad sum is refused, even with no rate" {
   expect read_foreign("KWD", "8,125", "") fails PriceMistake.unclear_comma
 }
 
+type Whole = Int where 1_000 <= it <= 999_999_999
+
+test "a sum with its thousands marked is read as it was meant, or else refused" (whole: Whole) {
+  currency = each(Currency("IDR"), Currency("EUR"), Currency("CLP"), Currency("XYZ"))
+  (mark, cents) = each((".", ""), (".", ",00"), (",", ""), (",", ".00"), (" ", ""), ("'", ".00"))
+  printed = whole.with_commas().replace(",", mark) + cents
+  paid = read_foreign(currency, printed, each("", "0.001")) catch _ { return }
+  expect paid.sum.units == whole * 1000
+}
+
 test "a bad rate is refused, and a blank one isn't" {
   typed = each("0", "-1", "1,085", "1,08", "1,000.5", "1.000000001", "1e-3", ".", "par")
   expect read_foreign("EUR", "25.90", typed) fails PriceMistake.rate
