@@ -91,7 +91,10 @@ unbooked stops, and of trips that were saved before the page kept track of this.
 
 A receipt's currency is any three letters from A to Z, in either case, and starts as USD. In any other:
 
-- **The sum** is entered as printed. It's above zero, a billion at most, and has up to three decimals.
+- **The sum** is entered as printed. It's above zero, a billion at most, and has up to two decimals.
+  It can have three only in BHD, JOD, KWD, LYD, OMR or TND. In any other currency the form refuses
+  three digits after the point, and says to leave out a point that marks thousands. A receipt that's
+  already saved that way keeps its worth, but the form won't save it again until it's corrected.
 - **The rate** is the receipt's own, in dollars for one unit. It's above zero, with up to eight
   decimals and no commas. Choosing a currency fills in the rate of the last listed receipt that has
   one in that currency, or else a blank.
@@ -150,6 +153,7 @@ Every rule below has the same two gaps, which are only tested:
 **A receipt's worth is exact to the cent, and it's never claimed for more.**
 - Proved: its worth is the sum times the rate, to the nearest cent, with half a cent going up, whenever
   that's from $0.01 to $1,000,000. No receipt is claimed for more, and no foreign one without a rate.
+- Proved: a sum that's read as having three decimals is accepted only in the six currencies above.
 - Only tested: reading the code, sum and rate that were typed, the form's refusals, filling in a rate,
   asking for a blank one, and that an older trip's receipts are read as dollars.
 

@@ -1,9 +1,13 @@
 // Reads a currency, a sum and a rate as they're typed, or says what's wrong with them.
 import ../rules/prices { Currency, Decimals, Foreign, HundredMillionths, Rate, Sum, Thousandths }
 
+// In any other currency, a point before three digits marks thousands.
+const with_three_decimals: List<Text> = ["BHD", "JOD", "KWD", "LYD", "OMR", "TND"]
+
 pub table PriceMistake | message: Str {
   currency             | "Enter the currency as three letters from A to Z, such as EUR."
-  sum                  | "Enter a sum such as 1234.50: above zero, a billion at most, and with up to three decimals."
+  sum                  | "Enter a sum such as 1234.50: above zero, a billion at most, and with no point to mark thousands. It can have two decimals, or up to three decimals in a currency that has them."
+  thousands_point      | "Leave out a point that marks thousands. A sum in this currency can't have three decimals."
   unclear_comma        | "That comma could mark thousands or decimals. Leave it out, or make it a point."
   rate                 | "Enter a rate above zero, with up to eight decimals and no commas, or leave it blank."
   worth_too_little     | "At that rate, it's worth under $0.01. Check the sum and the rate."
@@ -23,6 +27,7 @@ pub fn read_foreign(currency: Currency, typed_sum: Str, typed_rate: Str) -> Fore
   decimals =
     Decimals.of(count_decimals(digits) else fail PriceMistake.sum) else fail PriceMistake.sum
   sum = Sum.of(Thousandths.read(digits) else fail PriceMistake.sum) else fail PriceMistake.sum
+  if decimals == 3 and not with_three_decimals.has(currency) { fail PriceMistake.thousands_point }
   if typed_rate.is_blank() { return Foreign { currency, sum, decimals, rate: none } }
 
   rate = read_rate(typed_rate.trim())

@@ -11,12 +11,17 @@ test shown {
   "170"        => "XYZ 170"
   " 25.90 "    => "XYZ 25.90"
   "25,90"      => "XYZ 25.90"
-  "8.500"      => "XYZ 8.500"
-  ".001"       => "XYZ 0.001"
   "1,234.50"   => "XYZ 1,234.50"
   "1,850,000"  => "XYZ 1,850,000"
   "1,85,000"   => "XYZ 185,000"
   "1000000000" => "XYZ 1,000,000,000"
+}
+
+test "three decimals are kept in the currencies that have them, and refused in the others" {
+  code = each("BHD", "JOD", "KWD", "LYD", "OMR", "TND")
+  (typed, digits) = each(("8.500", "8.500"), (".001", "0.001"), ("1,234.567", "1,234.567"))
+  expect as_printed(read_foreign(Currency(code), typed, "")) == "{code} {digits}"
+  expect read_foreign("XYZ", typed, each("", "100")) fails PriceMistake.thousands_point
 }
 
 test "a bad sum is refused, even with no rate" {
@@ -64,7 +69,7 @@ test "a worth that's out of range is refused, and is said to be too little or to
 }
 
 test "whatever can be saved reads back from the digits that the form shows" (sum: Sum, rate: Rate) {
-  paid = Foreign { currency: "EUR", sum, decimals: 3, rate: none }
-  expect read_foreign("EUR", sum_digits(paid), "") == paid
+  paid = Foreign { currency: "KWD", sum, decimals: 3, rate: none }
+  expect read_foreign("KWD", sum_digits(paid), "") == paid
   expect read_rate(rate_digits(rate)) == rate
 }
