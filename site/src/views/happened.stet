@@ -208,8 +208,11 @@ fn saved_fare(leg: LegAnswers) -> Draft<Fare?> {
 view FareField(leg: LegAnswers) {
   var draft = saved_fare(leg)
   live cents: Cents? = if @draft.value() is some(sum) { sum.units } else { none }
-  live mistyped: Text? =
-    if @cents is none and not @draft.text().is_blank() { @draft.text() } else { none }
+  live mistyped: Text? = if @cents is none and not @draft.text().is_blank() {
+    @draft.text()
+  } else {
+    none
+  }
 
   task follow_other_tabs {
     restart on leg.fare, leg.mistyped_fare
