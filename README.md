@@ -238,8 +238,10 @@ charter allows it.**
   follows. No other real date moves, and nor does any receipt's or unbooked stop's.
 - Proved: entering when they left doesn't move an arrival that's marked as typed, and entering when
   they reached an unbooked stop doesn't move such a departure from it.
-- Only tested: marking each date as typed or filled in, and keeping that after a reload. So is that a
-  typed date outlasts a change of the booked departure, the place skipped to, or a receipt's stop.
+- Only tested: marking each date as typed or filled in, keeping that after a reload, and that each
+  booked field replaces its time in that way.
+- Only tested: a booked arrival that's typed as another day outlasts a change of its departure. A
+  typed date also outlasts a change of the place that's skipped to, or of a receipt's stop.
 - Only tested: each text field outside a dialog saves at every key, so an old fare is never claimed.
 
 **One answer doesn't wipe out another.**
