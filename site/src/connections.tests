@@ -1,8 +1,9 @@
-// Who answers for a broken connection, as the page shows it. The trips and sums are the owner's.
+// Who answers for a broken connection, as the page shows it.
+// The booked times and the ids are in interview/via_amsterdam.tests.
 import test_tabs { css }
-import ./driving { claims_shown, open_trip }
-import ./interview/trip { ReceiptAnswers, Trip }
-import ./interview/via_amsterdam { at, booked_on_at, disrupt }
+import ./driving { claims_shown, letter_to, open_trip }
+import ./interview/trip { Trip }
+import ./interview/via_amsterdam { booked_on_at, disrupt, pay }
 import ./rules/charter { Reason }
 import ./rules/journey { Fate, Link }
 
@@ -12,14 +13,7 @@ fn missed_after_long_layover(arrived: Str) -> Trip {
   var answers = booked_on_at("16:00", "18:15")
   disrupt(edit answers.legs[0], :delayed, "12:00", arrived, reason: :technical)
   disrupt(edit answers.legs[1], :missed, "2026-11-13 07:00", "2026-11-13 09:15")
-  answers.save_receipt(ReceiptAnswers {
-    id: 0,
-    kind: :lodging,
-    amount: 140_00,
-    leg_id: 2,
-    paid: at("20:00"),
-  })
-
+  pay(edit answers, 140_00, 2, "20:00", kind: :lodging)
   Trip { ..answers, has_guarantee: true }
 }
 
@@ -50,7 +44,7 @@ test "one booking has no claim with the guarantee off, or with 90 minutes left" 
 fn rerouted_that_night(due_out: Str, due_in: Str, fate: Fate) -> Trip {
   var answers = booked_on_at(due_out, due_in)
   disrupt(edit answers.legs[1], fate, "22:00", "2026-11-13 00:15")
-  answers.save_receipt(ReceiptAnswers { id: 0, amount: 28_00, leg_id: 2, paid: at("18:00") })
+  pay(edit answers, 28_00, 2, "18:00")
   answers
 }
 
@@ -75,13 +69,12 @@ test "a little bad weather doesn't excuse a connection that was sold too tight" 
   tab.click("Close")
 
   expect claims_shown(tab) == ["Meridian", "$628"]
-  tab.click("Read the letter to Meridian")
-  expect tab.has_text(
-    css(".letter"),
-    "It allowed 30 min, where the charter asks for 45 min, and I reached Amsterdam at {arrived}",
+  letter = letter_to(tab, "Meridian")
+  expect letter.contains(
+    "It allowed 30 min, where the charter asks for 45 min, and I reached Amsterdam at {arrived}"
   )
-  expect tab.has_text(css(".letter"), "$600 for reaching Rome 600 minutes late")
-  expect not tab.screen().contains("on time")
+  expect letter.contains("$600 for reaching Rome 600 minutes late")
+  expect not letter.contains("on time") and not tab.screen().contains("on time")
 }
 
 test "it's the weather's doing if it outlasted the layover, or if 45 minutes were booked" {
@@ -105,10 +98,8 @@ test "a canceled leg that was already lost is charged to the delay before it" {
   expect tab.texts(css(".chain p"))[1]
     == "It was canceled because of the weather. But it counts as missed. You came in 1 h 30 min after it was due to leave. So missing it was a knock-on effect of the leg from Edinburgh. Rerouted, you reached Rome 9 h late."
   expect claims_shown(tab) == ["Thistle", "$628"]
-  tab.click("Read the letter to Thistle")
-  expect tab.has_text(
-    css(".letter"),
-    "It was canceled because of the weather. But that late arrival came after it was due to leave",
+  expect letter_to(tab, "Thistle").contains(
+    "It was canceled because of the weather. But that late arrival came after it was due to leave"
   )
 }
 

@@ -1,4 +1,5 @@
-// Correcting a booked date, as the page shows it. The trips and sums are the owner's.
+// Correcting a booked date, as the page shows it.
+// The booked times and the ids are in interview/via_amsterdam.tests.
 import random
 import test_tabs { BrowserTab, css, open_tab }
 import ./driving { choose, claims_shown, go_to, open_trip }

@@ -1,8 +1,11 @@
-// Receipts in other currencies, as the page shows them. The trip and most sums are the owner's.
+// Receipts in other currencies, as the page shows them.
+// The booked times and the ids are in interview/via_amsterdam.tests.
 import test_tabs { BrowserTab, css, open_blank_tab }
 import ./driving { claims_shown, letter_to, open_trip }
 import ./interview/trip { ReceiptAnswers, Trip, place }
-import ./interview/via_amsterdam { at, booked_on_at, disrupt, straight_to_rome }
+import ./interview/via_amsterdam {
+  at, booked_on_at, disrupt, missed_in_amsterdam, straight_to_rome,
+}
 import ./rules/charter { Cents }
 import ./rules/prices { Foreign }
 
@@ -13,9 +16,7 @@ const rate_question = "What was the exchange rate for “Meal”?"
 const repeat = "Nobody: it has the same sum and time as an earlier receipt"
 
 fn overnight(receipts: [ReceiptAnswers]) -> Trip {
-  var answers = booked_on_at("13:00", "15:15")
-  disrupt(edit answers.legs[0], :delayed, "12:00", "14:30", reason: :technical)
-  disrupt(edit answers.legs[1], :missed, "2026-11-13 07:00", "2026-11-13 09:15")
+  var answers = missed_in_amsterdam("2026-11-13 07:00", "2026-11-13 09:15")
   for receipt in receipts { answers.save_receipt(receipt) }
   answers
 }

@@ -1,4 +1,5 @@
-// Giving up, as the page shows it. The trips and sums are the owner's.
+// Giving up, as the page shows it.
+// The booked times and the ids are in interview/via_amsterdam.tests.
 import json
 import test_tabs { css, open_blank_tab, open_tab }
 import ./driving { choose, claims_shown, go_to, letter_to, open_trip }

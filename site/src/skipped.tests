@@ -1,4 +1,5 @@
-// Skipping booked stops, as the page shows it. The trips and sums are the owner's.
+// Skipping booked stops, as the page shows it.
+// The booked times and the ids are in interview/via_amsterdam.tests.
 import test_tabs { css }
 import ./driving { choose, claims_shown, go_to, letter_to, open_trip }
 import ./interview/trip { Trip }

@@ -1,4 +1,5 @@
 // A trip to Rome on one booking, for tests to disrupt. A bare time is on 12 November 2026.
+// Each leg's id is its number, and a receipt is filed at the id of the leg that was waited for.
 import ../rules/charter { Cents, Reason }
 import ../rules/journey { Fate }
 import ../rules/waits { Expense }
@@ -43,6 +44,15 @@ pub fn disrupt(
   reason: Reason = :unknown,
 ) {
   (leg.fate, leg.reason, leg.left, leg.arrived) = (fate, reason, at(left), at(arrived))
+}
+
+// A technical fault makes Thistle three hours late, so the traveler misses Meridian's 13:00. These
+// are their times from Amsterdam to Rome.
+pub fn missed_in_amsterdam(left: Str, arrived: Str) -> Trip {
+  var answers = booked_on_at("13:00", "15:15")
+  disrupt(edit answers.legs[0], :delayed, "12:00", "14:30", reason: :technical)
+  disrupt(edit answers.legs[1], :missed, left, arrived)
+  answers
 }
 
 // Returns the new stop's id.

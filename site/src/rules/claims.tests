@@ -1,23 +1,13 @@
 import ./charter { Reason }
-import ./fixtures { at, guaranteed, late, leg, standard }
+import ./fixtures { guaranteed, late, leg, meal, standard }
 import ./journey { Fate, Link }
-
-fn meal(stop: Size, minute: Int) -> Receipt {
-  Receipt {
-    what: "Soup",
-    kind: :meal,
-    price: :dollars(10_00),
-    stop: :booked(stop),
-    paid: at(minute),
-  }
-}
 
 fn two_late_bookings(second_carrier: Str) -> Settlement {
   legs = [
     late(leg("A", 0), :delayed, 200),
     late(leg(second_carrier, 600, link: :separate), :canceled, 400, reason: :unknown),
   ]
-  settle(legs, [meal(1, 700), meal(0, 100), meal(1, 800)], standard)
+  settle(legs, [meal(10_00, 1, 700), meal(10_00, 0, 100), meal(10_00, 1, 800)], standard)
 }
 
 test "each carrier gets a claim with its own receipts" {
@@ -33,21 +23,21 @@ test "a carrier with two late bookings gets one claim" {
 }
 
 test "a journey that ran on time has no claims" {
-  expect settle([leg("A", 0)], [meal(0, 0)], standard).claims.is_empty()
-  expect settle([], [meal(0, 0)], standard).claims.is_empty()
+  expect settle([leg("A", 0)], [meal(10_00, 0, 0)], standard).claims.is_empty()
+  expect settle([], [meal(10_00, 0, 0)], standard).claims.is_empty()
 }
 
 test "the guarantee covers a miss with an hour left, however it was booked" {
   link = each(Link.separate, Link.together, Link.unsure)
   legs = [late(leg("A", 0), :delayed, 120), late(leg("B", 240, link: link), :missed, 540)]
-  expect settle(legs, [meal(1, 300)], guaranteed).owed() == 610_00
+  expect settle(legs, [meal(10_00, 1, 300)], guaranteed).owed() == 610_00
 }
 
 // The layover is a minute too short for the guarantee, so only one booking protects it.
 test "nothing is demanded that an answer to “Not sure” could take away" {
   (link, owed) = each((Link.separate, 0), (Link.together, 610_00), (Link.unsure, 0))
   legs = [late(leg("A", 0), :delayed, 150), late(leg("B", 239, link: link), :missed, 540)]
-  expect settle(legs, [meal(1, 300)], guaranteed).owed() == owed
+  expect settle(legs, [meal(10_00, 1, 300)], guaranteed).owed() == owed
 }
 
 type Quarters = Int where 0 <= it <= 40

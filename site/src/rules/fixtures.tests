@@ -1,7 +1,8 @@
 // Short ways to write journeys, in which a time is a count of minutes from one midnight in UTC.
-import ./charter { Charter, Reason }
+import ./charter { Cents, Charter, Reason }
 import ./clock { When }
 import ./journey { Fate, Leg, Link, UnbookedStop, join }
+import ./receipts { Receipt }
 
 pub const standard = Charter {}
 pub const guaranteed = Charter { has_guarantee: true }
@@ -52,4 +53,15 @@ pub fn skipping(links: [Link]) -> Leg {
   var booked: List<Leg> = [leg("A", 0)]
   for i, link in links { booked.push(leg("B", (i + 1) * 120, link: link)) }
   Leg { ..join(booked, 0, links.size), fare: 100_00 }
+}
+
+// It's paid in dollars, while waiting for the leg at `stop`.
+pub fn meal(amount: Cents, stop: Size, minute: Int) -> Receipt {
+  Receipt {
+    what: "Soup",
+    kind: :meal,
+    price: :dollars(amount),
+    stop: :booked(stop),
+    paid: at(minute),
+  }
 }

@@ -1,6 +1,6 @@
 import ./charter { Reason }
 import ./claims { settle }
-import ./fixtures { at, given_up, guaranteed, late, leg, skipping, standard, stop_from }
+import ./fixtures { at, given_up, guaranteed, late, leg, meal, skipping, standard, stop_from }
 import ./journey { Fate, Link, Stop }
 import ./receipts { Receipt }
 
@@ -81,13 +81,7 @@ test "a skip's stops and its knock-on effects are charged only if it's known to 
 
   legs = [stretch, late(leg("C", 400), each(Fate.missed, Fate.canceled), 400)]
   meals = [(Stop.booked(0), 100), (:unbooked(0, 0), 400), (:booked(1), 700)].map(
-    ((stop, minute)) => Receipt {
-      what: "Soup",
-      kind: :meal,
-      price: :dollars(9_00),
-      stop,
-      paid: at(minute),
-    }
+    ((stop, minute)) => Receipt { ..meal(9_00, 0, minute), stop }
   )
   settled = settle(legs, meals, guaranteed)
   expect settled.claims.map(made => made.carrier) == ["A"]

@@ -1,16 +1,6 @@
-import ./fixtures { at, guaranteed, late, leg, standard, stop_from }
+import ./fixtures { at, guaranteed, late, leg, meal, standard, stop_from }
 import ./journey { Link }
 import ./prices { Currency, Foreign, Rate, Sum }
-
-fn meal(amount: Cents, stop: Size, minute: Int) -> Receipt {
-  Receipt {
-    what: "Soup",
-    kind: :meal,
-    price: :dollars(amount),
-    stop: :booked(stop),
-    paid: at(minute),
-  }
-}
 
 // The waits are from minute 0 to 200, which allows $30 of meals, and from 260 to 740, for $60.
 fn verdicts(

@@ -1,20 +1,14 @@
-// Stops that weren't booked, as the page shows them. The trips and sums are the owner's.
+// Stops that weren't booked, as the page shows them.
+// The booked times and the ids are in interview/via_amsterdam.tests.
 import test_tabs { css, open_tab }
 import ../driving { choose, claims_shown, go_to, letter_to, open_trip }
 import ../interview/trip { Place, Trip }
-import ../interview/via_amsterdam { at, booked_on_at, disrupt, pay, stop_in }
+import ../interview/via_amsterdam { missed_in_amsterdam, pay, stop_in }
 
 with test_tabs
 
-fn missed_in_amsterdam() -> Trip {
-  var answers = booked_on_at("13:00", "15:15")
-  disrupt(edit answers.legs[0], :delayed, "12:00", "14:30", reason: :technical)
-  disrupt(edit answers.legs[1], :missed, "16:00", "2026-11-13 10:00")
-  answers
-}
-
 fn through_lisbon(arrived: Str, left: Str) -> Trip {
-  var answers = missed_in_amsterdam()
+  var answers = missed_in_amsterdam("16:00", "2026-11-13 10:00")
   lisbon = stop_in(edit answers, 1, "Lisbon", arrived, "2026-11-13 {left}")
   pay(edit answers, 12_00, 2, "15:00")
   pay(edit answers, 100_00, lisbon, "19:00")
@@ -72,7 +66,7 @@ test "reaching a stop before setting out is a contradiction" {
 
 test "a stop is entered, given a receipt and removed, and the receipt stays until it's moved" {
   set_time_limit(120s)
-  tab = open_trip(missed_in_amsterdam(), "happened")
+  tab = open_trip(missed_in_amsterdam("16:00", "2026-11-13 10:00"), "happened")
   tab.click(css("#leg-2 .add-stop"))
   tab.type("Stop 1 on the way", "lis")
   tab.press("enter")
