@@ -51,7 +51,7 @@ fn as_interviewed(truth: Invented) -> Invented {
   for edit hop in told.hops { hop.link = :unsure }
   while booking_questions(told).last() is some(fact) {
     expect not fact.why.contains("$0 in all if they were, and $0 if")
-    onward = (fact.leg else panic("it's asked at the leg before")) + 1
+    onward = (fact.booked_index else panic("it's asked at the leg before")) + 1
     told.hops[onward].link = truth.hops[onward].link
   }
 
@@ -97,7 +97,7 @@ test "the same goes for someone who skipped stops or gave up" (
       fact = still_needed(told, settled)
           .last_where(fact => fact.question.ends_with("on one booking?"))
         else break
-      onward = (fact.leg else panic("it's asked at the leg before")) + 1
+      onward = (fact.booked_index else panic("it's asked at the leg before")) + 1
       expect told.legs[onward].link == :unsure
       told.legs[onward].link = truth.legs[onward].link
     }

@@ -31,13 +31,15 @@ pub fn change_if_still_open(serial: Int, make_change: pure fn(edit Trip)) {
 
 // This does nothing if another tab has removed the leg.
 pub fn change_leg(id: Int, make_change: pure fn(edit LegAnswers)) {
-  @slot.change(it => if it.position_of(id) is some(at) { make_change(edit it.legs[at]) })
+  @slot.change(it => if it.find_leg(id) is some(booked_index) {
+    make_change(edit it.legs[booked_index])
+  })
 }
 
 // This does nothing if another tab has removed the stop.
 pub fn change_stop(leg_id: Int, id: Int, make_change: pure fn(edit StopAnswers)) {
-  change_leg(leg_id, it => if it.stops.find_where(stop => stop.id == id) is some(at) {
-    make_change(edit it.stops[at])
+  change_leg(leg_id, it => if it.stops.find_where(stop => stop.id == id) is some(position) {
+    make_change(edit it.stops[position])
   })
 }
 

@@ -1,5 +1,6 @@
 // The interview's steps. The current one is in the address, so Back and a reload both work.
 import router
+import ./rules/journey { BookedIndex }
 
 pub table Step | label: Str      | heading: Str                     | hint: Str {
   booked       | "Booked"        | "What did you book?"             | "Enter each leg as your tickets show it, in local time. Leave out the trip home."
@@ -18,3 +19,10 @@ pub fn go_to(step: Step, target: Str? = none) {
   if target is some(id) { Window.focus(id) }
   Window.scroll_to(target else "top")
 }
+
+pub fn go_to_leg(step: Step, booked_index: BookedIndex) {
+  go_to(step, target: leg_anchor(booked_index))
+}
+
+// The id of a leg's card, in each step that has one.
+pub fn leg_anchor(booked_index: BookedIndex) -> HtmlName { "leg-{booked_index + 1}" }

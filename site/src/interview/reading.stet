@@ -83,15 +83,15 @@ fn read_tickets(answers: Trip) -> Reading {
   }
 
   var reading = Reading {}
-  for position, given in answers.legs {
+  for booked_index, given in answers.legs {
     invariant if reading.problems.is_empty() {
-      reading.booked.size == position and is_booked_in_order(reading.booked)
+      reading.booked.size == booked_index and is_booked_in_order(reading.booked)
     }
 
     leg = reading.read_booked(given, carrier_name(answers, given)) else continue
-    if position > reading.booked.size { continue }
-    if position > 0
-        and gap_between(answers.legs[position - 1].to, given, leg.due_out) is some(gap) {
+    if booked_index > reading.booked.size { continue }
+    if booked_index > 0
+        and gap_between(answers.legs[booked_index - 1].to, given, leg.due_out) is some(gap) {
       reading.report(given.id, :from, gap)
     }
 

@@ -3,7 +3,7 @@ import json { Json }
 import time
 import tzdata
 import ../rules/charter { Cents, Charter, Reason }
-import ../rules/journey { Fate, Leg, Link, Stop }
+import ../rules/journey { BookedIndex, Fate, Leg, Link, RouteIndex, Stop }
 import ../rules/prices { Currency, Foreign, Price, Rate }
 import ../rules/waits { Expense }
 import ./places
@@ -124,13 +124,13 @@ pub fn LegAnswers.makes_its_stops(self) -> Bool { @fate.is_disrupted() and @cour
 
 pub fn LegAnswers.is_skipping(self) -> Bool { @fate.is_disrupted() and @course == :skipped }
 
-// The position of the leg that this one was said to skip to, unless that's been removed since.
-pub fn Trip.last_skipped(self, at: Size) -> Size? {
-  last = try @position_of(@legs[at].skipped_to)
-  if last > at { last } else { none }
+// The leg that this one was said to skip to, unless that's been removed since.
+pub fn Trip.last_skipped(self, booked_index: BookedIndex) -> BookedIndex? {
+  last = try @find_leg(@legs[booked_index].skipped_to)
+  if last > booked_index { last } else { none }
 }
 
-fn Trip.end_of_stretch(self, first: Size) -> Size {
+fn Trip.end_of_stretch(self, first: BookedIndex) -> BookedIndex {
   require first < @legs.size
   claim first <= result < @legs.size
   claim if result > first {
@@ -148,7 +148,7 @@ fn Trip.end_of_stretch(self, first: Size) -> Size {
 }
 
 // The traveler set out on the leg at `first`, and skipped any others as far as `last`.
-pub data Stretch { first: Size, last: Size }
+pub data Stretch { first: BookedIndex, last: BookedIndex }
 
 // The stretches that the traveler took or waited for.
 pub fn Trip.route(self) -> List<Stretch> {
@@ -167,7 +167,7 @@ pub fn Trip.route(self) -> List<Stretch> {
 
   claim result.is_empty() == @legs.is_empty()
 
-  var stretches = List<Stretch>(), first: Size = 0
+  var stretches = List<Stretch>(), first: BookedIndex = 0
   while first < @legs.size {
     last = @end_of_stretch(first)
     stretches.push(Stretch { first, last })
@@ -176,6 +176,16 @@ pub fn Trip.route(self) -> List<Stretch> {
   }
 
   stretches
+}
+
+// This is none for a leg that was skipped, or comes after giving up.
+pub fn route_index_of(route: [Stretch], booked_index: BookedIndex) -> RouteIndex? {
+  route.find_where(stretch => stretch.first == booked_index)
+}
+
+// The stretch that set out on this leg or skipped it, which is none after giving up.
+pub fn stretch_over(route: [Stretch], booked_index: BookedIndex) -> Stretch? {
+  route.first_where(stretch => booked_index <= stretch.last)
 }
 
 // Nothing that's said of a leg that's skipped, or comes after giving up, changes the route.
@@ -200,18 +210,23 @@ spec fn is_retold(told: Trip, retold: Trip) -> Bool {
     and every stretch in told.route() { retold.legs[stretch.first] == told.legs[stretch.first] }
 }
 
-// The position of the leg that leaves the stop with this id, or that made that stop on its way.
-fn Trip.leg_through(self, id: Int?) -> Size? {
+// The leg that leaves the stop with this id, or that made that stop on its way.
+fn Trip.leg_through(self, id: Int?) -> BookedIndex? {
   @legs.find_where(leg => leg.id == id or leg.stops.any(stop => stop.id == id))
 }
 
 // Where the stop with this id lies on the route.
 pub fn Trip.find_stop(self, id: Int?) -> Stop {
   if id is none { return :unknown }
-  at = @leg_through(id) else return :removed
-  index = @route().find_where(stretch => stretch.first == at) else return :never_reached
-  position = @legs[at].stops.find_where(stop => stop.id == id) else return :booked(index)
-  if @legs[at].makes_its_stops() { :unbooked(index, position) } else { :never_reached }
+  booked_index = @leg_through(id) else return :removed
+  route_index = route_index_of(@route(), booked_index) else return :never_reached
+  position =
+    @legs[booked_index].stops.find_where(stop => stop.id == id) else return :booked(route_index)
+  if @legs[booked_index].makes_its_stops() {
+    :unbooked(route_index, position)
+  } else {
+    :never_reached
+  }
 }
 
 pub fn Trip.place_at(self, id: Int?) -> Place? {
@@ -223,54 +238,54 @@ pub fn Trip.place_at(self, id: Int?) -> Place? {
 pub fn Trip.zone_at(self, id: Int?) -> Text { @place_at(id)?.zone else "" }
 
 // A new leg starts where and on the day that the one before it ends.
-pub fn Trip.insert_leg(edit self, position: Size) {
-  at = min(position, @legs.size)
+pub fn Trip.insert_leg(edit self, wanted: BookedIndex) {
+  booked_index = min(wanted, @legs.size)
   var leg = LegAnswers { id: @new_id() }
-  if @legs.get(at - 1) is some(before) {
+  if @legs.get(booked_index - 1) is some(before) {
     day = Stamp { date: before.due_in.date }
     (leg.from, leg.due_out, leg.due_in) = (before.to, day, day)
   }
 
   // The next leg's link was an answer about another pair of legs.
-  if at < @legs.size {
-    leg.to = @legs[at].from
-    @legs[at].link = :unsure
+  if booked_index < @legs.size {
+    leg.to = @legs[booked_index].from
+    @legs[booked_index].link = :unsure
   }
 
-  @legs.insert(at, leg)
+  @legs.insert(booked_index, leg)
 }
 
 pub fn Trip.remove_leg(edit self, id: Int) {
-  at = @position_of(id) else return
+  booked_index = @find_leg(id) else return
   if @legs.size == 1 { return }
 
-  removed = @legs.remove(at)
-  if @legs.get(at)?.link != :together { return }
+  removed = @legs.remove(booked_index)
+  if @legs.get(booked_index)?.link != :together { return }
 
   // If the removed leg began a booking that goes on, the next leg begins it now.
-  if at == 0 or removed.link != :together {
-    @legs[at].link = removed.link
-    if not removed.reference.is_blank() { @legs[at].reference = removed.reference }
+  if booked_index == 0 or removed.link != :together {
+    @legs[booked_index].link = removed.link
+    if not removed.reference.is_blank() { @legs[booked_index].reference = removed.reference }
   }
 }
 
 // A skip goes as far as was said before, or else past just the next stop.
 pub fn Trip.set_course(edit self, leg_id: Int, course: Course) {
-  at = @position_of(leg_id) else return
-  last = @last_skipped(at) else (at + 1)
+  booked_index = @find_leg(leg_id) else return
+  last = @last_skipped(booked_index) else (booked_index + 1)
   match course {
-    :went_on => @legs[at].course = :went_on
+    :went_on => @legs[booked_index].course = :went_on
     :skipped => if last < @legs.size { @skip_to(leg_id, @legs[last].id) }
-    :gave_up => @legs[at].give_up()
+    :gave_up => @legs[booked_index].give_up()
   }
 }
 
 // Until the arrival has a time or a typed date, its date is the one that was booked there. After
 // that it stays, but a filled-in date that's right for the new place goes on to follow that one.
 pub fn Trip.skip_to(edit self, leg_id: Int, last_id: Int?) {
-  (some(at), some(last)) = (@position_of(leg_id), @position_of(last_id)) else return
+  (some(booked_index), some(last)) = (@find_leg(leg_id), @find_leg(last_id)) else return
   (due_in, id) = (@legs[last].due_in, @legs[last].id)
-  edit leg = @legs[at]
+  edit leg = @legs[booked_index]
   is_untouched = leg.rejoined.time is none and leg.rejoined.source != :typed
   is_as_booked = leg.rejoined.source is some(:booked(_)) and leg.rejoined.date == due_in.date
   if leg.skipped_to != id and (is_untouched or is_as_booked) { leg.rejoined.fill_in(due_in, id) }
@@ -279,13 +294,15 @@ pub fn Trip.skip_to(edit self, leg_id: Int, last_id: Int?) {
 
 // A new stop begins on the day that the traveler left the place before it.
 pub fn Trip.add_stop(edit self, leg_id: Int) {
-  at = @position_of(leg_id) else return
-  day = Stamp { date: (@legs[at].stops.last()?.left else @legs[at].left).date }
+  booked_index = @find_leg(leg_id) else return
+  day = Stamp { date: (@legs[booked_index].stops.last()?.left else @legs[booked_index].left).date }
   id = @new_id()
-  @legs[at].stops.push(StopAnswers { id, arrived: day, left: day })
+  @legs[booked_index].stops.push(StopAnswers { id, arrived: day, left: day })
 }
 
-pub fn Trip.position_of(self, leg_id: Int?) -> Size? { @legs.find_where(leg => leg.id == leg_id) }
+pub fn Trip.find_leg(self, leg_id: Int?) -> BookedIndex? {
+  @legs.find_where(leg => leg.id == leg_id)
+}
 
 // A receipt to fill in, which starts at the first stop where something went wrong.
 pub fn Trip.blank_receipt(self) -> ReceiptAnswers {
@@ -295,7 +312,7 @@ pub fn Trip.blank_receipt(self) -> ReceiptAnswers {
 
 // Moves a receipt to a stop, and to that stop's day unless it has a time or a date of its own.
 pub fn Trip.filed_under(self, receipt: ReceiptAnswers, id: Int?) -> ReceiptAnswers {
-  leg_id = @leg_through(id).map(at => @legs[at].id)
+  leg_id = @leg_through(id).map(booked_index => @legs[booked_index].id)
   var filed = ReceiptAnswers { ..receipt, leg_id, stop_id: if id == leg_id { none } else { id } }
   is_untouched = receipt.paid == Stamp {}
     or receipt.paid == Stamp { date: @day_of(receipt.filed_at()) }
@@ -317,8 +334,8 @@ pub fn Trip.last_rate(self, currency: Currency) -> Rate? {
 
 // Replaces the receipt that has this one's id, or else adds it under a new id.
 pub fn Trip.save_receipt(edit self, receipt: ReceiptAnswers) {
-  if @receipts.find_where(other => other.id == receipt.id) is some(at) {
-    @receipts[at] = receipt
+  if @receipts.find_where(other => other.id == receipt.id) is some(position) {
+    @receipts[position] = receipt
   } else {
     id = @new_id()
     @receipts.push(ReceiptAnswers { ..receipt, id })
@@ -332,28 +349,28 @@ fn Trip.new_id(edit self) -> Int {
 
 // Most legs end on the day they begin, so an arrival's date follows until it's set apart.
 pub fn Trip.set_due_out(edit self, leg_id: Int, entered: Stamp) {
-  at = @position_of(leg_id) else return
-  var due_in = copy @legs[at].due_in
-  due_in.go_with(@legs[at].due_out, entered)
-  @rebook(at, entered, due_in)
+  booked_index = @find_leg(leg_id) else return
+  var due_in = copy @legs[booked_index].due_in
+  due_in.go_with(@legs[booked_index].due_out, entered)
+  @rebook(booked_index, entered, due_in)
 }
 
 // Entering the departure's own day doesn't set an arrival apart.
 pub fn Trip.set_due_in(edit self, leg_id: Int, entered: Stamp) {
-  at = @position_of(leg_id) else return
-  due_out = @legs[at].due_out
+  booked_index = @find_leg(leg_id) else return
+  due_out = @legs[booked_index].due_out
   @rebook(
-    at,
+    booked_index,
     due_out,
     if entered.date == due_out.date { Stamp { ..entered, source: none } } else { entered },
   )
 }
 
-fn Trip.rebook(edit self, at: Size, due_out: Stamp, due_in: Stamp) {
-  require at < @legs.size
-  spec from_here = Source.booked(old @legs[at].id)
+fn Trip.rebook(edit self, booked_index: BookedIndex, due_out: Stamp, due_in: Stamp) {
+  require booked_index < @legs.size
+  spec from_here = Source.booked(old @legs[booked_index].id)
   claim @legs.size == old @legs.size and @receipts == old @receipts
-  claim @legs[at].due_out == due_out and @legs[at].due_in == due_in
+  claim @legs[booked_index].due_out == due_out and @legs[booked_index].due_in == due_in
 
   // No date that was filled in from this leg's booking is left behind.
   claim every leg in @legs {
@@ -373,8 +390,8 @@ fn Trip.rebook(edit self, at: Size, due_out: Stamp, due_in: Stamp) {
     }
   }
 
-  id = @legs[at].id
-  (@legs[at].due_out, @legs[at].due_in) = (due_out, due_in)
+  id = @legs[booked_index].id
+  (@legs[booked_index].due_out, @legs[booked_index].due_in) = (due_out, due_in)
   for edit leg in @legs {
     leg.left.follow(due_out, id)
     leg.gave_up.follow(due_out, id)

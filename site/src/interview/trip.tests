@@ -184,7 +184,7 @@ test "no id is ever used twice, and a trip always keeps a leg" (edits: List<Edit
 
 // The reference that the page shows for this leg's booking.
 fn reference_for(answers: Trip, id: Int) -> Text {
-  var first = answers.position_of(id) else panic("the leg is in the trip")
+  var first = answers.find_leg(id) else panic("the leg is in the trip")
   while first > 0 and answers.legs[first].link == :together { first -= 1 }
   answers.legs[first].reference
 }

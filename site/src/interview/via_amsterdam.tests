@@ -1,7 +1,7 @@
 // A trip to Rome on one booking, for tests to disrupt. A bare time is on 12 November 2026.
 // Each leg's id is its number, and a receipt is filed at the id of the leg that was waited for.
 import ../rules/charter { Cents, Reason }
-import ../rules/journey { Fate }
+import ../rules/journey { BookedIndex, Fate }
 import ../rules/waits { Expense }
 import ./stamps { Stamp, stamp }
 import ./trip { LegAnswers, ReceiptAnswers, StopAnswers, Trip, place }
@@ -56,10 +56,16 @@ pub fn missed_in_amsterdam(left: Str, arrived: Str) -> Trip {
 }
 
 // Returns the new stop's id.
-pub fn stop_in(edit answers: Trip, position: Size, name: Str, arrived: Str, left: Str) -> Int {
+pub fn stop_in(
+  edit answers: Trip,
+  booked_index: BookedIndex,
+  name: Str,
+  arrived: Str,
+  left: Str,
+) -> Int {
   answers.last_id += 1
   id = answers.last_id
-  answers.legs[position].stops.push(StopAnswers {
+  answers.legs[booked_index].stops.push(StopAnswers {
     id,
     place: place(name),
     arrived: at(arrived),

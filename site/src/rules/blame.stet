@@ -1,6 +1,6 @@
 // Follows a delay back through the connections that it broke, to the leg where it began.
 import ./charter { Charter, Liability }
-import ./journey { Leg, booked_layover, time_to_change }
+import ./journey { Leg, RouteIndex, booked_layover, time_to_change }
 
 // Why a leg was missed, or counts as missed.
 pub type Miss =
@@ -28,7 +28,7 @@ fn is_guaranteed(inbound: Leg, onward: Leg, terms: Charter) -> Bool {
 
 // Returns none unless the leg was missed, or may count as missed. A canceled one does if it was due
 // out before the traveler came in on the same booking.
-pub fn miss(legs: [Leg], index: Size, terms: Charter) -> Miss? {
+pub fn miss(legs: [Leg], index: RouteIndex, terms: Charter) -> Miss? {
   require index < legs.size
 
   onward = legs[index]
@@ -87,8 +87,8 @@ pub spec fn was_already_lost(inbound: Leg, onward: Leg) -> Bool {
   onward.link == :together and arrived.instant() > onward.due_out.instant()
 }
 
-// The position of the leg whose own trouble led to this leg's.
-pub fn origin(legs: [Leg], index: Size, terms: Charter) -> Size {
+// The leg whose own trouble led to this leg's.
+pub fn origin(legs: [Leg], index: RouteIndex, terms: Charter) -> RouteIndex {
   require index < legs.size
   claim result <= index
   claim every step in result..index { passes_on(legs[step], legs[step + 1], terms) }
@@ -97,10 +97,10 @@ pub fn origin(legs: [Leg], index: Size, terms: Charter) -> Size {
   if miss(legs, index, terms) == :knock_on { origin(legs, index - 1, terms) } else { index }
 }
 
-// The position of the leg whose trouble made the whole journey end late, or be given up. This
-// follows a delay even between separate bookings, since it says what happened, and not who pays.
-// It's none while that depends on an arrival that isn't known.
-pub fn decisive_leg(legs: [Leg], terms: Charter) -> Size? {
+// The leg whose trouble made the whole journey end late, or be given up. This follows a delay even
+// between separate bookings, since it says what happened, and not who pays. It's none while that
+// depends on an arrival that isn't known.
+pub fn decisive_leg(legs: [Leg], terms: Charter) -> RouteIndex? {
   claim (result is not none)
     == (legs.last() is some(last) and ended_badly(last) and not is_trail_lost(legs, terms))
   claim if result is some(index) { index < legs.size }
@@ -166,7 +166,7 @@ spec fn breaks_connection(inbound: Leg, onward: Leg, terms: Charter) -> Bool {
 }
 
 // What a leg's own carrier bears for the trouble that began on that leg.
-pub fn liability(legs: [Leg], index: Size, terms: Charter) -> Liability {
+pub fn liability(legs: [Leg], index: RouteIndex, terms: Charter) -> Liability {
   require index < legs.size
   claim result == bears(legs, index)
 
@@ -215,8 +215,8 @@ spec fn was_sold_too_tight(inbound: Leg, onward: Leg) -> Bool {
     and (arrived.instant() <= onward.due_out.instant() or not came_in_late(inbound))
 }
 
-// The position of the leg whose carrier answers for this leg's delay, if any carrier does.
-pub fn answerable(legs: [Leg], index: Size, terms: Charter) -> Size? {
+// The leg whose carrier answers for this leg's delay, if any carrier does.
+pub fn answerable(legs: [Leg], index: RouteIndex, terms: Charter) -> RouteIndex? {
   require index < legs.size
   claim if result is some(source) { source <= index }
   claim if is_own_risk(legs, index, terms) { result is none }
@@ -253,7 +253,12 @@ pub proof fn the_leg_charged_is_the_leg_named(legs: [Leg], terms: Charter) {
 
 // A carrier that's charged while some bookings or arrivals aren't known is still charged, whatever
 // they turn out to be.
-pub proof fn no_charge_rests_on_a_guess(legs: [Leg], answered: [Leg], index: Size, terms: Charter) {
+pub proof fn no_charge_rests_on_a_guess(
+  legs: [Leg],
+  answered: [Leg],
+  index: RouteIndex,
+  terms: Charter,
+) {
   require index < legs.size and answered.size == legs.size
   require every i, leg in legs {
     answered[i] == Leg {
@@ -285,7 +290,7 @@ pub proof fn no_leg_is_named_on_a_guess(legs: [Leg], answered: [Leg], terms: Cha
 pub proof fn one_booking_is_protected_no_less(
   apart: [Leg],
   joined: [Leg],
-  index: Size,
+  index: RouteIndex,
   terms: Charter,
 ) {
   require index < apart.size and joined.size == apart.size

@@ -3,7 +3,7 @@ import ./blame
 import ./charter { Charter }
 import ./compensation { Award }
 import ./giving_up { Refund }
-import ./journey { Leg, Stop, booking_start }
+import ./journey { BookedIndex, Leg, RouteIndex, Stop, booking_start }
 import ./receipts { Receipt, Ruling }
 import ./waits
 
@@ -247,23 +247,23 @@ spec fn itemized(positions: [Size], rulings: [Ruling]) -> Int {
   positions.sum(position => rulings.get(position)?.amount() else 0)
 }
 
-// The booked position of the first leg of each booking where some of a claim's trouble began.
-pub fn Settlement.bookings_behind(self, made: Claim) -> List<Size> {
-  var starts = List<Size>()
-  for index in @legs_behind(made) {
-    start = booking_start(@legs, blame.origin(@legs, index, @terms))
+// The first leg of each booking where some of a claim's trouble began.
+pub fn Settlement.bookings_behind(self, made: Claim) -> List<BookedIndex> {
+  var starts = List<BookedIndex>()
+  for route_index in @legs_behind(made) {
+    start = booking_start(@legs, blame.origin(@legs, route_index, @terms))
     if not starts.has(start) { starts.push(start) }
   }
 
   starts
 }
 
-// The positions of the legs that a claim rests on, in order.
-pub fn Settlement.legs_behind(self, made: Claim) -> List<Size> {
+// The legs that a claim rests on, in order.
+pub fn Settlement.legs_behind(self, made: Claim) -> List<RouteIndex> {
   ends = made.awards.map(award => award.end)
     + made.refunds.map(refund => refund.end)
-    + made.receipts.filter_map(position => @rulings[position].receipt.stop.leg())
-  var found = List<Size>()
+    + made.receipts.filter_map(position => @rulings[position].receipt.stop.route_index())
+  var found = List<RouteIndex>()
   for index in 0..@legs.size {
     if ends.any(end => blame.origin(@legs, end, @terms) <= index <= end) { found.push(index) }
   }
@@ -277,7 +277,7 @@ pub proof fn separate_bookings_stay_apart(
   legs: [Leg],
   entered: [Receipt],
   terms: Charter,
-  missed: Size,
+  missed: RouteIndex,
 ) {
   require blame.is_own_risk(legs, missed, terms)
 
@@ -291,7 +291,7 @@ pub proof fn separate_bookings_stay_apart(
   }
 
   claim every ruling in settled.rulings {
-    if ruling.verdict is :covered(source, _) and ruling.receipt.stop.leg() is some(index) {
+    if ruling.verdict is :covered(source, _) and ruling.receipt.stop.route_index() is some(index) {
       not (source <= missed <= index)
     }
   }
@@ -317,7 +317,7 @@ pub proof fn receipts_add_up(legs: [Leg], entered: [Receipt], terms: Charter) {
 pub proof fn a_lost_leg_pays_the_same_by_either_name(
   canceled: [Leg],
   missed: [Leg],
-  lost: Size,
+  lost: RouteIndex,
   receipt: Receipt,
   terms: Charter,
 ) {
@@ -362,14 +362,14 @@ pub proof fn a_lost_leg_pays_the_same_by_either_name(
 pub proof fn a_skip_pays_as_one_leg(
   skipping: [Leg],
   direct: [Leg],
-  at: Size,
+  skip: RouteIndex,
   receipt: Receipt,
   terms: Charter,
 ) {
-  require at < skipping.size and direct.size == skipping.size
-  require blame.stays_on_booking(skipping[at])
+  require skip < skipping.size and direct.size == skipping.size
+  require blame.stays_on_booking(skipping[skip])
   require every i, leg in skipping {
-    direct[i] == if i == at { Leg { ..leg, skipped: [] } } else { leg }
+    direct[i] == if i == skip { Leg { ..leg, skipped: [] } } else { leg }
   }
 
   claim every index in 0..direct.size {
@@ -416,28 +416,30 @@ pub proof fn a_way_of_ones_own_is_charged_to_nobody(
   legs: [Leg],
   entered: [Receipt],
   terms: Charter,
-  at: Size,
+  skip: RouteIndex,
 ) {
-  require at < legs.size and any stop in legs[at].skipped { stop.link != :together }
+  require skip < legs.size and any stop in legs[skip].skipped { stop.link != :together }
 
   spec settled = settle(legs, entered, terms)
   claim every made in settled.claims {
     every award in made.awards {
-      if award.source <= at <= award.end { award.end == at and giving_up.had_cause(legs[at]) }
+      if award.source <= skip <= award.end { award.end == skip and giving_up.had_cause(legs[skip]) }
     }
   }
 
   claim every made in settled.claims {
     every refund in made.refunds {
-      if refund.source <= at <= refund.end { refund.end == at and giving_up.had_cause(legs[at]) }
+      if refund.source <= skip <= refund.end {
+        refund.end == skip and giving_up.had_cause(legs[skip])
+      }
     }
   }
 
   claim every ruling in settled.rulings {
     if ruling.verdict is :covered(source, _)
-        and ruling.receipt.stop.leg() is some(index)
-        and source <= at <= index {
-      ruling.receipt.stop == :booked(at)
+        and ruling.receipt.stop.route_index() is some(index)
+        and source <= skip <= index {
+      ruling.receipt.stop == :booked(skip)
     }
   }
 }

@@ -2,15 +2,21 @@
 import ./blame
 import ./charter { Band, Cents, Charter, compensation_for }
 import ./giving_up
-import ./journey { Leg, ends_booking }
+import ./journey { Leg, RouteIndex, ends_booking }
 
 // The trouble began on the leg at `source`, and made the booking that ends at `end` late. Or else
 // the booking was given up at `end`, `minutes_late` after that leg was due out. An award that isn't
 // confirmed depends on a fact that's still missing.
-pub data Award { source: Size, end: Size, minutes_late: Int, amount: Cents, is_confirmed: Bool }
+pub data Award {
+  source: RouteIndex,
+  end: RouteIndex,
+  minutes_late: Int,
+  amount: Cents,
+  is_confirmed: Bool,
+}
 
 // How late the trouble at `source` made the booking that ends at `end`, or 0 if it didn't.
-fn delay_caused(legs: [Leg], source: Size, end: Size, terms: Charter) -> Int {
+fn delay_caused(legs: [Leg], source: RouteIndex, end: RouteIndex, terms: Charter) -> Int {
   require end < legs.size
 
   if not ends_booking(legs, end) or blame.answerable(legs, end, terms) != source { return 0 }
@@ -19,7 +25,7 @@ fn delay_caused(legs: [Leg], source: Size, end: Size, terms: Charter) -> Int {
 
 // A delay is paid for once. If the guarantee carries it into a second booking, that's for the
 // arrival that was the most late, or for giving up if that pays as much.
-pub fn award(legs: [Leg], source: Size, terms: Charter) -> Award? {
+pub fn award(legs: [Leg], source: RouteIndex, terms: Charter) -> Award? {
   require source < legs.size
   claim if result is some(found) { found.source == source and is_earned(found, legs, terms) }
 
@@ -62,8 +68,8 @@ pub fn award(legs: [Leg], source: Size, terms: Charter) -> Award? {
   Award { source, end, minutes_late, amount, is_confirmed }
 }
 
-// The position of the leg where the trouble at `source` gave cause to give a booking up.
-fn where_given_up(legs: [Leg], source: Size, terms: Charter) -> Size? {
+// The leg where the trouble at `source` gave cause to give a booking up.
+fn where_given_up(legs: [Leg], source: RouteIndex, terms: Charter) -> RouteIndex? {
   claim if result is some(end) { end < legs.size }
   claim every end in 0..legs.size {
     (result == end)
@@ -77,7 +83,7 @@ fn where_given_up(legs: [Leg], source: Size, terms: Charter) -> Size? {
   none
 }
 
-fn worst_end(legs: [Leg], source: Size, terms: Charter) -> Size {
+fn worst_end(legs: [Leg], source: RouteIndex, terms: Charter) -> RouteIndex {
   require source < legs.size
   claim result < legs.size
   claim every end in 0..legs.size {
@@ -89,7 +95,7 @@ fn worst_end(legs: [Leg], source: Size, terms: Charter) -> Size {
     delay_caused(legs, source, end, terms) < delay_caused(legs, source, result, terms)
   }
 
-  var worst: Size = 0
+  var worst: RouteIndex = 0
   for end in 0..legs.size {
     if delay_caused(legs, source, end, terms) > delay_caused(legs, source, worst, terms) {
       worst = end

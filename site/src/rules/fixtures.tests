@@ -1,7 +1,7 @@
 // Short ways to write journeys, in which a time is a count of minutes from one midnight in UTC.
 import ./charter { Cents, Charter, Reason }
 import ./clock { When }
-import ./journey { Fate, Leg, Link, UnbookedStop, join }
+import ./journey { Fate, Leg, Link, RouteIndex, UnbookedStop, join }
 import ./receipts { Receipt }
 
 pub const standard = Charter {}
@@ -55,13 +55,13 @@ pub fn skipping(links: [Link]) -> Leg {
   Leg { ..join(booked, 0, links.size), fare: 100_00 }
 }
 
-// It's paid in dollars, while waiting for the leg at `stop`.
-pub fn meal(amount: Cents, stop: Size, minute: Int) -> Receipt {
+// It's paid in dollars, while waiting for the leg at `index`.
+pub fn meal(amount: Cents, index: RouteIndex, minute: Int) -> Receipt {
   Receipt {
     what: "Soup",
     kind: :meal,
     price: :dollars(amount),
-    stop: :booked(stop),
+    stop: :booked(index),
     paid: at(minute),
   }
 }

@@ -1,10 +1,10 @@
 // When giving a booking up earns more than receipts, and who refunds its fare.
 import ./blame
 import ./charter { Cents, Charter }
-import ./journey { Leg }
+import ./journey { Leg, RouteIndex }
 
 // The carrier of the leg at `source` refunds the booking that was given up at the leg at `end`.
-pub data Refund { source: Size, end: Size, amount: Cents }
+pub data Refund { source: RouteIndex, end: RouteIndex, amount: Cents }
 
 // This is false while it turns on a time that isn't known.
 pub fn is_justified(leg: Leg) -> Bool {
@@ -23,8 +23,8 @@ pub spec fn had_cause(leg: Leg) -> Bool {
     }
 }
 
-// The position of the leg whose carrier has to refund this leg's booking, whatever its fare was.
-pub fn refunder(legs: [Leg], end: Size, terms: Charter) -> Size? {
+// The leg whose carrier has to refund this leg's booking, whatever its fare was.
+pub fn refunder(legs: [Leg], end: RouteIndex, terms: Charter) -> RouteIndex? {
   require end < legs.size
 
   if is_justified(legs[end]) { blame.answerable(legs, end, terms) } else { none }

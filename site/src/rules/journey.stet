@@ -3,6 +3,13 @@ import json { Json }
 import ./charter { Cents, Reason }
 import ./clock { When, elapsed }
 
+// A leg has two indexes, which differ once a stop has been skipped. The booked one counts the legs
+// on the tickets, so it's 0 for the page's "Leg 1". The other counts the legs of the route, which
+// are those that the traveler took or waited for. Code that needs both calls them `booked_index`
+// and `route_index`, and a leg's plain `index` is always on the route.
+pub type BookedIndex = Size
+pub type RouteIndex = Size
+
 // How a leg was bought, compared with the leg before it.
 pub type Link = together | separate | unsure
 pub Link is Json
@@ -46,23 +53,23 @@ pub data Leg {
   fare: Cents? = none,
 }
 
-// Where a receipt is filed. `leg` is the position of a leg that the traveler took or waited for.
+// Where a receipt is filed.
 pub type Stop =
-  | booked(leg: Size)                    // Where that leg was due to leave from.
-  | unbooked(leg: Size, position: Size)  // One of that leg's own stops.
+  | booked(route_index: RouteIndex)                    // Where that leg was due to leave from.
+  | unbooked(route_index: RouteIndex, position: Size)  // One of that leg's own stops.
   | never_reached
   | removed
   | unknown
 
-pub fn Stop.leg(self) -> Size? {
+pub fn Stop.route_index(self) -> RouteIndex? {
   match self {
-    :booked(leg) | :unbooked(leg, _) => leg
+    :booked(route_index) | :unbooked(route_index, _) => route_index
     else => none
   }
 }
 
 pub fn Stop.place(self, legs: [Leg]) -> Text? {
-  leg = legs[try @leg()]
+  leg = legs[try @route_index()]
   if self is :unbooked(_, position) { leg.stops[position].label() } else { leg.from }
 }
 
@@ -104,7 +111,7 @@ pub fn Leg.keeps_booking(self) -> Bool {
 pub fn Leg.is_booking_in_doubt(self) -> Bool { not @keeps_booking() and not @gives_up_booking() }
 
 // Makes one leg of the booked legs from `first` to `last`, which skips the stops between them.
-pub fn join(booked: [Leg], first: Size, last: Size) -> Leg {
+pub fn join(booked: [Leg], first: BookedIndex, last: BookedIndex) -> Leg {
   require first <= last < booked.size
   claim result == Leg {
     ..booked[first],
@@ -117,11 +124,11 @@ pub fn join(booked: [Leg], first: Size, last: Size) -> Leg {
   claim every i, stop in result.skipped { stop.link == booked[first + i + 1].link }
 
   var skipped = List<SkippedStop>()
-  for at in first..last {
+  for booked_index in first..last {
     skipped.push(SkippedStop {
-      name: booked[at].to,
-      due_in: booked[at].due_in,
-      link: booked[at + 1].link,
+      name: booked[booked_index].to,
+      due_in: booked[booked_index].due_in,
+      link: booked[booked_index + 1].link,
     })
   }
 
@@ -136,11 +143,12 @@ pub fn time_to_change(inbound: Leg, onward: Leg) -> Int? {
 }
 
 // Legs count as separate bookings until the traveler says that they were one.
-pub fn ends_booking(legs: [Leg], index: Size) -> Bool {
+pub fn ends_booking(legs: [Leg], index: RouteIndex) -> Bool {
   index + 1 >= legs.size or legs[index + 1].link != :together or not legs[index].keeps_booking()
 }
 
-// Each booking, as the positions of its first and last legs.
+// Each booking, as the indexes of its first and last legs. They're booked indexes or route indexes,
+// as `legs` has the tickets or the route.
 pub fn bookings(legs: [Leg]) -> List<(Size, Size)> {
   var found = List<(Size, Size)>(), first: Size = 0
   for last in 0..legs.size {
@@ -152,32 +160,44 @@ pub fn bookings(legs: [Leg]) -> List<(Size, Size)> {
   found
 }
 
-// Where a booked leg was due to leave from, and how it was bought. That's the start of the leg at
-// `leg`, or else the stop that it `skipped`.
-pub data Departure { place: Text, link: Link, leg: Size, skipped: Size? }
+// Where a booked leg was due to leave from, and how it was bought. On the route, that's the start
+// of the leg at `route_index`, or else one of the stops that it skipped.
+pub data Departure {
+  place: Text,
+  link: Link,
+  booked_index: BookedIndex,
+  route_index: RouteIndex,
+  skipped_stop: Size? = none,
+}
 
 // There's one for each booked leg, up to where the journey was given up.
 pub fn departures(legs: [Leg]) -> List<Departure> {
   var found = List<Departure>()
-  for index, leg in legs {
-    found.push(Departure { place: leg.from, link: leg.link, leg: index, skipped: none })
-    for skipped, stop in leg.skipped {
-      found.push(Departure { place: stop.name, link: stop.link, leg: index, skipped })
+  for route_index, leg in legs {
+    found.push(Departure { place: leg.from, link: leg.link, booked_index: found.size, route_index })
+    for skipped_stop, stop in leg.skipped {
+      found.push(Departure {
+        place: stop.name,
+        link: stop.link,
+        booked_index: found.size,
+        route_index,
+        skipped_stop,
+      })
     }
   }
 
   found
 }
 
-// The leg's position among those that were booked.
-pub fn booked_position(legs: [Leg], index: Size) -> Size {
-  index + legs[..index].sum(leg => leg.skipped.size)
+// The booked leg that the traveler set out on.
+pub fn booked_index_of(legs: [Leg], route_index: RouteIndex) -> BookedIndex {
+  route_index + legs[..route_index].sum(leg => leg.skipped.size)
 }
 
-// The booked position at which the leg's booking began, even if the leg there was skipped.
-pub fn booking_start(legs: [Leg], index: Size) -> Size {
+// The leg that began this one's booking, even if it was skipped.
+pub fn booking_start(legs: [Leg], route_index: RouteIndex) -> BookedIndex {
   booked = departures(legs)
-  var start = booked_position(legs, index)
+  var start = booked_index_of(legs, route_index)
   while start > 0 and booked[start].link == :together { start -= 1 }
   start
 }

@@ -2,7 +2,7 @@
 import ./blame
 import ./charter { Cents, Charter }
 import ./clock { When }
-import ./journey { Leg, Stop }
+import ./journey { Leg, RouteIndex, Stop }
 import ./prices { Price }
 import ./waits { Expense, allowed_at, forced_wait }
 
@@ -22,8 +22,8 @@ pub type Refusal =
   | no_rate
   | allowance_spent
 
-// `source` is the position of the leg whose carrier pays.
-pub type Verdict = covered(source: Size, amount: Cents) | refused(Refusal)
+// `source` is the leg whose carrier pays.
+pub type Verdict = covered(source: RouteIndex, amount: Cents) | refused(Refusal)
 
 pub data Ruling { receipt: Receipt, verdict: Verdict }
 
@@ -187,7 +187,7 @@ fn rule_on(receipt: Receipt, earlier: [Ruling], legs: [Leg], terms: Charter) -> 
     else => {}
   }
 
-  (some(_), some(paid)) = (stop.leg(), receipt.paid) else return :refused(:undated)
+  (some(_), some(paid)) = (stop.route_index(), receipt.paid) else return :refused(:undated)
   wait = forced_wait(legs, stop) else return :refused(:wait_unknown)
   if wait.allowance(receipt.kind) == 0 { return :refused(:wait_too_short) }
   source = answerable_at(legs, stop, terms) else return :refused(:nobody_answers)
@@ -199,9 +199,9 @@ fn rule_on(receipt: Receipt, earlier: [Ruling], legs: [Leg], terms: Charter) -> 
   :covered(source, min(worth, remaining))
 }
 
-// The position of the leg whose carrier answers for a wait at this stop, if any carrier does.
-pub fn answerable_at(legs: [Leg], stop: Stop, terms: Charter) -> Size? {
-  index = try stop.leg()
+// The leg whose carrier answers for a wait at this stop, if any carrier does.
+pub fn answerable_at(legs: [Leg], stop: Stop, terms: Charter) -> RouteIndex? {
+  index = try stop.route_index()
   if stop is :unbooked(_, _) and not legs[index].keeps_booking() { return none }
   blame.answerable(legs, index, terms)
 }
@@ -226,7 +226,7 @@ spec fn total_paid(rulings: [Ruling], stop: Stop, kind: Expense) -> Int {
 
 // The charter has the carrier of the leg at `source` repay this receipt, while the allowance lasts.
 pub spec fn is_covered(receipt: Receipt, source: Int, legs: [Leg], terms: Charter) -> Bool {
-  index = receipt.stop.leg() else return false
+  index = receipt.stop.route_index() else return false
   paid = receipt.paid else return false
   blame.answers_for(legs, source, index, terms)
     and (receipt.stop is :booked(_) or blame.stays_on_booking(legs[index]))
@@ -250,7 +250,7 @@ spec fn is_unclaimed(rulings: [Ruling], position: Int, entered: [Receipt]) -> Bo
 // to, through connections that the charter lets a delay pass through.
 pub spec fn is_fair(ruling: Ruling, legs: [Leg], terms: Charter) -> Bool {
   :covered(source, amount) = ruling.verdict else return true
-  index = ruling.receipt.stop.leg() else return false
+  index = ruling.receipt.stop.route_index() else return false
   worth = ruling.receipt.price.worth() else return false
   amount <= worth
     and is_covered(ruling.receipt, source, legs, terms)

@@ -27,7 +27,7 @@ pub fn forced_wait(legs: [Leg], stop: Stop) -> Wait? {
     (result?.includes(paid) else false) == counts_at(legs, stop, paid)
   }
 
-  index = try stop.leg()
+  index = try stop.route_index()
   leg = try legs.get(index)
   if stop is :unbooked(_, position) {
     made = try leg.stops.get(position)

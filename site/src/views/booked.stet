@@ -3,16 +3,17 @@ import icons { Icon }
 import widgets/dialog
 import ../interview/trip { LegAnswers }
 import ../rules/clock { elapsed }
-import ../rules/journey { Link, booked_layover }
+import ../rules/journey { BookedIndex, Link, booked_layover }
 import ../saved
+import ../steps
 import ../words/figures
 import ./inputs { Choice, PlaceField, StampField }
 
 pub view BookedStep() {
-  for position, leg in saved.answers.legs {
-    if position > 0 { <Connection leg={leg} position={position}/> }
-    // allow(old-index): The position is only shown. Each handler finds its leg by id.
-    <BookedLeg leg={leg} position={position}/>
+  for booked_index, leg in saved.answers.legs {
+    if booked_index > 0 { <Connection leg={leg} booked_index={booked_index}/> }
+    // allow(old-index): The number is only shown. Each handler finds its leg by id.
+    <BookedLeg leg={leg} booked_index={booked_index}/>
   }
   <button class="add" on.click={saved.change(it => it.insert_leg(it.legs.size))}>
     <Icon name={icons.plus}/>"Add the next leg"
@@ -34,9 +35,14 @@ action remove_leg(id: Int) {
   }
 }
 
-view BookedLeg(leg: LegAnswers, position: Size) {
-  <article class="ticket" tabindex="-1" id="leg-{position + 1}" aria-label="Leg {position + 1}">
-    <LegHeader id={leg.id} position={position}/>
+view BookedLeg(leg: LegAnswers, booked_index: BookedIndex) {
+  <article
+    class="ticket"
+    tabindex="-1"
+    id={steps.leg_anchor(booked_index)}
+    aria-label="Leg {booked_index + 1}"
+  >
+    <LegHeader id={leg.id} booked_index={booked_index}/>
     <div class="pair">
       <div class="stack from">
         <PlaceField
@@ -71,16 +77,17 @@ view BookedLeg(leg: LegAnswers, position: Size) {
         />
       </div>
     </div>
-    <CarrierFields leg={leg} starts_booking={position == 0 or leg.link != :together}/>
+    <CarrierFields leg={leg} starts_booking={booked_index == 0 or leg.link != :together}/>
   </article>
 }
 
-view LegHeader(id: Int, position: Size) {
-  number = position + 1
+view LegHeader(id: Int, booked_index: BookedIndex) {
+  number = booked_index + 1
 
   <header>
     <h3>"Leg {number}"</h3>
-    if saved.journey.booked.get(position) is some(leg) and elapsed(leg.due_out, leg.due_in) > 0 {
+    if saved.journey.booked.get(booked_index) is some(leg)
+        and elapsed(leg.due_out, leg.due_in) > 0 {
       <span class="muted length">
         "{figures.span(elapsed(leg.due_out, leg.due_in))} · "
         "{figures.offset(leg.due_out)} to {figures.offset(leg.due_in)}"
@@ -90,7 +97,7 @@ view LegHeader(id: Int, position: Size) {
       class="ghost icon small end"
       aria-label="Insert a leg before leg {number}"
       data-tip="Insert a leg before this one"
-      on.click={saved.change(it => if it.position_of(id) is some(at) { it.insert_leg(at) })}
+      on.click={saved.change(it => if it.find_leg(id) is some(current) { it.insert_leg(current) })}
     >
       <Icon name={icons.between_horizontal_start}/>
     </button>
@@ -143,11 +150,11 @@ table link_label(link: Link) -> Str {
   :unsure   => "Not sure"
 }
 
-view Connection(leg: LegAnswers, position: Size) {
+view Connection(leg: LegAnswers, booked_index: BookedIndex) {
   legs = saved.journey.booked
 
-  <fieldset class="connection link-{leg.link.name}" id="link-{position + 1}">
-    <legend>"How did you buy legs {position} and {position + 1}?"</legend>
+  <fieldset class="connection link-{leg.link.name}" id="link-{booked_index + 1}">
+    <legend>"How did you buy legs {booked_index} and {booked_index + 1}?"</legend>
     <div class="choices">
       for link in Link.all {
         <Choice
@@ -157,7 +164,7 @@ view Connection(leg: LegAnswers, position: Size) {
           {link_label(link)}
         </Choice>
       }
-      if legs.get(position - 1) is some(inbound) and legs.get(position) is some(onward) {
+      if legs.get(booked_index - 1) is some(inbound) and legs.get(booked_index) is some(onward) {
         layover = booked_layover(inbound, onward)
         if layover >= 0 {
           <small class="muted">"{figures.span(layover)} between them"</small>

@@ -4,10 +4,10 @@ import time
 import tzdata
 import zone
 import ../interview/reading { Reading }
-import ../interview/trip { Trip }
+import ../interview/trip { Trip, route_index_of, stretch_over }
 import ../rules/blame
 import ../rules/clock { When, minutes_per_day }
-import ../rules/journey { Leg }
+import ../rules/journey { Leg, RouteIndex }
 import ../rules/waits { forced_wait }
 import ../words/figures
 
@@ -63,21 +63,26 @@ pub data Layout {
 pub fn lay_out(answers: Trip, journey: Reading) -> Layout {
   var layout = Layout {}
   booked_rows = layout.add_rows(answers, journey)
-  for position, leg in journey.booked {
-    row = booked_rows[position]
-    if position > 0 and leg.link == :together {
-      layout.draw(:booked, journey.booked[position - 1].due_in, row, leg.due_out, row)
+  for booked_index, leg in journey.booked {
+    row = booked_rows[booked_index]
+    if booked_index > 0 and leg.link == :together {
+      layout.draw(:booked, journey.booked[booked_index - 1].due_in, row, leg.due_out, row)
     }
 
-    layout.draw(:booked, leg.due_out, row, leg.due_in, booked_rows[position + 1])
+    layout.draw(:booked, leg.due_out, row, leg.due_in, booked_rows[booked_index + 1])
   }
 
   decisive = blame.decisive_leg(journey.legs, answers.terms()) else journey.legs.size
-  for index, stretch in answers.route()[..journey.legs.size] {
+  for route_index, stretch in answers.route()[..journey.legs.size] {
     (top, bottom) = (booked_rows[stretch.first], booked_rows[stretch.last + 1])
-    layout.add_wait(journey.legs, index, top, is_decisive: index >= decisive)
-    if not journey.legs[index].is_given_up {
-      layout.add_travel(journey.legs[index], top, bottom, is_decisive: index >= decisive)
+    layout.add_wait(journey.legs, route_index, top, is_decisive: route_index >= decisive)
+    if not journey.legs[route_index].is_given_up {
+      layout.add_travel(
+        journey.legs[route_index],
+        top,
+        bottom,
+        is_decisive: route_index >= decisive,
+      )
     }
   }
 
@@ -89,20 +94,20 @@ fn Layout.add_rows(edit self, answers: Trip, journey: Reading) -> List<Int> {
   route = answers.route()
   var booked_rows: List<Int> = [0]
   @rows.push(Row { name: journey.booked[0].from, zone: answers.legs[0].from.zone, note: none })
-  for position, leg in journey.booked {
-    given = answers.legs[position]
-    if route.find_where(stretch => stretch.first == position) is some(index)
-        and index < journey.legs.size {
-      for i, stop in journey.legs[index].stops {
+  for booked_index, leg in journey.booked {
+    given = answers.legs[booked_index]
+    if route_index_of(route, booked_index) is some(route_index)
+        and route_index < journey.legs.size {
+      for i, stop in journey.legs[route_index].stops {
         @rows.push(Row { name: stop.label(), zone: given.stops[i].place.zone, note: "not booked" })
       }
     }
 
-    note: Text? = match route.first_where(stretch => position <= stretch.last) {
+    note: Text? = match stretch_over(route, booked_index) {
       none => "not reached"
-      some(stretch) if position < stretch.last => "skipped"
+      some(stretch) if booked_index < stretch.last => "skipped"
       some(stretch) if answers.legs[stretch.first].is_given_up() => "not reached"
-      some(_) if journey.booked.get(position + 1)?.link is some(:separate | :unsure) =>
+      some(_) if journey.booked.get(booked_index + 1)?.link is some(:separate | :unsure) =>
         "new booking"
       some(_) => none
     }
@@ -114,10 +119,10 @@ fn Layout.add_rows(edit self, answers: Trip, journey: Reading) -> List<Int> {
   booked_rows
 }
 
-fn Layout.add_wait(edit self, legs: [Leg], index: Size, row: Int, is_decisive: Bool) {
-  leg = legs[index]
-  @draw(:layover, legs.get(index - 1)?.arrived, row, leg.left, row)
-  if forced_wait(legs, :booked(index)) is some(wait) and wait.minutes() > 0 {
+fn Layout.add_wait(edit self, legs: [Leg], route_index: RouteIndex, row: Int, is_decisive: Bool) {
+  leg = legs[route_index]
+  @draw(:layover, legs.get(route_index - 1)?.arrived, row, leg.left, row)
+  if forced_wait(legs, :booked(route_index)) is some(wait) and wait.minutes() > 0 {
     @draw(:wait, wait.start, row, wait.end, row, is_decisive: is_decisive)
   }
 

@@ -121,8 +121,8 @@ view Items(settled: Settlement, made: Claim) {
 
 view Facts(needed: List<Fact>) {
   fn answer(fact: Fact) {
-    if fact.leg is some(index) {
-      steps.go_to(fact.step, target: "leg-{index + 1}")
+    if fact.booked_index is some(booked_index) {
+      steps.go_to_leg(fact.step, booked_index)
     } else {
       steps.go_to(fact.step)
     }

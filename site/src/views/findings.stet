@@ -2,7 +2,7 @@
 import ../rules/blame
 import ../rules/charter
 import ../rules/claims { Settlement }
-import ../rules/journey { Leg, booked_layover, booked_position, bookings }
+import ../rules/journey { BookedIndex, Leg, RouteIndex, booked_layover, booked_index_of, bookings }
 import ../saved
 import ../words/story
 import ./chart { Chart }
@@ -23,32 +23,32 @@ pub view FindingsStep(settled: Settlement) {
 
 // A connection was missed between bookings, or on one booking after a layover that's long enough.
 fn may_want_guarantee(legs: [Leg]) -> Bool {
-  for index in 1..legs.size {
-    onward = legs[index]
-    is_long = booked_layover(legs[index - 1], onward) >= charter.guaranteed_layover
+  for route_index in 1..legs.size {
+    onward = legs[route_index]
+    is_long = booked_layover(legs[route_index - 1], onward) >= charter.guaranteed_layover
     if onward.fate == :missed and (onward.link != :together or is_long) { return true }
   }
 
   false
 }
 
-view Booking(settled: Settlement, first: Size, last: Size) {
+view Booking(settled: Settlement, first: RouteIndex, last: RouteIndex) {
   decisive = blame.decisive_leg(settled.legs, settled.terms)
 
   <section class="ticket booking">
     <BookingHeader
-      position={booked_position(settled.legs, first)}
+      booked_index={booked_index_of(settled.legs, first)}
       is_given_up={settled.legs[last].gives_up_booking()}
     />
     <ol class="chain">
-      for index in first..=last {
-        leg = settled.legs[index]
-        <li class.decisive={index >= (decisive else settled.legs.size)}>
+      for route_index in first..=last {
+        leg = settled.legs[route_index]
+        <li class.decisive={route_index >= (decisive else settled.legs.size)}>
           <h4>
             "{leg.carrier} to {leg.skipped.first()?.name else leg.to}"
-            if decisive == index { <span class="badge warning">"This one mattered"</span> }
+            if decisive == route_index { <span class="badge warning">"This one mattered"</span> }
           </h4>
-          <p>{story.tell_leg(settled, index)}</p>
+          <p>{story.tell_leg(settled, route_index)}</p>
         </li>
       }
     </ol>
@@ -56,10 +56,10 @@ view Booking(settled: Settlement, first: Size, last: Size) {
   </section>
 }
 
-// Names the booking that has the booked leg at `position`, by the ends that were on its tickets.
-view BookingHeader(position: Size, is_given_up: Bool) {
+// Names the booking that has this leg, by the ends that were on its tickets.
+view BookingHeader(booked_index: BookedIndex, is_given_up: Bool) {
   booked = saved.journey.booked
-  number = bookings(booked).find_where(((_, last)) => position <= last) else return
+  number = bookings(booked).find_where(((_, last)) => booked_index <= last) else return
   (first, last) = bookings(booked)[number]
 
   <header>

@@ -1,10 +1,11 @@
 // The second step asks what became of each leg, and what reason was given.
 import editing { Draft }
 import ../interview/stamps { Stamp }
-import ../interview/trip { Course, LegAnswers, Place }
+import ../interview/trip { Course, LegAnswers, Place, route_index_of }
 import ../rules/charter { Cents, Reason }
-import ../rules/journey { Fate, Leg, time_to_change }
+import ../rules/journey { BookedIndex, Fate, Leg, RouteIndex, time_to_change }
 import ../saved
+import ../steps
 import ../words/figures
 import ./inputs { Choice, Dollars, StampField }
 import ./unbooked_stops { UnbookedStops }
@@ -25,13 +26,18 @@ pub table fate_label(fate: Fate) -> Str {
 pub view HappenedStep() {
   route = saved.answers.route()
 
-  for position, leg in saved.answers.legs {
-    index = route.find_where(stretch => stretch.first == position)
-    <article class="ticket" id="leg-{position + 1}" aria-label="Leg {position + 1}" tabindex="-1">
-      <Recap given={leg} position={position} index={index}/>
-      if index is some(on_route) {
-        // allow(old-index): The position is only shown. Each handler finds its leg by id.
-        <Outcome leg={leg} position={position} index={on_route}/>
+  for booked_index, leg in saved.answers.legs {
+    route_index = route_index_of(route, booked_index)
+    <article
+      class="ticket"
+      id={steps.leg_anchor(booked_index)}
+      aria-label="Leg {booked_index + 1}"
+      tabindex="-1"
+    >
+      <Recap given={leg} booked_index={booked_index} route_index={route_index}/>
+      if route_index is some(on_route) {
+        // allow(old-index): The number is only shown. Each handler finds its leg by id.
+        <Outcome leg={leg} booked_index={booked_index} route_index={on_route}/>
       } else {
         <p class="standing">"You didn't take this leg, so there's nothing to answer."</p>
       }
@@ -39,8 +45,7 @@ pub view HappenedStep() {
   }
 }
 
-// `position` is the leg's place among those that were booked, and `index` its place on the route.
-view Outcome(leg: LegAnswers, position: Size, index: Size) {
+view Outcome(leg: LegAnswers, booked_index: BookedIndex, route_index: RouteIndex) {
   <fieldset class="stamp-field">
     <legend>"What became of this leg?"</legend>
     <div class="choices">
@@ -67,38 +72,38 @@ view Outcome(leg: LegAnswers, position: Size, index: Size) {
         arrived={leg.arrived}
         on.arrive={saved.change_leg(leg.id, it => it.arrived = value)}
       />
-      :skipped => <Skipping leg={leg} position={position} index={index}/>
+      :skipped => <Skipping leg={leg} booked_index={booked_index} route_index={route_index}/>
       :gave_up => <GivingUp leg={leg}/>
     }
-    <ConfirmDates id={leg.id} position={position} index={index}/>
+    <ConfirmDates id={leg.id} booked_index={booked_index} route_index={route_index}/>
     if leg.makes_its_stops() { <UnbookedStops leg={leg}/> }
   }
 }
 
 // Reminds the traveler of what was booked, and of how things stood when they reached this stop.
-view Recap(given: LegAnswers, position: Size, index: Size?) {
+view Recap(given: LegAnswers, booked_index: BookedIndex, route_index: RouteIndex?) {
   legs = saved.journey.legs
 
   <header>
-    if saved.journey.booked.get(position) is some(leg) {
+    if saved.journey.booked.get(booked_index) is some(leg) {
       <h3>"{leg.from} → {leg.to}"</h3>
-      if index is some(at) and legs.get(at)?.minutes_late() is some(minutes) {
+      if route_index is some(on_route) and legs.get(on_route)?.minutes_late() is some(minutes) {
         <span class="badge end" class.warning={minutes > 0} class.success={minutes <= 0}>
           {figures.lateness(minutes)}
-          if not legs[at].skipped.is_empty() { " into {legs[at].to}" }
+          if not legs[on_route].skipped.is_empty() { " into {legs[on_route].to}" }
         </span>
       }
       <p class="schedule muted">
         "{leg.carrier} {given.service} · booked {figures.day(leg.due_out)} {figures.hour(leg.due_out)}"
         " to {figures.day(leg.due_in)} {figures.hour(leg.due_in)}"
       </p>
-      if index is some(at)
-          and legs.get(at - 1) is some(inbound)
+      if route_index is some(on_route)
+          and legs.get(on_route - 1) is some(inbound)
           and standing(inbound, leg) is some(sentence) {
         <p class="standing">{sentence}</p>
       }
     } else {
-      <h3>"Leg {position + 1}"</h3>
+      <h3>"Leg {booked_index + 1}"</h3>
       <p class="schedule muted">"The booked journey isn't filled in this far."</p>
     }
   </header>
@@ -158,21 +163,21 @@ view CourseChoice(leg: LegAnswers) {
   </fieldset>
 }
 
-view Skipping(leg: LegAnswers, position: Size, index: Size) {
+view Skipping(leg: LegAnswers, booked_index: BookedIndex, route_index: RouteIndex) {
   <div class="pair">
     <label>
       "Where did you go instead?"
       <select value={leg.skipped_to} on.change={saved.change(it => it.skip_to(leg.id, value))}>
         for later, other in saved.answers.legs {
-          if later > position {
+          if later > booked_index {
             <option value="{other.id}">"{other.to.label()} (end of leg {later + 1})"</option>
           }
         }
       </select>
     </label>
-    if saved.journey.legs.get(index)?.keeps_booking() == false { <FareField leg={leg}/> }
+    if saved.journey.legs.get(route_index)?.keeps_booking() == false { <FareField leg={leg}/> }
   </div>
-  if saved.answers.last_skipped(position) is some(last) {
+  if saved.answers.last_skipped(booked_index) is some(last) {
     <RealTimes
       leg={leg}
       end={saved.answers.legs[last].to}
@@ -262,15 +267,15 @@ view RealTimes(leg: LegAnswers, end: Place, arrived: Stamp, on.arrive: Stamp) {
 }
 
 // One press answers for the departure and the arrival, if both are asked about.
-view ConfirmDates(id: Int, position: Size, index: Size) {
+view ConfirmDates(id: Int, booked_index: BookedIndex, route_index: RouteIndex) {
   fn confirm(shown: Leg) {
-    Window.focus("leg-{position + 1}")
+    Window.focus(steps.leg_anchor(booked_index))
     saved.change_leg(id, it => it.confirm_dates(shown))
   }
 
   count = saved.journey.dates_to_confirm(id)
 
-  if count > 0 and saved.journey.legs.get(index) is some(leg) {
+  if count > 0 and saved.journey.legs.get(route_index) is some(leg) {
     <div class="choices">
       <button on.click={confirm(leg)}>
         if count == 1 { "The date is right" } else { "Both dates are right" }

@@ -143,16 +143,16 @@ view StopField(filed_at: Int?, on.change: Int?) {
     "Where you were waiting"
     <select value={@chosen} on.change={on.change(value)}>
       <option value="">"Not sure"</option>
-      for position, leg in saved.answers.legs {
+      for booked_index, leg in saved.answers.legs {
         <StopOption
           id={leg.id}
-          label="{leg.from.label()} (before leg {position + 1})"
+          label="{leg.from.label()} (before leg {booked_index + 1})"
           filed_at={filed_at}
         />
         for i, stop in leg.stops {
           <StopOption
             id={stop.id}
-            label="{stop.place.label()} (stop {i + 1} on leg {position + 1})"
+            label="{stop.place.label()} (stop {i + 1} on leg {booked_index + 1})"
             filed_at={filed_at}
           />
         }

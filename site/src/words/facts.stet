@@ -3,20 +3,28 @@ import ../interview/trip { Trip }
 import ../rules/blame
 import ../rules/claims { Claim, Settlement, payer, settle }
 import ../rules/giving_up
-import ../rules/journey { Departure, Leg, Link, UnbookedStop, booked_position, departures }
+import ../rules/journey {
+  BookedIndex, Departure, Leg, Link, RouteIndex, UnbookedStop, booked_index_of, departures,
+}
 import ../rules/receipts { Ruling, answerable_at }
 import ../steps { Step }
 import ./figures { as_printed, money }
 
-// A fact belongs to `carrier`'s claim, if there is one. It's answered in `step`, at the leg in the
-// booked position `leg`.
-pub data Fact { question: Text, why: Text, carrier: Text?, step: Step, leg: Size? = none }
+// A fact belongs to `carrier`'s claim, if there is one. It's answered in `step`, at the booked leg
+// that it's about.
+pub data Fact {
+  question: Text,
+  why: Text,
+  carrier: Text?,
+  step: Step,
+  booked_index: BookedIndex? = none,
+}
 
 pub fn still_needed(answers: Trip, settled: Settlement) -> List<Fact> {
   var facts = List<Fact>()
-  for position, asked in departures(settled.legs) {
-    if position > 0 and about_link(settled, asked) is some(fact) { facts.push(fact) }
-    if asked.skipped is none { facts += about_outcome(settled, asked.leg) }
+  for asked in departures(settled.legs) {
+    if asked.booked_index > 0 and about_link(settled, asked) is some(fact) { facts.push(fact) }
+    if asked.skipped_stop is none { facts += about_outcome(settled, asked.route_index) }
   }
 
   for made in settled.claims {
@@ -31,8 +39,8 @@ pub fn still_needed(answers: Trip, settled: Settlement) -> List<Fact> {
 // too.
 fn about_link(settled: Settlement, asked: Departure) -> Fact? {
   if asked.link != :unsure { return none }
-  if asked.skipped is not none
-      and settled.legs[asked.leg].skipped.count(stop => stop.link == :unsure) > 1 {
+  if asked.skipped_stop is not none
+      and settled.legs[asked.route_index].skipped.count(stop => stop.link == :unsure) > 1 {
     if weigh_link(supposing_rest_of_skip(settled, asked), asked, is_supposed: true) is some(fact) {
       return fact
     }
@@ -46,15 +54,21 @@ fn about_link(settled: Settlement, asked: Departure) -> Fact? {
 // A canceled leg may begin a booking of its own, whose claim needs it to end at a later unsure
 // link.
 fn weigh_shorter_bookings(settled: Settlement, asked: Departure) -> Fact? {
-  if asked.skipped is not none or settled.legs[asked.leg].fate != :canceled { return none }
-  if blame.miss(settled.legs, asked.leg, settled.terms) is none { return none }
+  if asked.skipped_stop is not none or settled.legs[asked.route_index].fate != :canceled {
+    return none
+  }
+
+  if blame.miss(settled.legs, asked.route_index, settled.terms) is none { return none }
 
   for end in departures(settled.legs) {
-    if end.leg < asked.leg or end == asked or not turns_on_link(settled, end) { continue }
+    if end.route_index < asked.route_index or end == asked or not turns_on_link(settled, end) {
+      continue
+    }
+
     var supposed = supposing_others_protect(settled, asked, end)
 
     // An unsure skip has no award, not even an open one.
-    if end.skipped is not none { supposed = supposing(supposed, [end], :separate) }
+    if end.skipped_stop is not none { supposed = supposing(supposed, [end], :separate) }
     if weigh_link(supposed, asked, is_supposed: true) is some(fact) { return fact }
   }
 
@@ -62,10 +76,10 @@ fn weigh_shorter_bookings(settled: Settlement, asked: Departure) -> Fact? {
 }
 
 fn turns_on_link(settled: Settlement, asked: Departure) -> Bool {
-  if asked.skipped is none {
-    blame.miss(settled.legs, asked.leg, settled.terms) == :booking_unsure
+  if asked.skipped_stop is none {
+    blame.miss(settled.legs, asked.route_index, settled.terms) == :booking_unsure
   } else {
-    asked.link == :unsure and settled.legs[asked.leg].is_booking_in_doubt()
+    asked.link == :unsure and settled.legs[asked.route_index].is_booking_in_doubt()
   }
 }
 
@@ -86,10 +100,13 @@ fn weigh_link(settled: Settlement, asked: Departure, is_supposed: Bool) -> Fact?
   Fact {
     question: "Were the legs into and out of {asked.place} on one booking?",
     why,
-    carrier: carrier_behind(settled, if asked.skipped is none { asked.leg - 1 } else { asked.leg }),
+    carrier: carrier_behind(
+      settled,
+      if asked.skipped_stop is none { asked.route_index - 1 } else { asked.route_index },
+    ),
     step: :booked,
     // It's asked below the booked leg into that place.
-    leg: booked_position(settled.legs, asked.leg) + (asked.skipped else -1),
+    booked_index: asked.booked_index - 1,
   }
 }
 
@@ -126,8 +143,8 @@ fn supposing_others_protect(settled: Settlement, asked: Departure, end: Departur
 fn supposing_rest_of_skip(settled: Settlement, asked: Departure) -> Settlement {
   rest = departures(settled.legs).filter(
     other => other != asked
-      and other.leg == asked.leg
-      and other.skipped is not none
+      and other.route_index == asked.route_index
+      and other.skipped_stop is not none
       and other.link == :unsure
   )
   supposing(settled, rest, :together)
@@ -136,8 +153,12 @@ fn supposing_rest_of_skip(settled: Settlement, asked: Departure) -> Settlement {
 fn supposing(settled: Settlement, answered: [Departure], link: Link) -> Settlement {
   var legs = copy settled.legs
   for departure in answered {
-    edit leg = legs[departure.leg]
-    if departure.skipped is some(stop) { leg.skipped[stop].link = link } else { leg.link = link }
+    edit leg = legs[departure.route_index]
+    if departure.skipped_stop is some(stop) {
+      leg.skipped[stop].link = link
+    } else {
+      leg.link = link
+    }
   }
 
   settle_again(settled, legs)
@@ -147,8 +168,8 @@ fn settle_again(settled: Settlement, legs: [Leg]) -> Settlement {
   settle(legs, settled.rulings.map(ruling => ruling.receipt), settled.terms)
 }
 
-fn about_outcome(settled: Settlement, index: Size) -> List<Fact> {
-  leg = settled.legs[index]
+fn about_outcome(settled: Settlement, route_index: RouteIndex) -> List<Fact> {
+  leg = settled.legs[route_index]
   var asked = List<(Text, Text)>()
   if leg.fate == :unanswered {
     asked.push(
@@ -186,9 +207,9 @@ fn about_outcome(settled: Settlement, index: Size) -> List<Fact> {
     }
   }
 
-  carrier = carrier_behind(settled, index)
-  position = booked_position(settled.legs, index)
-  asked.map(((question, why)) => Fact { question, why, carrier, step: :happened, leg: position })
+  carrier = carrier_behind(settled, route_index)
+  booked_index = booked_index_of(settled.legs, route_index)
+  asked.map(((question, why)) => Fact { question, why, carrier, step: :happened, booked_index })
 }
 
 fn about_stop(stop: UnbookedStop, leg: Leg) -> List<Text> {
@@ -204,8 +225,8 @@ fn about_stop(stop: UnbookedStop, leg: Leg) -> List<Text> {
   questions
 }
 
-fn carrier_behind(settled: Settlement, index: Size) -> Text? {
-  settled.legs[try blame.answerable(settled.legs, index, settled.terms)].carrier
+fn carrier_behind(settled: Settlement, route_index: RouteIndex) -> Text? {
+  settled.legs[try blame.answerable(settled.legs, route_index, settled.terms)].carrier
 }
 
 fn about_reasons(settled: Settlement, made: Claim) -> List<Fact> {
@@ -217,18 +238,19 @@ fn about_reasons(settled: Settlement, made: Claim) -> List<Fact> {
     why: "{money(award.amount)} depends on the reason, so the letter asks for it.",
     carrier: made.carrier,
     step: :happened,
-    leg: booked_position(settled.legs, award.source),
+    booked_index: booked_index_of(settled.legs, award.source),
   })
 }
 
 fn about_references(answers: Trip, settled: Settlement, made: Claim) -> List<Fact> {
-  blank = settled.bookings_behind(made).filter(first => answers.legs[first].reference.is_blank())
-  blank.map(first => Fact {
-    question: "What's the reference of your booking from {departures(settled.legs)[first].place}?",
+  blank = settled.bookings_behind(made)
+    .filter(booked_index => answers.legs[booked_index].reference.is_blank())
+  blank.map(booked_index => Fact {
+    question: "What's the reference of your booking from {departures(settled.legs)[booked_index].place}?",
     why: "{made.carrier} needs it to find you.",
     carrier: made.carrier,
     step: :booked,
-    leg: first,
+    booked_index,
   })
 }
 
@@ -272,7 +294,7 @@ fn about_rate(settled: Settlement, ruling: Ruling) -> Fact? {
   Fact {
     question: "What was the exchange rate for “{receipt.what}”?",
     why: "{as_printed(paid)} can't be claimed without one.",
-    carrier: source.map(index => settled.legs[index].carrier),
+    carrier: source.map(route_index => settled.legs[route_index].carrier),
     step: :receipts,
   }
 }

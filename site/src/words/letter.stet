@@ -4,21 +4,25 @@ import ../rules/blame
 import ../rules/charter
 import ../rules/claims { Claim, Settlement }
 import ../rules/compensation { Award }
-import ../rules/journey { Leg, UnbookedStop, booked_layover, booked_position, time_to_change }
+import ../rules/journey {
+  Leg, RouteIndex, UnbookedStop, booked_layover, booked_index_of, time_to_change,
+}
 import ../rules/receipts { Ruling }
 import ./figures { as_printed, from_departure, in_dollars, in_full, money, rate_digits, span }
 import ./story { given_reason, skipped_stops }
 
 pub fn write_letter(answers: Trip, settled: Settlement, made: Claim) -> Text {
   references = settled.bookings_behind(made)
-    .map(first => or_else(answers.legs[first].reference, "[booking reference]"))
+    .map(booked_index => or_else(answers.legs[booked_index].reference, "[booking reference]"))
   var paragraphs: List<Text> = [
     "Dear {made.carrier},",
     "I am making a claim under the Sample Passenger Charter for booking {references.join(" and ")}. All times are local.",
   ]
 
-  for index in settled.legs_behind(made) {
-    paragraphs.push(account(answers.legs[booked_position(settled.legs, index)], settled, index))
+  for route_index in settled.legs_behind(made) {
+    paragraphs.push(
+      account(answers.legs[booked_index_of(settled.legs, route_index)], settled, route_index)
+    )
   }
 
   if settled.owed_in(made) > 0 { paragraphs.push(demand(answers, settled, made)) }
@@ -34,8 +38,8 @@ fn or_else(answer: Str, placeholder: Str) -> Text {
   if answer.is_blank() { placeholder } else { answer.trim() }
 }
 
-fn account(given: LegAnswers, settled: Settlement, index: Size) -> Text {
-  leg = settled.legs[index]
+fn account(given: LegAnswers, settled: Settlement, route_index: RouteIndex) -> Text {
+  leg = settled.legs[route_index]
   name = if given.service.is_blank() {
     "The {leg.carrier} service"
   } else {
@@ -45,7 +49,7 @@ fn account(given: LegAnswers, settled: Settlement, index: Size) -> Text {
   (to, due_in) =
     (leg.skipped.first()?.name else leg.to, leg.skipped.first()?.due_in else leg.due_in)
   var text = "{name} was due to leave {leg.from} at {in_full(leg.due_out)}"
-  text += " and to reach {to} at {in_full(due_in)}. {what_happened(settled, index)}"
+  text += " and to reach {to} at {in_full(due_in)}. {what_happened(settled, route_index)}"
   if leg.is_given_up {
     when = if leg.left is some(left) { " at {in_full(left)}" } else { "" }
     return "{text} I gave up the journey in {leg.from}{when}."
@@ -80,19 +84,19 @@ fn tell_stop(stop: UnbookedStop) -> Text {
   "{text}."
 }
 
-fn what_happened(settled: Settlement, index: Size) -> Text {
-  leg = settled.legs[index]
-  is_knock_on = blame.miss(settled.legs, index, settled.terms) == :knock_on
+fn what_happened(settled: Settlement, route_index: RouteIndex) -> Text {
+  leg = settled.legs[route_index]
+  is_knock_on = blame.miss(settled.legs, route_index, settled.terms) == :knock_on
   match leg.fate {
     :canceled if is_knock_on =>
       "It was canceled{given_reason(leg)}. But that late arrival came after it was due to leave,"
         + " on the same booking, so it counts as a missed connection."
     :delayed | :canceled => "It was {leg.fate.name}{given_reason(leg)}."
     :bumped => "It was overbooked, and I was refused boarding."
-    :missed if not is_knock_on => tell_tight_connection(settled.legs[index - 1], leg)
+    :missed if not is_knock_on => tell_tight_connection(settled.legs[route_index - 1], leg)
     :missed if leg.link == :together =>
       "I missed it because of that late arrival, on the same booking."
-        + cite_guarantee(settled.legs[index - 1], leg)
+        + cite_guarantee(settled.legs[route_index - 1], leg)
     :missed if leg.link == :separate => "I missed it because of that late arrival. It was booked separately, and the connection guarantee covers it."
     :missed => "I missed it because of that late arrival. With the connection guarantee, that is covered however it was booked."
     :unanswered | :on_time => panic("no claim rests on a leg that had no trouble")

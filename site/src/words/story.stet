@@ -5,7 +5,7 @@ import ../rules/claims { Settlement }
 import ../rules/clock { elapsed }
 import ../rules/compensation
 import ../rules/giving_up
-import ../rules/journey { Leg, Stop, UnbookedStop, booked_layover, time_to_change }
+import ../rules/journey { Leg, RouteIndex, Stop, UnbookedStop, booked_layover, time_to_change }
 import ./figures { from_departure, lateness, listed, money, span, unbroken }
 
 pub fn headline(legs: [Leg], terms: Charter) -> Text {
@@ -41,7 +41,7 @@ fn trouble(leg: Leg, miss: Miss?) -> Text {
   }
 }
 
-pub fn tell_leg(settled: Settlement, index: Size) -> Text {
+pub fn tell_leg(settled: Settlement, index: RouteIndex) -> Text {
   leg = settled.legs[index]
   var opening = match leg.fate {
     :unanswered => return "You haven't said what became of this leg."
@@ -86,7 +86,7 @@ fn tell_clock_change(leg: Leg) -> Text {
   " The clocks went {direction} meanwhile, so it looks like {lateness(arrived.face() - leg.due_in.face())}."
 }
 
-fn tell_absorption(legs: [Leg], index: Size) -> Text {
+fn tell_absorption(legs: [Leg], index: RouteIndex) -> Text {
   onward = legs.get(index + 1) else return ""
   if onward.fate == :missed { return "" }
   time_left = time_to_change(legs[index], onward) else return ""
@@ -97,7 +97,7 @@ fn tell_absorption(legs: [Leg], index: Size) -> Text {
   " Your layover of {span(booked_layover(legs[index], onward))} absorbed that, so it went no further."
 }
 
-fn tell_cancellation(settled: Settlement, index: Size) -> Text {
+fn tell_cancellation(settled: Settlement, index: RouteIndex) -> Text {
   leg = settled.legs[index]
   canceled = "It was canceled{given_reason(leg)}."
   match blame.miss(settled.legs, index, settled.terms) {
@@ -109,7 +109,7 @@ fn tell_cancellation(settled: Settlement, index: Size) -> Text {
   }
 }
 
-fn tell_miss(settled: Settlement, index: Size) -> Text {
+fn tell_miss(settled: Settlement, index: RouteIndex) -> Text {
   onward = settled.legs[index]
   inbound = settled.legs.get(index - 1) else return "You missed it."
   time_left = time_to_change(inbound, onward) else return "You missed it."
@@ -142,7 +142,7 @@ fn conclusion(miss: Miss?, inbound: Leg) -> Text {
 }
 
 // What's owed for the booking that ends with the leg at `end`, and why.
-pub fn tell_booking(settled: Settlement, end: Size) -> Text {
+pub fn tell_booking(settled: Settlement, end: RouteIndex) -> Text {
   legs = settled.legs
   if legs[end].is_given_up { return tell_giving_up(settled, end) }
   if legs[end].gives_up_booking() {
@@ -168,7 +168,7 @@ pub fn tell_booking(settled: Settlement, end: Size) -> Text {
   "{ending}. {tell_award(settled, end)}"
 }
 
-fn tell_giving_up(settled: Settlement, end: Size) -> Text {
+fn tell_giving_up(settled: Settlement, end: RouteIndex) -> Text {
   (leg, minutes) = (settled.legs[end], settled.legs[end].minutes_overdue())
   when = if minutes is some(known) { " {from_departure(known)}" } else { "" }
   opening = "You gave this booking up{when}."
@@ -197,7 +197,7 @@ fn tell_giving_up(settled: Settlement, end: Size) -> Text {
   "{opening} {compensated} {refund}"
 }
 
-fn tell_award(settled: Settlement, end: Size) -> Text {
+fn tell_award(settled: Settlement, end: RouteIndex) -> Text {
   (legs, terms) = (settled.legs[..], settled.terms)
   if deciding_fact(settled, end) is some(fact) { return "Who answers depends on {fact}." }
 
@@ -225,7 +225,7 @@ fn tell_award(settled: Settlement, end: Size) -> Text {
 }
 
 // The missing fact, if there is one, without which it can't be said who answers for this leg.
-pub fn deciding_fact(settled: Settlement, index: Size) -> Text? {
+pub fn deciding_fact(settled: Settlement, index: RouteIndex) -> Text? {
   source = blame.origin(settled.legs, index, settled.terms)
   match try blame.miss(settled.legs, source, settled.terms) {
     :unexplained => "when you reached {settled.legs[source].from}"
@@ -237,7 +237,7 @@ pub fn deciding_fact(settled: Settlement, index: Size) -> Text? {
 
 // The same, for a wait at this stop.
 pub fn deciding_fact_at(settled: Settlement, stop: Stop) -> Text? {
-  index = try stop.leg()
+  index = try stop.route_index()
   leg = settled.legs[index]
   if stop is :unbooked(_, _) {
     if leg.gives_up_booking() { return none }
