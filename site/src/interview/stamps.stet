@@ -9,38 +9,30 @@ import ../rules/clock { When }
 pub type Pass = unchosen | first | second
 pub Pass is Json
 
-// The traveler typed a date, or the page filled it in from the booking of the leg with this id.
-pub type Source = typed | booked(leg_id: Int)
-pub Source is Json
+// What holds a date when other answers change. trip/dates.stet has the rules for moving one.
+pub type Tie =
+  | pinned  // The traveler typed it, and it stays.
+  // The page filled it in from that leg's booked times, which it follows.
+  | to_booking(leg_id: Int)
 
-// A date has no `source` if it was suggested in another way, or saved before there were sources.
+// The names in quotes are those in saved trips.
+pub Tie is Json {
+  pinned as "typed"
+  to_booking as "booked"
+}
+
+// A date with no `tie` is loose: it follows no booking, but may go with another date on its day.
 pub data Stamp {
   date: time.Date? = none,
   time: time.TimeOfDay? = none,
   pass: Pass = :unchosen,
-  source: Source? = none,
+  tie: Tie? = none,
 }
 
-pub Stamp is Json
+pub Stamp is Json { tie as "source" }
 
 pub fn Stamp.with_typed_date(self, date: time.Date?) -> Stamp {
-  Stamp { date, time: @time, source: if date is none { none } else { :typed } }
-}
-
-// `due` is one of the booked times of the leg with this id.
-pub fn Stamp.fill_in(edit self, due: Stamp, leg_id: Int) {
-  (@date, @source) = (due.date, :booked(leg_id))
-}
-
-pub fn Stamp.follow(edit self, due: Stamp, leg_id: Int) {
-  if @source == :booked(leg_id) { @date = due.date }
-}
-
-// Stays on the same day as another stamp, which is changing from `before` to `after`.
-pub fn Stamp.go_with(edit self, before: Stamp, after: Stamp) {
-  if @source != :typed and @date == before.date and @date != after.date {
-    (@date, @source) = (after.date, none)
-  }
+  Stamp { date, time: @time, tie: if date is none { none } else { :pinned } }
 }
 
 pub type Unclear = blank | unlikely_year | skipped | repeated

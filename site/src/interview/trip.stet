@@ -7,7 +7,7 @@ import ../rules/journey { BookedIndex, Fate, Leg, Link, RouteIndex, Stop }
 import ../rules/prices { Currency, Foreign, Price, Rate }
 import ../rules/waits { Expense }
 import ./places
-import ./stamps { Source, Stamp }
+import ./stamps { Stamp, Tie }
 
 part trip/dates, trip/edits, trip/filing, trip/route
 

@@ -30,6 +30,15 @@ test "a receipt that was saved before it had a currency is in dollars" {
   expect json.decode<Trip>(written).receipts[0].price() == :dollars(14_50)
 }
 
+test "a date's tie is saved under the names that earlier trips have" {
+  (tie, written) = each<(Tie?, Text)>(
+    (none, `{"pass":"unchosen"}`),
+    (some(:pinned), `{"pass":"unchosen","source":"typed"}`),
+    (some(:to_booking(7)), `{"pass":"unchosen","source":{"booked":7}}`),
+  )
+  expect json.encode(Stamp { tie }) == written and json.decode<Stamp>(written) == Stamp { tie }
+}
+
 test "a sum and a rate are saved to their last digit" {
   foreign = Foreign { currency: "XAU", sum: 0.001, decimals: 3, rate: 999_999_994.99999999 }
   answers = Trip { receipts: [ReceiptAnswers { id: 2, foreign }] }

@@ -17,9 +17,9 @@ test "an arrival's date follows the departure's until it's set apart" {
 
 test "choosing another place to skip to moves no date that was typed, or that has a time" {
   (entered, before, after) = each(
-    (Stamp { ..stamp("2026-11-12"), source: :booked(2) }, "2026-11-13", "2026-11-15"),
-    (Stamp { ..stamp("2026-11-12 23:00"), source: :booked(2) }, "2026-11-12", "2026-11-14"),
-    (Stamp { ..stamp("2026-11-13 23:00"), source: :booked(2) }, "2026-11-13", "2026-11-15"),
+    (Stamp { ..stamp("2026-11-12"), tie: :to_booking(2) }, "2026-11-13", "2026-11-15"),
+    (Stamp { ..stamp("2026-11-12 23:00"), tie: :to_booking(2) }, "2026-11-12", "2026-11-14"),
+    (Stamp { ..stamp("2026-11-13 23:00"), tie: :to_booking(2) }, "2026-11-13", "2026-11-15"),
     (typed("2026-11-12"), "2026-11-12", "2026-11-12"),
   )
   var answers = Sample.nine_hours.trip()
@@ -44,8 +44,8 @@ test "the real times start on the booked days, as they are when those times are 
   leg.set_fate(:on_time)
   (leg.due_out, leg.due_in) = (stamp("2026-05-02 23:00"), stamp("2026-05-03 01:00"))
   leg.set_fate(:delayed)
-  expect leg.left == Stamp { ..stamp("2026-05-02"), source: :booked(1) }
-  expect leg.arrived == Stamp { ..stamp("2026-05-03"), source: :booked(1) }
+  expect leg.left == Stamp { ..stamp("2026-05-02"), tie: :to_booking(1) }
+  expect leg.arrived == Stamp { ..stamp("2026-05-03"), tie: :to_booking(1) }
 }
 
 test "a receipt's date follows its stop until it's set apart" {

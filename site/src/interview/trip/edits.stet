@@ -44,15 +44,11 @@ pub fn Trip.set_course(edit self, leg_id: Int, course: Course) {
   }
 }
 
-// Until the arrival has a time or a typed date, its date is the one that was booked there. After
-// that it stays, but a filled-in date that's right for the new place goes on to follow that one.
 pub fn Trip.skip_to(edit self, leg_id: Int, last_id: Int?) {
   (some(booked_index), some(last)) = (@find_leg(leg_id), @find_leg(last_id)) else return
   (due_in, id) = (@legs[last].due_in, @legs[last].id)
   edit leg = @legs[booked_index]
-  is_untouched = leg.rejoined.time is none and leg.rejoined.source != :typed
-  is_as_booked = leg.rejoined.source is some(:booked(_)) and leg.rejoined.date == due_in.date
-  if leg.skipped_to != id and (is_untouched or is_as_booked) { leg.rejoined.fill_in(due_in, id) }
+  if leg.skipped_to != id { follow_new_skip_end(edit leg.rejoined, due_in, id) }
   (leg.course, leg.skipped_to) = (:skipped, last_id)
 }
 
@@ -71,8 +67,8 @@ pub fn LegAnswers.set_fate(edit self, fate: Fate) {
 
   @fate = fate
   if not fate.is_disrupted() { return }
-  if @left.date is none { @left.fill_in(@due_out, @id) }
-  if @arrived.date is none { @arrived.fill_in(@due_in, @id) }
+  fill_in_if_blank(edit @left, @due_out, @id)
+  fill_in_if_blank(edit @arrived, @due_in, @id)
 }
 
 fn LegAnswers.give_up(edit self) {
@@ -81,10 +77,10 @@ fn LegAnswers.give_up(edit self) {
   claim is_kept_or_filled_in(old @gave_up, @gave_up)
 
   @course = :gave_up
-  if @gave_up.date is none { @gave_up.fill_in(@due_out, @id) }
+  fill_in_if_blank(edit @gave_up, @due_out, @id)
 }
 
 spec fn is_kept_or_filled_in(before: Stamp, after: Stamp) -> Bool {
   after == before
-    or (before.date is none and after == Stamp { ..before, date: after.date, source: after.source })
+    or (before.date is none and after == Stamp { ..before, date: after.date, tie: after.tie })
 }

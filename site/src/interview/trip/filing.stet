@@ -38,9 +38,10 @@ pub fn Trip.blank_receipt(self) -> ReceiptAnswers {
 pub fn Trip.filed_under(self, receipt: ReceiptAnswers, id: Int?) -> ReceiptAnswers {
   leg_id = @leg_through(id).map(booked_index => @legs[booked_index].id)
   var filed = ReceiptAnswers { ..receipt, leg_id, stop_id: if id == leg_id { none } else { id } }
-  is_untouched = receipt.paid == Stamp {}
-    or receipt.paid == Stamp { date: @day_of(receipt.filed_at()) }
-  if is_untouched and @day_of(id) is some(day) { filed.paid.date = day }
+  if @day_of(id) is some(day) {
+    go_with(edit filed.paid, :receipt_stop(@day_of(receipt.filed_at())), day)
+  }
+
   filed
 }
 
