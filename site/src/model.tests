@@ -1,7 +1,7 @@
 // A plain model of the whole charter, which calls none of the rules. It walks forward with one
 // culprit in hand and counts a wait minute by minute, where they trace backward and divide.
 import ./interview/invented { Hop, Invented, Purchase, invent, invent_wandering }
-import ./interview/reading { read_trip }
+import ./interview/reading { confirm_dates, read_trip }
 import ./interview/trip { LegAnswers, Trip }
 import ./rules/journey { Fate, stops_along }
 import ./rules/waits { Expense }
@@ -272,7 +272,7 @@ test "an early replacement holds back every claim until it's confirmed, and none
       if first_known is some(minute) and minute < hop.due_out - 60 {
         expect read_trip(answers).settle(answers) is none
         expect shown.dates_to_confirm(answers.legs[stretch.first].id) > 0
-        answers.legs[stretch.first].confirm_dates(shown.legs[index])
+        confirm_dates(edit answers.legs[stretch.first], shown.legs[index])
       }
     }
 

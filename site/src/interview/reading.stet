@@ -3,14 +3,13 @@
 import unicode
 import ../rules/claims { Settlement }
 import ../rules/clock { When, elapsed }
-import ../rules/journey { Leg, UnbookedStop, join }
+import ../rules/journey { Fate, Leg, UnbookedStop, join }
 import ../rules/receipts { Receipt }
 import ./places
 import ./stamps { Stamp, Unclear }
 import ./trip { Confirmed, LegAnswers, Place, ReceiptAnswers, StopAnswers, Stretch, Trip }
 
-// A service that seems to have left more than this many minutes early likely has the wrong date.
-const max_minutes_early = 60
+part reading/early_times
 
 pub table Field | label: Str                  | is_booked: Bool {
   from          | "where it starts"           | true
@@ -62,13 +61,16 @@ pub fn read_trip(answers: Trip) -> Reading {
 
   var reading = read_tickets(answers)
   for stretch in answers.route() {
+    invariant if reading.problems.is_empty() { is_booked_in_order(reading.booked) }
+    invariant every i, leg in reading.legs {
+      route[i].last < reading.booked.size and leg.due_in == reading.booked[route[i].last].due_in
+    }
+
     if stretch.last >= reading.booked.size { break }
     given = answers.legs[stretch.first]
     var leg = join(reading.booked, stretch.first, stretch.last)
     reading.read_outcome(given, answers.legs[stretch.last].to, edit leg)
-    reading.check_order(given.id, leg)
-    reading.check_stops(given, leg)
-    if may_be_early(leg) { reading.check_confirmed(given, leg) }
+    reading.check_real_times(given, leg)
     reading.legs.push(leg)
   }
 
@@ -112,18 +114,6 @@ spec fn is_as_answered(leg: Leg, answers: Trip, stretch: Stretch) -> Bool {
     and leg.fare == given.fare
     and leg.skipped.size == stretch.last - stretch.first
     and every i, stop in leg.skipped { stop.link == answers.legs.get(stretch.first + i + 1)?.link }
-}
-
-spec fn is_vouched_for(leg: Leg, confirmed: Confirmed?) -> Bool {
-  due_out = leg.due_out.instant()
-  is_same_booking = confirmed?.due_out == due_out
-  leg.fate is :unanswered | :on_time
-    or ((if leg.left is some(left) and left.instant() < due_out - 60 {
-      is_same_booking and confirmed?.left == left.instant()
-    })
-      and (if leg.arrived is some(arrived) and arrived.instant() < due_out - 60 {
-        is_same_booking and confirmed?.arrived == arrived.instant()
-      }))
 }
 
 spec fn is_booked_in_order(booked: [Leg]) -> Bool {
@@ -318,11 +308,8 @@ fn Reading.check_booked_order(edit self, id: Int, leg: Leg) {
   }
 }
 
-fn Reading.check_order(edit self, id: Int, leg: Leg) {
-  @check_not_early(id, :left, leg.left, leg)
-  @check_not_early(id, :arrived, leg.arrived, leg)
-
-  last_seen = @last_seen()
+fn Reading.check_order(edit self, given: LegAnswers, leg: Leg) {
+  (id, last_seen) = (given.id, @last_seen())
   if leg.fate == :on_time {
     if is_before(leg.left, last_seen) {
       @report(id, :fate, "You hadn't arrived yet when this was due to leave. Did you miss it?")
@@ -336,22 +323,13 @@ fn Reading.check_order(edit self, id: Int, leg: Leg) {
       "With the time zones counted, this is before you left. Was it the next day?",
     )
   }
+
+  @check_stops(given, leg)
 }
 
 // The field that `leg.left` was read from.
 fn end_of_wait(leg: Leg) -> Field {
   if leg.is_given_up { :gave_up } else { :left }
-}
-
-// A carrier may move a traveler to an earlier service, and any booking may be given up early.
-fn may_be_early(leg: Leg) -> Bool {
-  leg.fate is :delayed | :canceled | :bumped or not leg.keeps_booking()
-}
-
-fn Reading.check_not_early(edit self, id: Int, field: Field, time: When?, leg: Leg) {
-  if leg.fate.is_disrupted() and not may_be_early(leg) and is_well_before(time, leg.due_out) {
-    @report(id, field, "This is well before the booked departure. Was it the next day?")
-  }
 }
 
 // Each time on the way is compared with the last one before it that's known.
@@ -378,43 +356,20 @@ fn Reading.check_stops(edit self, given: LegAnswers, leg: Leg) {
     }
 
     last_seen = stop.left else last_seen
-    @check_not_early(id, :arrived, stop.arrived, leg)
-    @check_not_early(id, :left, stop.left, leg)
   }
 
   if is_before(leg.arrived, last_seen) { @report(given.id, :arrived, too_soon) }
 }
 
 // The last time that's known, in the legs that have been read so far.
-fn Reading.last_seen(self) -> When? { @legs.filter_map(last_time_on).last() }
+fn Reading.last_seen(self) -> When? {
+  claim if @legs.last()?.arrived is some(arrived) { result == arrived }
+
+  @legs.filter_map(last_time_on).last()
+}
 
 fn last_time_on(leg: Leg) -> When? {
   leg.arrived else leg.stops.filter_map(stop => stop.left else stop.arrived).last() else leg.left
-}
-
-// An early time often has the date that was filled in for it, where the next day was meant.
-fn Reading.check_confirmed(edit self, given: LegAnswers, leg: Leg) {
-  // Times that can't be right aren't offered for confirming.
-  if (@mistake_in(given.id, end_of_wait(leg)) else @mistake_in(given.id, :arrived)) is not none {
-    return
-  }
-
-  confirmed = if given.confirmed?.due_out == leg.due_out.instant() { given.confirmed } else { none }
-  departure = if leg.left is none { "Your first stop" } else { "This" }
-  for (field, subject, time, vouched) in [
-    (end_of_wait(leg), departure, leg.gone_by(), confirmed?.left),
-    (Field.arrived, "This", leg.arrived, confirmed?.arrived),
-  ] {
-    if is_well_before(time, leg.due_out) and time?.instant() != vouched {
-      question =
-        "{subject} is well before the booked departure. Is the date right, or was it the next day?"
-      @report(given.id, field, question, can_confirm: true)
-    }
-  }
-}
-
-fn is_well_before(time: When?, due_out: When) -> Bool {
-  time is some(known) and elapsed(known, due_out) > max_minutes_early
 }
 
 // This is false unless both times are known.

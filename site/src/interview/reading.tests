@@ -149,7 +149,7 @@ fn after_confirming(change: fn(edit LegAnswers)) -> List<(Field, Bool)> {
   var answers = Sample.nine_hours.trip()
   disrupt(edit answers.legs[0], :canceled, "05:00", "07:30")
   shown = read_trip(answers).legs[0]
-  answers.legs[0].confirm_dates(shown)
+  confirm_dates(edit answers.legs[0], shown)
   change(edit answers.legs[0])
   read_trip(answers).problems.map(problem => (problem.field, problem.can_confirm))
 }
@@ -246,6 +246,16 @@ test "a stop's times are checked across its leg's blanks" {
   }) == [:arrived]
 }
 
+test "a missed leg's own time is called early first, and its stop's is called out of order first" {
+  var answers = Sample.nine_hours.trip()
+  disrupt(edit answers.legs[0], :missed, "07:00", "07:30")
+  bristol = stop_in(edit answers, 0, "Bristol", "06:00", "07:10")
+  found = read_trip(answers)
+  early = "This is well before the booked departure. Was it the next day?"
+  expect found.mistake_in(1, :arrived) == early and found.mistake_in(bristol, :left) == early
+  expect found.mistake_in(bristol, :arrived)?.contains("before you left the last place") == true
+}
+
 test "while the departure is blank, an early stop on the way is confirmed in its place" {
   var answers = Sample.nine_hours.trip()
   answers.legs[0].fate = each(Fate.delayed, Fate.canceled, Fate.bumped)
@@ -254,7 +264,7 @@ test "while the departure is blank, an early stop on the way is confirmed in its
   asked = read_trip(answers)
   expect owed(answers) is none and asked.dates_to_confirm(1) == 1
   expect asked.mistake_in(1, :left)?.starts_with("Your first stop is well before") == true
-  answers.legs[0].confirm_dates(asked.legs[0])
+  confirm_dates(edit answers.legs[0], asked.legs[0])
   expect owed(answers) is not none
   answers.legs[0].stops[0].arrived = at("07:58")
   expect owed(answers) is none

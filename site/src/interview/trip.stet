@@ -3,7 +3,7 @@ import json { Json }
 import time
 import tzdata
 import ../rules/charter { Cents, Charter, Reason }
-import ../rules/journey { BookedIndex, Fate, Leg, Link, RouteIndex, Stop }
+import ../rules/journey { BookedIndex, Fate, Link, RouteIndex, Stop }
 import ../rules/prices { Currency, Foreign, Price, Rate }
 import ../rules/waits { Expense }
 import ./places
@@ -14,10 +14,11 @@ part trip/dates, trip/edits, trip/filing, trip/route
 pub data Place { name: Text = "", zone: Text = "" }
 pub Place is Json
 
-// The times that stood when the traveler said that an early replacement's dates were right, each as
-// an instant in minutes.
-pub data Confirmed { due_out: Int, left: Int?, arrived: Int? }
-pub Confirmed is Json
+// The times that stood when the traveler said that a leg's early dates were right, each as an
+// instant in minutes. `first_time` is when they left or gave up, or while that was blank, the first
+// time that was known at an unbooked stop.
+pub data Confirmed { due_out: Int, first_time: Int?, arrived: Int? }
+pub Confirmed is Json { first_time as "left" }
 
 // A stop that wasn't booked. It never has the same id as a leg.
 pub data StopAnswers {
@@ -133,13 +134,4 @@ pub fn Trip.find_leg(self, leg_id: Int?) -> BookedIndex? {
 fn Trip.new_id(edit self) -> Int {
   @last_id += 1
   @last_id
-}
-
-// `shown` is the leg as the traveler saw it, which another tab may have changed since.
-pub fn LegAnswers.confirm_dates(edit self, shown: Leg) {
-  @confirmed = Confirmed {
-    due_out: shown.due_out.instant(),
-    left: shown.gone_by()?.instant(),
-    arrived: shown.arrived?.instant(),
-  }
 }

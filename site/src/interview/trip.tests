@@ -39,6 +39,12 @@ test "a date's tie is saved under the names that earlier trips have" {
   expect json.encode(Stamp { tie }) == written and json.decode<Stamp>(written) == Stamp { tie }
 }
 
+test "a confirmation is saved under the names that earlier trips have" {
+  (confirmed, written) =
+    (Confirmed { due_out: 3, first_time: 1, arrived: 2 }, `{"due_out":3,"left":1,"arrived":2}`)
+  expect json.encode(confirmed) == written and json.decode<Confirmed>(written) == confirmed
+}
+
 test "a sum and a rate are saved to their last digit" {
   foreign = Foreign { currency: "XAU", sum: 0.001, decimals: 3, rate: 999_999_994.99999999 }
   answers = Trip { receipts: [ReceiptAnswers { id: 2, foreign }] }

@@ -93,11 +93,6 @@ pub fn Leg.is_late(self) -> Bool { (@minutes_late() else 0) > 0 }
 // before.
 pub fn Leg.minutes_overdue(self) -> Int? { elapsed(@due_out, try @left) }
 
-// When the traveler left, or while that's blank, the first time that's known at a stop on the way.
-pub fn Leg.gone_by(self) -> When? {
-  @left else @stops.filter_map(stop => stop.arrived else stop.left).first()
-}
-
 // Skipping past the end of a booking counts as giving it up.
 pub fn Leg.gives_up_booking(self) -> Bool {
   @is_given_up or @skipped.any(stop => stop.link == :separate)

@@ -1,5 +1,6 @@
 // The second step asks what became of each leg, and what reason was given.
 import editing { Draft }
+import ../interview/reading { confirm_dates }
 import ../interview/stamps { Stamp }
 import ../interview/trip { Course, LegAnswers, Place, route_index_of }
 import ../rules/charter { Cents, Reason }
@@ -270,7 +271,7 @@ view RealTimes(leg: LegAnswers, end: Place, arrived: Stamp, on.arrive: Stamp) {
 view ConfirmDates(id: Int, booked_index: BookedIndex, route_index: RouteIndex) {
   fn confirm(shown: Leg) {
     Window.focus(steps.leg_anchor(booked_index))
-    saved.change_leg(id, it => it.confirm_dates(shown))
+    saved.change_leg(id, it => confirm_dates(edit it, shown))
   }
 
   count = saved.journey.dates_to_confirm(id)
