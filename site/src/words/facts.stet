@@ -1,12 +1,12 @@
 // The facts that are still needed, each as a question with the reason for asking it.
 import ../interview/trip { Trip }
 import ../rules/blame
-import ../rules/claims { Claim, Settlement, payer, settle }
-import ../rules/giving_up
+import ../rules/claims { Claim, Settlement, payer }
 import ../rules/journey {
-  BookedIndex, Departure, Leg, Link, RouteIndex, UnbookedStop, booked_index_of, departures,
+  BookedIndex, Departure, Leg, RouteIndex, UnbookedStop, booked_index_of, departures,
 }
 import ../rules/receipts { Ruling, answerable_at }
+import ../rules/unsure_links { blank_refunds, stakes_of }
 import ../steps { Step }
 import ./figures { as_printed, money }
 
@@ -34,78 +34,23 @@ pub fn still_needed(answers: Trip, settled: Settlement) -> List<Fact> {
   facts + about_receipts(answers, settled)
 }
 
-// The link is asked about only if some answer to it would change the claims. A delay may have to
-// pass through several unsure links before it earns anything, so it's tried with those answered
-// too.
+// A link is asked about only if some answer to it would change the claims.
 fn about_link(settled: Settlement, asked: Departure) -> Fact? {
-  if asked.link != :unsure { return none }
-  if asked.skipped_stop is not none
-      and settled.legs[asked.route_index].skipped.count(stop => stop.link == :unsure) > 1 {
-    if weigh_link(supposing_rest_of_skip(settled, asked), asked, is_supposed: true) is some(fact) {
-      return fact
-    }
-  }
-
-  weigh_link(settled, asked, is_supposed: false)
-    else weigh_link(supposing_others_protect(settled, asked, none), asked, is_supposed: true)
-    else weigh_shorter_bookings(settled, asked)
-}
-
-// A canceled leg may begin a booking of its own, whose claim needs it to end at a later unsure
-// link.
-fn weigh_shorter_bookings(settled: Settlement, asked: Departure) -> Fact? {
-  if asked.skipped_stop is not none or settled.legs[asked.route_index].fate != :canceled {
-    return none
-  }
-
-  if blame.miss(settled.legs, asked.route_index, settled.terms) is none { return none }
-
-  for end in departures(settled.legs) {
-    if end.route_index < asked.route_index or end == asked or not turns_on_link(settled, end) {
-      continue
-    }
-
-    var supposed = supposing_others_protect(settled, asked, end)
-
-    // An unsure skip has no award, not even an open one.
-    if end.skipped_stop is not none { supposed = supposing(supposed, [end], :separate) }
-    if weigh_link(supposed, asked, is_supposed: true) is some(fact) { return fact }
-  }
-
-  none
-}
-
-fn turns_on_link(settled: Settlement, asked: Departure) -> Bool {
-  if asked.skipped_stop is none {
-    blame.miss(settled.legs, asked.route_index, settled.terms) == :booking_unsure
-  } else {
-    asked.link == :unsure and settled.legs[asked.route_index].is_booking_in_doubt()
-  }
-}
-
-fn weigh_link(settled: Settlement, asked: Departure, is_supposed: Bool) -> Fact? {
-  (together, separate) =
-    (supposing(settled, [asked], :together), supposing(settled, [asked], :separate))
-  if together.claims == settled.claims
-      and separate.claims == settled.claims
-      and blank_refunds(together) == blank_refunds(separate) {
-    return none
-  }
-
-  var why = "You could claim {at_best(together)} in all if they were, and {at_best(separate)} if they weren't."
-  if is_supposed or together.unconfirmed() > 0 or separate.unconfirmed() > 0 {
+  stakes = try stakes_of(settled, asked)
+  var why = "You could claim {at_best(stakes.together)} in all if they were, and {at_best(stakes.separate)} if they weren't."
+  if stakes.supposition != :nothing
+      or stakes.together.unconfirmed() > 0
+      or stakes.separate.unconfirmed() > 0 {
     why += " That depends on other facts too."
   }
 
+  // The question goes with the leg that came into that place, or skipped it.
+  inbound = if asked.skipped_stop is none { asked.route_index - 1 } else { asked.route_index }
   Fact {
     question: "Were the legs into and out of {asked.place} on one booking?",
     why,
-    carrier: carrier_behind(
-      settled,
-      if asked.skipped_stop is none { asked.route_index - 1 } else { asked.route_index },
-    ),
+    carrier: carrier_behind(stakes.supposed, inbound),
     step: :booked,
-    // It's asked below the booked leg into that place.
     booked_index: asked.booked_index - 1,
   }
 }
@@ -113,59 +58,6 @@ fn weigh_link(settled: Settlement, asked: Departure, is_supposed: Bool) -> Fact?
 fn at_best(settled: Settlement) -> Text {
   sum = money(settled.owed() + settled.unconfirmed())
   if blank_refunds(settled) > 0 { "{sum} plus the unused fare" } else { sum }
-}
-
-// How many refunds are waiting only for their fares.
-fn blank_refunds(settled: Settlement) -> Int {
-  var count = 0
-  for end, leg in settled.legs {
-    if leg.fare is none and giving_up.refunder(settled.legs, end, settled.terms) is not none {
-      count += 1
-    }
-  }
-
-  count
-}
-
-// Everything else before `end` that turns on an unsure link is put on one booking, which protects
-// it.
-fn supposing_others_protect(settled: Settlement, asked: Departure, end: Departure?) -> Settlement {
-  var others = List<Departure>()
-  for other in departures(settled.legs) {
-    if other == end { break }
-    if other != asked and turns_on_link(settled, other) { others.push(other) }
-  }
-
-  supposing(settled, others, :together)
-}
-
-// A skip is on one booking only if all of its links are.
-fn supposing_rest_of_skip(settled: Settlement, asked: Departure) -> Settlement {
-  rest = departures(settled.legs).filter(
-    other => other != asked
-      and other.route_index == asked.route_index
-      and other.skipped_stop is not none
-      and other.link == :unsure
-  )
-  supposing(settled, rest, :together)
-}
-
-fn supposing(settled: Settlement, answered: [Departure], link: Link) -> Settlement {
-  var legs = copy settled.legs
-  for departure in answered {
-    edit leg = legs[departure.route_index]
-    if departure.skipped_stop is some(stop) {
-      leg.skipped[stop].link = link
-    } else {
-      leg.link = link
-    }
-  }
-
-  settle_again(settled, legs)
-}
-
-fn settle_again(settled: Settlement, legs: [Leg]) -> Settlement {
-  settle(legs, settled.rulings.map(ruling => ruling.receipt), settled.terms)
 }
 
 fn about_outcome(settled: Settlement, route_index: RouteIndex) -> List<Fact> {

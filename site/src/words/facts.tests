@@ -1,4 +1,5 @@
 import ../interview/trip { LegAnswers }
+import ../rules/claims { settle }
 import ../rules/fixtures { late, leg, skipping, standard }
 import ../rules/journey { Leg }
 
