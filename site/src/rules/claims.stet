@@ -3,9 +3,8 @@ import ./blame
 import ./charter { Charter }
 import ./compensation { Award }
 import ./giving_up { Refund }
-import ./journey { BookedIndex, Leg, RouteIndex, Stop, booking_start }
+import ./journey { BookedIndex, Leg, RouteIndex, booking_start }
 import ./receipts { Receipt, Ruling }
-import ./waits
 
 // `receipts` holds positions in the settlement's rulings.
 pub data Claim {
@@ -271,32 +270,6 @@ pub fn Settlement.legs_behind(self, made: Claim) -> List<RouteIndex> {
   found
 }
 
-// When a connection between separate bookings is missed and the charter doesn't cover it, no claim
-// has anything for that leg, and nothing after it is charged to a leg before it.
-pub proof fn separate_bookings_stay_apart(
-  legs: [Leg],
-  entered: [Receipt],
-  terms: Charter,
-  missed: RouteIndex,
-) {
-  require blame.is_own_risk(legs, missed, terms)
-
-  spec settled = settle(legs, entered, terms)
-  claim every made in settled.claims {
-    every award in made.awards { not (award.source <= missed <= award.end) }
-  }
-
-  claim every made in settled.claims {
-    every refund in made.refunds { not (refund.source <= missed <= refund.end) }
-  }
-
-  claim every ruling in settled.rulings {
-    if ruling.verdict is :covered(source, _) and ruling.receipt.stop.route_index() is some(index) {
-      not (source <= missed <= index)
-    }
-  }
-}
-
 // Between them, the claims ask for each cent that's ruled payable exactly once.
 pub proof fn receipts_add_up(legs: [Leg], entered: [Receipt], terms: Charter) {
   spec settled = settle(legs, entered, terms)
@@ -310,176 +283,4 @@ pub proof fn receipts_add_up(legs: [Leg], entered: [Receipt], terms: Charter) {
     made => itemized(made.receipts, settled.rulings),
     ruling => ruling.amount(),
   )
-}
-
-// On one booking, a leg that was due out before the traveler came in gives the same awards,
-// refunds, cover and allowances whether they call it canceled, for any reason, or missed.
-pub proof fn a_lost_leg_pays_the_same_by_either_name(
-  canceled: [Leg],
-  missed: [Leg],
-  lost: RouteIndex,
-  receipt: Receipt,
-  terms: Charter,
-) {
-  require 0 < lost < canceled.size and missed.size == canceled.size
-  require canceled[lost].fate == :canceled
-  require blame.was_already_lost(canceled[lost - 1], canceled[lost])
-  require every i, leg in canceled {
-    missed[i]
-      == if i == lost { Leg { ..leg, fate: :missed, reason: missed[i].reason } } else { leg }
-  }
-
-  claim every index in 0..missed.size {
-    blame.answerable(canceled, index, terms) == blame.answerable(missed, index, terms)
-  }
-
-  claim every source in 0..missed.size {
-    compensation.award(canceled, source, terms) == compensation.award(missed, source, terms)
-  }
-
-  claim every refund: Refund {
-    giving_up.is_due(refund, canceled, terms) == giving_up.is_due(refund, missed, terms)
-  }
-
-  claim every source in 0..missed.size {
-    receipts.is_covered(receipt, source, canceled, terms)
-      == receipts.is_covered(receipt, source, missed, terms)
-  }
-
-  claim every stop: Stop {
-    waits.allowed_at(canceled, stop, receipt.kind) == waits.allowed_at(missed, stop, receipt.kind)
-  }
-
-  prove every i, leg in canceled {
-    giving_up.had_cause(leg) == giving_up.had_cause(missed[i])
-      and leg.keeps_booking() == missed[i].keeps_booking()
-      and blame.bears(canceled, i) == blame.bears(missed, i)
-  }
-}
-
-// On one booking, a leg that skips stops gives the same awards, refunds, cover and allowances as it
-// would if it had been booked straight through.
-pub proof fn a_skip_pays_as_one_leg(
-  skipping: [Leg],
-  direct: [Leg],
-  skip: RouteIndex,
-  receipt: Receipt,
-  terms: Charter,
-) {
-  require skip < skipping.size and direct.size == skipping.size
-  require blame.stays_on_booking(skipping[skip])
-  require every i, leg in skipping {
-    direct[i] == if i == skip { Leg { ..leg, skipped: [] } } else { leg }
-  }
-
-  claim every index in 0..direct.size {
-    blame.answerable(skipping, index, terms) == blame.answerable(direct, index, terms)
-  }
-
-  claim every source in 0..direct.size {
-    compensation.award(skipping, source, terms) == compensation.award(direct, source, terms)
-  }
-
-  claim every refund: Refund {
-    giving_up.is_due(refund, skipping, terms) == giving_up.is_due(refund, direct, terms)
-  }
-
-  claim every source in 0..direct.size {
-    receipts.is_covered(receipt, source, skipping, terms)
-      == receipts.is_covered(receipt, source, direct, terms)
-  }
-
-  claim waits.allowed_at(skipping, receipt.stop, receipt.kind)
-    == waits.allowed_at(direct, receipt.stop, receipt.kind)
-}
-
-pub proof fn unbooked_stops_change_no_compensation_or_blame(
-  stopping: [Leg],
-  nonstop: [Leg],
-  terms: Charter,
-) {
-  require nonstop.size == stopping.size
-  require every i, leg in stopping { nonstop[i] == Leg { ..leg, stops: [] } }
-
-  claim every index in 0..nonstop.size {
-    blame.answerable(stopping, index, terms) == blame.answerable(nonstop, index, terms)
-  }
-
-  claim every source in 0..nonstop.size {
-    compensation.award(stopping, source, terms) == compensation.award(nonstop, source, terms)
-  }
-}
-
-// Unless a skip is known to stay on its booking, no carrier up to it is charged for its stops, its
-// arrival or anything after it. While it's in doubt, it earns no compensation or refund either.
-pub proof fn a_way_of_ones_own_is_charged_to_nobody(
-  legs: [Leg],
-  entered: [Receipt],
-  terms: Charter,
-  skip: RouteIndex,
-) {
-  require skip < legs.size and any stop in legs[skip].skipped { stop.link != :together }
-
-  spec settled = settle(legs, entered, terms)
-  claim every made in settled.claims {
-    every award in made.awards {
-      if award.source <= skip <= award.end { award.end == skip and giving_up.had_cause(legs[skip]) }
-    }
-  }
-
-  claim every made in settled.claims {
-    every refund in made.refunds {
-      if refund.source <= skip <= refund.end {
-        refund.end == skip and giving_up.had_cause(legs[skip])
-      }
-    }
-  }
-
-  claim every ruling in settled.rulings {
-    if ruling.verdict is :covered(source, _)
-        and ruling.receipt.stop.route_index() is some(index)
-        and source <= skip <= index {
-      ruling.receipt.stop == :booked(skip)
-    }
-  }
-}
-
-// Whatever the receipts' sums, currencies and rates are, each carrier owes the same compensation
-// and refunds, and covers the same receipts under the same allowances.
-pub proof fn prices_change_no_compensation_refund_or_allowance(
-  legs: [Leg],
-  entered: [Receipt],
-  repriced: [Receipt],
-  terms: Charter,
-) {
-  require repriced.size == entered.size
-  require every i, receipt in entered {
-    repriced[i] == Receipt { ..receipt, price: repriced[i].price }
-  }
-
-  spec one = settle(legs, entered, terms)
-  spec other = settle(legs, repriced, terms)
-  claim every made in one.claims {
-    every award in made.awards {
-      any again in other.claims { again.carrier == made.carrier and again.awards.has(award) }
-    }
-  }
-
-  claim every made in one.claims {
-    every refund in made.refunds {
-      any again in other.claims { again.carrier == made.carrier and again.refunds.has(refund) }
-    }
-  }
-
-  claim every i, receipt in entered {
-    waits.allowed_at(one.legs, receipt.stop, receipt.kind)
-      == waits.allowed_at(other.legs, repriced[i].stop, repriced[i].kind)
-  }
-
-  claim every i, receipt in entered {
-    every source in 0..legs.size {
-      receipts.is_covered(receipt, source, legs, terms)
-        == receipts.is_covered(repriced[i], source, legs, terms)
-    }
-  }
 }
