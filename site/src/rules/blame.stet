@@ -218,6 +218,9 @@ spec fn was_sold_too_tight(inbound: Leg, onward: Leg) -> Bool {
 // The leg whose carrier answers for this leg's delay, if any carrier does.
 pub fn answerable(legs: [Leg], index: RouteIndex, terms: Charter) -> RouteIndex? {
   require index < legs.size
+
+  // The last claim goes over the legs that there are, so only this one rules out an index past
+  // them.
   claim if result is some(source) { source <= index }
   claim if is_own_risk(legs, index, terms) { result is none }
   claim every source in 0..legs.size {

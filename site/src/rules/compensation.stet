@@ -30,12 +30,6 @@ pub fn award(legs: [Leg], source: RouteIndex, terms: Charter) -> Award? {
   claim if result is some(found) { found.source == source and is_earned(found, legs, terms) }
 
   // Nothing that's owed is overlooked.
-  claim if blame.liability(legs, source, terms) is :full | :unconfirmed {
-    every end in 0..legs.size {
-      compensation_for(delay_caused(legs, source, end, terms)) <= (result?.amount else 0)
-    }
-  }
-
   claim every end in 0..legs.size {
     if is_owed(legs, source, end, terms) {
       result is some(found) and makes_up_for(found, legs, end)

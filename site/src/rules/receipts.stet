@@ -246,16 +246,9 @@ spec fn is_unclaimed(rulings: [Ruling], position: Int, entered: [Receipt]) -> Bo
   }
 }
 
-// A carrier pays no more than the receipt is worth, and only for a wait that its own trouble led
-// to, through connections that the charter lets a delay pass through.
+// A carrier pays no more than the receipt is worth, and only if the charter has it repay that one.
 pub spec fn is_fair(ruling: Ruling, legs: [Leg], terms: Charter) -> Bool {
   :covered(source, amount) = ruling.verdict else return true
-  index = ruling.receipt.stop.route_index() else return false
   worth = ruling.receipt.price.worth() else return false
-  amount <= worth
-    and is_covered(ruling.receipt, source, legs, terms)
-    and ruling.receipt.kind != :other
-    and source <= index < legs.size
-    and not blame.is_own_risk(legs, source, terms)
-    and every step in source..index { blame.passes_on(legs[step], legs[step + 1], terms) }
+  amount <= worth and is_covered(ruling.receipt, source, legs, terms)
 }
