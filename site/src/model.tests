@@ -1,6 +1,6 @@
 // A plain model of the whole charter, which calls none of the rules. It walks forward with one
 // culprit in hand and counts a wait minute by minute, where they trace backward and divide.
-import ./interview/invented { Hop, Invented, Purchase, invent, invent_wandering }
+import ./interview/invented { Hop, Invented, Purchase, invent, invent_wandering, settlement_of }
 import ./interview/reading { confirm_dates, read_trip }
 import ./interview/trip { LegAnswers, Trip }
 import ./rules/journey { Fate, stops_along }
@@ -212,9 +212,8 @@ fn debts(journey: Invented) -> List<Debt> {
 fn compare_with_model(journey: Invented) { compare_answers(journey.answers(), debts(journey)) }
 
 fn compare_answers(answers: Trip, expected: [Debt]) {
-  reading = read_trip(answers)
-  expect reading.problems == []
-  settled = reading.settle(answers) else panic("it has no problems")
+  expect read_trip(answers).problems == []
+  settled = settlement_of(answers)
   expect settled.claims.size == Set.of(expected.map(debt => debt.carrier)).size
   expect settled.owed() + settled.unconfirmed() == expected.sum(debt => debt.amount)
 
@@ -281,8 +280,7 @@ test "an early replacement holds back every claim until it's confirmed, and none
 }
 
 fn sums(journey: Invented) -> List<(Text, Int, Int)> {
-  answers = journey.answers()
-  settled = read_trip(answers).settle(answers) else panic("an invented journey has no problems")
+  settled = journey.settlement()
   settled.claims.map(made => (made.carrier, settled.owed_in(made), made.unconfirmed()))
 }
 
@@ -319,18 +317,18 @@ test "nothing that's said of a leg that wasn't taken changes a claim or a questi
   said: LegAnswers,
 ) {
   journey = invent_wandering(4, has_guarantee)
-  (answers, last) = (journey.answers(), journey.hops.find_where(hop => hop.is_given_up) else 3)
+  (answers, taken) = (journey.answers(), journey.ids_of_legs_taken())
   var retold = copy answers
   for edit leg in retold.legs {
-    if leg.carrier != "East" and leg.id >= 100 - last * 10 { continue }
+    if taken.has(leg.id) { continue }
     (leg.fate, leg.reason, leg.left, leg.arrived) =
       (said.fate, said.reason, said.left, said.arrived)
     (leg.course, leg.gave_up, leg.fare) = (said.course, said.gave_up, said.fare)
     (leg.skipped_to, leg.rejoined) = (answers.legs.last()?.id, said.rejoined)
   }
 
-  settled = read_trip(answers).settle(answers) else panic("an invented journey has no problems")
-  expect read_trip(retold).settle(retold) == settled
+  settled = settlement_of(answers)
+  expect settlement_of(retold) == settled
   expect still_needed(retold, settled) == still_needed(answers, settled)
 }
 
@@ -339,8 +337,7 @@ test "currencies and rates change no compensation, refund or allowance" (has_gua
   var in_dollars = copy answers
   for edit receipt in in_dollars.receipts { receipt.foreign = none }
 
-  mixed = read_trip(answers).settle(answers) else panic("an invented journey has no problems")
-  plain = read_trip(in_dollars).settle(in_dollars) else panic("nor has it any in dollars")
+  (mixed, plain) = (settlement_of(answers), settlement_of(in_dollars))
   expect mixed.claims.flat_map(made => made.awards) == plain.claims.flat_map(made => made.awards)
   expect mixed.claims.flat_map(made => made.refunds) == plain.claims.flat_map(made => made.refunds)
   for stop in stops_along(mixed.legs) {

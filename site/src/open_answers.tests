@@ -1,61 +1,58 @@
 // What's said while some answers are open has to square with what's found once they're given.
 import sim
-import ./interview/invented { Invented, invent, invent_wandering }
+import ./interview/invented { invent, invent_wandering, settlement_of }
 import ./interview/reading { read_trip }
+import ./interview/trip { Trip }
 import ./rules/blame
 import ./rules/claims { Settlement }
-import ./rules/journey { Link, stops_along }
+import ./rules/journey { Link, RouteIndex, stops_along }
 import ./rules/receipts { answerable_at }
 import ./views/chart_layout { lay_out }
 import ./words/facts { Fact, still_needed }
 import ./words/rulings { explain_allowance, explain_ruling }
 import ./words/story
 
-fn settlement(journey: Invented) -> Settlement {
-  answers = journey.answers()
-  read_trip(answers).settle(answers) else panic("an invented journey has no problems")
-}
-
-fn all_said_about(settled: Settlement, stop: Size) -> Text {
-  rulings = settled.rulings.filter(ruling => ruling.receipt.stop == :booked(stop))
-  story.tell_leg(settled, stop)
-    + story.tell_booking(settled, stop)
-    + (explain_allowance(settled, :booked(stop)) else "")
+fn all_said_about(settled: Settlement, index: RouteIndex) -> Text {
+  rulings = settled.rulings.filter(ruling => ruling.receipt.stop == :booked(index))
+  story.tell_leg(settled, index)
+    + story.tell_booking(settled, index)
+    + (explain_allowance(settled, :booked(index)) else "")
     + rulings.map(ruling => explain_ruling(ruling, settled)).join("")
 }
 
 test "a missing fact never makes a carrier's delay out to be nobody's" (has_guarantee: Bool) {
   var journey = invent(5, has_guarantee)
-  known = settlement(journey)
+  known = journey.settlement()
   for edit hop in journey.hops {
     if Sim.below(4) == 1 { hop.link = :unsure }
     if Sim.below(4) == 1 { hop.arrived = none }
     if Sim.below(8) == 1 { hop.fate = :unanswered }
   }
 
-  open = settlement(journey)
-  for stop in 0..known.legs.size {
-    if blame.answerable(known.legs, stop, known.terms) is none { continue }
-    expect not all_said_about(open, stop).lower_ascii().contains("no carrier answers")
+  open = journey.settlement()
+  for index in 0..known.legs.size {
+    if blame.answerable(known.legs, index, known.terms) is none { continue }
+    expect not all_said_about(open, index).lower_ascii().contains("no carrier answers")
   }
 }
 
-fn booking_questions(journey: Invented) -> List<Fact> {
-  needed = still_needed(journey.answers(), settlement(journey))
-  needed.filter(fact => fact.question.ends_with("on one booking?"))
+fn last_booking_question(told: Trip) -> Fact? {
+  needed = still_needed(told, settlement_of(told))
+  needed.last_where(fact => fact.question.ends_with("on one booking?"))
 }
 
 // The traveler begins unsure of every booking, and looks up only those that they're asked about.
-fn as_interviewed(truth: Invented) -> Invented {
+fn expect_same_claims_when_interviewed(truth: Trip) {
   var told = copy truth
-  for edit hop in told.hops { hop.link = :unsure }
-  while booking_questions(told).last() is some(fact) {
+  for edit leg in told.legs { leg.link = :unsure }
+  while last_booking_question(told) is some(fact) {
     expect not fact.why.contains("$0 in all if they were, and $0 if")
     onward = (fact.booked_index else panic("it's asked at the leg before")) + 1
-    told.hops[onward].link = truth.hops[onward].link
+    expect told.legs[onward].link == :unsure
+    told.legs[onward].link = truth.legs[onward].link
   }
 
-  told
+  expect settlement_of(told).claims == settlement_of(truth).claims
 }
 
 test "answering just what's asked gets the claims that the whole truth would" (
@@ -73,7 +70,7 @@ test "answering just what's asked gets the claims that the whole truth would" (
       if has_cancellations and Sim.below(2) == 1 { hop.fate = :canceled }
     }
 
-    expect settlement(as_interviewed(truth)).claims == settlement(truth).claims
+    expect_same_claims_when_interviewed(truth.answers())
   }
 }
 
@@ -90,19 +87,7 @@ test "the same goes for someone who skipped stops or gave up" (
       if has_cancellations and leg.fate == :missed and Sim.below(2) == 1 { leg.fate = :canceled }
     }
 
-    var told = copy truth
-    for edit leg in told.legs { leg.link = :unsure }
-    loop {
-      settled = read_trip(told).settle(told) else panic("an invented journey has no problems")
-      fact = still_needed(told, settled)
-          .last_where(fact => fact.question.ends_with("on one booking?"))
-        else break
-      onward = (fact.booked_index else panic("it's asked at the leg before")) + 1
-      expect told.legs[onward].link == :unsure
-      told.legs[onward].link = truth.legs[onward].link
-    }
-
-    expect read_trip(told).settle(told)?.claims == read_trip(truth).settle(truth)?.claims
+    expect_same_claims_when_interviewed(truth)
   }
 }
 
@@ -110,7 +95,7 @@ test "nothing is demanded of any route that a missing fact could take away, or c
   has_guarantee: Bool,
 ) {
   var journey = invent_wandering(4, has_guarantee)
-  known = settlement(journey)
+  known = journey.settlement()
   for edit hop in journey.hops {
     if Sim.below(4) == 1 { hop.link = :unsure }
     if Sim.below(6) == 1 { hop.arrived = none }
@@ -118,7 +103,7 @@ test "nothing is demanded of any route that a missing fact could take away, or c
     if Sim.below(2) == 1 { hop.skipped.fill(:unsure) }
   }
 
-  open = settlement(journey)
+  open = journey.settlement()
   for made in open.claims {
     final = known.claims.first_where(other => other.carrier == made.carrier)
     expect made.refunds.all(refund => final?.refunds.has(refund) == true)
@@ -143,7 +128,7 @@ test "nothing is demanded of any route that a missing fact could take away, or c
 
 test "any route can be told and drawn" (has_guarantee: Bool) {
   journey = invent_wandering(4, has_guarantee)
-  (answers, settled) = (journey.answers(), settlement(journey))
+  (answers, settled) = (journey.answers(), journey.settlement())
   expect story.headline(settled.legs, settled.terms).ends_with(".")
   for index in 0..settled.legs.size { expect not all_said_about(settled, index).is_empty() }
   expect lay_out(answers, read_trip(answers)).rows.size

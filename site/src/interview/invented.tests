@@ -2,9 +2,11 @@
 import sim
 import time
 import ../rules/charter { Cents, Reason }
+import ../rules/claims { Settlement }
 import ../rules/journey { Fate, Link }
 import ../rules/prices { Currency, Foreign, HundredMillionths, Thousandths }
 import ../rules/waits { Expense }
+import ./reading { read_trip }
 import ./stamps { Stamp, stamp }
 import ./trip { LegAnswers, ReceiptAnswers, StopAnswers, Trip, place }
 
@@ -212,12 +214,30 @@ pub fn Invented.leave_early(edit self) {
   }
 }
 
-// The ids run backward, so that none can pass for a position.
+pub fn Invented.settlement(self) -> Settlement { settlement_of(@answers()) }
+
+// The answers are an invented journey's, or ones that were made from those.
+pub fn settlement_of(answers: Trip) -> Settlement {
+  read_trip(answers).settle(answers) else panic("an invented journey has no problems")
+}
+
+// The id of the booked leg that a hop set out on. The ids run backward, so that none can pass for
+// an index. The next four are for the legs that it skipped, and the rest for its visits.
+fn id_of_hop(hop: Size) -> Int { 100 - hop * 10 }
+
+fn id_of_visit(hop: Size, visit: Size) -> Int { id_of_hop(hop) + 5 + visit }
+
+// The booked legs that the traveler took or waited for. They skipped the rest, or had given up.
+pub fn Invented.ids_of_legs_taken(self) -> List<Int> {
+  last = @hops.find_where(hop => hop.is_given_up) else (@hops.size - 1)
+  List.filled_by(last + 1, id_of_hop)
+}
+
 pub fn Invented.answers(self) -> Trip {
   var answers = Trip { legs: [], has_guarantee: @has_guarantee }
   for position, hop in @hops {
     whole = LegAnswers {
-      id: 100 - position * 10,
+      id: id_of_hop(position),
       carrier: hop.carrier,
       link: hop.link,
       from: place(hop.from.code),
@@ -231,7 +251,7 @@ pub fn Invented.answers(self) -> Trip {
       fare: hop.fare,
     }
 
-    answers.legs += as_booked(hop, whole)
+    answers.legs += as_booked(hop, position, whole)
   }
 
   for position, purchase in @purchases {
@@ -241,8 +261,8 @@ pub fn Invented.answers(self) -> Trip {
       kind: purchase.kind,
       amount: purchase.amount,
       foreign: as_foreign(purchase),
-      leg_id: 100 - purchase.stop * 10,
-      stop_id: purchase.visit.map(visit => 105 - purchase.stop * 10 + visit),
+      leg_id: id_of_hop(purchase.stop),
+      stop_id: purchase.visit.map(visit => id_of_visit(purchase.stop, visit)),
       paid: noted(@town_of(purchase), purchase.paid),
     })
   }
@@ -264,7 +284,7 @@ fn as_foreign(purchase: Purchase) -> Foreign? {
 }
 
 // Each skipped leg takes a minute, and has the first one's answers under another carrier.
-fn as_booked(hop: Hop, whole: LegAnswers) -> List<LegAnswers> {
+fn as_booked(hop: Hop, position: Size, whole: LegAnswers) -> List<LegAnswers> {
   var legs: List<LegAnswers> = [whole]
   for i, link in hop.skipped {
     (between, due) = (place(Town.paris.code), noted(:paris, hop.due_out + i + 1))
@@ -284,7 +304,7 @@ fn as_booked(hop: Hop, whole: LegAnswers) -> List<LegAnswers> {
 
   for i, visit in hop.visits {
     legs[0].stops.push(StopAnswers {
-      id: whole.id + 5 + i,
+      id: id_of_visit(position, i),
       place: place(visit.town.code),
       arrived: noted(visit.town, visit.arrived),
       left: noted(visit.town, visit.left),
