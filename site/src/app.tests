@@ -1,10 +1,51 @@
 import test_tabs { css, open_tab, role }
-import ./driving { choose, enter_end, enter_first_leg, enter_time, open_trip }
+import ./driving {
+  choose, claims_shown, enter_end, enter_first_leg, enter_time, go_to, letter_to, open_trip,
+}
 import ./interview/samples { Sample }
 import ./interview/trip { Course, place }
 import ./interview/via_amsterdam { booked_on_at }
 
 with test_tabs
+
+test "the trip in README.md earns the claim that it gives" {
+  set_time_limit(120s)
+  tab = open_tab("/")
+  tab.click("Start with my trip")
+  enter_end(tab, "#leg-1 .from", "Edinburgh", "2026-11-12 09:00")
+  enter_end(tab, "#leg-1 .to", "Amsterdam", "2026-11-12 11:30")
+  tab.type("Carrier", "Thistle")
+  tab.type("Booking reference", "TH1")
+  tab.click("Add the next leg")
+  tab.type(css("#leg-2 .from [type=time]"), "13:00")
+  enter_end(tab, "#leg-2 .to", "Rome", "2026-11-12 15:15")
+  tab.type(css("#leg-2 .carrier input"), "Meridian")
+  tab.click("One booking")
+
+  go_to(tab, "What happened")
+  choose(tab, "#leg-1", "Delayed")
+  tab.type(css(".reason select"), "Technical fault")
+  tab.type("When you left Edinburgh, time", "12:00")
+  tab.type("When you reached Amsterdam, time", "14:30")
+  choose(tab, "#leg-2", "I missed it")
+  enter_time(tab, "#leg-2 .from", "2026-11-13 07:00")
+  tab.type("When you reached Rome, time", "09:15")
+
+  go_to(tab, "Receipts")
+  tab.click("Add a receipt")
+  tab.click("Lodging")
+  tab.type("Amount in US dollars", "140")
+  tab.type("Where you were waiting", "Amsterdam (before leg 2)")
+  tab.type("When you checked in, time", "21:00")
+  tab.click("Save")
+
+  go_to(tab, "Findings")
+  expect tab.texts(css(".verdict h2"))
+    == ["You reached Rome 18 h late. It goes back to Thistle's 3 h delay into Amsterdam."]
+  expect claims_shown(tab) == ["Thistle", "$740"]
+  expect tab.texts(css(".items b")) == ["$600", "$140"] and tab.count(css(".facts")) == 0
+  expect letter_to(tab, "Thistle").contains("Please pay me $740:")
+}
 
 test "a leg shows its true length, and is still there after a reload" {
   tab = open_tab("/?step=booked")
