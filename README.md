@@ -43,8 +43,8 @@ result on the page and in the letters.
 
 ### Time and compensation
 
-A delay is the exact minutes that passed, across time zones and midnight. Years run from 2000 to
-2099. A time that the clocks skipped is refused, and one that came twice is asked about.
+A delay is the exact minutes that passed, across time zones and midnight. A time that the clocks
+skipped is refused, and one that came twice is asked about. Years run from 2000 to 2099.
 
 Each booking is judged where it ends, so two carriers can owe compensation for one trip. It's $250
 from three hours late, $400 from six and $600 from nine. Weather, traffic control, emergencies and

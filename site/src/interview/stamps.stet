@@ -22,6 +22,7 @@ pub Tie is Json {
 }
 
 // A date with no `tie` is loose: it follows no booking, but may go with another date on its day.
+// That's how it is with every date in a trip that was saved before there were ties.
 pub data Stamp {
   date: time.Date? = none,
   time: time.TimeOfDay? = none,

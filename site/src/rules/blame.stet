@@ -219,8 +219,7 @@ spec fn was_sold_too_tight(inbound: Leg, onward: Leg) -> Bool {
 pub fn answerable(legs: [Leg], index: RouteIndex, terms: Charter) -> RouteIndex? {
   require index < legs.size
 
-  // The last claim goes over the legs that there are, so only this one rules out an index past
-  // them.
+  // The last claim goes over just the real legs, so only this one rules out an index past them.
   claim if result is some(source) { source <= index }
   claim if is_own_risk(legs, index, terms) { result is none }
   claim every source in 0..legs.size {
