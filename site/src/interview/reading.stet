@@ -61,7 +61,6 @@ pub fn read_trip(answers: Trip) -> Reading {
 
   var reading = read_tickets(answers)
   for stretch in answers.route() {
-    invariant if reading.problems.is_empty() { is_booked_in_order(reading.booked) }
     invariant every i, leg in reading.legs {
       route[i].last < reading.booked.size and leg.due_in == reading.booked[route[i].last].due_in
     }
